@@ -1,0 +1,16 @@
+# Notes
+
+## Open questions about the spec
+- **What are "closed" minutes?** They're taken to be the minutes in which the working calendar is closed, and not those after a case is closed. A status such as "solved" is listed among those that stop the clock, so its minutes are paused ones, and the case can be reopened.
+- **Is a minute both paused and closed counted as paused?** It is here, so a wait over a weekend is one stretch.
+- **Are times rounded to minutes?** They aren't. Real histories have seconds, and rounding could make or hide a breach, so the totals are exact Durations.
+- **Can a shorter rule that inherits time breach a case in the past?** Not here. If the time is already used up, the case is due at the moment of the change, or when its clock next runs.
+- **What if a case's facts fit no rule?** The call fails and says when that happened, since any deadline would be a guess.
+
+## Rules that must always hold
+1. Counted, paused and closed time add up exactly to the time elapsed, and the account has no gap or overlap.
+2. A breach that has already happened survives whatever happens later.
+3. Pausing the clock never brings the due moment closer.
+4. We get all the working time that we're allowed, and no more: the due moment is when it runs out.
+5. We're never charged for time when the clock was stopped or we were closed.
+6. A case gets the first rule in the table that fits its facts.
