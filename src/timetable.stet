@@ -1,0 +1,123 @@
+// The times when a team is open, as plain moments, and the arithmetic of working time on them.
+
+pub data Opening { from: Moment, to: Moment } where from < to
+
+// Openings are in order, and never touch.
+pub type Timetable { pub readonly openings: List<Opening> = [] }
+  claim every j in 0..@openings.size {
+    every i in 0..j { @openings[i].to < @openings[j].from }
+  }
+
+pub fn Timetable.new() -> Timetable { Timetable {} }
+
+// Adds an opening, and joins it to the last one if they touch or overlap.
+pub fn Timetable.add(edit self, opening: Opening) {
+  require @openings.is_empty() or @openings[@openings.size - 1].from <= opening.from
+
+  if @openings.last() is some(last) and opening.from <= last.to {
+    @openings[@openings.size - 1] = Opening { from: last.from, to: max(last.to, opening.to) }
+  } else {
+    @openings.push(opening)
+  }
+}
+
+// Returns the parts of the openings that lie between two moments.
+pub fn Timetable.between(self, from: Moment, to: Moment) -> List<Opening> {
+  claim every part in result { from <= part.from and part.to <= to }
+  claim every i in 1..result.size { result[i - 1].to < result[i].from }
+  claim result.sum(part => length(part)) == @open_time(from, to)
+
+  var parts = List<Opening>()
+  for index in @first_unfinished(from)..@openings.size {
+    invariant parts.sum(part => length(part))
+      == @openings[..index].sum(each => overlap(each, from, to))
+
+    start = max(@openings[index].from, from)
+    if start >= to { break }
+    parts.push(Opening { from: start, to: min(@openings[index].to, to) })
+  }
+
+  parts
+}
+
+// Returns the first moment by which there has been this much open time since `from`, or none if the
+// openings run out before that.
+pub fn Timetable.after(self, from: Moment, amount: Duration) -> Moment? {
+  require amount > 0s
+  claim match result {
+    some(end) => @is_used_up_at(from, amount.micros(), end)
+    none => every moment: Moment { @open_time(from, moment) < amount.micros() }
+  }
+
+  var left = amount
+  for index in @first_unfinished(from)..@openings.size {
+    invariant left > 0s
+    invariant left.micros()
+      == amount.micros() - @openings[..index].sum(each => overlap(each, from, each.to))
+
+    start = max(@openings[index].from, from)
+    available = @openings[index].to - start
+    if left <= available {
+      proof open_time_within(self, index, from, start + left)
+      proof open_time_within(self, index, from, start + left - 1us)
+      return start + left
+    }
+
+    left -= available
+  }
+
+  prove every moment: Moment { @open_time(from, moment) < amount.micros() } by {
+    sum_le(@openings, each => overlap(each, from, moment), each => overlap(each, from, each.to))
+  }
+
+  none
+}
+
+// The position of the first opening that ends after this moment.
+fn Timetable.first_unfinished(self, moment: Moment) -> Size {
+  claim result <= @openings.size
+  claim every index, opening in @openings { (index < result) == (opening.to <= moment) }
+
+  @openings.partition_point(opening => opening.to <= moment)
+}
+
+// The microseconds of open time between two moments. All claims about working time rest on this.
+pub spec fn Timetable.open_time(self, from: Moment, to: Moment) -> Int {
+  claim result >= 0
+  claim if to <= from { result == 0 }
+
+  @openings.sum(each => overlap(each, from, to))
+}
+
+spec fn overlap(opening: Opening, from: Moment, to: Moment) -> Int {
+  max(0, min(opening.to, to).micros() - max(opening.from, from).micros())
+}
+
+pub spec fn length(opening: Opening) -> Int { opening.to.micros() - opening.from.micros() }
+
+// Whether `end` is the first moment by which there has been this much open time since `from`.
+pub spec fn Timetable.is_used_up_at(self, from: Moment, amount: Int, end: Moment) -> Bool {
+  end > from and @open_time(from, end) == amount and @open_time(from, end - 1us) < amount
+}
+
+// Open time up to a moment in one opening is that of the earlier openings, and part of that one.
+proof fn open_time_within(timetable: Timetable, index: Int, from: Moment, to: Moment) {
+  require 0 <= index < timetable.openings.size
+  require timetable.openings[index].from <= to <= timetable.openings[index].to
+  claim timetable.open_time(from, to)
+    == overlap(timetable.openings[index], from, to)
+      + timetable.openings[..index].sum(each => overlap(each, from, each.to))
+
+  sum_same(
+    timetable.openings[..index],
+    each => overlap(each, from, to),
+    each => overlap(each, from, each.to),
+  )
+  prove timetable.openings[index + 1..].sum(each => overlap(each, from, to)) == 0
+}
+
+pub proof fn open_time_adds_up(timetable: Timetable, from: Moment, middle: Moment, to: Moment) {
+  require from <= middle <= to
+  claim timetable.open_time(from, to)
+    == timetable.open_time(from, middle) + timetable.open_time(middle, to)
+}

@@ -1,0 +1,31 @@
+fn hour(n: Int) -> Moment { Moment.epoch() + n * 1h }
+fn opening(from: Int, to: Int) -> Opening { Opening { from: hour(from), to: hour(to) } }
+
+fn two_days() -> Timetable {
+  var timetable = Timetable()
+  timetable.add(opening(9, 17))
+  timetable.add(opening(33, 41))
+  timetable
+}
+
+test "openings that touch or overlap become one" {
+  var timetable = Timetable()
+  for (from, to) in [(1, 3), (3, 6), (4, 5), (5, 8), (9, 10)] { timetable.add(opening(from, to)) }
+  expect timetable.openings == [opening(1, 8), opening(9, 10)]
+}
+
+test "openings are cut to the moments asked for" {
+  expect two_days().between(hour(10), hour(35)) == [opening(10, 17), opening(33, 35)]
+  expect two_days().between(hour(17), hour(33)).is_empty()
+  expect two_days().between(hour(10), hour(10)).is_empty()
+}
+
+test "time that runs out at closing ends then, and not the next morning" {
+  expect two_days().after(hour(10), 7h) == hour(17)
+  expect two_days().after(hour(10), 7h + 1us) == hour(33) + 1us
+}
+
+test "there's no answer beyond the last opening" {
+  expect two_days().after(hour(0), 16h) == hour(41)
+  expect two_days().after(hour(0), 17h) is none
+}
