@@ -1,0 +1,115 @@
+// A working calendar, which is written in local time, and the timetable that follows from it.
+
+import time { Date, TimeOfDay }
+import zone { LocalTime, Zone }
+import ./timetable { Opening, Timetable }
+
+pub type Weekday = monday | tuesday | wednesday | thursday | friday | saturday | sunday
+
+pub const weekdays: List<Weekday> = [:monday, :tuesday, :wednesday, :thursday, :friday]
+
+// Hours that are worked each week. Times are what the local clock shows, as in `9h + 30m`. A night
+// shift closes after 24h, so 22:00 to 06:00 is `opens: 22h, closes: 30h`.
+pub data Shift { days: List<Weekday>, opens: Duration, closes: Duration }
+
+// Hours that are worked on one date, in place of its shifts. A date may have several.
+pub data SpecialDay { date: Date, opens: Duration, closes: Duration }
+
+pub type CalendarError = never_open | bad_hours(Duration, Duration)
+
+pub CalendarError is Shown {
+  fn text(self) -> Text {
+    match self {
+      :never_open => "the calendar has no shift on any day of the week"
+      :bad_hours(opens, closes) =>
+        "can't open at {time.format_duration(opens)} and close at {time.format_duration(closes)}: "
+          + "hours open before 24h and last up to 24h, so a night shift is written as 22h to 30h"
+    }
+  }
+}
+
+type Hours { opens: Duration, closes: Duration }
+
+// Each day's hours are in order of opening. `week` starts on Monday.
+pub type Calendar { zone: Zone, week: [List<Hours>; 7], exceptions: Map<Date, List<Hours>> }
+
+// A holiday cancels the shifts that open on it. Special days apply even on a holiday.
+pub fn Calendar.new(
+  take local: Zone,
+  shifts: [Shift],
+  holidays: [Date] = [],
+  special_days: [SpecialDay] = [],
+) -> Calendar fails CalendarError {
+  var week = [List<Hours>(); 7]
+  for shift in shifts.sorted_by(each => each.opens) {
+    hours = checked_hours(shift.opens, shift.closes)
+    for day in shift.days { week[Int(day)].push(hours) }
+  }
+
+  if week.all(day => day.is_empty()) { fail :never_open }
+
+  var exceptions = Map.of(holidays, date => (date, List<Hours>()))
+  for day in special_days.sorted_by(each => each.opens) {
+    exceptions.get_or_insert(day.date, []).push(checked_hours(day.opens, day.closes))
+  }
+
+  Calendar { zone: local, week, exceptions }
+}
+
+pub fn Calendar.always_open() -> Calendar {
+  all_day: List<Hours> = [Hours { opens: 0s, closes: 24h }]
+  Calendar { zone: Zone.new_utc(), week: [all_day; 7], exceptions: Map() }
+}
+
+// Closing before opening is refused, since swapped times would otherwise pass as a night shift.
+fn checked_hours(opens: Duration, closes: Duration) -> Hours fails CalendarError {
+  if not (0s <= opens < 24h and opens < closes <= opens + 24h) { fail :bad_hours(opens, closes) }
+  Hours { opens, closes }
+}
+
+// Dates end at the years 0 and 9999, and a calendar has to look a few days either side of a moment.
+pub fn is_in_range(moment: Moment) -> Bool { 1 <= time.date(moment).year <= 9998 }
+
+// Returns every opening between two moments, and enough of the later ones to hold `spare` working
+// time, or all that there are until dates end.
+pub fn timetable_of(calendar: Calendar, from: Moment, to: Moment, spare: Duration) -> Timetable {
+  require is_in_range(from), is_in_range(to)
+
+  // A night shift from the day before may still be open.
+  first_day = calendar.zone.to_local(from).date.day_number() - 1
+  var timetable = Timetable(), covered = to, missing = spare
+  for day in first_day..=last_day {
+    date = Date.from_day_number(day)
+    for hours in calendar.hours_on(date) {
+      opens = calendar.first_showing(date, hours.opens)
+      closes = calendar.first_showing(date, hours.closes)
+      if opens >= to and missing <= 0s { return timetable }
+      if opens >= closes { continue }  // The clocks skipped all of these hours.
+
+      timetable.add(Opening { from: opens, to: closes })
+      if closes > covered {
+        missing -= closes - max(opens, covered)
+        covered = closes
+      }
+    }
+  }
+
+  timetable
+}
+
+// This leaves room for a night shift to close, in any zone.
+const last_day = Date { year: 9999, month: 12, day: 1 }.day_number()
+
+fn Calendar.hours_on(self, date: Date) -> [Hours] {
+  @exceptions.get(date) else @week[date.weekday() - 1]
+}
+
+// Returns the first moment at which the local clock shows this time or a later one. Opening and
+// closing follow the same rule, so shifts that meet on the clock still meet when the clocks change.
+fn Calendar.first_showing(self, date: Date, since_midnight: Duration) -> Moment {
+  shown = date.start_of_day() + since_midnight
+  match @zone.to_moment(LocalTime { date: time.date(shown), time: time.time_of_day(shown) }) {
+    :unique(moment) | :ambiguous(moment, _) => moment
+    :skipped(before, _) => @zone.next_change(before) else panic("only a change skips a time")
+  }
+}
