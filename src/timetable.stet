@@ -40,6 +40,26 @@ pub fn Timetable.between(self, from: Moment, to: Moment) -> List<Opening> {
   parts
 }
 
+// Returns how long the team is open between two moments.
+pub fn Timetable.worked(self, from: Moment, to: Moment) -> Duration {
+  require from <= to
+  claim result.micros() == @open_time(from, to)
+  claim 0s <= result <= to - from
+
+  var total = 0s
+  for index in @first_unfinished(from)..@openings.size {
+    invariant total.micros() == @openings[..index].sum(each => overlap(each, from, to))
+    invariant 0s <= total <= to - from
+    invariant total == 0s or (index > 0 and total <= @openings[index - 1].to - from)
+
+    start = max(@openings[index].from, from)
+    if start >= to { break }
+    total += min(@openings[index].to, to) - start
+  }
+
+  total
+}
+
 // Returns the first moment by which there has been this much open time since `from`, or none if the
 // openings run out before that.
 pub fn Timetable.after(self, from: Moment, amount: Duration) -> Moment? {

@@ -20,6 +20,11 @@ test "openings are cut to the moments asked for" {
   expect two_days().between(hour(10), hour(10)).is_empty()
 }
 
+test "only open time is worked" {
+  expect two_days().worked(hour(10), hour(35)) == 9h
+  expect two_days().worked(hour(17), hour(33)) == 0s
+}
+
 test "time that runs out at closing ends then, and not the next morning" {
   expect two_days().after(hour(10), 7h) == hour(17)
   expect two_days().after(hour(10), 7h + 1us) == hour(33) + 1us

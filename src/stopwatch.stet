@@ -1,0 +1,104 @@
+// The clock that runs against a case, and the moments at which its time runs out.
+
+import ./history { Period, Terms }
+import ./timetable { Timetable }
+
+// The case went past `due` while it was under this rule.
+pub data Breach { due: Moment, rule: Text }
+
+// `used` is the time counted since the latest restart. A case stays overdue, even through a pause,
+// until a change leaves it some time again.
+pub data Stopwatch { restarts: Int = 0, used: Duration = 0s, overdue_since: Moment? = none }
+  where used >= 0s
+
+// Runs a stopwatch through the periods, and lists each time that the case became overdue.
+pub fn run(periods: [Period], timetable: Timetable) -> (Stopwatch, List<Breach>) {
+  claim result.0 == watch_after(periods, timetable)
+  claim result.1 == breaches_in(periods, timetable)
+
+  var watch = Stopwatch {}, breaches = List<Breach>()
+  for index, period in periods {
+    invariant watch == watch_after(periods[..index], timetable)
+    invariant breaches == breaches_in(periods[..index], timetable)
+
+    if watch.breach_in(period, timetable) is some(due) {
+      breaches.push(Breach { due, rule: period.terms.rule })
+    }
+
+    watch = watch.through(period, timetable)
+  }
+
+  (watch, breaches)
+}
+
+// Returns the moment at which the case became overdue, or else when it will if the clock runs from
+// now on. Returns none if the timetable ends before that.
+pub fn Stopwatch.due(self, allowed: Duration, now: Moment, timetable: Timetable) -> Moment? {
+  if @overdue_since is some(since) { return since }
+  if @used >= allowed { now } else { timetable.after(now, allowed - @used) }
+}
+
+// Returns the stopwatch as it is when these terms come into force.
+pub fn Stopwatch.under(self, terms: Terms) -> Stopwatch {
+  used = if terms.restarts == @restarts { @used } else { 0s }
+  Stopwatch {
+    restarts: terms.restarts,
+    used,
+    overdue_since: if used < terms.allowed { none } else { @overdue_since },
+  }
+}
+
+// Returns the due moment that the case goes past in this period, if it wasn't overdue already.
+// Reaching the due moment isn't a breach, so a reply at that very moment is on time.
+pub fn Stopwatch.breach_in(self, period: Period, timetable: Timetable) -> Moment? {
+  claim never panics
+  claim if result is some(due) { period.from <= due < period.to }
+
+  // Within the period, the case is late exactly when its time is all used up.
+  claim if period.terms.is_paused or @under(period.terms).overdue_since is not none {
+    result is none
+  } else {
+    every moment: Moment {
+      if period.from <= moment < period.to {
+        (result is some(due) and due <= moment)
+          == (@under(period.terms).used.micros() + timetable.open_time(period.from, moment)
+            >= period.terms.allowed.micros())
+      }
+    }
+  }
+
+  start = @under(period.terms)
+  if period.terms.is_paused or start.overdue_since is not none { return none }
+
+  // This saves searching far beyond each of a long history's periods.
+  if start.used + timetable.worked(period.from, period.to) < period.terms.allowed { return none }
+
+  due = try start.due(period.terms.allowed, period.from, timetable)
+  if due < period.to { due } else { none }
+}
+
+// Returns the stopwatch as it is at the end of this period.
+pub fn Stopwatch.through(self, period: Period, timetable: Timetable) -> Stopwatch {
+  claim never panics
+
+  start = @under(period.terms)
+  if period.terms.is_paused { return start }
+  Stopwatch {
+    ..start,
+    used: start.used + timetable.worked(period.from, period.to),
+    overdue_since: start.overdue_since else @breach_in(period, timetable),
+  }
+}
+
+pub spec fn watch_after(periods: [Period], timetable: Timetable) -> Stopwatch {
+  last = periods.last() else return Stopwatch {}
+  watch_after(periods[..periods.size - 1], timetable).through(last, timetable)
+}
+
+pub spec fn breaches_in(periods: [Period], timetable: Timetable) -> [Breach] {
+  last = periods.last() else return []
+  earlier = periods[..periods.size - 1]
+  due = watch_after(earlier, timetable).breach_in(last, timetable)
+    else return breaches_in(earlier, timetable)
+  breaches_in(earlier, timetable) + [Breach { due, rule: last.terms.rule }]
+}
