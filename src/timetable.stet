@@ -25,6 +25,7 @@ pub fn Timetable.add(edit self, opening: Opening) {
 pub fn Timetable.between(self, from: Moment, to: Moment) -> List<Opening> {
   claim every part in result { from <= part.from and part.to <= to }
   claim every i in 1..result.size { result[i - 1].to < result[i].from }
+  claim every part in result { @is_open_throughout(part.from, part.to) }
   claim result.sum(part => length(part)) == @open_time(from, to)
 
   var parts = List<Opening>()
@@ -107,6 +108,10 @@ pub spec fn Timetable.open_time(self, from: Moment, to: Moment) -> Int {
   claim if to <= from { result == 0 }
 
   @openings.sum(each => overlap(each, from, to))
+}
+
+pub spec fn Timetable.is_open_throughout(self, from: Moment, to: Moment) -> Bool {
+  any opening in @openings { opening.from <= from and to <= opening.to }
 }
 
 spec fn overlap(opening: Opening, from: Moment, to: Moment) -> Int {

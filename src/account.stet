@@ -1,0 +1,137 @@
+// The account of where a case's time went.
+
+import ./history { Period, Terms, covers }
+import ./timetable { Timetable, length }
+
+// Time in a status that stops the clock is paused, whether or not the calendar is open.
+pub type Kind = counted | paused | closed
+
+// `restarts` is how often the clock had gone back to zero before this stretch.
+pub data Stretch { from: Moment, to: Moment, kind: Kind, status: Text, rule: Text, restarts: Int }
+  where from < to
+
+pub data Totals { counted: Duration = 0s, paused: Duration = 0s, closed: Duration = 0s }
+
+// Cuts the periods wherever the calendar opens or closes while the clock is running.
+pub fn stretches_of(periods: [Period], timetable: Timetable) -> List<Stretch> {
+  proved require periods.size > 0 and covers(periods, periods[0].from, periods[periods.size - 1].to)
+  claim fills(result, periods[0].from, periods[periods.size - 1].to)
+  claim every stretch in result {
+    any period in periods { is_part_of(stretch, period, timetable) }
+  }
+
+  claim time_in(result, :counted) == periods.sum(period => chargeable(period, timetable))
+
+  var stretches = List<Stretch>()
+  for index, period in periods {
+    invariant fills(
+      stretches,
+      periods[0].from,
+      if index == 0 { periods[0].from } else { periods[index - 1].to },
+    )
+    invariant time_in(stretches, :counted)
+      == periods[..index].sum(each => chargeable(each, timetable))
+
+    stretches.append(cut(period, timetable))
+  }
+
+  stretches
+}
+
+fn cut(period: Period, timetable: Timetable) -> List<Stretch> {
+  claim fills(result, period.from, period.to)
+  claim every stretch in result { is_part_of(stretch, period, timetable) }
+  claim time_in(result, :counted) == chargeable(period, timetable)
+
+  if period.from == period.to { return [] }
+  if period.terms.is_paused {
+    return [stretch_of(period.from, period.to, :paused, period.terms)]
+  }
+
+  parts = timetable.between(period.from, period.to)
+  var stretches = List<Stretch>(), reached = period.from
+  for index, part in parts {
+    invariant reached == if index == 0 { period.from } else { parts[index - 1].to }
+    invariant fills(stretches, period.from, reached)
+    invariant time_in(stretches, :counted) == parts[..index].sum(each => length(each))
+
+    if reached < part.from {
+      stretches.push(stretch_of(reached, part.from, :closed, period.terms))
+    }
+
+    stretches.push(stretch_of(part.from, part.to, :counted, period.terms))
+    reached = part.to
+  }
+
+  if reached < period.to {
+    stretches.push(stretch_of(reached, period.to, :closed, period.terms))
+  }
+
+  stretches
+}
+
+fn stretch_of(from: Moment, to: Moment, kind: Kind, terms: Terms) -> Stretch {
+  require from < to
+
+  Stretch { from, to, kind, status: terms.status, rule: terms.rule, restarts: terms.restarts }
+}
+
+pub fn totals_of(stretches: [Stretch]) -> Totals {
+  proved require is_unbroken(stretches)
+  claim result.counted.micros() == time_in(stretches, :counted)
+  claim result.paused.micros() == time_in(stretches, :paused)
+  claim result.closed.micros() == time_in(stretches, :closed)
+  claim result.sum() == extent(stretches)
+
+  var totals = Totals {}
+  for index, stretch in stretches {
+    invariant totals.counted >= 0s and totals.paused >= 0s and totals.closed >= 0s
+    invariant totals.sum() == extent(stretches[..index])
+
+    match stretch.kind {
+      :counted => totals.counted += stretch.to - stretch.from
+      :paused => totals.paused += stretch.to - stretch.from
+      :closed => totals.closed += stretch.to - stretch.from
+    }
+  }
+
+  totals
+}
+
+// Amounts in the definitions below are microseconds, so that their arithmetic is exact.
+
+pub spec fn Totals.sum(self) -> Int { @counted.micros() + @paused.micros() + @closed.micros() }
+
+pub spec fn time_in(stretches: [Stretch], kind: Kind) -> Int {
+  stretches.sum(each => if each.kind == kind { each.to.micros() - each.from.micros() } else { 0 })
+}
+
+pub spec fn chargeable(period: Period, timetable: Timetable) -> Int {
+  if period.terms.is_paused { 0 } else { timetable.open_time(period.from, period.to) }
+}
+
+// Whether the stretches run from one moment to another, with no gap or overlap.
+pub spec fn fills(stretches: [Stretch], from: Moment, to: Moment) -> Bool {
+  last = stretches.last() else return from == to
+  stretches[0].from == from and last.to == to and is_unbroken(stretches)
+}
+
+pub spec fn is_unbroken(stretches: [Stretch]) -> Bool {
+  every i in 1..stretches.size { stretches[i - 1].to == stretches[i].from }
+}
+
+pub spec fn extent(stretches: [Stretch]) -> Int {
+  last = stretches.last() else return 0
+  last.to.micros() - stretches[0].from.micros()
+}
+
+// Whether a stretch lies in this period, and is labeled truly.
+pub spec fn is_part_of(stretch: Stretch, period: Period, timetable: Timetable) -> Bool {
+  period.from <= stretch.from
+    and stretch.to <= period.to
+    and stretch.status == period.terms.status
+    and stretch.rule == period.terms.rule
+    and stretch.restarts == period.terms.restarts
+    and (stretch.kind is :paused) == period.terms.is_paused
+    and (stretch.kind is not :counted or timetable.is_open_throughout(stretch.from, stretch.to))
+}
