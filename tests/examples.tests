@@ -1,0 +1,103 @@
+// Worked examples, written as a user of the package would write them.
+
+import deadlines {
+  Breach, Calendar, Case, Change, Event, HistoryError, Policy, RangeError, Rule, Shift, Totals,
+  weekdays,
+}
+import time
+import tzdata
+
+// January 8, 2027 is a Friday.
+fn at(text: Str) -> Moment { time.parse("2027-{text}:00Z") else panic("not a time") }
+fn event(when: Str, take change: Change) -> Event { Event { at: at(when), change } }
+fn priority(when: Str, value: Str) -> Event { event(when, :reclassify([("priority", value)])) }
+
+fn help_desk() -> Policy {
+  london = tzdata.load("Europe/London") else panic("that's a zone")
+  rules = [
+    Rule { name: "urgent", when: [("priority", ["urgent"])], allowed: 2h },
+    Rule { name: "project", when: [("priority", ["project"])], allowed: 16h, on_entry: :restart },
+    Rule { name: "normal", when: [("priority", ["normal"])], allowed: 8h },
+  ]
+
+  Policy(rules, Calendar(london, [Shift { days: weekdays, opens: 9h, closes: 17h }]), [
+    "waiting", "solved",
+  ])
+}
+
+fn ticket(take events: List<Event>, opened: Moment = at("01-08T13:00")) -> Case {
+  Case { opened, status: "open", facts: [("priority", "normal")], events }
+}
+
+test "a new case is due after the weekend" {
+  report = help_desk().assess(ticket([]), at("01-08T13:00"))
+  expect report.due == at("01-11T13:00") and report.rule == "normal"
+  expect report.stretches.is_empty() and report.breaches.is_empty()
+}
+
+test "a pause and an extension both put the due moment back" {
+  case = ticket([
+    event("01-08T14:00", :status("waiting")),
+    event("01-08T16:00", :status("open")),
+    event("01-11T09:30", :extend(3h)),
+  ])
+
+  report = help_desk().assess(case, at("01-11T10:00"))
+  expect report.due == at("01-12T10:00") and report.allowed == 11h and report.used == 3h
+  expect report.totals == Totals { counted: 3h, paused: 2h, closed: 64h }
+
+  during = help_desk().assess(case, at("01-08T15:00"))
+  expect during.is_paused and during.due == at("01-11T14:00")
+}
+
+test "a rule that inherits gets the time already used" {
+  expect help_desk().assess(ticket([priority("01-08T14:00", "urgent")]), at("01-08T14:00")).due
+    == at("01-08T15:00")
+}
+
+test "a breach survives a restart" {
+  case = ticket([priority("01-08T14:00", "urgent"), priority("01-08T16:00", "project")])
+  report = help_desk().assess(case, at("01-08T16:30"))
+  expect report.breaches == [Breach { due: at("01-08T15:00"), rule: "urgent" }]
+  expect not report.is_overdue and report.due == at("01-12T16:00")
+  expect report.used == 30m and report.totals.counted == 210m and report.restarts == 1
+}
+
+test "solving or extending at the due moment is in time, and a microsecond later isn't" {
+  due = at("01-11T13:00")
+  change = each(Change.status("solved"), Change.extend(9999h))
+  expect help_desk()
+    .assess(ticket([Event { at: due, change }]), at("02-01T00:00")).breaches
+    .is_empty()
+  expect help_desk().assess(ticket([Event { at: due + 1us, change }]), at("02-01T00:00")).breaches
+    == [Breach { due, rule: "normal" }]
+}
+
+test "seconds aren't rounded away" {
+  report = help_desk().assess(ticket([], at("01-08T13:00") + 45s), at("01-08T13:02"))
+  expect report.used == 75s and report.due == at("01-11T13:00") + 45s
+}
+
+test "the weekend when the clocks go forward is an hour shorter" {
+  report = help_desk().assess(ticket([], at("03-26T13:00")), at("03-29T09:00"))
+  expect report.due == at("03-29T12:00")
+  expect report.totals == Totals { counted: 5h, closed: 63h }
+}
+
+test "a case that can't be assessed says why" {
+  now = at("01-11T10:00")
+  expect help_desk()
+    .assess(ticket([priority("01-08T14:00", "odd")]), now) fails HistoryError.no_rule(
+      at("01-08T14:00")
+    )
+
+  far = now + 24h * 365 * each(-9000, 9000)
+  expect help_desk().assess(ticket([], far), now) fails RangeError.unsupported(far)
+  expect help_desk().assess(ticket([]), far) fails RangeError.unsupported(far)
+}
+
+test "an extension past the end of dates is refused" {
+  opened = time.parse("9998-06-01T00:00:00Z") else panic("that's a time")
+  forever = Event { at: opened, change: :extend(Duration.from_seconds(Int.max_value())) }
+  expect help_desk().assess(ticket([forever, forever], opened), opened) fails RangeError.never_due
+}
