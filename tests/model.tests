@@ -1,0 +1,129 @@
+// Compares the package with a slow model, which lives through a case half an hour at a time.
+
+import deadlines { Breach, Change, Kind, Rule, Shift, SpecialDay }
+import time
+import zone { Zone }
+import ./worlds { World, pausing, tick }
+
+type Office {
+  zone: Zone,
+  shifts: List<Shift>,
+  holidays: List<time.Date>,
+  special_days: List<SpecialDay>,
+}
+
+fn Office.is_open(self, moment: Moment) -> Bool {
+  // A time that the clock shows again has already been passed.
+  shown = [0, 1, 2].map(back => @shown_at(moment - tick * back)).max() else panic("not empty")
+  [time.date(shown), time.date(shown - 24h)].any(date => @works(date, shown - date.start_of_day()))
+}
+
+fn Office.shown_at(self, moment: Moment) -> Moment { moment + 1s * @zone.offset_at(moment).seconds }
+
+fn Office.works(self, date: time.Date, since_midnight: Duration) -> Bool {
+  if @special_days.any(day => day.date == date) {
+    return @special_days.any(day => day.date == date and day.opens <= since_midnight < day.closes)
+  }
+
+  not @holidays.has(date) and @shifts.any(shift => {
+    shift.days.any(day => Int(day) + 1 == date.weekday())
+      and shift.opens <= since_midnight < shift.closes
+  })
+}
+
+// The model counts down, where the package counts up.
+type Model {
+  rules: List<Rule>,
+  rule: Rule,
+  left: Duration,
+  facts: List<(Text, Text)>,
+  status: Text = "open",
+  restarts: Int = 0,
+  is_overdue: Bool = false,
+  breaches: List<Breach> = [],
+}
+
+fn rule_for(rules: [Rule], facts: [(Text, Text)]) -> Rule {
+  rules.first_where(rule => rule.when.all(((name, values)) => {
+    facts.last_where(fact => fact.0 == name) is some(latest) and values.has(latest.1)
+  })) else panic("the last rule fits every case")
+}
+
+fn Model.apply(edit self, change: Change) {
+  match change {
+    :status(status) => @status = status
+    :extend(amount) => @left += amount
+    :reclassify(facts) => {
+      @facts.extend(facts)
+      rule = rule_for(@rules, @facts)
+      if rule.name != @rule.name and rule.on_entry is :restart {
+        @left = rule.allowed
+        @restarts += 1
+      } else {
+        @left += rule.allowed - @rule.allowed
+      }
+
+      @rule = rule
+    }
+  }
+
+  if @left > 0s { @is_overdue = false }
+}
+
+fn Model.live_through(edit self, moment: Moment, is_open: Bool) -> Kind {
+  if pausing.has(@status) { return :paused }
+  if @left <= 0s and not @is_overdue {
+    @is_overdue = true
+    @breaches.push(Breach { due: moment, rule: @rule.name })
+  }
+
+  if not is_open { return :closed }
+  @left -= tick
+  :counted
+}
+
+fn Model.due(self, office: Office, now: Moment) -> Moment {
+  if @is_overdue { return @breaches[@breaches.size - 1].due }
+
+  var due = now, left = @left
+  while left > 0s {
+    if office.is_open(due) { left -= tick }
+    due += tick
+  }
+
+  due
+}
+
+test "a report agrees with the model" (world: World) {
+  (case, now) = (world.case(), world.now())
+  office = Office {
+    zone: world.zone(),
+    shifts: world.shifts(),
+    holidays: world.holidays(),
+    special_days: world.special_days(),
+  }
+
+  rule = rule_for(world.rules(), case.facts)
+  var model = Model { rules: world.rules(), rule, left: rule.allowed, facts: case.facts }
+  var lived = List<(Kind, Text, Text, Int)>(), moment = case.opened
+  loop {
+    for event in case.events {
+      if event.at == moment { model.apply(event.change) }
+    }
+
+    if moment == now { break }
+    kind = model.live_through(moment, office.is_open(moment))
+    lived.push((kind, model.status, model.rule.name, model.restarts))
+    moment += tick
+  }
+
+  report = world.policy().assess(case, now)
+  expect report.due == model.due(office, now)
+  expect report.breaches == model.breaches
+  expect report.allowed - report.used == model.left
+  expect report.is_overdue == model.is_overdue and report.is_paused == pausing.has(model.status)
+  expect report.rule == model.rule.name and report.restarts == model.restarts
+  expect lived == report.stretches.flat_map(each => {
+    List.filled((each.to - each.from) / tick, (each.kind, each.status, each.rule, each.restarts))
+  })
+}
