@@ -2,7 +2,7 @@
 
 import ./account { Stretch, Totals, fills, stretches_of, time_in, totals_of }
 import ./history { Period, covers }
-import ./stopwatch { Breach }
+import ./stopwatch { Breach, breaches_in, due_after }
 import ./timetable { Timetable }
 
 pub data Report {
@@ -35,6 +35,11 @@ pub fn report_on(periods: [Period], timetable: Timetable) -> Report? {
   proved require periods.size > 0 and covers(periods, periods[0].from, periods[periods.size - 1].to)
   claim if result is some(report) {
     adds_up(report, periods[0].from, periods[periods.size - 1].to)
+  }
+
+  claim if result is some(report) {
+    report.breaches == breaches_in(periods, timetable)
+      and report.due == due_after(periods, timetable)
   }
 
   Period { to: now, terms, .. } = periods[periods.size - 1]

@@ -102,3 +102,8 @@ pub spec fn breaches_in(periods: [Period], timetable: Timetable) -> [Breach] {
     else return breaches_in(earlier, timetable)
   breaches_in(earlier, timetable) + [Breach { due, rule: last.terms.rule }]
 }
+
+pub spec fn due_after(periods: [Period], timetable: Timetable) -> Moment? {
+  last = try periods.last()
+  watch_after(periods, timetable).due(last.terms.allowed, last.to, timetable)
+}
