@@ -1,5 +1,6 @@
 // The laws in proved.stet, tried on whole cases with real calendars.
 
+import deadlines { Case, Event }
 import ./worlds { Act, Ticks, World }
 
 test "a breach survives whatever happens next" (world: World, next: List<(Ticks, Act)>) {
@@ -12,4 +13,30 @@ test "a breach survives whatever happens next" (world: World, next: List<(Ticks,
 
   // Looking back from the longer history gives the same breaches too.
   expect later.policy().assess(later.case(), world.now()).breaches == before.breaches
+}
+
+test "a pause never brings the due moment closer" (world: World, delay: u8, length: u8) {
+  case = world.case()
+  from = case.opened + 17m * delay
+  to = from + 17m * length
+
+  // Other changes of status would end the pause, so the last of them waits until it's over.
+  status = case.events
+      .filter_map(event => if event.at <= to and event.change is :status(name) {
+        name
+      } else {
+        none
+      })
+      .last()
+    else case.status
+  kept = case.events.filter(event => not (event.change is :status(_) and from <= event.at <= to))
+  pause = [
+    Event { at: from, change: :status("waiting") },
+    Event { at: to, change: :status(status) },
+  ]
+
+  usual = world.policy().assess(case, world.now())
+  paused = world.policy().assess(Case { ..case, events: kept + pause }, world.now())
+  expect paused.due >= usual.due
+  expect usual.breaches.size > 0 or paused.breaches.is_empty()
 }
