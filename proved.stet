@@ -1,13 +1,9 @@
 // Laws that compare two histories of one case. This file is only here for its proofs.
 
-import ./src/history { Period, covers }
+import ./src/history { Period, is_history }
 import ./src/report { report_on }
 import ./src/stopwatch { Stopwatch, breaches_in, due_after, watch_after }
 import ./src/timetable { Timetable, open_time_adds_up }
-
-spec fn is_history(periods: [Period]) -> Bool {
-  periods.size > 0 and covers(periods, periods[0].from, periods[periods.size - 1].to)
-}
 
 // Whether `later` is the same history seen later: its last period may have gone on, and anything at
 // all may have followed.

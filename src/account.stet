@@ -1,6 +1,6 @@
 // The account of where a case's time went.
 
-import ./history { Period, Terms, covers }
+import ./history { Period, Terms, is_history }
 import ./timetable { Timetable, length }
 
 // Time in a status that stops the clock is paused, whether or not the calendar is open.
@@ -14,13 +14,16 @@ pub data Totals { counted: Duration = 0s, paused: Duration = 0s, closed: Duratio
 
 // Cuts the periods wherever the calendar opens or closes while the clock is running.
 pub fn stretches_of(periods: [Period], timetable: Timetable) -> List<Stretch> {
-  proved require periods.size > 0 and covers(periods, periods[0].from, periods[periods.size - 1].to)
+  proved require is_history(periods)
   claim fills(result, periods[0].from, periods[periods.size - 1].to)
   claim every stretch in result {
     any period in periods { is_part_of(stretch, period, timetable) }
   }
 
   claim time_in(result, :counted) == periods.sum(period => chargeable(period, timetable))
+  claim every restarts: Int {
+    counted_since(result, restarts) == chargeable_since(periods, restarts, timetable)
+  }
 
   var stretches = List<Stretch>()
   for index, period in periods {
@@ -32,6 +35,10 @@ pub fn stretches_of(periods: [Period], timetable: Timetable) -> List<Stretch> {
     invariant time_in(stretches, :counted)
       == periods[..index].sum(each => chargeable(each, timetable))
 
+    invariant every restarts: Int {
+      counted_since(stretches, restarts) == chargeable_since(periods[..index], restarts, timetable)
+    }
+
     stretches.append(cut(period, timetable))
   }
 
@@ -42,6 +49,10 @@ fn cut(period: Period, timetable: Timetable) -> List<Stretch> {
   claim fills(result, period.from, period.to)
   claim every stretch in result { is_part_of(stretch, period, timetable) }
   claim time_in(result, :counted) == chargeable(period, timetable)
+  claim every restarts: Int {
+    counted_since(result, restarts)
+      == if period.terms.restarts == restarts { time_in(result, :counted) } else { 0 }
+  }
 
   if period.from == period.to { return [] }
   if period.terms.is_paused {
@@ -108,6 +119,19 @@ pub spec fn time_in(stretches: [Stretch], kind: Kind) -> Int {
 
 pub spec fn chargeable(period: Period, timetable: Timetable) -> Int {
   if period.terms.is_paused { 0 } else { timetable.open_time(period.from, period.to) }
+}
+
+// The time that's counted between this restart and the next, if there is one.
+pub spec fn counted_since(stretches: [Stretch], restarts: Int) -> Int {
+  stretches.sum(each => if each.kind is :counted and each.restarts == restarts {
+    each.to.micros() - each.from.micros()
+  } else {
+    0
+  })
+}
+
+pub spec fn chargeable_since(periods: [Period], restarts: Int, timetable: Timetable) -> Int {
+  periods.sum(each => if each.terms.restarts == restarts { chargeable(each, timetable) } else { 0 })
 }
 
 // Whether the stretches run from one moment to another, with no gap or overlap.

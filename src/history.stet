@@ -35,7 +35,10 @@ pub data Period { from: Moment, to: Moment, terms: Terms } where from <= to
 // yet, so they're left out.
 pub fn periods_of(case: Case, rules: [Rule], pausing: [Text], now: Moment) -> List<Period>
     fails HistoryError {
-  claim if succeeds { covers(result, case.opened, now) }
+  claim if succeeds {
+    is_history(result) and result[0].from == case.opened and result[result.size - 1].to == now
+  }
+
   claim if succeeds {
     every period in result { period.terms.is_paused == pausing.has(period.terms.status) }
   }
@@ -100,10 +103,10 @@ fn Standing.terms(self, rules: [Rule], pausing: [Text]) -> Terms {
   }
 }
 
-// Whether the periods run from one moment to another, with no gap or overlap.
-pub spec fn covers(periods: [Period], from: Moment, to: Moment) -> Bool {
-  periods.size > 0
-    and periods[0].from == from
-    and periods[periods.size - 1].to == to
-    and every i in 1..periods.size { periods[i - 1].to == periods[i].from }
+// Whether the periods follow one another with no gap or overlap, and no restart is ever undone.
+pub spec fn is_history(periods: [Period]) -> Bool {
+  periods.size > 0 and every i in 1..periods.size {
+    periods[i - 1].to == periods[i].from
+      and periods[i - 1].terms.restarts <= periods[i].terms.restarts
+  }
 }

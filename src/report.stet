@@ -1,8 +1,10 @@
 // Puts the stopwatch and the account together into one answer.
 
-import ./account { Stretch, Totals, fills, stretches_of, time_in, totals_of }
-import ./history { Period, covers }
-import ./stopwatch { Breach, breaches_in, due_after }
+import ./account {
+  Stretch, Totals, chargeable_since, counted_since, fills, stretches_of, time_in, totals_of,
+}
+import ./history { Period, is_history }
+import ./stopwatch { Breach, breaches_in, due_after, watch_after }
 import ./timetable { Timetable }
 
 pub data Report {
@@ -32,15 +34,27 @@ pub data Report {
 // Reports on a case as it is at the end of its last period. Returns none if the timetable ends
 // before the case is due.
 pub fn report_on(periods: [Period], timetable: Timetable) -> Report? {
-  proved require periods.size > 0 and covers(periods, periods[0].from, periods[periods.size - 1].to)
-  claim if result is some(report) {
-    adds_up(report, periods[0].from, periods[periods.size - 1].to)
-  }
+  spec last = periods[periods.size - 1]
 
+  proved require is_history(periods)
   claim if result is some(report) {
-    report.breaches == breaches_in(periods, timetable)
+    adds_up(report, periods[0].from, last.to)
+      and report.allowed == last.terms.allowed
+      and report.used.micros() == counted_since(report.stretches, report.restarts)
+      and is_rightly_due(report, last.to, timetable)
+      and report.breaches == breaches_in(periods, timetable)
       and report.due == due_after(periods, timetable)
   }
+
+  // A timetable that holds all the time allowed is long enough.
+  claim if result is none {
+    every moment: Moment {
+      timetable.open_time(last.to, moment) < last.terms.allowed.micros()
+    }
+  }
+
+  proof overdue_means_breached(periods, timetable)
+  proof used_is_what_was_charged(periods, timetable)
 
   Period { to: now, terms, .. } = periods[periods.size - 1]
   (watch, breaches) = stopwatch.run(periods, timetable)
@@ -66,4 +80,43 @@ pub spec fn adds_up(report: Report, opened: Moment, now: Moment) -> Bool {
     and report.totals.counted.micros() == time_in(report.stretches, :counted)
     and report.totals.paused.micros() == time_in(report.stretches, :paused)
     and report.totals.closed.micros() == time_in(report.stretches, :closed)
+}
+
+spec fn is_rightly_due(report: Report, now: Moment, timetable: Timetable) -> Bool {
+  left = report.allowed.micros() - report.used.micros()
+  if report.is_overdue {
+    left <= 0 and report.due < now and report.breaches.last()?.due == report.due
+  } else if left > 0 {
+    timetable.is_used_up_at(now, left, report.due)
+  } else {
+    report.due == now
+  }
+}
+
+proof fn overdue_means_breached(periods: [Period], timetable: Timetable) {
+  require is_history(periods)
+  claim if watch_after(periods, timetable).overdue_since is some(since) {
+    since < periods[periods.size - 1].to
+      and watch_after(periods, timetable).used >= periods[periods.size - 1].terms.allowed
+      and breaches_in(periods, timetable).last()?.due == since
+  }
+
+  if periods.size > 1 {
+    overdue_means_breached(periods[..periods.size - 1], timetable)
+  }
+}
+
+proof fn used_is_what_was_charged(periods: [Period], timetable: Timetable) {
+  spec last = periods[periods.size - 1]
+  spec watch = watch_after(periods, timetable)
+
+  require is_history(periods)
+
+  claim watch.used.micros() == chargeable_since(periods, last.terms.restarts, timetable)
+  claim watch.restarts == last.terms.restarts and watch.used <= last.to - periods[0].from
+  claim every period in periods { period.terms.restarts <= last.terms.restarts }
+
+  if periods.size > 1 {
+    used_is_what_was_charged(periods[..periods.size - 1], timetable)
+  }
 }
