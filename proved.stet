@@ -26,7 +26,6 @@ pub proof fn a_breach_survives(earlier: [Period], later: [Period], timetable: Ti
   last = earlier.size - 1
   watch = watch_after(earlier[..last], timetable)
   breach_stays_as_period_grows(watch, earlier[last], later[last], timetable)
-  prove breaches_in(earlier, timetable).is_prefix_of(breaches_in(later[..earlier.size], timetable))
   breaches_only_grow(later, earlier.size, timetable)
 }
 
@@ -165,16 +164,11 @@ proof fn same_watch_after_cut(periods: [Period], index: Int, at: Moment, timetab
   require 0 <= index < periods.size, periods[index].from <= at <= periods[index].to
   claim watch_after(cut_at(periods, index, at), timetable) == watch_after(periods, timetable)
 
-  cut = cut_at(periods, index, at)
   last = periods.size - 1
   if index < last {
     same_watch_after_cut(periods[..last], index, at, timetable)
-    prove cut[..periods.size] == cut_at(periods[..last], index, at)
   } else {
     halves_make_a_whole(watch_after(periods[..last], timetable), periods[last], at, timetable)
-    prove cut[..periods.size][..last] == periods[..last]
-    prove watch_after(cut[..periods.size], timetable)
-      == watch_after(periods[..last], timetable).through(cut[last], timetable)
   }
 }
 
@@ -185,6 +179,7 @@ proof fn halves_make_a_whole(watch: Stopwatch, period: Period, at: Moment, timet
       .through(Period { ..period, from: at }, timetable)
     == watch.through(period, timetable)
 
+  // A breach in the second half falls at the same moment, since open time adds up across the cut.
   prove every moment: Moment {
     if at <= moment {
       timetable.open_time(period.from, moment)

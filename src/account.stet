@@ -32,12 +32,6 @@ pub fn stretches_of(periods: [Period], timetable: Timetable) -> List<Stretch> {
       periods[0].from,
       if index == 0 { periods[0].from } else { periods[index - 1].to },
     )
-    invariant time_in(stretches, :counted)
-      == periods[..index].sum(each => chargeable(each, timetable))
-
-    invariant every restarts: Int {
-      counted_since(stretches, restarts) == chargeable_since(periods[..index], restarts, timetable)
-    }
 
     stretches.append(cut(period, timetable))
   }

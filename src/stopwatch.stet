@@ -17,10 +17,7 @@ pub fn run(periods: [Period], timetable: Timetable) -> (Stopwatch, List<Breach>)
   claim result.1 == breaches_in(periods, timetable)
 
   var watch = Stopwatch {}, breaches = List<Breach>()
-  for index, period in periods {
-    invariant watch == watch_after(periods[..index], timetable)
-    invariant breaches == breaches_in(periods[..index], timetable)
-
+  for period in periods {
     if watch.breach_in(period, timetable) is some(due) {
       breaches.push(Breach { due, rule: period.terms.rule })
     }

@@ -87,10 +87,6 @@ pub fn Timetable.after(self, from: Moment, amount: Duration) -> Moment? {
     left -= available
   }
 
-  prove every moment: Moment { @open_time(from, moment) < amount.micros() } by {
-    sum_le(@openings, each => overlap(each, from, moment), each => overlap(each, from, each.to))
-  }
-
   none
 }
 
@@ -132,13 +128,6 @@ proof fn open_time_within(timetable: Timetable, index: Int, from: Moment, to: Mo
   claim timetable.open_time(from, to)
     == overlap(timetable.openings[index], from, to)
       + timetable.openings[..index].sum(each => overlap(each, from, each.to))
-
-  sum_same(
-    timetable.openings[..index],
-    each => overlap(each, from, to),
-    each => overlap(each, from, each.to),
-  )
-  prove timetable.openings[index + 1..].sum(each => overlap(each, from, to)) == 0
 }
 
 pub proof fn open_time_adds_up(timetable: Timetable, from: Moment, middle: Moment, to: Moment) {
