@@ -1,7 +1,8 @@
 // Puts the stopwatch and the account together into one answer.
 
 import ./account {
-  Stretch, Totals, chargeable_since, counted_since, fills, stretches_of, time_in, totals_of,
+  Stretch, Totals, chargeable, chargeable_since, counted_since, fills, is_part_of, stretches_of,
+  time_in, totals_of,
 }
 import ./history { Period, is_history }
 import ./stopwatch { Breach, breaches_in, due_after, watch_after }
@@ -18,7 +19,7 @@ pub data Report {
   restarts: Int,
 
   // If the case is overdue, this is when it became so. Otherwise it's when the time will run out
-  // if the clock runs from now on, so it keeps moving back during a pause.
+  // if the clock runs from now on, so it keeps getting later during a pause.
   due: Moment,
   is_overdue: Bool,
   is_paused: Bool,
@@ -44,6 +45,14 @@ pub fn report_on(periods: [Period], timetable: Timetable) -> Report? {
       and is_rightly_due(report, last.to, timetable)
       and report.breaches == breaches_in(periods, timetable)
       and report.due == due_after(periods, timetable)
+  }
+
+  // All the open time in which the clock ran is counted, and no other time is.
+  claim if result is some(report) {
+    report.totals.counted.micros() == periods.sum(period => chargeable(period, timetable))
+      and every stretch in report.stretches {
+        any period in periods { is_part_of(stretch, period, timetable) }
+      }
   }
 
   // A timetable that holds all the time allowed is long enough.
