@@ -14,3 +14,15 @@
 4. We get all the working time that we're allowed, and no more: the due moment is when it runs out.
 5. We're never charged for time when the clock was stopped or we were closed.
 6. A case gets the first rule in the table that fits its facts.
+
+## Other rules
+- Stopping the clock or extending at the due moment itself is in time. Any later is a breach, even outside working hours.
+- Time that runs out at closing is due then, and not at the next opening.
+- A case is never breached while its clock is stopped. If it has no time left, it's due as soon as the clock runs, even outside working hours.
+- An overdue case stays overdue, with the same due moment, until a change leaves it some time. If that runs out too, it's a second breach.
+- Events at the same moment apply in the order that they're listed. Facts that change together belong in one event, or the rule in between can restart the clock.
+- Breaches are worked out from the history and the policy, so a backdated event, or a changed rule or calendar, can alter them.
+- Facts and statuses are compared exactly, including their case. A fact that a case doesn't have fits no condition on it.
+- Rules need different names, and have to allow some time. A calendar needs at least one weekly shift.
+- A holiday cancels the shifts that open on it, but not the end of the previous night's. Special days replace a date's shifts, even on a holiday.
+- Opening hours are read to the millisecond. A time that the clocks skip means the moment of the jump, and one that they repeat means its first showing.
