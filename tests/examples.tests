@@ -101,3 +101,14 @@ test "an extension past the end of dates is refused" {
   forever = Event { at: opened, change: :extend(Duration.from_seconds(Int.max_value())) }
   expect help_desk().assess(ticket([forever, forever], opened), opened) fails RangeError.never_due
 }
+
+test "a case that's opened in a pausing status starts with its clock stopped" {
+  case = Case { ..ticket([event("01-08T15:00", :status("open"))]), status: "waiting" }
+  report = help_desk().assess(case, at("01-08T16:00"))
+  expect report.totals == Totals { counted: 1h, paused: 2h } and report.due == at("01-11T15:00")
+}
+
+test "every opening fact counts, and one that's listed twice has its last value" {
+  facts: List<(Text, Text)> = [("plan", "free"), ("priority", "normal"), ("priority", "urgent")]
+  expect help_desk().assess(Case { ..ticket([]), facts }, at("01-08T13:00")).rule == "urgent"
+}

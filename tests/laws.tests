@@ -1,18 +1,18 @@
 // The laws in proved.stet, tried on whole cases with real calendars.
 
 import deadlines { Case, Event }
-import ./worlds { Act, Ticks, World }
+import ./worlds { Step, World, ranked_events, tick }
 
-test "a breach survives whatever happens next" (world: World, next: List<(Ticks, Act)>) {
-  before = world.policy().assess(world.case(), world.now())
+test "a breach survives whatever happens next" (world: World, next: List<Step>) {
+  (case, now) = (world.case(), world.now())
+  before = world.policy().assess(case, now)
 
-  // The act that marks the first report does nothing.
-  later = World { ..world, acts: world.acts + [(world.last_wait, Act.extend(0))] + next }
-  after = later.policy().assess(later.case(), later.now())
+  later = Case { ..case, events: case.events + ranked_events(next, now).map(each => each.1) }
+  after = world.policy().assess(later, now + tick * (next.sum(step => step.wait) + world.last_wait))
   expect after.breaches.first_items(before.breaches.size) == before.breaches
 
   // Looking back from the longer history gives the same breaches too.
-  expect later.policy().assess(later.case(), world.now()).breaches == before.breaches
+  expect world.policy().assess(later, now).breaches == before.breaches
 }
 
 test "a pause never brings the due moment closer" (world: World, delay: u8, length: u8) {
@@ -22,6 +22,7 @@ test "a pause never brings the due moment closer" (world: World, delay: u8, leng
 
   // Other changes of status would end the pause, so the last of them waits until it's over.
   status = case.events
+      .sorted_by(event => event.at)
       .filter_map(event => if event.at <= to and event.change is :status(name) {
         name
       } else {

@@ -37,7 +37,7 @@ type Model {
   rule: Rule,
   left: Duration,
   facts: List<(Text, Text)>,
-  status: Text = "open",
+  status: Text,
   restarts: Int = 0,
   is_overdue: Bool = false,
   breaches: List<Breach> = [],
@@ -104,7 +104,14 @@ test "a report agrees with the model" (world: World) {
   }
 
   rule = rule_for(world.rules(), case.facts)
-  var model = Model { rules: world.rules(), rule, left: rule.allowed, facts: case.facts }
+  var model = Model {
+    rules: world.rules(),
+    rule,
+    left: rule.allowed,
+    facts: case.facts,
+    status: case.status,
+  }
+
   var lived = List<(Kind, Text, Text, Int)>(), moment = case.opened
   loop {
     for event in case.events {

@@ -11,7 +11,14 @@ pub type Ticks = Int where 0 <= it <= 47
 pub type Status = open | working | waiting | solved
 pub type Priority = low | high | urgent
 pub type Plan = free | gold
-pub type Act = status(Status) | priority(Priority) | plan(Plan) | extend(Ticks)
+pub type Fact = priority(Priority) | plan(Plan)
+
+// There may be none, or the same fact twice.
+pub type Facts = List<Fact> where it.size <= 4
+pub type Act = status(Status) | reclassify(Facts) | set(Fact) | extend(Ticks)
+
+// An act comes after a wait. Events are listed by their `rank`, so they may be in any order.
+pub data Step { wait: Ticks, act: Act, rank: u8 }
 
 // Each of these starts a day or two before the clocks change.
 pub table Place | name_of_zone: Str     | start: Str {
@@ -19,6 +26,7 @@ pub table Place | name_of_zone: Str     | start: Str {
   autumn        | "America/New_York"    | "2027-11-06T12:00:00Z"
   midnight      | "America/Havana"      | "2027-03-13T12:00:00Z"
   half_hour     | "Australia/Lord_Howe" | "2027-04-02T12:00:00Z"
+  whole_day     | "Pacific/Apia"        | "2011-12-28T12:00:00Z"
 }
 
 pub data Span { opens: Ticks, extra: Ticks }
@@ -34,16 +42,29 @@ pub data World {
   allowances: [Ticks; 4],
   restarting: [Bool; 4],
 
-  // Each act comes after a wait, and so does the report.
-  acts: List<(Ticks, Act)>,
+  // The case opens this long after its place's start, with this status and these facts.
+  delay: (Ticks, Ticks),
+  status: Status,
+  facts: Facts,
+
+  // The report comes a wait after `steps`, so `later_steps` are at that moment or still to come.
+  steps: List<Step>,
   last_wait: Ticks,
+  later_steps: List<Step>,
 }
 
 pub const pausing: List<Text> = ["waiting", "solved"]
 
 pub fn World.zone(self) -> Zone { tzdata.load(@place.name_of_zone) else panic("that's a zone") }
-pub fn World.opened(self) -> Moment { time.parse(@place.start) else panic("that's a time") }
-pub fn World.now(self) -> Moment { @opened() + tick * (@acts.sum(act => act.0) + @last_wait) }
+
+pub fn World.opened(self) -> Moment {
+  start = time.parse(@place.start) else panic("that's a time")
+  start + tick * (@delay.0 + @delay.1)
+}
+
+pub fn World.now(self) -> Moment {
+  @opened() + tick * (@steps.sum(step => step.wait) + @last_wait)
+}
 
 fn World.date(self, offset: DayOffset) -> time.Date { time.date(@opened() + offset * 24h) }
 fn Span.from(self) -> Duration { tick * @opens }
@@ -89,20 +110,33 @@ pub fn World.policy(self) -> Policy {
 }
 
 pub fn World.case(self) -> Case {
-  var events = List<Event>(), at = @opened()
-  for (wait, act) in @acts {
-    at += tick * wait
-    events.push(Event { at, change: change_for(act) })
+  ranked = ranked_events(@steps, @opened()) + ranked_events(@later_steps, @now())
+  events = ranked.sorted_by(each => each.0).map(each => each.1)
+  Case { opened: @opened(), status: @status.name, facts: @facts.map(pair_for), events }
+}
+
+pub fn ranked_events(steps: [Step], from: Moment) -> List<(u8, Event)> {
+  var events = List<(u8, Event)>(), at = from
+  for step in steps {
+    at += tick * step.wait
+    events.push((step.rank, Event { at, change: change_for(step.act) }))
   }
 
-  Case { opened: @opened(), status: "open", facts: [("priority", "low")], events }
+  events
 }
 
 fn change_for(act: Act) -> Change {
   match act {
     :status(status) => :status(status.name)
-    :priority(priority) => :reclassify([("priority", priority.name)])
-    :plan(plan) => :reclassify([("plan", plan.name)])
+    :reclassify(facts) => :reclassify(facts.map(pair_for))
+    :set(fact) => :reclassify([pair_for(fact)])
     :extend(ticks) => :extend(tick * ticks)
+  }
+}
+
+fn pair_for(fact: Fact) -> (Text, Text) {
+  match fact {
+    :priority(priority) => ("priority", priority.name)
+    :plan(plan) => ("plan", plan.name)
   }
 }
