@@ -83,6 +83,12 @@ test "shifts that go round the clock leave no gap in any zone" {
   expect timetable_of(calendar, from, to, 0s).between(from, to) == [Opening { from, to }]
 }
 
+test "a calendar that's always open has no gap in a whole leap year" {
+  (from, to) = (at("2028-01-01T00:00"), at("2029-01-01T00:00"))
+  expect timetable_of(Calendar.always_open(), from, to, 0s).between(from, to)
+    == [Opening { from, to }]
+}
+
 test "a timetable holds the spare time, even where shifts overlap" {
   calendar = Calendar(Zone.new_utc(), [office, office, Shift { ..office, opens: 12h }])
   now = at("2027-01-08T16:00")

@@ -1,6 +1,6 @@
 // Compares the package with a slow model, which lives through a case half an hour at a time.
 
-import deadlines { Breach, Change, Kind, Rule, Shift, SpecialDay }
+import deadlines { Breach, Calendar, Change, Kind, Policy, Rule, Shift, SpecialDay, Weekday }
 import time
 import zone { Zone }
 import ./worlds { World, pausing, tick }
@@ -95,7 +95,6 @@ fn Model.due(self, office: Office, now: Moment) -> Moment {
 }
 
 test "a report agrees with the model" (world: World) {
-  (case, now) = (world.case(), world.now())
   office = Office {
     zone: world.zone(),
     shifts: world.shifts(),
@@ -103,6 +102,17 @@ test "a report agrees with the model" (world: World) {
     special_days: world.special_days(),
   }
 
+  compare(world, world.policy(), office)
+}
+
+test "a report agrees with the model if the calendar is always open" (world: World) {
+  shifts = [Shift { days: Weekday.all, opens: 0s, closes: 24h }]
+  office = Office { zone: Zone.new_utc(), shifts, holidays: [], special_days: [] }
+  compare(world, Policy(world.rules(), Calendar.always_open(), pausing), office)
+}
+
+fn compare(world: World, policy: Policy, office: Office) {
+  (case, now) = (world.case(), world.now())
   rule = rule_for(world.rules(), case.facts)
   var model = Model {
     rules: world.rules(),
@@ -124,7 +134,7 @@ test "a report agrees with the model" (world: World) {
     moment += tick
   }
 
-  report = world.policy().assess(case, now)
+  report = policy.assess(case, now)
   expect report.due == model.due(office, now)
   expect report.breaches == model.breaches
   expect report.allowed - report.used == model.left

@@ -32,13 +32,16 @@ pub table Place | name_of_zone: Str     | start: Str {
 pub data Span { opens: Ticks, extra: Ticks }
 pub type DayOffset = Int where 0 <= it <= 5
 
+// With many more, the calendar would hardly ever close.
+pub type ExtraShifts = List<(Weekday, Span)> where it.size <= 4
+
 pub data World {
   place: Place,
   daily: Span,
   days_off: (Weekday, Weekday),
-  extra_shift: (Weekday, Span)?,
-  holiday: DayOffset?,
-  special_day: (DayOffset, Span)?,
+  extra_shifts: ExtraShifts,
+  holiday_offsets: List<DayOffset>,
+  special_spans: List<(DayOffset, Span)>,
   allowances: [Ticks; 4],
   restarting: [Bool; 4],
 
@@ -73,20 +76,19 @@ fn Span.to(self) -> Duration { tick * (@opens + @extra + 1) }
 pub fn World.shifts(self) -> List<Shift> {
   days = Weekday.all.filter(day => day != @days_off.0 and day != @days_off.1)
   var shifts: List<Shift> = [Shift { days, opens: @daily.from(), closes: @daily.to() }]
-  if @extra_shift is some((day, span)) {
+  for (day, span) in @extra_shifts {
     shifts.push(Shift { days: [day], opens: span.from(), closes: span.to() })
   }
 
   shifts
 }
 
-pub fn World.holidays(self) -> List<time.Date> {
-  if @holiday is some(offset) { [@date(offset)] } else { [] }
-}
+pub fn World.holidays(self) -> List<time.Date> { @holiday_offsets.map(offset => @date(offset)) }
 
 pub fn World.special_days(self) -> List<SpecialDay> {
-  (offset, span) = @special_day else return []
-  [SpecialDay { date: @date(offset), opens: span.from(), closes: span.to() }]
+  @special_spans.map(((offset, span)) => {
+    SpecialDay { date: @date(offset), opens: span.from(), closes: span.to() }
+  })
 }
 
 pub fn World.rules(self) -> List<Rule> {
