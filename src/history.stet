@@ -1,5 +1,10 @@
 // A case's dated history, and the periods that its events divide it into.
 
+import ./history_spec {
+  extended_after, fact_after, last_value, restarts_after, rule_after, status_after, latest,
+  makes_sense,
+}
+import ./event_order { by_time, happened }
 import ./rules { Rule, pick }
 
 // `status` and `facts` are those that the case was opened with. Events may be in any order, and
@@ -35,6 +40,13 @@ pub data Period { from: Moment, to: Moment, terms: Terms } where from <= to
 // yet, so they're left out.
 pub fn periods_of(case: Case, rules: [Rule], pausing: [Text], now: Moment) -> List<Period>
     fails HistoryError {
+  spec events = happened(case, now)
+
+  claim succeeds == (case.opened <= now and makes_sense(case, events, rules))
+  claim if succeeds {
+    result == history_spec.periods_after(case, events, rules, pausing, now)
+  }
+
   claim if succeeds {
     is_history(result) and result[0].from == case.opened and result[result.size - 1].to == now
   }
@@ -43,19 +55,46 @@ pub fn periods_of(case: Case, rules: [Rule], pausing: [Text], now: Moment) -> Li
     every period in result { period.terms.is_paused == pausing.has(period.terms.status) }
   }
 
+  proof event_order.earlier_events_come_first(by_time(case.events), now)
+  proof history_spec.start_makes_sense(case, events, 0, rules)
+
   if now < case.opened { fail :before_opening(now) }
 
   var standing = Standing(case, rules), periods = List<Period>(), from = case.opened
-  for event in case.events.sorted_by(each => each.at) {
+  for done, event in in_order(case.events) {
+    invariant done <= events.size
+    invariant standing.follows_from(case, events[..done], rules)
+    invariant makes_sense(case, events[..done], rules)
+    invariant from == latest(case, events[..done]) and case.opened <= from <= now
+    invariant periods
+      == if done == 0 {
+        []
+      } else {
+        history_spec.periods_after(case, events[..done - 1], rules, pausing, from)
+      }
+
     if event.at > now { break }
+    prove done < events.size
+      and events[done] == event
+      and events[..done + 1] == events[..done] + [event]
+    proof history_spec.start_makes_sense(case, events, done + 1, rules)
     if event.at < from { fail :before_opening(event.at) }
     periods.push(Period { from, to: event.at, terms: standing.terms(rules, pausing) })
-    standing.apply(event, rules)
+    standing.apply(event, rules, proof_only(case), proof_only(events[..done + 1]))
     from = event.at
   }
 
   periods.push(Period { from, to: now, terms: standing.terms(rules, pausing) })
   periods
+}
+
+fn in_order(events: [Event]) -> List<Event> {
+  claim result == by_time(events)
+
+  sorted = events.sorted_by(each => each.at)
+  proof event_order.by_time_is_stable(events)
+  proof stable_sorts_agree(sorted, by_time(events), events, (a, b) => a.at < b.at)
+  sorted
 }
 
 // Where a case stands after some of its events. `rule` is a position in the table.
@@ -68,12 +107,28 @@ type Standing {
 }
 
 fn Standing.new(case: Case, rules: [Rule]) -> Standing fails HistoryError {
-  facts = Map.of_pairs(case.facts)
+  claim if succeeds { result.follows_from(case, [], rules) }
+  claim fails == (rule_after(case, [], rules) is none)
+
+  var facts = Map<Text, Text>()
+  set_facts(edit facts, case.facts)
   rule = pick(rules, facts) else fail :no_rule(case.opened)
   Standing { status: case.status, facts, rule }
 }
 
-fn Standing.apply(edit self, event: Event, rules: [Rule]) fails HistoryError {
+fn Standing.apply(
+  edit self,
+  event: Event,
+  rules: [Rule],
+  case: ProofOnly<Case>,
+  events: ProofOnly<List<Event>>,
+) fails HistoryError {
+  proved require events.last() == event and @follows_from(case, events[..events.size - 1], rules)
+  claim if succeeds { @follows_from(case, events, rules) }
+  claim fails
+    == (rule_after(case, events, rules) is none
+      or (event.change is :extend(amount) and amount < 0s))
+
   match event.change {
     :status(status) => @status = status
     :extend(amount) => {
@@ -81,7 +136,7 @@ fn Standing.apply(edit self, event: Event, rules: [Rule]) fails HistoryError {
       @extended += amount
     }
     :reclassify(facts) => {
-      for (fact, value) in facts { @facts[fact] = value }
+      set_facts(edit @facts, facts)
       rule = pick(rules, @facts) else fail :no_rule(event.at)
       if rule != @rule and rules[rule].on_entry is :restart {
         @restarts += 1
@@ -91,6 +146,28 @@ fn Standing.apply(edit self, event: Event, rules: [Rule]) fails HistoryError {
       @rule = rule
     }
   }
+}
+
+fn set_facts(edit facts: Map<Text, Text>, changes: [(Text, Text)]) {
+  claim every name: Text {
+    facts.get(name) == (last_value(changes, name) else (old facts).get(name))
+  }
+
+  for done, (fact, value) in changes {
+    invariant every name: Text {
+      facts.get(name) == (last_value(changes[..done], name) else (old facts).get(name))
+    }
+
+    facts[fact] = value
+  }
+}
+
+spec fn Standing.follows_from(self, case: Case, events: [Event], rules: [Rule]) -> Bool {
+  @status == status_after(case, events)
+    and rule_after(case, events, rules) == @rule
+    and @extended == extended_after(case, events, rules)
+    and @restarts == restarts_after(case, events, rules)
+    and every name: Text { @facts.get(name) == fact_after(case, events, name) }
 }
 
 fn Standing.terms(self, rules: [Rule], pausing: [Text]) -> Terms {

@@ -1,0 +1,76 @@
+// The order in which events apply, written for claims.
+
+import ./history { Case, Event }
+
+// The events up to and including `now`, in order.
+pub spec fn happened(case: Case, now: Moment) -> [Event] {
+  claim is_in_order(result)
+  claim every event in result { event.at <= now }
+
+  up_to(by_time(case.events), now)
+}
+
+// Each event goes after all those that are listed before it and aren't later than it.
+pub spec fn by_time(events: [Event]) -> [Event] {
+  claim result.size == events.size
+  claim is_in_order(result)
+
+  last = events.last() else return []
+  others = by_time(events[..events.size - 1])
+  up_to(others, last.at) + [last] + others.filter(event => event.at > last.at)
+}
+
+pub spec fn up_to(events: [Event], moment: Moment) -> [Event] {
+  events.filter(event => event.at <= moment)
+}
+
+pub spec fn is_in_order(events: [Event]) -> Bool {
+  every j in 0..events.size {
+    every i in 0..j { events[i].at <= events[j].at }
+  }
+}
+
+pub proof fn earlier_events_come_first(events: [Event], moment: Moment) {
+  spec count = up_to(events, moment).size
+
+  require is_in_order(events)
+
+  claim count <= events.size and up_to(events, moment) == events[..count]
+  claim events.filter(event => event.at > moment) == events[count..]
+  claim every index, event in events { (index < count) == (event.at <= moment) }
+
+  if events.size > 0 { earlier_events_come_first(events[..events.size - 1], moment) }
+}
+
+// Where each event in `by_time` was listed.
+spec fn sources(events: [Event]) -> [Int] {
+  claim result.size == events.size
+  claim every source in result { 0 <= source < events.size }
+
+  last = events.last() else return []
+  others = sources(events[..events.size - 1])
+  place = up_to(by_time(events[..events.size - 1]), last.at).size
+  others[..place] + [events.size - 1] + others[place..]
+}
+
+proof fn sources_are_right(events: [Event]) {
+  spec sorted = by_time(events)
+  spec listed = sources(events)
+
+  claim every i in 0..events.size { sorted[i] == events[listed[i]] }
+  claim every j in 0..events.size {
+    every i in 0..j { listed[i] < listed[j] or sorted[i].at < sorted[j].at }
+  }
+
+  if events.last() is some(last) {
+    sources_are_right(events[..events.size - 1])
+    earlier_events_come_first(by_time(events[..events.size - 1]), last.at)
+  }
+}
+
+pub proof fn by_time_is_stable(events: [Event]) {
+  claim keeps_ties(by_time(events), events, (a, b) => a.at < b.at)
+
+  sources_are_right(events)
+  keeps_ties_by_indexes(by_time(events), events, sources(events), (a, b) => a.at < b.at)
+}
