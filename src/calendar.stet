@@ -1,7 +1,10 @@
 // A working calendar, which is written in local time, and the timetable that follows from it.
 
+part calendar_spec
+
 import time { Date, TimeOfDay }
 import zone { LocalTime, Zone }
+import ./schedule { is_all_of, is_start_of }
 import ./timetable { Opening, Timetable }
 
 pub type Weekday = monday | tuesday | wednesday | thursday | friday | saturday | sunday
@@ -73,14 +76,29 @@ pub fn is_in_range(moment: Moment) -> Bool { 1 <= time.date(moment).year <= 9998
 // Returns every opening between two moments, and enough of the later ones to hold `spare` working
 // time, or all that there are until dates end.
 pub fn timetable_of(calendar: Calendar, from: Moment, to: Moment, spare: Duration) -> Timetable {
+  spec whole = schedule_of(calendar, from)
+
   require is_in_range(from), is_in_range(to)
+  claim is_start_of(result, whole)
+  claim is_all_of(result, whole) or result.open_time_after(to) >= spare.micros()
 
   // A night shift from the day before may still be open.
   first_day = calendar.zone.to_local(from).date.day_number() - 1
   var timetable = Timetable(), covered = to, missing = spare
   for day in first_day..=last_day {
+    invariant is_all_of(timetable, calendar.openings_between(first_day, day))
+    invariant is_tally_of(timetable, to, spare, covered, missing)
+
     date = Date.from_day_number(day)
-    for hours in calendar.hours_on(date) {
+    for index, hours in calendar.hours_on(date) {
+      spec done = calendar.openings_between(first_day, day)
+        + calendar.openings_for(date, calendar.hours_on(date)[..index])
+
+      invariant is_all_of(timetable, done)
+      invariant is_tally_of(timetable, to, spare, covered, missing)
+
+      proof walk_is_a_prefix(calendar, first_day, day, index, last_day + 1)
+      proof schedule.all_of_a_prefix(timetable, done, whole)
       opens = calendar.first_showing(date, hours.opens)
       closes = calendar.first_showing(date, hours.closes)
       if opens >= to and missing <= 0s { return timetable }

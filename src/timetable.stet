@@ -14,6 +14,26 @@ pub fn Timetable.new() -> Timetable { Timetable {} }
 pub fn Timetable.add(edit self, opening: Opening) {
   require @openings.is_empty() or @openings[@openings.size - 1].from <= opening.from
 
+  // It keeps the open time that it had, gains the opening's, and has no other.
+  claim every moment: Moment {
+    covers(@openings, moment)
+      == (covers(old @openings, moment) or opening.from <= moment < opening.to)
+  }
+
+  // It only changes beyond where it ended.
+  claim every moment: Moment {
+    reaches(@openings, moment) == (reaches(old @openings, moment) or moment < opening.to)
+      and if reaches(old @openings, moment) {
+        covers(@openings, moment) == covers(old @openings, moment)
+      }
+  }
+
+  claim every from: Moment {
+    @end_or(from) == max((old self).end_or(from), opening.to)
+      and @open_time_after(from)
+        == (old self).open_time_after(from) + overlap(opening, (old self).end_or(from), opening.to)
+  }
+
   if @openings.last() is some(last) and opening.from <= last.to {
     @openings[@openings.size - 1] = Opening { from: last.from, to: max(last.to, opening.to) }
   } else {
@@ -104,6 +124,23 @@ pub spec fn Timetable.open_time(self, from: Moment, to: Moment) -> Int {
   claim if to <= from { result == 0 }
 
   @openings.sum(each => overlap(each, from, to))
+}
+
+pub spec fn Timetable.open_time_after(self, from: Moment) -> Int {
+  @openings.sum(each => overlap(each, from, each.to))
+}
+
+// The end of the last opening, or this moment if it's later.
+pub spec fn Timetable.end_or(self, moment: Moment) -> Moment {
+  max(@openings.last()?.to else moment, moment)
+}
+
+pub spec fn reaches(openings: [Opening], moment: Moment) -> Bool {
+  any opening in openings { moment < opening.to }
+}
+
+pub spec fn covers(openings: [Opening], moment: Moment) -> Bool {
+  any opening in openings { opening.from <= moment < opening.to }
 }
 
 pub spec fn Timetable.is_open_throughout(self, from: Moment, to: Moment) -> Bool {

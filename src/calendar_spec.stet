@@ -1,0 +1,69 @@
+// The schedule that a calendar stands for, written for claims.
+
+part of calendar
+
+// Every opening from the local day before this moment until dates end.
+pub spec fn schedule_of(calendar: Calendar, from: Moment) -> [Opening] {
+  calendar.openings_between(calendar.zone.to_local(from).date.day_number() - 1, last_day + 1)
+}
+
+spec fn Calendar.openings_between(self, first_day: Int, end_day: Int) -> [Opening] {
+  decreases max(0, end_day - first_day)
+
+  if end_day <= first_day { return [] }
+  day = time.DayNumber.of(end_day - 1) else return []
+  date = Date.from_day_number(day)
+  @openings_between(first_day, day) + @openings_for(date, @hours_on(date))
+}
+
+spec fn Calendar.openings_for(self, date: Date, hours: [Hours]) -> [Opening] {
+  last = hours.last() else return []
+  (from, to) = (@first_showing(date, last.opens), @first_showing(date, last.closes))
+  @openings_for(date, hours[..hours.size - 1]) + if from < to { [Opening { from, to }] } else { [] }
+}
+
+// Whether `covered` is where the timetable ends, and `missing` is how much of `spare` it still
+// lacks.
+spec fn is_tally_of(
+  timetable: Timetable,
+  to: Moment,
+  spare: Duration,
+  covered: Moment,
+  missing: Duration,
+) -> Bool {
+  covered == timetable.end_or(to)
+    and max(0, missing.micros()) == max(0, spare.micros() - timetable.open_time_after(to))
+}
+
+proof fn walk_is_a_prefix(
+  calendar: Calendar,
+  first_day: Int,
+  day: time.DayNumber,
+  index: Int,
+  end_day: Int,
+) {
+  spec date = Date.from_day_number(day)
+  spec hours = calendar.hours_on(date)
+
+  require first_day <= day < end_day <= last_day + 1, 0 <= index <= hours.size
+  decreases end_day - day
+
+  claim (
+    calendar.openings_between(first_day, day) + calendar.openings_for(date, hours[..index])
+  ).is_prefix_of(calendar.openings_between(first_day, end_day))
+
+  if day + 1 < end_day {
+    walk_is_a_prefix(calendar, first_day, day, index, end_day - 1)
+  } else {
+    earlier_hours_come_first(calendar, date, hours, index)
+  }
+}
+
+proof fn earlier_hours_come_first(calendar: Calendar, date: Date, hours: [Hours], count: Int) {
+  require 0 <= count <= hours.size
+  claim calendar.openings_for(date, hours[..count]).is_prefix_of(calendar.openings_for(date, hours))
+
+  if count < hours.size {
+    earlier_hours_come_first(calendar, date, hours[..hours.size - 1], count)
+  }
+}
