@@ -5,6 +5,8 @@
 
 pub module
 
+part src/policy_spec
+
 import ./src/account
 import ./src/calendar as calendars
 import ./src/history
@@ -49,6 +51,7 @@ RangeError is Shown {
 }
 
 pub type Policy { rules: List<Rule>, calendar: Calendar, pausing: List<Text> }
+  claim every rule in @rules { rule.allowed > 0s }
 
 // A case gets the first rule that fits it. `pausing` lists the statuses that stop the clock,
 // including those of a finished case, and it runs in any other.
@@ -57,13 +60,31 @@ pub fn Policy.new(
   take calendar: Calendar,
   take pausing: List<Text>,
 ) -> Policy fails RuleError {
+  claim if succeeds {
+    result.rules == old rules
+      and identical(result.calendar, old calendar)
+      and result.pausing == old pausing
+  }
+
   rule_table.check_rules(rules)
   Policy { rules, calendar, pausing }
 }
 
 // Reports on a case as it stood at `now`, which may be in the past or the future.
 pub fn Policy.assess(self, case: Case, now: Moment) -> Report fails HistoryError | RangeError {
+  spec is_supported = calendars.is_in_range(case.opened) and calendars.is_in_range(now)
+
   claim if succeeds { adds_up(result, case.opened, now) }
+  claim if succeeds { @has_right_terms(case, now, result) }
+  claim if succeeds { @has_right_account(case, result) }
+  claim if succeeds { @has_right_due(case, now, result) }
+
+  // It only refuses a case for a reason that's true.
+  claim (fails RangeError.unsupported(_)) == not is_supported
+  claim (fails HistoryError)
+    == (is_supported
+      and not (case.opened <= now and makes_sense(case, happened(case, now), @rules)))
+  claim if fails RangeError.never_due { @is_never_due(case, now) }
 
   for moment in [case.opened, now] {
     if not calendars.is_in_range(moment) { fail RangeError.unsupported(moment) }
@@ -72,5 +93,18 @@ pub fn Policy.assess(self, case: Case, now: Moment) -> Report fails HistoryError
   periods = history.periods_of(case, @rules, @pausing, now)
   allowed = periods[periods.size - 1].terms.allowed
   timetable = calendars.timetable_of(@calendar, case.opened, now, allowed)
+  proof {
+    some_time_is_allowed(case, happened(case, now), @rules, @pausing)
+    enough_reaches_now(timetable, @schedule(case), now, allowed)
+    if report_on(periods, timetable) returns answer {
+      if answer is some(found) {
+        account_is_right(self, case, now, timetable, found)
+        due_is_right(self, case, now, timetable, found)
+      } else {
+        never_due_is_right(self, case, now, timetable)
+      }
+    }
+  }
+
   report_on(periods, timetable) else fail RangeError.never_due
 }

@@ -1,7 +1,7 @@
 // The account of where a case's time went.
 
 import ./history { Period, Terms, is_history }
-import ./timetable { Timetable, length }
+import ./timetable { Timetable, covers, length }
 
 // Time in a status that stops the clock is paused, whether or not the calendar is open.
 pub type Kind = counted | paused | closed
@@ -152,4 +152,7 @@ pub spec fn is_part_of(stretch: Stretch, period: Period, timetable: Timetable) -
     and stretch.restarts == period.terms.restarts
     and (stretch.kind is :paused) == period.terms.is_paused
     and (stretch.kind is not :counted or timetable.is_open_throughout(stretch.from, stretch.to))
+    and (stretch.kind is not :closed or every moment: Moment {
+      if stretch.from <= moment < stretch.to { not covers(timetable.openings, moment) }
+    })
 }

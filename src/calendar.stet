@@ -4,7 +4,7 @@ part calendar_spec
 
 import time { Date, TimeOfDay }
 import zone { LocalTime, Zone }
-import ./schedule { is_all_of, is_start_of }
+import ./schedule { is_all_of, is_enough_of }
 import ./timetable { Opening, Timetable }
 
 pub type Weekday = monday | tuesday | wednesday | thursday | friday | saturday | sunday
@@ -79,8 +79,7 @@ pub fn timetable_of(calendar: Calendar, from: Moment, to: Moment, spare: Duratio
   spec whole = schedule_of(calendar, from)
 
   require is_in_range(from), is_in_range(to)
-  claim is_start_of(result, whole)
-  claim is_all_of(result, whole) or result.open_time_after(to) >= spare.micros()
+  claim is_enough_of(result, whole, to, spare)
 
   // A night shift from the day before may still be open.
   first_day = calendar.zone.to_local(from).date.day_number() - 1

@@ -42,6 +42,11 @@ pub proof fn earlier_events_come_first(events: [Event], moment: Moment) {
   if events.size > 0 { earlier_events_come_first(events[..events.size - 1], moment) }
 }
 
+pub proof fn looking_back(events: [Event], now: Moment, moment: Moment) {
+  require moment <= now
+  claim up_to(up_to(events, now), moment) == up_to(events, moment)
+}
+
 // Where each event in `by_time` was listed.
 spec fn sources(events: [Event]) -> [Int] {
   claim result.size == events.size

@@ -1,6 +1,7 @@
 // What a case's events mean, written for claims. It shares no steps with the code in history.stet.
 // `events` is always those so far, in order, and `case` only says how the case was opened.
 
+import ./event_order { is_in_order, up_to }
 import ./history { Case, Event, Period, Terms }
 import ./rules { Rule }
 
@@ -114,5 +115,39 @@ pub proof fn start_makes_sense(case: Case, events: [Event], count: Int, rules: [
 
   if count < events.size {
     start_makes_sense(case, events[..events.size - 1], count, rules)
+  }
+}
+
+// A case always has some time, so its timetable goes on past now.
+pub proof fn some_time_is_allowed(case: Case, events: [Event], rules: [Rule], pausing: [Text]) {
+  require makes_sense(case, events, rules), every rule in rules { rule.allowed > 0s }
+  claim extended_after(case, events, rules) >= 0s
+  claim terms_after(case, events, rules, pausing).allowed > 0s
+
+  if events.size > 0 {
+    some_time_is_allowed(case, events[..events.size - 1], rules, pausing)
+  }
+}
+
+pub proof fn a_period_has_its_moments_terms(
+  case: Case,
+  events: [Event],
+  rules: [Rule],
+  pausing: [Text],
+  now: Moment,
+  moment: Moment,
+) {
+  require is_in_order(events), every event in events { event.at <= now }
+  claim every period in periods_after(case, events, rules, pausing, now) {
+    period.to <= now
+      and if period.from <= moment < period.to {
+        period.terms == terms_after(case, up_to(events, moment), rules, pausing)
+      }
+  }
+
+  if events.last() is some(last) {
+    earlier = events[..events.size - 1]
+    a_period_has_its_moments_terms(case, earlier, rules, pausing, last.at, moment)
+    prove up_to(events, moment) == if moment < last.at { up_to(earlier, moment) } else { events }
   }
 }

@@ -40,6 +40,9 @@ pub fn report_on(periods: [Period], timetable: Timetable) -> Report? {
   proved require is_history(periods)
   claim if result is some(report) {
     adds_up(report, periods[0].from, last.to)
+      and report.rule == last.terms.rule
+      and report.restarts == last.terms.restarts
+      and report.is_paused == last.terms.is_paused
       and report.allowed == last.terms.allowed
       and report.used.micros() == counted_since(report.stretches, report.restarts)
       and is_rightly_due(report, last.to, timetable)
@@ -55,10 +58,12 @@ pub fn report_on(periods: [Period], timetable: Timetable) -> Report? {
       }
   }
 
-  // A timetable that holds all the time allowed is long enough.
+  // A timetable that holds the time that's left is long enough.
   claim if result is none {
     every moment: Moment {
-      timetable.open_time(last.to, moment) < last.terms.allowed.micros()
+      chargeable_since(periods, last.terms.restarts, timetable)
+          + timetable.open_time(last.to, moment)
+        < last.terms.allowed.micros()
     }
   }
 
@@ -91,7 +96,7 @@ pub spec fn adds_up(report: Report, opened: Moment, now: Moment) -> Bool {
     and report.totals.closed.micros() == time_in(report.stretches, :closed)
 }
 
-spec fn is_rightly_due(report: Report, now: Moment, timetable: Timetable) -> Bool {
+pub spec fn is_rightly_due(report: Report, now: Moment, timetable: Timetable) -> Bool {
   left = report.allowed.micros() - report.used.micros()
   if report.is_overdue {
     left <= 0 and report.due < now and report.breaches.last()?.due == report.due

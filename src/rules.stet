@@ -26,10 +26,19 @@ pub RuleError is Shown {
 
 // Names have to differ because a report identifies a rule by its name.
 pub fn check_rules(rules: [Rule]) fails RuleError {
+  claim succeeds
+    == (rules.size > 0
+      and rules.all_distinct(rule => rule.name)
+      and every rule in rules { rule.allowed > 0s })
+
   if rules.is_empty() { fail :no_rules }
 
   var names = Set<Text>()
-  for rule in rules {
+  for done, rule in rules {
+    invariant every name: Text {
+      names.has(name) == any i in 0..done { rules[i].name == name }
+    }
+
     if names.has(rule.name) { fail :repeated_name(rule.name) }
     if rule.allowed <= 0s { fail :no_time_allowed(rule.name) }
     names.add(rule.name)

@@ -2,13 +2,21 @@
 // overlap. It's only for claims. Each call builds a timetable from as much of it as that call
 // needs.
 
-import ./timetable { Opening, Timetable, covers, reaches }
+import ./timetable { Opening, Timetable, covers, last_microsecond, reaches }
 
 // The team is open if the first opening that hasn't ended has begun.
 pub spec fn is_open(schedule: [Opening], moment: Moment) -> Bool {
   last = schedule.last() else return false
   earlier = schedule[..schedule.size - 1]
   if reaches(earlier, moment) { is_open(earlier, moment) } else { last.from <= moment < last.to }
+}
+
+// The number of microseconds between two moments in which the team is open.
+pub spec fn working_time(schedule: [Opening], from: Moment, to: Moment) -> Int {
+  decreases max(0, to.micros() - from.micros())
+
+  if to <= from { return 0 }
+  working_time(schedule, from, to - 1us) + if is_open(schedule, to - 1us) { 1 } else { 0 }
 }
 
 // If the openings are in order, that's just when one of them covers the moment.
@@ -38,6 +46,25 @@ pub spec fn is_all_of(timetable: Timetable, schedule: [Opening]) -> Bool {
   }
 }
 
+// Whether the timetable goes on until there's been `spare` open time after `now`, if there ever is.
+pub spec fn is_enough_of(
+  timetable: Timetable,
+  schedule: [Opening],
+  now: Moment,
+  spare: Duration,
+) -> Bool {
+  is_start_of(timetable, schedule)
+    and (is_all_of(timetable, schedule) or timetable.open_time_after(now) >= spare.micros())
+}
+
+pub spec fn is_right_until(timetable: Timetable, schedule: [Opening], end: Moment) -> Bool {
+  every moment: Moment {
+    if moment < end {
+      covers(timetable.openings, moment) == is_open(schedule, moment)
+    }
+  }
+}
+
 pub proof fn all_of_a_prefix(timetable: Timetable, prefix: [Opening], schedule: [Opening]) {
   require is_all_of(timetable, prefix), prefix.is_prefix_of(schedule)
   claim is_start_of(timetable, schedule)
@@ -45,4 +72,44 @@ pub proof fn all_of_a_prefix(timetable: Timetable, prefix: [Opening], schedule: 
   if prefix.size < schedule.size {
     all_of_a_prefix(timetable, prefix, schedule[..schedule.size - 1])
   }
+}
+
+pub proof fn enough_reaches_now(
+  timetable: Timetable,
+  schedule: [Opening],
+  now: Moment,
+  spare: Duration,
+) {
+  require is_enough_of(timetable, schedule, now, spare), spare > 0s
+  claim is_right_until(timetable, schedule, now)
+}
+
+pub proof fn open_time_is_working_time(
+  timetable: Timetable,
+  schedule: [Opening],
+  from: Moment,
+  to: Moment,
+) {
+  require is_right_until(timetable, schedule, to)
+  decreases max(0, to.micros() - from.micros())
+  claim timetable.open_time(from, to) == working_time(schedule, from, to)
+
+  if from < to {
+    open_time_is_working_time(timetable, schedule, from, to - 1us)
+    last_microsecond(timetable, from, to)
+  }
+}
+
+// Time that runs out within a timetable does so where the timetable can be trusted.
+pub proof fn right_until_used_up(
+  timetable: Timetable,
+  schedule: [Opening],
+  from: Moment,
+  amount: Int,
+  end: Moment,
+) {
+  require is_start_of(timetable, schedule), timetable.is_used_up_at(from, amount, end)
+  claim is_right_until(timetable, schedule, end)
+
+  last_microsecond(timetable, from, end)
 }

@@ -46,6 +46,10 @@ pub fn Timetable.between(self, from: Moment, to: Moment) -> List<Opening> {
   claim every part in result { from <= part.from and part.to <= to }
   claim every i in 1..result.size { result[i - 1].to < result[i].from }
   claim every part in result { @is_open_throughout(part.from, part.to) }
+  claim every moment: Moment {
+    if from <= moment < to and covers(@openings, moment) { covers(result, moment) }
+  }
+
   claim result.sum(part => length(part)) == @open_time(from, to)
 
   var parts = List<Opening>()
@@ -171,4 +175,20 @@ pub proof fn open_time_adds_up(timetable: Timetable, from: Moment, middle: Momen
   require from <= middle <= to
   claim timetable.open_time(from, to)
     == timetable.open_time(from, middle) + timetable.open_time(middle, to)
+}
+
+pub proof fn last_microsecond(timetable: Timetable, from: Moment, to: Moment) {
+  require from < to
+  claim timetable.open_time(from, to)
+    == timetable.open_time(from, to - 1us)
+      + if covers(timetable.openings, to - 1us) { 1 } else { 0 }
+
+  if timetable.openings.find_where(each => each.from < to <= each.to) is some(index) {
+    open_time_within(timetable, index, from, to)
+    open_time_within(timetable, index, from, to - 1us)
+  }
+}
+
+pub proof fn open_time_to_the_end(timetable: Timetable, from: Moment) {
+  claim timetable.open_time_after(from) == timetable.open_time(from, timetable.end_or(from))
 }

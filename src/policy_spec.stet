@@ -1,0 +1,172 @@
+// What a report has to say, written for claims in terms of the case's events and the calendar.
+
+part of deadlines
+
+import ./account { chargeable_since, counted_since, is_part_of }
+import ./event_order { by_time, happened, looking_back }
+import ./history { Period, Terms }
+import ./history_spec {
+  a_period_has_its_moments_terms, makes_sense, periods_after, some_time_is_allowed, terms_after,
+}
+import ./report { is_rightly_due }
+import ./schedule {
+  enough_reaches_now, is_enough_of, is_open, is_right_until, is_start_of, open_time_is_working_time,
+  right_until_used_up, working_time,
+}
+import ./timetable { Opening, Timetable, open_time_to_the_end }
+
+spec fn Policy.schedule(self, case: Case) -> [Opening] {
+  calendars.schedule_of(@calendar, case.opened)
+}
+
+spec fn Policy.terms_at(self, case: Case, moment: Moment) -> Terms {
+  terms_after(case, happened(case, moment), @rules, @pausing)
+}
+
+spec fn Policy.periods(self, case: Case, now: Moment) -> [Period] {
+  periods_after(case, happened(case, now), @rules, @pausing, now)
+}
+
+spec fn Policy.has_right_terms(self, case: Case, now: Moment, answer: Report) -> Bool {
+  terms = @terms_at(case, now)
+  answer.rule == terms.rule
+    and answer.allowed == terms.allowed
+    and answer.restarts == terms.restarts
+    and answer.is_paused == terms.is_paused
+}
+
+// Each moment is labeled by the events before it, and is counted just if the clock ran and the team
+// was open.
+spec fn Policy.has_right_account(self, case: Case, answer: Report) -> Bool {
+  answer.used.micros() == counted_since(answer.stretches, answer.restarts)
+    and every stretch in answer.stretches {
+      every moment: Moment {
+        if stretch.from <= moment < stretch.to { @describes(case, moment, stretch) }
+      }
+    }
+}
+
+spec fn Policy.describes(self, case: Case, moment: Moment, stretch: Stretch) -> Bool {
+  terms = @terms_at(case, moment)
+  kind = if terms.is_paused {
+    Kind.paused
+  } else if is_open(@schedule(case), moment) {
+    Kind.counted
+  } else {
+    Kind.closed
+  }
+
+  stretch.kind == kind
+    and stretch.status == terms.status
+    and stretch.rule == terms.rule
+    and stretch.restarts == terms.restarts
+}
+
+spec fn Policy.has_right_due(self, case: Case, now: Moment, answer: Report) -> Bool {
+  left = answer.allowed.micros() - answer.used.micros()
+  if answer.is_overdue {
+    left <= 0 and answer.due < now and answer.breaches.last()?.due == answer.due
+  } else if left > 0 {
+    working_time(@schedule(case), now, answer.due) == left
+      and working_time(@schedule(case), now, answer.due - 1us) < left
+  } else {
+    answer.due == now
+  }
+}
+
+// Whether the case would still have time left if its clock ran until dates end.
+spec fn Policy.is_never_due(self, case: Case, now: Moment) -> Bool {
+  terms = @terms_at(case, now)
+  used = worked_since(@periods(case, now), terms.restarts, @schedule(case))
+  every moment: Moment {
+    used + working_time(@schedule(case), now, moment) < terms.allowed.micros()
+  }
+}
+
+spec fn worked_since(periods: [Period], restarts: Int, openings: [Opening]) -> Int {
+  periods.sum(each => if each.terms.restarts == restarts and not each.terms.is_paused {
+    working_time(openings, each.from, each.to)
+  } else {
+    0
+  })
+}
+
+// These carry what's proved of one call's periods and timetable over to the definitions above.
+
+proof fn account_is_right(
+  policy: Policy,
+  case: Case,
+  now: Moment,
+  timetable: Timetable,
+  answer: Report,
+) {
+  require is_right_until(timetable, policy.schedule(case), now)
+  require answer.used.micros() == counted_since(answer.stretches, answer.restarts)
+  require every stretch in answer.stretches {
+    any period in policy.periods(case, now) { is_part_of(stretch, period, timetable) }
+  }
+
+  claim policy.has_right_account(case, answer)
+
+  prove every moment: Moment {
+    every period in policy.periods(case, now) {
+      period.to <= now
+        and if period.from <= moment < period.to { period.terms == policy.terms_at(case, moment) }
+    }
+  } by {
+    a_period_has_its_moments_terms(
+      case,
+      happened(case, now),
+      policy.rules,
+      policy.pausing,
+      now,
+      moment,
+    )
+    if moment <= now { looking_back(by_time(case.events), now, moment) }
+  }
+}
+
+proof fn due_is_right(
+  policy: Policy,
+  case: Case,
+  now: Moment,
+  timetable: Timetable,
+  answer: Report,
+) {
+  require is_start_of(timetable, policy.schedule(case)), is_rightly_due(answer, now, timetable)
+  claim policy.has_right_due(case, now, answer)
+
+  left = answer.allowed.micros() - answer.used.micros()
+  if left > 0 {
+    right_until_used_up(timetable, policy.schedule(case), now, left, answer.due)
+    open_time_is_working_time(timetable, policy.schedule(case), now, answer.due)
+    open_time_is_working_time(timetable, policy.schedule(case), now, answer.due - 1us)
+  }
+}
+
+proof fn never_due_is_right(policy: Policy, case: Case, now: Moment, timetable: Timetable) {
+  spec terms = policy.terms_at(case, now)
+  spec periods = policy.periods(case, now)
+  spec openings = policy.schedule(case)
+
+  require is_enough_of(timetable, openings, now, terms.allowed)
+  require every moment: Moment {
+    chargeable_since(periods, terms.restarts, timetable) + timetable.open_time(now, moment)
+      < terms.allowed.micros()
+  }
+
+  claim policy.is_never_due(case, now)
+
+  open_time_to_the_end(timetable, now)
+  prove chargeable_since(periods, terms.restarts, timetable) >= 0
+  prove every from: Moment {
+    every to: Moment {
+      timetable.open_time(from, to) == working_time(openings, from, to)
+    }
+  } by {
+    open_time_is_working_time(timetable, openings, from, to)
+  }
+
+  prove chargeable_since(periods, terms.restarts, timetable)
+    == worked_since(periods, terms.restarts, openings)
+}
