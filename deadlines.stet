@@ -83,7 +83,7 @@ pub fn Policy.assess(self, case: Case, now: Moment) -> Report fails HistoryError
   claim (fails RangeError.unsupported(_)) == not is_supported
   claim (fails HistoryError)
     == (is_supported
-      and not (case.opened <= now and makes_sense(case, happened(case, now), @rules)))
+      and not (case.opened <= now and @outset(case).makes_sense(happened(case, now))))
   claim if fails RangeError.never_due { @is_never_due(case, now) }
 
   for moment in [case.opened, now] {
@@ -94,7 +94,7 @@ pub fn Policy.assess(self, case: Case, now: Moment) -> Report fails HistoryError
   allowed = periods[periods.size - 1].terms.allowed
   timetable = calendars.timetable_of(@calendar, case.opened, now, allowed)
   proof {
-    some_time_is_allowed(case, happened(case, now), @rules, @pausing)
+    some_time_is_allowed(@outset(case), happened(case, now))
     enough_reaches_now(timetable, @schedule(case), now, allowed)
     if report_on(periods, timetable) returns answer {
       if answer is some(found) {

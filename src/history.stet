@@ -1,11 +1,8 @@
 // A case's dated history, and the periods that its events divide it into.
 
-import ./history_spec {
-  extended_after, fact_after, last_value, restarts_after, rule_after, status_after, latest,
-  makes_sense,
-}
-import ./event_order { by_time, happened }
+import ./history_spec { Outset, last_value }
 import ./rules { Rule, pick }
+import ./event_order { by_time, happened }
 
 // `status` and `facts` are those that the case was opened with. Events may be in any order, and
 // those at the same moment apply in the order that they're listed.
@@ -40,12 +37,11 @@ pub data Period { from: Moment, to: Moment, terms: Terms } where from <= to
 // yet, so they're left out.
 pub fn periods_of(case: Case, rules: [Rule], pausing: [Text], now: Moment) -> List<Period>
     fails HistoryError {
+  spec outset = Outset(case, rules, pausing)
   spec events = happened(case, now)
 
-  claim succeeds == (case.opened <= now and makes_sense(case, events, rules))
-  claim if succeeds {
-    result == history_spec.periods_after(case, events, rules, pausing, now)
-  }
+  claim succeeds == (case.opened <= now and outset.makes_sense(events))
+  claim if succeeds { result == outset.periods_after(events, now) }
 
   claim if succeeds {
     is_history(result) and result[0].from == case.opened and result[result.size - 1].to == now
@@ -56,31 +52,28 @@ pub fn periods_of(case: Case, rules: [Rule], pausing: [Text], now: Moment) -> Li
   }
 
   proof event_order.earlier_events_come_first(by_time(case.events), now)
-  proof history_spec.start_makes_sense(case, events, 0, rules)
+  proof history_spec.start_makes_sense(outset, events, 0)
 
   if now < case.opened { fail :before_opening(now) }
 
-  var standing = Standing(case, rules), periods = List<Period>(), from = case.opened
+  var standing = Standing(case, rules, proof_only(outset))
+  var periods = List<Period>()
+  var from = case.opened
   for done, event in in_order(case.events) {
     invariant done <= events.size
-    invariant standing.follows_from(case, events[..done], rules)
-    invariant makes_sense(case, events[..done], rules)
-    invariant from == latest(case, events[..done]) and case.opened <= from <= now
-    invariant periods
-      == if done == 0 {
-        []
-      } else {
-        history_spec.periods_after(case, events[..done - 1], rules, pausing, from)
-      }
+    invariant standing.follows_from(outset, events[..done])
+    invariant outset.makes_sense(events[..done])
+    invariant from == outset.latest(events[..done]) and case.opened <= from <= now
+    invariant periods == if done == 0 { [] } else { outset.periods_after(events[..done - 1], from) }
 
     if event.at > now { break }
     prove done < events.size
       and events[done] == event
       and events[..done + 1] == events[..done] + [event]
-    proof history_spec.start_makes_sense(case, events, done + 1, rules)
+    proof history_spec.start_makes_sense(outset, events, done + 1)
     if event.at < from { fail :before_opening(event.at) }
     periods.push(Period { from, to: event.at, terms: standing.terms(rules, pausing) })
-    standing.apply(event, rules, proof_only(case), proof_only(events[..done + 1]))
+    standing.apply(event, rules, proof_only(outset), proof_only(events[..done + 1]))
     from = event.at
   }
 
@@ -106,9 +99,11 @@ type Standing {
   restarts: Int = 0,
 }
 
-fn Standing.new(case: Case, rules: [Rule]) -> Standing fails HistoryError {
-  claim if succeeds { result.follows_from(case, [], rules) }
-  claim fails == (rule_after(case, [], rules) is none)
+fn Standing.new(case: Case, rules: [Rule], outset: ProofOnly<Outset>) -> Standing
+    fails HistoryError {
+  proved require outset == Outset(case, rules, outset.pausing)
+  claim if succeeds { result.follows_from(outset, []) }
+  claim fails == (outset.rule_after([]) is none)
 
   var facts = Map<Text, Text>()
   set_facts(edit facts, case.facts)
@@ -120,14 +115,14 @@ fn Standing.apply(
   edit self,
   event: Event,
   rules: [Rule],
-  case: ProofOnly<Case>,
+  outset: ProofOnly<Outset>,
   events: ProofOnly<List<Event>>,
 ) fails HistoryError {
-  proved require events.last() == event and @follows_from(case, events[..events.size - 1], rules)
-  claim if succeeds { @follows_from(case, events, rules) }
+  proved require outset.rules == rules
+  proved require events.last() == event and @follows_from(outset, events[..events.size - 1])
+  claim if succeeds { @follows_from(outset, events) }
   claim fails
-    == (rule_after(case, events, rules) is none
-      or (event.change is :extend(amount) and amount < 0s))
+    == (outset.rule_after(events) is none or (event.change is :extend(amount) and amount < 0s))
 
   match event.change {
     :status(status) => @status = status
@@ -162,12 +157,12 @@ fn set_facts(edit facts: Map<Text, Text>, changes: [(Text, Text)]) {
   }
 }
 
-spec fn Standing.follows_from(self, case: Case, events: [Event], rules: [Rule]) -> Bool {
-  @status == status_after(case, events)
-    and rule_after(case, events, rules) == @rule
-    and @extended == extended_after(case, events, rules)
-    and @restarts == restarts_after(case, events, rules)
-    and every name: Text { @facts.get(name) == fact_after(case, events, name) }
+spec fn Standing.follows_from(self, outset: Outset, events: [Event]) -> Bool {
+  @status == outset.status_after(events)
+    and outset.rule_after(events) == @rule
+    and @extended == outset.extended_after(events)
+    and @restarts == outset.restarts_after(events)
+    and every name: Text { @facts.get(name) == outset.fact_after(events, name) }
 }
 
 fn Standing.terms(self, rules: [Rule], pausing: [Text]) -> Terms {

@@ -1,71 +1,68 @@
 // What a case's events mean, written for claims. It shares no steps with the code in history.stet.
-// `events` is always those so far, in order, and `case` only says how the case was opened.
 
 import ./event_order { is_in_order, up_to }
 import ./history { Case, Event, Period, Terms }
 import ./rules { Rule }
 
-// There's one period before the first event, and one after each.
-pub spec fn periods_after(
-  case: Case,
-  events: [Event],
-  rules: [Rule],
-  pausing: [Text],
-  now: Moment,
-) -> [Period] {
-  claim result.size == events.size + 1
-
-  period = Period {
-    from: min(latest(case, events), now),
-    to: now,
-    terms: terms_after(case, events, rules, pausing),
-  }
-
-  last = events.last() else return [period]
-  periods_after(case, events[..events.size - 1], rules, pausing, last.at) + [period]
+// All that's settled when a case is opened. Its methods take the events so far, in order.
+pub data Outset {
+  opened: Moment,
+  status: Text,
+  facts: List<(Text, Text)>,
+  rules: List<Rule>,
+  pausing: List<Text>,
 }
 
-pub spec fn latest(case: Case, events: [Event]) -> Moment { events.last()?.at else case.opened }
+pub spec fn Outset.new(case: Case, rules: [Rule], pausing: [Text]) -> Outset {
+  Outset { opened: case.opened, status: case.status, facts: case.facts, rules, pausing }
+}
+
+// There's one period before the first event, and one after each.
+pub spec fn Outset.periods_after(self, events: [Event], now: Moment) -> [Period] {
+  claim result.size == events.size + 1
+
+  period = Period { from: min(@latest(events), now), to: now, terms: @terms_after(events) }
+  last = events.last() else return [period]
+  @periods_after(events[..events.size - 1], last.at) + [period]
+}
+
+pub spec fn Outset.latest(self, events: [Event]) -> Moment { events.last()?.at else @opened }
 
 // A history is refused if it ever fits no rule, so what stands in for one here is never reported.
-pub spec fn terms_after(case: Case, events: [Event], rules: [Rule], pausing: [Text]) -> Terms {
-  rule = if rule_after(case, events, rules) is some(index) {
-    rules[index]
+pub spec fn Outset.terms_after(self, events: [Event]) -> Terms {
+  rule = if @rule_after(events) is some(index) {
+    @rules[index]
   } else {
     Rule { name: "", allowed: 0s }
   }
 
   Terms {
-    status: status_after(case, events),
-    is_paused: pausing.has(status_after(case, events)),
+    status: @status_after(events),
+    is_paused: @pausing.has(@status_after(events)),
     rule: rule.name,
-    allowed: rule.allowed + extended_after(case, events, rules),
-    restarts: min(restarts_after(case, events, rules), Int.max_value()),
+    allowed: rule.allowed + @extended_after(events),
+    restarts: min(@restarts_after(events), Int.max_value()),
   }
 }
 
 // Whether a rule always fits, no event is before the opening, and no extension is negative.
-pub spec fn makes_sense(case: Case, events: [Event], rules: [Rule]) -> Bool {
-  if rule_after(case, events, rules) is none { return false }
+pub spec fn Outset.makes_sense(self, events: [Event]) -> Bool {
+  if @rule_after(events) is none { return false }
   last = events.last() else return true
-  last.at >= case.opened
+  last.at >= @opened
     and not (last.change is :extend(amount) and amount < 0s)
-    and makes_sense(case, events[..events.size - 1], rules)
+    and @makes_sense(events[..events.size - 1])
 }
 
-pub spec fn status_after(case: Case, events: [Event]) -> Text {
-  last = events.last() else return case.status
-  if last.change is :status(status) {
-    status
-  } else {
-    status_after(case, events[..events.size - 1])
-  }
+pub spec fn Outset.status_after(self, events: [Event]) -> Text {
+  last = events.last() else return @status
+  if last.change is :status(status) { status } else { @status_after(events[..events.size - 1]) }
 }
 
-pub spec fn fact_after(case: Case, events: [Event], name: Text) -> Text? {
-  last = events.last() else return last_value(case.facts, name)
+pub spec fn Outset.fact_after(self, events: [Event], name: Text) -> Text? {
+  last = events.last() else return last_value(@facts, name)
   if last.change is :reclassify(facts) and last_value(facts, name) is some(value) { return value }
-  fact_after(case, events[..events.size - 1], name)
+  @fact_after(events[..events.size - 1], name)
 }
 
 pub spec fn last_value(facts: [(Text, Text)], name: Text) -> Text? {
@@ -74,80 +71,73 @@ pub spec fn last_value(facts: [(Text, Text)], name: Text) -> Text? {
 }
 
 // The position of the first rule that fits the case's facts.
-pub spec fn rule_after(case: Case, events: [Event], rules: [Rule]) -> Int? {
-  rules.find_where(rule => fits_after(case, events, rule))
+pub spec fn Outset.rule_after(self, events: [Event]) -> Int? {
+  @rules.find_where(rule => @fits_after(events, rule))
 }
 
-pub spec fn fits_after(case: Case, events: [Event], rule: Rule) -> Bool {
+pub spec fn Outset.fits_after(self, events: [Event], rule: Rule) -> Bool {
   every condition in rule.when {
-    any value in condition.1 { fact_after(case, events, condition.0) == value }
+    any value in condition.1 { @fact_after(events, condition.0) == value }
   }
 }
 
-// Whether the last event moved the case to a different rule, and that's one that restarts the
-// clock.
-pub spec fn ends_in_restart(case: Case, events: [Event], rules: [Rule]) -> Bool {
+// Whether the last event moved the case to a different rule, and that one restarts the clock.
+pub spec fn Outset.ends_in_restart(self, events: [Event]) -> Bool {
   events.size > 0
-    and rule_after(case, events, rules) is some(rule)
-    and rule_after(case, events[..events.size - 1], rules) != rule
-    and rules[rule].on_entry is :restart
+    and @rule_after(events) is some(rule)
+    and @rule_after(events[..events.size - 1]) != rule
+    and @rules[rule].on_entry is :restart
 }
 
-pub spec fn restarts_after(case: Case, events: [Event], rules: [Rule]) -> Int {
+pub spec fn Outset.restarts_after(self, events: [Event]) -> Int {
   claim 0 <= result <= events.size
 
   if events.is_empty() { return 0 }
-  earlier = restarts_after(case, events[..events.size - 1], rules)
-  if ends_in_restart(case, events, rules) { earlier + 1 } else { earlier }
+  earlier = @restarts_after(events[..events.size - 1])
+  if @ends_in_restart(events) { earlier + 1 } else { earlier }
 }
 
 // The sum of the extensions since the latest restart.
-pub spec fn extended_after(case: Case, events: [Event], rules: [Rule]) -> Duration {
+pub spec fn Outset.extended_after(self, events: [Event]) -> Duration {
   last = events.last() else return 0s
-  if ends_in_restart(case, events, rules) { return 0s }
-  earlier = extended_after(case, events[..events.size - 1], rules)
+  if @ends_in_restart(events) { return 0s }
+  earlier = @extended_after(events[..events.size - 1])
   if last.change is :extend(amount) { earlier + amount } else { earlier }
 }
 
-pub proof fn start_makes_sense(case: Case, events: [Event], count: Int, rules: [Rule]) {
+pub proof fn start_makes_sense(outset: Outset, events: [Event], count: Int) {
   require 0 <= count <= events.size
-  claim if makes_sense(case, events, rules) { makes_sense(case, events[..count], rules) }
+  claim if outset.makes_sense(events) { outset.makes_sense(events[..count]) }
 
-  if count < events.size {
-    start_makes_sense(case, events[..events.size - 1], count, rules)
-  }
+  if count < events.size { start_makes_sense(outset, events[..events.size - 1], count) }
 }
 
 // A case always has some time, so its timetable goes on past now.
-pub proof fn some_time_is_allowed(case: Case, events: [Event], rules: [Rule], pausing: [Text]) {
-  require makes_sense(case, events, rules), every rule in rules { rule.allowed > 0s }
-  claim extended_after(case, events, rules) >= 0s
-  claim terms_after(case, events, rules, pausing).allowed > 0s
+pub proof fn some_time_is_allowed(outset: Outset, events: [Event]) {
+  require outset.makes_sense(events), every rule in outset.rules { rule.allowed > 0s }
+  claim outset.extended_after(events) >= 0s
+  claim outset.terms_after(events).allowed > 0s
 
-  if events.size > 0 {
-    some_time_is_allowed(case, events[..events.size - 1], rules, pausing)
-  }
+  if events.size > 0 { some_time_is_allowed(outset, events[..events.size - 1]) }
 }
 
 pub proof fn a_period_has_its_moments_terms(
-  case: Case,
+  outset: Outset,
   events: [Event],
-  rules: [Rule],
-  pausing: [Text],
   now: Moment,
   moment: Moment,
 ) {
   require is_in_order(events), every event in events { event.at <= now }
-  claim every period in periods_after(case, events, rules, pausing, now) {
+  claim every period in outset.periods_after(events, now) {
     period.to <= now
       and if period.from <= moment < period.to {
-        period.terms == terms_after(case, up_to(events, moment), rules, pausing)
+        period.terms == outset.terms_after(up_to(events, moment))
       }
   }
 
   if events.last() is some(last) {
     earlier = events[..events.size - 1]
-    a_period_has_its_moments_terms(case, earlier, rules, pausing, last.at, moment)
+    a_period_has_its_moments_terms(outset, earlier, last.at, moment)
     prove up_to(events, moment) == if moment < last.at { up_to(earlier, moment) } else { events }
   }
 }

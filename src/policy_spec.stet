@@ -5,9 +5,7 @@ part of deadlines
 import ./account { chargeable_since, counted_since, is_part_of }
 import ./event_order { by_time, happened, looking_back }
 import ./history { Period, Terms }
-import ./history_spec {
-  a_period_has_its_moments_terms, makes_sense, periods_after, some_time_is_allowed, terms_after,
-}
+import ./history_spec { Outset, a_period_has_its_moments_terms, some_time_is_allowed }
 import ./report { is_rightly_due }
 import ./schedule {
   enough_reaches_now, is_enough_of, is_open, is_right_until, is_start_of, open_time_is_working_time,
@@ -19,12 +17,14 @@ spec fn Policy.schedule(self, case: Case) -> [Opening] {
   calendars.schedule_of(@calendar, case.opened)
 }
 
+spec fn Policy.outset(self, case: Case) -> Outset { Outset(case, @rules, @pausing) }
+
 spec fn Policy.terms_at(self, case: Case, moment: Moment) -> Terms {
-  terms_after(case, happened(case, moment), @rules, @pausing)
+  @outset(case).terms_after(happened(case, moment))
 }
 
 spec fn Policy.periods(self, case: Case, now: Moment) -> [Period] {
-  periods_after(case, happened(case, now), @rules, @pausing, now)
+  @outset(case).periods_after(happened(case, now), now)
 }
 
 spec fn Policy.has_right_terms(self, case: Case, now: Moment, answer: Report) -> Bool {
@@ -114,14 +114,7 @@ proof fn account_is_right(
         and if period.from <= moment < period.to { period.terms == policy.terms_at(case, moment) }
     }
   } by {
-    a_period_has_its_moments_terms(
-      case,
-      happened(case, now),
-      policy.rules,
-      policy.pausing,
-      now,
-      moment,
-    )
+    a_period_has_its_moments_terms(policy.outset(case), happened(case, now), now, moment)
     if moment <= now { looking_back(by_time(case.events), now, moment) }
   }
 }
