@@ -78,6 +78,9 @@ pub fn Policy.assess(self, case: Case, now: Moment) -> Report fails HistoryError
   claim if succeeds { @has_right_terms(case, now, result) }
   claim if succeeds { @has_right_account(case, result) }
   claim if succeeds { @has_right_due(case, now, result) }
+  claim if succeeds {
+    any timetable: Timetable { @is_timed_on(case, now, timetable, result) }
+  }
 
   // It only refuses a case for a reason that's true.
   claim (fails RangeError.unsupported(_)) == not is_supported

@@ -1,191 +1,43 @@
-// Laws that compare two histories of one case. This file is only here for its proofs.
+// Laws that compare two calls of `assess`. This file is only here for its proofs, and laws/ has
+// their lemmas.
 
-import ./src/history { Period, is_history }
-import ./src/report { report_on }
-import ./src/stopwatch { Stopwatch, breaches_in, due_after, watch_after }
-import ./src/timetable { Timetable, open_time_adds_up }
+import ./deadlines { Case, Policy }
+import ./laws/breaches { later_events_keep_breaches }
+import ./laws/timetables { same_past }
+import ./src/event_order { earlier_than, happened, same_earlier_events }
+import ./src/history_spec { a_period_has_its_moments_terms }
+import ./src/schedule { is_right_until }
+import ./src/stopwatch { breaches_in }
+import ./src/timetable { Timetable }
 
-// Whether `later` is the same history seen later: its last period may have gone on, and anything at
-// all may have followed.
-spec fn continues(earlier: [Period], later: [Period]) -> Bool {
-  last = earlier.size - 1
-  0 <= last < later.size
-    and earlier[..last] == later[..last]
-    and later[last].from == earlier[last].from
-    and later[last].terms == earlier[last].terms
-    and later[last].to >= earlier[last].to
-}
-
-pub proof fn a_breach_survives(earlier: [Period], later: [Period], timetable: Timetable) {
-  require is_history(earlier), is_history(later), continues(earlier, later)
-  claim if report_on(earlier, timetable) returns some(before)
-      and report_on(later, timetable) returns some(after) {
+// A later report starts with the same breaches, whatever has happened from `now` on.
+pub proof fn a_reported_breach_survives(
+  policy: Policy,
+  case: Case,
+  now: Moment,
+  changed: Case,
+  later: Moment,
+) {
+  require changed == Case { ..case, events: changed.events }, now <= later
+  require earlier_than(changed.events, now) == earlier_than(case.events, now)
+  claim if policy.assess(case, now) returns before and policy.assess(changed, later) returns after {
     before.breaches.is_prefix_of(after.breaches)
   }
 
-  last = earlier.size - 1
-  watch = watch_after(earlier[..last], timetable)
-  breach_stays_as_period_grows(watch, earlier[last], later[last], timetable)
-  breaches_only_grow(later, earlier.size, timetable)
-}
-
-proof fn breach_stays_as_period_grows(
-  watch: Stopwatch,
-  short: Period,
-  long: Period,
-  timetable: Timetable,
-) {
-  require short.from == long.from, short.terms == long.terms, short.to <= long.to
-  claim if watch.breach_in(short, timetable) is some(due) {
-    watch.breach_in(long, timetable) == due
-  }
-}
-
-proof fn breaches_only_grow(periods: [Period], count: Int, timetable: Timetable) {
-  require 0 <= count <= periods.size
-  claim breaches_in(periods[..count], timetable).is_prefix_of(breaches_in(periods, timetable))
-
-  if count < periods.size {
-    breaches_only_grow(periods[..periods.size - 1], count, timetable)
-  }
-}
-
-// Whether `slower` is the same history, except that the clock may be stopped in more of its
-// periods.
-spec fn pauses_more(periods: [Period], slower: [Period]) -> Bool {
-  periods.size == slower.size and every i in 0..periods.size { may_pause(periods[i], slower[i]) }
-}
-
-spec fn may_pause(period: Period, slower: Period) -> Bool {
-  slower.from == period.from
-    and slower.to == period.to
-    and slower.terms.allowed == period.terms.allowed
-    and slower.terms.restarts == period.terms.restarts
-    and (slower.terms.is_paused or not period.terms.is_paused)
-}
-
-pub proof fn pausing_never_brings_due_closer(
-  periods: [Period],
-  slower: [Period],
-  timetable: Timetable,
-) {
-  require is_history(periods), is_history(slower), pauses_more(periods, slower)
-  claim if report_on(periods, timetable) returns some(usual)
-      and report_on(slower, timetable) returns some(paused) {
-    paused.due >= usual.due
-  }
-
-  last = periods[periods.size - 1]
-  always_behind(periods, slower, timetable)
-  behind_is_due_later(
-    watch_after(periods, timetable),
-    watch_after(slower, timetable),
-    last.terms.allowed,
-    last.to,
-    timetable,
-  )
-}
-
-// What stays true of the two stopwatches: the slower has used no more time, and been overdue for no
-// longer.
-spec fn is_behind(watch: Stopwatch, slower: Stopwatch, now: Moment) -> Bool {
-  slower.restarts == watch.restarts
-    and slower.used <= watch.used
-    and (watch.overdue_since else now) <= (slower.overdue_since else now) <= now
-    and (slower.overdue_since is none or watch.overdue_since is not none)
-}
-
-proof fn always_behind(periods: [Period], slower: [Period], timetable: Timetable) {
-  require is_history(periods), pauses_more(periods, slower)
-  claim is_behind(
-    watch_after(periods, timetable),
-    watch_after(slower, timetable),
-    periods[periods.size - 1].to,
-  )
-
-  last = periods.size - 1
-  if last > 0 { always_behind(periods[..last], slower[..last], timetable) }
-  stays_behind(
-    watch_after(periods[..last], timetable),
-    watch_after(slower[..last], timetable),
-    periods[last],
-    slower[last],
-    timetable,
-  )
-}
-
-proof fn stays_behind(
-  watch: Stopwatch,
-  slower: Stopwatch,
-  period: Period,
-  paused: Period,
-  timetable: Timetable,
-) {
-  require is_behind(watch, slower, period.from), may_pause(period, paused)
-  claim is_behind(watch.through(period, timetable), slower.through(paused, timetable), period.to)
-}
-
-proof fn behind_is_due_later(
-  watch: Stopwatch,
-  slower: Stopwatch,
-  allowed: Duration,
-  now: Moment,
-  timetable: Timetable,
-) {
-  require is_behind(watch, slower, now)
-  claim if watch.due(allowed, now, timetable) is some(due)
-      and slower.due(allowed, now, timetable) is some(later) {
-    due <= later
-  }
-}
-
-// A new pause also cuts a period where it begins and ends. This shows that such a cut changes
-// nothing by itself, so the law above covers a pause between any two moments.
-pub proof fn a_cut_changes_nothing(
-  periods: [Period],
-  index: Int,
-  at: Moment,
-  timetable: Timetable,
-) {
-  require 0 <= index < periods.size, periods[index].from <= at <= periods[index].to
-  claim due_after(cut_at(periods, index, at), timetable) == due_after(periods, timetable)
-
-  same_watch_after_cut(periods, index, at, timetable)
-}
-
-spec fn cut_at(periods: [Period], index: Int, at: Moment) -> [Period] {
-  require 0 <= index < periods.size, periods[index].from <= at <= periods[index].to
-
-  halves = [Period { ..periods[index], to: at }, Period { ..periods[index], from: at }]
-  periods[..index] + halves + periods[index + 1..]
-}
-
-proof fn same_watch_after_cut(periods: [Period], index: Int, at: Moment, timetable: Timetable) {
-  require 0 <= index < periods.size, periods[index].from <= at <= periods[index].to
-  claim watch_after(cut_at(periods, index, at), timetable) == watch_after(periods, timetable)
-
-  last = periods.size - 1
-  if index < last {
-    same_watch_after_cut(periods[..last], index, at, timetable)
-  } else {
-    halves_make_a_whole(watch_after(periods[..last], timetable), periods[last], at, timetable)
-  }
-}
-
-proof fn halves_make_a_whole(watch: Stopwatch, period: Period, at: Moment, timetable: Timetable) {
-  require period.from <= at <= period.to
-  claim watch
-      .through(Period { ..period, to: at }, timetable)
-      .through(Period { ..period, from: at }, timetable)
-    == watch.through(period, timetable)
-
-  // A breach in the second half falls at the same moment, since open time adds up across the cut.
-  prove every moment: Moment {
-    if at <= moment {
-      timetable.open_time(period.from, moment)
-        == timetable.open_time(period.from, at) + timetable.open_time(at, moment)
+  prove every short: Timetable {
+    every long: Timetable {
+      if case.opened <= now
+          and is_right_until(short, policy.schedule(case), now)
+          and is_right_until(long, policy.schedule(changed), later) {
+        breaches_in(policy.periods(case, now), short)
+          .is_prefix_of(breaches_in(policy.periods(changed, later), long))
+      }
     }
   } by {
-    if at <= moment { open_time_adds_up(timetable, period.from, at, moment) }
+    a_period_has_its_moments_terms(policy.outset(case), happened(case, now), now, now)
+    same_past(policy.periods(case, now), short, long, policy.schedule(case), now)
+    same_earlier_events(case, now, changed, later)
+    later_events_keep_breaches(policy.outset(case), happened(case, now), now, now, long)
+    later_events_keep_breaches(policy.outset(case), happened(changed, later), now, later, long)
   }
 }

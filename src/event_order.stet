@@ -16,12 +16,19 @@ pub spec fn by_time(events: [Event]) -> [Event] {
   claim is_in_order(result)
 
   last = events.last() else return []
-  others = by_time(events[..events.size - 1])
-  up_to(others, last.at) + [last] + others.filter(event => event.at > last.at)
+  with_event(by_time(events[..events.size - 1]), last)
+}
+
+spec fn with_event(events: [Event], added: Event) -> [Event] {
+  up_to(events, added.at) + [added] + events.filter(event => event.at > added.at)
 }
 
 pub spec fn up_to(events: [Event], moment: Moment) -> [Event] {
   events.filter(event => event.at <= moment)
+}
+
+pub spec fn earlier_than(events: [Event], moment: Moment) -> [Event] {
+  events.filter(event => event.at < moment)
 }
 
 pub spec fn is_in_order(events: [Event]) -> Bool {
@@ -45,6 +52,7 @@ pub proof fn earlier_events_come_first(events: [Event], moment: Moment) {
 pub proof fn looking_back(events: [Event], now: Moment, moment: Moment) {
   require moment <= now
   claim up_to(up_to(events, now), moment) == up_to(events, moment)
+  claim earlier_than(up_to(events, now), moment) == earlier_than(events, moment)
 }
 
 // Where each event in `by_time` was listed.
@@ -78,4 +86,45 @@ pub proof fn by_time_is_stable(events: [Event]) {
 
   sources_are_right(events)
   keeps_ties_by_indexes(by_time(events), events, sources(events), (a, b) => a.at < b.at)
+}
+
+// Leaving some events out doesn't change the order of the rest.
+pub proof fn filtering_keeps_order(events: [Event], keep: fn(Event) -> Bool) {
+  claim by_time(events).filter(keep) == by_time(events.filter(keep))
+
+  if events.last() is some(last) {
+    others = events[..events.size - 1]
+    filtering_keeps_order(others, keep)
+    prove events.filter(keep)
+      == if keep(last) { others.filter(keep) + [last] } else { others.filter(keep) }
+    filtering_keeps_place(by_time(others), last, keep)
+    prove by_time(others.filter(keep) + [last]) == with_event(by_time(others.filter(keep)), last)
+  }
+}
+
+proof fn filtering_keeps_place(events: [Event], added: Event, keep: fn(Event) -> Bool) {
+  claim with_event(events, added).filter(keep)
+    == if keep(added) { with_event(events.filter(keep), added) } else { events.filter(keep) }
+
+  filters_swap(events, keep, added.at)
+  filter_join(up_to(events, added.at) + [added], events.filter(event => event.at > added.at), keep)
+  filter_join(up_to(events, added.at), [added], keep)
+}
+
+proof fn filters_swap(events: [Event], keep: fn(Event) -> Bool, moment: Moment) {
+  claim up_to(events, moment).filter(keep) == up_to(events.filter(keep), moment)
+  claim events.filter(event => event.at > moment).filter(keep)
+    == events.filter(keep).filter(event => event.at > moment)
+
+  if events.size > 0 { filters_swap(events[..events.size - 1], keep, moment) }
+}
+
+pub proof fn same_earlier_events(case: Case, now: Moment, changed: Case, later: Moment) {
+  require earlier_than(changed.events, now) == earlier_than(case.events, now), now <= later
+  claim earlier_than(happened(case, now), now) == earlier_than(happened(changed, later), now)
+
+  filtering_keeps_order(case.events, event => event.at < now)
+  filtering_keeps_order(changed.events, event => event.at < now)
+  looking_back(by_time(case.events), now, now)
+  looking_back(by_time(changed.events), later, now)
 }

@@ -11,19 +11,20 @@ import ./schedule {
   enough_reaches_now, is_enough_of, is_open, is_right_until, is_start_of, open_time_is_working_time,
   right_until_used_up, working_time,
 }
+import ./stopwatch { breaches_in, due_after }
 import ./timetable { Opening, Timetable, open_time_to_the_end }
 
-spec fn Policy.schedule(self, case: Case) -> [Opening] {
+internal spec fn Policy.schedule(self, case: Case) -> [Opening] {
   calendars.schedule_of(@calendar, case.opened)
 }
 
-spec fn Policy.outset(self, case: Case) -> Outset { Outset(case, @rules, @pausing) }
+internal spec fn Policy.outset(self, case: Case) -> Outset { Outset(case, @rules, @pausing) }
 
-spec fn Policy.terms_at(self, case: Case, moment: Moment) -> Terms {
+internal spec fn Policy.terms_at(self, case: Case, moment: Moment) -> Terms {
   @outset(case).terms_after(happened(case, moment))
 }
 
-spec fn Policy.periods(self, case: Case, now: Moment) -> [Period] {
+internal spec fn Policy.periods(self, case: Case, now: Moment) -> [Period] {
   @outset(case).periods_after(happened(case, now), now)
 }
 
@@ -72,6 +73,21 @@ spec fn Policy.has_right_due(self, case: Case, now: Moment, answer: Report) -> B
   } else {
     answer.due == now
   }
+}
+
+// The breaches and the due moment are the stopwatch's, on a timetable that has enough of the
+// calendar.
+spec fn Policy.is_timed_on(
+  self,
+  case: Case,
+  now: Moment,
+  timetable: Timetable,
+  answer: Report,
+) -> Bool {
+  is_start_of(timetable, @schedule(case))
+    and is_right_until(timetable, @schedule(case), now)
+    and answer.breaches == breaches_in(@periods(case, now), timetable)
+    and answer.due == due_after(@periods(case, now), timetable)
 }
 
 // Whether the case would still have time left if its clock ran until dates end.

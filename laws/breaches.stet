@@ -1,0 +1,87 @@
+// Why a breach survives: first for periods, and then for events. proved.stet has the law itself.
+
+import ../src/event_order { earlier_than, is_in_order }
+import ../src/history { Event, Period, is_history }
+import ../src/history_spec { Outset }
+import ../src/report { report_on }
+import ../src/stopwatch { Stopwatch, breaches_in, watch_after }
+import ../src/timetable { Timetable }
+
+// Whether `later` is the same history seen later: its last period may have gone on, and anything at
+// all may have followed.
+spec fn continues(earlier: [Period], later: [Period]) -> Bool {
+  last = earlier.size - 1
+  0 <= last < later.size
+    and earlier[..last] == later[..last]
+    and later[last].from == earlier[last].from
+    and later[last].terms == earlier[last].terms
+    and later[last].to >= earlier[last].to
+}
+
+pub proof fn a_breach_survives(earlier: [Period], later: [Period], timetable: Timetable) {
+  require is_history(earlier), is_history(later), continues(earlier, later)
+  claim if report_on(earlier, timetable) returns some(before)
+      and report_on(later, timetable) returns some(after) {
+    before.breaches.is_prefix_of(after.breaches)
+  }
+
+  last = earlier.size - 1
+  watch = watch_after(earlier[..last], timetable)
+  breach_stays_as_period_grows(watch, earlier[last], later[last], timetable)
+  breaches_only_grow(later, earlier.size, timetable)
+}
+
+proof fn breach_stays_as_period_grows(
+  watch: Stopwatch,
+  short: Period,
+  long: Period,
+  timetable: Timetable,
+) {
+  require short.from == long.from, short.terms == long.terms, short.to <= long.to
+  claim if watch.breach_in(short, timetable) is some(due) {
+    watch.breach_in(long, timetable) == due
+  }
+}
+
+proof fn breaches_only_grow(periods: [Period], count: Int, timetable: Timetable) {
+  require 0 <= count <= periods.size
+  claim breaches_in(periods[..count], timetable).is_prefix_of(breaches_in(periods, timetable))
+
+  if count < periods.size {
+    breaches_only_grow(periods[..periods.size - 1], count, timetable)
+  }
+}
+
+// The breaches by `now` only depend on the events before it, and stay whatever comes after.
+pub proof fn later_events_keep_breaches(
+  outset: Outset,
+  events: [Event],
+  now: Moment,
+  later: Moment,
+  timetable: Timetable,
+) {
+  spec so_far = breaches_in(outset.periods_after(earlier_than(events, now), now), timetable)
+  spec in_all = breaches_in(outset.periods_after(events, later), timetable)
+
+  require is_in_order(events), every event in events { event.at <= later }
+  require outset.opened <= now <= later
+
+  claim so_far.is_prefix_of(in_all)
+  claim if now == later { so_far == in_all }
+
+  if events.last() is some(last) and last.at >= now {
+    others = events[..events.size - 1]
+    later_events_keep_breaches(outset, others, now, last.at, timetable)
+    prove earlier_than(events, now) == earlier_than(others, now)
+  } else {
+    prove earlier_than(events, now) == events
+    (short, long) = (outset.periods_after(events, now), outset.periods_after(events, later))
+    prove short[..events.size] == long[..events.size]
+    breach_stays_as_period_grows(
+      watch_after(short[..events.size], timetable),
+      short[events.size],
+      long[events.size],
+      timetable,
+    )
+  }
+}

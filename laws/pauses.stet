@@ -1,0 +1,146 @@
+// Why a pause never brings the due moment closer.
+
+import ../src/history { Period, is_history }
+import ../src/report { report_on }
+import ../src/stopwatch { Stopwatch, due_after, watch_after }
+import ../src/timetable { Timetable, open_time_adds_up }
+
+// Whether `slower` is the same history, except that the clock may be stopped in more of its
+// periods.
+spec fn pauses_more(periods: [Period], slower: [Period]) -> Bool {
+  periods.size == slower.size and every i in 0..periods.size { may_pause(periods[i], slower[i]) }
+}
+
+spec fn may_pause(period: Period, slower: Period) -> Bool {
+  slower.from == period.from
+    and slower.to == period.to
+    and slower.terms.allowed == period.terms.allowed
+    and slower.terms.restarts == period.terms.restarts
+    and (slower.terms.is_paused or not period.terms.is_paused)
+}
+
+pub proof fn pausing_never_brings_due_closer(
+  periods: [Period],
+  slower: [Period],
+  timetable: Timetable,
+) {
+  require is_history(periods), is_history(slower), pauses_more(periods, slower)
+  claim if report_on(periods, timetable) returns some(usual)
+      and report_on(slower, timetable) returns some(paused) {
+    paused.due >= usual.due
+  }
+
+  last = periods[periods.size - 1]
+  always_behind(periods, slower, timetable)
+  behind_is_due_later(
+    watch_after(periods, timetable),
+    watch_after(slower, timetable),
+    last.terms.allowed,
+    last.to,
+    timetable,
+  )
+}
+
+// What stays true of the two stopwatches: the slower has used no more time, and been overdue for no
+// longer.
+spec fn is_behind(watch: Stopwatch, slower: Stopwatch, now: Moment) -> Bool {
+  slower.restarts == watch.restarts
+    and slower.used <= watch.used
+    and (watch.overdue_since else now) <= (slower.overdue_since else now) <= now
+    and (slower.overdue_since is none or watch.overdue_since is not none)
+}
+
+proof fn always_behind(periods: [Period], slower: [Period], timetable: Timetable) {
+  require is_history(periods), pauses_more(periods, slower)
+  claim is_behind(
+    watch_after(periods, timetable),
+    watch_after(slower, timetable),
+    periods[periods.size - 1].to,
+  )
+
+  last = periods.size - 1
+  if last > 0 { always_behind(periods[..last], slower[..last], timetable) }
+  stays_behind(
+    watch_after(periods[..last], timetable),
+    watch_after(slower[..last], timetable),
+    periods[last],
+    slower[last],
+    timetable,
+  )
+}
+
+proof fn stays_behind(
+  watch: Stopwatch,
+  slower: Stopwatch,
+  period: Period,
+  paused: Period,
+  timetable: Timetable,
+) {
+  require is_behind(watch, slower, period.from), may_pause(period, paused)
+  claim is_behind(watch.through(period, timetable), slower.through(paused, timetable), period.to)
+}
+
+proof fn behind_is_due_later(
+  watch: Stopwatch,
+  slower: Stopwatch,
+  allowed: Duration,
+  now: Moment,
+  timetable: Timetable,
+) {
+  require is_behind(watch, slower, now)
+  claim if watch.due(allowed, now, timetable) is some(due)
+      and slower.due(allowed, now, timetable) is some(later) {
+    due <= later
+  }
+}
+
+// A new pause also cuts a period where it begins and ends. This shows that such a cut changes
+// nothing by itself, so the law above covers a pause between any two moments.
+pub proof fn a_cut_changes_nothing(
+  periods: [Period],
+  index: Int,
+  at: Moment,
+  timetable: Timetable,
+) {
+  require 0 <= index < periods.size, periods[index].from <= at <= periods[index].to
+  claim due_after(cut_at(periods, index, at), timetable) == due_after(periods, timetable)
+
+  same_watch_after_cut(periods, index, at, timetable)
+}
+
+spec fn cut_at(periods: [Period], index: Int, at: Moment) -> [Period] {
+  require 0 <= index < periods.size, periods[index].from <= at <= periods[index].to
+
+  halves = [Period { ..periods[index], to: at }, Period { ..periods[index], from: at }]
+  periods[..index] + halves + periods[index + 1..]
+}
+
+proof fn same_watch_after_cut(periods: [Period], index: Int, at: Moment, timetable: Timetable) {
+  require 0 <= index < periods.size, periods[index].from <= at <= periods[index].to
+  claim watch_after(cut_at(periods, index, at), timetable) == watch_after(periods, timetable)
+
+  last = periods.size - 1
+  if index < last {
+    same_watch_after_cut(periods[..last], index, at, timetable)
+  } else {
+    halves_make_a_whole(watch_after(periods[..last], timetable), periods[last], at, timetable)
+  }
+}
+
+proof fn halves_make_a_whole(watch: Stopwatch, period: Period, at: Moment, timetable: Timetable) {
+  require period.from <= at <= period.to
+  claim watch
+      .through(Period { ..period, to: at }, timetable)
+      .through(Period { ..period, from: at }, timetable)
+    == watch.through(period, timetable)
+
+  // A breach in the second half falls at the same moment, since open time adds up across the cut.
+  prove every moment: Moment {
+    if at <= moment {
+      timetable.open_time(period.from, moment)
+        == timetable.open_time(period.from, at) + timetable.open_time(at, moment)
+    }
+  } by {
+    if at <= moment { open_time_adds_up(timetable, period.from, at, moment) }
+  }
+}
