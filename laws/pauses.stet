@@ -43,7 +43,7 @@ pub proof fn pausing_never_brings_due_closer(
 
 // What stays true of the two stopwatches: the slower has used no more time, and been overdue for no
 // longer.
-spec fn is_behind(watch: Stopwatch, slower: Stopwatch, now: Moment) -> Bool {
+pub spec fn is_behind(watch: Stopwatch, slower: Stopwatch, now: Moment) -> Bool {
   slower.restarts == watch.restarts
     and slower.used <= watch.used
     and (watch.overdue_since else now) <= (slower.overdue_since else now) <= now
@@ -69,7 +69,7 @@ proof fn always_behind(periods: [Period], slower: [Period], timetable: Timetable
   )
 }
 
-proof fn stays_behind(
+pub proof fn stays_behind(
   watch: Stopwatch,
   slower: Stopwatch,
   period: Period,
@@ -127,7 +127,12 @@ proof fn same_watch_after_cut(periods: [Period], index: Int, at: Moment, timetab
   }
 }
 
-proof fn halves_make_a_whole(watch: Stopwatch, period: Period, at: Moment, timetable: Timetable) {
+pub proof fn halves_make_a_whole(
+  watch: Stopwatch,
+  period: Period,
+  at: Moment,
+  timetable: Timetable,
+) {
   require period.from <= at <= period.to
   claim watch
       .through(Period { ..period, to: at }, timetable)

@@ -103,10 +103,13 @@ pub proof fn filtering_keeps_order(events: [Event], keep: fn(Event) -> Bool) {
 }
 
 proof fn filtering_keeps_place(events: [Event], added: Event, keep: fn(Event) -> Bool) {
+  require is_in_order(events)
   claim with_event(events, added).filter(keep)
     == if keep(added) { with_event(events.filter(keep), added) } else { events.filter(keep) }
 
+  earlier_events_come_first(events, added.at)
   filters_swap(events, keep, added.at)
+  filter_join(up_to(events, added.at), events.filter(event => event.at > added.at), keep)
   filter_join(up_to(events, added.at) + [added], events.filter(event => event.at > added.at), keep)
   filter_join(up_to(events, added.at), [added], keep)
 }

@@ -47,6 +47,10 @@ pub spec fn Outset.terms_after(self, events: [Event]) -> Terms {
 
 // Whether a rule always fits, no event is before the opening, and no extension is negative.
 pub spec fn Outset.makes_sense(self, events: [Event]) -> Bool {
+  claim if result {
+    every event in events { event.at >= @opened }
+  }
+
   if @rule_after(events) is none { return false }
   last = events.last() else return true
   last.at >= @opened

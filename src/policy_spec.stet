@@ -84,8 +84,7 @@ spec fn Policy.is_timed_on(
   timetable: Timetable,
   answer: Report,
 ) -> Bool {
-  is_start_of(timetable, @schedule(case))
-    and is_right_until(timetable, @schedule(case), now)
+  is_right_until(timetable, @schedule(case), max(now, answer.due))
     and answer.breaches == breaches_in(@periods(case, now), timetable)
     and answer.due == due_after(@periods(case, now), timetable)
 }
@@ -144,6 +143,7 @@ proof fn due_is_right(
 ) {
   require is_start_of(timetable, policy.schedule(case)), is_rightly_due(answer, now, timetable)
   claim policy.has_right_due(case, now, answer)
+  claim answer.due <= now or is_right_until(timetable, policy.schedule(case), answer.due)
 
   left = answer.allowed.micros() - answer.used.micros()
   if left > 0 {
