@@ -3,11 +3,11 @@
 
 import ./deadlines { Case, Policy }
 import ./laws/breaches { later_events_keep_breaches }
-import ./laws/due_moments { is_due_at, slower_is_due_later }
+import ./laws/due_moments { is_due_at, only_waits, slower_is_due_later }
 import ./laws/status_changes { Course, is_paused_more, statuses_leave_the_order, without_statuses }
 import ./laws/timetables { same_past }
 import ./src/event_order {
-  by_time, earlier_than, happened, looking_back, same_earlier_events, up_to,
+  by_time, by_time_is_stable, earlier_than, happened, looking_back, same_earlier_events, up_to,
 }
 import ./src/history_spec { a_period_has_its_moments_terms }
 import ./src/schedule { is_right_until }
@@ -46,51 +46,60 @@ pub proof fn a_reported_breach_survives(
   }
 }
 
-// `slower` may have any statuses at all, as long as it's paused whenever `case` is.
+// `slower` may have any statuses at all, as long as it's paused whenever `case` is until `now`. So
+// this covers both adding a pause to a history, and pausing a case after a report and asking again.
 pub proof fn a_pause_never_brings_due_closer(
   policy: Policy,
   case: Case,
   now: Moment,
   slower: Case,
+  later: Moment,
 ) {
-  require slower.opened == case.opened, slower.facts == case.facts
+  require slower.opened == case.opened, slower.facts == case.facts, now <= later
   require without_statuses(up_to(slower.events, now)) == without_statuses(up_to(case.events, now))
+  require every event in slower.events {
+    if now < event.at <= later { event.change is :status(_) }
+  }
+
   require every moment: Moment {
     if case.opened <= moment < now and policy.terms_at(case, moment).is_paused {
       policy.terms_at(slower, moment).is_paused
     }
   }
 
-  claim if policy.assess(case, now) returns usual and policy.assess(slower, now) returns paused {
+  claim if policy.assess(case, now) returns usual and policy.assess(slower, later) returns paused {
     paused.due >= usual.due
   }
 
-  if policy.assess(case, now) returns usual and policy.assess(slower, now) returns paused {
+  if policy.assess(case, now) returns usual and policy.assess(slower, later) returns paused {
     one = Course { outset: policy.outset(case), events: happened(case, now) }
-    other = Course { outset: policy.outset(slower), events: happened(slower, now) }
+    other = Course { outset: policy.outset(slower), events: happened(slower, later) }
     schedule = policy.schedule(case)
     statuses_leave_the_order(case, now)
     statuses_leave_the_order(slower, now)
+    looking_back(by_time(slower.events), later, now)
     prove every moment: Moment {
       if moment <= now {
         up_to(one.events, moment) == happened(case, moment)
-          and up_to(other.events, moment) == happened(slower, moment)
+          and up_to(other.until(now).events, moment) == happened(slower, moment)
       }
     } by {
       looking_back(by_time(case.events), now, moment)
       looking_back(by_time(slower.events), now, moment)
     }
 
-    prove is_paused_more(one, other, now)
+    prove is_paused_more(one, other.until(now), now)
+    by_time_is_stable(slower.events)
+    prove only_waits(other, now, later)
     prove every first: Timetable {
       every second: Timetable {
         if is_due_at(one, now, usual.due, first, schedule)
-            and is_due_at(other, now, paused.due, second, schedule) {
+            and is_due_at(other, later, paused.due, second, schedule) {
           usual.due <= paused.due
         }
       }
     } by {
-      slower_is_due_later(one, other, now, usual.due, paused.due, first, second, schedule)
+      slower_is_due_later(one, other, now, later, usual.due, paused.due, first, second, schedule)
     }
   }
 }

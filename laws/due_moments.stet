@@ -1,10 +1,14 @@
 // Compares the due moments of two calls of `assess`, which each have a timetable of their own.
 
+import ../src/history { Period }
 import ../src/history_spec { a_period_has_its_moments_terms }
 import ../src/schedule { is_right_until, open_time_is_working_time }
 import ../src/stopwatch { Stopwatch, due_after }
-import ../src/timetable { Opening, Timetable }
-import ./status_changes { Course, is_paused_more, pausing_keeps_behind, same_allowance }
+import ../src/timetable { Opening, Timetable, open_time_adds_up }
+import ./status_changes {
+  Course, is_paused_more, pausing_keeps_behind, same_allowance, status_leaves_the_watch,
+  time_passes,
+}
 import ./timetables { same_past }
 
 // Whether `due` is the case's due moment as of `now`, on a timetable that's right as far as both.
@@ -17,6 +21,13 @@ pub spec fn is_due_at(
 ) -> Bool {
   is_right_until(timetable, schedule, max(now, due))
     and due_after(course.outset.periods_after(course.events, now), timetable) == due
+}
+
+// Whether nothing but the status changes between two moments.
+pub spec fn only_waits(course: Course, now: Moment, later: Moment) -> Bool {
+  course.outset.opened <= now <= later
+    and course.is_up_to(later)
+    and every event in course.events { event.at <= now or event.change is :status(_) }
 }
 
 // Whether the due moment, as of `now`, is no later than `moment`. This looks no further than those.
@@ -35,23 +46,25 @@ pub proof fn slower_is_due_later(
   usual: Course,
   slower: Course,
   now: Moment,
+  later: Moment,
   due: Moment,
   other_due: Moment,
   timetable: Timetable,
   other: Timetable,
   schedule: [Opening],
 ) {
-  require is_paused_more(usual, slower, now)
-  require is_due_at(usual, now, due, timetable, schedule),
-    is_due_at(slower, now, other_due, other, schedule)
+  require is_paused_more(usual, slower.until(now), now), only_waits(slower, now, later)
+  require is_due_at(usual, now, due, timetable, schedule)
+  require is_due_at(slower, later, other_due, other, schedule)
   claim due <= other_due
 
   // If the slower were due first, the usual one would be due by then too, on either timetable.
   if other_due < due {
     allowed = usual.terms().allowed
-    same_allowance(usual, slower)
-    due_is_the_first(slower.watch(now, other), allowed, now, other_due, other)
-    pausing_keeps_behind(usual, slower, now, other)
+    same_allowance(usual, slower.until(now))
+    due_is_the_first(slower.watch(later, other), allowed, later, other_due, other)
+    waiting_never_brings_due_closer(slower, now, later, other_due, other)
+    pausing_keeps_behind(usual, slower.until(now), now, other)
     prove is_due_by(usual.watch(now, other), allowed, now, other_due, other)
     a_period_has_its_moments_terms(usual.outset, usual.events, now, now)
     same_past(usual.outset.periods_after(usual.events, now), timetable, other, schedule, now)
@@ -70,5 +83,60 @@ proof fn due_is_the_first(
 ) {
   claim if watch.due(allowed, now, timetable) is some(due) {
     (due <= moment) == is_due_by(watch, allowed, now, moment, timetable)
+  }
+}
+
+proof fn waiting_never_brings_due_closer(
+  course: Course,
+  now: Moment,
+  later: Moment,
+  moment: Moment,
+  timetable: Timetable,
+) {
+  spec allowed = course.terms().allowed
+
+  require only_waits(course, now, later)
+  decreases course.events.size
+
+  claim course.until(now).terms().allowed == allowed
+  claim if is_due_by(course.watch(later, timetable), allowed, later, moment, timetable) {
+    is_due_by(course.until(now).watch(now, timetable), allowed, now, moment, timetable)
+  }
+
+  from = max(course.latest(), now)
+  time_passes(course, from, from, timetable)
+  time_passes(course, from, later, timetable)
+  due_by_before_a_period(
+    course.watch(from, timetable),
+    Period { from, to: later, terms: course.terms() },
+    moment,
+    timetable,
+  )
+  if from > now {
+    status_leaves_the_watch(course, from, timetable)
+    waiting_never_brings_due_closer(course.without_last(), now, from, moment, timetable)
+    prove course.without_last().until(now).events == course.until(now).events
+  } else {
+    prove course.until(now).events == course.events
+  }
+}
+
+proof fn due_by_before_a_period(
+  watch: Stopwatch,
+  period: Period,
+  moment: Moment,
+  timetable: Timetable,
+) {
+  spec allowed = period.terms.allowed
+
+  require watch.under(period.terms) == watch
+
+  claim if is_due_by(watch.through(period, timetable), allowed, period.to, moment, timetable) {
+    is_due_by(watch, allowed, period.from, moment, timetable)
+  }
+
+  if period.to <= moment { open_time_adds_up(timetable, period.from, period.to, moment) }
+  if watch.breach_in(period, timetable) is some(due) and due <= moment {
+    open_time_adds_up(timetable, period.from, due, moment)
   }
 }

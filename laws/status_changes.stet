@@ -28,6 +28,10 @@ pub spec fn Course.without_last(self) -> Course {
   Course { ..self, events: @events[..max(0, @events.size - 1)] }
 }
 
+pub spec fn Course.until(self, moment: Moment) -> Course {
+  Course { ..self, events: up_to(@events, moment) }
+}
+
 spec fn Course.is_paused_at(self, moment: Moment) -> Bool {
   @outset.terms_after(up_to(@events, moment)).is_paused
 }

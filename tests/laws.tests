@@ -41,3 +41,14 @@ test "a pause never brings the due moment closer" (world: World, delay: u8, leng
   expect paused.due >= usual.due
   expect usual.breaches.size > 0 or paused.breaches.is_empty()
 }
+
+test "changing only the status after a report never brings the due moment closer" (
+  world: World,
+  next: List<Step>,
+) {
+  (case, now) = (World { ..world, later_steps: [] }.case(), world.now())
+  changes = ranked_events(next, now).map(each => each.1).filter(event => event.change is :status(_))
+  later = now + tick * (next.sum(step => step.wait) + world.last_wait)
+  expect world.policy().assess(Case { ..case, events: case.events + changes }, later).due
+    >= world.policy().assess(case, now).due
+}
