@@ -35,6 +35,8 @@ type Hours { opens: Duration, closes: Duration }
 
 // Each day's hours are in order of opening. `week` starts on Monday.
 pub type Calendar { zone: Zone, week: [List<Hours>; 7], exceptions: Map<Date, List<Hours>> }
+  claim every hours in @week { opens_in_order(hours) }
+  claim every _, hours in @exceptions { opens_in_order(hours) }
 
 // A holiday cancels the shifts that open on it. Special days apply even on a holiday.
 pub fn Calendar.new(
@@ -43,23 +45,74 @@ pub fn Calendar.new(
   holidays: [Date] = [],
   special_days: [SpecialDay] = [],
 ) -> Calendar fails CalendarError {
+  claim if succeeds {
+    every date: Date {
+      every hours: Hours {
+        result.hours_on(date).has(hours) == is_worked(date, hours, shifts, holidays, special_days)
+      }
+    }
+  }
+
+  claim if succeeds { identical(result.zone, old local) }
+
   var week = [List<Hours>(); 7]
-  for shift in shifts.sorted_by(each => each.opens) {
+  sorted_shifts = shifts.sorted_by(each => each.opens)
+  for done, shift in sorted_shifts {
+    invariant every listed in week {
+      opens_in_order(listed)
+        and every each in listed { done > 0 and each.opens <= sorted_shifts[done - 1].opens }
+    }
+
+    invariant every day in 0..7 {
+      every each: Hours {
+        week[day].has(each) == has_shift(sorted_shifts[..done], day + 1, each)
+      }
+    }
+
     hours = checked_hours(shift.opens, shift.closes)
-    for day in shift.days { week[Int(day)].push(hours) }
+    for added, day in shift.days {
+      invariant every listed in week {
+        opens_in_order(listed) and every each in listed { each.opens <= hours.opens }
+      }
+
+      invariant every other in 0..7 {
+        every each: Hours {
+          week[other].has(each)
+            == (has_shift(sorted_shifts[..done], other + 1, each)
+              or (each == hours and has_day(shift.days[..added], other + 1)))
+        }
+      }
+
+      week[Int(day)].push(hours)
+    }
+  }
+
+  prove every day in 0..7 {
+    every each: Hours { week[day].has(each) == has_shift(shifts, day + 1, each) }
   }
 
   if week.all(day => day.is_empty()) { fail :never_open }
 
   var exceptions = Map.of(holidays, date => (date, List<Hours>()))
-  for day in special_days.sorted_by(each => each.opens) {
+  sorted_days = special_days.sorted_by(each => each.opens)
+  for done, day in sorted_days {
+    invariant every _, listed in exceptions {
+      opens_in_order(listed)
+        and every each in listed { done > 0 and each.opens <= sorted_days[done - 1].opens }
+    }
+
+    invariant lists_exceptions(exceptions, holidays, sorted_days[..done])
+
     exceptions.get_or_insert(day.date, []).push(checked_hours(day.opens, day.closes))
   }
 
+  prove lists_exceptions(exceptions, holidays, special_days)
   Calendar { zone: local, week, exceptions }
 }
 
 pub fn Calendar.always_open() -> Calendar {
+  claim every date: Date { result.hours_on(date) == [Hours { opens: 0s, closes: 24h }] }
+
   all_day: List<Hours> = [Hours { opens: 0s, closes: 24h }]
   Calendar { zone: Zone.new_utc(), week: [all_day; 7], exceptions: Map() }
 }

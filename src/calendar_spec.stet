@@ -2,6 +2,56 @@
 
 part of calendar
 
+// Special days replace a date's shifts, even on a holiday, and otherwise a holiday cancels them.
+spec fn is_worked(
+  date: Date,
+  hours: Hours,
+  shifts: [Shift],
+  holidays: [Date],
+  special_days: [SpecialDay],
+) -> Bool {
+  if is_special(special_days, date) { return has_special_hours(special_days, date, hours) }
+  not holidays.has(date) and has_shift(shifts, date.weekday(), hours)
+}
+
+spec fn has_shift(shifts: [Shift], weekday: Int, hours: Hours) -> Bool {
+  any shift in shifts {
+    has_day(shift.days, weekday) and shift.opens == hours.opens and shift.closes == hours.closes
+  }
+}
+
+// A date's weekday counts from 1 for Monday.
+spec fn has_day(days: [Weekday], weekday: Int) -> Bool {
+  any day in days { Int(day) + 1 == weekday }
+}
+
+spec fn is_special(days: [SpecialDay], date: Date) -> Bool {
+  any day in days { day.date == date }
+}
+
+spec fn has_special_hours(days: [SpecialDay], date: Date, hours: Hours) -> Bool {
+  any day in days {
+    day.date == date and day.opens == hours.opens and day.closes == hours.closes
+  }
+}
+
+spec fn lists_exceptions(
+  exceptions: Map<Date, List<Hours>>,
+  holidays: [Date],
+  days: [SpecialDay],
+) -> Bool {
+  every date: Date {
+    exceptions.has(date) == (holidays.has(date) or is_special(days, date)) and every hours: Hours {
+      (exceptions.get(date) is some(listed) and listed.has(hours))
+        == has_special_hours(days, date, hours)
+    }
+  }
+}
+
+spec fn opens_in_order(hours: [Hours]) -> Bool {
+  every i in 1..hours.size { hours[i - 1].opens <= hours[i].opens }
+}
+
 // Every opening from the local day before this moment until dates end.
 pub spec fn schedule_of(calendar: Calendar, from: Moment) -> [Opening] {
   calendar.openings_between(calendar.zone.to_local(from).date.day_number() - 1, last_day + 1)
