@@ -2,7 +2,7 @@
 
 import deadlines {
   Breach, Calendar, Case, Change, Event, HistoryError, Policy, RangeError, Rule, Shift, Totals,
-  weekdays,
+  Weekday, weekdays,
 }
 import time
 import tzdata
@@ -111,4 +111,14 @@ test "a case that's opened in a pausing status starts with its clock stopped" {
 test "every opening fact counts, and one that's listed twice has its last value" {
   facts: List<(Text, Text)> = [("plan", "free"), ("priority", "normal"), ("priority", "urgent")]
   expect help_desk().assess(Case { ..ticket([]), facts }, at("01-08T13:00")).rule == "urgent"
+}
+
+// The claim about `never_due` takes the calendar's last day from the code.
+test "a case that's due just before December 9999 isn't refused, in any zone" {
+  local = tzdata.load(each("Pacific/Kiritimati", "Etc/GMT+12")) else panic("that's a zone")
+  calendar = Calendar(local, [Shift { days: Weekday.all, opens: 0s, closes: 24h }])
+  opened = time.parse("9998-12-31T00:00:00Z") else panic("that's a time")
+  due = (time.parse("9999-12-01T00:00:00Z") else panic("that's a time")) - 1us
+  policy = Policy([Rule { name: "any", allowed: due - opened }], calendar, [])
+  expect policy.assess(ticket([], opened), opened).due == due
 }
