@@ -79,6 +79,10 @@ pub fn Policy.assess(self, case: Case, now: Moment) -> Report fails HistoryError
   claim if succeeds { @has_right_account(case, result) }
   claim if succeeds { @has_right_due(case, now, result) }
   claim if succeeds {
+    every breach in result.breaches { @is_fair(case, now, breach) }
+  }
+
+  claim if succeeds {
     any timetable: Timetable { @is_timed_on(case, now, timetable, result) }
   }
 
@@ -99,6 +103,7 @@ pub fn Policy.assess(self, case: Case, now: Moment) -> Report fails HistoryError
   proof {
     some_time_is_allowed(@outset(case), happened(case, now))
     enough_reaches_now(timetable, @schedule(case), now, allowed)
+    breaches_are_fair(self, case, now, timetable)
     if report_on(periods, timetable) returns answer {
       if answer is some(found) {
         account_is_right(self, case, now, timetable, found)

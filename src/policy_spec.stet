@@ -75,6 +75,12 @@ spec fn Policy.has_right_due(self, case: Case, now: Moment, answer: Report) -> B
   }
 }
 
+// A breach has already happened, while the clock was running, under the rule that it names.
+spec fn Policy.is_fair(self, case: Case, now: Moment, breach: Breach) -> Bool {
+  terms = @terms_at(case, breach.due)
+  breach.due < now and not terms.is_paused and breach.rule == terms.rule
+}
+
 // The breaches and the due moment are the stopwatch's, on a timetable that has enough of the
 // calendar.
 spec fn Policy.is_timed_on(
@@ -123,7 +129,20 @@ proof fn account_is_right(
 
   claim policy.has_right_account(case, answer)
 
-  prove every moment: Moment {
+  periods_have_their_terms(policy, case, now)
+}
+
+proof fn breaches_are_fair(policy: Policy, case: Case, now: Moment, timetable: Timetable) {
+  claim every breach in breaches_in(policy.periods(case, now), timetable) {
+    policy.is_fair(case, now, breach)
+  }
+
+  periods_have_their_terms(policy, case, now)
+  stopwatch.a_breach_is_in_a_running_period(policy.periods(case, now), timetable)
+}
+
+proof fn periods_have_their_terms(policy: Policy, case: Case, now: Moment) {
+  claim every moment: Moment {
     every period in policy.periods(case, now) {
       period.to <= now
         and if period.from <= moment < period.to { period.terms == policy.terms_at(case, moment) }

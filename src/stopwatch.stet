@@ -104,3 +104,17 @@ pub spec fn due_after(periods: [Period], timetable: Timetable) -> Moment? {
   last = try periods.last()
   watch_after(periods, timetable).due(last.terms.allowed, last.to, timetable)
 }
+
+pub proof fn a_breach_is_in_a_running_period(periods: [Period], timetable: Timetable) {
+  claim every breach in breaches_in(periods, timetable) {
+    any period in periods {
+      period.from <= breach.due < period.to
+        and not period.terms.is_paused
+        and period.terms.rule == breach.rule
+    }
+  }
+
+  if periods.size > 0 {
+    a_breach_is_in_a_running_period(periods[..periods.size - 1], timetable)
+  }
+}
