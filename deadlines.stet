@@ -74,6 +74,7 @@ pub fn Policy.new(
 pub fn Policy.assess(self, case: Case, now: Moment) -> Report fails HistoryError | RangeError {
   spec is_supported = calendars.is_in_range(case.opened) and calendars.is_in_range(now)
 
+  // src/policy_spec.stet says what makes a report right.
   claim if succeeds { adds_up(result, case.opened, now) }
   claim if succeeds { @has_right_terms(case, now, result) }
   claim if succeeds { @has_right_account(case, result) }

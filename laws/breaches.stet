@@ -72,16 +72,7 @@ pub proof fn later_events_keep_breaches(
   if events.last() is some(last) and last.at >= now {
     others = events[..events.size - 1]
     later_events_keep_breaches(outset, others, now, last.at, timetable)
-    prove earlier_than(events, now) == earlier_than(others, now)
   } else {
     prove earlier_than(events, now) == events
-    (short, long) = (outset.periods_after(events, now), outset.periods_after(events, later))
-    prove short[..events.size] == long[..events.size]
-    breach_stays_as_period_grows(
-      watch_after(short[..events.size], timetable),
-      short[events.size],
-      long[events.size],
-      timetable,
-    )
   }
 }

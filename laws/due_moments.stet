@@ -104,7 +104,6 @@ proof fn waiting_never_brings_due_closer(
   }
 
   from = max(course.latest(), now)
-  time_passes(course, from, from, timetable)
   time_passes(course, from, later, timetable)
   due_by_before_a_period(
     course.watch(from, timetable),
@@ -115,7 +114,6 @@ proof fn waiting_never_brings_due_closer(
   if from > now {
     status_leaves_the_watch(course, from, timetable)
     waiting_never_brings_due_closer(course.without_last(), now, from, moment, timetable)
-    prove course.without_last().until(now).events == course.until(now).events
   } else {
     prove course.until(now).events == course.events
   }
@@ -136,7 +134,4 @@ proof fn due_by_before_a_period(
   }
 
   if period.to <= moment { open_time_adds_up(timetable, period.from, period.to, moment) }
-  if watch.breach_in(period, timetable) is some(due) and due <= moment {
-    open_time_adds_up(timetable, period.from, due, moment)
-  }
 }

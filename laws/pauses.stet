@@ -1,4 +1,4 @@
-// Why a pause never brings the due moment closer.
+// Why a pause never brings the due moment closer, for periods on one timetable.
 
 import ../src/history { Period, is_history }
 import ../src/report { report_on }

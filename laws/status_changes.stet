@@ -97,8 +97,6 @@ pub proof fn pausing_keeps_behind(
   } else if usual.events.size + slower.events.size > 0 {
     back_past_a_shared_event(usual, slower, now)
     pausing_keeps_behind(usual.without_last(), slower.without_last(), now, timetable)
-    event_brings_its_terms(usual, now, timetable)
-    event_brings_its_terms(slower, now, timetable)
   }
 }
 
@@ -111,8 +109,6 @@ proof fn back_to_latest(usual: Course, slower: Course, now: Moment) {
   claim if usual.terms().is_paused { slower.terms().is_paused }
 
   prove up_to(usual.events, from) == usual.events
-  prove up_to(slower.events, from) == slower.events
-  prove if usual.is_paused_at(from) { slower.is_paused_at(from) }
 }
 
 proof fn back_past_a_shared_event(usual: Course, slower: Course, now: Moment) {
@@ -122,23 +118,8 @@ proof fn back_past_a_shared_event(usual: Course, slower: Course, now: Moment) {
   claim usual.events.last()?.at == now and slower.events.last()?.at == now
   claim is_paused_more(usual.without_last(), slower.without_last(), now)
 
-  if usual.events.last()?.at == now {
-    event_is_shared(usual, slower, now)
-  } else {
-    event_is_shared(slower, usual, now)
-  }
-
   last_event_leaves_the_past(usual, now)
   last_event_leaves_the_past(slower, now)
-}
-
-proof fn event_is_shared(one: Course, other: Course, now: Moment) {
-  require one.events.last()?.at == now, not one.ends_in_status_at(now)
-  require other.is_up_to(now), without_statuses(one.events) == without_statuses(other.events)
-  claim other.events.last()?.at == now
-
-  prove without_statuses(one.events).has(one.events[one.events.size - 1])
-  prove other.events.has(one.events[one.events.size - 1])
 }
 
 proof fn last_event_leaves_the_past(course: Course, now: Moment) {
@@ -152,8 +133,6 @@ proof fn last_event_leaves_the_past(course: Course, now: Moment) {
       + if course.ends_in_status_at(now) { [] } else { [course.events[course.events.size - 1]] }
   claim every moment: Moment {
     if moment < now { shorter.is_paused_at(moment) == course.is_paused_at(moment) }
-  } by {
-    prove up_to(shorter.events, moment) == up_to(course.events, moment)
   }
 }
 
@@ -168,21 +147,12 @@ pub proof fn time_passes(course: Course, from: Moment, to: Moment, timetable: Ti
   halves_make_a_whole(watch_after(periods[..count], timetable), periods[count], from, timetable)
 }
 
-proof fn event_brings_its_terms(course: Course, now: Moment, timetable: Timetable) {
-  require course.events.last()?.at == now
-  claim course.watch(now, timetable)
-    == course.without_last().watch(now, timetable).under(course.terms())
-}
-
 pub proof fn status_leaves_the_watch(course: Course, now: Moment, timetable: Timetable) {
   require course.is_up_to(now), course.ends_in_status_at(now)
   claim course.watch(now, timetable) == course.without_last().watch(now, timetable)
   claim course.terms().allowed == course.without_last().terms().allowed
 
-  last_event_leaves_the_past(course, now)
   same_allowance(course, course.without_last())
-  event_brings_its_terms(course, now, timetable)
-  time_passes(course.without_last(), now, now, timetable)
 }
 
 pub proof fn statuses_leave_the_order(case: Case, now: Moment) {
@@ -215,12 +185,6 @@ proof fn statuses_leave_the_allowance(outset: Outset, other: Outset, events: [Ev
   if events.last() is some(last) {
     earlier = events[..events.size - 1]
     statuses_leave_the_allowance(outset, other, earlier)
-    prove kept
-      == if last.change is :status(_) {
-        without_statuses(earlier)
-      } else {
-        without_statuses(earlier) + [last]
-      }
   }
 }
 
@@ -242,11 +206,5 @@ proof fn statuses_leave_a_fact(outset: Outset, other: Outset, events: [Event], n
   if events.last() is some(last) {
     earlier = events[..events.size - 1]
     statuses_leave_a_fact(outset, other, earlier, name)
-    prove without_statuses(events)
-      == if last.change is :status(_) {
-        without_statuses(earlier)
-      } else {
-        without_statuses(earlier) + [last]
-      }
   }
 }

@@ -57,7 +57,6 @@ fn cut(period: Period, timetable: Timetable) -> List<Stretch> {
   var stretches = List<Stretch>(), reached = period.from
   for index, part in parts {
     invariant reached == if index == 0 { period.from } else { parts[index - 1].to }
-    invariant fills(stretches, period.from, reached)
     invariant time_in(stretches, :counted) == parts[..index].sum(each => length(each))
 
     if reached < part.from {

@@ -95,10 +95,7 @@ pub proof fn filtering_keeps_order(events: [Event], keep: fn(Event) -> Bool) {
   if events.last() is some(last) {
     others = events[..events.size - 1]
     filtering_keeps_order(others, keep)
-    prove events.filter(keep)
-      == if keep(last) { others.filter(keep) + [last] } else { others.filter(keep) }
     filtering_keeps_place(by_time(others), last, keep)
-    prove by_time(others.filter(keep) + [last]) == with_event(by_time(others.filter(keep)), last)
   }
 }
 
@@ -109,9 +106,6 @@ proof fn filtering_keeps_place(events: [Event], added: Event, keep: fn(Event) ->
 
   earlier_events_come_first(events, added.at)
   filters_swap(events, keep, added.at)
-  filter_join(up_to(events, added.at), events.filter(event => event.at > added.at), keep)
-  filter_join(up_to(events, added.at) + [added], events.filter(event => event.at > added.at), keep)
-  filter_join(up_to(events, added.at), [added], keep)
 }
 
 proof fn filters_swap(events: [Event], keep: fn(Event) -> Bool, moment: Moment) {

@@ -148,13 +148,7 @@ fn set_facts(edit facts: Map<Text, Text>, changes: [(Text, Text)]) {
     facts.get(name) == (last_value(changes, name) else (old facts).get(name))
   }
 
-  for done, (fact, value) in changes {
-    invariant every name: Text {
-      facts.get(name) == (last_value(changes[..done], name) else (old facts).get(name))
-    }
-
-    facts[fact] = value
-  }
+  for (fact, value) in changes { facts[fact] = value }
 }
 
 spec fn Standing.follows_from(self, outset: Outset, events: [Event]) -> Bool {

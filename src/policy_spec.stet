@@ -168,7 +168,6 @@ proof fn due_is_right(
   if left > 0 {
     right_until_used_up(timetable, policy.schedule(case), now, left, answer.due)
     open_time_is_working_time(timetable, policy.schedule(case), now, answer.due)
-    open_time_is_working_time(timetable, policy.schedule(case), now, answer.due - 1us)
   }
 }
 

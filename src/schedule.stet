@@ -95,8 +95,9 @@ pub proof fn open_time_is_working_time(
   claim timetable.open_time(from, to) == working_time(schedule, from, to)
 
   if from < to {
-    open_time_is_working_time(timetable, schedule, from, to - 1us)
+    // Both grow by one in the last microsecond if it's open, and otherwise stay as they are.
     last_microsecond(timetable, from, to)
+    open_time_is_working_time(timetable, schedule, from, to - 1us)
   }
 }
 
@@ -110,6 +111,4 @@ pub proof fn right_until_used_up(
 ) {
   require is_start_of(timetable, schedule), timetable.is_used_up_at(from, amount, end)
   claim is_right_until(timetable, schedule, end)
-
-  last_microsecond(timetable, from, end)
 }

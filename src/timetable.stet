@@ -182,11 +182,6 @@ pub proof fn last_microsecond(timetable: Timetable, from: Moment, to: Moment) {
   claim timetable.open_time(from, to)
     == timetable.open_time(from, to - 1us)
       + if covers(timetable.openings, to - 1us) { 1 } else { 0 }
-
-  if timetable.openings.find_where(each => each.from < to <= each.to) is some(index) {
-    open_time_within(timetable, index, from, to)
-    open_time_within(timetable, index, from, to - 1us)
-  }
 }
 
 pub proof fn open_time_to_the_end(timetable: Timetable, from: Moment) {
