@@ -23,6 +23,7 @@
 - Events at the same moment apply in the order that they're listed. Facts that change together belong in one event, or the rule in between can restart the clock.
 - Breaches are worked out from the history and the policy, so a backdated event, or a changed rule or calendar, can alter them.
 - Facts and statuses are compared exactly, including their case. A fact that a case doesn't have fits no condition on it.
+- A fact that's listed twice, at a case's opening or in one event, has its last value.
 - Rules need different names, and have to allow some time. A calendar needs at least one weekly shift.
 - A holiday cancels the shifts that open on it, but not the end of the previous night's. Special days replace a date's shifts, even on a holiday.
 - Opening hours are read to the millisecond. A time that the clocks skip means the moment of the jump, and one that they repeat means its first showing.

@@ -62,17 +62,32 @@ demo/main.stet is a longer example, which prints a ticket's whole account.
 Time and memory grow with the events, and with the days from a case's opening until its whole allowance would have passed after `now`. A week-old case takes about 5 µs, and one with a million events about half a second.
 
 ## What's proved
-For every report that `assess` returns:
+For every report that `assess` returns (deadlines.stet):
 - Counted, paused and closed time add up exactly to the time elapsed, and the stretches cover it with no gap or overlap.
+- The rule is the first that fits the case's latest facts. The time allowed, the restarts and whether it's paused follow from the events up to `now`, taken in order of time, with ties as they're listed.
+- Each moment is labeled with the status and rule that the case had then. It's paused if that status stops the clock, and otherwise counted or closed as the calendar says. `used` is what was counted since the latest restart.
+- A case with time left is due at the first moment when that much working time will have passed. One that's overdue has no time left, and was due at its last breach.
+- Each breach is before `now`, at a moment when the clock was running, and names the rule that the case had then.
 
-`assess` first turns the calendar into a list of openings, and the history into periods that each have a status and a time allowed. For any such openings and periods:
-- All the open time in which the clock ran is counted, and no other time is. `used` is what was counted since the latest restart.
-- A case with time left is due at the first moment when that much working time will have passed.
-- A case that isn't overdue is breached exactly when its clock is running with no time left.
-- A breach survives whatever happens later (proved.stet).
-- Stopping the clock between any two moments never brings the due moment closer (proved.stet).
+For any two reports under one policy (proved.stet):
+- A breach survives. A later report starts with the same breaches, whatever events have happened from the first report's `now` on.
+- Pausing never brings the due moment closer. That covers adding any pauses to a history, and changing the status after a report and asking again later, as long as the other events stay the same.
 
-The rule that's picked for a set of facts is the first that fits them.
+Of refusals, and of what you supply:
+- A case in the supported years gets a `HistoryError` exactly when it has one of the faults listed above. `never_due` is only said if the case would still have time left after the calendar's last opening.
+- A policy keeps the rules, calendar and statuses that it's given. Each date of a calendar has just the hours that its shifts, holidays and special days give it, and `always_open()` gives every date all 24.
+
+## Where the proofs stop
+- **Turning a local time into a moment is only tested,** around every clock change from 1840 to 2040 in every zone of tzdata. "As the calendar says" rests on that. It also takes it that a later time on the clock is never an earlier moment, and that no shift from two days before a case was opened is still going. The laws about two reports don't need those two.
+- **That no breach is missed is proved between one event and the next:** a case that isn't overdue is breached exactly when its clock is running with no time left. That it stays overdue until a change gives it time again, and so isn't breached twice for one delay, is only tested.
+- **The claims are about calls that don't panic.** They assume that each of a calendar's local times, up to the year 9999, can be turned into a moment without one.
+
+The claims' words are defined in src/event_order.stet, src/schedule.stet and src/*_spec.stet, and laws/ has the lemmas for proved.stet. None of that is built into your program.
 
 ## What's only tested
-Those first two steps are only tested: working out openings from shifts, holidays and clock changes, and working out periods from events, which covers their order, merging facts, extensions and when a rule restarts the clock. So are the refusals, and that a case stays overdue until it's given time again. The tests compare whole reports with a slow model on generated calendars and histories, and try the last two laws on whole cases.
+Besides the above: which calendars and rule tables are accepted, the reason and the moment that an error names, the bounds of the supported years, that a calendar goes on until December 9999, and the names of the weekdays.
+
+The tests compare whole reports with a slow model, on generated calendars and on `always_open()`. The generated cases open at any half hour, in a running or a pausing status, and with up to four facts. Their events come in any order, may set several facts, and may be after `now`. The laws about two reports are tried on those cases too.
+
+## What's checked at run time
+`assess` panics if a zone would put a shift's opening before the start of the latest spell of open time, or skips a time without a clock change. No test has found a zone in tzdata that does either.
