@@ -6,6 +6,7 @@ import deadlines {
 }
 import time
 import tzdata
+import zone { Offset, Zone }
 
 // January 8, 2027 is a Friday.
 fn at(text: Str) -> Moment { time.parse("2027-{text}:00Z") else panic("not a time") }
@@ -82,6 +83,26 @@ test "the weekend when the clocks go forward is an hour shorter" {
   report = help_desk().assess(ticket([], at("03-26T13:00")), at("03-29T09:00"))
   expect report.due == at("03-29T12:00")
   expect report.totals == Totals { counted: 5h, closed: 63h }
+}
+
+// The clocks jump from 01:00 to 02:00 on March 28, and there's one more change near that.
+fn due_around_a_jump(take other_change: (Moment, Offset), hours: [(Duration, Duration)]) -> Moment {
+  jump = (at("03-28T01:00"), Offset { seconds: 3600, name: "summer" })
+  local = Zone.from_changes(Offset { seconds: 0, name: "winter" }, [jump, other_change])
+  shifts = hours.map(((opens, closes)) => Shift { days: [:sunday], opens, closes })
+  policy = Policy([Rule { name: "any", allowed: 2h }], Calendar(local, shifts), [])
+  policy.assess(ticket([], at("03-28T00:00")), at("03-28T00:00")).due
+}
+
+test "a skipped opening time means the jump, even if the zone was renamed just before" {
+  renaming = (at("03-28T00:40"), Offset { seconds: 0, name: "renamed" })
+  expect due_around_a_jump(renaming, [(90m, 9h)]) == at("03-28T03:00")
+  expect due_around_a_jump(renaming, [(50m, 55m), (90m, 9h)]) == at("03-28T02:55")
+}
+
+test "shifts open in order, even if the clocks jump forward and soon go back" {
+  undoing = (at("03-28T01:10"), Offset { seconds: 0, name: "winter" })
+  expect due_around_a_jump(undoing, [(90m, 110m), (125m, 9h)]) == at("03-28T03:05")
 }
 
 test "a case that can't be assessed says why" {
