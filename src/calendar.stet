@@ -177,6 +177,10 @@ fn Calendar.hours_on(self, date: Date) -> [Hours] {
 // Returns the first moment at which the local clock shows this time or a later one. Opening and
 // closing follow the same rule, so shifts that meet on the clock still meet when the clocks change.
 fn Calendar.first_showing(self, date: Date, since_midnight: Duration) -> Moment {
+  claim if 0s <= since_midnight <= 48h {
+    is_first_to_reach(@zone, local_time(date, since_midnight), result)
+  }
+
   shown = date.start_of_day() + since_midnight
   match @zone.to_moment(LocalTime { date: time.date(shown), time: time.time_of_day(shown) }) {
     :unique(moment) | :ambiguous(moment, _) => moment
