@@ -26,4 +26,4 @@
 - A fact that's listed twice, at a case's opening or in one event, has its last value.
 - Rules need different names, and have to allow some time. A calendar needs at least one weekly shift.
 - A holiday cancels the shifts that open on it, but not the end of the previous night's. Special days replace a date's shifts, even on a holiday.
-- Opening hours are read to the millisecond. A time that the clocks skip means the moment of the jump, and one that they repeat means its first showing.
+- Opening hours are read to the millisecond. A time that the clocks skip means the moment of the jump, even if they later go back and show it. One that they repeat means its first showing.

@@ -76,11 +76,12 @@ For any two reports under one policy (proved.stet):
 Of refusals, and of what you supply:
 - A case in the supported years gets a `HistoryError` exactly when it has one of the faults listed above. `never_due` is only said if the case would still have time left after the calendar's last opening.
 - A policy keeps the rules, calendar and statuses that it's given. Each date of a calendar has just the hours that its shifts, holidays and special days give it, and `always_open()` gives every date all 24.
+- In any zone, an opening or closing time means the first moment at which the local clock shows that time or a later one.
 
 ## Where the proofs stop
-- **Turning a local time into a moment is only tested,** around every clock change from 1840 to 2040 in every zone of tzdata. "As the calendar says" rests on that. It also takes it that a later time on the clock is never an earlier moment, and that no shift from two days before a case was opened is still going. The laws about two reports don't need those two.
+- **"As the calendar says" takes it that shifts open in order,** and that no shift from two days before a case was opened is still going. The laws about two reports don't need those two.
 - **That no breach is missed is proved between one event and the next:** a case that isn't overdue is breached exactly when its clock is running with no time left. That it stays overdue until a change gives it time again, and so isn't breached twice for one delay, is only tested.
-- **The claims are about calls that don't panic.** They assume that each of a calendar's local times, up to the year 9999, can be turned into a moment without one.
+- **The claims are about calls that don't panic.**
 
 The claims' words are defined in src/event_order.stet, src/schedule.stet and src/*_spec.stet, and laws/ has the lemmas for proved.stet. None of that is built into your program.
 
@@ -88,6 +89,3 @@ The claims' words are defined in src/event_order.stet, src/schedule.stet and src
 Besides the above: which calendars and rule tables are accepted, the reason and the moment that an error names, the bounds of the supported years, that a calendar goes on until December 9999, and the names of the weekdays.
 
 The tests compare whole reports with a slow model, on generated calendars and on `always_open()`. The generated cases open at any half hour, in a running or a pausing status, and with up to four facts. Their events come in any order, may set several facts, and may be after `now`. The laws about two reports are tried on those cases too.
-
-## What's checked at run time
-`assess` panics if a zone would put a shift's opening before the start of the latest spell of open time, or skips a time without a clock change. No test has found a zone in tzdata that does either.

@@ -2,8 +2,9 @@
 
 part calendar_spec
 
-import time { Date, TimeOfDay }
-import zone { LocalTime, Zone }
+import time { Date }
+import zone { Zone }
+import ./local_clock { LocalClock }
 import ./schedule { is_all_of, is_enough_of }
 import ./timetable { Opening, Timetable }
 
@@ -34,7 +35,7 @@ pub CalendarError is Shown {
 type Hours { opens: Duration, closes: Duration }
 
 // Each day's hours are in order of opening. `week` starts on Monday.
-pub type Calendar { zone: Zone, week: [List<Hours>; 7], exceptions: Map<Date, List<Hours>> }
+pub type Calendar { clock: LocalClock, week: [List<Hours>; 7], exceptions: Map<Date, List<Hours>> }
   claim every hours in @week { opens_in_order(hours) }
   claim every _, hours in @exceptions { opens_in_order(hours) }
 
@@ -53,7 +54,7 @@ pub fn Calendar.new(
     }
   }
 
-  claim if succeeds { identical(result.zone, old local) }
+  claim if succeeds { identical(result.clock.zone, old local) }
 
   var week = [List<Hours>(); 7]
   sorted_shifts = shifts.sorted_by(each => each.opens)
@@ -107,14 +108,14 @@ pub fn Calendar.new(
   }
 
   prove lists_exceptions(exceptions, holidays, special_days)
-  Calendar { zone: local, week, exceptions }
+  Calendar { clock: LocalClock(local), week, exceptions }
 }
 
 pub fn Calendar.always_open() -> Calendar {
   claim every date: Date { result.hours_on(date) == [Hours { opens: 0s, closes: 24h }] }
 
   all_day: List<Hours> = [Hours { opens: 0s, closes: 24h }]
-  Calendar { zone: Zone.new_utc(), week: [all_day; 7], exceptions: Map() }
+  Calendar { clock: LocalClock(Zone.new_utc()), week: [all_day; 7], exceptions: Map() }
 }
 
 // Closing before opening is refused, since swapped times would otherwise pass as a night shift.
@@ -135,7 +136,7 @@ pub fn timetable_of(calendar: Calendar, from: Moment, to: Moment, spare: Duratio
   claim is_enough_of(result, whole, to, spare)
 
   // A night shift from the day before may still be open.
-  first_day = calendar.zone.to_local(from).date.day_number() - 1
+  first_day = calendar.clock.zone.to_local(from).date.day_number() - 1
   var timetable = Timetable(), covered = to, missing = spare
   for day in first_day..=last_day {
     invariant is_all_of(timetable, calendar.openings_between(first_day, day))
@@ -151,8 +152,8 @@ pub fn timetable_of(calendar: Calendar, from: Moment, to: Moment, spare: Duratio
 
       proof walk_is_a_prefix(calendar, first_day, day, index, last_day + 1)
       proof schedule.all_of_a_prefix(timetable, done, whole)
-      opens = calendar.first_showing(date, hours.opens)
-      closes = calendar.first_showing(date, hours.closes)
+      opens = calendar.clock.first_showing(date, hours.opens)
+      closes = calendar.clock.first_showing(date, hours.closes)
       if opens >= to and missing <= 0s { return timetable }
       if opens >= closes { continue }  // The clocks skipped all of these hours.
 
@@ -172,18 +173,4 @@ const last_day = Date { year: 9999, month: 12, day: 1 }.day_number()
 
 fn Calendar.hours_on(self, date: Date) -> [Hours] {
   @exceptions.get(date) else @week[date.weekday() - 1]
-}
-
-// Returns the first moment at which the local clock shows this time or a later one. Opening and
-// closing follow the same rule, so shifts that meet on the clock still meet when the clocks change.
-fn Calendar.first_showing(self, date: Date, since_midnight: Duration) -> Moment {
-  claim if 0s <= since_midnight <= 48h {
-    is_first_to_reach(@zone, local_time(date, since_midnight), result)
-  }
-
-  shown = date.start_of_day() + since_midnight
-  match @zone.to_moment(LocalTime { date: time.date(shown), time: time.time_of_day(shown) }) {
-    :unique(moment) | :ambiguous(moment, _) => moment
-    :skipped(before, _) => @zone.next_change(before) else panic("only a change skips a time")
-  }
 }

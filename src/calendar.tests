@@ -112,53 +112,8 @@ test "a calendar that makes no sense is refused" {
   expect Calendar(Zone.new_utc(), [Shift { ..office, days: [] }]) fails :never_open
 }
 
-// The claims share `first_showing`, the order of Weekday and the day that a schedule starts on with
-// the code, so only the tests below would notice a slip in those.
-
-fn clock_shows(local: Zone, moment: Moment) -> Moment {
-  moment + 1s * local.offset_at(moment).seconds
-}
-
-// Each moment from 1840 to 2040 at which a zone's clocks change.
-fn changes_in(local: Zone) -> List<Moment> {
-  var changes = List<Moment>(), moment = at("1840-01-01T00:00")
-  end = at("2041-01-01T00:00")
-  while local.next_change(moment) is some(change) and change < end {
-    changes.push(change)
-    moment = change
-  }
-
-  changes
-}
-
-test "around every clock change in every zone, a time means the first moment that reaches it" {
-  set_time_limit(120s)
-  for name in tzdata.names() {
-    local = zone_named(name)
-    calendar = Calendar(local, [office])
-    for change in changes_in(local) {
-      (left, entered) = (clock_shows(local, change - 1s) + 1s, clock_shows(local, change))
-      for shown in [
-        left - 1ms,
-        left,
-        left + 1ms,
-        left + (entered - left) / 2,
-        entered - 1ms,
-        entered,
-        entered + 1ms,
-      ] {
-        expected = if shown < left {
-          change - (left - shown)
-        } else {
-          change + max(0s, shown - entered)
-        }
-
-        date = time.date(shown)
-        expect (name, calendar.first_showing(date, shown - date.start_of_day())) == (name, expected)
-      }
-    }
-  }
-}
+// The claims share the order of Weekday and the day that a schedule starts on with the code, so
+// only the next two tests would notice a slip in those.
 
 test "a case that opens at the very end of the longest night shift is in it, in any zone" {
   local = zone_named(each("Pacific/Kiritimati", "Etc/GMT+12", "Asia/Kathmandu", "UTC"))

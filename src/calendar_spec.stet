@@ -52,25 +52,9 @@ spec fn opens_in_order(hours: [Hours]) -> Bool {
   every i in 1..hours.size { hours[i - 1].opens <= hours[i].opens }
 }
 
-// A local time counts microseconds as a moment in UTC does. Hours are read to the millisecond.
-spec fn local_time(date: Date, since_midnight: Duration) -> Int {
-  date.start_of_day().micros() + 1000 * since_midnight.ms()
-}
-
-spec fn clock_at(local: Zone, moment: Moment) -> Int {
-  moment.micros() + 1_000_000 * local.offset_at(moment).seconds
-}
-
-// Whether the clock shows this time or a later one at the moment, and never has before.
-spec fn is_first_to_reach(local: Zone, shown: Int, moment: Moment) -> Bool {
-  clock_at(local, moment) >= shown and every earlier: Moment {
-    if earlier < moment { clock_at(local, earlier) < shown }
-  }
-}
-
 // Every opening from the local day before this moment until dates end.
 pub spec fn schedule_of(calendar: Calendar, from: Moment) -> [Opening] {
-  calendar.openings_between(calendar.zone.to_local(from).date.day_number() - 1, last_day + 1)
+  calendar.openings_between(calendar.clock.zone.to_local(from).date.day_number() - 1, last_day + 1)
 }
 
 spec fn Calendar.openings_between(self, first_day: Int, end_day: Int) -> [Opening] {
@@ -84,7 +68,7 @@ spec fn Calendar.openings_between(self, first_day: Int, end_day: Int) -> [Openin
 
 spec fn Calendar.openings_for(self, date: Date, hours: [Hours]) -> [Opening] {
   last = hours.last() else return []
-  (from, to) = (@first_showing(date, last.opens), @first_showing(date, last.closes))
+  (from, to) = (@clock.first_showing(date, last.opens), @clock.first_showing(date, last.closes))
   @openings_for(date, hours[..hours.size - 1]) + if from < to { [Opening { from, to }] } else { [] }
 }
 

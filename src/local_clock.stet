@@ -1,0 +1,71 @@
+// A time zone's clocks, and the moment that a local time stands for.
+
+import time { Date }
+import zone { Zone }
+
+// If a zone keeps summer time all year, finding its next change means a search through every year
+// up to 9999. So the spell that it's in by then is looked up once, and kept.
+pub type LocalClock { pub readonly zone: Zone, last_spell_from: Moment, last_spell_to: Moment? }
+  claim @last_spell_to == @zone.next_change(@last_spell_from)
+
+pub fn LocalClock.new(take local: Zone) -> LocalClock {
+  claim identical(result.zone, old local)
+
+  last_spell_from = local.previous_change(Date { year: 9999, month: 7, day: 1 }.start_of_day())
+    else Date { year: 0, month: 1, day: 1 }.start_of_day()
+  last_spell_to = local.next_change(last_spell_from)
+  LocalClock { zone: local, last_spell_from, last_spell_to }
+}
+
+// Returns the first moment at which the clock shows this time or a later one. Opening and closing
+// follow the same rule, so shifts that meet on the clock still meet when the clocks change.
+pub fn LocalClock.first_showing(self, date: Date, since_midnight: Duration) -> Moment {
+  claim if 0s <= since_midnight <= 48h {
+    is_first_to_reach(@zone, local_time(date, since_midnight), result)
+  }
+
+  shown = date.start_of_day() + 1ms * since_midnight.ms()
+
+  // Each pass covers a spell with one offset. `Zone.to_moment` won't do, since it doesn't say when
+  // the clocks jumped over a time, or whether they did so before they showed it.
+  var from = shown - largest_offset
+  loop {
+    invariant shown - largest_offset <= from <= shown + largest_offset
+    invariant is_short_of(@zone, shown.micros(), from)
+    decreases (shown + largest_offset - from).micros()
+
+    reached = max(from, shown - 1s * @zone.offset_at(from).seconds)
+    change = @next_change(from) else return reached
+    if reached < change { return reached }
+    from = change
+  }
+}
+
+// No `zone.OffsetSeconds` is further from UTC than this.
+const largest_offset = 170h
+
+fn LocalClock.next_change(self, after: Moment) -> Moment? {
+  is_in_last_spell =
+    @last_spell_from <= after and not (@last_spell_to is some(end) and end <= after)
+  if is_in_last_spell { @last_spell_to } else { @zone.next_change(after) }
+}
+
+// A local time counts microseconds as a moment in UTC does. Hours are read to the millisecond.
+spec fn local_time(date: Date, since_midnight: Duration) -> Int {
+  date.start_of_day().micros() + 1000 * since_midnight.ms()
+}
+
+spec fn clock_at(local: Zone, moment: Moment) -> Int {
+  moment.micros() + 1_000_000 * local.offset_at(moment).seconds
+}
+
+// Whether the clock shows this time or a later one at the moment, and never has before.
+spec fn is_first_to_reach(local: Zone, shown: Int, moment: Moment) -> Bool {
+  clock_at(local, moment) >= shown and is_short_of(local, shown, moment)
+}
+
+spec fn is_short_of(local: Zone, shown: Int, end: Moment) -> Bool {
+  every moment: Moment {
+    if moment < end { clock_at(local, moment) < shown }
+  }
+}
