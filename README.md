@@ -76,10 +76,9 @@ For any two reports under one policy (proved.stet):
 Of refusals, and of what you supply:
 - A case in the supported years gets a `HistoryError` exactly when it has one of the faults listed above. `never_due` is only said if the case would still have time left after the calendar's last opening.
 - A policy keeps the rules, calendar and statuses that it's given. Each date of a calendar has just the hours that its shifts, holidays and special days give it, and `always_open()` gives every date all 24.
-- In any zone, an opening or closing time means the first moment at which the local clock shows that time or a later one.
+- In any zone, an opening or closing time means the first moment at which the local clock shows that time or a later one. "As the calendar says" means open in those hours and in no others, including what's left of a shift from before the case was opened.
 
 ## Where the proofs stop
-- **"As the calendar says" takes it that shifts open in order,** and that no shift from two days before a case was opened is still going. The laws about two reports don't need those two.
 - **That no breach is missed is proved between one event and the next:** a case that isn't overdue is breached exactly when its clock is running with no time left. That it stays overdue until a change gives it time again, and so isn't breached twice for one delay, is only tested.
 - **The claims are about calls that don't panic.**
 

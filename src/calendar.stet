@@ -5,8 +5,8 @@ part calendar_spec
 import time { Date }
 import zone { Zone }
 import ./local_clock { LocalClock }
-import ./schedule { is_all_of, is_enough_of }
-import ./timetable { Opening, Timetable }
+import ./schedule { is_all_of, is_enough_of, is_open, open_means_covered, starts_in_order }
+import ./timetable { Opening, Timetable, covers }
 
 pub type Weekday = monday | tuesday | wednesday | thursday | friday | saturday | sunday
 
@@ -32,7 +32,7 @@ pub CalendarError is Shown {
   }
 }
 
-type Hours { opens: Duration, closes: Duration }
+type Hours { opens: Duration, closes: Duration } where 0s <= opens < 24h and opens < closes <= 48h
 
 // Each day's hours are in order of opening. `week` starts on Monday.
 pub type Calendar { clock: LocalClock, week: [List<Hours>; 7], exceptions: Map<Date, List<Hours>> }

@@ -112,9 +112,6 @@ test "a calendar that makes no sense is refused" {
   expect Calendar(Zone.new_utc(), [Shift { ..office, days: [] }]) fails :never_open
 }
 
-// The claims share the order of Weekday and the day that a schedule starts on with the code, so
-// only the next two tests would notice a slip in those.
-
 test "a case that opens at the very end of the longest night shift is in it, in any zone" {
   local = zone_named(each("Pacific/Kiritimati", "Etc/GMT+12", "Asia/Kathmandu", "UTC"))
   calendar = Calendar(local, [Shift { days: [:friday], opens: 24h - 1ms, closes: 48h - 1ms }])
@@ -123,6 +120,7 @@ test "a case that opens at the very end of the longest night shift is in it, in 
     == [Opening { from, to: from + 1ms }]
 }
 
+// The claims share the order of Weekday with the code, so they wouldn't notice a slip in it.
 test "a shift is worked on the day that it names" {
   day = each(Weekday.all)
   calendar = Calendar(Zone.new_utc(), [Shift { ..office, days: [day] }])

@@ -72,6 +72,112 @@ spec fn Calendar.openings_for(self, date: Date, hours: [Hours]) -> [Opening] {
   @openings_for(date, hours[..hours.size - 1]) + if from < to { [Opening { from, to }] } else { [] }
 }
 
+// From its first moment on, a schedule is open just in some date's hours. So it leaves out no
+// earlier shift that's still going, and none of its openings hides another.
+pub proof fn open_just_in_its_hours(calendar: Calendar, from: Moment, moment: Moment) {
+  spec first_day = calendar.clock.zone.to_local(from).date.day_number() - 1
+
+  require is_in_range(from), from <= moment
+
+  claim is_open(schedule_of(calendar, from), moment)
+    == any day: time.DayNumber { day <= last_day and calendar.works_at(day, moment) }
+
+  days_open_in_order(calendar, first_day, last_day + 1)
+  open_means_covered(schedule_of(calendar, from), moment)
+  days_cover_their_hours(calendar, first_day, last_day + 1, moment)
+  prove every day: time.DayNumber {
+    if day < first_day { not calendar.works_at(day, moment) }
+  } by {
+    earlier_days_are_over(calendar, from, day, moment)
+  }
+}
+
+spec fn Calendar.works_at(self, day: time.DayNumber, moment: Moment) -> Bool {
+  date = Date.from_day_number(day)
+  @is_within(date, @hours_on(date), moment)
+}
+
+spec fn Calendar.is_within(self, date: Date, hours: [Hours], moment: Moment) -> Bool {
+  any each in hours {
+    @clock.first_showing(date, each.opens) <= moment < @clock.first_showing(date, each.closes)
+  }
+}
+
+proof fn earlier_days_are_over(
+  calendar: Calendar,
+  from: Moment,
+  day: time.DayNumber,
+  moment: Moment,
+) {
+  require is_in_range(from), from <= moment
+  claim if day < calendar.clock.zone.to_local(from).date.day_number() - 1 {
+    not calendar.works_at(day, moment)
+  }
+}
+
+proof fn days_cover_their_hours(calendar: Calendar, first_day: Int, end_day: Int, moment: Moment) {
+  require first_day >= -719_528, end_day <= last_day + 1
+  decreases max(0, end_day - first_day)
+  claim covers(calendar.openings_between(first_day, end_day), moment) == any day: time.DayNumber {
+    first_day <= day < end_day and calendar.works_at(day, moment)
+  }
+
+  if first_day < end_day {
+    date = Date.from_day_number(end_day - 1)
+    days_cover_their_hours(calendar, first_day, end_day - 1, moment)
+    openings_cover_their_hours(calendar, date, calendar.hours_on(date), moment)
+    prove calendar.works_at(end_day - 1, moment)
+      == covers(calendar.openings_for(date, calendar.hours_on(date)), moment)
+  }
+}
+
+proof fn openings_cover_their_hours(
+  calendar: Calendar,
+  date: Date,
+  hours: [Hours],
+  moment: Moment,
+) {
+  claim covers(calendar.openings_for(date, hours), moment)
+    == calendar.is_within(date, hours, moment)
+
+  if hours.size > 0 {
+    openings_cover_their_hours(calendar, date, hours[..hours.size - 1], moment)
+  }
+}
+
+proof fn days_open_in_order(calendar: Calendar, first_day: Int, end_day: time.DayNumber) {
+  spec openings = calendar.openings_between(first_day, end_day)
+
+  require first_day >= -719_528
+  decreases max(0, end_day - first_day)
+
+  claim starts_in_order(openings)
+  claim every each in openings {
+    each.from <= calendar.clock.first_showing(Date.from_day_number(end_day), 0s)
+  }
+
+  if first_day < end_day {
+    date = Date.from_day_number(end_day - 1)
+    days_open_in_order(calendar, first_day, end_day - 1)
+    hours_open_in_order(calendar, date, calendar.hours_on(date))
+  }
+}
+
+proof fn hours_open_in_order(calendar: Calendar, date: Date, hours: [Hours]) {
+  spec openings = calendar.openings_for(date, hours)
+
+  require opens_in_order(hours)
+
+  claim starts_in_order(openings)
+  claim every each in openings {
+    calendar.clock.first_showing(date, 0s)
+      <= each.from
+      <= calendar.clock.first_showing(date, hours.last()?.opens else 0s)
+  }
+
+  if hours.size > 0 { hours_open_in_order(calendar, date, hours[..hours.size - 1]) }
+}
+
 // Whether `covered` is where the timetable ends, and `missing` is how much of `spare` it still
 // lacks.
 spec fn is_tally_of(

@@ -19,12 +19,15 @@ pub spec fn working_time(schedule: [Opening], from: Moment, to: Moment) -> Int {
   working_time(schedule, from, to - 1us) + if is_open(schedule, to - 1us) { 1 } else { 0 }
 }
 
-// If the openings are in order, that's just when one of them covers the moment.
-pub proof fn open_means_covered(schedule: [Opening], moment: Moment) {
-  require every j in 0..schedule.size {
+pub spec fn starts_in_order(schedule: [Opening]) -> Bool {
+  every j in 0..schedule.size {
     every i in 0..j { schedule[i].from <= schedule[j].from }
   }
+}
 
+// If the openings are in order, the team is open just when one of them covers the moment.
+pub proof fn open_means_covered(schedule: [Opening], moment: Moment) {
+  require starts_in_order(schedule)
   claim is_open(schedule, moment) == covers(schedule, moment)
 
   if schedule.size > 0 { open_means_covered(schedule[..schedule.size - 1], moment) }
