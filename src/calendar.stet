@@ -4,7 +4,7 @@ part calendar_spec
 
 import time { Date }
 import zone { Zone }
-import ./local_clock { LocalClock }
+import ./local_clock { LocalClock, is_short_of, local_time }
 import ./schedule { is_all_of, is_enough_of, is_open, open_means_covered, starts_in_order }
 import ./timetable { Opening, Timetable, covers }
 
@@ -134,6 +134,7 @@ pub fn timetable_of(calendar: Calendar, from: Moment, to: Moment, spare: Duratio
 
   require is_in_range(from), is_in_range(to)
   claim is_enough_of(result, whole, to, spare)
+  claim never panics
 
   // A night shift from the day before may still be open.
   first_day = calendar.clock.zone.to_local(from).date.day_number() - 1
@@ -141,6 +142,7 @@ pub fn timetable_of(calendar: Calendar, from: Moment, to: Moment, spare: Duratio
   for day in first_day..=last_day {
     invariant is_all_of(timetable, calendar.openings_between(first_day, day))
     invariant is_tally_of(timetable, to, spare, covered, missing)
+    invariant calendar.has_opened_by(timetable, Date.from_day_number(day), 0s)
 
     date = Date.from_day_number(day)
     for index, hours in calendar.hours_on(date) {
@@ -149,11 +151,19 @@ pub fn timetable_of(calendar: Calendar, from: Moment, to: Moment, spare: Duratio
 
       invariant is_all_of(timetable, done)
       invariant is_tally_of(timetable, to, spare, covered, missing)
+      invariant calendar.has_opened_by(
+        timetable,
+        date,
+        calendar.hours_on(date).get(index)?.opens else 24h,
+      )
 
       proof walk_is_a_prefix(calendar, first_day, day, index, last_day + 1)
       proof schedule.all_of_a_prefix(timetable, done, whole)
       opens = calendar.clock.first_showing(date, hours.opens)
       closes = calendar.clock.first_showing(date, hours.closes)
+      prove calendar.has_opened_by(timetable, date, hours.opens)
+      prove if timetable.openings.last() is some(last) { last.from <= opens }
+      prove hours.opens <= (calendar.hours_on(date).get(index + 1)?.opens else 24h)
       if opens >= to and missing <= 0s { return timetable }
       if opens >= closes { continue }  // The clocks skipped all of these hours.
 

@@ -191,6 +191,17 @@ spec fn is_tally_of(
     and max(0, missing.micros()) == max(0, spare.micros() - timetable.open_time_after(to))
 }
 
+// Whether the timetable's last opening began no later than this local time.
+spec fn Calendar.has_opened_by(
+  self,
+  timetable: Timetable,
+  date: Date,
+  since_midnight: Duration,
+) -> Bool {
+  last = timetable.openings.last() else return true
+  is_short_of(@clock.zone, local_time(date, since_midnight), last.from)
+}
+
 proof fn walk_is_a_prefix(
   calendar: Calendar,
   first_day: Int,

@@ -51,7 +51,7 @@ fn LocalClock.next_change(self, after: Moment) -> Moment? {
 }
 
 // A local time counts microseconds as a moment in UTC does. Hours are read to the millisecond.
-spec fn local_time(date: Date, since_midnight: Duration) -> Int {
+pub spec fn local_time(date: Date, since_midnight: Duration) -> Int {
   date.start_of_day().micros() + 1000 * since_midnight.ms()
 }
 
@@ -64,7 +64,7 @@ spec fn is_first_to_reach(local: Zone, shown: Int, moment: Moment) -> Bool {
   clock_at(local, moment) >= shown and is_short_of(local, shown, moment)
 }
 
-spec fn is_short_of(local: Zone, shown: Int, end: Moment) -> Bool {
+pub spec fn is_short_of(local: Zone, shown: Int, end: Moment) -> Bool {
   every moment: Moment {
     if moment < end { clock_at(local, moment) < shown }
   }

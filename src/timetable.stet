@@ -13,6 +13,7 @@ pub fn Timetable.new() -> Timetable { Timetable {} }
 // Adds an opening, and joins it to the last one if they touch or overlap.
 pub fn Timetable.add(edit self, opening: Opening) {
   require @openings.is_empty() or @openings[@openings.size - 1].from <= opening.from
+  claim @openings.last() is some(last) and last.from <= opening.from
 
   // It keeps the open time that it had, gains the opening's, and has no other.
   claim every moment: Moment {
