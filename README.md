@@ -66,7 +66,8 @@ For every report that `assess` returns (deadlines.stet):
 - Counted, paused and closed time add up exactly to the time elapsed, and the stretches cover it with no gap or overlap.
 - The rule is the first that fits the case's latest facts. The time allowed, the restarts and whether it's paused follow from the events up to `now`, taken in order of time, with ties as they're listed.
 - Each moment is labeled with the status and rule that the case had then. It's paused if that status stops the clock, and otherwise counted or closed as the calendar says. `used` is what was counted since the latest restart.
-- A case with time left is due at the first moment when that much working time will have passed. One that's overdue has no time left, and was due at its last breach.
+- A case with time left is due at the first moment when that much working time will have passed.
+- A case is overdue exactly when its clock has run with no time left, and no change since has left it any. It was then due at its last breach, which is when that delay began.
 - Each breach is before `now`, at a moment when the clock was running, and names the rule that the case had then.
 
 For any two reports under one policy (proved.stet):
@@ -79,12 +80,12 @@ Of refusals, and of what you supply:
 - In any zone, an opening or closing time means the first moment at which the local clock shows that time or a later one. "As the calendar says" means open in those hours and in no others, including what's left of a shift from before the case was opened.
 
 ## Where the proofs stop
-- **That no breach is missed is proved between one event and the next:** a case that isn't overdue is breached exactly when its clock is running with no time left. That it stays overdue until a change gives it time again, and so isn't breached twice for one delay, is only tested.
+- **The laws about two reports need both calls to return one.** A case that's reclassified to facts that fit no rule, or to a time that never runs out, is refused, so its breaches only show if you ask about an earlier moment.
 - **The claims are about calls that don't panic.**
 
-The claims' words are defined in src/event_order.stet, src/schedule.stet and src/*_spec.stet, and laws/ has the lemmas for proved.stet. None of that is built into your program.
+The claims' words are defined in src/event_order.stet, src/local_clock.stet, src/report.stet, src/schedule.stet and src/*_spec.stet, and laws/ has the lemmas for proved.stet. None of that is built into your program.
 
 ## What's only tested
-Besides the above: which calendars and rule tables are accepted, the reason and the moment that an error names, the bounds of the supported years, that a calendar goes on until December 9999, and the names of the weekdays.
+Which calendars and rule tables are accepted, the reason and the moment that an error names, the bounds of the supported years, that a calendar goes on until December 9999, and the names of the weekdays.
 
 The tests compare whole reports with a slow model, on generated calendars and on `always_open()`. The generated cases open at any half hour, in a running or a pausing status, and with up to four facts. Their events come in any order, may set several facts, and may be after `now`. The laws about two reports are tried on those cases too.

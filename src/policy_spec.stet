@@ -6,7 +6,7 @@ import ./account { chargeable_since, counted_since, is_part_of }
 import ./event_order { by_time, happened, looking_back }
 import ./history { Period, Terms }
 import ./history_spec { Outset, a_period_has_its_moments_terms, some_time_is_allowed }
-import ./report { is_rightly_due }
+import ./report { is_rightly_due, is_rightly_overdue }
 import ./schedule {
   enough_reaches_now, is_enough_of, is_open, is_right_until, is_start_of, open_time_is_working_time,
   right_until_used_up, working_time,
@@ -81,8 +81,8 @@ spec fn Policy.is_fair(self, case: Case, now: Moment, breach: Breach) -> Bool {
   breach.due < now and not terms.is_paused and breach.rule == terms.rule
 }
 
-// The breaches and the due moment are the stopwatch's, on a timetable that has enough of the
-// calendar.
+// On a timetable that has enough of the calendar, the breaches and the due moment are the
+// stopwatch's, and the case is overdue just if it should be.
 spec fn Policy.is_timed_on(
   self,
   case: Case,
@@ -93,6 +93,7 @@ spec fn Policy.is_timed_on(
   is_right_until(timetable, @schedule(case), max(now, answer.due))
     and answer.breaches == breaches_in(@periods(case, now), timetable)
     and answer.due == due_after(@periods(case, now), timetable)
+    and is_rightly_overdue(answer, @periods(case, now), timetable)
 }
 
 // Whether the case would still have time left if its clock ran until dates end.

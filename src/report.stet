@@ -4,7 +4,7 @@ import ./account {
   Stretch, Totals, chargeable, chargeable_since, counted_since, fills, is_part_of, stretches_of,
   time_in, totals_of,
 }
-import ./history { Period, is_history }
+import ./history { Period, Terms, is_history }
 import ./stopwatch { Breach, breaches_in, due_after, watch_after }
 import ./timetable { Timetable }
 
@@ -50,6 +50,8 @@ pub fn report_on(periods: [Period], timetable: Timetable) -> Report? {
       and report.due == due_after(periods, timetable)
   }
 
+  claim if result is some(report) { is_rightly_overdue(report, periods, timetable) }
+
   // All the open time in which the clock ran is counted, and no other time is.
   claim if result is some(report) {
     report.totals.counted.micros() == periods.sum(period => chargeable(period, timetable))
@@ -69,6 +71,7 @@ pub fn report_on(periods: [Period], timetable: Timetable) -> Report? {
 
   proof overdue_means_breached(periods, timetable)
   proof used_is_what_was_charged(periods, timetable)
+  proof overdue_means_late(periods, timetable)
 
   Period { to: now, terms, .. } = periods[periods.size - 1]
   (watch, breaches) = stopwatch.run(periods, timetable)
@@ -104,6 +107,73 @@ pub spec fn is_rightly_due(report: Report, now: Moment, timetable: Timetable) ->
     timetable.is_used_up_at(now, left, report.due)
   } else {
     report.due == now
+  }
+}
+
+pub spec fn is_rightly_overdue(report: Report, periods: [Period], timetable: Timetable) -> Bool {
+  is_start_of_delay(if report.is_overdue { report.due } else { none }, periods, timetable)
+}
+
+// Whether `since` is in the first period that the case has been late since, or is none if there's
+// no such period. So a delay is never missed, and never begins again while it lasts.
+spec fn is_start_of_delay(since: Moment?, periods: [Period], timetable: Timetable) -> Bool {
+  due = since
+    else return every start in 0..periods.size { not is_late_since(periods, start, timetable) }
+  (any start in 0..periods.size {
+    is_late_since(periods, start, timetable) and periods[start].from <= due
+  })
+    and every start in 0..periods.size {
+      if is_late_since(periods, start, timetable) { due < periods[start].to }
+    }
+}
+
+// Whether the clock ran on with no time left in this period, and no change since has left any.
+spec fn is_late_since(periods: [Period], start: Int, timetable: Timetable) -> Bool {
+  0 <= start < periods.size
+    and runs_late(periods[..start], periods[start], timetable)
+    and every later in start + 1..periods.size {
+      time_left(periods[..later], periods[later].terms, timetable) <= 0
+    }
+}
+
+spec fn runs_late(earlier: [Period], period: Period, timetable: Timetable) -> Bool {
+  not period.terms.is_paused
+    and period.from < period.to
+    and time_left(earlier, period.terms, timetable)
+      <= timetable.open_time(period.from, period.to - 1us)
+}
+
+// The microseconds that a case has left when these terms come into force.
+spec fn time_left(earlier: [Period], terms: Terms, timetable: Timetable) -> Int {
+  terms.allowed.micros() - chargeable_since(earlier, terms.restarts, timetable)
+}
+
+proof fn overdue_means_late(periods: [Period], timetable: Timetable) {
+  spec earlier = periods[..periods.size - 1]
+  spec last = periods[periods.size - 1]
+
+  require is_history(periods)
+
+  claim is_start_of_delay(watch_after(periods, timetable).overdue_since, periods, timetable)
+
+  if periods.size > 1 {
+    overdue_means_late(earlier, timetable)
+    used_is_what_was_charged(earlier, timetable)
+    overdue_means_breached(earlier, timetable)
+  }
+
+  entered = watch_after(earlier, timetable).under(last.terms)
+  prove entered.used.micros() == chargeable_since(earlier, last.terms.restarts, timetable)
+  prove every start in 0..earlier.size {
+    is_late_since(periods, start, timetable)
+      == (is_late_since(earlier, start, timetable)
+        and time_left(earlier, last.terms, timetable) <= 0)
+  }
+
+  prove is_late_since(periods, earlier.size, timetable) == runs_late(earlier, last, timetable)
+  prove if entered.overdue_since is none {
+    (watch_after(earlier, timetable).breach_in(last, timetable) is not none)
+      == runs_late(earlier, last, timetable)
   }
 }
 
