@@ -126,8 +126,6 @@ proof fn days_cover_their_hours(calendar: Calendar, first_day: Int, end_day: Int
     date = Date.from_day_number(end_day - 1)
     days_cover_their_hours(calendar, first_day, end_day - 1, moment)
     openings_cover_their_hours(calendar, date, calendar.hours_on(date), moment)
-    prove calendar.works_at(end_day - 1, moment)
-      == covers(calendar.openings_for(date, calendar.hours_on(date)), moment)
   }
 }
 

@@ -30,7 +30,6 @@ pub fn LocalClock.first_showing(self, date: Date, since_midnight: Duration) -> M
   // the clocks jumped over a time, or whether they did so before they showed it.
   var from = shown - largest_offset
   loop {
-    invariant shown - largest_offset <= from <= shown + largest_offset
     invariant is_short_of(@zone, shown.micros(), from)
     decreases (shown + largest_offset - from).micros()
 

@@ -164,16 +164,12 @@ proof fn overdue_means_late(periods: [Period], timetable: Timetable) {
 
   entered = watch_after(earlier, timetable).under(last.terms)
   prove entered.used.micros() == chargeable_since(earlier, last.terms.restarts, timetable)
+
+  // An earlier delay goes on just if the last change leaves no time.
   prove every start in 0..earlier.size {
     is_late_since(periods, start, timetable)
       == (is_late_since(earlier, start, timetable)
         and time_left(earlier, last.terms, timetable) <= 0)
-  }
-
-  prove is_late_since(periods, earlier.size, timetable) == runs_late(earlier, last, timetable)
-  prove if entered.overdue_since is none {
-    (watch_after(earlier, timetable).breach_in(last, timetable) is not none)
-      == runs_late(earlier, last, timetable)
   }
 }
 
