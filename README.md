@@ -81,11 +81,11 @@ Of refusals, and of what you supply:
 
 ## Where the proofs stop
 - **The laws about two reports need both calls to return one.** A case that's reclassified to facts that fit no rule, or to a time that never runs out, is refused, so its breaches only show if you ask about an earlier moment.
-- **The claims are about calls that don't panic.**
+- **The claims are about calls that don't panic.** Following a calendar is proved not to, in any zone. For the rest of `assess` that's only tested.
 
 The claims' words are defined in src/event_order.stet, src/local_clock.stet, src/report.stet, src/schedule.stet and src/*_spec.stet, and laws/ has the lemmas for proved.stet. None of that is built into your program.
 
 ## What's only tested
 Which calendars and rule tables are accepted, the reason and the moment that an error names, the bounds of the supported years, that a calendar goes on until December 9999, and the names of the weekdays.
 
-The tests compare whole reports with a slow model, on generated calendars and on `always_open()`. The generated cases open at any half hour, in a running or a pausing status, and with up to four facts. Their events come in any order, may set several facts, and may be after `now`. The laws about two reports are tried on those cases too.
+The tests compare whole reports with a slow model, on generated calendars and on `always_open()`. The generated cases open at any half hour, in a running or a pausing status, and with up to four facts. Their events come in any order, may set several facts, and may be after `now`. The laws about two reports are tried on those cases too. Local times are also tested around every clock change from 1840 to 2040 in every zone of tzdata.
