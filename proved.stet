@@ -6,6 +6,7 @@ import ./laws/breaches { later_events_keep_breaches }
 import ./laws/due_moments { is_due_at, only_waits, slower_is_due_later }
 import ./laws/status_changes { Course, is_paused_more, statuses_leave_the_order, without_statuses }
 import ./laws/timetables { same_past }
+import ./src/calendar { is_in_range }
 import ./src/event_order {
   by_time, by_time_is_stable, earlier_than, happened, looking_back, same_earlier_events, up_to,
 }
@@ -13,6 +14,23 @@ import ./src/history_spec { a_period_has_its_moments_terms }
 import ./src/schedule { is_right_until }
 import ./src/stopwatch { breaches_in }
 import ./src/timetable { Timetable }
+
+// A case that has a report goes on having one, whatever happens but a negative extension.
+pub proof fn a_reported_case_is_never_refused(
+  policy: Policy,
+  case: Case,
+  now: Moment,
+  changed: Case,
+  later: Moment,
+) {
+  require changed == Case { ..case, events: changed.events }, now <= later, is_in_range(later)
+  require every event in changed.events {
+    (event.at <= now and case.events.has(event))
+      or (event.at >= case.opened and not (event.change is :extend(amount) and amount < 0s))
+  }
+
+  claim if policy.assess(case, now) returns _ { policy.assess(changed, later) returns _ }
+}
 
 // A later report starts with the same breaches, whatever has happened from `now` on.
 pub proof fn a_reported_breach_survives(

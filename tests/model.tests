@@ -43,10 +43,10 @@ type Model {
   breaches: List<Breach> = [],
 }
 
-fn rule_for(rules: [Rule], facts: [(Text, Text)]) -> Rule {
+fn rule_for(rules: [Rule], facts: [(Text, Text)]) -> Rule? {
   rules.first_where(rule => rule.when.all(((name, values)) => {
     facts.last_where(fact => fact.0 == name) is some(latest) and values.has(latest.1)
-  })) else panic("the last rule fits every case")
+  }))
 }
 
 fn Model.apply(edit self, change: Change) {
@@ -55,7 +55,7 @@ fn Model.apply(edit self, change: Change) {
     :extend(amount) => @left += amount
     :reclassify(facts) => {
       @facts.extend(facts)
-      rule = rule_for(@rules, @facts)
+      rule = rule_for(@rules, @facts) else @rule
       if rule.name != @rule.name and rule.on_entry is :restart {
         @left = rule.allowed
         @restarts += 1
@@ -113,7 +113,7 @@ test "a report agrees with the model if the calendar is always open" (world: Wor
 
 fn compare(world: World, policy: Policy, office: Office) {
   (case, now) = (world.case(), world.now())
-  rule = rule_for(world.rules(), case.facts)
+  rule = rule_for(world.rules(), case.facts) else panic("a case is opened under some rule")
   var model = Model {
     rules: world.rules(),
     rule,

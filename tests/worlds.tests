@@ -45,6 +45,9 @@ pub data World {
   allowances: [Ticks; 4],
   restarting: [Bool; 4],
 
+  // If so, the last rule is only for a low priority, and a change may leave facts that fit no rule.
+  has_gap: Bool,
+
   // The case opens this long after its place's start, with this status and these facts.
   delay: (Ticks, Ticks),
   status: Status,
@@ -96,7 +99,7 @@ pub fn World.rules(self) -> List<Rule> {
     [("priority", ["high", "urgent"]), ("plan", ["gold"])],
     [("priority", ["urgent"])],
     [("plan", ["gold"])],
-    [],
+    if @has_gap { [("priority", ["low"])] } else { [] },
   ]
 
   List.filled_by(4, index => Rule {
@@ -114,7 +117,9 @@ pub fn World.policy(self) -> Policy {
 pub fn World.case(self) -> Case {
   ranked = ranked_events(@steps, @opened()) + ranked_events(@later_steps, @now())
   events = ranked.sorted_by(each => each.0).map(each => each.1)
-  Case { opened: @opened(), status: @status.name, facts: @facts.map(pair_for), events }
+  var facts = @facts.map(pair_for)
+  if @has_gap { facts.push(("priority", "low")) }  // A case has to be opened under some rule.
+  Case { opened: @opened(), status: @status.name, facts, events }
 }
 
 pub fn ranked_events(steps: [Step], from: Moment) -> List<(u8, Event)> {
