@@ -13,7 +13,7 @@ pub data Event { at: Moment, change: Change }
 // `reclassify` sets the facts that it lists, all at once, and leaves the others as they are.
 pub type Change = status(Text) | reclassify(List<(Text, Text)>) | extend(Duration)
 
-// Each case has the moment that's at fault.
+// Each case has the moment that's at fault. `no_rule` is only for the facts at a case's opening.
 pub type HistoryError = before_opening(Moment) | no_rule(Moment) | negative_extension(Moment)
 
 pub HistoryError is Shown {
@@ -28,7 +28,14 @@ pub HistoryError is Shown {
 
 // What's in force between two events. `allowed` includes extensions, and `restarts` counts the
 // times that the clock has gone back to zero.
-pub data Terms { status: Text, is_paused: Bool, rule: Text, allowed: Duration, restarts: Int }
+pub data Terms {
+  status: Text,
+  is_paused: Bool,
+  rule: Text,
+  fits_no_rule: Bool = false,
+  allowed: Duration,
+  restarts: Int,
+}
 
 // A period is empty if two events are at the same moment.
 pub data Period { from: Moment, to: Moment, terms: Terms } where from <= to
@@ -95,6 +102,7 @@ type Standing {
   status: Text,
   facts: Map<Text, Text>,
   rule: Size,
+  fits_no_rule: Bool = false,
   extended: Duration = 0s,
   restarts: Int = 0,
 }
@@ -121,8 +129,7 @@ fn Standing.apply(
   proved require outset.rules == rules
   proved require events.last() == event and @follows_from(outset, events[..events.size - 1])
   claim if succeeds { @follows_from(outset, events) }
-  claim fails
-    == (outset.rule_after(events) is none or (event.change is :extend(amount) and amount < 0s))
+  claim fails == (event.change is :extend(amount) and amount < 0s)
 
   match event.change {
     :status(status) => @status = status
@@ -132,7 +139,9 @@ fn Standing.apply(
     }
     :reclassify(facts) => {
       set_facts(edit @facts, facts)
-      rule = pick(rules, @facts) else fail :no_rule(event.at)
+      picked = pick(rules, @facts)
+      @fits_no_rule = picked is none
+      rule = picked else @rule
       if rule != @rule and rules[rule].on_entry is :restart {
         @restarts += 1
         @extended = 0s
@@ -154,6 +163,7 @@ fn set_facts(edit facts: Map<Text, Text>, changes: [(Text, Text)]) {
 spec fn Standing.follows_from(self, outset: Outset, events: [Event]) -> Bool {
   @status == outset.status_after(events)
     and outset.rule_after(events) == @rule
+    and @fits_no_rule == (outset.first_fit_after(events) is none)
     and @extended == outset.extended_after(events)
     and @restarts == outset.restarts_after(events)
     and every name: Text { @facts.get(name) == outset.fact_after(events, name) }
@@ -164,6 +174,7 @@ fn Standing.terms(self, rules: [Rule], pausing: [Text]) -> Terms {
     status: @status,
     is_paused: pausing.has(@status),
     rule: rules[@rule].name,
+    fits_no_rule: @fits_no_rule,
     allowed: rules[@rule].allowed + @extended,
     restarts: @restarts,
   }

@@ -53,9 +53,15 @@ test "facts that aren't mentioned are kept, and those in one event change togeth
     == ("gold", 2h, 0)
 }
 
+test "facts that fit no rule are kept, and so are the rule and its extensions" {
+  expect terms_after([event(1, :extend(1h)), priority(3, "unheard of")]) == ("low", 17h, 0)
+
+  slip = event(1, :reclassify([("priority", "hihg"), ("plan", "gold")]))
+  expect terms_after([slip, priority(2, "high")]) == ("gold", 2h, 0)
+}
+
 test "a history that makes no sense is refused" {
   expect periods_after([priority(-1, "high")]) fails HistoryError.before_opening(hour(-1))
-  expect periods_after([priority(3, "unheard of")]) fails HistoryError.no_rule(hour(3))
   expect periods_after([event(3, :extend(-1h))]) fails HistoryError.negative_extension(hour(3))
 
   case = Case { opened: hour(2), status: "open", facts: [] }

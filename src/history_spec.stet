@@ -28,7 +28,7 @@ pub spec fn Outset.periods_after(self, events: [Event], now: Moment) -> [Period]
 
 pub spec fn Outset.latest(self, events: [Event]) -> Moment { events.last()?.at else @opened }
 
-// A history is refused if it ever fits no rule, so what stands in for one here is never reported.
+// A case that's opened under no rule is refused, so what stands in for one here is never reported.
 pub spec fn Outset.terms_after(self, events: [Event]) -> Terms {
   rule = if @rule_after(events) is some(index) {
     @rules[index]
@@ -40,19 +40,19 @@ pub spec fn Outset.terms_after(self, events: [Event]) -> Terms {
     status: @status_after(events),
     is_paused: @pausing.has(@status_after(events)),
     rule: rule.name,
+    fits_no_rule: @first_fit_after(events) is none,
     allowed: rule.allowed + @extended_after(events),
     restarts: min(@restarts_after(events), Int.max_value()),
   }
 }
 
-// Whether a rule always fits, no event is before the opening, and no extension is negative.
+// Whether a rule fits at the opening, no event is before that, and no extension is negative.
 pub spec fn Outset.makes_sense(self, events: [Event]) -> Bool {
   claim if result {
     every event in events { event.at >= @opened }
   }
 
-  if @rule_after(events) is none { return false }
-  last = events.last() else return true
+  last = events.last() else return @first_fit_after([]) is not none
   last.at >= @opened
     and not (last.change is :extend(amount) and amount < 0s)
     and @makes_sense(events[..events.size - 1])
@@ -74,8 +74,16 @@ pub spec fn last_value(facts: [(Text, Text)], name: Text) -> Text? {
   if last.0 == name { last.1 } else { last_value(facts[..facts.size - 1], name) }
 }
 
-// The position of the first rule that fits the case's facts.
+// The position of the case's rule. If none fits, it keeps the one that it had.
 pub spec fn Outset.rule_after(self, events: [Event]) -> Int? {
+  claim if result is some(index) { 0 <= index < @rules.size }
+
+  if events.is_empty() { return @first_fit_after(events) }
+  @first_fit_after(events) else @rule_after(events[..events.size - 1])
+}
+
+// The position of the first rule that fits the case's facts.
+pub spec fn Outset.first_fit_after(self, events: [Event]) -> Int? {
   @rules.find_where(rule => @fits_after(events, rule))
 }
 

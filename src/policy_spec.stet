@@ -31,6 +31,7 @@ internal spec fn Policy.periods(self, case: Case, now: Moment) -> [Period] {
 spec fn Policy.has_right_terms(self, case: Case, now: Moment, answer: Report) -> Bool {
   terms = @terms_at(case, now)
   answer.rule == terms.rule
+    and answer.fits_no_rule == terms.fits_no_rule
     and answer.allowed == terms.allowed
     and answer.restarts == terms.restarts
     and answer.is_paused == terms.is_paused

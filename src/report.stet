@@ -11,6 +11,9 @@ import ./timetable { Timetable }
 pub data Report {
   rule: Text,
 
+  // If the case's present facts fit no rule, `rule` is the one that it had before.
+  fits_no_rule: Bool,
+
   // The rule's time, with any extensions.
   allowed: Duration,
 
@@ -41,6 +44,7 @@ pub fn report_on(periods: [Period], timetable: Timetable) -> Report? {
   claim if result is some(report) {
     adds_up(report, periods[0].from, last.to)
       and report.rule == last.terms.rule
+      and report.fits_no_rule == last.terms.fits_no_rule
       and report.restarts == last.terms.restarts
       and report.is_paused == last.terms.is_paused
       and report.allowed == last.terms.allowed
@@ -79,6 +83,7 @@ pub fn report_on(periods: [Period], timetable: Timetable) -> Report? {
   stretches = stretches_of(periods, timetable)
   Report {
     rule: terms.rule,
+    fits_no_rule: terms.fits_no_rule,
     allowed: terms.allowed,
     used: watch.used,
     restarts: terms.restarts,

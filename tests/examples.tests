@@ -107,10 +107,8 @@ test "shifts open in order, even if the clocks jump forward and soon go back" {
 
 test "a case that can't be assessed says why" {
   now = at("01-11T10:00")
-  expect help_desk()
-    .assess(ticket([priority("01-08T14:00", "odd")]), now) fails HistoryError.no_rule(
-      at("01-08T14:00")
-    )
+  odd = Case { ..ticket([]), facts: [("priority", "odd")] }
+  expect help_desk().assess(odd, now) fails HistoryError.no_rule(at("01-08T13:00"))
 
   far = now + 24h * 365 * each(-9000, 9000)
   expect help_desk().assess(ticket([], far), now) fails RangeError.unsupported(far)

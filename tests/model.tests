@@ -140,6 +140,7 @@ fn compare(world: World, policy: Policy, office: Office) {
   expect report.allowed - report.used == model.left
   expect report.is_overdue == model.is_overdue and report.is_paused == pausing.has(model.status)
   expect report.rule == model.rule.name and report.restarts == model.restarts
+  expect report.fits_no_rule == (rule_for(model.rules, model.facts) is none)
   expect lived == report.stretches.flat_map(each => {
     List.filled((each.to - each.from) / tick, (each.kind, each.status, each.rule, each.restarts))
   })

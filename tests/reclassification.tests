@@ -30,11 +30,11 @@ fn opened_as(value: Str, take events: List<Event>) -> Case {
 test "a mistyped fact doesn't hide a breach" {
   case = opened_as("urgent", [priority("08T15:30", "urgnt"), priority("08T16:00", "urgent")])
   during = help_desk().assess(case, at("08T15:45"))
-  expect during.rule == "urgent" and during.is_overdue
+  expect during.rule == "urgent" and during.fits_no_rule and during.is_overdue
   expect during.breaches == [Breach { due: at("08T15:00"), rule: "urgent" }]
 
   after = help_desk().assess(case, at("08T16:30"))
-  expect after.rule == "urgent" and after.is_overdue
+  expect after.rule == "urgent" and not after.fits_no_rule and after.is_overdue
   expect after.breaches == during.breaches and after.used == 3h + 30m
 }
 
