@@ -1,7 +1,7 @@
 // Worked examples of changes that mustn't hide a real breach, or make an unfair one.
 
 import deadlines {
-  Breach, Calendar, Case, Change, Event, HistoryError, Policy, Rule, Shift, weekdays,
+  Breach, Calendar, Case, Change, Event, HistoryError, Policy, Rule, Shift, Totals, weekdays,
 }
 import time
 import zone { Zone }
@@ -16,6 +16,7 @@ fn help_desk() -> Policy {
   rules = [
     Rule { name: "urgent", when: [("priority", ["urgent"])], allowed: 2h },
     Rule { name: "project", when: [("type", ["project"])], allowed: 16h, on_entry: :restart },
+    Rule { name: "idea", when: [("priority", ["idea"])], allowed: 100_000_000h },
     Rule { name: "normal", when: [("priority", ["normal"])], allowed: 8h },
   ]
 
@@ -53,4 +54,11 @@ test "correcting a mistyped fact doesn't restart the clock" {
   report = help_desk().assess(case, at("08T16:30"))
   expect report.rule == "project" and report.restarts == 1
   expect report.used == 2h + 30m and report.due == at("12T14:00")
+}
+
+test "taking the deadline away doesn't hide a breach" {
+  report = help_desk().assess(opened_as("urgent", [priority("08T16:00", "idea")]), at("11T10:00"))
+  expect report.allowed == 100_000_000h and not report.is_overdue
+  expect report.breaches == [Breach { due: at("08T15:00"), rule: "urgent" }]
+  expect report.totals == Totals { counted: 5h, closed: 64h }
 }
