@@ -93,6 +93,7 @@ pub fn Policy.assess(self, case: Case, now: Moment) -> Report fails HistoryError
     == (is_supported
       and not (case.opened <= now and @outset(case).makes_sense(happened(case, now))))
   claim if fails RangeError.never_due { @is_never_due(case, now) }
+  claim if is_supported { succeeds or fails HistoryError }
 
   for moment in [case.opened, now] {
     if not calendars.is_in_range(moment) { fail RangeError.unsupported(moment) }

@@ -1,7 +1,8 @@
 // The laws in proved.stet, tried on whole cases with real calendars.
 
-import deadlines { Case, Event }
-import ./worlds { Step, World, ranked_events, tick }
+import deadlines { Case, Event, Policy, Rule }
+import time
+import ./worlds { Step, World, pausing, ranked_events, tick }
 
 test "a breach survives whatever happens next" (world: World, next: List<Step>) {
   (case, now) = (world.case(), world.now())
@@ -13,6 +14,20 @@ test "a breach survives whatever happens next" (world: World, next: List<Step>) 
 
   // Looking back from the longer history gives the same breaches too.
   expect world.policy().assess(later, now).breaches == before.breaches
+}
+
+test "a breach survives a rule that allows any time at all" (world: World, minutes: u32) {
+  // The case is moved close to the end of dates, so that it's quick to look that far.
+  now = time.parse("9998-12-01T00:00:00Z") else panic("that's a time")
+  (drawn, shift) = (world.case(), now - world.now())
+  events = drawn.events.map(event => Event { ..event, at: event.at + shift })
+  case = Case { ..drawn, opened: drawn.opened + shift, events }
+
+  someday = Rule { name: "someday", when: [("plan", ["someday"])], allowed: 1m + 1m * minutes }
+  policy = Policy([someday] + world.rules(), world.calendar(), pausing)
+  shelving = Event { at: now, change: :reclassify([("plan", "someday")]) }
+  after = policy.assess(Case { ..case, events: events + [shelving] }, now)
+  expect after.rule == "someday" and after.breaches == policy.assess(case, now).breaches
 }
 
 test "a pause never brings the due moment closer" (world: World, delay: u8, length: u8) {

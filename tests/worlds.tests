@@ -110,9 +110,11 @@ pub fn World.rules(self) -> List<Rule> {
   })
 }
 
-pub fn World.policy(self) -> Policy {
-  Policy(@rules(), Calendar(@zone(), @shifts(), @holidays(), @special_days()), pausing)
+pub fn World.calendar(self) -> Calendar {
+  Calendar(@zone(), @shifts(), @holidays(), @special_days())
 }
+
+pub fn World.policy(self) -> Policy { Policy(@rules(), @calendar(), pausing) }
 
 pub fn World.case(self) -> Case {
   ranked = ranked_events(@steps, @opened()) + ranked_events(@later_steps, @now())
