@@ -21,6 +21,7 @@ None.
 - A case is never breached while its clock is stopped. If it has no time left and isn't overdue yet, it's due at the first moment of working hours at which its clock runs, and a closing counts as one. So a shorter rule never breaches a case in the past.
 - An overdue case stays overdue, with the same due moment, until a change leaves it some time or takes its deadline away. If it's then out of time again, that's a second breach.
 - A case's opening isn't an event. Its opening facts have to fit a rule, and events at that very moment are a change from that rule, so they can restart the clock.
+- A calendar ends with the shifts that open on 1 December 9999, and a case that isn't due by then has no due moment. The time allowed stops growing at the longest Duration, about 36,000 years.
 - Breaches are worked out from the history and the policy, so a backdated event, or a changed rule or calendar, can alter them.
 - Facts and statuses are compared exactly, including their case. A fact that a case doesn't have fits no condition on it.
 - A fact that's listed twice, at a case's opening or in one event, has its last value.

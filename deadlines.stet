@@ -38,14 +38,13 @@ pub type Stretch = account.Stretch
 pub type Kind = account.Kind
 pub type Totals = account.Totals
 
-// A moment is outside the years 1 to 9998, or the case wouldn't be due before dates end.
-pub type RangeError = unsupported(Moment) | never_due
+// A moment is outside the years 1 to 9998.
+pub type RangeError = unsupported(Moment)
 
 RangeError is Shown {
   fn text(self) -> Text {
     match self {
       :unsupported(moment) => "{moment} is outside the years 1 to 9998"
-      :never_due => "the case wouldn't be due before December 9999"
     }
   }
 }
@@ -92,7 +91,6 @@ pub fn Policy.assess(self, case: Case, now: Moment) -> Report fails HistoryError
   claim (fails HistoryError)
     == (is_supported
       and not (case.opened <= now and @outset(case).makes_sense(happened(case, now))))
-  claim if fails RangeError.never_due { @is_never_due(case, now) }
   claim if is_supported { succeeds or fails HistoryError }
 
   for moment in [case.opened, now] {
@@ -107,14 +105,10 @@ pub fn Policy.assess(self, case: Case, now: Moment) -> Report fails HistoryError
     enough_reaches_now(timetable, @schedule(case), now, allowed)
     breaches_are_fair(self, case, now, timetable)
     if report_on(periods, timetable) returns answer {
-      if answer is some(found) {
-        account_is_right(self, case, now, timetable, found)
-        due_is_right(self, case, now, timetable, found)
-      } else {
-        never_due_is_right(self, case, now, timetable)
-      }
+      account_is_right(self, case, now, timetable, answer)
+      due_is_right(self, case, now, timetable, answer)
     }
   }
 
-  report_on(periods, timetable) else fail RangeError.never_due
+  report_on(periods, timetable)
 }

@@ -4,6 +4,7 @@
 import ./deadlines { Case, Policy }
 import ./laws/breaches { later_events_keep_breaches }
 import ./laws/due_moments { is_due_at, only_waits, slower_is_due_later }
+import ./laws/pauses { is_no_later }
 import ./laws/status_changes { Course, is_paused_more, statuses_leave_the_order, without_statuses }
 import ./laws/timetables { same_past }
 import ./src/calendar { is_in_range }
@@ -86,7 +87,7 @@ pub proof fn a_pause_never_brings_due_closer(
   }
 
   claim if policy.assess(case, now) returns usual and policy.assess(slower, later) returns paused {
-    paused.due >= usual.due
+    is_no_later(usual.due, paused.due)
   }
 
   if policy.assess(case, now) returns usual and policy.assess(slower, later) returns paused {
@@ -113,7 +114,7 @@ pub proof fn a_pause_never_brings_due_closer(
       every second: Timetable {
         if is_due_at(one, now, usual.due, first, schedule)
             and is_due_at(other, later, paused.due, second, schedule) {
-          usual.due <= paused.due
+          is_no_later(usual.due, paused.due)
         }
       }
     } by {

@@ -57,9 +57,13 @@ fn print_report(report: Report, local: Zone) {
     Console.print("Breached: {shown(breach.due, local)}, under {breach.rule}")
   }
 
-  Console.print(
-    "Due: {shown(report.due, local)}, with {report.used / 1m} of {report.allowed / 1m} minutes used"
-  )
+  if report.due is some(due) {
+    Console.print(
+      "Due: {shown(due, local)}, with {report.used / 1m} of {report.allowed / 1m} minutes used"
+    )
+  } else {
+    Console.print("Never due, with {report.used / 1m} minutes used")
+  }
 }
 
 fn shown(moment: Moment, local: Zone) -> Text { local.format("%a %d %b %R", moment) }

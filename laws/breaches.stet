@@ -20,8 +20,8 @@ spec fn continues(earlier: [Period], later: [Period]) -> Bool {
 
 pub proof fn a_breach_survives(earlier: [Period], later: [Period], timetable: Timetable) {
   require is_history(earlier), is_history(later), continues(earlier, later)
-  claim if report_on(earlier, timetable) returns some(before)
-      and report_on(later, timetable) returns some(after) {
+  claim if report_on(earlier, timetable) returns before
+      and report_on(later, timetable) returns after {
     before.breaches.is_prefix_of(after.breaches)
   }
 

@@ -5,6 +5,7 @@ import ../src/history_spec { a_period_has_its_moments_terms }
 import ../src/schedule { is_right_until, open_time_is_working_time }
 import ../src/stopwatch { Stopwatch, due_after }
 import ../src/timetable { Opening, Timetable, open_time_adds_up }
+import ./pauses { is_no_later }
 import ./status_changes {
   Course, is_paused_more, pausing_keeps_behind, same_allowance, status_leaves_the_watch,
   time_passes,
@@ -15,11 +16,11 @@ import ./timetables { same_past }
 pub spec fn is_due_at(
   course: Course,
   now: Moment,
-  due: Moment,
+  due: Moment?,
   timetable: Timetable,
   schedule: [Opening],
 ) -> Bool {
-  is_right_until(timetable, schedule, max(now, due))
+  is_right_until(timetable, schedule, max(now, due else now))
     and due_after(course.outset.periods_after(course.events, now), timetable) == due
 }
 
@@ -47,19 +48,19 @@ pub proof fn slower_is_due_later(
   slower: Course,
   now: Moment,
   later: Moment,
-  due: Moment,
-  other_due: Moment,
+  due: Moment?,
+  slower_due: Moment?,
   timetable: Timetable,
   other: Timetable,
   schedule: [Opening],
 ) {
   require is_paused_more(usual, slower.until(now), now), only_waits(slower, now, later)
   require is_due_at(usual, now, due, timetable, schedule)
-  require is_due_at(slower, later, other_due, other, schedule)
-  claim due <= other_due
+  require is_due_at(slower, later, slower_due, other, schedule)
+  claim is_no_later(due, slower_due)
 
   // If the slower were due first, the usual one would be due by then too, on either timetable.
-  if other_due < due {
+  if slower_due is some(other_due) and not is_no_later(due, other_due) {
     allowed = usual.terms().allowed
     same_allowance(usual, slower.until(now))
     due_is_the_first(slower.watch(later, other), allowed, later, other_due, other)

@@ -5,6 +5,12 @@ import ../src/report { report_on }
 import ../src/stopwatch { Stopwatch, due_after, watch_after }
 import ../src/timetable { Timetable, open_time_adds_up }
 
+// Having no due moment is later than having any.
+pub spec fn is_no_later(due: Moment?, other: Moment?) -> Bool {
+  limit = other else return true
+  due is some(moment) and moment <= limit
+}
+
 // Whether `slower` is the same history, except that the clock may be stopped in more of its
 // periods.
 spec fn pauses_more(periods: [Period], slower: [Period]) -> Bool {
@@ -25,9 +31,9 @@ pub proof fn pausing_never_brings_due_closer(
   timetable: Timetable,
 ) {
   require is_history(periods), is_history(slower), pauses_more(periods, slower)
-  claim if report_on(periods, timetable) returns some(usual)
-      and report_on(slower, timetable) returns some(paused) {
-    paused.due >= usual.due
+  claim if report_on(periods, timetable) returns usual
+      and report_on(slower, timetable) returns paused {
+    is_no_later(usual.due, paused.due)
   }
 
   last = periods[periods.size - 1]
@@ -88,10 +94,7 @@ proof fn behind_is_due_later(
   timetable: Timetable,
 ) {
   require is_behind(watch, slower, now)
-  claim if watch.due(allowed, now, timetable) is some(due)
-      and slower.due(allowed, now, timetable) is some(later) {
-    due <= later
-  }
+  claim is_no_later(watch.due(allowed, now, timetable), slower.due(allowed, now, timetable))
 }
 
 // A new pause also cuts a period where it begins and ends. This shows that such a cut changes

@@ -66,14 +66,20 @@ spec fn Policy.describes(self, case: Case, moment: Moment, stretch: Stretch) -> 
 
 spec fn Policy.has_right_due(self, case: Case, now: Moment, answer: Report) -> Bool {
   left = answer.allowed.micros() - answer.used.micros()
+  due = answer.due else return not answer.is_overdue and is_never_due(@schedule(case), now, left)
   if answer.is_overdue {
-    left <= 0 and answer.due < now and answer.breaches.last()?.due == answer.due
+    left <= 0 and due < now and answer.breaches.last()?.due == due
   } else if left > 0 {
-    working_time(@schedule(case), now, answer.due) == left
-      and working_time(@schedule(case), now, answer.due - 1us) < left
+    working_time(@schedule(case), now, due) == left
+      and working_time(@schedule(case), now, due - 1us) < left
   } else {
-    answer.due == now
+    due == now
   }
+}
+
+// Whether a case would still have time left if its clock ran until dates end.
+spec fn is_never_due(openings: [Opening], now: Moment, left: Int) -> Bool {
+  every moment: Moment { working_time(openings, now, moment) < left }
 }
 
 // A breach has already happened, while the clock was running, under the rule that it names.
@@ -91,27 +97,10 @@ spec fn Policy.is_timed_on(
   timetable: Timetable,
   answer: Report,
 ) -> Bool {
-  is_right_until(timetable, @schedule(case), max(now, answer.due))
+  is_right_until(timetable, @schedule(case), max(now, answer.due else now))
     and answer.breaches == breaches_in(@periods(case, now), timetable)
     and answer.due == due_after(@periods(case, now), timetable)
     and is_rightly_overdue(answer, @periods(case, now), timetable)
-}
-
-// Whether the case would still have time left if its clock ran until dates end.
-spec fn Policy.is_never_due(self, case: Case, now: Moment) -> Bool {
-  terms = @terms_at(case, now)
-  used = worked_since(@periods(case, now), terms.restarts, @schedule(case))
-  every moment: Moment {
-    used + working_time(@schedule(case), now, moment) < terms.allowed.micros()
-  }
-}
-
-spec fn worked_since(periods: [Period], restarts: Int, openings: [Opening]) -> Int {
-  periods.sum(each => if each.terms.restarts == restarts and not each.terms.is_paused {
-    working_time(openings, each.from, each.to)
-  } else {
-    0
-  })
 }
 
 // These carry what's proved of one call's periods and timetable over to the definitions above.
@@ -162,40 +151,24 @@ proof fn due_is_right(
   timetable: Timetable,
   answer: Report,
 ) {
-  require is_start_of(timetable, policy.schedule(case)), is_rightly_due(answer, now, timetable)
-  claim policy.has_right_due(case, now, answer)
-  claim answer.due <= now or is_right_until(timetable, policy.schedule(case), answer.due)
-
-  left = answer.allowed.micros() - answer.used.micros()
-  if left > 0 {
-    right_until_used_up(timetable, policy.schedule(case), now, left, answer.due)
-    open_time_is_working_time(timetable, policy.schedule(case), now, answer.due)
-  }
-}
-
-proof fn never_due_is_right(policy: Policy, case: Case, now: Moment, timetable: Timetable) {
-  spec terms = policy.terms_at(case, now)
-  spec periods = policy.periods(case, now)
   spec openings = policy.schedule(case)
 
-  require is_enough_of(timetable, openings, now, terms.allowed)
-  require every moment: Moment {
-    chargeable_since(periods, terms.restarts, timetable) + timetable.open_time(now, moment)
-      < terms.allowed.micros()
-  }
+  require is_enough_of(timetable, openings, now, answer.allowed)
+  require is_rightly_due(answer, now, timetable), answer.used >= 0s
 
-  claim policy.is_never_due(case, now)
+  claim policy.has_right_due(case, now, answer)
+  claim if answer.due is some(due) and due > now { is_right_until(timetable, openings, due) }
 
-  open_time_to_the_end(timetable, now)
-  prove chargeable_since(periods, terms.restarts, timetable) >= 0
-  prove every from: Moment {
-    every to: Moment {
-      timetable.open_time(from, to) == working_time(openings, from, to)
+  left = answer.allowed.micros() - answer.used.micros()
+  if answer.due is none {
+    open_time_to_the_end(timetable, now)
+    prove every moment: Moment {
+      timetable.open_time(now, moment) == working_time(openings, now, moment)
+    } by {
+      open_time_is_working_time(timetable, openings, now, moment)
     }
-  } by {
-    open_time_is_working_time(timetable, openings, from, to)
+  } else if answer.due is some(due) and left > 0 {
+    right_until_used_up(timetable, openings, now, left, due)
+    open_time_is_working_time(timetable, openings, now, due)
   }
-
-  prove chargeable_since(periods, terms.restarts, timetable)
-    == worked_since(periods, terms.restarts, openings)
 }

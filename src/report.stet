@@ -22,8 +22,9 @@ pub data Report {
   restarts: Int,
 
   // If the case is overdue, this is when it became so. Otherwise it's when the time will run out
-  // if the clock runs from now on, so it keeps getting later during a pause.
-  due: Moment,
+  // if the clock runs from now on, so it keeps getting later during a pause. It's none if dates
+  // end before that.
+  due: Moment?,
   is_overdue: Bool,
   is_paused: Bool,
 
@@ -35,42 +36,28 @@ pub data Report {
   stretches: List<Stretch>,
 }
 
-// Reports on a case as it is at the end of its last period. Returns none if the timetable ends
-// before the case is due.
-pub fn report_on(periods: [Period], timetable: Timetable) -> Report? {
+// Reports on a case as it is at the end of its last period.
+pub fn report_on(periods: [Period], timetable: Timetable) -> Report {
   spec last = periods[periods.size - 1]
 
   proved require is_history(periods)
-  claim if result is some(report) {
-    adds_up(report, periods[0].from, last.to)
-      and report.rule == last.terms.rule
-      and report.fits_no_rule == last.terms.fits_no_rule
-      and report.restarts == last.terms.restarts
-      and report.is_paused == last.terms.is_paused
-      and report.allowed == last.terms.allowed
-      and report.used.micros() == counted_since(report.stretches, report.restarts)
-      and is_rightly_due(report, last.to, timetable)
-      and report.breaches == breaches_in(periods, timetable)
-      and report.due == due_after(periods, timetable)
-  }
+  claim adds_up(result, periods[0].from, last.to)
+    and result.rule == last.terms.rule
+    and result.fits_no_rule == last.terms.fits_no_rule
+    and result.restarts == last.terms.restarts
+    and result.is_paused == last.terms.is_paused
+    and result.allowed == last.terms.allowed
+    and result.used.micros() == counted_since(result.stretches, result.restarts)
+    and is_rightly_due(result, last.to, timetable)
+    and result.breaches == breaches_in(periods, timetable)
+    and result.due == due_after(periods, timetable)
 
-  claim if result is some(report) { is_rightly_overdue(report, periods, timetable) }
+  claim is_rightly_overdue(result, periods, timetable)
 
   // All the open time in which the clock ran is counted, and no other time is.
-  claim if result is some(report) {
-    report.totals.counted.micros() == periods.sum(period => chargeable(period, timetable))
-      and every stretch in report.stretches {
-        any period in periods { is_part_of(stretch, period, timetable) }
-      }
-  }
-
-  // A timetable that holds the time that's left is long enough.
-  claim if result is none {
-    every moment: Moment {
-      chargeable_since(periods, last.terms.restarts, timetable)
-          + timetable.open_time(last.to, moment)
-        < last.terms.allowed.micros()
-    }
+  claim result.totals.counted.micros() == periods.sum(period => chargeable(period, timetable))
+  claim every stretch in result.stretches {
+    any period in periods { is_part_of(stretch, period, timetable) }
   }
 
   proof overdue_means_breached(periods, timetable)
@@ -79,7 +66,7 @@ pub fn report_on(periods: [Period], timetable: Timetable) -> Report? {
 
   Period { to: now, terms, .. } = periods[periods.size - 1]
   (watch, breaches) = stopwatch.run(periods, timetable)
-  due = try watch.due(terms.allowed, now, timetable)
+  due = watch.due(terms.allowed, now, timetable)
   stretches = stretches_of(periods, timetable)
   Report {
     rule: terms.rule,
@@ -106,12 +93,15 @@ pub spec fn adds_up(report: Report, opened: Moment, now: Moment) -> Bool {
 
 pub spec fn is_rightly_due(report: Report, now: Moment, timetable: Timetable) -> Bool {
   left = report.allowed.micros() - report.used.micros()
+  due = report.due
+    else return not report.is_overdue
+      and every moment: Moment { timetable.open_time(now, moment) < left }
   if report.is_overdue {
-    left <= 0 and report.due < now and report.breaches.last()?.due == report.due
+    left <= 0 and due < now and report.breaches.last()?.due == due
   } else if left > 0 {
-    timetable.is_used_up_at(now, left, report.due)
+    timetable.is_used_up_at(now, left, due)
   } else {
-    report.due == now
+    due == now
   }
 }
 

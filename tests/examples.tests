@@ -86,7 +86,10 @@ test "the weekend when the clocks go forward is an hour shorter" {
 }
 
 // The clocks jump from 01:00 to 02:00 on March 28, and there's one more change near that.
-fn due_around_a_jump(take other_change: (Moment, Offset), hours: [(Duration, Duration)]) -> Moment {
+fn due_around_a_jump(
+  take other_change: (Moment, Offset),
+  hours: [(Duration, Duration)],
+) -> Moment? {
   jump = (at("03-28T01:00"), Offset { seconds: 3600, name: "summer" })
   local = Zone.from_changes(Offset { seconds: 0, name: "winter" }, [jump, other_change])
   shifts = hours.map(((opens, closes)) => Shift { days: [:sunday], opens, closes })
@@ -115,10 +118,11 @@ test "a case that can't be assessed says why" {
   expect help_desk().assess(ticket([]), far) fails RangeError.unsupported(far)
 }
 
-test "an extension past the end of dates is refused" {
+test "an extension past the end of dates leaves no due moment" {
   opened = time.parse("9998-06-01T00:00:00Z") else panic("that's a time")
   forever = Event { at: opened, change: :extend(Duration.from_seconds(Int.max_value())) }
-  expect help_desk().assess(ticket([forever, forever], opened), opened) fails RangeError.never_due
+  report = help_desk().assess(ticket([forever, forever], opened), opened)
+  expect report.due is none and report.allowed == Duration.from_seconds(Int.max_value())
 }
 
 test "a case that's opened in a pausing status starts with its clock stopped" {
@@ -132,7 +136,7 @@ test "every opening fact counts, and one that's listed twice has its last value"
   expect help_desk().assess(Case { ..ticket([]), facts }, at("01-08T13:00")).rule == "urgent"
 }
 
-// The claim about `never_due` takes the calendar's last day from the code.
+// The claim about a missing due moment takes the calendar's last day from the code.
 test "a case that's due just before December 9999 isn't refused, in any zone" {
   local = tzdata.load(each("Pacific/Kiritimati", "Etc/GMT+12")) else panic("that's a zone")
   calendar = Calendar(local, [Shift { days: Weekday.all, opens: 0s, closes: 24h }])

@@ -30,6 +30,11 @@ test "a breach survives a rule that allows any time at all" (world: World, minut
   expect after.rule == "someday" and after.breaches == policy.assess(case, now).breaches
 }
 
+// These cases are far from the end of dates, so a pause can't take a due moment away.
+fn is_no_later(due: Moment?, other: Moment?) -> Bool {
+  if due is some(first) and other is some(second) { first <= second } else { due == other }
+}
+
 test "a pause never brings the due moment closer" (world: World, delay: u8, length: u8) {
   case = world.case()
   from = case.opened + 17m * delay
@@ -53,7 +58,7 @@ test "a pause never brings the due moment closer" (world: World, delay: u8, leng
 
   usual = world.policy().assess(case, world.now())
   paused = world.policy().assess(Case { ..case, events: kept + pause }, world.now())
-  expect paused.due >= usual.due
+  expect is_no_later(usual.due, paused.due)
   expect usual.breaches.size > 0 or paused.breaches.is_empty()
 }
 
@@ -64,6 +69,6 @@ test "changing only the status after a report never brings the due moment closer
   (case, now) = (World { ..world, later_steps: [] }.case(), world.now())
   changes = ranked_events(next, now).map(each => each.1).filter(event => event.change is :status(_))
   later = now + tick * (next.sum(step => step.wait) + world.last_wait)
-  expect world.policy().assess(Case { ..case, events: case.events + changes }, later).due
-    >= world.policy().assess(case, now).due
+  after = world.policy().assess(Case { ..case, events: case.events + changes }, later)
+  expect is_no_later(world.policy().assess(case, now).due, after.due)
 }

@@ -58,7 +58,7 @@ test "correcting a mistyped fact doesn't restart the clock" {
 
 test "taking the deadline away doesn't hide a breach" {
   report = help_desk().assess(opened_as("urgent", [priority("08T16:00", "idea")]), at("11T10:00"))
-  expect report.allowed == 100_000_000h and not report.is_overdue
+  expect report.due is none and report.allowed == 100_000_000h and not report.is_overdue
   expect report.breaches == [Breach { due: at("08T15:00"), rule: "urgent" }]
   expect report.totals == Totals { counted: 5h, closed: 64h }
 }
