@@ -50,7 +50,7 @@ RangeError is Shown {
 }
 
 pub type Policy { rules: List<Rule>, calendar: Calendar, pausing: List<Text> }
-  claim every rule in @rules { rule.allowed > 0s }
+  claim every rule in @rules { rule_table.is_some_time(rule.allowed) }
 
 // A case gets the first rule that fits it. `pausing` lists the statuses that stop the clock,
 // including those of a finished case, and it runs in any other.
@@ -98,11 +98,13 @@ pub fn Policy.assess(self, case: Case, now: Moment) -> Report fails HistoryError
   }
 
   periods = history.periods_of(case, @rules, @pausing, now)
-  allowed = periods[periods.size - 1].terms.allowed
-  timetable = calendars.timetable_of(@calendar, case.opened, now, allowed)
+
+  // With no deadline, the timetable only has to get past now.
+  spare = periods[periods.size - 1].terms.allowed else 1us
+  timetable = calendars.timetable_of(@calendar, case.opened, now, spare)
   proof {
     some_time_is_allowed(@outset(case), happened(case, now))
-    enough_reaches_now(timetable, @schedule(case), now, allowed)
+    enough_reaches_now(timetable, @schedule(case), now, spare)
     breaches_are_fair(self, case, now, timetable)
     if report_on(periods, timetable) returns answer {
       account_is_right(self, case, now, timetable, answer)

@@ -57,9 +57,9 @@ fn print_report(report: Report, local: Zone) {
     Console.print("Breached: {shown(breach.due, local)}, under {breach.rule}")
   }
 
-  if report.due is some(due) {
+  if report.due is some(due) and report.allowed is some(allowed) {
     Console.print(
-      "Due: {shown(due, local)}, with {report.used / 1m} of {report.allowed / 1m} minutes used"
+      "Due: {shown(due, local)}, with {report.used / 1m} of {allowed / 1m} minutes used"
     )
   } else {
     Console.print("Never due, with {report.used / 1m} minutes used")

@@ -34,13 +34,13 @@ pub spec fn only_waits(course: Course, now: Moment, later: Moment) -> Bool {
 // Whether the due moment, as of `now`, is no later than `moment`. This looks no further than those.
 spec fn is_due_by(
   watch: Stopwatch,
-  allowed: Duration,
+  allowed: Duration?,
   now: Moment,
   moment: Moment,
   timetable: Timetable,
 ) -> Bool {
   if watch.overdue_since is some(since) { return since <= moment }
-  now <= moment and watch.used.micros() + timetable.open_time(now, moment) >= allowed.micros()
+  watch.is_spent_by(allowed, now, moment, timetable)
 }
 
 pub proof fn slower_is_due_later(
@@ -77,7 +77,7 @@ pub proof fn slower_is_due_later(
 
 proof fn due_is_the_first(
   watch: Stopwatch,
-  allowed: Duration,
+  allowed: Duration?,
   now: Moment,
   moment: Moment,
   timetable: Timetable,

@@ -89,7 +89,7 @@ pub proof fn stays_behind(
 proof fn behind_is_due_later(
   watch: Stopwatch,
   slower: Stopwatch,
-  allowed: Duration,
+  allowed: Duration?,
   now: Moment,
   timetable: Timetable,
 ) {

@@ -26,14 +26,14 @@ pub HistoryError is Shown {
   }
 }
 
-// What's in force between two events. `allowed` includes extensions, and `restarts` counts the
-// times that the clock has gone back to zero.
+// What's in force between two events. `allowed` includes extensions, and is none if the rule has no
+// deadline. `restarts` counts the times that the clock has gone back to zero.
 pub data Terms {
   status: Text,
   is_paused: Bool,
   rule: Text,
   fits_no_rule: Bool = false,
-  allowed: Duration,
+  allowed: Duration?,
   restarts: Int,
 }
 
@@ -175,7 +175,7 @@ fn Standing.terms(self, rules: [Rule], pausing: [Text]) -> Terms {
     is_paused: pausing.has(@status),
     rule: rules[@rule].name,
     fits_no_rule: @fits_no_rule,
-    allowed: rules[@rule].allowed + @extended,
+    allowed: rules[@rule].allowed.map(time => time + @extended),
     restarts: @restarts,
   }
 }

@@ -14,7 +14,7 @@ fn periods_after(take events: List<Event>) -> List<Period> {
   periods_of(case, table_of_rules, ["waiting"], hour(10))
 }
 
-fn terms_after(take events: List<Event>) -> (Text, Duration, Int) {
+fn terms_after(take events: List<Event>) -> (Text, Duration?, Int) {
   terms = (periods_after(events).last() else panic("there's always a period")).terms
   (terms.rule, terms.allowed, terms.restarts)
 }

@@ -2,7 +2,7 @@
 
 import ./event_order { is_in_order, up_to }
 import ./history { Case, Event, Period, Terms }
-import ./rules { Rule }
+import ./rules { Rule, is_some_time }
 
 // All that's settled when a case is opened. Its methods take the events so far, in order.
 pub data Outset {
@@ -41,7 +41,7 @@ pub spec fn Outset.terms_after(self, events: [Event]) -> Terms {
     is_paused: @pausing.has(@status_after(events)),
     rule: rule.name,
     fits_no_rule: @first_fit_after(events) is none,
-    allowed: rule.allowed + @extended_after(events),
+    allowed: rule.allowed.map(time => time + @extended_after(events)),
     restarts: min(@restarts_after(events), Int.max_value()),
   }
 }
@@ -126,9 +126,9 @@ pub proof fn start_makes_sense(outset: Outset, events: [Event], count: Int) {
 
 // A case always has some time, so its timetable goes on past now.
 pub proof fn some_time_is_allowed(outset: Outset, events: [Event]) {
-  require outset.makes_sense(events), every rule in outset.rules { rule.allowed > 0s }
+  require outset.makes_sense(events), every rule in outset.rules { is_some_time(rule.allowed) }
   claim outset.extended_after(events) >= 0s
-  claim outset.terms_after(events).allowed > 0s
+  claim is_some_time(outset.terms_after(events).allowed)
 
   if events.size > 0 { some_time_is_allowed(outset, events[..events.size - 1]) }
 }

@@ -65,7 +65,8 @@ spec fn Policy.describes(self, case: Case, moment: Moment, stretch: Stretch) -> 
 }
 
 spec fn Policy.has_right_due(self, case: Case, now: Moment, answer: Report) -> Bool {
-  left = answer.allowed.micros() - answer.used.micros()
+  allowed = answer.allowed else return answer.due is none and not answer.is_overdue
+  left = allowed.micros() - answer.used.micros()
   due = answer.due else return not answer.is_overdue and is_never_due(@schedule(case), now, left)
   if answer.is_overdue {
     left <= 0 and due < now and answer.breaches.last()?.due == due
@@ -153,22 +154,24 @@ proof fn due_is_right(
 ) {
   spec openings = policy.schedule(case)
 
-  require is_enough_of(timetable, openings, now, answer.allowed)
+  require if answer.allowed is some(allowed) { is_enough_of(timetable, openings, now, allowed) }
   require is_rightly_due(answer, now, timetable), answer.used >= 0s
 
   claim policy.has_right_due(case, now, answer)
   claim if answer.due is some(due) and due > now { is_right_until(timetable, openings, due) }
 
-  left = answer.allowed.micros() - answer.used.micros()
-  if answer.due is none {
-    open_time_to_the_end(timetable, now)
-    prove every moment: Moment {
-      timetable.open_time(now, moment) == working_time(openings, now, moment)
-    } by {
-      open_time_is_working_time(timetable, openings, now, moment)
+  if answer.allowed is some(allowed) {
+    left = allowed.micros() - answer.used.micros()
+    if answer.due is none {
+      open_time_to_the_end(timetable, now)
+      prove every moment: Moment {
+        timetable.open_time(now, moment) == working_time(openings, now, moment)
+      } by {
+        open_time_is_working_time(timetable, openings, now, moment)
+      }
+    } else if answer.due is some(due) and left > 0 {
+      right_until_used_up(timetable, openings, now, left, due)
+      open_time_is_working_time(timetable, openings, now, due)
     }
-  } else if answer.due is some(due) and left > 0 {
-    right_until_used_up(timetable, openings, now, left, due)
-    open_time_is_working_time(timetable, openings, now, due)
   }
 }

@@ -14,16 +14,16 @@ pub data Report {
   // If the case's present facts fit no rule, `rule` is the one that it had before.
   fits_no_rule: Bool,
 
-  // The rule's time, with any extensions.
-  allowed: Duration,
+  // The rule's time, with any extensions. It's none if the rule has no deadline.
+  allowed: Duration?,
 
   // The time counted since the latest restart.
   used: Duration,
   restarts: Int,
 
   // If the case is overdue, this is when it became so. Otherwise it's when the time will run out
-  // if the clock runs from now on, so it keeps getting later during a pause. It's none if dates
-  // end before that.
+  // if the clock runs from now on, so it keeps getting later during a pause. It's none if the rule
+  // has no deadline, or if dates end before the time does.
   due: Moment?,
   is_overdue: Bool,
   is_paused: Bool,
@@ -92,7 +92,8 @@ pub spec fn adds_up(report: Report, opened: Moment, now: Moment) -> Bool {
 }
 
 pub spec fn is_rightly_due(report: Report, now: Moment, timetable: Timetable) -> Bool {
-  left = report.allowed.micros() - report.used.micros()
+  allowed = report.allowed else return report.due is none and not report.is_overdue
+  left = allowed.micros() - report.used.micros()
   due = report.due
     else return not report.is_overdue
       and every moment: Moment { timetable.open_time(now, moment) < left }
@@ -127,20 +128,21 @@ spec fn is_late_since(periods: [Period], start: Int, timetable: Timetable) -> Bo
   0 <= start < periods.size
     and runs_late(periods[..start], periods[start], timetable)
     and every later in start + 1..periods.size {
-      time_left(periods[..later], periods[later].terms, timetable) <= 0
+      time_left(periods[..later], periods[later].terms, timetable) is some(left) and left <= 0
     }
 }
 
 spec fn runs_late(earlier: [Period], period: Period, timetable: Timetable) -> Bool {
   not period.terms.is_paused
     and period.from < period.to
-    and time_left(earlier, period.terms, timetable)
-      <= timetable.open_time(period.from, period.to - 1us)
+    and time_left(earlier, period.terms, timetable) is some(left)
+    and left <= timetable.open_time(period.from, period.to - 1us)
 }
 
-// The microseconds that a case has left when these terms come into force.
-spec fn time_left(earlier: [Period], terms: Terms, timetable: Timetable) -> Int {
-  terms.allowed.micros() - chargeable_since(earlier, terms.restarts, timetable)
+// The microseconds that a case has left when these terms come into force, if it has a deadline.
+spec fn time_left(earlier: [Period], terms: Terms, timetable: Timetable) -> Int? {
+  allowed = try terms.allowed
+  allowed.micros() - chargeable_since(earlier, terms.restarts, timetable)
 }
 
 proof fn overdue_means_late(periods: [Period], timetable: Timetable) {
@@ -164,7 +166,8 @@ proof fn overdue_means_late(periods: [Period], timetable: Timetable) {
   prove every start in 0..earlier.size {
     is_late_since(periods, start, timetable)
       == (is_late_since(earlier, start, timetable)
-        and time_left(earlier, last.terms, timetable) <= 0)
+        and time_left(earlier, last.terms, timetable) is some(left)
+        and left <= 0)
   }
 }
 
@@ -172,7 +175,8 @@ proof fn overdue_means_breached(periods: [Period], timetable: Timetable) {
   require is_history(periods)
   claim if watch_after(periods, timetable).overdue_since is some(since) {
     since < periods[periods.size - 1].to
-      and watch_after(periods, timetable).used >= periods[periods.size - 1].terms.allowed
+      and periods[periods.size - 1].terms.allowed is some(allowed)
+      and watch_after(periods, timetable).used >= allowed
       and breaches_in(periods, timetable).last()?.due == since
   }
 

@@ -4,11 +4,11 @@
 pub type Handover = inherit | restart
 
 // A rule fits a case if each fact in `when` has one of the values beside it. With no `when`, it
-// fits every case.
+// fits every case. A rule with `allowed: none` has no deadline.
 pub data Rule {
   name: Text,
   when: List<(Text, List<Text>)> = [],
-  allowed: Duration,
+  allowed: Duration?,
   on_entry: Handover = :inherit,
 }
 
@@ -29,7 +29,7 @@ pub fn check_rules(rules: [Rule]) fails RuleError {
   claim succeeds
     == (rules.size > 0
       and rules.all_distinct(rule => rule.name)
-      and every rule in rules { rule.allowed > 0s })
+      and every rule in rules { is_some_time(rule.allowed) })
 
   if rules.is_empty() { fail :no_rules }
 
@@ -40,10 +40,12 @@ pub fn check_rules(rules: [Rule]) fails RuleError {
     }
 
     if names.has(rule.name) { fail :repeated_name(rule.name) }
-    if rule.allowed <= 0s { fail :no_time_allowed(rule.name) }
+    if rule.allowed is some(allowed) and allowed <= 0s { fail :no_time_allowed(rule.name) }
     names.add(rule.name)
   }
 }
+
+pub spec fn is_some_time(allowed: Duration?) -> Bool { not (allowed is some(time) and time <= 0s) }
 
 // Returns the position of the first rule that fits these facts.
 pub fn pick(rules: [Rule], facts: Map<Text, Text>) -> Size? {

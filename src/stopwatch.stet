@@ -7,7 +7,7 @@ import ./timetable { Timetable }
 pub data Breach { due: Moment, rule: Text }
 
 // `used` is the time counted since the latest restart. A case stays overdue, even through a pause,
-// until a change leaves it some time again.
+// until a change leaves it some time again or takes its deadline away.
 pub data Stopwatch { restarts: Int = 0, used: Duration = 0s, overdue_since: Moment? = none }
   where used >= 0s
 
@@ -29,19 +29,21 @@ pub fn run(periods: [Period], timetable: Timetable) -> (Stopwatch, List<Breach>)
 }
 
 // Returns the moment at which the case became overdue, or else when it will if the clock runs from
-// now on. Returns none if the timetable ends before that.
-pub fn Stopwatch.due(self, allowed: Duration, now: Moment, timetable: Timetable) -> Moment? {
+// now on. Returns none if it has no deadline, or the timetable ends before that.
+pub fn Stopwatch.due(self, allowed: Duration?, now: Moment, timetable: Timetable) -> Moment? {
   if @overdue_since is some(since) { return since }
-  if @used >= allowed { now } else { timetable.after(now, allowed - @used) }
+  limit = try allowed
+  if @used >= limit { now } else { timetable.after(now, limit - @used) }
 }
 
 // Returns the stopwatch as it is when these terms come into force.
 pub fn Stopwatch.under(self, terms: Terms) -> Stopwatch {
   used = if terms.restarts == @restarts { @used } else { 0s }
+  is_out_of_time = terms.allowed is some(limit) and used >= limit
   Stopwatch {
     restarts: terms.restarts,
     used,
-    overdue_since: if used < terms.allowed { none } else { @overdue_since },
+    overdue_since: if is_out_of_time { @overdue_since } else { none },
   }
 }
 
@@ -58,19 +60,19 @@ pub fn Stopwatch.breach_in(self, period: Period, timetable: Timetable) -> Moment
     every moment: Moment {
       if period.from <= moment < period.to {
         (result is some(due) and due <= moment)
-          == (@under(period.terms).used.micros() + timetable.open_time(period.from, moment)
-            >= period.terms.allowed.micros())
+          == @under(period.terms).is_spent_by(period.terms.allowed, period.from, moment, timetable)
       }
     }
   }
 
   start = @under(period.terms)
   if period.terms.is_paused or start.overdue_since is not none { return none }
+  limit = try period.terms.allowed
 
   // This saves searching far beyond each of a long history's periods.
-  if start.used + timetable.worked(period.from, period.to) < period.terms.allowed { return none }
+  if start.used + timetable.worked(period.from, period.to) < limit { return none }
 
-  due = try start.due(period.terms.allowed, period.from, timetable)
+  due = try start.due(limit, period.from, timetable)
   if due < period.to { due } else { none }
 }
 
@@ -85,6 +87,19 @@ pub fn Stopwatch.through(self, period: Period, timetable: Timetable) -> Stopwatc
     used: start.used + timetable.worked(period.from, period.to),
     overdue_since: start.overdue_since else @breach_in(period, timetable),
   }
+}
+
+// Whether there's no time left at `moment`, if the clock runs from `now` on.
+pub spec fn Stopwatch.is_spent_by(
+  self,
+  allowed: Duration?,
+  now: Moment,
+  moment: Moment,
+  timetable: Timetable,
+) -> Bool {
+  now <= moment
+    and allowed is some(limit)
+    and @used.micros() + timetable.open_time(now, moment) >= limit.micros()
 }
 
 pub spec fn watch_after(periods: [Period], timetable: Timetable) -> Stopwatch {

@@ -21,7 +21,7 @@ fn paused(allowed: Duration) -> Terms { Terms { ..running(allowed), is_paused: t
 // Takes each period's last hour and terms, starting at 9. Returns the hours that the case is due at
 // and that it was breached at.
 fn outcome(ends: [(Int, Terms)]) -> (Int, List<Int>) {
-  var periods = List<Period>(), now = hour(9), allowed = 0s
+  var periods = List<Period>(), now = hour(9), allowed: Duration? = none
   for (end, terms) in ends {
     periods.push(Period { from: now, to: hour(end), terms })
     now = hour(end)

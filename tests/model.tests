@@ -31,11 +31,12 @@ fn Office.works(self, date: time.Date, since_midnight: Duration) -> Bool {
   })
 }
 
-// The model counts down, where the package counts up.
+// The model counts down, where the package counts up. `balance` is the extensions less the time
+// used.
 type Model {
   rules: List<Rule>,
   rule: Rule,
-  left: Duration,
+  balance: Duration = 0s,
   facts: List<(Text, Text)>,
   status: Text,
   restarts: Int = 0,
@@ -49,43 +50,44 @@ fn rule_for(rules: [Rule], facts: [(Text, Text)]) -> Rule? {
   }))
 }
 
+fn Model.left(self) -> Duration? { @rule.allowed.map(allowed => allowed + @balance) }
+fn Model.is_out_of_time(self) -> Bool { @left() is some(left) and left <= 0s }
+
 fn Model.apply(edit self, change: Change) {
   match change {
     :status(status) => @status = status
-    :extend(amount) => @left += amount
+    :extend(amount) => @balance += amount
     :reclassify(facts) => {
       @facts.extend(facts)
       rule = rule_for(@rules, @facts) else @rule
       if rule.name != @rule.name and rule.on_entry is :restart {
-        @left = rule.allowed
+        @balance = 0s
         @restarts += 1
-      } else {
-        @left += rule.allowed - @rule.allowed
       }
 
       @rule = rule
     }
   }
 
-  if @left > 0s { @is_overdue = false }
+  if not @is_out_of_time() { @is_overdue = false }
 }
 
 fn Model.live_through(edit self, moment: Moment, is_open: Bool) -> Kind {
   if pausing.has(@status) { return :paused }
-  if @left <= 0s and not @is_overdue {
+  if @is_out_of_time() and not @is_overdue {
     @is_overdue = true
     @breaches.push(Breach { due: moment, rule: @rule.name })
   }
 
   if not is_open { return :closed }
-  @left -= tick
+  @balance -= tick
   :counted
 }
 
-fn Model.due(self, office: Office, now: Moment) -> Moment {
+fn Model.due(self, office: Office, now: Moment) -> Moment? {
   if @is_overdue { return @breaches[@breaches.size - 1].due }
 
-  var due = now, left = @left
+  var due = now, left = try @left()
   while left > 0s {
     if office.is_open(due) { left -= tick }
     due += tick
@@ -114,13 +116,7 @@ test "a report agrees with the model if the calendar is always open" (world: Wor
 fn compare(world: World, policy: Policy, office: Office) {
   (case, now) = (world.case(), world.now())
   rule = rule_for(world.rules(), case.facts) else panic("a case is opened under some rule")
-  var model = Model {
-    rules: world.rules(),
-    rule,
-    left: rule.allowed,
-    facts: case.facts,
-    status: case.status,
-  }
+  var model = Model { rules: world.rules(), rule, facts: case.facts, status: case.status }
 
   var lived = List<(Kind, Text, Text, Int)>(), moment = case.opened
   loop {
@@ -137,7 +133,7 @@ fn compare(world: World, policy: Policy, office: Office) {
   report = policy.assess(case, now)
   expect report.due == model.due(office, now)
   expect report.breaches == model.breaches
-  expect report.allowed - report.used == model.left
+  expect report.allowed.map(allowed => allowed - report.used) == model.left()
   expect report.is_overdue == model.is_overdue and report.is_paused == pausing.has(model.status)
   expect report.rule == model.rule.name and report.restarts == model.restarts
   expect report.fits_no_rule == (rule_for(model.rules, model.facts) is none)

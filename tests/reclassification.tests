@@ -12,11 +12,11 @@ fn event(when: Str, take change: Change) -> Event { Event { at: at(when), change
 fn priority(when: Str, value: Str) -> Event { event(when, :reclassify([("priority", value)])) }
 fn retype(when: Str, value: Str) -> Event { event(when, :reclassify([("type", value)])) }
 
-fn help_desk() -> Policy {
+fn help_desk(for_ideas: Duration? = none) -> Policy {
   rules = [
     Rule { name: "urgent", when: [("priority", ["urgent"])], allowed: 2h },
     Rule { name: "project", when: [("type", ["project"])], allowed: 16h, on_entry: :restart },
-    Rule { name: "idea", when: [("priority", ["idea"])], allowed: 100_000_000h },
+    Rule { name: "idea", when: [("priority", ["idea"])], allowed: for_ideas },
     Rule { name: "normal", when: [("priority", ["normal"])], allowed: 8h },
   ]
 
@@ -57,8 +57,31 @@ test "correcting a mistyped fact doesn't restart the clock" {
 }
 
 test "taking the deadline away doesn't hide a breach" {
-  report = help_desk().assess(opened_as("urgent", [priority("08T16:00", "idea")]), at("11T10:00"))
-  expect report.due is none and report.allowed == 100_000_000h and not report.is_overdue
+  allowed: Duration? = each(none, 100_000_000h)
+  case = opened_as("urgent", [priority("08T16:00", "idea")])
+  report = help_desk(for_ideas: allowed).assess(case, at("11T10:00"))
+  expect report.due is none and report.allowed == allowed and not report.is_overdue
   expect report.breaches == [Breach { due: at("08T15:00"), rule: "urgent" }]
   expect report.totals == Totals { counted: 5h, closed: 64h }
+}
+
+test "a rule that inherits takes on the time and extensions from one with no deadline" {
+  case = opened_as("idea", [event("08T14:00", :extend(1h)), priority("11T10:00", "normal")])
+  report = help_desk().assess(case, at("11T10:00"))
+  expect report.used == 5h and report.allowed == 9h
+  expect report.breaches.is_empty() and report.due == at("11T14:00")
+}
+
+test "a case that gets its deadline back with no time left is breached again" {
+  case = opened_as("urgent", [priority("08T16:00", "idea"), priority("11T10:00", "urgent")])
+  expect help_desk().assess(case, at("11T11:00")).breaches.map(breach => breach.due)
+    == [at("08T15:00"), at("11T10:00")]
+}
+
+// Looking to the end of dates takes about a second each time, so this would run out of time.
+test "a case with no deadline is quick to assess" {
+  policy = help_desk()
+  for minutes in 0..5000 {
+    expect policy.assess(opened_as("idea", []), at("08T13:00") + 1m * minutes).due is none
+  }
 }

@@ -30,6 +30,7 @@ pub table Place | name_of_zone: Str     | start: Str {
 }
 
 pub data Span { opens: Ticks, extra: Ticks }
+pub type RuleIndex = Int where 0 <= it <= 3
 pub type DayOffset = Int where 0 <= it <= 5
 
 // With many more, the calendar would hardly ever close.
@@ -44,6 +45,7 @@ pub data World {
   special_spans: List<(DayOffset, Span)>,
   allowances: [Ticks; 4],
   restarting: [Bool; 4],
+  rule_without_deadline: RuleIndex?,
 
   // If so, the last rule is only for a low priority, and a change may leave facts that fit no rule.
   has_gap: Bool,
@@ -105,7 +107,7 @@ pub fn World.rules(self) -> List<Rule> {
   List.filled_by(4, index => Rule {
     name: "rule {index}",
     when: conditions[index],
-    allowed: tick * (@allowances[index] + 1),
+    allowed: if @rule_without_deadline == index { none } else { tick * (@allowances[index] + 1) },
     on_entry: if @restarting[index] { :restart } else { :inherit },
   })
 }
