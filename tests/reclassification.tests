@@ -85,3 +85,34 @@ test "a case with no deadline is quick to assess" {
     expect policy.assess(opened_as("idea", []), at("08T13:00") + 1m * minutes).due is none
   }
 }
+
+test "a case that resumes with no time left while the team is closed is due when it opens" {
+  case = opened_as("normal", [
+    event("08T16:00", :status("waiting")),
+    priority("08T16:30", "urgent"),
+    event("10T03:00", :status("open")),
+  ])
+
+  in_time = help_desk().assess(case, at(each("09T12:00", "10T12:00", "11T09:00")))
+  expect in_time.due == at("11T09:00") and not in_time.is_overdue and in_time.breaches.is_empty()
+
+  late = help_desk().assess(case, at("11T09:00") + each(1us, 15m))
+  expect late.is_overdue and late.breaches == [Breach { due: at("11T09:00"), rule: "urgent" }]
+}
+
+test "an escalation that's undone before the team is back leaves no breach" {
+  case = opened_as("normal", [priority("09T10:00", "urgent"), priority("09T11:00", "normal")])
+  report = help_desk().assess(case, at("11T10:00"))
+  expect report.breaches.is_empty() and report.due == at("11T13:00")
+}
+
+test "an escalation at closing is due then, and a microsecond later it waits for the opening" {
+  escalation = priority("08T17:00", "urgent")
+  report = help_desk().assess(opened_as("normal", [escalation]), at("09T12:00"))
+  expect report.is_overdue and report.due == at("08T17:00")
+  expect report.breaches == [Breach { due: at("08T17:00"), rule: "urgent" }]
+
+  after_hours = Event { ..escalation, at: escalation.at + 1us }
+  spared = help_desk().assess(opened_as("normal", [after_hours]), at("09T12:00"))
+  expect spared.due == at("11T09:00") and spared.breaches.is_empty()
+}
