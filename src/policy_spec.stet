@@ -8,8 +8,8 @@ import ./history { Period, Terms }
 import ./history_spec { Outset, a_period_has_its_moments_terms, some_time_is_allowed }
 import ./report { is_rightly_due, is_rightly_overdue }
 import ./schedule {
-  enough_reaches_now, is_enough_of, is_open, is_right_until, is_start_of, open_time_is_working_time,
-  right_until_used_up, working_time,
+  enough_reaches_now, is_enough_of, is_open, is_open_or_closing, is_right_until, is_start_of,
+  open_time_is_working_time, right_until_used_up, working_time,
 }
 import ./stopwatch { breaches_in, due_after }
 import ./timetable { Opening, Timetable, open_time_to_the_end }
@@ -83,10 +83,14 @@ spec fn is_never_due(openings: [Opening], now: Moment, left: Int) -> Bool {
   every moment: Moment { working_time(openings, now, moment) < left }
 }
 
-// A breach has already happened, while the clock was running, under the rule that it names.
+// A breach has already happened, in working hours while the clock was running, under the rule that
+// it names.
 spec fn Policy.is_fair(self, case: Case, now: Moment, breach: Breach) -> Bool {
   terms = @terms_at(case, breach.due)
-  breach.due < now and not terms.is_paused and breach.rule == terms.rule
+  breach.due < now
+    and is_open_or_closing(@schedule(case), breach.due)
+    and not terms.is_paused
+    and breach.rule == terms.rule
 }
 
 // On a timetable that has enough of the calendar, the breaches and the due moment are the

@@ -11,6 +11,11 @@ pub spec fn is_open(schedule: [Opening], moment: Moment) -> Bool {
   if reaches(earlier, moment) { is_open(earlier, moment) } else { last.from <= moment < last.to }
 }
 
+// Working hours include the moment of closing, though no time is counted in it.
+pub spec fn is_open_or_closing(schedule: [Opening], moment: Moment) -> Bool {
+  is_open(schedule, moment) or is_open(schedule, moment - 1us)
+}
+
 // The number of microseconds between two moments in which the team is open.
 pub spec fn working_time(schedule: [Opening], from: Moment, to: Moment) -> Int {
   decreases max(0, to.micros() - from.micros())

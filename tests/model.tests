@@ -18,6 +18,10 @@ fn Office.is_open(self, moment: Moment) -> Bool {
   [time.date(shown), time.date(shown - 24h)].any(date => @works(date, shown - date.start_of_day()))
 }
 
+fn Office.is_open_or_closing(self, moment: Moment) -> Bool {
+  @is_open(moment) or @is_open(moment - tick)
+}
+
 fn Office.shown_at(self, moment: Moment) -> Moment { moment + 1s * @zone.offset_at(moment).seconds }
 
 fn Office.works(self, date: time.Date, since_midnight: Duration) -> Bool {
@@ -72,14 +76,14 @@ fn Model.apply(edit self, change: Change) {
   if not @is_out_of_time() { @is_overdue = false }
 }
 
-fn Model.live_through(edit self, moment: Moment, is_open: Bool) -> Kind {
+fn Model.live_through(edit self, moment: Moment, office: Office) -> Kind {
   if pausing.has(@status) { return :paused }
-  if @is_out_of_time() and not @is_overdue {
+  if @is_out_of_time() and not @is_overdue and office.is_open_or_closing(moment) {
     @is_overdue = true
     @breaches.push(Breach { due: moment, rule: @rule.name })
   }
 
-  if not is_open { return :closed }
+  if not office.is_open(moment) { return :closed }
   @balance -= tick
   :counted
 }
@@ -88,7 +92,7 @@ fn Model.due(self, office: Office, now: Moment) -> Moment? {
   if @is_overdue { return @breaches[@breaches.size - 1].due }
 
   var due = now, left = try @left()
-  while left > 0s {
+  while left > 0s or not office.is_open_or_closing(due) {
     if office.is_open(due) { left -= tick }
     due += tick
   }
@@ -125,7 +129,7 @@ fn compare(world: World, policy: Policy, office: Office) {
     }
 
     if moment == now { break }
-    kind = model.live_through(moment, office.is_open(moment))
+    kind = model.live_through(moment, office)
     lived.push((kind, model.status, model.rule.name, model.restarts))
     moment += tick
   }
