@@ -8,8 +8,8 @@ import ./history { Period, Terms }
 import ./history_spec { Outset, a_period_has_its_moments_terms, some_time_is_allowed }
 import ./report { is_rightly_due, is_rightly_overdue }
 import ./schedule {
-  enough_reaches_now, is_enough_of, is_open, is_open_or_closing, is_right_until, is_start_of,
-  open_time_is_working_time, right_until_used_up, working_time,
+  enough_reaches_now, is_enough_of, is_next_working_moment, is_open, is_open_or_closing,
+  is_right_until, is_start_of, open_time_is_working_time, right_until_used_up, working_time,
 }
 import ./stopwatch { breaches_in, due_after }
 import ./timetable { Opening, Timetable, open_time_to_the_end }
@@ -67,20 +67,16 @@ spec fn Policy.describes(self, case: Case, moment: Moment, stretch: Stretch) -> 
 spec fn Policy.has_right_due(self, case: Case, now: Moment, answer: Report) -> Bool {
   allowed = answer.allowed else return answer.due is none and not answer.is_overdue
   left = allowed.micros() - answer.used.micros()
-  due = answer.due else return not answer.is_overdue and is_never_due(@schedule(case), now, left)
+  openings = @schedule(case)
   if answer.is_overdue {
-    left <= 0 and due < now and answer.breaches.last()?.due == due
-  } else if left > 0 {
-    working_time(@schedule(case), now, due) == left
-      and working_time(@schedule(case), now, due - 1us) < left
+    left <= 0 and answer.due is some(due) and due < now and answer.breaches.last()?.due == due
+  } else if left <= 0 {
+    is_next_working_moment(openings, now, answer.due)
+  } else if answer.due is some(due) {
+    working_time(openings, now, due) == left and working_time(openings, now, due - 1us) < left
   } else {
-    due == now
+    every moment: Moment { working_time(openings, now, moment) < left }
   }
-}
-
-// Whether a case would still have time left if its clock ran until dates end.
-spec fn is_never_due(openings: [Opening], now: Moment, left: Int) -> Bool {
-  every moment: Moment { working_time(openings, now, moment) < left }
 }
 
 // A breach has already happened, in working hours while the clock was running, under the rule that

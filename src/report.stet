@@ -94,15 +94,14 @@ pub spec fn adds_up(report: Report, opened: Moment, now: Moment) -> Bool {
 pub spec fn is_rightly_due(report: Report, now: Moment, timetable: Timetable) -> Bool {
   allowed = report.allowed else return report.due is none and not report.is_overdue
   left = allowed.micros() - report.used.micros()
-  due = report.due
-    else return not report.is_overdue
-      and every moment: Moment { timetable.open_time(now, moment) < left }
   if report.is_overdue {
-    left <= 0 and due < now and report.breaches.last()?.due == due
-  } else if left > 0 {
+    left <= 0 and report.due is some(due) and due < now and report.breaches.last()?.due == due
+  } else if left <= 0 {
+    timetable.is_next_working_moment(now, report.due)
+  } else if report.due is some(due) {
     timetable.is_used_up_at(now, left, due)
   } else {
-    due == now
+    every moment: Moment { timetable.open_time(now, moment) < left }
   }
 }
 
@@ -123,7 +122,8 @@ spec fn is_start_of_delay(since: Moment?, periods: [Period], timetable: Timetabl
     }
 }
 
-// Whether the clock ran on with no time left in this period, and no change since has left any.
+// Whether the clock ran on with no time left in this period's working hours, and no change since
+// has left any.
 spec fn is_late_since(periods: [Period], start: Int, timetable: Timetable) -> Bool {
   0 <= start < periods.size
     and runs_late(periods[..start], periods[start], timetable)
@@ -134,9 +134,12 @@ spec fn is_late_since(periods: [Period], start: Int, timetable: Timetable) -> Bo
 
 spec fn runs_late(earlier: [Period], period: Period, timetable: Timetable) -> Bool {
   not period.terms.is_paused
-    and period.from < period.to
     and time_left(earlier, period.terms, timetable) is some(left)
-    and left <= timetable.open_time(period.from, period.to - 1us)
+    and any moment: Moment {
+      period.from <= moment < period.to
+        and timetable.is_open_or_closing(moment)
+        and left <= timetable.open_time(period.from, moment)
+    }
 }
 
 // The microseconds that a case has left when these terms come into force, if it has a deadline.

@@ -16,6 +16,16 @@ pub spec fn is_open_or_closing(schedule: [Opening], moment: Moment) -> Bool {
   is_open(schedule, moment) or is_open(schedule, moment - 1us)
 }
 
+// Whether `next` is the first such moment from this one on, or is none if there are no more.
+pub spec fn is_next_working_moment(schedule: [Opening], from: Moment, next: Moment?) -> Bool {
+  (if next is some(first) { from <= first and is_open_or_closing(schedule, first) })
+    and every moment: Moment {
+      if from <= moment and is_open_or_closing(schedule, moment) {
+        next is some(first) and first <= moment
+      }
+    }
+}
+
 // The number of microseconds between two moments in which the team is open.
 pub spec fn working_time(schedule: [Opening], from: Moment, to: Moment) -> Int {
   decreases max(0, to.micros() - from.micros())

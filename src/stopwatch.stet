@@ -33,7 +33,11 @@ pub fn run(periods: [Period], timetable: Timetable) -> (Stopwatch, List<Breach>)
 pub fn Stopwatch.due(self, allowed: Duration?, now: Moment, timetable: Timetable) -> Moment? {
   if @overdue_since is some(since) { return since }
   limit = try allowed
-  if @used >= limit { now } else { timetable.after(now, limit - @used) }
+  if @used >= limit {
+    timetable.next_working_moment(now)
+  } else {
+    timetable.after(now, limit - @used)
+  }
 }
 
 // Returns the stopwatch as it is when these terms come into force.
@@ -51,14 +55,16 @@ pub fn Stopwatch.under(self, terms: Terms) -> Stopwatch {
 // Reaching the due moment isn't a breach, so a reply at that very moment is on time.
 pub fn Stopwatch.breach_in(self, period: Period, timetable: Timetable) -> Moment? {
   claim never panics
-  claim if result is some(due) { period.from <= due < period.to }
+  claim if result is some(due) {
+    period.from <= due < period.to and timetable.is_open_or_closing(due)
+  }
 
-  // Within the period, the case is late exactly when its time is all used up.
+  // In the period's working hours, the case is late exactly when its time is all used up.
   claim if period.terms.is_paused or @under(period.terms).overdue_since is not none {
     result is none
   } else {
     every moment: Moment {
-      if period.from <= moment < period.to {
+      if period.from <= moment < period.to and timetable.is_open_or_closing(moment) {
         (result is some(due) and due <= moment)
           == @under(period.terms).is_spent_by(period.terms.allowed, period.from, moment, timetable)
       }
@@ -122,7 +128,7 @@ pub spec fn due_after(periods: [Period], timetable: Timetable) -> Moment? {
 
 pub proof fn a_breach_is_in_a_running_period(periods: [Period], timetable: Timetable) {
   claim every breach in breaches_in(periods, timetable) {
-    any period in periods {
+    timetable.is_open_or_closing(breach.due) and any period in periods {
       period.from <= breach.due < period.to
         and not period.terms.is_paused
         and period.terms.rule == breach.rule

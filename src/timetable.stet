@@ -115,6 +115,15 @@ pub fn Timetable.after(self, from: Moment, amount: Duration) -> Moment? {
   none
 }
 
+// Returns the first moment from this one on at which the team is open or just closing, or none if
+// the openings have run out.
+pub fn Timetable.next_working_moment(self, from: Moment) -> Moment? {
+  claim @is_next_working_moment(from, result)
+
+  opening = try @openings.get(@openings.partition_point(each => each.to < from))
+  max(opening.from, from)
+}
+
 // The position of the first opening that ends after this moment.
 fn Timetable.first_unfinished(self, moment: Moment) -> Size {
   claim result <= @openings.size
@@ -146,6 +155,17 @@ pub spec fn reaches(openings: [Opening], moment: Moment) -> Bool {
 
 pub spec fn covers(openings: [Opening], moment: Moment) -> Bool {
   any opening in openings { opening.from <= moment < opening.to }
+}
+
+pub spec fn Timetable.is_open_or_closing(self, moment: Moment) -> Bool {
+  covers(@openings, moment) or covers(@openings, moment - 1us)
+}
+
+pub spec fn Timetable.is_next_working_moment(self, from: Moment, next: Moment?) -> Bool {
+  (if next is some(first) { from <= first and @is_open_or_closing(first) })
+    and every moment: Moment {
+      if from <= moment and @is_open_or_closing(moment) { next is some(first) and first <= moment }
+    }
 }
 
 pub spec fn Timetable.is_open_throughout(self, from: Moment, to: Moment) -> Bool {

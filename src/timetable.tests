@@ -34,3 +34,10 @@ test "there's no answer beyond the last opening" {
   expect two_days().after(hour(0), 16h) == hour(41)
   expect two_days().after(hour(0), 17h) is none
 }
+
+test "a closing is a working moment, and after it the next one is the opening" {
+  working = hour(each(9, 12, 17, 41))
+  expect two_days().next_working_moment(working) == working
+  expect two_days().next_working_moment(hour(17) + 1us) == hour(33)
+  expect two_days().next_working_moment(hour(41) + 1us) is none
+}
