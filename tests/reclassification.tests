@@ -116,3 +116,31 @@ test "an escalation at closing is due then, and a microsecond later it waits for
   spared = help_desk().assess(opened_as("normal", [after_hours]), at("09T12:00"))
   expect spared.due == at("11T09:00") and spared.breaches.is_empty()
 }
+
+test "a rule that a case had for no time doesn't give it a second breach" {
+  case = opened_as("urgent", [priority("08T16:00", "normal"), priority("08T16:00", "urgent")])
+  report = help_desk().assess(case, at("08T16:30"))
+  expect report.is_overdue and report.due == at("08T15:00")
+  expect report.breaches == [Breach { due: at("08T15:00"), rule: "urgent" }]
+}
+
+test "a rule that a case had for no time doesn't restart its clock" {
+  events: List<Event> = [retype("08T14:00", "project"), priority("08T14:00", "urgent")]
+  report = help_desk().assess(opened_as("normal", events), at("08T14:30"))
+  expect report.rule == "urgent" and report.restarts == 0
+  expect report.used == 90m and report.due == at("08T15:00")
+  expect help_desk().assess(opened_as("normal", events.reversed()), at("08T14:30")) == report
+}
+
+test "an extension at the moment of a restart is kept" {
+  events: List<Event> = [event("08T14:00", :extend(1h)), retype("08T14:00", "project")]
+  report = help_desk().assess(opened_as("normal", events), at("08T14:30"))
+  expect report.restarts == 1 and report.allowed == 17h and report.due == at("12T15:00")
+  expect help_desk().assess(opened_as("normal", events.reversed()), at("08T14:30")) == report
+}
+
+test "a negative extension is refused, even if another at that moment makes up for it" {
+  case = opened_as("normal", [event("08T14:00", :extend(2h)), event("08T14:00", :extend(-1h))])
+  now = at("08T14:30")
+  expect help_desk().assess(case, now) fails HistoryError.negative_extension(at("08T14:00"))
+}
