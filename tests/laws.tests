@@ -72,3 +72,28 @@ test "changing only the status after a report never brings the due moment closer
   after = world.policy().assess(Case { ..case, events: case.events + changes }, later)
   expect is_no_later(world.policy().assess(case, now).due, after.due)
 }
+
+fn clash(one: Event, other: Event) -> Bool {
+  one.at == other.at and match (one.change, other.change) {
+    (:status(_), :status(_)) => true
+    (:reclassify(these), :reclassify(those)) => these.any(a => those.any(b => a.0 == b.0))
+    else => false
+  }
+}
+
+test "the order of events only matters if they clash" (world: World, swaps: List<u8>) {
+  tied = world.with_more_ties()
+  case = tied.case()
+
+  // Each event moves toward the front, by its own number of places or until it meets a clash.
+  var events = copy case.events
+  for index, places in swaps.first_items(events.size) {
+    for place in reverse max(0, index - places)..index {
+      if clash(events[place], events[place + 1]) { break }
+      events.swap(place, place + 1)
+    }
+  }
+
+  expect tied.policy().assess(Case { ..case, events }, tied.now())
+    == tied.policy().assess(case, tied.now())
+}

@@ -57,20 +57,22 @@ fn rule_for(rules: [Rule], facts: [(Text, Text)]) -> Rule? {
 fn Model.left(self) -> Duration? { @rule.allowed.map(allowed => allowed + @balance) }
 fn Model.is_out_of_time(self) -> Bool { @left() is some(left) and left <= 0s }
 
-fn Model.apply(edit self, change: Change) {
-  match change {
-    :status(status) => @status = status
-    :extend(amount) => @balance += amount
-    :reclassify(facts) => {
-      @facts.extend(facts)
-      rule = rule_for(@rules, @facts) else @rule
-      if rule.name != @rule.name and rule.on_entry is :restart {
-        @balance = 0s
-        @restarts += 1
-      }
+// Takes all the changes of one moment.
+fn Model.apply(edit self, changes: [Change]) {
+  for change in changes {
+    if change is :status(status) { @status = status }
+    if change is :reclassify(facts) { @facts.extend(facts) }
+  }
 
-      @rule = rule
-    }
+  rule = rule_for(@rules, @facts) else @rule
+  if rule.name != @rule.name and rule.on_entry is :restart {
+    @balance = 0s
+    @restarts += 1
+  }
+
+  @rule = rule
+  for change in changes {
+    if change is :extend(amount) { @balance += amount }
   }
 
   if not @is_out_of_time() { @is_overdue = false }
@@ -109,6 +111,7 @@ test "a report agrees with the model" (world: World) {
   }
 
   compare(world, world.policy(), office)
+  compare(world.with_more_ties(), world.policy(), office)
 }
 
 test "a report agrees with the model if the calendar is always open" (world: World) {
@@ -124,10 +127,7 @@ fn compare(world: World, policy: Policy, office: Office) {
 
   var lived = List<(Kind, Text, Text, Int)>(), moment = case.opened
   loop {
-    for event in case.events {
-      if event.at == moment { model.apply(event.change) }
-    }
-
+    model.apply(case.events.filter(event => event.at == moment).map(event => event.change))
     if moment == now { break }
     kind = model.live_through(moment, office)
     lived.push((kind, model.status, model.rule.name, model.restarts))

@@ -126,6 +126,12 @@ pub fn World.case(self) -> Case {
   Case { opened: @opened(), status: @status.name, facts, events }
 }
 
+// The same world, but with most of its steps at the same moment as the one before.
+pub fn World.with_more_ties(self) -> World {
+  steps = @steps.map(step => Step { ..step, wait: if step.wait % 3 == 0 { step.wait } else { 0 } })
+  World { ..self, steps }
+}
+
 pub fn ranked_events(steps: [Step], from: Moment) -> List<(u8, Event)> {
   var events = List<(u8, Event)>(), at = from
   for step in steps {
