@@ -31,6 +31,15 @@ pub spec fn earlier_than(events: [Event], moment: Moment) -> [Event] {
   events.filter(event => event.at < moment)
 }
 
+// Leaves out the events at the last one's moment.
+pub spec fn before_latest(events: [Event]) -> [Event] {
+  claim events.is_empty() or result.size < events.size
+  claim if is_in_order(events) { is_in_order(result) }
+
+  last = events.last() else return []
+  earlier_than(events, last.at)
+}
+
 pub spec fn is_in_order(events: [Event]) -> Bool {
   every j in 0..events.size {
     every i in 0..j { events[i].at <= events[j].at }
@@ -47,6 +56,12 @@ pub proof fn earlier_events_come_first(events: [Event], moment: Moment) {
   claim every index, event in events { (index < count) == (event.at <= moment) }
 
   if events.size > 0 { earlier_events_come_first(events[..events.size - 1], moment) }
+}
+
+pub proof fn tied_events_come_last(earlier: [Event], tied: [Event], moment: Moment) {
+  require every event in earlier { event.at < moment }
+  require tied.size > 0, every event in tied { event.at == moment }
+  claim before_latest(earlier + tied) == earlier
 }
 
 pub proof fn looking_back(events: [Event], now: Moment, moment: Moment) {

@@ -1,11 +1,11 @@
 // A case's dated history, and the periods that its events divide it into.
 
-import ./history_spec { Outset, last_value }
+import ./history_spec { Outset, as_duration, extension_of, last_value }
 import ./rules { Rule, pick }
-import ./event_order { by_time, happened }
+import ./event_order { before_latest, by_time, happened }
 
 // `status` and `facts` are those that the case was opened with. Events may be in any order, and
-// those at the same moment apply in the order that they're listed.
+// those at the same moment are one change, in which the last status and each fact's last value win.
 pub data Case { opened: Moment, status: Text, facts: List<(Text, Text)>, events: List<Event> = [] }
 
 pub data Event { at: Moment, change: Change }
@@ -26,8 +26,8 @@ pub HistoryError is Shown {
   }
 }
 
-// What's in force between two events. `allowed` includes extensions, and is none if the rule has no
-// deadline. `restarts` counts the times that the clock has gone back to zero.
+// What's in force between two changes. `allowed` includes extensions, and is none if the rule has
+// no deadline. `restarts` counts the times that the clock has gone back to zero.
 pub data Terms {
   status: Text,
   is_paused: Bool,
@@ -37,11 +37,11 @@ pub data Terms {
   restarts: Int,
 }
 
-// A period is empty if two events are at the same moment.
+// The first period is empty if there's an event at the opening, and the last if there's one now.
 pub data Period { from: Moment, to: Moment, terms: Terms } where from <= to
 
-// Divides the time from a case's opening until now at each event. Events after now haven't happened
-// yet, so they're left out.
+// Divides the time from a case's opening until now at each moment that has events. Events after now
+// haven't happened yet, so they're left out.
 pub fn periods_of(case: Case, rules: [Rule], pausing: [Text], now: Moment) -> List<Period>
     fails HistoryError {
   spec outset = Outset(case, rules, pausing)
@@ -59,29 +59,33 @@ pub fn periods_of(case: Case, rules: [Rule], pausing: [Text], now: Moment) -> Li
   }
 
   proof event_order.earlier_events_come_first(by_time(case.events), now)
-  proof history_spec.start_makes_sense(outset, events, 0)
 
   if now < case.opened { fail :before_opening(now) }
 
   var standing = Standing(case, rules, proof_only(outset))
   var periods = List<Period>()
-  var from = case.opened
-  for done, event in in_order(case.events) {
+  var from = case.opened, done: Size = 0
+  sorted = in_order(case.events)
+  while done < sorted.size and sorted[done].at <= now {
+    decreases sorted.size - done
     invariant done <= events.size
     invariant standing.follows_from(outset, events[..done])
     invariant outset.makes_sense(events[..done])
     invariant from == outset.latest(events[..done]) and case.opened <= from <= now
-    invariant periods == if done == 0 { [] } else { outset.periods_after(events[..done - 1], from) }
+    invariant if 0 < done < events.size { from < events[done].at }
+    invariant periods
+      == if done == 0 { [] } else { outset.periods_after(before_latest(events[..done]), from) }
 
-    if event.at > now { break }
-    prove done < events.size
-      and events[done] == event
-      and events[..done + 1] == events[..done] + [event]
-    proof history_spec.start_makes_sense(outset, events, done + 1)
-    if event.at < from { fail :before_opening(event.at) }
-    periods.push(Period { from, to: event.at, terms: standing.terms(rules, pausing) })
-    standing.apply(event, rules, proof_only(outset), proof_only(events[..done + 1]))
-    from = event.at
+    at = sorted[done].at
+    if at < from { fail :before_opening(at) }
+
+    end = end_of_moment(sorted, done)
+    prove end <= events.size and events[..end] == events[..done] + sorted[done..end]
+    proof event_order.tied_events_come_last(events[..done], sorted[done..end], at)
+    periods.push(Period { from, to: at, terms: standing.terms(rules, pausing) })
+    standing.apply(sorted[done..end], rules, proof_only(outset), proof_only(events[..done]))
+    from = at
+    done = end
   }
 
   periods.push(Period { from, to: now, terms: standing.terms(rules, pausing) })
@@ -95,6 +99,20 @@ fn in_order(events: [Event]) -> List<Event> {
   proof event_order.by_time_is_stable(events)
   proof stable_sorts_agree(sorted, by_time(events), events, (a, b) => a.at < b.at)
   sorted
+}
+
+// The position after the last event that's at the same moment as the one at `start`.
+fn end_of_moment(sorted: [Event], start: Size) -> Size {
+  require start < sorted.size
+  claim start < result <= sorted.size
+  claim every i in start..result { sorted[i].at == sorted[start].at }
+  claim result == sorted.size or sorted[result].at != sorted[start].at
+
+  for end in start + 1..sorted.size {
+    if sorted[end].at != sorted[start].at { return end }
+  }
+
+  sorted.size
 }
 
 // Where a case stands after some of its events. `rule` is a position in the table.
@@ -119,37 +137,59 @@ fn Standing.new(case: Case, rules: [Rule], outset: ProofOnly<Outset>) -> Standin
   Standing { status: case.status, facts, rule }
 }
 
+// Applies all the events of one moment, as one change.
 fn Standing.apply(
   edit self,
-  event: Event,
+  events: [Event],
   rules: [Rule],
   outset: ProofOnly<Outset>,
-  events: ProofOnly<List<Event>>,
+  earlier: ProofOnly<List<Event>>,
 ) fails HistoryError {
-  proved require outset.rules == rules
-  proved require events.last() == event and @follows_from(outset, events[..events.size - 1])
-  claim if succeeds { @follows_from(outset, events) }
-  claim fails == (event.change is :extend(amount) and amount < 0s)
+  proved require outset.rules == rules and @follows_from(outset, earlier)
+  proved require events.size > 0 and before_latest(earlier + events) == earlier
+  proved require every event in events { event.at == events[0].at }
+  claim if succeeds { @follows_from(outset, earlier + events) }
+  claim fails == any event in events { extension_of(event) < 0 }
 
-  match event.change {
-    :status(status) => @status = status
-    :extend(amount) => {
-      if amount < 0s { fail :negative_extension(event.at) }
-      @extended += amount
-    }
-    :reclassify(facts) => {
-      set_facts(edit @facts, facts)
-      picked = pick(rules, @facts)
-      @fits_no_rule = picked is none
-      rule = picked else @rule
-      if rule != @rule and rules[rule].on_entry is :restart {
-        @restarts += 1
-        @extended = 0s
+  var extension = 0s, is_reclassified = false
+  for done, event in events {
+    spec so_far = earlier + events[..done]
+
+    invariant @status == outset.status_after(so_far)
+    invariant every name: Text { @facts.get(name) == outset.fact_after(so_far, name) }
+    invariant is_reclassified or identical(@facts, old @facts)
+    invariant every each in events[..done] { extension_of(each) >= 0 }
+    invariant extension == as_duration(events[..done].sum(each => extension_of(each)))
+
+    prove earlier + events[..done + 1] == so_far + [event]
+    match event.change {
+      :status(status) => @status = status
+      :extend(amount) => {
+        if amount < 0s { fail :negative_extension(event.at) }
+        extension += amount
       }
-
-      @rule = rule
+      :reclassify(facts) => {
+        set_facts(edit @facts, facts)
+        is_reclassified = true
+      }
     }
   }
+
+  if is_reclassified { @pick_rule(rules) }
+  @extended += extension
+}
+
+// Moves the case to the rule that its facts now fit, if there is one.
+fn Standing.pick_rule(edit self, rules: [Rule]) {
+  picked = pick(rules, @facts)
+  @fits_no_rule = picked is none
+  rule = picked else return
+  if rule != @rule and rules[rule].on_entry is :restart {
+    @restarts += 1
+    @extended = 0s
+  }
+
+  @rule = rule
 }
 
 fn set_facts(edit facts: Map<Text, Text>, changes: [(Text, Text)]) {
@@ -164,7 +204,8 @@ spec fn Standing.follows_from(self, outset: Outset, events: [Event]) -> Bool {
   @status == outset.status_after(events)
     and outset.rule_after(events) == @rule
     and @fits_no_rule == (outset.first_fit_after(events) is none)
-    and @extended == outset.extended_after(events)
+    and outset.extended_after(events) >= 0
+    and @extended == as_duration(outset.extended_after(events))
     and @restarts == outset.restarts_after(events)
     and every name: Text { @facts.get(name) == outset.fact_after(events, name) }
 }

@@ -19,7 +19,7 @@ fn terms_after(take events: List<Event>) -> (Text, Duration?, Int) {
   (terms.rule, terms.allowed, terms.restarts)
 }
 
-test "events are put in order, ties keep theirs, and later ones are left out" {
+test "events are put in order, ties are one change, and later ones are left out" {
   periods = periods_after([
     event(11, :status("solved")),
     event(5, :status("open")),
@@ -28,7 +28,7 @@ test "events are put in order, ties keep theirs, and later ones are left out" {
   ])
 
   expect periods.map(period => (period.to, period.terms.is_paused))
-    == [(hour(2), false), (hour(2), false), (hour(5), true), (hour(10), false)]
+    == [(hour(2), false), (hour(5), true), (hour(10), false)]
 }
 
 test "an event at this very moment has happened" {

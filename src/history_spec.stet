@@ -1,6 +1,6 @@
 // What a case's events mean, written for claims. It shares no steps with the code in history.stet.
 
-import ./event_order { is_in_order, up_to }
+import ./event_order { before_latest, is_in_order, up_to }
 import ./history { Case, Event, Period, Terms }
 import ./rules { Rule, is_some_time }
 
@@ -17,13 +17,14 @@ pub spec fn Outset.new(case: Case, rules: [Rule], pausing: [Text]) -> Outset {
   Outset { opened: case.opened, status: case.status, facts: case.facts, rules, pausing }
 }
 
-// There's one period before the first event, and one after each.
+// There's one period before the first event, and one after each moment that has any.
 pub spec fn Outset.periods_after(self, events: [Event], now: Moment) -> [Period] {
-  claim result.size == events.size + 1
+  decreases events.size
+  claim 1 <= result.size <= events.size + 1
 
   period = Period { from: min(@latest(events), now), to: now, terms: @terms_after(events) }
   last = events.last() else return [period]
-  @periods_after(events[..events.size - 1], last.at) + [period]
+  @periods_after(before_latest(events), last.at) + [period]
 }
 
 pub spec fn Outset.latest(self, events: [Event]) -> Moment { events.last()?.at else @opened }
@@ -41,21 +42,15 @@ pub spec fn Outset.terms_after(self, events: [Event]) -> Terms {
     is_paused: @pausing.has(@status_after(events)),
     rule: rule.name,
     fits_no_rule: @first_fit_after(events) is none,
-    allowed: rule.allowed.map(time => time + @extended_after(events)),
+    allowed: rule.allowed.map(time => time + as_duration(@extended_after(events))),
     restarts: min(@restarts_after(events), Int.max_value()),
   }
 }
 
 // Whether a rule fits at the opening, no event is before that, and no extension is negative.
 pub spec fn Outset.makes_sense(self, events: [Event]) -> Bool {
-  claim if result {
-    every event in events { event.at >= @opened }
-  }
-
-  last = events.last() else return @first_fit_after([]) is not none
-  last.at >= @opened
-    and not (last.change is :extend(amount) and amount < 0s)
-    and @makes_sense(events[..events.size - 1])
+  @first_fit_after([]) is not none
+    and every event in events { event.at >= @opened and extension_of(event) >= 0 }
 }
 
 pub spec fn Outset.status_after(self, events: [Event]) -> Text {
@@ -76,10 +71,11 @@ pub spec fn last_value(facts: [(Text, Text)], name: Text) -> Text? {
 
 // The position of the case's rule. If none fits, it keeps the one that it had.
 pub spec fn Outset.rule_after(self, events: [Event]) -> Int? {
+  decreases events.size
   claim if result is some(index) { 0 <= index < @rules.size }
 
   if events.is_empty() { return @first_fit_after(events) }
-  @first_fit_after(events) else @rule_after(events[..events.size - 1])
+  @first_fit_after(events) else @rule_after(before_latest(events))
 }
 
 // The position of the first rule that fits the case's facts.
@@ -93,44 +89,51 @@ pub spec fn Outset.fits_after(self, events: [Event], rule: Rule) -> Bool {
   }
 }
 
-// Whether the last event moved the case to a different rule, and that one restarts the clock.
+// Whether the latest change moved the case to a different rule, and that one restarts the clock.
 pub spec fn Outset.ends_in_restart(self, events: [Event]) -> Bool {
   events.size > 0
     and @rule_after(events) is some(rule)
-    and @rule_after(events[..events.size - 1]) != rule
+    and @rule_after(before_latest(events)) != rule
     and @rules[rule].on_entry is :restart
 }
 
 pub spec fn Outset.restarts_after(self, events: [Event]) -> Int {
+  decreases events.size
   claim 0 <= result <= events.size
 
   if events.is_empty() { return 0 }
-  earlier = @restarts_after(events[..events.size - 1])
+  earlier = @restarts_after(before_latest(events))
   if @ends_in_restart(events) { earlier + 1 } else { earlier }
 }
 
-// The sum of the extensions since the latest restart.
-pub spec fn Outset.extended_after(self, events: [Event]) -> Duration {
-  last = events.last() else return 0s
-  if @ends_in_restart(events) { return 0s }
-  earlier = @extended_after(events[..events.size - 1])
-  if last.change is :extend(amount) { earlier + amount } else { earlier }
+// The microseconds of all the extensions from the moment of the latest restart on.
+pub spec fn Outset.extended_after(self, events: [Event]) -> Int {
+  decreases events.size
+
+  last = events.last() else return 0
+  kept = if @ends_in_restart(events) { 0 } else { @extended_after(before_latest(events)) }
+  kept + extended_at(events, last.at)
 }
 
-pub proof fn start_makes_sense(outset: Outset, events: [Event], count: Int) {
-  require 0 <= count <= events.size
-  claim if outset.makes_sense(events) { outset.makes_sense(events[..count]) }
-
-  if count < events.size { start_makes_sense(outset, events[..events.size - 1], count) }
+pub spec fn extended_at(events: [Event], moment: Moment) -> Int {
+  events.sum(event => if event.at == moment { extension_of(event) } else { 0 })
 }
+
+pub spec fn extension_of(event: Event) -> Int {
+  if event.change is :extend(amount) { amount.micros() } else { 0 }
+}
+
+// Durations stop growing at the longest one, as they do in the code.
+pub spec fn as_duration(micros: Int) -> Duration { 1us * max(0, min(micros, Int.max_value())) }
 
 // A case always has some time, so its timetable goes on past now.
 pub proof fn some_time_is_allowed(outset: Outset, events: [Event]) {
   require outset.makes_sense(events), every rule in outset.rules { is_some_time(rule.allowed) }
-  claim outset.extended_after(events) >= 0s
+  decreases events.size
+  claim outset.extended_after(events) >= 0
   claim is_some_time(outset.terms_after(events).allowed)
 
-  if events.size > 0 { some_time_is_allowed(outset, events[..events.size - 1]) }
+  if events.size > 0 { some_time_is_allowed(outset, before_latest(events)) }
 }
 
 pub proof fn a_period_has_its_moments_terms(
@@ -140,6 +143,7 @@ pub proof fn a_period_has_its_moments_terms(
   moment: Moment,
 ) {
   require is_in_order(events), every event in events { event.at <= now }
+  decreases events.size
   claim every period in outset.periods_after(events, now) {
     period.to <= now
       and if period.from <= moment < period.to {
@@ -148,7 +152,7 @@ pub proof fn a_period_has_its_moments_terms(
   }
 
   if events.last() is some(last) {
-    earlier = events[..events.size - 1]
+    earlier = before_latest(events)
     a_period_has_its_moments_terms(outset, earlier, last.at, moment)
     prove up_to(events, moment) == if moment < last.at { up_to(earlier, moment) } else { events }
   }
