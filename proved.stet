@@ -10,6 +10,7 @@ import ./laws/timetables { same_past }
 import ./src/calendar { is_in_range }
 import ./src/event_order {
   by_time, by_time_is_stable, earlier_than, happened, looking_back, same_earlier_events, up_to,
+  what_has_happened,
 }
 import ./src/history_spec { a_period_has_its_moments_terms }
 import ./src/schedule { is_right_until }
@@ -30,7 +31,13 @@ pub proof fn a_reported_case_is_never_refused(
       or (event.at >= case.opened and not (event.change is :extend(amount) and amount < 0s))
   }
 
-  claim if policy.assess(case, now) returns _ { policy.assess(changed, later) returns _ }
+  claim if policy.assess(case, now) returns _ { not (policy.assess(changed, later) fails _) }
+
+  what_has_happened(case, now)
+  what_has_happened(changed, later)
+  prove if policy.outset(case).makes_sense(happened(case, now)) {
+    policy.outset(changed).makes_sense(happened(changed, later))
+  }
 }
 
 // A later report starts with the same breaches, whatever has happened from `now` on.

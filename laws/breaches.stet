@@ -1,6 +1,6 @@
 // Why a breach survives: first for periods, and then for events. proved.stet has the law itself.
 
-import ../src/event_order { earlier_than, is_in_order }
+import ../src/event_order { before_latest, earlier_than, is_in_order, looking_back_past }
 import ../src/history { Event, Period, is_history }
 import ../src/history_spec { Outset }
 import ../src/report { report_on }
@@ -65,12 +65,14 @@ pub proof fn later_events_keep_breaches(
 
   require is_in_order(events), every event in events { event.at <= later }
   require outset.opened <= now <= later
+  decreases events.size
 
   claim so_far.is_prefix_of(in_all)
   claim if now == later { so_far == in_all }
 
   if events.last() is some(last) and last.at >= now {
-    others = events[..events.size - 1]
+    others = before_latest(events)
+    looking_back_past(events, last.at, now)
     later_events_keep_breaches(outset, others, now, last.at, timetable)
   } else {
     prove earlier_than(events, now) == events

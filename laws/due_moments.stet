@@ -2,13 +2,13 @@
 
 import ../src/history { Period }
 import ../src/history_spec { a_period_has_its_moments_terms }
-import ../src/schedule { is_right_until, open_time_is_working_time }
-import ../src/stopwatch { Stopwatch, due_after }
+import ../src/schedule { can_settle, is_open_or_closing, open_time_is_working_time }
+import ../src/stopwatch { Stopwatch, a_delay_begins_in_working_hours, due_after }
 import ../src/timetable { Opening, Timetable, open_time_adds_up }
 import ./pauses { is_no_later }
 import ./status_changes {
-  Course, is_paused_more, pausing_keeps_behind, same_allowance, status_leaves_the_watch,
-  time_passes,
+  Course, change_leaves_the_past, is_paused_more, pausing_keeps_behind, same_allowance,
+  statuses_leave_the_watch, time_passes,
 }
 import ./timetables { same_past }
 
@@ -20,7 +20,7 @@ pub spec fn is_due_at(
   timetable: Timetable,
   schedule: [Opening],
 ) -> Bool {
-  is_right_until(timetable, schedule, max(now, due else now))
+  can_settle(timetable, schedule, now, course.terms().allowed, due)
     and due_after(course.outset.periods_after(course.events, now), timetable) == due
 }
 
@@ -31,7 +31,8 @@ pub spec fn only_waits(course: Course, now: Moment, later: Moment) -> Bool {
     and every event in course.events { event.at <= now or event.change is :status(_) }
 }
 
-// Whether the due moment, as of `now`, is no later than `moment`. This looks no further than those.
+// Whether the due moment, as of `now`, is no later than this moment of working hours. This looks no
+// further than those.
 spec fn is_due_by(
   watch: Stopwatch,
   allowed: Duration?,
@@ -63,6 +64,9 @@ pub proof fn slower_is_due_later(
   if slower_due is some(other_due) and not is_no_later(due, other_due) {
     allowed = usual.terms().allowed
     same_allowance(usual, slower.until(now))
+    a_delay_begins_in_working_hours(slower.outset.periods_after(slower.events, later), other)
+    prove other.is_open_or_closing(other_due)
+    prove is_open_or_closing(schedule, other_due)
     due_is_the_first(slower.watch(later, other), allowed, later, other_due, other)
     waiting_never_brings_due_closer(slower, now, later, other_due, other)
     pausing_keeps_behind(usual, slower.until(now), now, other)
@@ -71,6 +75,7 @@ pub proof fn slower_is_due_later(
     same_past(usual.outset.periods_after(usual.events, now), timetable, other, schedule, now)
     open_time_is_working_time(timetable, schedule, now, other_due)
     open_time_is_working_time(other, schedule, now, other_due)
+    prove timetable.is_open_or_closing(other_due)
     due_is_the_first(usual.watch(now, timetable), allowed, now, other_due, timetable)
   }
 }
@@ -82,9 +87,9 @@ proof fn due_is_the_first(
   moment: Moment,
   timetable: Timetable,
 ) {
-  claim if watch.due(allowed, now, timetable) is some(due) {
-    (due <= moment) == is_due_by(watch, allowed, now, moment, timetable)
-  }
+  require timetable.is_open_or_closing(moment)
+  claim is_no_later(watch.due(allowed, now, timetable), moment)
+    == is_due_by(watch, allowed, now, moment, timetable)
 }
 
 proof fn waiting_never_brings_due_closer(
@@ -113,8 +118,9 @@ proof fn waiting_never_brings_due_closer(
     timetable,
   )
   if from > now {
-    status_leaves_the_watch(course, from, timetable)
-    waiting_never_brings_due_closer(course.without_last(), now, from, moment, timetable)
+    change_leaves_the_past(course, from)
+    statuses_leave_the_watch(course, from, timetable)
+    waiting_never_brings_due_closer(course.before(from), now, from, moment, timetable)
   } else {
     prove course.until(now).events == course.events
   }

@@ -1,9 +1,12 @@
 // Carries the lemmas in pauses.stet over to two lists of events that differ only in their changes
 // of status. proved.stet has the law itself.
 
-import ../src/event_order { by_time, filtering_keeps_order, happened, is_in_order, up_to }
+import ../src/event_order {
+  before_latest, by_time, earlier_than, filtering_keeps_order, happened, is_in_order,
+  looking_back_past, up_to,
+}
 import ../src/history { Case, Event, Period, Terms }
-import ../src/history_spec { Outset }
+import ../src/history_spec { Outset, extended_at }
 import ../src/stopwatch { Stopwatch, watch_after }
 import ../src/timetable { Timetable }
 import ./pauses { halves_make_a_whole, is_behind, stays_behind }
@@ -24,8 +27,8 @@ pub spec fn Course.watch(self, now: Moment, timetable: Timetable) -> Stopwatch {
 pub spec fn Course.terms(self) -> Terms { @outset.terms_after(@events) }
 pub spec fn Course.latest(self) -> Moment { @outset.latest(@events) }
 
-pub spec fn Course.without_last(self) -> Course {
-  Course { ..self, events: @events[..max(0, @events.size - 1)] }
+pub spec fn Course.before(self, moment: Moment) -> Course {
+  Course { ..self, events: earlier_than(@events, moment) }
 }
 
 pub spec fn Course.until(self, moment: Moment) -> Course {
@@ -34,10 +37,6 @@ pub spec fn Course.until(self, moment: Moment) -> Course {
 
 spec fn Course.is_paused_at(self, moment: Moment) -> Bool {
   @outset.terms_after(up_to(@events, moment)).is_paused
-}
-
-spec fn Course.ends_in_status_at(self, moment: Moment) -> Bool {
-  @events.last() is some(last) and last.at == moment and last.change is :status(_)
 }
 
 pub spec fn without_statuses(events: [Event]) -> [Event] {
@@ -57,7 +56,8 @@ pub spec fn is_paused_more(usual: Course, slower: Course, now: Moment) -> Bool {
     }
 }
 
-// Goes back through both lists together, first to the latest event in either, and then past it.
+// Goes back through both lists together, first to the latest event in either, and then past its
+// moment.
 pub proof fn pausing_keeps_behind(
   usual: Course,
   slower: Course,
@@ -86,17 +86,11 @@ pub proof fn pausing_keeps_behind(
       paused,
       timetable,
     )
-  } else if usual.ends_in_status_at(now) {
-    last_event_leaves_the_past(usual, now)
-    status_leaves_the_watch(usual, now, timetable)
-    pausing_keeps_behind(usual.without_last(), slower, now, timetable)
-  } else if slower.ends_in_status_at(now) {
-    last_event_leaves_the_past(slower, now)
-    status_leaves_the_watch(slower, now, timetable)
-    pausing_keeps_behind(usual, slower.without_last(), now, timetable)
   } else if usual.events.size + slower.events.size > 0 {
-    back_past_a_shared_event(usual, slower, now)
-    pausing_keeps_behind(usual.without_last(), slower.without_last(), now, timetable)
+    back_past_a_change(usual, slower, now)
+    change_comes_into_force(usual, now, timetable)
+    change_comes_into_force(slower, now, timetable)
+    pausing_keeps_behind(usual.before(now), slower.before(now), now, timetable)
   }
 }
 
@@ -111,29 +105,39 @@ proof fn back_to_latest(usual: Course, slower: Course, now: Moment) {
   prove up_to(usual.events, from) == usual.events
 }
 
-proof fn back_past_a_shared_event(usual: Course, slower: Course, now: Moment) {
-  require is_paused_more(usual, slower, now), max(usual.latest(), slower.latest()) == now
-  require not usual.ends_in_status_at(now), not slower.ends_in_status_at(now)
-  require usual.events.size + slower.events.size > 0
-  claim usual.events.last()?.at == now and slower.events.last()?.at == now
-  claim is_paused_more(usual.without_last(), slower.without_last(), now)
+proof fn back_past_a_change(usual: Course, slower: Course, now: Moment) {
+  require is_paused_more(usual, slower, now)
+  claim is_paused_more(usual.before(now), slower.before(now), now)
 
-  last_event_leaves_the_past(usual, now)
-  last_event_leaves_the_past(slower, now)
+  change_leaves_the_past(usual, now)
+  change_leaves_the_past(slower, now)
 }
 
-proof fn last_event_leaves_the_past(course: Course, now: Moment) {
-  spec shorter = course.without_last()
+pub proof fn change_leaves_the_past(course: Course, now: Moment) {
+  spec shorter = course.before(now)
 
-  require course.is_up_to(now), course.events.last()?.at == now
+  require course.is_up_to(now)
 
-  claim shorter.is_up_to(now)
-  claim without_statuses(course.events)
-    == without_statuses(shorter.events)
-      + if course.ends_in_status_at(now) { [] } else { [course.events[course.events.size - 1]] }
+  claim shorter.is_up_to(now) and shorter.events.size <= course.events.size
+  claim if course.events.last()?.at == now { shorter.events.size < course.events.size }
+  claim without_statuses(shorter.events) == earlier_than(without_statuses(course.events), now)
   claim every moment: Moment {
-    if moment < now { shorter.is_paused_at(moment) == course.is_paused_at(moment) }
+    if moment < now {
+      up_to(shorter.events, moment) == up_to(course.events, moment)
+    }
+  } by {
+    looking_back_past(course.events, now, moment)
   }
+
+  statuses_leave_the_past(course.events, now)
+}
+
+proof fn change_comes_into_force(course: Course, now: Moment, timetable: Timetable) {
+  require course.is_up_to(now)
+  claim course.watch(now, timetable)
+    == course.before(now).watch(now, timetable).under(course.terms())
+
+  if course.events.last()?.at != now { prove course.before(now).events == course.events }
 }
 
 pub proof fn time_passes(course: Course, from: Moment, to: Moment, timetable: Timetable) {
@@ -141,18 +145,23 @@ pub proof fn time_passes(course: Course, from: Moment, to: Moment, timetable: Ti
   claim course.watch(to, timetable)
     == course.watch(from, timetable).through(Period { from, to, terms: course.terms() }, timetable)
 
-  count = course.events.size
   periods = course.outset.periods_after(course.events, to)
+  count = periods.size - 1
   prove course.outset.periods_after(course.events, from)[..count] == periods[..count]
   halves_make_a_whole(watch_after(periods[..count], timetable), periods[count], from, timetable)
 }
 
-pub proof fn status_leaves_the_watch(course: Course, now: Moment, timetable: Timetable) {
-  require course.is_up_to(now), course.ends_in_status_at(now)
-  claim course.watch(now, timetable) == course.without_last().watch(now, timetable)
-  claim course.terms().allowed == course.without_last().terms().allowed
+pub proof fn statuses_leave_the_watch(course: Course, now: Moment, timetable: Timetable) {
+  require course.is_up_to(now)
+  require every event in course.events { event.at < now or event.change is :status(_) }
+  claim course.watch(now, timetable) == course.before(now).watch(now, timetable)
+  claim course.terms().allowed == course.before(now).terms().allowed
 
-  same_allowance(course, course.without_last())
+  change_leaves_the_past(course, now)
+  prove every event in without_statuses(course.events) { event.at < now }
+  filter_all(without_statuses(course.events), event => event.at < now)
+  same_allowance(course, course.before(now))
+  change_comes_into_force(course, now, timetable)
 }
 
 pub proof fn statuses_leave_the_order(case: Case, now: Moment) {
@@ -162,8 +171,15 @@ pub proof fn statuses_leave_the_order(case: Case, now: Moment) {
   filtering_keeps_order(up_to(case.events, now), event => event.change is not :status(_))
 }
 
+proof fn statuses_leave_the_past(events: [Event], now: Moment) {
+  claim without_statuses(earlier_than(events, now)) == earlier_than(without_statuses(events), now)
+
+  if events.size > 0 { statuses_leave_the_past(events[..events.size - 1], now) }
+}
+
 pub proof fn same_allowance(one: Course, other: Course) {
   require other.outset == Outset { ..one.outset, status: other.outset.status }
+  require is_in_order(one.events), is_in_order(other.events)
   require without_statuses(one.events) == without_statuses(other.events)
   claim one.terms().allowed == other.terms().allowed
   claim one.terms().restarts == other.terms().restarts
@@ -175,7 +191,8 @@ pub proof fn same_allowance(one: Course, other: Course) {
 proof fn statuses_leave_the_allowance(outset: Outset, other: Outset, events: [Event]) {
   spec kept = without_statuses(events)
 
-  require outset.rules == other.rules, outset.facts == other.facts
+  require outset.rules == other.rules, outset.facts == other.facts, is_in_order(events)
+  decreases events.size
 
   claim outset.rule_after(events) == other.rule_after(kept)
   claim outset.restarts_after(events) == other.restarts_after(kept)
@@ -183,14 +200,22 @@ proof fn statuses_leave_the_allowance(outset: Outset, other: Outset, events: [Ev
 
   statuses_leave_the_rule(outset, other, events)
   if events.last() is some(last) {
-    earlier = events[..events.size - 1]
+    earlier = before_latest(events)
     statuses_leave_the_allowance(outset, other, earlier)
+    statuses_leave_the_rule(outset, other, earlier)
+    statuses_leave_the_past(events, last.at)
+    prove extended_at(events, last.at) == extended_at(kept, last.at)
+    prove is_in_order(kept) and every event in kept { event.at <= last.at }
+    if kept.last()?.at != last.at {
+      prove every event in kept { event.at < last.at }
+      prove earlier_than(kept, last.at) == kept and extended_at(kept, last.at) == 0
+    }
   }
 }
 
 proof fn statuses_leave_the_rule(outset: Outset, other: Outset, events: [Event]) {
   require outset.rules == other.rules, outset.facts == other.facts
-  claim outset.rule_after(events) == other.rule_after(without_statuses(events))
+  claim outset.first_fit_after(events) == other.first_fit_after(without_statuses(events))
 
   prove every name: Text {
     outset.fact_after(events, name) == other.fact_after(without_statuses(events), name)

@@ -70,6 +70,18 @@ pub proof fn looking_back(events: [Event], now: Moment, moment: Moment) {
   claim earlier_than(up_to(events, now), moment) == earlier_than(events, moment)
 }
 
+pub proof fn looking_back_past(events: [Event], change: Moment, moment: Moment) {
+  claim if moment < change {
+    up_to(earlier_than(events, change), moment) == up_to(events, moment)
+  }
+
+  claim if moment <= change {
+    earlier_than(earlier_than(events, change), moment) == earlier_than(events, moment)
+  }
+
+  if events.size > 0 { looking_back_past(events[..events.size - 1], change, moment) }
+}
+
 // Where each event in `by_time` was listed.
 spec fn sources(events: [Event]) -> [Int] {
   claim result.size == events.size
@@ -101,6 +113,15 @@ pub proof fn by_time_is_stable(events: [Event]) {
 
   sources_are_right(events)
   keeps_ties_by_indexes(by_time(events), events, sources(events), (a, b) => a.at < b.at)
+}
+
+pub proof fn what_has_happened(case: Case, now: Moment) {
+  claim every event in happened(case, now) { case.events.has(event) }
+  claim every event in case.events {
+    if event.at <= now { happened(case, now).has(event) }
+  }
+
+  by_time_is_stable(case.events)
 }
 
 // Leaving some events out doesn't change the order of the rest.

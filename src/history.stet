@@ -175,8 +175,18 @@ fn Standing.apply(
     }
   }
 
+  spec all = earlier + events
+  prove history_spec.extended_at(all, events[0].at) == events.sum(each => extension_of(each))
+  prove if not is_reclassified {
+    outset.first_fit_after(all) == outset.first_fit_after(earlier)
+  }
+
   if is_reclassified { @pick_rule(rules) }
+  prove @fits_no_rule == (outset.first_fit_after(all) is none)
+  prove outset.rule_after(all) == @rule
+  prove @restarts == outset.restarts_after(all)
   @extended += extension
+  prove @extended == as_duration(outset.extended_after(all))
 }
 
 // Moves the case to the rule that its facts now fit, if there is one.

@@ -1,6 +1,6 @@
 // What a case's events mean, written for claims. It shares no steps with the code in history.stet.
 
-import ./event_order { before_latest, is_in_order, up_to }
+import ./event_order { before_latest, is_in_order, looking_back_past, up_to }
 import ./history { Case, Event, Period, Terms }
 import ./rules { Rule, is_some_time }
 
@@ -154,6 +154,7 @@ pub proof fn a_period_has_its_moments_terms(
   if events.last() is some(last) {
     earlier = before_latest(events)
     a_period_has_its_moments_terms(outset, earlier, last.at, moment)
+    looking_back_past(events, last.at, moment)
     prove up_to(events, moment) == if moment < last.at { up_to(earlier, moment) } else { events }
   }
 }

@@ -8,8 +8,9 @@ import ./history { Period, Terms }
 import ./history_spec { Outset, a_period_has_its_moments_terms, some_time_is_allowed }
 import ./report { is_rightly_due, is_rightly_overdue }
 import ./schedule {
-  enough_reaches_now, is_enough_of, is_next_working_moment, is_open, is_open_or_closing,
-  is_right_until, is_start_of, open_time_is_working_time, right_until_used_up, working_time,
+  can_settle, enough_reaches_now, is_all_of, is_enough_of, is_next_working_moment, is_open,
+  is_open_or_closing, is_right_until, is_start_of, open_time_is_working_time, right_until_used_up,
+  working_time,
 }
 import ./stopwatch { breaches_in, due_after }
 import ./timetable { Opening, Timetable, open_time_to_the_end }
@@ -98,7 +99,7 @@ spec fn Policy.is_timed_on(
   timetable: Timetable,
   answer: Report,
 ) -> Bool {
-  is_right_until(timetable, @schedule(case), max(now, answer.due else now))
+  can_settle(timetable, @schedule(case), now, answer.allowed, answer.due)
     and answer.breaches == breaches_in(@periods(case, now), timetable)
     and answer.due == due_after(@periods(case, now), timetable)
     and is_rightly_overdue(answer, @periods(case, now), timetable)
@@ -125,6 +126,7 @@ proof fn account_is_right(
 }
 
 proof fn breaches_are_fair(policy: Policy, case: Case, now: Moment, timetable: Timetable) {
+  require is_right_until(timetable, policy.schedule(case), now)
   claim every breach in breaches_in(policy.periods(case, now), timetable) {
     policy.is_fair(case, now, breach)
   }
@@ -154,16 +156,18 @@ proof fn due_is_right(
 ) {
   spec openings = policy.schedule(case)
 
-  require if answer.allowed is some(allowed) { is_enough_of(timetable, openings, now, allowed) }
+  require is_enough_of(timetable, openings, now, answer.allowed else 1us)
+  require is_right_until(timetable, openings, now), rule_table.is_some_time(answer.allowed)
   require is_rightly_due(answer, now, timetable), answer.used >= 0s
 
   claim policy.has_right_due(case, now, answer)
-  claim if answer.due is some(due) and due > now { is_right_until(timetable, openings, due) }
+  claim can_settle(timetable, openings, now, answer.allowed, answer.due)
 
   if answer.allowed is some(allowed) {
     left = allowed.micros() - answer.used.micros()
     if answer.due is none {
       open_time_to_the_end(timetable, now)
+      prove is_all_of(timetable, openings)
       prove every moment: Moment {
         timetable.open_time(now, moment) == working_time(openings, now, moment)
       } by {

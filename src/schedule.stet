@@ -83,6 +83,19 @@ pub spec fn is_right_until(timetable: Timetable, schedule: [Opening], end: Momen
   }
 }
 
+// Whether the timetable goes far enough to show that a case is due at `due`, or that it never is.
+pub spec fn can_settle(
+  timetable: Timetable,
+  schedule: [Opening],
+  now: Moment,
+  allowed: Duration?,
+  due: Moment?,
+) -> Bool {
+  is_start_of(timetable, schedule)
+    and is_right_until(timetable, schedule, max(now, due else now))
+    and if due is none and allowed is not none { is_all_of(timetable, schedule) }
+}
+
 pub proof fn all_of_a_prefix(timetable: Timetable, prefix: [Opening], schedule: [Opening]) {
   require is_all_of(timetable, prefix), prefix.is_prefix_of(schedule)
   claim is_start_of(timetable, schedule)

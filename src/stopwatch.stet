@@ -31,6 +31,17 @@ pub fn run(periods: [Period], timetable: Timetable) -> (Stopwatch, List<Breach>)
 // Returns the moment at which the case became overdue, or else when it will if the clock runs from
 // now on. Returns none if it has no deadline, or the timetable ends before that.
 pub fn Stopwatch.due(self, allowed: Duration?, now: Moment, timetable: Timetable) -> Moment? {
+  // It's the first moment of working hours at which there's no time left.
+  claim if @overdue_since is none and result is some(due) {
+    now <= due and timetable.is_open_or_closing(due)
+  }
+
+  claim every moment: Moment {
+    if @overdue_since is none and timetable.is_open_or_closing(moment) {
+      (result is some(due) and due <= moment) == @is_spent_by(allowed, now, moment, timetable)
+    }
+  }
+
   if @overdue_since is some(since) { return since }
   limit = try allowed
   if @used >= limit {
@@ -137,5 +148,15 @@ pub proof fn a_breach_is_in_a_running_period(periods: [Period], timetable: Timet
 
   if periods.size > 0 {
     a_breach_is_in_a_running_period(periods[..periods.size - 1], timetable)
+  }
+}
+
+pub proof fn a_delay_begins_in_working_hours(periods: [Period], timetable: Timetable) {
+  claim if watch_after(periods, timetable).overdue_since is some(since) {
+    timetable.is_open_or_closing(since)
+  }
+
+  if periods.size > 0 {
+    a_delay_begins_in_working_hours(periods[..periods.size - 1], timetable)
   }
 }
