@@ -86,6 +86,14 @@ pub fn Policy.assess(self, case: Case, now: Moment) -> Report fails HistoryError
     any timetable: Timetable { @is_timed_on(case, now, timetable, result) }
   }
 
+  // Events only matter through the periods that they make.
+  claim if succeeds {
+    result == report_on(
+      @periods(case, now),
+      calendars.timetable_of(@calendar, case.opened, now, result.allowed else 1us),
+    )
+  }
+
   // It only refuses a case for a reason that's true.
   claim (fails RangeError.unsupported(_)) == not is_supported
   claim (fails HistoryError)

@@ -5,6 +5,7 @@ import ./deadlines { Case, Policy }
 import ./laws/breaches { later_events_keep_breaches }
 import ./laws/due_moments { is_due_at, only_waits, slower_is_due_later }
 import ./laws/pauses { is_no_later }
+import ./laws/reordering { is_reordering, same_events_have_happened, same_periods }
 import ./laws/status_changes { Course, is_paused_more, statuses_leave_the_order, without_statuses }
 import ./laws/timetables { same_past }
 import ./src/calendar { is_in_range }
@@ -128,4 +129,22 @@ pub proof fn a_pause_never_brings_due_closer(
       slower_is_due_later(one, other, now, later, usual.due, paused.due, first, second, schedule)
     }
   }
+}
+
+// Events may be listed in any order, except for those that set the status, or the same fact, at one
+// moment.
+pub proof fn reordering_changes_nothing(policy: Policy, case: Case, reordered: Case, now: Moment) {
+  require reordered == Case { ..case, events: reordered.events }
+  require is_reordering(case.events, reordered.events)
+  claim (policy.assess(case, now) fails _) == (policy.assess(reordered, now) fails _)
+  claim if policy.assess(case, now) returns one and policy.assess(reordered, now) returns other {
+    one == other
+  }
+
+  same_events_have_happened(case, reordered, now)
+  same_periods(policy.outset(case), happened(case, now), happened(reordered, now), now)
+  prove policy.outset(case).makes_sense(happened(case, now))
+    == policy.outset(reordered).makes_sense(happened(reordered, now))
+  prove policy.periods(case, now) == policy.periods(reordered, now)
+  prove policy.terms_at(case, now) == policy.terms_at(reordered, now)
 }
