@@ -4,7 +4,7 @@ import ../src/event_order { before_latest, earlier_than, is_in_order, looking_ba
 import ../src/history { Event, Period, is_history }
 import ../src/history_spec { Outset }
 import ../src/report { report_on }
-import ../src/stopwatch { Stopwatch, breaches_in, watch_after }
+import ../src/stopwatch { breaches_in }
 import ../src/timetable { Timetable }
 
 // Whether `later` is the same history seen later: its last period may have gone on, and anything at
@@ -25,22 +25,7 @@ pub proof fn a_breach_survives(earlier: [Period], later: [Period], timetable: Ti
     before.breaches.is_prefix_of(after.breaches)
   }
 
-  last = earlier.size - 1
-  watch = watch_after(earlier[..last], timetable)
-  breach_stays_as_period_grows(watch, earlier[last], later[last], timetable)
   breaches_only_grow(later, earlier.size, timetable)
-}
-
-proof fn breach_stays_as_period_grows(
-  watch: Stopwatch,
-  short: Period,
-  long: Period,
-  timetable: Timetable,
-) {
-  require short.from == long.from, short.terms == long.terms, short.to <= long.to
-  claim if watch.breach_in(short, timetable) is some(due) {
-    watch.breach_in(long, timetable) == due
-  }
 }
 
 proof fn breaches_only_grow(periods: [Period], count: Int, timetable: Timetable) {

@@ -44,15 +44,13 @@ pub proof fn same_events_have_happened(case: Case, other: Case, now: Moment) {
 
   event_order.by_time_is_stable(case.events)
   event_order.by_time_is_stable(other.events)
-  prove is_permutation(by_time(case.events), by_time(other.events))
-  permutation_filter(by_time(case.events), by_time(other.events), event => event.at <= now)
   prove every moment: Moment {
     every field: Field {
       settings(happened(case, now), moment, field) == settings(happened(other, now), moment, field)
     }
   } by {
     settings_that_have_happened(case, now, moment, field)
-    settings_that_have_happened(other, now, moment, field)
+    settings_that_have_happened(other, now, moment, field)  // Sorting keeps both lists' ties.
   }
 }
 
@@ -116,9 +114,6 @@ proof fn back_a_moment(events: [Event], others: [Event], latest: Moment) {
   claim others.last()?.at == latest and extended_at(events, latest) == extended_at(others, latest)
   claim is_reordering(earlier_than(events, latest), earlier_than(others, latest))
 
-  permutation_filter(events, others, event => event.at < latest)
-  permutation_size(events, others)
-  prove others.has(events[events.size - 1]) and events.has(others[others.size - 1])
   prove every moment: Moment {
     every field: Field {
       settings(earlier_than(events, latest), moment, field)
@@ -148,7 +143,6 @@ proof fn same_value(outset: Outset, events: [Event], others: [Event], field: Fie
   decreases events.size
   claim value_after(outset, events, field) == value_after(outset, others, field)
 
-  permutation_size(events, others)
   if events.last() is some(last) {
     back_a_moment(events, others, last.at)
     same_value(outset, earlier_than(events, last.at), earlier_than(others, last.at), field)
@@ -166,7 +160,5 @@ proof fn last_setting_wins(outset: Outset, events: [Event], latest: Moment, fiel
 
   if events.last()?.at == latest {
     last_setting_wins(outset, events[..events.size - 1], latest, field)
-  } else {
-    prove earlier_than(events, latest) == events
   }
 }

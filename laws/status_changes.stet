@@ -77,6 +77,8 @@ pub proof fn pausing_keeps_behind(
   if from < now {
     back_to_latest(usual, slower, now)
     pausing_keeps_behind(usual, slower, from, timetable)
+
+    // Both then go through the same time, in which neither has an event.
     time_passes(usual, from, now, timetable)
     time_passes(slower, from, now, timetable)
     stays_behind(
@@ -158,10 +160,8 @@ pub proof fn statuses_leave_the_watch(course: Course, now: Moment, timetable: Ti
   claim course.terms().allowed == course.before(now).terms().allowed
 
   change_leaves_the_past(course, now)
-  prove every event in without_statuses(course.events) { event.at < now }
   filter_all(without_statuses(course.events), event => event.at < now)
   same_allowance(course, course.before(now))
-  change_comes_into_force(course, now, timetable)
 }
 
 pub proof fn statuses_leave_the_order(case: Case, now: Moment) {

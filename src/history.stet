@@ -1,6 +1,6 @@
 // A case's dated history, and the periods that its events divide it into.
 
-import ./history_spec { Outset, as_duration, extension_of, last_value }
+import ./history_spec { Outset, as_duration, extended_at, extension_of, last_value }
 import ./rules { Rule, pick }
 import ./event_order { before_latest, by_time, happened }
 
@@ -161,7 +161,6 @@ fn Standing.apply(
     invariant every each in events[..done] { extension_of(each) >= 0 }
     invariant extension == as_duration(events[..done].sum(each => extension_of(each)))
 
-    prove earlier + events[..done + 1] == so_far + [event]
     match event.change {
       :status(status) => @status = status
       :extend(amount) => {
@@ -176,17 +175,16 @@ fn Standing.apply(
   }
 
   spec all = earlier + events
-  prove history_spec.extended_at(all, events[0].at) == events.sum(each => extension_of(each))
+  prove extended_at(all, events[0].at) == events.sum(each => extension_of(each))
   prove if not is_reclassified {
     outset.first_fit_after(all) == outset.first_fit_after(earlier)
   }
 
+  // The rule comes first, so that a restart doesn't drop this moment's extensions.
   if is_reclassified { @pick_rule(rules) }
   prove @fits_no_rule == (outset.first_fit_after(all) is none)
   prove outset.rule_after(all) == @rule
-  prove @restarts == outset.restarts_after(all)
   @extended += extension
-  prove @extended == as_duration(outset.extended_after(all))
 }
 
 // Moves the case to the rule that its facts now fit, if there is one.

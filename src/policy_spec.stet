@@ -2,7 +2,7 @@
 
 part of deadlines
 
-import ./account { chargeable_since, counted_since, is_part_of }
+import ./account { counted_since, is_part_of }
 import ./event_order { by_time, happened, looking_back }
 import ./history { Period, Terms }
 import ./history_spec { Outset, a_period_has_its_moments_terms, some_time_is_allowed }
