@@ -81,12 +81,13 @@ spec fn Policy.has_right_due(self, case: Case, now: Moment, answer: Report) -> B
 }
 
 // A breach has already happened, in working hours while the clock was running, under the rule that
-// it names.
+// it names, which has a deadline.
 spec fn Policy.is_fair(self, case: Case, now: Moment, breach: Breach) -> Bool {
   terms = @terms_at(case, breach.due)
   breach.due < now
     and is_open_or_closing(@schedule(case), breach.due)
     and not terms.is_paused
+    and terms.allowed is not none
     and breach.rule == terms.rule
 }
 

@@ -142,6 +142,7 @@ pub proof fn a_breach_is_in_a_running_period(periods: [Period], timetable: Timet
     timetable.is_open_or_closing(breach.due) and any period in periods {
       period.from <= breach.due < period.to
         and not period.terms.is_paused
+        and period.terms.allowed is not none
         and period.terms.rule == breach.rule
     }
   }
