@@ -33,7 +33,8 @@ fn main() {
   }
 
   report = policy.assess(case, now: at("2027-01-11T10:30:00Z"))
-  Console.print("due {report.due}, {report.used / 1m} minutes used, {report.breaches.size} breaches")
+  due = report.due else return  // A case may have no deadline.
+  Console.print("due {due}, {report.used / 1m} minutes used, {report.breaches.size} breaches")
   // due 2027-01-11T11:30:00.000Z, 210 minutes used, 0 breaches
 }
 ```
@@ -41,51 +42,54 @@ fn main() {
 demo/main.stet is a longer example, which prints a ticket's whole account.
 
 ## What you supply
-- **Rules.** A case gets the first rule for which each fact in `when` has one of the listed values. End with a rule that has no `when`, so that every case fits one. When a case comes to a different rule, that rule's `on_entry` applies: `:inherit`, the default, keeps the time used and any extensions, and `:restart` drops both.
+- **Rules.** A case gets the first rule for which each fact in `when` has one of the listed values. End with a rule that has no `when`, so that every case fits one. If a change leaves facts that fit none, the case keeps the rule that it had. A rule with `allowed: none` has no deadline, though its time is still counted. When a case comes to a different rule, that rule's `on_entry` applies: `:inherit`, the default, keeps the time used and any extensions, and `:restart` drops both.
 - **A calendar.** It has a time zone and weekly shifts, and optionally `holidays` and `special_days`, such as a half day. A night shift is written `opens: 22h, closes: 30h`. `Calendar.always_open()` counts all time.
 - **The statuses that stop the clock.** Include those of a finished case. The clock runs in any other.
-- **A history.** `:reclassify` sets the facts that it lists and keeps the rest, and `:extend` adds working time. Events may be in any order, and those after `now` are left out, so you can ask how a case stood at any moment.
+- **A history.** `:reclassify` sets the facts that it lists and keeps the rest, and `:extend` adds working time. Events may be in any order, and those after `now` are left out, so you can ask how a case stood at any moment. Events at one moment are one change: the last status listed wins, as does each fact's last value, then the rule is picked once, and then their extensions are added.
 
 ## What you get
 | Field | What it holds |
 |-|-|
-| `due` | When the time runs out, or when it did if the case is overdue. For a paused case that isn't, it's when the time would run out if the clock resumed now. |
+| `due` | When the time runs out, or when it did if the case is overdue. For a paused case that isn't, it's when the time would run out if the clock resumed now. With no time left, a case that isn't overdue yet is due at the next moment of working hours, which include the moment of closing. It's none if the rule has no deadline, or if the time outlasts the calendar, which ends with the shifts of 1 December 9999. |
 | `is_overdue`, `is_paused` | How the case stands now. It can be both. |
 | `breaches` | Each due moment that was missed, with its rule, even if the case has since been given more time. |
-| `rule`, `allowed` | The current rule's name, and its time with any extensions. |
+| `rule`, `allowed` | The current rule's name, and its time with any extensions, which is none if it has no deadline. |
+| `fits_no_rule` | Whether the case's present facts fit no rule, as after a typing mistake. `rule` is then the one that it had before. |
 | `used`, `restarts` | The time counted since the latest restart, and how many there have been. |
 | `stretches` | All the time since the case was opened, in order. Each is `:counted`, `:paused` or `:closed` (outside working hours), and has its status and rule. |
 | `totals` | The `counted`, `paused` and `closed` time, as exact Durations. |
 
-`Calendar(…)` fails with a `CalendarError`, and `Policy(…)` with a `RuleError`. `assess` fails with a `HistoryError` for an event or a `now` before the case was opened, a negative extension or facts that fit no rule, and with a `RangeError` if the case's opening or `now` is outside the years 1 to 9998, or it wouldn't be due before December 9999.
+`Calendar(…)` fails with a `CalendarError`, and `Policy(…)` with a `RuleError`. `assess` fails with a `HistoryError` for an event or a `now` before the case was opened, a negative extension or opening facts that fit no rule, and with a `RangeError` if the case's opening or `now` is outside the years 1 to 9998.
 
-Time and memory grow with the events, and with the days from a case's opening until its whole allowance would have passed after `now`. A week-old case takes about 5 µs, and one with a million events about half a second.
+Time and memory grow with the events, and with the days from a case's opening until its whole allowance would have passed after `now`, or just until `now` if it has no deadline. A week-old case takes about 5 µs, and one with a million events about half a second. An allowance of thousands of years takes a second or two, so write `allowed: none` if that's what you mean.
 
 ## What's proved
 For every report that `assess` returns (deadlines.stet):
 - Counted, paused and closed time add up exactly to the time elapsed, and the stretches cover it with no gap or overlap.
-- The rule is the first that fits the case's latest facts. The time allowed, the restarts and whether it's paused follow from the events up to `now`, taken in order of time, with ties as they're listed.
+- The rule is the first that fits the case's latest facts. If none does, it's the one that the case had, and just then `fits_no_rule` is true. The time allowed, the restarts and whether it's paused follow from the events up to `now`, taken in order of time, with those of one moment as one change.
 - Each moment is labeled with the status and rule that the case had then. It's paused if that status stops the clock, and otherwise counted or closed as the calendar says. `used` is what was counted since the latest restart.
-- A case with time left is due at the first moment when that much working time will have passed.
-- A case is overdue exactly when its clock has run with no time left, and no change since has left it any. It was then due at its last breach, which is when that delay began.
-- Each breach is before `now`, at a moment when the clock was running, and names the rule that the case had then.
+- A case with time left is due at the first moment when that much working time will have passed. One with none left that isn't overdue is due at the first moment from `now` on that's in working hours or at a closing. Either lacks a due moment only if the calendar has no such moment.
+- A case whose rule has no deadline has no due moment and no time allowed, and isn't overdue.
+- A case is overdue exactly when its clock has run with no time left, in working hours or at a closing, and no change since has left it any or taken its deadline away. It was then due at its last breach, which is when that delay began.
+- Each breach is before `now`, in working hours or at a closing, and at a moment when the clock was running. It names the rule that the case had then, which had a deadline.
 
 For any two reports under one policy (proved.stet):
+- A case that has a report isn't refused later, however it's reclassified after its opening.
 - A breach survives. A later report starts with the same breaches, whatever events have happened from the first report's `now` on.
-- Pausing never brings the due moment closer. That covers adding any pauses to a history, and changing the status after a report and asking again later, as long as the other events stay the same.
+- Pausing never brings the due moment closer. That covers adding any pauses to a history, and changing the status after a report and asking again later, as long as the other events stay the same. Having no due moment counts as later than having any.
+- Listing the events in another order changes neither the report nor whether there is one, as long as any that set the status, or the same fact, at one moment keep their order.
 
 Of refusals, and of what you supply:
-- A case in the supported years gets a `HistoryError` exactly when it has one of the faults listed above. `never_due` is only said if the case would still have time left after the calendar's last opening.
+- A case in the supported years gets a `HistoryError` exactly when it has one of the faults listed above. It's refused for nothing else.
 - A policy keeps the rules, calendar and statuses that it's given. Each date of a calendar has just the hours that its shifts, holidays and special days give it, and `always_open()` gives every date all 24.
 - In any zone, an opening or closing time means the first moment at which the local clock shows that time or a later one. "As the calendar says" means open in those hours and in no others, including what's left of a shift from before the case was opened.
 
 ## Where the proofs stop
-- **The laws about two reports need both calls to return one.** A case that's reclassified to facts that fit no rule, or to a time that never runs out, is refused, so its breaches only show if you ask about an earlier moment.
 - **The claims are about calls that don't panic.** Following a calendar is proved not to, in any zone. For the rest of `assess` that's only tested.
 
-The claims' words are defined in src/event_order.stet, src/local_clock.stet, src/report.stet, src/schedule.stet and src/*_spec.stet, and laws/ has the lemmas for proved.stet. None of that is built into your program.
+The claims' words are defined in src/event_order.stet, src/local_clock.stet, src/report.stet, src/schedule.stet and src/*_spec.stet, and laws/ has the words and lemmas for proved.stet. None of that is built into your program.
 
 ## What's only tested
 Which calendars and rule tables are accepted, the reason and the moment that an error names, the bounds of the supported years, that a calendar goes on until December 9999, and the names of the weekdays.
 
-The tests compare whole reports with a slow model, on generated calendars and on `always_open()`. The generated cases open at any half hour, in a running or a pausing status, and with up to four facts. Their events come in any order, may set several facts, and may be after `now`. The laws about two reports are tried on those cases too. Local times are also tested around every clock change from 1840 to 2040 in every zone of tzdata.
+The tests compare whole reports with a slow model, on generated calendars and on `always_open()`. The rule tables may leave some facts with no rule, or have a rule with no deadline. The generated cases open at any half hour, in a running or a pausing status, and with up to four facts. Their events come in any order, may set several facts, often share a moment, and may be after `now`. The laws about two reports are tried on those cases too. Local times are also tested around every clock change from 1840 to 2040 in every zone of tzdata.
