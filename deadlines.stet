@@ -53,7 +53,8 @@ pub type Policy { rules: List<Rule>, calendar: Calendar, pausing: List<Text> }
   claim every rule in @rules { rule_table.is_some_time(rule.allowed) }
 
 // A case gets the first rule that fits it. `pausing` lists the statuses that stop the clock,
-// including those of a finished case, and it runs in any other.
+// including those of a finished case, unless the case's rule runs through them. It runs in any
+// other.
 pub fn Policy.new(
   take rules: List<Rule>,
   take calendar: Calendar,
@@ -65,7 +66,7 @@ pub fn Policy.new(
       and result.pausing == old pausing
   }
 
-  rule_table.check_rules(rules)
+  rule_table.check_rules(rules, pausing)
   Policy { rules, calendar, pausing }
 }
 

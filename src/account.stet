@@ -3,7 +3,7 @@
 import ./history { Period, Terms, is_history }
 import ./timetable { Timetable, covers, length }
 
-// Time in a status that stops the clock is paused, whether or not the calendar is open.
+// Time in a status that stops the rule's clock is paused, whether or not the calendar is open.
 pub type Kind = counted | paused | closed
 
 // `restarts` is how often the clock had gone back to zero before this stretch.

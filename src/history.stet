@@ -55,7 +55,13 @@ pub fn periods_of(case: Case, rules: [Rule], pausing: [Text], now: Moment) -> Li
   }
 
   claim if succeeds {
-    every period in result { period.terms.is_paused == pausing.has(period.terms.status) }
+    every period in result {
+      any rule in rules {
+        period.terms.rule == rule.name
+          and period.terms.is_paused
+            == (pausing.has(period.terms.status) and not rule.runs_through.has(period.terms.status))
+      }
+    }
   }
 
   proof event_order.earlier_events_come_first(by_time(case.events), now)
@@ -221,7 +227,7 @@ spec fn Standing.follows_from(self, outset: Outset, events: [Event]) -> Bool {
 fn Standing.terms(self, rules: [Rule], pausing: [Text]) -> Terms {
   Terms {
     status: @status,
-    is_paused: pausing.has(@status),
+    is_paused: pausing.has(@status) and not rules[@rule].runs_through.has(@status),
     rule: rules[@rule].name,
     fits_no_rule: @fits_no_rule,
     allowed: rules[@rule].allowed.map(time => time + @extended),

@@ -39,7 +39,8 @@ pub spec fn Outset.terms_after(self, events: [Event]) -> Terms {
 
   Terms {
     status: @status_after(events),
-    is_paused: @pausing.has(@status_after(events)),
+    is_paused: @pausing.has(@status_after(events))
+      and not rule.runs_through.has(@status_after(events)),
     rule: rule.name,
     fits_no_rule: @first_fit_after(events) is none,
     allowed: rule.allowed.map(time => time + as_duration(@extended_after(events))),

@@ -4,15 +4,22 @@
 pub type Handover = inherit | restart
 
 // A rule fits a case if each fact in `when` has one of the values beside it. With no `when`, it
-// fits every case. A rule with `allowed: none` has no deadline.
+// fits every case. A rule with `allowed: none` has no deadline. `runs_through` lists those of the
+// policy's stopping statuses that don't stop this rule's clock.
 pub data Rule {
   name: Text,
   when: List<(Text, List<Text>)> = [],
   allowed: Duration?,
   on_entry: Handover = :inherit,
+  runs_through: List<Text> = [],
 }
 
-pub type RuleError = no_rules | repeated_name(Text) | no_time_allowed(Text)
+// `not_a_stopping_status` has the rule's name, and then the status that it runs through.
+pub type RuleError =
+  | no_rules
+  | repeated_name(Text)
+  | no_time_allowed(Text)
+  | not_a_stopping_status(Text, Text)
 
 pub RuleError is Shown {
   fn text(self) -> Text {
@@ -20,16 +27,18 @@ pub RuleError is Shown {
       :no_rules => "the rule table is empty"
       :repeated_name(name) => "more than one rule is named {name}"
       :no_time_allowed(name) => "the rule {name} allows no time"
+      :not_a_stopping_status(name, status) =>
+        "the rule {name} runs through \"{status}\", which isn't a status that stops the clock"
     }
   }
 }
 
 // Names have to differ because a report identifies a rule by its name.
-pub fn check_rules(rules: [Rule]) fails RuleError {
+pub fn check_rules(rules: [Rule], pausing: [Text]) fails RuleError {
   claim succeeds
-    == (rules.size > 0
-      and rules.all_distinct(rule => rule.name)
-      and every rule in rules { is_some_time(rule.allowed) })
+    == (rules.size > 0 and rules.all_distinct(rule => rule.name) and every rule in rules {
+      is_some_time(rule.allowed) and every status in rule.runs_through { pausing.has(status) }
+    })
 
   if rules.is_empty() { fail :no_rules }
 
@@ -41,6 +50,10 @@ pub fn check_rules(rules: [Rule]) fails RuleError {
 
     if names.has(rule.name) { fail :repeated_name(rule.name) }
     if rule.allowed is some(allowed) and allowed <= 0s { fail :no_time_allowed(rule.name) }
+    if rule.runs_through.first_where(each => not pausing.has(each)) is some(status) {
+      fail :not_a_stopping_status(rule.name, status)
+    }
+
     names.add(rule.name)
   }
 }

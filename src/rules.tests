@@ -23,9 +23,9 @@ test "every fact has to have one of its values" {
 }
 
 test "a table that makes no sense is refused" {
-  check_rules([gold, urgent, other])
-  check_rules([Rule { ..other, allowed: none }])
-  expect check_rules([]) fails :no_rules
-  expect check_rules([gold, other, gold]) fails :repeated_name("gold")
-  expect check_rules([Rule { ..other, allowed: each(0s, -1h) }]) fails :no_time_allowed("other")
+  check_rules([gold, urgent, other], [])
+  check_rules([Rule { ..other, allowed: none }], [])
+  expect check_rules([], []) fails :no_rules
+  expect check_rules([gold, other, gold], []) fails :repeated_name("gold")
+  expect check_rules([Rule { ..other, allowed: each(0s, -1h) }], []) fails :no_time_allowed("other")
 }

@@ -51,10 +51,7 @@ test "a pause never brings the due moment closer" (world: World, delay: u8, leng
       .last()
     else case.status
   kept = case.events.filter(event => not (event.change is :status(_) and from <= event.at <= to))
-  pause = [
-    Event { at: from, change: :status("waiting") },
-    Event { at: to, change: :status(status) },
-  ]
+  pause = [Event { at: from, change: :status("frozen") }, Event { at: to, change: :status(status) }]
 
   usual = world.policy().assess(case, world.now())
   paused = world.policy().assess(Case { ..case, events: kept + pause }, world.now())

@@ -54,6 +54,7 @@ fn rule_for(rules: [Rule], facts: [(Text, Text)]) -> Rule? {
   }))
 }
 
+fn Model.is_running(self) -> Bool { @rule.runs_through.has(@status) or not pausing.has(@status) }
 fn Model.left(self) -> Duration? { @rule.allowed.map(allowed => allowed + @balance) }
 fn Model.is_out_of_time(self) -> Bool { @left() is some(left) and left <= 0s }
 
@@ -79,7 +80,7 @@ fn Model.apply(edit self, changes: [Change]) {
 }
 
 fn Model.live_through(edit self, moment: Moment, office: Office) -> Kind {
-  if pausing.has(@status) { return :paused }
+  if not @is_running() { return :paused }
   if @is_out_of_time() and not @is_overdue and office.is_open_or_closing(moment) {
     @is_overdue = true
     @breaches.push(Breach { due: moment, rule: @rule.name })
@@ -138,7 +139,7 @@ fn compare(world: World, policy: Policy, office: Office) {
   expect report.due == model.due(office, now)
   expect report.breaches == model.breaches
   expect report.allowed.map(allowed => allowed - report.used) == model.left()
-  expect report.is_overdue == model.is_overdue and report.is_paused == pausing.has(model.status)
+  expect report.is_overdue == model.is_overdue and report.is_paused != model.is_running()
   expect report.rule == model.rule.name and report.restarts == model.restarts
   expect report.fits_no_rule == (rule_for(model.rules, model.facts) is none)
   expect lived == report.stretches.flat_map(each => {

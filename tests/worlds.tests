@@ -8,7 +8,7 @@ import zone { Zone }
 pub const tick = 30m
 
 pub type Ticks = Int where 0 <= it <= 47
-pub type Status = open | working | waiting | solved
+pub type Status = open | working | waiting | solved | frozen
 pub type Priority = low | high | urgent
 pub type Plan = free | gold
 pub type Fact = priority(Priority) | plan(Plan)
@@ -47,6 +47,9 @@ pub data World {
   restarting: [Bool; 4],
   rule_without_deadline: RuleIndex?,
 
+  // Whether each rule runs through each of the first two pausing statuses.
+  running_through: [[Bool; 2]; 4],
+
   // If so, the last rule is only for a low priority, and a change may leave facts that fit no rule.
   has_gap: Bool,
 
@@ -61,7 +64,8 @@ pub data World {
   later_steps: List<Step>,
 }
 
-pub const pausing: List<Text> = ["waiting", "solved"]
+// No rule runs through the last of these.
+pub const pausing: List<Text> = ["waiting", "solved", "frozen"]
 
 pub fn World.zone(self) -> Zone { tzdata.load(@place.name_of_zone) else panic("that's a zone") }
 
@@ -109,6 +113,7 @@ pub fn World.rules(self) -> List<Rule> {
     when: conditions[index],
     allowed: if @rule_without_deadline == index { none } else { tick * (@allowances[index] + 1) },
     on_entry: if @restarting[index] { :restart } else { :inherit },
+    runs_through: [0, 1].filter(at => @running_through[index][at]).map(at => pausing[at]),
   })
 }
 
