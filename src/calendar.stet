@@ -39,6 +39,18 @@ pub type Calendar { clock: LocalClock, week: [List<Hours>; 7], exceptions: Map<D
   claim every hours in @week { opens_in_order(hours) }
   claim every _, hours in @exceptions { opens_in_order(hours) }
 
+// A rule may hold a calendar, and a Zone can't be compared or printed. These keep both possible for
+// rules.
+pub Calendar is Equal {
+  fn equals(self, other: Calendar) -> Bool {
+    @week == other.week and @exceptions == other.exceptions and @clock.agrees_with(other.clock)
+  }
+}
+
+pub Calendar is Shown {
+  fn text(self) -> Text { "a calendar in {@clock.zone.name() else "an unnamed zone"}" }
+}
+
 // A holiday cancels the shifts that open on it. Special days apply even on a holiday.
 pub fn Calendar.new(
   take local: Zone,

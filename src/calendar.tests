@@ -137,3 +137,12 @@ test "opening hours are read to the millisecond" {
   expect timetable_of(calendar, from, to, 0s).between(from, to)
     == [Opening { from: from + 9h + 1ms, to: from + 17h + 2ms }]
 }
+
+test "calendars are equal if their hours, holidays and clocks are" {
+  london = Calendar(zone_named("Europe/London"), [office])
+  expect london == Calendar(zone_named("Europe/London"), [office])
+  expect london != Calendar(zone_named(each("UTC", "Europe/Paris", "Europe/Dublin")), [office])
+  expect london != Calendar(zone_named("Europe/London"), [Shift { ..office, closes: 18h }])
+  expect london != Calendar(zone_named("Europe/London"), [office], [on("2027-01-07")])
+  expect "{london}" == "a calendar in Europe/London"
+}

@@ -40,6 +40,18 @@ pub fn LocalClock.first_showing(self, date: Date, since_midnight: Duration) -> M
   }
 }
 
+// Whether the two zones have the same offsets and changes, for as long as there are dates.
+pub fn LocalClock.agrees_with(self, other: LocalClock) -> Bool {
+  var from = Date { year: 0, month: 1, day: 1 }.start_of_day()
+  while @zone.offset_at(from) == other.zone.offset_at(from) {
+    change = @next_change(from)
+    if change != other.next_change(from) { return false }
+    from = change else return true
+  }
+
+  false
+}
+
 // No `zone.OffsetSeconds` is further from UTC than this.
 const largest_offset = 170h
 
