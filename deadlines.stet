@@ -11,6 +11,7 @@ import ./src/account
 import ./src/calendar as calendars
 import ./src/history
 import ./src/report { adds_up, report_on }
+import ./src/rule_hours { timetables_for }
 import ./src/rules as rule_table
 import ./src/stopwatch
 
@@ -52,7 +53,8 @@ RangeError is Shown {
 pub type Policy { rules: List<Rule>, calendar: Calendar, pausing: List<Text> }
   claim every rule in @rules { rule_table.is_some_time(rule.allowed) }
 
-// A case gets the first rule that fits it. `pausing` lists the statuses that stop the clock,
+// A case gets the first rule that fits it. `calendar` is for the rules that have none of their own.
+// `pausing` lists the statuses that stop the clock,
 // including those of a finished case, unless the case's rule runs through them. It runs in any
 // other.
 pub fn Policy.new(
@@ -61,7 +63,7 @@ pub fn Policy.new(
   take pausing: List<Text>,
 ) -> Policy fails RuleError {
   claim if succeeds {
-    result.rules == old rules
+    identical(result.rules, old rules)
       and identical(result.calendar, old calendar)
       and result.pausing == old pausing
   }
@@ -84,15 +86,12 @@ pub fn Policy.assess(self, case: Case, now: Moment) -> Report fails HistoryError
   }
 
   claim if succeeds {
-    any timetable: Timetable { @is_timed_on(case, now, timetable, result) }
+    any timetables: Timetables { @is_timed_on(case, now, timetables, result) }
   }
 
   // Events only matter through the periods that they make.
   claim if succeeds {
-    result == report_on(
-      @periods(case, now),
-      calendars.timetable_of(@calendar, case.opened, now, result.allowed else 1us),
-    )
+    result == report_on(@periods(case, now), timetables_for(@periods(case, now), @rules, @calendar))
   }
 
   // It only refuses a case for a reason that's true.
@@ -107,19 +106,15 @@ pub fn Policy.assess(self, case: Case, now: Moment) -> Report fails HistoryError
   }
 
   periods = history.periods_of(case, @rules, @pausing, now)
-
-  // With no deadline, the timetable only has to get past now.
-  spare = periods[periods.size - 1].terms.allowed else 1us
-  timetable = calendars.timetable_of(@calendar, case.opened, now, spare)
+  proof some_time_is_allowed(@outset(case), happened(case, now))
+  timetables = timetables_for(periods, @rules, @calendar)
   proof {
-    some_time_is_allowed(@outset(case), happened(case, now))
-    enough_reaches_now(timetable, @schedule(case), now, spare)
-    breaches_are_fair(self, case, now, timetable)
-    if report_on(periods, timetable) returns answer {
-      account_is_right(self, case, now, timetable, answer)
-      due_is_right(self, case, now, timetable, answer)
+    breaches_are_fair(self, case, now, timetables)
+    if report_on(periods, timetables) returns answer {
+      account_is_right(self, case, now, timetables, answer)
+      due_is_right(self, case, now, timetables.of(@terms_at(case, now)), answer)
     }
   }
 
-  report_on(periods, timetable)
+  report_on(periods, timetables)
 }

@@ -2,7 +2,7 @@
 // their lemmas.
 
 import ./deadlines { Case, Policy }
-import ./laws/breaches { later_events_keep_breaches }
+import ./laws/breaches { earlier_events_need_no_more, later_events_keep_breaches }
 import ./laws/due_moments { is_due_at, only_waits, slower_is_due_later }
 import ./laws/pauses { is_no_later }
 import ./laws/reordering { is_reordering, same_events_have_happened, same_periods }
@@ -14,9 +14,8 @@ import ./src/event_order {
   what_has_happened,
 }
 import ./src/history_spec { a_period_has_its_moments_terms }
-import ./src/schedule { is_right_until }
+import ./src/rule_hours { Timetables }
 import ./src/stopwatch { breaches_in }
-import ./src/timetable { Timetable }
 
 // A case that has a report goes on having one, whatever happens but a negative extension.
 pub proof fn a_reported_case_is_never_refused(
@@ -55,21 +54,25 @@ pub proof fn a_reported_breach_survives(
     before.breaches.is_prefix_of(after.breaches)
   }
 
-  prove every short: Timetable {
-    every long: Timetable {
+  prove every short: Timetables {
+    every long: Timetables {
       if case.opened <= now
-          and is_right_until(short, policy.schedule(case), now)
-          and is_right_until(long, policy.schedule(changed), later) {
+          and short.are_right_for(policy.periods(case, now), policy.schedules(case), now)
+          and long.are_right_for(policy.periods(changed, later), policy.schedules(changed), later) {
         breaches_in(policy.periods(case, now), short)
           .is_prefix_of(breaches_in(policy.periods(changed, later), long))
       }
     }
   } by {
-    a_period_has_its_moments_terms(policy.outset(case), happened(case, now), now, now)
-    same_past(policy.periods(case, now), short, long, policy.schedule(case), now)
+    (outset, schedules) = (policy.outset(case), policy.schedules(case))
+    shared = earlier_than(happened(case, now), now)
     same_earlier_events(case, now, changed, later)
-    later_events_keep_breaches(policy.outset(case), happened(case, now), now, now, long)
-    later_events_keep_breaches(policy.outset(case), happened(changed, later), now, later, long)
+    earlier_events_need_no_more(outset, happened(case, now), now, now, short, schedules)
+    earlier_events_need_no_more(outset, happened(changed, later), now, later, long, schedules)
+    a_period_has_its_moments_terms(outset, shared, now, now)
+    same_past(outset.periods_after(shared, now), short, long, schedules, now)
+    later_events_keep_breaches(outset, happened(case, now), now, now, short)
+    later_events_keep_breaches(outset, happened(changed, later), now, later, long)
   }
 }
 
@@ -101,7 +104,7 @@ pub proof fn a_pause_never_brings_due_closer(
   if policy.assess(case, now) returns usual and policy.assess(slower, later) returns paused {
     one = Course { outset: policy.outset(case), events: happened(case, now) }
     other = Course { outset: policy.outset(slower), events: happened(slower, later) }
-    schedule = policy.schedule(case)
+    schedules = policy.schedules(case)
     statuses_leave_the_order(case, now)
     statuses_leave_the_order(slower, now)
     looking_back(by_time(slower.events), later, now)
@@ -118,15 +121,15 @@ pub proof fn a_pause_never_brings_due_closer(
     prove is_paused_more(one, other.until(now), now)
     by_time_is_stable(slower.events)
     prove only_waits(other, now, later)
-    prove every first: Timetable {
-      every second: Timetable {
-        if is_due_at(one, now, usual.due, first, schedule)
-            and is_due_at(other, later, paused.due, second, schedule) {
+    prove every first: Timetables {
+      every second: Timetables {
+        if is_due_at(one, now, usual.due, first, schedules)
+            and is_due_at(other, later, paused.due, second, schedules) {
           is_no_later(usual.due, paused.due)
         }
       }
     } by {
-      slower_is_due_later(one, other, now, later, usual.due, paused.due, first, second, schedule)
+      slower_is_due_later(one, other, now, later, usual.due, paused.due, first, second, schedules)
     }
   }
 }

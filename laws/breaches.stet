@@ -4,8 +4,8 @@ import ../src/event_order { before_latest, earlier_than, is_in_order, looking_ba
 import ../src/history { Event, Period, is_history }
 import ../src/history_spec { Outset }
 import ../src/report { report_on }
+import ../src/rule_hours { Schedules, Timetables }
 import ../src/stopwatch { breaches_in }
-import ../src/timetable { Timetable }
 
 // Whether `later` is the same history seen later: its last period may have gone on, and anything at
 // all may have followed.
@@ -18,22 +18,22 @@ spec fn continues(earlier: [Period], later: [Period]) -> Bool {
     and later[last].to >= earlier[last].to
 }
 
-pub proof fn a_breach_survives(earlier: [Period], later: [Period], timetable: Timetable) {
+pub proof fn a_breach_survives(earlier: [Period], later: [Period], timetables: Timetables) {
   require is_history(earlier), is_history(later), continues(earlier, later)
-  claim if report_on(earlier, timetable) returns before
-      and report_on(later, timetable) returns after {
+  claim if report_on(earlier, timetables) returns before
+      and report_on(later, timetables) returns after {
     before.breaches.is_prefix_of(after.breaches)
   }
 
-  breaches_only_grow(later, earlier.size, timetable)
+  breaches_only_grow(later, earlier.size, timetables)
 }
 
-proof fn breaches_only_grow(periods: [Period], count: Int, timetable: Timetable) {
+proof fn breaches_only_grow(periods: [Period], count: Int, timetables: Timetables) {
   require 0 <= count <= periods.size
-  claim breaches_in(periods[..count], timetable).is_prefix_of(breaches_in(periods, timetable))
+  claim breaches_in(periods[..count], timetables).is_prefix_of(breaches_in(periods, timetables))
 
   if count < periods.size {
-    breaches_only_grow(periods[..periods.size - 1], count, timetable)
+    breaches_only_grow(periods[..periods.size - 1], count, timetables)
   }
 }
 
@@ -43,10 +43,10 @@ pub proof fn later_events_keep_breaches(
   events: [Event],
   now: Moment,
   later: Moment,
-  timetable: Timetable,
+  timetables: Timetables,
 ) {
-  spec so_far = breaches_in(outset.periods_after(earlier_than(events, now), now), timetable)
-  spec in_all = breaches_in(outset.periods_after(events, later), timetable)
+  spec so_far = breaches_in(outset.periods_after(earlier_than(events, now), now), timetables)
+  spec in_all = breaches_in(outset.periods_after(events, later), timetables)
 
   require is_in_order(events), every event in events { event.at <= later }
   require outset.opened <= now <= later
@@ -58,7 +58,33 @@ pub proof fn later_events_keep_breaches(
   if events.last() is some(last) and last.at >= now {
     others = before_latest(events)
     looking_back_past(events, last.at, now)
-    later_events_keep_breaches(outset, others, now, last.at, timetable)
+    later_events_keep_breaches(outset, others, now, last.at, timetables)
+  } else {
+    prove earlier_than(events, now) == events
+  }
+}
+
+// Leaving out the later events brings a case to no new rule.
+pub proof fn earlier_events_need_no_more(
+  outset: Outset,
+  events: [Event],
+  now: Moment,
+  later: Moment,
+  timetables: Timetables,
+  schedules: Schedules,
+) {
+  require is_in_order(events)
+  require timetables.are_right_for(outset.periods_after(events, later), schedules, now)
+  decreases events.size
+  claim timetables.are_right_for(
+    outset.periods_after(earlier_than(events, now), now),
+    schedules,
+    now,
+  )
+
+  if events.last() is some(last) and last.at >= now {
+    looking_back_past(events, last.at, now)
+    earlier_events_need_no_more(outset, before_latest(events), now, last.at, timetables, schedules)
   } else {
     prove earlier_than(events, now) == events
   }

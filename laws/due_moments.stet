@@ -1,27 +1,30 @@
-// Compares the due moments of two calls of `assess`, which each have a timetable of their own.
+// Compares the due moments of two calls of `assess`, which each have timetables of their own.
 
 import ../src/history { Period }
 import ../src/history_spec { a_period_has_its_moments_terms }
+import ../src/rule_hours { Schedules, Timetables }
 import ../src/schedule { can_settle, is_open_or_closing, open_time_is_working_time }
-import ../src/stopwatch { Stopwatch, a_delay_begins_in_working_hours, due_after }
-import ../src/timetable { Opening, Timetable, open_time_adds_up }
+import ../src/stopwatch { Stopwatch, due_after }
+import ../src/timetable { Timetable, open_time_adds_up }
 import ./pauses { is_no_later }
 import ./status_changes {
   Course, change_leaves_the_past, is_paused_more, pausing_keeps_behind, same_allowance,
-  statuses_leave_the_watch, time_passes,
+  statuses_leave_the_watch, statuses_need_no_more, time_passes, without_statuses,
 }
 import ./timetables { same_past }
 
-// Whether `due` is the case's due moment as of `now`, on a timetable that's right as far as both.
+// Whether `due` is the case's due moment as of `now`, on timetables that are right as far as both.
 pub spec fn is_due_at(
   course: Course,
   now: Moment,
   due: Moment?,
-  timetable: Timetable,
-  schedule: [Opening],
+  timetables: Timetables,
+  schedules: Schedules,
 ) -> Bool {
-  can_settle(timetable, schedule, now, course.terms().allowed, due)
-    and due_after(course.outset.periods_after(course.events, now), timetable) == due
+  terms = course.terms()
+  timetables.are_right_for(course.periods(now), schedules, now)
+    and can_settle(timetables.of(terms), schedules.of(terms), now, terms.allowed, due)
+    and due_after(course.periods(now), timetables) == due
 }
 
 // Whether nothing but the status changes between two moments.
@@ -31,17 +34,17 @@ pub spec fn only_waits(course: Course, now: Moment, later: Moment) -> Bool {
     and every event in course.events { event.at <= now or event.change is :status(_) }
 }
 
-// Whether the due moment, as of `now`, is no later than this moment of working hours. This looks no
-// further than those.
-spec fn is_due_by(
+// Whether the case has been overdue since this moment, or else it's one of working hours at which
+// there's no time left, if the clock runs from `now` on. This looks no further than those.
+spec fn is_out_of_time_at(
   watch: Stopwatch,
   allowed: Duration?,
   now: Moment,
   moment: Moment,
   timetable: Timetable,
 ) -> Bool {
-  if watch.overdue_since is some(since) { return since <= moment }
-  watch.is_spent_by(allowed, now, moment, timetable)
+  if watch.overdue_since is some(since) { return since == moment }
+  timetable.is_open_or_closing(moment) and watch.is_spent_by(allowed, now, moment, timetable)
 }
 
 pub proof fn slower_is_due_later(
@@ -51,45 +54,52 @@ pub proof fn slower_is_due_later(
   later: Moment,
   due: Moment?,
   slower_due: Moment?,
-  timetable: Timetable,
-  other: Timetable,
-  schedule: [Opening],
+  timetables: Timetables,
+  others: Timetables,
+  schedules: Schedules,
 ) {
   require is_paused_more(usual, slower.until(now), now), only_waits(slower, now, later)
-  require is_due_at(usual, now, due, timetable, schedule)
-  require is_due_at(slower, later, slower_due, other, schedule)
+  require is_due_at(usual, now, due, timetables, schedules)
+  require is_due_at(slower, later, slower_due, others, schedules)
   claim is_no_later(due, slower_due)
 
-  // If the slower were due first, the usual one would be due by then too, on either timetable.
+  // If the slower were due first, the usual one would be due by then too, on either's timetables.
   if slower_due is some(other_due) and not is_no_later(due, other_due) {
-    allowed = usual.terms().allowed
+    terms = usual.terms()
+    (timetable, other, schedule) = (timetables.of(terms), others.of(terms), schedules.of(terms))
     same_allowance(usual, slower.until(now))
-    a_delay_begins_in_working_hours(slower.outset.periods_after(slower.events, later), other)
-    prove other.is_open_or_closing(other_due)
-    prove is_open_or_closing(schedule, other_due)
-    due_is_the_first(slower.watch(later, other), allowed, later, other_due, other)
-    waiting_never_brings_due_closer(slower, now, later, other_due, other)
-    pausing_keeps_behind(usual, slower.until(now), now, other)
-    prove is_due_by(usual.watch(now, other), allowed, now, other_due, other)
+    waiting_never_brings_due_closer(slower, now, later, other_due, others)
+    prove is_out_of_time_at(slower.watch(later, others), terms.allowed, later, other_due, other)
+    pausing_keeps_behind(usual, slower.until(now), now, others)
+    same_rules(usual, slower, now, later, others, schedules)
     a_period_has_its_moments_terms(usual.outset, usual.events, now, now)
-    same_past(usual.outset.periods_after(usual.events, now), timetable, other, schedule, now)
-    open_time_is_working_time(timetable, schedule, now, other_due)
-    open_time_is_working_time(other, schedule, now, other_due)
-    prove timetable.is_open_or_closing(other_due)
-    due_is_the_first(usual.watch(now, timetable), allowed, now, other_due, timetable)
+    same_past(usual.periods(now), timetables, others, schedules, now)
+    if usual.watch(now, others).overdue_since is none {
+      prove is_out_of_time_at(usual.watch(now, others), terms.allowed, now, other_due, other)
+      prove is_open_or_closing(schedule, other_due)
+      open_time_is_working_time(timetable, schedule, now, other_due)
+      open_time_is_working_time(other, schedule, now, other_due)
+      prove timetable.is_open_or_closing(other_due)
+    }
   }
 }
 
-proof fn due_is_the_first(
-  watch: Stopwatch,
-  allowed: Duration?,
+proof fn same_rules(
+  usual: Course,
+  slower: Course,
   now: Moment,
-  moment: Moment,
-  timetable: Timetable,
+  later: Moment,
+  timetables: Timetables,
+  schedules: Schedules,
 ) {
-  require timetable.is_open_or_closing(moment)
-  claim is_no_later(watch.due(allowed, now, timetable), moment)
-    == is_due_by(watch, allowed, now, moment, timetable)
+  require is_paused_more(usual, slower.until(now), now), only_waits(slower, now, later)
+  require timetables.are_right_for(slower.periods(later), schedules, later)
+  claim timetables.are_right_for(usual.periods(now), schedules, now)
+
+  plain = Course { ..usual, events: without_statuses(usual.events) }
+  prove without_statuses(slower.until(now).events) == without_statuses(slower.events)
+  statuses_need_no_more(usual, plain, now, now, timetables, schedules, now)
+  statuses_need_no_more(slower, plain, later, now, timetables, schedules, now)
 }
 
 proof fn waiting_never_brings_due_closer(
@@ -97,36 +107,38 @@ proof fn waiting_never_brings_due_closer(
   now: Moment,
   later: Moment,
   moment: Moment,
-  timetable: Timetable,
+  timetables: Timetables,
 ) {
   spec allowed = course.terms().allowed
+  spec timetable = timetables.of(course.terms())
 
   require only_waits(course, now, later)
   decreases course.events.size
 
   claim course.until(now).terms().allowed == allowed
-  claim if is_due_by(course.watch(later, timetable), allowed, later, moment, timetable) {
-    is_due_by(course.until(now).watch(now, timetable), allowed, now, moment, timetable)
+  claim course.until(now).terms().rule_index == course.terms().rule_index
+  claim if is_out_of_time_at(course.watch(later, timetables), allowed, later, moment, timetable) {
+    is_out_of_time_at(course.until(now).watch(now, timetables), allowed, now, moment, timetable)
   }
 
   from = max(course.latest(), now)
-  time_passes(course, from, later, timetable)
-  due_by_before_a_period(
-    course.watch(from, timetable),
+  time_passes(course, from, later, timetables)
+  out_of_time_before_a_period(
+    course.watch(from, timetables),
     Period { from, to: later, terms: course.terms() },
     moment,
     timetable,
   )
   if from > now {
     change_leaves_the_past(course, from)
-    statuses_leave_the_watch(course, from, timetable)
-    waiting_never_brings_due_closer(course.before(from), now, from, moment, timetable)
+    statuses_leave_the_watch(course, from, timetables)
+    waiting_never_brings_due_closer(course.before(from), now, from, moment, timetables)
   } else {
     prove course.until(now).events == course.events
   }
 }
 
-proof fn due_by_before_a_period(
+proof fn out_of_time_before_a_period(
   watch: Stopwatch,
   period: Period,
   moment: Moment,
@@ -136,8 +148,14 @@ proof fn due_by_before_a_period(
 
   require watch.under(period.terms) == watch
 
-  claim if is_due_by(watch.through(period, timetable), allowed, period.to, moment, timetable) {
-    is_due_by(watch, allowed, period.from, moment, timetable)
+  claim if is_out_of_time_at(
+    watch.through(period, timetable),
+    allowed,
+    period.to,
+    moment,
+    timetable,
+  ) {
+    is_out_of_time_at(watch, allowed, period.from, moment, timetable)
   }
 
   if period.to <= moment { open_time_adds_up(timetable, period.from, period.to, moment) }

@@ -1,7 +1,8 @@
-// Why a pause never brings the due moment closer, for periods on one timetable.
+// Why a pause never brings the due moment closer, for periods on the same timetables.
 
 import ../src/history { Period, is_history }
 import ../src/report { report_on }
+import ../src/rule_hours { Timetables }
 import ../src/stopwatch { Stopwatch, due_after, watch_after }
 import ../src/timetable { Timetable, open_time_adds_up }
 
@@ -20,6 +21,7 @@ spec fn pauses_more(periods: [Period], slower: [Period]) -> Bool {
 spec fn may_pause(period: Period, slower: Period) -> Bool {
   slower.from == period.from
     and slower.to == period.to
+    and slower.terms.rule_index == period.terms.rule_index
     and slower.terms.allowed == period.terms.allowed
     and slower.terms.restarts == period.terms.restarts
     and (slower.terms.is_paused or not period.terms.is_paused)
@@ -28,22 +30,22 @@ spec fn may_pause(period: Period, slower: Period) -> Bool {
 pub proof fn pausing_never_brings_due_closer(
   periods: [Period],
   slower: [Period],
-  timetable: Timetable,
+  timetables: Timetables,
 ) {
   require is_history(periods), is_history(slower), pauses_more(periods, slower)
-  claim if report_on(periods, timetable) returns usual
-      and report_on(slower, timetable) returns paused {
+  claim if report_on(periods, timetables) returns usual
+      and report_on(slower, timetables) returns paused {
     is_no_later(usual.due, paused.due)
   }
 
   last = periods[periods.size - 1]
-  always_behind(periods, slower, timetable)
+  always_behind(periods, slower, timetables)
   behind_is_due_later(
-    watch_after(periods, timetable),
-    watch_after(slower, timetable),
+    watch_after(periods, timetables),
+    watch_after(slower, timetables),
     last.terms.allowed,
     last.to,
-    timetable,
+    timetables.of(last.terms),
   )
 }
 
@@ -56,22 +58,22 @@ pub spec fn is_behind(watch: Stopwatch, slower: Stopwatch, now: Moment) -> Bool 
     and (slower.overdue_since is none or watch.overdue_since is not none)
 }
 
-proof fn always_behind(periods: [Period], slower: [Period], timetable: Timetable) {
+proof fn always_behind(periods: [Period], slower: [Period], timetables: Timetables) {
   require is_history(periods), pauses_more(periods, slower)
   claim is_behind(
-    watch_after(periods, timetable),
-    watch_after(slower, timetable),
+    watch_after(periods, timetables),
+    watch_after(slower, timetables),
     periods[periods.size - 1].to,
   )
 
   last = periods.size - 1
-  if last > 0 { always_behind(periods[..last], slower[..last], timetable) }
+  if last > 0 { always_behind(periods[..last], slower[..last], timetables) }
   stays_behind(
-    watch_after(periods[..last], timetable),
-    watch_after(slower[..last], timetable),
+    watch_after(periods[..last], timetables),
+    watch_after(slower[..last], timetables),
     periods[last],
     slower[last],
-    timetable,
+    timetables.of(periods[last].terms),
   )
 }
 
@@ -103,12 +105,12 @@ pub proof fn a_cut_changes_nothing(
   periods: [Period],
   index: Int,
   at: Moment,
-  timetable: Timetable,
+  timetables: Timetables,
 ) {
   require 0 <= index < periods.size, periods[index].from <= at <= periods[index].to
-  claim due_after(cut_at(periods, index, at), timetable) == due_after(periods, timetable)
+  claim due_after(cut_at(periods, index, at), timetables) == due_after(periods, timetables)
 
-  same_watch_after_cut(periods, index, at, timetable)
+  same_watch_after_cut(periods, index, at, timetables)
 }
 
 spec fn cut_at(periods: [Period], index: Int, at: Moment) -> [Period] {
@@ -118,15 +120,20 @@ spec fn cut_at(periods: [Period], index: Int, at: Moment) -> [Period] {
   periods[..index] + halves + periods[index + 1..]
 }
 
-proof fn same_watch_after_cut(periods: [Period], index: Int, at: Moment, timetable: Timetable) {
+proof fn same_watch_after_cut(periods: [Period], index: Int, at: Moment, timetables: Timetables) {
   require 0 <= index < periods.size, periods[index].from <= at <= periods[index].to
-  claim watch_after(cut_at(periods, index, at), timetable) == watch_after(periods, timetable)
+  claim watch_after(cut_at(periods, index, at), timetables) == watch_after(periods, timetables)
 
   last = periods.size - 1
   if index < last {
-    same_watch_after_cut(periods[..last], index, at, timetable)
+    same_watch_after_cut(periods[..last], index, at, timetables)
   } else {
-    halves_make_a_whole(watch_after(periods[..last], timetable), periods[last], at, timetable)
+    halves_make_a_whole(
+      watch_after(periods[..last], timetables),
+      periods[last],
+      at,
+      timetables.of(periods[last].terms),
+    )
   }
 }
 

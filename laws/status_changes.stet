@@ -7,8 +7,8 @@ import ../src/event_order {
 }
 import ../src/history { Case, Event, Period, Terms }
 import ../src/history_spec { Outset, extended_at }
+import ../src/rule_hours { Schedules, Timetables }
 import ../src/stopwatch { Stopwatch, watch_after }
-import ../src/timetable { Timetable }
 import ./pauses { halves_make_a_whole, is_behind, stays_behind }
 
 // A case as far as it has got.
@@ -20,8 +20,10 @@ pub spec fn Course.is_up_to(self, now: Moment) -> Bool {
     and every event in @events { @outset.opened <= event.at <= now }
 }
 
-pub spec fn Course.watch(self, now: Moment, timetable: Timetable) -> Stopwatch {
-  watch_after(@outset.periods_after(@events, now), timetable)
+pub spec fn Course.periods(self, now: Moment) -> [Period] { @outset.periods_after(@events, now) }
+
+pub spec fn Course.watch(self, now: Moment, timetables: Timetables) -> Stopwatch {
+  watch_after(@periods(now), timetables)
 }
 
 pub spec fn Course.terms(self) -> Terms { @outset.terms_after(@events) }
@@ -47,7 +49,7 @@ pub spec fn without_statuses(events: [Event]) -> [Event] {
 pub spec fn is_paused_more(usual: Course, slower: Course, now: Moment) -> Bool {
   usual.is_up_to(now)
     and slower.is_up_to(now)
-    and slower.outset == Outset { ..usual.outset, status: slower.outset.status }
+    and identical(slower.outset, Outset { ..usual.outset, status: slower.outset.status })
     and without_statuses(slower.events) == without_statuses(usual.events)
     and every moment: Moment {
       if usual.outset.opened <= moment < now and usual.is_paused_at(moment) {
@@ -62,11 +64,11 @@ pub proof fn pausing_keeps_behind(
   usual: Course,
   slower: Course,
   now: Moment,
-  timetable: Timetable,
+  timetables: Timetables,
 ) {
   require is_paused_more(usual, slower, now)
   decreases (usual.events.size + slower.events.size, now.micros() - usual.outset.opened.micros())
-  claim is_behind(usual.watch(now, timetable), slower.watch(now, timetable), now)
+  claim is_behind(usual.watch(now, timetables), slower.watch(now, timetables), now)
 
   same_allowance(usual, slower)
   from = max(usual.latest(), slower.latest())
@@ -76,23 +78,23 @@ pub proof fn pausing_keeps_behind(
   )
   if from < now {
     back_to_latest(usual, slower, now)
-    pausing_keeps_behind(usual, slower, from, timetable)
+    pausing_keeps_behind(usual, slower, from, timetables)
 
     // Both then go through the same time, in which neither has an event.
-    time_passes(usual, from, now, timetable)
-    time_passes(slower, from, now, timetable)
+    time_passes(usual, from, now, timetables)
+    time_passes(slower, from, now, timetables)
     stays_behind(
-      usual.watch(from, timetable),
-      slower.watch(from, timetable),
+      usual.watch(from, timetables),
+      slower.watch(from, timetables),
       period,
       paused,
-      timetable,
+      timetables.of(usual.terms()),
     )
   } else if usual.events.size + slower.events.size > 0 {
     back_past_a_change(usual, slower, now)
-    change_comes_into_force(usual, now, timetable)
-    change_comes_into_force(slower, now, timetable)
-    pausing_keeps_behind(usual.before(now), slower.before(now), now, timetable)
+    change_comes_into_force(usual, now, timetables)
+    change_comes_into_force(slower, now, timetables)
+    pausing_keeps_behind(usual.before(now), slower.before(now), now, timetables)
   }
 }
 
@@ -134,30 +136,36 @@ pub proof fn change_leaves_the_past(course: Course, now: Moment) {
   statuses_leave_the_past(course.events, now)
 }
 
-proof fn change_comes_into_force(course: Course, now: Moment, timetable: Timetable) {
+proof fn change_comes_into_force(course: Course, now: Moment, timetables: Timetables) {
   require course.is_up_to(now)
-  claim course.watch(now, timetable)
-    == course.before(now).watch(now, timetable).under(course.terms())
+  claim course.watch(now, timetables)
+    == course.before(now).watch(now, timetables).under(course.terms())
 
   if course.events.last()?.at != now { prove course.before(now).events == course.events }
 }
 
-pub proof fn time_passes(course: Course, from: Moment, to: Moment, timetable: Timetable) {
+pub proof fn time_passes(course: Course, from: Moment, to: Moment, timetables: Timetables) {
   require course.latest() <= from <= to
-  claim course.watch(to, timetable)
-    == course.watch(from, timetable).through(Period { from, to, terms: course.terms() }, timetable)
+  claim course.watch(to, timetables) == course.watch(from, timetables)
+    .through(Period { from, to, terms: course.terms() }, timetables.of(course.terms()))
 
   periods = course.outset.periods_after(course.events, to)
   count = periods.size - 1
   prove course.outset.periods_after(course.events, from)[..count] == periods[..count]
-  halves_make_a_whole(watch_after(periods[..count], timetable), periods[count], from, timetable)
+  halves_make_a_whole(
+    watch_after(periods[..count], timetables),
+    periods[count],
+    from,
+    timetables.of(course.terms()),
+  )
 }
 
-pub proof fn statuses_leave_the_watch(course: Course, now: Moment, timetable: Timetable) {
+pub proof fn statuses_leave_the_watch(course: Course, now: Moment, timetables: Timetables) {
   require course.is_up_to(now)
   require every event in course.events { event.at < now or event.change is :status(_) }
-  claim course.watch(now, timetable) == course.before(now).watch(now, timetable)
+  claim course.watch(now, timetables) == course.before(now).watch(now, timetables)
   claim course.terms().allowed == course.before(now).terms().allowed
+  claim course.terms().rule_index == course.before(now).terms().rule_index
 
   change_leaves_the_past(course, now)
   filter_all(without_statuses(course.events), event => event.at < now)
@@ -178,10 +186,11 @@ proof fn statuses_leave_the_past(events: [Event], now: Moment) {
 }
 
 pub proof fn same_allowance(one: Course, other: Course) {
-  require other.outset == Outset { ..one.outset, status: other.outset.status }
+  require identical(other.outset, Outset { ..one.outset, status: other.outset.status })
   require is_in_order(one.events), is_in_order(other.events)
   require without_statuses(one.events) == without_statuses(other.events)
   claim one.terms().allowed == other.terms().allowed
+  claim one.terms().rule_index == other.terms().rule_index
   claim one.terms().restarts == other.terms().restarts
 
   statuses_leave_the_allowance(one.outset, one.outset, one.events)
@@ -191,7 +200,7 @@ pub proof fn same_allowance(one: Course, other: Course) {
 proof fn statuses_leave_the_allowance(outset: Outset, other: Outset, events: [Event]) {
   spec kept = without_statuses(events)
 
-  require outset.rules == other.rules, outset.facts == other.facts, is_in_order(events)
+  require identical(outset.rules, other.rules), outset.facts == other.facts, is_in_order(events)
   decreases events.size
 
   claim outset.rule_after(events) == other.rule_after(kept)
@@ -213,8 +222,54 @@ proof fn statuses_leave_the_allowance(outset: Outset, other: Outset, events: [Ev
   }
 }
 
+// A case comes to the same rules whatever its statuses, so it needs the same timetables.
+pub proof fn statuses_need_no_more(
+  course: Course,
+  plain: Course,
+  now: Moment,
+  later: Moment,
+  timetables: Timetables,
+  schedules: Schedules,
+  end: Moment,
+) {
+  require identical(plain.outset, Outset { ..course.outset, status: plain.outset.status })
+  require is_in_order(course.events), plain.events == without_statuses(course.events)
+  decreases course.events.size
+  claim timetables.are_right_for(course.periods(now), schedules, end)
+    == timetables.are_right_for(plain.periods(later), schedules, end)
+
+  statuses_leave_the_allowance(course.outset, plain.outset, course.events)
+  if course.events.last() is some(last) {
+    statuses_leave_the_past(course.events, last.at)
+    prove is_in_order(plain.events) and every event in plain.events { event.at <= last.at }
+    if plain.events.last()?.at == last.at {
+      statuses_need_no_more(
+        course.before(last.at),
+        plain.before(last.at),
+        last.at,
+        last.at,
+        timetables,
+        schedules,
+        end,
+      )
+    } else {
+      prove every event in plain.events { event.at < last.at }
+      prove earlier_than(plain.events, last.at) == plain.events
+      statuses_need_no_more(
+        course.before(last.at),
+        plain,
+        last.at,
+        later,
+        timetables,
+        schedules,
+        end,
+      )
+    }
+  }
+}
+
 proof fn statuses_leave_the_rule(outset: Outset, other: Outset, events: [Event]) {
-  require outset.rules == other.rules, outset.facts == other.facts
+  require identical(outset.rules, other.rules), outset.facts == other.facts
   claim outset.first_fit_after(events) == other.first_fit_after(without_statuses(events))
 
   prove every name: Text {

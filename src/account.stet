@@ -1,6 +1,7 @@
 // The account of where a case's time went.
 
 import ./history { Period, Terms, is_history }
+import ./rule_hours { Timetables }
 import ./timetable { Timetable, covers, length }
 
 // Time in a status that stops the rule's clock is paused, whether or not the calendar is open.
@@ -12,17 +13,18 @@ pub data Stretch { from: Moment, to: Moment, kind: Kind, status: Text, rule: Tex
 
 pub data Totals { counted: Duration = 0s, paused: Duration = 0s, closed: Duration = 0s }
 
-// Cuts the periods wherever the calendar opens or closes while the clock is running.
-pub fn stretches_of(periods: [Period], timetable: Timetable) -> List<Stretch> {
+// Cuts the periods wherever their rule's calendar opens or closes while the clock is running.
+pub fn stretches_of(periods: [Period], timetables: Timetables) -> List<Stretch> {
   proved require is_history(periods)
   claim fills(result, periods[0].from, periods[periods.size - 1].to)
   claim every stretch in result {
-    any period in periods { is_part_of(stretch, period, timetable) }
+    any period in periods { is_part_of(stretch, period, timetables.of(period.terms)) }
   }
 
-  claim time_in(result, :counted) == periods.sum(period => chargeable(period, timetable))
+  claim time_in(result, :counted)
+    == periods.sum(period => chargeable(period, timetables.of(period.terms)))
   claim every restarts: Int {
-    counted_since(result, restarts) == chargeable_since(periods, restarts, timetable)
+    counted_since(result, restarts) == chargeable_since(periods, restarts, timetables)
   }
 
   var stretches = List<Stretch>()
@@ -33,7 +35,7 @@ pub fn stretches_of(periods: [Period], timetable: Timetable) -> List<Stretch> {
       if index == 0 { periods[0].from } else { periods[index - 1].to },
     )
 
-    stretches.append(cut(period, timetable))
+    stretches.append(cut(period, timetables.of(period.terms)))
   }
 
   stretches
@@ -123,8 +125,12 @@ pub spec fn counted_since(stretches: [Stretch], restarts: Int) -> Int {
   })
 }
 
-pub spec fn chargeable_since(periods: [Period], restarts: Int, timetable: Timetable) -> Int {
-  periods.sum(each => if each.terms.restarts == restarts { chargeable(each, timetable) } else { 0 })
+pub spec fn chargeable_since(periods: [Period], restarts: Int, timetables: Timetables) -> Int {
+  periods.sum(each => if each.terms.restarts == restarts {
+    chargeable(each, timetables.of(each.terms))
+  } else {
+    0
+  })
 }
 
 // Whether the stretches run from one moment to another, with no gap or overlap.

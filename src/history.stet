@@ -27,11 +27,13 @@ pub HistoryError is Shown {
 }
 
 // What's in force between two changes. `allowed` includes extensions, and is none if the rule has
-// no deadline. `restarts` counts the times that the clock has gone back to zero.
+// no deadline. `restarts` counts the times that the clock has gone back to zero. `rule_index` is
+// the rule's position in the table.
 pub data Terms {
   status: Text,
   is_paused: Bool,
   rule: Text,
+  rule_index: Size,
   fits_no_rule: Bool = false,
   allowed: Duration?,
   restarts: Int,
@@ -56,11 +58,10 @@ pub fn periods_of(case: Case, rules: [Rule], pausing: [Text], now: Moment) -> Li
 
   claim if succeeds {
     every period in result {
-      any rule in rules {
-        period.terms.rule == rule.name
-          and period.terms.is_paused
-            == (pausing.has(period.terms.status) and not rule.runs_through.has(period.terms.status))
-      }
+      rules.get(period.terms.rule_index) is some(rule)
+        and period.terms.rule == rule.name
+        and period.terms.is_paused
+          == (pausing.has(period.terms.status) and not rule.runs_through.has(period.terms.status))
     }
   }
 
@@ -133,7 +134,7 @@ type Standing {
 
 fn Standing.new(case: Case, rules: [Rule], outset: ProofOnly<Outset>) -> Standing
     fails HistoryError {
-  proved require outset == Outset(case, rules, outset.pausing)
+  proved require identical(outset, Outset(case, rules, outset.pausing))
   claim if succeeds { result.follows_from(outset, []) }
   claim fails == (outset.rule_after([]) is none)
 
@@ -151,7 +152,7 @@ fn Standing.apply(
   outset: ProofOnly<Outset>,
   earlier: ProofOnly<List<Event>>,
 ) fails HistoryError {
-  proved require outset.rules == rules and @follows_from(outset, earlier)
+  proved require identical(outset.rules, rules) and @follows_from(outset, earlier)
   proved require events.size > 0 and before_latest(earlier + events) == earlier
   proved require every event in events { event.at == events[0].at }
   claim if succeeds { @follows_from(outset, earlier + events) }
@@ -229,6 +230,7 @@ fn Standing.terms(self, rules: [Rule], pausing: [Text]) -> Terms {
     status: @status,
     is_paused: pausing.has(@status) and not rules[@rule].runs_through.has(@status),
     rule: rules[@rule].name,
+    rule_index: @rule,
     fits_no_rule: @fits_no_rule,
     allowed: rules[@rule].allowed.map(time => time + @extended),
     restarts: @restarts,

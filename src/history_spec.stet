@@ -42,6 +42,7 @@ pub spec fn Outset.terms_after(self, events: [Event]) -> Terms {
     is_paused: @pausing.has(@status_after(events))
       and not rule.runs_through.has(@status_after(events)),
     rule: rule.name,
+    rule_index: @rule_after(events) else 0,
     fits_no_rule: @first_fit_after(events) is none,
     allowed: rule.allowed.map(time => time + as_duration(@extended_after(events))),
     restarts: min(@restarts_after(events), Int.max_value()),

@@ -1,4 +1,4 @@
-// What a report has to say, written for claims in terms of the case's events and the calendar.
+// What a report has to say, written for claims in terms of the case's events and the calendars.
 
 part of deadlines
 
@@ -7,16 +7,21 @@ import ./event_order { by_time, happened, looking_back }
 import ./history { Period, Terms }
 import ./history_spec { Outset, a_period_has_its_moments_terms, some_time_is_allowed }
 import ./report { is_rightly_due, is_rightly_overdue }
+import ./rule_hours { Schedules, Timetables }
 import ./schedule {
-  can_settle, enough_reaches_now, is_all_of, is_enough_of, is_next_working_moment, is_open,
-  is_open_or_closing, is_right_until, is_start_of, open_time_is_working_time, right_until_used_up,
-  working_time,
+  can_settle, is_all_of, is_enough_of, is_next_working_moment, is_open, is_open_or_closing,
+  is_right_until, is_start_of, open_time_is_working_time, right_until_used_up, working_time,
 }
 import ./stopwatch { breaches_in, due_after }
 import ./timetable { Opening, Timetable, open_time_to_the_end }
 
-internal spec fn Policy.schedule(self, case: Case) -> [Opening] {
-  calendars.schedule_of(@calendar, case.opened)
+internal spec fn Policy.schedules(self, case: Case) -> Schedules {
+  Schedules { rules: @rules, usual: @calendar, from: case.opened }
+}
+
+// The working hours of the rule that the case has at this moment, after any change made then.
+spec fn Policy.schedule_at(self, case: Case, moment: Moment) -> [Opening] {
+  @schedules(case).of(@terms_at(case, moment))
 }
 
 internal spec fn Policy.outset(self, case: Case) -> Outset { Outset(case, @rules, @pausing) }
@@ -38,8 +43,8 @@ spec fn Policy.has_right_terms(self, case: Case, now: Moment, answer: Report) ->
     and answer.is_paused == terms.is_paused
 }
 
-// Each moment is labeled by the events before it, and is counted just if the clock ran and the team
-// was open.
+// Each moment is labeled by the events before it, and is counted just if the clock ran and its rule
+// was in working hours.
 spec fn Policy.has_right_account(self, case: Case, answer: Report) -> Bool {
   answer.used.micros() == counted_since(answer.stretches, answer.restarts)
     and every stretch in answer.stretches {
@@ -53,7 +58,7 @@ spec fn Policy.describes(self, case: Case, moment: Moment, stretch: Stretch) -> 
   terms = @terms_at(case, moment)
   kind = if terms.is_paused {
     Kind.paused
-  } else if is_open(@schedule(case), moment) {
+  } else if is_open(@schedule_at(case, moment), moment) {
     Kind.counted
   } else {
     Kind.closed
@@ -68,7 +73,7 @@ spec fn Policy.describes(self, case: Case, moment: Moment, stretch: Stretch) -> 
 spec fn Policy.has_right_due(self, case: Case, now: Moment, answer: Report) -> Bool {
   allowed = answer.allowed else return answer.due is none and not answer.is_overdue
   left = allowed.micros() - answer.used.micros()
-  openings = @schedule(case)
+  openings = @schedule_at(case, now)
   if answer.is_overdue {
     left <= 0 and answer.due is some(due) and due < now and answer.breaches.last()?.due == due
   } else if left <= 0 {
@@ -85,40 +90,44 @@ spec fn Policy.has_right_due(self, case: Case, now: Moment, answer: Report) -> B
 spec fn Policy.is_fair(self, case: Case, now: Moment, breach: Breach) -> Bool {
   terms = @terms_at(case, breach.due)
   breach.due < now
-    and is_open_or_closing(@schedule(case), breach.due)
+    and is_open_or_closing(@schedule_at(case, breach.due), breach.due)
     and not terms.is_paused
     and terms.allowed is not none
     and breach.rule == terms.rule
 }
 
-// On a timetable that has enough of the calendar, the breaches and the due moment are the
+// On timetables that have enough of each calendar, the breaches and the due moment are the
 // stopwatch's, and the case is overdue just if it should be.
 spec fn Policy.is_timed_on(
   self,
   case: Case,
   now: Moment,
-  timetable: Timetable,
+  timetables: Timetables,
   answer: Report,
 ) -> Bool {
-  can_settle(timetable, @schedule(case), now, answer.allowed, answer.due)
-    and answer.breaches == breaches_in(@periods(case, now), timetable)
-    and answer.due == due_after(@periods(case, now), timetable)
-    and is_rightly_overdue(answer, @periods(case, now), timetable)
+  present = timetables.of(@terms_at(case, now))
+  timetables.are_right_for(@periods(case, now), @schedules(case), now)
+    and can_settle(present, @schedule_at(case, now), now, answer.allowed, answer.due)
+    and answer.breaches == breaches_in(@periods(case, now), timetables)
+    and answer.due == due_after(@periods(case, now), timetables)
+    and is_rightly_overdue(answer, @periods(case, now), timetables)
 }
 
-// These carry what's proved of one call's periods and timetable over to the definitions above.
+// These carry what's proved of one call's periods and timetables over to the definitions above.
 
 proof fn account_is_right(
   policy: Policy,
   case: Case,
   now: Moment,
-  timetable: Timetable,
+  timetables: Timetables,
   answer: Report,
 ) {
-  require is_right_until(timetable, policy.schedule(case), now)
+  require timetables.are_right_for(policy.periods(case, now), policy.schedules(case), now)
   require answer.used.micros() == counted_since(answer.stretches, answer.restarts)
   require every stretch in answer.stretches {
-    any period in policy.periods(case, now) { is_part_of(stretch, period, timetable) }
+    any period in policy.periods(case, now) {
+      is_part_of(stretch, period, timetables.of(period.terms))
+    }
   }
 
   claim policy.has_right_account(case, answer)
@@ -126,14 +135,14 @@ proof fn account_is_right(
   periods_have_their_terms(policy, case, now)
 }
 
-proof fn breaches_are_fair(policy: Policy, case: Case, now: Moment, timetable: Timetable) {
-  require is_right_until(timetable, policy.schedule(case), now)
-  claim every breach in breaches_in(policy.periods(case, now), timetable) {
+proof fn breaches_are_fair(policy: Policy, case: Case, now: Moment, timetables: Timetables) {
+  require timetables.are_right_for(policy.periods(case, now), policy.schedules(case), now)
+  claim every breach in breaches_in(policy.periods(case, now), timetables) {
     policy.is_fair(case, now, breach)
   }
 
   periods_have_their_terms(policy, case, now)
-  stopwatch.a_breach_is_in_a_running_period(policy.periods(case, now), timetable)
+  stopwatch.a_breach_is_in_a_running_period(policy.periods(case, now), timetables)
 }
 
 proof fn periods_have_their_terms(policy: Policy, case: Case, now: Moment) {
@@ -155,7 +164,7 @@ proof fn due_is_right(
   timetable: Timetable,
   answer: Report,
 ) {
-  spec openings = policy.schedule(case)
+  spec openings = policy.schedule_at(case, now)
 
   require is_enough_of(timetable, openings, now, answer.allowed else 1us)
   require is_right_until(timetable, openings, now), rule_table.is_some_time(answer.allowed)

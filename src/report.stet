@@ -5,6 +5,7 @@ import ./account {
   time_in, totals_of,
 }
 import ./history { Period, Terms, is_history }
+import ./rule_hours { Timetables }
 import ./stopwatch { Breach, breaches_in, due_after, watch_after }
 import ./timetable { Timetable }
 
@@ -37,7 +38,7 @@ pub data Report {
 }
 
 // Reports on a case as it is at the end of its last period.
-pub fn report_on(periods: [Period], timetable: Timetable) -> Report {
+pub fn report_on(periods: [Period], timetables: Timetables) -> Report {
   spec last = periods[periods.size - 1]
 
   proved require is_history(periods)
@@ -48,26 +49,27 @@ pub fn report_on(periods: [Period], timetable: Timetable) -> Report {
     and result.is_paused == last.terms.is_paused
     and result.allowed == last.terms.allowed
     and result.used.micros() == counted_since(result.stretches, result.restarts)
-    and is_rightly_due(result, last.to, timetable)
-    and result.breaches == breaches_in(periods, timetable)
-    and result.due == due_after(periods, timetable)
+    and is_rightly_due(result, last.to, timetables.of(last.terms))
+    and result.breaches == breaches_in(periods, timetables)
+    and result.due == due_after(periods, timetables)
 
-  claim is_rightly_overdue(result, periods, timetable)
+  claim is_rightly_overdue(result, periods, timetables)
 
   // All the open time in which the clock ran is counted, and no other time is.
-  claim result.totals.counted.micros() == periods.sum(period => chargeable(period, timetable))
+  claim result.totals.counted.micros()
+    == periods.sum(period => chargeable(period, timetables.of(period.terms)))
   claim every stretch in result.stretches {
-    any period in periods { is_part_of(stretch, period, timetable) }
+    any period in periods { is_part_of(stretch, period, timetables.of(period.terms)) }
   }
 
-  proof overdue_means_breached(periods, timetable)
-  proof used_is_what_was_charged(periods, timetable)
-  proof overdue_means_late(periods, timetable)
+  proof overdue_means_breached(periods, timetables)
+  proof used_is_what_was_charged(periods, timetables)
+  proof overdue_means_late(periods, timetables)
 
   Period { to: now, terms, .. } = periods[periods.size - 1]
-  (watch, breaches) = stopwatch.run(periods, timetable)
-  due = watch.due(terms.allowed, now, timetable)
-  stretches = stretches_of(periods, timetable)
+  (watch, breaches) = stopwatch.run(periods, timetables)
+  due = watch.due(terms.allowed, now, timetables.of(terms))
+  stretches = stretches_of(periods, timetables)
   Report {
     rule: terms.rule,
     fits_no_rule: terms.fits_no_rule,
@@ -105,100 +107,100 @@ pub spec fn is_rightly_due(report: Report, now: Moment, timetable: Timetable) ->
   }
 }
 
-pub spec fn is_rightly_overdue(report: Report, periods: [Period], timetable: Timetable) -> Bool {
-  is_start_of_delay(if report.is_overdue { report.due } else { none }, periods, timetable)
+pub spec fn is_rightly_overdue(report: Report, periods: [Period], timetables: Timetables) -> Bool {
+  is_start_of_delay(if report.is_overdue { report.due } else { none }, periods, timetables)
 }
 
 // Whether `since` is in the first period that the case has been late since, or is none if there's
 // no such period. So a delay is never missed, and never begins again while it lasts.
-spec fn is_start_of_delay(since: Moment?, periods: [Period], timetable: Timetable) -> Bool {
+spec fn is_start_of_delay(since: Moment?, periods: [Period], timetables: Timetables) -> Bool {
   due = since
-    else return every start in 0..periods.size { not is_late_since(periods, start, timetable) }
+    else return every start in 0..periods.size { not is_late_since(periods, start, timetables) }
   (any start in 0..periods.size {
-    is_late_since(periods, start, timetable) and periods[start].from <= due
+    is_late_since(periods, start, timetables) and periods[start].from <= due
   })
     and every start in 0..periods.size {
-      if is_late_since(periods, start, timetable) { due < periods[start].to }
+      if is_late_since(periods, start, timetables) { due < periods[start].to }
     }
 }
 
 // Whether the clock ran on with no time left in this period's working hours, and no change since
 // has left any.
-spec fn is_late_since(periods: [Period], start: Int, timetable: Timetable) -> Bool {
+spec fn is_late_since(periods: [Period], start: Int, timetables: Timetables) -> Bool {
   0 <= start < periods.size
-    and runs_late(periods[..start], periods[start], timetable)
+    and runs_late(periods[..start], periods[start], timetables)
     and every later in start + 1..periods.size {
-      time_left(periods[..later], periods[later].terms, timetable) is some(left) and left <= 0
+      time_left(periods[..later], periods[later].terms, timetables) is some(left) and left <= 0
     }
 }
 
-spec fn runs_late(earlier: [Period], period: Period, timetable: Timetable) -> Bool {
+spec fn runs_late(earlier: [Period], period: Period, timetables: Timetables) -> Bool {
   not period.terms.is_paused
-    and time_left(earlier, period.terms, timetable) is some(left)
+    and time_left(earlier, period.terms, timetables) is some(left)
     and any moment: Moment {
       period.from <= moment < period.to
-        and timetable.is_open_or_closing(moment)
-        and left <= timetable.open_time(period.from, moment)
+        and timetables.of(period.terms).is_open_or_closing(moment)
+        and left <= timetables.of(period.terms).open_time(period.from, moment)
     }
 }
 
 // The microseconds that a case has left when these terms come into force, if it has a deadline.
-spec fn time_left(earlier: [Period], terms: Terms, timetable: Timetable) -> Int? {
+spec fn time_left(earlier: [Period], terms: Terms, timetables: Timetables) -> Int? {
   allowed = try terms.allowed
-  allowed.micros() - chargeable_since(earlier, terms.restarts, timetable)
+  allowed.micros() - chargeable_since(earlier, terms.restarts, timetables)
 }
 
-proof fn overdue_means_late(periods: [Period], timetable: Timetable) {
+proof fn overdue_means_late(periods: [Period], timetables: Timetables) {
   spec earlier = periods[..periods.size - 1]
   spec last = periods[periods.size - 1]
 
   require is_history(periods)
 
-  claim is_start_of_delay(watch_after(periods, timetable).overdue_since, periods, timetable)
+  claim is_start_of_delay(watch_after(periods, timetables).overdue_since, periods, timetables)
 
   if periods.size > 1 {
-    overdue_means_late(earlier, timetable)
-    used_is_what_was_charged(earlier, timetable)
-    overdue_means_breached(earlier, timetable)
+    overdue_means_late(earlier, timetables)
+    used_is_what_was_charged(earlier, timetables)
+    overdue_means_breached(earlier, timetables)
   }
 
-  entered = watch_after(earlier, timetable).under(last.terms)
-  prove entered.used.micros() == chargeable_since(earlier, last.terms.restarts, timetable)
+  entered = watch_after(earlier, timetables).under(last.terms)
+  prove entered.used.micros() == chargeable_since(earlier, last.terms.restarts, timetables)
 
   // An earlier delay goes on just if the last change leaves no time.
   prove every start in 0..earlier.size {
-    is_late_since(periods, start, timetable)
-      == (is_late_since(earlier, start, timetable)
-        and time_left(earlier, last.terms, timetable) is some(left)
+    is_late_since(periods, start, timetables)
+      == (is_late_since(earlier, start, timetables)
+        and time_left(earlier, last.terms, timetables) is some(left)
         and left <= 0)
   }
 }
 
-proof fn overdue_means_breached(periods: [Period], timetable: Timetable) {
+proof fn overdue_means_breached(periods: [Period], timetables: Timetables) {
   require is_history(periods)
-  claim if watch_after(periods, timetable).overdue_since is some(since) {
+  claim if watch_after(periods, timetables).overdue_since is some(since) {
     since < periods[periods.size - 1].to
       and periods[periods.size - 1].terms.allowed is some(allowed)
-      and watch_after(periods, timetable).used >= allowed
-      and breaches_in(periods, timetable).last()?.due == since
+      and watch_after(periods, timetables).used >= allowed
+      and breaches_in(periods, timetables).last()?.due == since
   }
 
   if periods.size > 1 {
-    overdue_means_breached(periods[..periods.size - 1], timetable)
+    overdue_means_breached(periods[..periods.size - 1], timetables)
   }
 }
 
-proof fn used_is_what_was_charged(periods: [Period], timetable: Timetable) {
+proof fn used_is_what_was_charged(periods: [Period], timetables: Timetables) {
   spec last = periods[periods.size - 1]
-  spec watch = watch_after(periods, timetable)
+  spec watch = watch_after(periods, timetables)
 
   require is_history(periods)
 
-  claim watch.used.micros() == chargeable_since(periods, last.terms.restarts, timetable)
+  claim watch.used.micros() == chargeable_since(periods, last.terms.restarts, timetables)
   claim watch.restarts == last.terms.restarts and watch.used <= last.to - periods[0].from
   claim every period in periods { period.terms.restarts <= last.terms.restarts }
 
   if periods.size > 1 {
-    used_is_what_was_charged(periods[..periods.size - 1], timetable)
+    used_is_what_was_charged(periods[..periods.size - 1], timetables)
   }
 }

@@ -1,16 +1,19 @@
 // The rule table, which picks the time allowed from a case's facts.
 
+import ./calendar { Calendar }
+
 // What happens to the clock when a case comes to a rule from another one.
 pub type Handover = inherit | restart
 
 // A rule fits a case if each fact in `when` has one of the values beside it. With no `when`, it
-// fits every case. A rule with `allowed: none` has no deadline. `runs_through` lists those of the
-// policy's stopping statuses that don't stop this rule's clock.
+// fits every case. A rule with `allowed: none` has no deadline, and one with no `calendar` has the
+// policy's. `runs_through` lists those of the policy's stopping statuses that don't stop its clock.
 pub data Rule {
   name: Text,
   when: List<(Text, List<Text>)> = [],
   allowed: Duration?,
   on_entry: Handover = :inherit,
+  calendar: Calendar? = none,
   runs_through: List<Text> = [],
 }
 

@@ -1,6 +1,7 @@
 // The clock that runs against a case, and the moments at which its time runs out.
 
 import ./history { Period, Terms }
+import ./rule_hours { Timetables }
 import ./timetable { Timetable }
 
 // The case went past `due` while it was under this rule.
@@ -12,12 +13,13 @@ pub data Stopwatch { restarts: Int = 0, used: Duration = 0s, overdue_since: Mome
   where used >= 0s
 
 // Runs a stopwatch through the periods, and lists each time that the case became overdue.
-pub fn run(periods: [Period], timetable: Timetable) -> (Stopwatch, List<Breach>) {
-  claim result.0 == watch_after(periods, timetable)
-  claim result.1 == breaches_in(periods, timetable)
+pub fn run(periods: [Period], timetables: Timetables) -> (Stopwatch, List<Breach>) {
+  claim result.0 == watch_after(periods, timetables)
+  claim result.1 == breaches_in(periods, timetables)
 
   var watch = Stopwatch {}, breaches = List<Breach>()
   for period in periods {
+    timetable = timetables.of(period.terms)
     if watch.breach_in(period, timetable) is some(due) {
       breaches.push(Breach { due, rule: period.terms.rule })
     }
@@ -119,28 +121,29 @@ pub spec fn Stopwatch.is_spent_by(
     and @used.micros() + timetable.open_time(now, moment) >= limit.micros()
 }
 
-pub spec fn watch_after(periods: [Period], timetable: Timetable) -> Stopwatch {
+pub spec fn watch_after(periods: [Period], timetables: Timetables) -> Stopwatch {
   last = periods.last() else return Stopwatch {}
-  watch_after(periods[..periods.size - 1], timetable).through(last, timetable)
+  watch_after(periods[..periods.size - 1], timetables).through(last, timetables.of(last.terms))
 }
 
-pub spec fn breaches_in(periods: [Period], timetable: Timetable) -> [Breach] {
+pub spec fn breaches_in(periods: [Period], timetables: Timetables) -> [Breach] {
   last = periods.last() else return []
   earlier = periods[..periods.size - 1]
-  due = watch_after(earlier, timetable).breach_in(last, timetable)
-    else return breaches_in(earlier, timetable)
-  breaches_in(earlier, timetable) + [Breach { due, rule: last.terms.rule }]
+  due = watch_after(earlier, timetables).breach_in(last, timetables.of(last.terms))
+    else return breaches_in(earlier, timetables)
+  breaches_in(earlier, timetables) + [Breach { due, rule: last.terms.rule }]
 }
 
-pub spec fn due_after(periods: [Period], timetable: Timetable) -> Moment? {
+pub spec fn due_after(periods: [Period], timetables: Timetables) -> Moment? {
   last = try periods.last()
-  watch_after(periods, timetable).due(last.terms.allowed, last.to, timetable)
+  watch_after(periods, timetables).due(last.terms.allowed, last.to, timetables.of(last.terms))
 }
 
-pub proof fn a_breach_is_in_a_running_period(periods: [Period], timetable: Timetable) {
-  claim every breach in breaches_in(periods, timetable) {
-    timetable.is_open_or_closing(breach.due) and any period in periods {
+pub proof fn a_breach_is_in_a_running_period(periods: [Period], timetables: Timetables) {
+  claim every breach in breaches_in(periods, timetables) {
+    any period in periods {
       period.from <= breach.due < period.to
+        and timetables.of(period.terms).is_open_or_closing(breach.due)
         and not period.terms.is_paused
         and period.terms.allowed is not none
         and period.terms.rule == breach.rule
@@ -148,16 +151,6 @@ pub proof fn a_breach_is_in_a_running_period(periods: [Period], timetable: Timet
   }
 
   if periods.size > 0 {
-    a_breach_is_in_a_running_period(periods[..periods.size - 1], timetable)
-  }
-}
-
-pub proof fn a_delay_begins_in_working_hours(periods: [Period], timetable: Timetable) {
-  claim if watch_after(periods, timetable).overdue_since is some(since) {
-    timetable.is_open_or_closing(since)
-  }
-
-  if periods.size > 0 {
-    a_delay_begins_in_working_hours(periods[..periods.size - 1], timetable)
+    a_breach_is_in_a_running_period(periods[..periods.size - 1], timetables)
   }
 }

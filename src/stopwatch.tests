@@ -13,7 +13,7 @@ fn office() -> Timetable {
 }
 
 fn running(allowed: Duration, restarts: Int = 0) -> Terms {
-  Terms { status: "open", is_paused: false, rule: "any", allowed, restarts }
+  Terms { status: "open", is_paused: false, rule: "any", rule_index: 0, allowed, restarts }
 }
 
 fn paused(allowed: Duration) -> Terms { Terms { ..running(allowed), is_paused: true } }
@@ -28,7 +28,7 @@ fn outcome(ends: [(Int, Terms)]) -> (Int, List<Int>) {
     allowed = terms.allowed
   }
 
-  (watch, breaches) = run(periods, office())
+  (watch, breaches) = run(periods, Timetables { usual: office() })
   due = watch.due(allowed, now, office()) else panic("the office is open for long enough")
   ((due - hour(0)) / 1h, breaches.map(breach => (breach.due - hour(0)) / 1h))
 }

@@ -113,6 +113,7 @@ test "a report agrees with the model" (world: World) {
 
   compare(world, world.policy(), office)
   compare(world.with_more_ties(), world.policy(), office)
+  compare(world.with_shared_hours(), world.with_shared_hours().policy(), office)
 }
 
 test "a report agrees with the model if the calendar is always open" (world: World) {
@@ -121,7 +122,21 @@ test "a report agrees with the model if the calendar is always open" (world: Wor
   compare(world, Policy(world.rules(), Calendar.always_open(), pausing), office)
 }
 
+// The office of each rule, by its name.
+fn offices_of(world: World, usual: Office) -> Map<Text, Office> {
+  var offices = Map<Text, Office>()
+  for index, rule in world.rules() {
+    offices[rule.name] = match world.own_hours[index] {
+      some(own) => Office { zone: own.zone(), shifts: own.shifts(), holidays: [], special_days: [] }
+      none => usual
+    }
+  }
+
+  offices
+}
+
 fn compare(world: World, policy: Policy, office: Office) {
+  offices = offices_of(world, office)
   (case, now) = (world.case(), world.now())
   rule = rule_for(world.rules(), case.facts) else panic("a case is opened under some rule")
   var model = Model { rules: world.rules(), rule, facts: case.facts, status: case.status }
@@ -130,13 +145,13 @@ fn compare(world: World, policy: Policy, office: Office) {
   loop {
     model.apply(case.events.filter(event => event.at == moment).map(event => event.change))
     if moment == now { break }
-    kind = model.live_through(moment, office)
+    kind = model.live_through(moment, offices[model.rule.name])
     lived.push((kind, model.status, model.rule.name, model.restarts))
     moment += tick
   }
 
   report = policy.assess(case, now)
-  expect report.due == model.due(office, now)
+  expect report.due == model.due(offices[model.rule.name], now)
   expect report.breaches == model.breaches
   expect report.allowed.map(allowed => allowed - report.used) == model.left()
   expect report.is_overdue == model.is_overdue and report.is_paused != model.is_running()

@@ -1,9 +1,10 @@
 // Worked examples of rules that keep their own hours.
 
 import deadlines {
-  Calendar, Case, Change, Event, Policy, Report, Rule, RuleError, Shift, Totals, weekdays,
+  Breach, Calendar, Case, Change, Event, Policy, Report, Rule, RuleError, Shift, Totals, weekdays,
 }
 import time
+import tzdata
 import zone { Zone }
 
 // The 8th of January 2027 is a Friday.
@@ -20,7 +21,19 @@ fn rule(name: Str, allowed: Duration?) -> Rule {
 }
 
 fn help_desk(outage_runs_through: Str = "vendor") -> Policy {
-  rules = [Rule { ..rule("outage", 4h), runs_through: [outage_runs_through] }, rule("normal", 8h)]
+  sydney = tzdata.load("Australia/Sydney") else panic("that's a zone")
+  rules = [
+    Rule {
+      ..rule("outage", 4h),
+      calendar: Calendar.always_open(),
+      runs_through: [outage_runs_through],
+    },
+    Rule { ..rule("major", 24h), calendar: Calendar.always_open() },
+    Rule { ..rule("sydney", 8h), calendar: office(sydney) },
+    Rule { ..rule("project", 16h), on_entry: :restart },
+    rule("low", 16h),
+    rule("normal", 8h),
+  ]
 
   Policy(rules, office(Zone.new_utc()), ["waiting", "vendor"])
 }
@@ -28,6 +41,81 @@ fn help_desk(outage_runs_through: Str = "vendor") -> Policy {
 fn report_on(opened_as: Str, opened: Str, take events: List<Event>, now: Str) -> Report {
   case = Case { opened: at(opened), status: "open", facts: [("priority", opened_as)], events }
   help_desk().assess(case, at(now))
+}
+
+test "an outage is counted on a Friday night, and a normal case isn't" {
+  outage = report_on("outage", "08T18:00", [], now: "08T23:00")
+  expect outage.is_overdue and outage.breaches == [Breach { due: at("08T22:00"), rule: "outage" }]
+  expect outage.totals == Totals { counted: 5h }
+
+  normal = report_on("normal", "08T18:00", [], now: "08T23:00")
+  expect normal.totals == Totals { closed: 5h } and normal.due == at("11T17:00")
+  expect normal.breaches.is_empty()
+}
+
+test "a change of hours doesn't rewrite the account" {
+  (name, due) = each(("outage", "09T13:00"), ("major", "10T09:00"))
+  report = report_on("normal", "08T16:00", [priority("09T10:00", name)], now: "09T11:00")
+  expect report.totals == Totals { counted: 2h, closed: 17h }
+  expect report.used == 2h and report.due == at(due) and report.breaches.is_empty()
+}
+
+test "a case with no time left is due at its new rule's first working moment" {
+  outage = report_on("normal", "08T11:00", [priority("09T10:00", "outage")], now: "09T11:00")
+  expect outage.is_overdue and outage.breaches == [Breach { due: at("09T10:00"), rule: "outage" }]
+
+  low = report_on("major", "08T15:00", [priority("09T11:00", "low")], now: "11T10:00")
+  expect low.totals == Totals { counted: 21h, closed: 46h } and low.used == 21h
+  expect low.is_overdue and low.breaches == [Breach { due: at("11T09:00"), rule: "low" }]
+}
+
+test "a closing is the new rule's, and not that of the rule which the case leaves then" {
+  leaving = report_on("normal", "08T09:00", [priority("08T17:00", "sydney")], now: "09T12:00")
+  expect leaving.breaches.is_empty() and leaving.due == at("10T22:00")
+
+  arriving = report_on("major", "07T18:00", [priority("08T17:00", "low")], now: "09T12:00")
+  expect arriving.breaches == [Breach { due: at("08T17:00"), rule: "low" }]
+}
+
+fn late_outage(then: Str, changed: Str = "09T10:00") -> Report {
+  events: List<Event> = [event("08T18:00", :extend(1h)), priority(changed, then)]
+  report_on("outage", "08T16:00", events, now: "11T10:00")
+}
+
+test "an overdue case that's left with no time keeps its due moment, whatever its new hours" {
+  report = late_outage(then: "low")
+  expect report.used == 19h and report.allowed == 17h
+  expect report.is_overdue and report.due == at("08T21:00")
+  expect report.breaches == [Breach { due: at("08T21:00"), rule: "outage" }]
+}
+
+test "a case that comes to a rule in the middle of its shift is counted from then" {
+  report = report_on("normal", "11T15:00", [priority("11T23:00", "sydney")], now: "12T00:00")
+  expect report.totals == Totals { counted: 3h, closed: 6h } and report.due == at("12T05:00")
+  expect report.breaches.is_empty()
+}
+
+// This would run out of time if it went through all those shifts, for each day of each call.
+test "the calendar of a rule that a case never comes to isn't followed" {
+  busy =
+    Calendar(Zone.new_utc(), List.filled(1000, Shift { days: weekdays, opens: 9h, closes: 17h }))
+  rules = [
+    Rule { ..rule("own", 1h), calendar: busy },
+    rule("usual", 1h),
+    Rule { ..rule("outage", 4h), calendar: Calendar.always_open() },
+  ]
+
+  policy = Policy(rules, busy, [])
+  case = Case { opened: at("08T18:00"), status: "open", facts: [("priority", "outage")] }
+  for days in 0..2000 {
+    expect policy.assess(case, case.opened + 24h * days).due == at("08T22:00")
+  }
+}
+
+test "a rule that holds a calendar can still be compared and printed" {
+  outage = Rule { ..rule("outage", 4h), calendar: Calendar.always_open() }
+  expect outage == Rule { ..outage, calendar: Calendar.always_open() }
+  expect outage != rule("outage", 4h) and "{outage}".contains("outage")
 }
 
 fn outage_while(status: Str, now: Str) -> Report {
@@ -42,7 +130,7 @@ fn outage_while(status: Str, now: Str) -> Report {
 
 test "a reclassification starts and stops the clock, with no change of status" {
   during = outage_while("vendor", now: "08T15:30")
-  expect not during.is_paused and during.used == 90m
+  expect not during.is_paused and during.used == 90m and during.due == at("08T18:00")
 
   after = outage_while("vendor", now: "08T16:30")
   expect after.is_paused and after.due == at("11T14:30") and after.breaches.is_empty()
@@ -53,7 +141,7 @@ test "a reclassification starts and stops the clock, with no change of status" {
 
 test "the statuses that a rule doesn't run through still stop its clock" {
   report = outage_while("waiting", now: "08T15:30")
-  expect report.is_paused and report.used == 1h
+  expect report.is_paused and report.used == 1h and report.due == at("08T18:30")
 }
 
 test "a rule can only run through a status that stops the clock" {

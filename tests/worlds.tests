@@ -36,6 +36,9 @@ pub type DayOffset = Int where 0 <= it <= 5
 // With many more, the calendar would hardly ever close.
 pub type ExtraShifts = List<(Weekday, Span)> where it.size <= 4
 
+// A rule's own calendar, which isn't usually in the policy's zone.
+pub type OwnHours = always_open | daily(Place, Span, Weekday)
+
 pub data World {
   place: Place,
   daily: Span,
@@ -46,6 +49,7 @@ pub data World {
   allowances: [Ticks; 4],
   restarting: [Bool; 4],
   rule_without_deadline: RuleIndex?,
+  own_hours: [OwnHours?; 4],
 
   // Whether each rule runs through each of the first two pausing statuses.
   running_through: [[Bool; 2]; 4],
@@ -67,7 +71,8 @@ pub data World {
 // No rule runs through the last of these.
 pub const pausing: List<Text> = ["waiting", "solved", "frozen"]
 
-pub fn World.zone(self) -> Zone { tzdata.load(@place.name_of_zone) else panic("that's a zone") }
+fn Place.zone(self) -> Zone { tzdata.load(@name_of_zone) else panic("that's a zone") }
+pub fn World.zone(self) -> Zone { @place.zone() }
 
 pub fn World.opened(self) -> Moment {
   start = time.parse(@place.start) else panic("that's a time")
@@ -100,6 +105,19 @@ pub fn World.special_days(self) -> List<SpecialDay> {
   })
 }
 
+pub fn OwnHours.zone(self) -> Zone {
+  if self is :daily(place, _, _) { place.zone() } else { Zone.new_utc() }
+}
+
+pub fn OwnHours.shifts(self) -> List<Shift> {
+  :daily(_, span, day_off) = self else return [Shift { days: Weekday.all, opens: 0s, closes: 24h }]
+  [Shift { days: Weekday.all.filter(day => day != day_off), opens: span.from(), closes: span.to() }]
+}
+
+fn OwnHours.calendar(self) -> Calendar {
+  if self is :always_open { Calendar.always_open() } else { Calendar(@zone(), @shifts()) }
+}
+
 pub fn World.rules(self) -> List<Rule> {
   conditions: List<List<(Text, List<Text>)>> = [
     [("priority", ["high", "urgent"]), ("plan", ["gold"])],
@@ -113,6 +131,7 @@ pub fn World.rules(self) -> List<Rule> {
     when: conditions[index],
     allowed: if @rule_without_deadline == index { none } else { tick * (@allowances[index] + 1) },
     on_entry: if @restarting[index] { :restart } else { :inherit },
+    calendar: @own_hours[index].map(hours => hours.calendar()),
     runs_through: [0, 1].filter(at => @running_through[index][at]).map(at => pausing[at]),
   })
 }
@@ -135,6 +154,11 @@ pub fn World.case(self) -> Case {
 pub fn World.with_more_ties(self) -> World {
   steps = @steps.map(step => Step { ..step, wait: if step.wait % 3 == 0 { step.wait } else { 0 } })
   World { ..self, steps }
+}
+
+// The same world, but with the policy's calendar and statuses for every rule.
+pub fn World.with_shared_hours(self) -> World {
+  World { ..self, own_hours: [none; 4], running_through: [[false; 2]; 4] }
 }
 
 pub fn ranked_events(steps: [Step], from: Moment) -> List<(u8, Event)> {

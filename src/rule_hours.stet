@@ -1,0 +1,71 @@
+// The working hours of each rule that a case comes to.
+
+import ./calendar { Calendar, is_in_range, schedule_of, timetable_of }
+import ./history { Period, Terms }
+import ./rules { Rule, is_some_time }
+import ./schedule { enough_reaches_now, is_enough_of, is_right_until }
+import ./timetable { Opening, Timetable }
+
+// `usual` is from the policy's calendar, and `own` has the rules with their own, by position.
+pub data Timetables { usual: Timetable = Timetable(), own: Map<Size, Timetable> = Map() }
+
+pub fn Timetables.of(self, terms: Terms) -> read Timetable {
+  @own.get(terms.rule_index) else @usual
+}
+
+// Follows just the calendars that these periods have, each from the case's opening.
+pub fn timetables_for(periods: [Period], rules: [Rule], calendar: Calendar) -> Timetables {
+  spec last = periods[periods.size - 1]
+  spec schedules = Schedules { rules, usual: calendar, from: periods[0].from }
+
+  proved require periods.size > 0 and is_some_time(last.terms.allowed)
+  proved require is_in_range(periods[0].from) and is_in_range(last.to)
+  proved require every period in periods { period.terms.rule_index < rules.size }
+  claim result.are_right_for(periods, schedules, last.to)
+  claim is_enough_of(
+    result.of(last.terms),
+    schedules.of(last.terms),
+    last.to,
+    last.terms.allowed else 1us,
+  )
+
+  opened = periods[0].from
+  Period { to: now, terms: present, .. } = periods[periods.size - 1]
+
+  // Only the present rule's deadline lies ahead. Any other timetable just has to get past now.
+  ahead = present.allowed else 1us
+  var timetables = Timetables {}
+  if periods.any(period => rules[period.terms.rule_index].calendar is none) {
+    spare = if rules[present.rule_index].calendar is none { ahead } else { 1us }
+    timetables.usual = timetable_of(calendar, opened, now, spare)
+  }
+
+  for period in periods {
+    index = period.terms.rule_index
+    if rules[index].calendar is some(own) and not timetables.own.has(index) {
+      spare = if index == present.rule_index { ahead } else { 1us }
+      timetables.own[index] = timetable_of(own, opened, now, spare)
+    }
+  }
+
+  timetables
+}
+
+// The schedule that each rule has for a case that was opened at `from`.
+pub spec data Schedules { rules: List<Rule>, usual: Calendar, from: Moment }
+
+pub spec fn Schedules.of(self, terms: Terms) -> [Opening] {
+  schedule_of(@rules.get(terms.rule_index)?.calendar else @usual, @from)
+}
+
+// Whether each period's rule has a timetable that agrees with its schedule until `end`.
+pub spec fn Timetables.are_right_for(
+  self,
+  periods: [Period],
+  schedules: Schedules,
+  end: Moment,
+) -> Bool {
+  every period in periods {
+    is_right_until(@of(period.terms), schedules.of(period.terms), end)
+  }
+}
