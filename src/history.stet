@@ -28,12 +28,13 @@ pub HistoryError is Shown {
 
 // What's in force between two changes. `allowed` includes extensions, and is none if the rule has
 // no deadline. `restarts` counts the times that the clock has gone back to zero. `rule_index` is
-// the rule's position in the table.
+// the rule's position in the table, and `recounts` is whether it recounts on entry.
 pub data Terms {
   status: Text,
   is_paused: Bool,
   rule: Text,
   rule_index: Size,
+  recounts: Bool = false,
   fits_no_rule: Bool = false,
   allowed: Duration?,
   restarts: Int,
@@ -231,6 +232,7 @@ fn Standing.terms(self, rules: [Rule], pausing: [Text]) -> Terms {
     is_paused: pausing.has(@status) and not rules[@rule].runs_through.has(@status),
     rule: rules[@rule].name,
     rule_index: @rule,
+    recounts: rules[@rule].on_entry is :recount,
     fits_no_rule: @fits_no_rule,
     allowed: rules[@rule].allowed.map(time => time + @extended),
     restarts: @restarts,

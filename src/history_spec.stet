@@ -43,6 +43,7 @@ pub spec fn Outset.terms_after(self, events: [Event]) -> Terms {
       and not rule.runs_through.has(@status_after(events)),
     rule: rule.name,
     rule_index: @rule_after(events) else 0,
+    recounts: rule.on_entry is :recount,
     fits_no_rule: @first_fit_after(events) is none,
     allowed: rule.allowed.map(time => time + as_duration(@extended_after(events))),
     restarts: min(@restarts_after(events), Int.max_value()),

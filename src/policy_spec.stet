@@ -6,7 +6,7 @@ import ./account { counted_since, is_part_of }
 import ./event_order { by_time, happened, looking_back }
 import ./history { Period, Terms }
 import ./history_spec { Outset, a_period_has_its_moments_terms, some_time_is_allowed }
-import ./report { is_rightly_due, is_rightly_overdue }
+import ./report { is_rightly_due, is_rightly_overdue, used_after }
 import ./rule_hours { Schedules, Timetables }
 import ./schedule {
   can_settle, is_all_of, is_enough_of, is_next_working_moment, is_open, is_open_or_closing,
@@ -46,7 +46,8 @@ spec fn Policy.has_right_terms(self, case: Case, now: Moment, answer: Report) ->
 // Each moment is labeled by the events before it, and is counted just if the clock ran and its rule
 // was in working hours.
 spec fn Policy.has_right_account(self, case: Case, answer: Report) -> Bool {
-  answer.used.micros() == counted_since(answer.stretches, answer.restarts)
+  answer.used.micros() + answer.set_aside.micros()
+      == counted_since(answer.stretches, answer.restarts)
     and every stretch in answer.stretches {
       every moment: Moment {
         if stretch.from <= moment < stretch.to { @describes(case, moment, stretch) }
@@ -97,7 +98,8 @@ spec fn Policy.is_fair(self, case: Case, now: Moment, breach: Breach) -> Bool {
 }
 
 // On timetables that have enough of each calendar, the breaches and the due moment are the
-// stopwatch's, and the case is overdue just if it should be.
+// stopwatch's, the time used follows each restart and recount, and the case is overdue just if it
+// should be.
 spec fn Policy.is_timed_on(
   self,
   case: Case,
@@ -110,6 +112,7 @@ spec fn Policy.is_timed_on(
     and can_settle(present, @schedule_at(case, now), now, answer.allowed, answer.due)
     and answer.breaches == breaches_in(@periods(case, now), timetables)
     and answer.due == due_after(@periods(case, now), timetables)
+    and answer.used.micros() == used_after(@periods(case, now), timetables)
     and is_rightly_overdue(answer, @periods(case, now), timetables)
 }
 
@@ -123,7 +126,8 @@ proof fn account_is_right(
   answer: Report,
 ) {
   require timetables.are_right_for(policy.periods(case, now), policy.schedules(case), now)
-  require answer.used.micros() == counted_since(answer.stretches, answer.restarts)
+  require answer.used.micros() + answer.set_aside.micros()
+    == counted_since(answer.stretches, answer.restarts)
   require every stretch in answer.stretches {
     any period in policy.periods(case, now) {
       is_part_of(stretch, period, timetables.of(period.terms))

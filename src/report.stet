@@ -5,8 +5,9 @@ import ./account {
   time_in, totals_of,
 }
 import ./history { Period, Terms, is_history }
+import ./recount { recounted }
 import ./rule_hours { Timetables }
-import ./stopwatch { Breach, breaches_in, due_after, watch_after }
+import ./stopwatch { Breach, breaches_in, due_after, handed_over, watch_after }
 import ./timetable { Timetable }
 
 pub data Report {
@@ -18,8 +19,9 @@ pub data Report {
   // The rule's time, with any extensions. It's none if the rule has no deadline.
   allowed: Duration?,
 
-  // The time counted since the latest restart.
+  // These add up to the time counted since the latest restart. Only a recount sets any aside.
   used: Duration,
+  set_aside: Duration = 0s,
   restarts: Int,
 
   // If the case is overdue, this is when it became so. Otherwise it's when the time will run out
@@ -48,7 +50,9 @@ pub fn report_on(periods: [Period], timetables: Timetables) -> Report {
     and result.restarts == last.terms.restarts
     and result.is_paused == last.terms.is_paused
     and result.allowed == last.terms.allowed
-    and result.used.micros() == counted_since(result.stretches, result.restarts)
+    and result.used.micros() + result.set_aside.micros()
+      == counted_since(result.stretches, result.restarts)
+    and result.used.micros() == used_after(periods, timetables)
     and is_rightly_due(result, last.to, timetables.of(last.terms))
     and result.breaches == breaches_in(periods, timetables)
     and result.due == due_after(periods, timetables)
@@ -75,6 +79,7 @@ pub fn report_on(periods: [Period], timetables: Timetables) -> Report {
     fits_no_rule: terms.fits_no_rule,
     allowed: terms.allowed,
     used: watch.used,
+    set_aside: watch.set_aside,
     restarts: terms.restarts,
     due,
     is_overdue: watch.overdue_since is not none,
@@ -147,7 +152,30 @@ spec fn runs_late(earlier: [Period], period: Period, timetables: Timetables) -> 
 // The microseconds that a case has left when these terms come into force, if it has a deadline.
 spec fn time_left(earlier: [Period], terms: Terms, timetables: Timetables) -> Int? {
   allowed = try terms.allowed
-  allowed.micros() - chargeable_since(earlier, terms.restarts, timetables)
+  allowed.micros() - used_on_entry(earlier, terms, timetables)
+}
+
+// The microseconds that a case has used by the end of these periods.
+pub spec fn used_after(periods: [Period], timetables: Timetables) -> Int {
+  decreases (periods.size, 0)
+
+  last = periods.last() else return 0
+  used_on_entry(periods[..periods.size - 1], last.terms, timetables)
+    + chargeable(last, timetables.of(last.terms))
+}
+
+// A restart clears the time used, a recount works it out again, and anything else leaves it.
+spec fn used_on_entry(earlier: [Period], terms: Terms, timetables: Timetables) -> Int {
+  decreases (earlier.size, 1)
+
+  previous = earlier.last() else return 0
+  if terms.restarts != previous.terms.restarts {
+    0
+  } else if terms.recounts and terms.rule_index != previous.terms.rule_index {
+    recounted(earlier, terms.restarts, timetables, timetables.of(terms))
+  } else {
+    used_after(earlier, timetables)
+  }
 }
 
 proof fn overdue_means_late(periods: [Period], timetables: Timetables) {
@@ -164,8 +192,9 @@ proof fn overdue_means_late(periods: [Period], timetables: Timetables) {
     overdue_means_breached(earlier, timetables)
   }
 
-  entered = watch_after(earlier, timetables).under(last.terms)
-  prove entered.used.micros() == chargeable_since(earlier, last.terms.restarts, timetables)
+  used_is_what_was_charged(periods, timetables)
+  entered = handed_over(earlier, last.terms, timetables).under(last.terms)
+  prove entered.used.micros() == used_on_entry(earlier, last.terms, timetables)
 
   // An earlier delay goes on just if the last change leaves no time.
   prove every start in 0..earlier.size {
@@ -196,8 +225,11 @@ proof fn used_is_what_was_charged(periods: [Period], timetables: Timetables) {
 
   require is_history(periods)
 
-  claim watch.used.micros() == chargeable_since(periods, last.terms.restarts, timetables)
-  claim watch.restarts == last.terms.restarts and watch.used <= last.to - periods[0].from
+  claim watch.used.micros() == used_after(periods, timetables)
+  claim watch.used.micros() + watch.set_aside.micros()
+    == chargeable_since(periods, last.terms.restarts, timetables)
+  claim watch.restarts == last.terms.restarts
+    and watch.used + watch.set_aside <= last.to - periods[0].from
   claim every period in periods { period.terms.restarts <= last.terms.restarts }
 
   if periods.size > 1 {

@@ -2,8 +2,9 @@
 
 import ./calendar { Calendar }
 
-// What happens to the clock when a case comes to a rule from another one.
-pub type Handover = inherit | restart
+// What happens to the clock when a case comes to a rule from another one. `recount` takes as the
+// time used just what was counted since the latest restart and lies in this rule's working hours.
+pub type Handover = inherit | restart | recount
 
 // A rule fits a case if each fact in `when` has one of the values beside it. With no `when`, it
 // fits every case. A rule with `allowed: none` has no deadline, and one with no `calendar` has the

@@ -1,24 +1,46 @@
 // The clock that runs against a case, and the moments at which its time runs out.
 
-import ./history { Period, Terms }
+import ./history { Period, Terms, is_history }
+import ./history_spec { as_duration }
+import ./recount { Tally, is_recount, recounted }
 import ./rule_hours { Timetables }
 import ./timetable { Timetable }
 
 // The case went past `due` while it was under this rule.
 pub data Breach { due: Moment, rule: Text }
 
-// `used` is the time counted since the latest restart. A case stays overdue, even through a pause,
+// The time counted since the latest restart is `used`, apart from what a recount has `set_aside`.
+// A case stays overdue, even through a pause,
 // until a change leaves it some time again or takes its deadline away.
-pub data Stopwatch { restarts: Int = 0, used: Duration = 0s, overdue_since: Moment? = none }
-  where used >= 0s
+pub data Stopwatch {
+  restarts: Int = 0,
+  used: Duration = 0s,
+  set_aside: Duration = 0s,
+  overdue_since: Moment? = none,
+} where used >= 0s
 
 // Runs a stopwatch through the periods, and lists each time that the case became overdue.
 pub fn run(periods: [Period], timetables: Timetables) -> (Stopwatch, List<Breach>) {
+  proved require is_history(periods)
   claim result.0 == watch_after(periods, timetables)
   claim result.1 == breaches_in(periods, timetables)
 
-  var watch = Stopwatch {}, breaches = List<Breach>()
-  for period in periods {
+  var watch = Stopwatch {}, breaches = List<Breach>(), tallies = Map<Size, Tally>()
+  for index, period in periods {
+    invariant watch == watch_after(periods[..index], timetables)
+    invariant breaches == breaches_in(periods[..index], timetables)
+    invariant every rule, tally in tallies {
+      tally.done <= index
+        and tally.is_right(periods, timetables, timetables.own.get(rule) else timetables.usual)
+    }
+
+    if index > 0 and is_recount(periods[index - 1].terms, period.terms) {
+      rule = period.terms.rule_index
+      tally = (tallies.get(rule) else Tally {}).brought_to(index, periods, timetables)
+      tallies[rule] = tally
+      watch = watch.with_used(tally.time)
+    }
+
     timetable = timetables.of(period.terms)
     if watch.breach_in(period, timetable) is some(due) {
       breaches.push(Breach { due, rule: period.terms.rule })
@@ -53,13 +75,21 @@ pub fn Stopwatch.due(self, allowed: Duration?, now: Moment, timetable: Timetable
   }
 }
 
+// Returns the stopwatch after a recount, which sets aside the rest of what was counted.
+pub fn Stopwatch.with_used(self, used: Duration) -> Stopwatch {
+  require used >= 0s
+
+  Stopwatch { ..self, used, set_aside: @used + @set_aside - used }
+}
+
 // Returns the stopwatch as it is when these terms come into force.
 pub fn Stopwatch.under(self, terms: Terms) -> Stopwatch {
-  used = if terms.restarts == @restarts { @used } else { 0s }
+  (used, set_aside) = if terms.restarts == @restarts { (@used, @set_aside) } else { (0s, 0s) }
   is_out_of_time = terms.allowed is some(limit) and used >= limit
   Stopwatch {
     restarts: terms.restarts,
     used,
+    set_aside,
     overdue_since: if is_out_of_time { @overdue_since } else { none },
   }
 }
@@ -122,14 +152,31 @@ pub spec fn Stopwatch.is_spent_by(
 }
 
 pub spec fn watch_after(periods: [Period], timetables: Timetables) -> Stopwatch {
+  decreases (periods.size, 0)
+
   last = periods.last() else return Stopwatch {}
-  watch_after(periods[..periods.size - 1], timetables).through(last, timetables.of(last.terms))
+  earlier = periods[..periods.size - 1]
+  handed_over(earlier, last.terms, timetables).through(last, timetables.of(last.terms))
+}
+
+// The stopwatch after these periods, and after any recount that the next terms call for.
+pub spec fn handed_over(earlier: [Period], terms: Terms, timetables: Timetables) -> Stopwatch {
+  decreases (earlier.size, 1)
+
+  watch = watch_after(earlier, timetables)
+  if earlier.last() is some(previous) and is_recount(previous.terms, terms) {
+    watch.with_used(
+      as_duration(recounted(earlier, terms.restarts, timetables, timetables.of(terms)))
+    )
+  } else {
+    watch
+  }
 }
 
 pub spec fn breaches_in(periods: [Period], timetables: Timetables) -> [Breach] {
   last = periods.last() else return []
   earlier = periods[..periods.size - 1]
-  due = watch_after(earlier, timetables).breach_in(last, timetables.of(last.terms))
+  due = handed_over(earlier, last.terms, timetables).breach_in(last, timetables.of(last.terms))
     else return breaches_in(earlier, timetables)
   breaches_in(earlier, timetables) + [Breach { due, rule: last.terms.rule }]
 }

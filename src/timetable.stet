@@ -86,6 +86,30 @@ pub fn Timetable.worked(self, from: Moment, to: Moment) -> Duration {
   total
 }
 
+// Returns how long both teams are open between two moments.
+pub fn Timetable.worked_with(self, other: Timetable, from: Moment, to: Moment) -> Duration {
+  require from <= to
+  claim result.micros() == @shared_time(other, from, to)
+
+  parts = @between(from, to)
+  var total = 0s
+  for index, part in parts {
+    spec reached = if index == 0 { from } else { parts[index - 1].to }
+
+    invariant total.micros() == @shared_time(other, from, reached)
+
+    proof shared_time_adds_up(self, other, from, reached, part.from)
+    proof shared_time_adds_up(self, other, from, part.from, part.to)
+    proof nothing_shared_while_closed(self, other, reached, part.from)
+    proof all_shared_while_open(self, other, part.from, part.to)
+    total += other.worked(part.from, part.to)
+  }
+
+  proof shared_time_adds_up(self, other, from, parts.last()?.to else from, to)
+  proof nothing_shared_while_closed(self, other, parts.last()?.to else from, to)
+  total
+}
+
 // Returns the first moment by which there has been this much open time since `from`, or none if the
 // openings run out before that.
 pub fn Timetable.after(self, from: Moment, amount: Duration) -> Moment? {
@@ -138,6 +162,16 @@ pub spec fn Timetable.open_time(self, from: Moment, to: Moment) -> Int {
   claim if to <= from { result == 0 }
 
   @openings.sum(each => overlap(each, from, to))
+}
+
+// The number of microseconds between two moments in which both are open.
+pub spec fn Timetable.shared_time(self, other: Timetable, from: Moment, to: Moment) -> Int {
+  decreases max(0, to.micros() - from.micros())
+  claim 0 <= result <= max(0, to.micros() - from.micros())
+
+  if to <= from { return 0 }
+  is_shared = covers(@openings, to - 1us) and covers(other.openings, to - 1us)
+  @shared_time(other, from, to - 1us) + if is_shared { 1 } else { 0 }
 }
 
 pub spec fn Timetable.open_time_after(self, from: Moment) -> Int {
@@ -207,4 +241,41 @@ pub proof fn last_microsecond(timetable: Timetable, from: Moment, to: Moment) {
 
 pub proof fn open_time_to_the_end(timetable: Timetable, from: Moment) {
   claim timetable.open_time_after(from) == timetable.open_time(from, timetable.end_or(from))
+}
+
+pub proof fn shared_time_adds_up(
+  one: Timetable,
+  other: Timetable,
+  from: Moment,
+  middle: Moment,
+  to: Moment,
+) {
+  require from <= middle <= to
+  decreases to.micros() - middle.micros()
+  claim one.shared_time(other, from, to)
+    == one.shared_time(other, from, middle) + one.shared_time(other, middle, to)
+
+  if middle < to { shared_time_adds_up(one, other, from, middle, to - 1us) }
+}
+
+proof fn nothing_shared_while_closed(one: Timetable, other: Timetable, from: Moment, to: Moment) {
+  require every moment: Moment {
+    if from <= moment < to { not covers(one.openings, moment) }
+  }
+
+  decreases max(0, to.micros() - from.micros())
+  claim one.shared_time(other, from, to) == 0
+
+  if from < to { nothing_shared_while_closed(one, other, from, to - 1us) }
+}
+
+proof fn all_shared_while_open(one: Timetable, other: Timetable, from: Moment, to: Moment) {
+  require one.is_open_throughout(from, to)
+  decreases max(0, to.micros() - from.micros())
+  claim one.shared_time(other, from, to) == other.open_time(from, to)
+
+  if from < to {
+    last_microsecond(other, from, to)
+    all_shared_while_open(one, other, from, to - 1us)
+  }
 }

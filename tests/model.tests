@@ -36,11 +36,14 @@ fn Office.works(self, date: time.Date, since_midnight: Duration) -> Bool {
 }
 
 // The model counts down, where the package counts up. `balance` is the extensions less the time
+// used. `counted` has each half hour that was counted since the latest restart, and whether it's
 // used.
 type Model {
   rules: List<Rule>,
+  offices: Map<Text, Office>,
   rule: Rule,
   balance: Duration = 0s,
+  counted: List<(Moment, Bool)> = [],
   facts: List<(Text, Text)>,
   status: Text,
   restarts: Int = 0,
@@ -68,7 +71,16 @@ fn Model.apply(edit self, changes: [Change]) {
   rule = rule_for(@rules, @facts) else @rule
   if rule.name != @rule.name and rule.on_entry is :restart {
     @balance = 0s
+    @counted = []
     @restarts += 1
+  }
+
+  if rule.name != @rule.name and rule.on_entry is :recount {
+    for edit half_hour in @counted {
+      if half_hour.1 { @balance += tick }
+      half_hour.1 = @offices[rule.name].is_open(half_hour.0)
+      if half_hour.1 { @balance -= tick }
+    }
   }
 
   @rule = rule
@@ -88,6 +100,7 @@ fn Model.live_through(edit self, moment: Moment, office: Office) -> Kind {
 
   if not office.is_open(moment) { return :closed }
   @balance -= tick
+  @counted.push((moment, true))
   :counted
 }
 
@@ -139,7 +152,7 @@ fn compare(world: World, policy: Policy, office: Office) {
   offices = offices_of(world, office)
   (case, now) = (world.case(), world.now())
   rule = rule_for(world.rules(), case.facts) else panic("a case is opened under some rule")
-  var model = Model { rules: world.rules(), rule, facts: case.facts, status: case.status }
+  var model = Model { rules: world.rules(), offices, rule, facts: case.facts, status: case.status }
 
   var lived = List<(Kind, Text, Text, Int)>(), moment = case.opened
   loop {
@@ -154,6 +167,8 @@ fn compare(world: World, policy: Policy, office: Office) {
   expect report.due == model.due(offices[model.rule.name], now)
   expect report.breaches == model.breaches
   expect report.allowed.map(allowed => allowed - report.used) == model.left()
+  expect report.used == tick * model.counted.count(half_hour => half_hour.1)
+  expect report.set_aside == tick * model.counted.count(half_hour => not half_hour.1)
   expect report.is_overdue == model.is_overdue and report.is_paused != model.is_running()
   expect report.rule == model.rule.name and report.restarts == model.restarts
   expect report.fits_no_rule == (rule_for(model.rules, model.facts) is none)

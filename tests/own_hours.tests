@@ -28,11 +28,11 @@ fn help_desk(outage_runs_through: Str = "vendor") -> Policy {
       calendar: Calendar.always_open(),
       runs_through: [outage_runs_through],
     },
-    Rule { ..rule("major", 24h), calendar: Calendar.always_open() },
+    Rule { ..rule("major", 24h), calendar: Calendar.always_open(), on_entry: :recount },
     Rule { ..rule("sydney", 8h), calendar: office(sydney) },
     Rule { ..rule("project", 16h), on_entry: :restart },
     rule("low", 16h),
-    rule("normal", 8h),
+    Rule { ..rule("normal", 8h), on_entry: :recount },
   ]
 
   Policy(rules, office(Zone.new_utc()), ["waiting", "vendor"])
@@ -57,7 +57,10 @@ test "a change of hours doesn't rewrite the account" {
   (name, due) = each(("outage", "09T13:00"), ("major", "10T09:00"))
   report = report_on("normal", "08T16:00", [priority("09T10:00", name)], now: "09T11:00")
   expect report.totals == Totals { counted: 2h, closed: 17h }
-  expect report.used == 2h and report.due == at(due) and report.breaches.is_empty()
+  expect report.used == 2h
+    and report.set_aside == 0s
+    and report.due == at(due)
+    and report.breaches.is_empty()
 }
 
 test "a case with no time left is due at its new rule's first working moment" {
@@ -65,7 +68,9 @@ test "a case with no time left is due at its new rule's first working moment" {
   expect outage.is_overdue and outage.breaches == [Breach { due: at("09T10:00"), rule: "outage" }]
 
   low = report_on("major", "08T15:00", [priority("09T11:00", "low")], now: "11T10:00")
-  expect low.totals == Totals { counted: 21h, closed: 46h } and low.used == 21h
+  expect low.totals == Totals { counted: 21h, closed: 46h }
+    and low.used == 21h
+    and low.set_aside == 0s
   expect low.is_overdue and low.breaches == [Breach { due: at("11T09:00"), rule: "low" }]
 }
 
@@ -84,7 +89,7 @@ fn late_outage(then: Str, changed: Str = "09T10:00") -> Report {
 
 test "an overdue case that's left with no time keeps its due moment, whatever its new hours" {
   report = late_outage(then: "low")
-  expect report.used == 19h and report.allowed == 17h
+  expect report.used == 19h and report.allowed == 17h and report.set_aside == 0s
   expect report.is_overdue and report.due == at("08T21:00")
   expect report.breaches == [Breach { due: at("08T21:00"), rule: "outage" }]
 }
@@ -151,4 +156,59 @@ test "a rule can only run through a status that stops the clock" {
   )
   expect "{RuleError.not_a_stopping_status("outage", "vendr")}"
     == `the rule outage runs through "vendr", which isn't a status that stops the clock`
+}
+
+fn routine_after_a_weekend(take more: List<Event>) -> Report {
+  report_on("major", "08T15:00", [priority("09T11:00", "normal")] + more, now: "11T10:00")
+}
+
+test "a recount sets aside what was counted outside the new rule's hours" {
+  report = routine_after_a_weekend([])
+  expect report.totals == Totals { counted: 21h, closed: 46h }
+  expect report.used == 3h and report.set_aside == 18h and report.restarts == 0
+  expect report.due == at("11T15:00") and report.breaches.is_empty()
+}
+
+test "time that's set aside stays so if a rule inherits, and a recount or a restart starts over" {
+  (name, used, set_aside, restarts, due) = each(
+    ("outage", 3h, 18h, 0, "11T11:00"),
+    ("major", 21h, 0s, 0, "11T13:00"),
+    ("project", 0s, 0s, 1, "13T10:00"),
+  )
+
+  report = routine_after_a_weekend([priority("11T10:00", name)])
+  expect report.used == used and report.set_aside == set_aside and report.restarts == restarts
+  expect report.due == at(due) and report.breaches.is_empty()
+  expect report.totals == Totals { counted: 21h, closed: 46h }
+}
+
+test "a recount that leaves an overdue case some time keeps its extension and its breach" {
+  report = late_outage(then: "normal")
+  expect not report.is_overdue and report.due == at("11T17:00")
+  expect report.used == 2h and report.allowed == 9h and report.set_aside == 17h
+  expect report.breaches == [Breach { due: at("08T21:00"), rule: "outage" }]
+}
+
+test "a recount at the due moment is in time" {
+  report = late_outage(then: "normal", changed: "08T21:00")
+  expect report.breaches.is_empty() and report.due == at("11T17:00")
+  expect report.used == 2h and report.set_aside == 4h
+}
+
+test "a recount goes by the new rule's zone, and adds no time that was closed" {
+  events: List<Event> = [priority("11T23:00", "sydney"), priority("12T04:00", "normal")]
+  report = report_on("normal", "11T15:00", events, now: "12T09:00")
+  expect report.totals == Totals { counted: 7h, closed: 11h } and report.breaches.is_empty()
+  expect report.used == 2h and report.set_aside == 5h and report.due == at("12T15:00")
+}
+
+test "a recount that brings back too much time breaches the case then, and not before" {
+  events: List<Event> = [priority("09T14:00", "normal"), priority("11T12:00", "major")]
+  report = report_on("major", "08T15:00", events, now: "11T13:00")
+  expect report.used == 27h and report.breaches == [Breach { due: at("11T12:00"), rule: "major" }]
+}
+
+test "a recount doesn't bring back time from before a restart" {
+  report = routine_after_a_weekend([priority("11T09:15", "project"), priority("11T09:45", "major")])
+  expect report.used == 45m and report.set_aside == 0s and report.restarts == 1
 }

@@ -1,6 +1,8 @@
 // Small generated calendars and histories, on a grid of half hours so that ties are common.
 
-import deadlines { Calendar, Case, Change, Event, Policy, Rule, Shift, SpecialDay, Weekday }
+import deadlines {
+  Calendar, Case, Change, Event, Handover, Policy, Rule, Shift, SpecialDay, Weekday,
+}
 import time
 import tzdata
 import zone { Zone }
@@ -47,7 +49,7 @@ pub data World {
   holiday_offsets: List<DayOffset>,
   special_spans: List<(DayOffset, Span)>,
   allowances: [Ticks; 4],
-  restarting: [Bool; 4],
+  handovers: [Handover; 4],
   rule_without_deadline: RuleIndex?,
   own_hours: [OwnHours?; 4],
 
@@ -130,7 +132,7 @@ pub fn World.rules(self) -> List<Rule> {
     name: "rule {index}",
     when: conditions[index],
     allowed: if @rule_without_deadline == index { none } else { tick * (@allowances[index] + 1) },
-    on_entry: if @restarting[index] { :restart } else { :inherit },
+    on_entry: @handovers[index],
     calendar: @own_hours[index].map(hours => hours.calendar()),
     runs_through: [0, 1].filter(at => @running_through[index][at]).map(at => pausing[at]),
   })
