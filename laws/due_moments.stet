@@ -1,6 +1,7 @@
 // Compares the due moments of two calls of `assess`, which each have timetables of their own.
 
-import ../src/history { Period }
+import ../src/event_order { up_to }
+import ../src/history { Event, Period }
 import ../src/history_spec { a_period_has_its_moments_terms }
 import ../src/rule_hours { Schedules, Timetables }
 import ../src/schedule { can_settle, is_open_or_closing, open_time_is_working_time }
@@ -97,9 +98,16 @@ proof fn same_rules(
   claim timetables.are_right_for(usual.periods(now), schedules, now)
 
   plain = Course { ..usual, events: without_statuses(usual.events) }
-  prove without_statuses(slower.until(now).events) == without_statuses(slower.events)
+  later_statuses_are_left_out(slower.events, now)
   statuses_need_no_more(usual, plain, now, now, timetables, schedules, now)
   statuses_need_no_more(slower, plain, later, now, timetables, schedules, now)
+}
+
+proof fn later_statuses_are_left_out(events: [Event], now: Moment) {
+  require every event in events { event.at <= now or event.change is :status(_) }
+  claim without_statuses(up_to(events, now)) == without_statuses(events)
+
+  if events.size > 0 { later_statuses_are_left_out(events[..events.size - 1], now) }
 }
 
 proof fn waiting_never_brings_due_closer(

@@ -2,9 +2,10 @@
 
 import ../src/history { Period, is_history }
 import ../src/report { report_on }
+import ../src/recount { recounted }
 import ../src/rule_hours { Timetables }
-import ../src/stopwatch { Stopwatch, due_after, watch_after }
-import ../src/timetable { Timetable, open_time_adds_up }
+import ../src/stopwatch { Stopwatch, due_after, handed_over, watch_after }
+import ../src/timetable { Timetable, open_time_adds_up, shared_time_adds_up }
 
 // Having no due moment is later than having any.
 pub spec fn is_no_later(due: Moment?, other: Moment?) -> Bool {
@@ -22,6 +23,7 @@ spec fn may_pause(period: Period, slower: Period) -> Bool {
   slower.from == period.from
     and slower.to == period.to
     and slower.terms.rule_index == period.terms.rule_index
+    and slower.terms.recounts == period.terms.recounts
     and slower.terms.allowed == period.terms.allowed
     and slower.terms.restarts == period.terms.restarts
     and (slower.terms.is_paused or not period.terms.is_paused)
@@ -68,13 +70,32 @@ proof fn always_behind(periods: [Period], slower: [Period], timetables: Timetabl
 
   last = periods.size - 1
   if last > 0 { always_behind(periods[..last], slower[..last], timetables) }
+  terms = periods[last].terms
+  recounts_less(periods[..last], slower[..last], terms.restarts, timetables, timetables.of(terms))
   stays_behind(
-    watch_after(periods[..last], timetables),
-    watch_after(slower[..last], timetables),
+    handed_over(periods[..last], terms, timetables),
+    handed_over(slower[..last], slower[last].terms, timetables),
     periods[last],
     slower[last],
     timetables.of(periods[last].terms),
   )
+}
+
+proof fn recounts_less(
+  periods: [Period],
+  slower: [Period],
+  restarts: Int,
+  timetables: Timetables,
+  hours: Timetable,
+) {
+  require pauses_more(periods, slower)
+  claim recounted(slower, restarts, timetables, hours)
+    <= recounted(periods, restarts, timetables, hours)
+
+  last = periods.size - 1
+  if last >= 0 {
+    recounts_less(periods[..last], slower[..last], restarts, timetables, hours)
+  }
 }
 
 pub proof fn stays_behind(
@@ -125,16 +146,49 @@ proof fn same_watch_after_cut(periods: [Period], index: Int, at: Moment, timetab
   claim watch_after(cut_at(periods, index, at), timetables) == watch_after(periods, timetables)
 
   last = periods.size - 1
+  terms = periods[last].terms
   if index < last {
     same_watch_after_cut(periods[..last], index, at, timetables)
+    same_recount_after_cut(
+      periods[..last],
+      index,
+      at,
+      terms.restarts,
+      timetables,
+      timetables.of(terms),
+    )
+    prove cut_at(periods, index, at) == cut_at(periods[..last], index, at) + [periods[last]]
+    prove cut_at(periods[..last], index, at).last()?.terms == periods[last - 1].terms
+    prove handed_over(cut_at(periods[..last], index, at), terms, timetables)
+      == handed_over(periods[..last], terms, timetables)
   } else {
     halves_make_a_whole(
-      watch_after(periods[..last], timetables),
+      handed_over(periods[..last], terms, timetables),
       periods[last],
       at,
-      timetables.of(periods[last].terms),
+      timetables.of(terms),
     )
+
+    first = periods[..last] + [Period { ..periods[last], to: at }]
+    prove cut_at(periods, index, at) == first + [Period { ..periods[last], from: at }]
+    prove handed_over(first, terms, timetables) == watch_after(first, timetables)
   }
+}
+
+proof fn same_recount_after_cut(
+  periods: [Period],
+  index: Int,
+  at: Moment,
+  restarts: Int,
+  timetables: Timetables,
+  hours: Timetable,
+) {
+  require 0 <= index < periods.size, periods[index].from <= at <= periods[index].to
+  claim recounted(cut_at(periods, index, at), restarts, timetables, hours)
+    == recounted(periods, restarts, timetables, hours)
+
+  period = periods[index]
+  shared_time_adds_up(timetables.of(period.terms), hours, period.from, at, period.to)
 }
 
 pub proof fn halves_make_a_whole(

@@ -7,8 +7,10 @@ import ../src/event_order {
 }
 import ../src/history { Case, Event, Period, Terms }
 import ../src/history_spec { Outset, extended_at }
+import ../src/recount { recounted }
 import ../src/rule_hours { Schedules, Timetables }
-import ../src/stopwatch { Stopwatch, watch_after }
+import ../src/stopwatch { Stopwatch, handed_over, watch_after }
+import ../src/timetable { Timetable, shared_time_adds_up }
 import ./pauses { halves_make_a_whole, is_behind, stays_behind }
 
 // A case as far as it has got.
@@ -95,7 +97,90 @@ pub proof fn pausing_keeps_behind(
     change_comes_into_force(usual, now, timetables)
     change_comes_into_force(slower, now, timetables)
     pausing_keeps_behind(usual.before(now), slower.before(now), now, timetables)
+
+    // If the change is a recount, it's one for both, and finds no more time for the slower.
+    terms = usual.terms()
+    same_allowance(usual.before(now), slower.before(now))
+    pausing_recounts_less(
+      usual.before(now),
+      slower.before(now),
+      now,
+      terms.restarts,
+      timetables,
+      timetables.of(terms),
+    )
+    prove is_behind(
+      handed_over(usual.before(now).periods(now), terms, timetables),
+      handed_over(slower.before(now).periods(now), slower.terms(), timetables),
+      now,
+    )
   }
+}
+
+// Goes back through both lists in the same way.
+proof fn pausing_recounts_less(
+  usual: Course,
+  slower: Course,
+  now: Moment,
+  restarts: Int,
+  timetables: Timetables,
+  hours: Timetable,
+) {
+  require is_paused_more(usual, slower, now)
+  decreases (usual.events.size + slower.events.size, now.micros() - usual.outset.opened.micros())
+  claim recounted(slower.periods(now), restarts, timetables, hours)
+    <= recounted(usual.periods(now), restarts, timetables, hours)
+
+  same_allowance(usual, slower)
+  from = max(usual.latest(), slower.latest())
+  if from < now {
+    back_to_latest(usual, slower, now)
+    pausing_recounts_less(usual, slower, from, restarts, timetables, hours)
+    recount_grows(usual, from, now, restarts, timetables, hours)
+    recount_grows(slower, from, now, restarts, timetables, hours)
+  } else if usual.events.size + slower.events.size > 0 {
+    back_past_a_change(usual, slower, now)
+    change_takes_no_time(usual, now, restarts, timetables, hours)
+    change_takes_no_time(slower, now, restarts, timetables, hours)
+    pausing_recounts_less(usual.before(now), slower.before(now), now, restarts, timetables, hours)
+  }
+}
+
+proof fn recount_grows(
+  course: Course,
+  from: Moment,
+  to: Moment,
+  restarts: Int,
+  timetables: Timetables,
+  hours: Timetable,
+) {
+  spec terms = course.terms()
+
+  require course.latest() <= from <= to
+
+  claim recounted(course.periods(to), restarts, timetables, hours)
+    == recounted(course.periods(from), restarts, timetables, hours)
+      + if terms.restarts == restarts and not terms.is_paused {
+        timetables.of(terms).shared_time(hours, from, to)
+      } else {
+        0
+      }
+
+  shared_time_adds_up(timetables.of(terms), hours, course.latest(), from, to)
+}
+
+proof fn change_takes_no_time(
+  course: Course,
+  now: Moment,
+  restarts: Int,
+  timetables: Timetables,
+  hours: Timetable,
+) {
+  require course.is_up_to(now)
+  claim recounted(course.periods(now), restarts, timetables, hours)
+    == recounted(course.before(now).periods(now), restarts, timetables, hours)
+
+  if course.events.last()?.at != now { prove course.before(now).events == course.events }
 }
 
 proof fn back_to_latest(usual: Course, slower: Course, now: Moment) {
@@ -139,7 +224,8 @@ pub proof fn change_leaves_the_past(course: Course, now: Moment) {
 proof fn change_comes_into_force(course: Course, now: Moment, timetables: Timetables) {
   require course.is_up_to(now)
   claim course.watch(now, timetables)
-    == course.before(now).watch(now, timetables).under(course.terms())
+    == handed_over(course.before(now).periods(now), course.terms(), timetables)
+      .under(course.terms())
 
   if course.events.last()?.at != now { prove course.before(now).events == course.events }
 }
@@ -153,7 +239,7 @@ pub proof fn time_passes(course: Course, from: Moment, to: Moment, timetables: T
   count = periods.size - 1
   prove course.outset.periods_after(course.events, from)[..count] == periods[..count]
   halves_make_a_whole(
-    watch_after(periods[..count], timetables),
+    handed_over(periods[..count], course.terms(), timetables),
     periods[count],
     from,
     timetables.of(course.terms()),
@@ -170,6 +256,7 @@ pub proof fn statuses_leave_the_watch(course: Course, now: Moment, timetables: T
   change_leaves_the_past(course, now)
   filter_all(without_statuses(course.events), event => event.at < now)
   same_allowance(course, course.before(now))
+  change_comes_into_force(course, now, timetables)
 }
 
 pub proof fn statuses_leave_the_order(case: Case, now: Moment) {
@@ -191,6 +278,7 @@ pub proof fn same_allowance(one: Course, other: Course) {
   require without_statuses(one.events) == without_statuses(other.events)
   claim one.terms().allowed == other.terms().allowed
   claim one.terms().rule_index == other.terms().rule_index
+  claim one.terms().recounts == other.terms().recounts
   claim one.terms().restarts == other.terms().restarts
 
   statuses_leave_the_allowance(one.outset, one.outset, one.events)

@@ -21,6 +21,7 @@ pub spec fn Outset.new(case: Case, rules: [Rule], pausing: [Text]) -> Outset {
 pub spec fn Outset.periods_after(self, events: [Event], now: Moment) -> [Period] {
   decreases events.size
   claim 1 <= result.size <= events.size + 1
+  claim result[result.size - 1].terms == @terms_after(events)
 
   period = Period { from: min(@latest(events), now), to: now, terms: @terms_after(events) }
   last = events.last() else return [period]

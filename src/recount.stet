@@ -1,9 +1,10 @@
 // How much of the time that a case was charged for lies in the hours of a rule that recounts.
 
+import ./account { chargeable_since }
 import ./history { Period, Terms, is_history }
 import ./history_spec { as_duration }
 import ./rule_hours { Timetables }
-import ./timetable { Timetable }
+import ./timetable { Timetable, shared_time_is_open_time }
 
 // Whether these terms bring a case from another rule to one that recounts.
 pub fn is_recount(previous: Terms, terms: Terms) -> Bool {
@@ -61,4 +62,20 @@ pub spec fn recounted(
   } else {
     0
   })
+}
+
+// A recount never adds time that was paused or closed.
+pub proof fn a_recount_adds_no_time(
+  periods: [Period],
+  restarts: Int,
+  timetables: Timetables,
+  hours: Timetable,
+) {
+  claim recounted(periods, restarts, timetables, hours)
+    <= chargeable_since(periods, restarts, timetables)
+
+  if periods.last() is some(last) {
+    a_recount_adds_no_time(periods[..periods.size - 1], restarts, timetables, hours)
+    shared_time_is_open_time(timetables.of(last.terms), hours, last.from, last.to)
+  }
 }

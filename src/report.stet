@@ -5,7 +5,8 @@ import ./account {
   time_in, totals_of,
 }
 import ./history { Period, Terms, is_history }
-import ./recount { recounted }
+import ./history_spec { as_duration }
+import ./recount { a_recount_adds_no_time, recounted }
 import ./rule_hours { Timetables }
 import ./stopwatch { Breach, breaches_in, due_after, handed_over, watch_after }
 import ./timetable { Timetable }
@@ -193,8 +194,6 @@ proof fn overdue_means_late(periods: [Period], timetables: Timetables) {
   }
 
   used_is_what_was_charged(periods, timetables)
-  entered = handed_over(earlier, last.terms, timetables).under(last.terms)
-  prove entered.used.micros() == used_on_entry(earlier, last.terms, timetables)
 
   // An earlier delay goes on just if the last change leaves no time.
   prove every start in 0..earlier.size {
@@ -220,19 +219,33 @@ proof fn overdue_means_breached(periods: [Period], timetables: Timetables) {
 }
 
 proof fn used_is_what_was_charged(periods: [Period], timetables: Timetables) {
+  spec earlier = periods[..periods.size - 1]
   spec last = periods[periods.size - 1]
+  spec entered = handed_over(earlier, last.terms, timetables).under(last.terms)
   spec watch = watch_after(periods, timetables)
+  spec charged = chargeable_since(periods, last.terms.restarts, timetables)
 
   require is_history(periods)
 
+  claim entered.used.micros() == used_on_entry(earlier, last.terms, timetables)
   claim watch.used.micros() == used_after(periods, timetables)
-  claim watch.used.micros() + watch.set_aside.micros()
-    == chargeable_since(periods, last.terms.restarts, timetables)
+  claim watch.set_aside >= 0s and watch.used.micros() + watch.set_aside.micros() == charged
   claim watch.restarts == last.terms.restarts
-    and watch.used + watch.set_aside <= last.to - periods[0].from
+    and charged <= last.to.micros() - periods[0].from.micros()
   claim every period in periods { period.terms.restarts <= last.terms.restarts }
 
+  before = chargeable_since(earlier, last.terms.restarts, timetables)
   if periods.size > 1 {
-    used_is_what_was_charged(periods[..periods.size - 1], timetables)
+    used_is_what_was_charged(earlier, timetables)
+    a_recount_adds_no_time(earlier, last.terms.restarts, timetables, timetables.of(last.terms))
+    prove last.terms.restarts == earlier[earlier.size - 1].terms.restarts or before == 0
+    prove before <= last.from.micros() - periods[0].from.micros()
+    found = recounted(earlier, last.terms.restarts, timetables, timetables.of(last.terms))
+    prove as_duration(found).micros() == found
   }
+
+  prove entered.used.micros() == used_on_entry(earlier, last.terms, timetables)
+  prove entered.set_aside >= 0s and entered.used.micros() + entered.set_aside.micros() == before
+  prove charged == before + chargeable(last, timetables.of(last.terms))
+  prove watch.used.micros() == entered.used.micros() + chargeable(last, timetables.of(last.terms))
 }

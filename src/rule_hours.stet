@@ -7,7 +7,7 @@ import ./schedule { enough_reaches_now, is_enough_of, is_right_until }
 import ./timetable { Opening, Timetable }
 
 // `usual` is from the policy's calendar, and `own` has the rules with their own, by position.
-pub data Timetables { usual: Timetable = Timetable(), own: Map<Size, Timetable> = Map() }
+pub data Timetables { usual: Timetable, own: Map<Size, Timetable> = Map() }
 
 pub fn Timetables.of(self, terms: Terms) -> read Timetable {
   @own.get(terms.rule_index) else @usual
@@ -34,21 +34,36 @@ pub fn timetables_for(periods: [Period], rules: [Rule], calendar: Calendar) -> T
 
   // Only the present rule's deadline lies ahead. Any other timetable just has to get past now.
   ahead = present.allowed else 1us
-  var timetables = Timetables {}
+  var usual = Timetable(), own = Map<Size, Timetable>()
   if periods.any(period => rules[period.terms.rule_index].calendar is none) {
     spare = if rules[present.rule_index].calendar is none { ahead } else { 1us }
-    timetables.usual = timetable_of(calendar, opened, now, spare)
+    usual = timetable_of(calendar, opened, now, spare)
+    proof enough_reaches_now(usual, schedule_of(calendar, opened), now, spare)
   }
 
-  for period in periods {
+  for done, period in periods {
+    invariant every index, timetable in own {
+      rules.get(index)?.calendar is some(hours)
+        and is_right_until(timetable, schedule_of(hours, opened), now)
+        and if index == present.rule_index {
+          is_enough_of(timetable, schedule_of(hours, opened), now, ahead)
+        }
+    }
+
+    invariant every each in periods[..done] {
+      rules[each.terms.rule_index].calendar is none or own.has(each.terms.rule_index)
+    }
+
     index = period.terms.rule_index
-    if rules[index].calendar is some(own) and not timetables.own.has(index) {
+    if rules[index].calendar is some(hours) and not own.has(index) {
       spare = if index == present.rule_index { ahead } else { 1us }
-      timetables.own[index] = timetable_of(own, opened, now, spare)
+      timetable = timetable_of(hours, opened, now, spare)
+      proof enough_reaches_now(timetable, schedule_of(hours, opened), now, spare)
+      own[index] = timetable
     }
   }
 
-  timetables
+  Timetables { usual, own }
 }
 
 // The schedule that each rule has for a case that was opened at `from`.

@@ -258,6 +258,16 @@ pub proof fn shared_time_adds_up(
   if middle < to { shared_time_adds_up(one, other, from, middle, to - 1us) }
 }
 
+pub proof fn shared_time_is_open_time(one: Timetable, other: Timetable, from: Moment, to: Moment) {
+  decreases max(0, to.micros() - from.micros())
+  claim one.shared_time(other, from, to) <= one.open_time(from, to)
+
+  if from < to {
+    last_microsecond(one, from, to)
+    shared_time_is_open_time(one, other, from, to - 1us)
+  }
+}
+
 proof fn nothing_shared_while_closed(one: Timetable, other: Timetable, from: Moment, to: Moment) {
   require every moment: Moment {
     if from <= moment < to { not covers(one.openings, moment) }
