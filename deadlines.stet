@@ -81,6 +81,8 @@ pub fn Policy.assess(self, case: Case, now: Moment) -> Report fails HistoryError
   claim if succeeds { @has_right_terms(case, now, result) }
   claim if succeeds { @has_right_account(case, result) }
   claim if succeeds { @has_right_due(case, now, result) }
+  claim if succeeds { result.used >= 0s and result.set_aside >= 0s }
+  claim if succeeds and @rules.all(rule => rule.on_entry is not :recount) { result.set_aside == 0s }
   claim if succeeds {
     every breach in result.breaches { @is_fair(case, now, breach) }
   }

@@ -2,7 +2,7 @@
 // their lemmas.
 
 import ./deadlines { Case, Policy }
-import ./laws/breaches { earlier_events_need_no_more, later_events_keep_breaches }
+import ./laws/breaches { earlier_events_need_no_more, later_events_keep_breaches, only_adds_from }
 import ./laws/due_moments { is_due_at, only_waits, slower_is_due_later }
 import ./laws/pauses { is_no_later }
 import ./laws/reordering { is_reordering, same_events_have_happened, same_periods }
@@ -40,7 +40,8 @@ pub proof fn a_reported_case_is_never_refused(
   }
 }
 
-// A later report starts with the same breaches, whatever has happened from `now` on.
+// A later report starts with the same breaches, whatever has happened from `now` on. It dates no
+// other before then, so neither does a change of hours or a recount.
 pub proof fn a_reported_breach_survives(
   policy: Policy,
   case: Case,
@@ -51,7 +52,7 @@ pub proof fn a_reported_breach_survives(
   require changed == Case { ..case, events: changed.events }, now <= later
   require earlier_than(changed.events, now) == earlier_than(case.events, now)
   claim if policy.assess(case, now) returns before and policy.assess(changed, later) returns after {
-    before.breaches.is_prefix_of(after.breaches)
+    only_adds_from(now, before.breaches, after.breaches)
   }
 
   prove every short: Timetables {
@@ -59,8 +60,11 @@ pub proof fn a_reported_breach_survives(
       if case.opened <= now
           and short.are_right_for(policy.periods(case, now), policy.schedules(case), now)
           and long.are_right_for(policy.periods(changed, later), policy.schedules(changed), later) {
-        breaches_in(policy.periods(case, now), short)
-          .is_prefix_of(breaches_in(policy.periods(changed, later), long))
+        only_adds_from(
+          now,
+          breaches_in(policy.periods(case, now), short),
+          breaches_in(policy.periods(changed, later), long),
+        )
       }
     }
   } by {

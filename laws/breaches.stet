@@ -5,7 +5,7 @@ import ../src/history { Event, Period, is_history }
 import ../src/history_spec { Outset }
 import ../src/report { report_on }
 import ../src/rule_hours { Schedules, Timetables }
-import ../src/stopwatch { breaches_in }
+import ../src/stopwatch { Breach, breaches_in }
 
 // Whether `later` is the same history seen later: its last period may have gone on, and anything at
 // all may have followed.
@@ -37,6 +37,11 @@ proof fn breaches_only_grow(periods: [Period], count: Int, timetables: Timetable
   }
 }
 
+// Whether `later` starts with the earlier breaches, and has no other from before this moment.
+pub spec fn only_adds_from(moment: Moment, earlier: [Breach], later: [Breach]) -> Bool {
+  earlier.is_prefix_of(later) and every i in earlier.size..later.size { later[i].due >= moment }
+}
+
 // The breaches by `now` only depend on the events before it, and stay whatever comes after.
 pub proof fn later_events_keep_breaches(
   outset: Outset,
@@ -52,7 +57,7 @@ pub proof fn later_events_keep_breaches(
   require outset.opened <= now <= later
   decreases events.size
 
-  claim so_far.is_prefix_of(in_all)
+  claim only_adds_from(now, so_far, in_all)
   claim if now == later { so_far == in_all }
 
   if events.last() is some(last) and last.at >= now {

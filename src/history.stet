@@ -58,12 +58,7 @@ pub fn periods_of(case: Case, rules: [Rule], pausing: [Text], now: Moment) -> Li
   }
 
   claim if succeeds {
-    every period in result {
-      rules.get(period.terms.rule_index) is some(rule)
-        and period.terms.rule == rule.name
-        and period.terms.is_paused
-          == (pausing.has(period.terms.status) and not rule.runs_through.has(period.terms.status))
-    }
+    every period in result { period.terms.follow_their_rule(rules, pausing) }
   }
 
   proof event_order.earlier_events_come_first(by_time(case.events), now)
@@ -81,6 +76,9 @@ pub fn periods_of(case: Case, rules: [Rule], pausing: [Text], now: Moment) -> Li
     invariant outset.makes_sense(events[..done])
     invariant from == outset.latest(events[..done]) and case.opened <= from <= now
     invariant if 0 < done < events.size { from < events[done].at }
+
+    // The claim is proved without this, but only by a long search.
+    invariant every period in periods { period.terms.follow_their_rule(rules, pausing) }
     invariant periods
       == if done == 0 { [] } else { outset.periods_after(before_latest(events[..done]), from) }
 
@@ -227,6 +225,8 @@ spec fn Standing.follows_from(self, outset: Outset, events: [Event]) -> Bool {
 }
 
 fn Standing.terms(self, rules: [Rule], pausing: [Text]) -> Terms {
+  claim result.follow_their_rule(rules, pausing)
+
   Terms {
     status: @status,
     is_paused: pausing.has(@status) and not rules[@rule].runs_through.has(@status),
@@ -237,6 +237,13 @@ fn Standing.terms(self, rules: [Rule], pausing: [Text]) -> Terms {
     allowed: rules[@rule].allowed.map(time => time + @extended),
     restarts: @restarts,
   }
+}
+
+spec fn Terms.follow_their_rule(self, rules: [Rule], pausing: [Text]) -> Bool {
+  rules.get(@rule_index) is some(rule)
+    and @rule == rule.name
+    and @recounts == (rule.on_entry is :recount)
+    and @is_paused == (pausing.has(@status) and not rule.runs_through.has(@status))
 }
 
 // Whether the periods follow one another with no gap or overlap, and no restart is ever undone.

@@ -59,6 +59,8 @@ pub fn report_on(periods: [Period], timetables: Timetables) -> Report {
     and result.due == due_after(periods, timetables)
 
   claim is_rightly_overdue(result, periods, timetables)
+  claim result.set_aside >= 0s
+  claim if every period in periods { not period.terms.recounts } { result.set_aside == 0s }
 
   // All the open time in which the clock ran is counted, and no other time is.
   claim result.totals.counted.micros()
@@ -70,6 +72,7 @@ pub fn report_on(periods: [Period], timetables: Timetables) -> Report {
   proof overdue_means_breached(periods, timetables)
   proof used_is_what_was_charged(periods, timetables)
   proof overdue_means_late(periods, timetables)
+  proof only_a_recount_sets_aside(periods, timetables)
 
   Period { to: now, terms, .. } = periods[periods.size - 1]
   (watch, breaches) = stopwatch.run(periods, timetables)
@@ -248,4 +251,14 @@ proof fn used_is_what_was_charged(periods: [Period], timetables: Timetables) {
   prove entered.set_aside >= 0s and entered.used.micros() + entered.set_aside.micros() == before
   prove charged == before + chargeable(last, timetables.of(last.terms))
   prove watch.used.micros() == entered.used.micros() + chargeable(last, timetables.of(last.terms))
+}
+
+proof fn only_a_recount_sets_aside(periods: [Period], timetables: Timetables) {
+  claim if every period in periods { not period.terms.recounts } {
+    watch_after(periods, timetables).set_aside == 0s
+  }
+
+  if periods.size > 0 {
+    only_a_recount_sets_aside(periods[..periods.size - 1], timetables)
+  }
 }

@@ -11,6 +11,7 @@ test "a breach survives whatever happens next" (world: World, next: List<Step>) 
   later = Case { ..case, events: case.events + ranked_events(next, now).map(each => each.1) }
   after = world.policy().assess(later, now + tick * (next.sum(step => step.wait) + world.last_wait))
   expect after.breaches.first_items(before.breaches.size) == before.breaches
+  expect after.breaches[before.breaches.size..].all(breach => breach.due >= now)
 
   // Looking back from the longer history gives the same breaches too.
   expect world.policy().assess(later, now).breaches == before.breaches
