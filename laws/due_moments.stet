@@ -166,5 +166,6 @@ proof fn out_of_time_before_a_period(
     is_out_of_time_at(watch, allowed, period.from, moment, timetable)
   }
 
+  // The time that the period uses is no longer there to be used after it.
   if period.to <= moment { open_time_adds_up(timetable, period.from, period.to, moment) }
 }

@@ -5,7 +5,7 @@ import ../src/report { report_on }
 import ../src/recount { recounted }
 import ../src/rule_hours { Timetables }
 import ../src/stopwatch { Stopwatch, due_after, handed_over, watch_after }
-import ../src/timetable { Timetable, open_time_adds_up, shared_time_adds_up }
+import ../src/timetable { Timetable, shared_time_adds_up }
 
 // Having no due moment is later than having any.
 pub spec fn is_no_later(due: Moment?, other: Moment?) -> Bool {
@@ -157,10 +157,6 @@ proof fn same_watch_after_cut(periods: [Period], index: Int, at: Moment, timetab
       timetables,
       timetables.of(terms),
     )
-    prove cut_at(periods, index, at) == cut_at(periods[..last], index, at) + [periods[last]]
-    prove cut_at(periods[..last], index, at).last()?.terms == periods[last - 1].terms
-    prove handed_over(cut_at(periods[..last], index, at), terms, timetables)
-      == handed_over(periods[..last], terms, timetables)
   } else {
     halves_make_a_whole(
       handed_over(periods[..last], terms, timetables),
@@ -168,10 +164,6 @@ proof fn same_watch_after_cut(periods: [Period], index: Int, at: Moment, timetab
       at,
       timetables.of(terms),
     )
-
-    first = periods[..last] + [Period { ..periods[last], to: at }]
-    prove cut_at(periods, index, at) == first + [Period { ..periods[last], from: at }]
-    prove handed_over(first, terms, timetables) == watch_after(first, timetables)
   }
 }
 
@@ -209,7 +201,5 @@ pub proof fn halves_make_a_whole(
       timetable.open_time(period.from, moment)
         == timetable.open_time(period.from, at) + timetable.open_time(at, moment)
     }
-  } by {
-    if at <= moment { open_time_adds_up(timetable, period.from, at, moment) }
   }
 }

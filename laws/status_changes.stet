@@ -109,11 +109,6 @@ pub proof fn pausing_keeps_behind(
       timetables,
       timetables.of(terms),
     )
-    prove is_behind(
-      handed_over(usual.before(now).periods(now), terms, timetables),
-      handed_over(slower.before(now).periods(now), slower.terms(), timetables),
-      now,
-    )
   }
 }
 
@@ -256,7 +251,6 @@ pub proof fn statuses_leave_the_watch(course: Course, now: Moment, timetables: T
   change_leaves_the_past(course, now)
   filter_all(without_statuses(course.events), event => event.at < now)
   same_allowance(course, course.before(now))
-  change_comes_into_force(course, now, timetables)
 }
 
 pub proof fn statuses_leave_the_order(case: Case, now: Moment) {

@@ -5,7 +5,6 @@ import ./account {
   time_in, totals_of,
 }
 import ./history { Period, Terms, is_history }
-import ./history_spec { as_duration }
 import ./recount { a_recount_adds_no_time, recounted }
 import ./rule_hours { Timetables }
 import ./stopwatch { Breach, breaches_in, due_after, handed_over, watch_after }
@@ -237,20 +236,15 @@ proof fn used_is_what_was_charged(periods: [Period], timetables: Timetables) {
     and charged <= last.to.micros() - periods[0].from.micros()
   claim every period in periods { period.terms.restarts <= last.terms.restarts }
 
-  before = chargeable_since(earlier, last.terms.restarts, timetables)
   if periods.size > 1 {
     used_is_what_was_charged(earlier, timetables)
     a_recount_adds_no_time(earlier, last.terms.restarts, timetables, timetables.of(last.terms))
-    prove last.terms.restarts == earlier[earlier.size - 1].terms.restarts or before == 0
-    prove before <= last.from.micros() - periods[0].from.micros()
-    found = recounted(earlier, last.terms.restarts, timetables, timetables.of(last.terms))
-    prove as_duration(found).micros() == found
   }
 
-  prove entered.used.micros() == used_on_entry(earlier, last.terms, timetables)
-  prove entered.set_aside >= 0s and entered.used.micros() + entered.set_aside.micros() == before
-  prove charged == before + chargeable(last, timetables.of(last.terms))
-  prove watch.used.micros() == entered.used.micros() + chargeable(last, timetables.of(last.terms))
+  // A recount only moves time between the two, and never finds more than was counted.
+  prove entered.set_aside >= 0s
+    and entered.used.micros() + entered.set_aside.micros()
+      == chargeable_since(earlier, last.terms.restarts, timetables)
 }
 
 proof fn only_a_recount_sets_aside(periods: [Period], timetables: Timetables) {

@@ -262,10 +262,7 @@ pub proof fn shared_time_is_open_time(one: Timetable, other: Timetable, from: Mo
   decreases max(0, to.micros() - from.micros())
   claim one.shared_time(other, from, to) <= one.open_time(from, to)
 
-  if from < to {
-    last_microsecond(one, from, to)
-    shared_time_is_open_time(one, other, from, to - 1us)
-  }
+  if from < to { shared_time_is_open_time(one, other, from, to - 1us) }
 }
 
 proof fn nothing_shared_while_closed(one: Timetable, other: Timetable, from: Moment, to: Moment) {
@@ -284,8 +281,5 @@ proof fn all_shared_while_open(one: Timetable, other: Timetable, from: Moment, t
   decreases max(0, to.micros() - from.micros())
   claim one.shared_time(other, from, to) == other.open_time(from, to)
 
-  if from < to {
-    last_microsecond(other, from, to)
-    all_shared_while_open(one, other, from, to - 1us)
-  }
+  if from < to { all_shared_while_open(one, other, from, to - 1us) }
 }
