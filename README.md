@@ -39,43 +39,85 @@ fn main() {
 }
 ```
 
+A rule can keep its own hours. Here an outage is counted round the clock, even while waiting on a vendor, and everything else in office hours:
+
+```stet
+import time
+import zone { Zone }
+import local/deadlines { Calendar, Case, Event, Policy, Rule, Shift, weekdays }
+
+fn at(text: Str) -> Moment { time.parse(text) else panic("not a time") }
+
+fn main() {
+  rules = [
+    Rule {
+      name: "outage",
+      when: [("kind", ["outage"])],
+      allowed: 4h,
+      calendar: Calendar.always_open(),
+      runs_through: ["vendor"],
+    },
+    Rule { name: "routine", allowed: 8h, on_entry: :recount },
+  ]
+
+  office = Calendar(Zone.new_utc(), [Shift { days: weekdays, opens: 9h, closes: 17h }])
+  policy = Policy(rules, office, pausing: ["waiting", "vendor", "solved"])
+  case = Case {
+    opened: at("2027-01-08T16:00:00Z"),  // A Friday.
+    status: "open",
+    facts: [("kind", "outage")],
+    events: [Event { at: at("2027-01-08T19:00:00Z"), change: :reclassify([("kind", "question")]) }],
+  }
+
+  for now in [at("2027-01-08T18:00:00Z"), at("2027-01-11T10:00:00Z")] {
+    report = policy.assess(case, now)
+    due = report.due else return
+    Console.print("{report.rule}: due {due}, {report.used / 1h}h used, {report.set_aside / 1h}h set aside")
+  }
+  // outage: due 2027-01-08T20:00:00.000Z, 2h used, 0h set aside
+  // routine: due 2027-01-11T16:00:00.000Z, 2h used, 2h set aside
+}
+```
+
 demo/main.stet is a longer example, which prints a ticket's whole account.
 
 ## What you supply
-- **Rules.** A case gets the first rule for which each fact in `when` has one of the listed values. End with a rule that has no `when`, so that every case fits one. If a change leaves facts that fit none, the case keeps the rule that it had. A rule with `allowed: none` has no deadline, though its time is still counted. When a case comes to a different rule, that rule's `on_entry` applies: `:inherit`, the default, keeps the time used and any extensions, and `:restart` drops both.
-- **A calendar.** It has a time zone and weekly shifts, and optionally `holidays` and `special_days`, such as a half day. A night shift is written `opens: 22h, closes: 30h`. `Calendar.always_open()` counts all time.
-- **The statuses that stop the clock.** Include those of a finished case. The clock runs in any other.
+- **Rules.** A case gets the first rule for which each fact in `when` has one of the listed values. End with a rule that has no `when`, so that every case fits one. If a change leaves facts that fit none, the case keeps the rule that it had. A rule with `allowed: none` has no deadline, though its time is still counted. When a case comes to a different rule, that rule's `on_entry` applies: `:inherit`, the default, keeps the time used and any extensions, and `:restart` drops both. `:recount` keeps the extensions, and takes as the time used just what was counted since the latest restart and lies in this rule's working hours. The rest is set aside, and a later recount can bring it back.
+- **A calendar.** It has a time zone and weekly shifts, and optionally `holidays` and `special_days`, such as a half day. A night shift is written `opens: 22h, closes: 30h`. `Calendar.always_open()` counts all time. A rule with a `calendar` of its own, in any zone, uses that and not the policy's. Each moment goes by the calendar of the rule that the case had then, and the due moment by the present rule's.
+- **The statuses that stop the clock.** Include those of a finished case. The clock runs in any other, and in those that the case's rule lists in `runs_through`.
 - **A history.** `:reclassify` sets the facts that it lists and keeps the rest, and `:extend` adds working time. Events may be in any order, and those after `now` are left out, so you can ask how a case stood at any moment. Events at one moment are one change: the last status listed wins, as does each fact's last value, then the rule is picked once, and then their extensions are added.
 
 ## What you get
 | Field | What it holds |
 |-|-|
-| `due` | When the time runs out, or when it did if the case is overdue. For a paused case that isn't, it's when the time would run out if the clock resumed now. With no time left, a case that isn't overdue yet is due at the next moment of working hours, which include the moment of closing. It's none if the rule has no deadline, or if the time outlasts the calendar, which ends with the shifts of 1 December 9999. |
+| `due` | When the time runs out, or when it did if the case is overdue. For a paused case that isn't, it's when the time would run out if the clock resumed now. With no time left, a case that isn't overdue yet is due at the next moment of its rule's working hours, which include the moment of closing. It's none if the rule has no deadline, or if the time outlasts the calendar, which ends with the shifts of 1 December 9999. |
 | `is_overdue`, `is_paused` | How the case stands now. It can be both. |
 | `breaches` | Each due moment that was missed, with its rule, even if the case has since been given more time. |
 | `rule`, `allowed` | The current rule's name, and its time with any extensions, which is none if it has no deadline. |
 | `fits_no_rule` | Whether the case's present facts fit no rule, as after a typing mistake. `rule` is then the one that it had before. |
-| `used`, `restarts` | The time counted since the latest restart, and how many there have been. |
-| `stretches` | All the time since the case was opened, in order. Each is `:counted`, `:paused` or `:closed` (outside working hours), and has its status and rule. |
+| `used`, `set_aside` | Together, the time counted since the latest restart. Only `used` goes against the time allowed. The stretches and totals still show both as counted. |
+| `restarts` | How many restarts there have been. A recount isn't one. |
+| `stretches` | All the time since the case was opened, in order. Each is `:counted`, `:paused` or `:closed` (outside its rule's working hours), and has its status and rule. |
 | `totals` | The `counted`, `paused` and `closed` time, as exact Durations. |
 
-`Calendar(…)` fails with a `CalendarError`, and `Policy(…)` with a `RuleError`. `assess` fails with a `HistoryError` for an event or a `now` before the case was opened, a negative extension or opening facts that fit no rule, and with a `RangeError` if the case's opening or `now` is outside the years 1 to 9998.
+`Calendar(…)` fails with a `CalendarError`, and `Policy(…)` with a `RuleError`, as when a rule runs through a status that isn't among the stopping ones. `assess` fails with a `HistoryError` for an event or a `now` before the case was opened, a negative extension or opening facts that fit no rule, and with a `RangeError` if the case's opening or `now` is outside the years 1 to 9998.
 
-Time and memory grow with the events, and with the days from a case's opening until its whole allowance would have passed after `now`, or just until `now` if it has no deadline. A week-old case takes about 5 µs, and one with a million events about half a second. An allowance of thousands of years takes a second or two, so write `allowed: none` if that's what you mean.
+Time and memory grow with the events, and with the days from a case's opening until its whole allowance would have passed after `now`, or just until `now` if it has no deadline. Those days are gone through for each calendar that the case has had, and for no other. A week-old case takes about 5 µs, one with a million events about half a second, and one with a million recounts on two calendars a second or so. An allowance of thousands of years takes a second or two, so write `allowed: none` if that's what you mean.
 
 ## What's proved
 For every report that `assess` returns (deadlines.stet):
 - Counted, paused and closed time add up exactly to the time elapsed, and the stretches cover it with no gap or overlap.
 - The rule is the first that fits the case's latest facts. If none does, it's the one that the case had, and just then `fits_no_rule` is true. The time allowed, the restarts and whether it's paused follow from the events up to `now`, taken in order of time, with those of one moment as one change.
-- Each moment is labeled with the status and rule that the case had then. It's paused if that status stops the clock, and otherwise counted or closed as the calendar says. `used` is what was counted since the latest restart.
-- A case with time left is due at the first moment when that much working time will have passed. One with none left that isn't overdue is due at the first moment from `now` on that's in working hours or at a closing. Either lacks a due moment only if the calendar has no such moment.
+- Each moment is labeled with the status and rule that the case had then. It's paused if that status stops the clock and that rule doesn't run through it, and otherwise counted or closed as that rule's calendar says.
+- `used` and `set_aside` add up exactly to what was counted since the latest restart, and neither is negative. A recount leaves as used just the part of that time that's in the new rule's hours, a restart clears it, and any other change leaves it as it stands. If no rule recounts, nothing is set aside.
+- A case with time left is due at the first moment when that much of its present rule's working time will have passed. One with none left that isn't overdue is due at the first moment from `now` on that's in those hours or at a closing. Either lacks a due moment only if the calendar has no such moment.
 - A case whose rule has no deadline has no due moment and no time allowed, and isn't overdue.
-- A case is overdue exactly when its clock has run with no time left, in working hours or at a closing, and no change since has left it any or taken its deadline away. It was then due at its last breach, which is when that delay began.
-- Each breach is before `now`, in working hours or at a closing, and at a moment when the clock was running. It names the rule that the case had then, which had a deadline.
+- A case is overdue exactly when its clock has run with no time left, in the working hours or at a closing of the rule that it had then, and no change since has left it any or taken its deadline away. It was then due at its last breach, which is when that delay began.
+- Each breach is before `now`, and at a moment when the clock was running. It names the rule that the case had then, which had a deadline, and was in its working hours or at a closing.
 
 For any two reports under one policy (proved.stet):
 - A case that has a report isn't refused later, however it's reclassified after its opening.
-- A breach survives. A later report starts with the same breaches, whatever events have happened from the first report's `now` on.
+- A breach survives. A later report starts with the same breaches, whatever events have happened from the first report's `now` on, and dates no other before then. That covers a change of hours and a recount.
 - Pausing never brings the due moment closer. That covers adding any pauses to a history, and changing the status after a report and asking again later, as long as the other events stay the same. Having no due moment counts as later than having any.
 - Listing the events in another order changes neither the report nor whether there is one, as long as any that set the status, or the same fact, at one moment keep their order.
 
@@ -87,9 +129,9 @@ Of refusals, and of what you supply:
 ## Where the proofs stop
 - **The claims are about calls that don't panic.** Following a calendar is proved not to, in any zone. For the rest of `assess` that's only tested.
 
-The claims' words are defined in src/event_order.stet, src/local_clock.stet, src/report.stet, src/schedule.stet and src/*_spec.stet, and laws/ has the words and lemmas for proved.stet. None of that is built into your program.
+The claims' words are defined in src/event_order.stet, src/local_clock.stet, src/recount.stet, src/report.stet, src/rule_hours.stet, src/schedule.stet and src/*_spec.stet, and laws/ has the words and lemmas for proved.stet. None of that is built into your program.
 
 ## What's only tested
-Which calendars and rule tables are accepted, the reason and the moment that an error names, the bounds of the supported years, that a calendar goes on until December 9999, and the names of the weekdays.
+Which calendars and rule tables are accepted, the reason and the moment that an error names, the bounds of the supported years, that a calendar goes on until December 9999, the names of the weekdays, when two calendars are equal, and how long a call takes.
 
-The tests compare whole reports with a slow model, on generated calendars and on `always_open()`. The rule tables may leave some facts with no rule, or have a rule with no deadline. The generated cases open at any half hour, in a running or a pausing status, and with up to four facts. Their events come in any order, may set several facts, often share a moment, and may be after `now`. The laws about two reports are tried on those cases too. Local times are also tested around every clock change from 1840 to 2040 in every zone of tzdata.
+The tests compare whole reports with a slow model, on generated calendars and on `always_open()`. The rule tables may leave some facts with no rule, or have a rule with no deadline. Each rule may have its own calendar in another zone, run through statuses, and inherit, restart or recount. The generated cases open at any half hour, in a running or a pausing status, and with up to four facts. Their events come in any order, may set several facts, often share a moment, and may be after `now`. The laws about two reports are tried on those cases too. Local times are also tested around every clock change from 1840 to 2040 in every zone of tzdata. test/million_changes.stet times a million recounts.

@@ -54,9 +54,8 @@ pub type Policy { rules: List<Rule>, calendar: Calendar, pausing: List<Text> }
   claim every rule in @rules { rule_table.is_some_time(rule.allowed) }
 
 // A case gets the first rule that fits it. `calendar` is for the rules that have none of their own.
-// `pausing` lists the statuses that stop the clock,
-// including those of a finished case, unless the case's rule runs through them. It runs in any
-// other.
+// `pausing` lists the statuses that stop the clock, including those of a finished case. It runs in
+// any other, and in those that the case's rule runs through.
 pub fn Policy.new(
   take rules: List<Rule>,
   take calendar: Calendar,

@@ -10,8 +10,8 @@ import ./timetable { Timetable }
 pub data Breach { due: Moment, rule: Text }
 
 // The time counted since the latest restart is `used`, apart from what a recount has `set_aside`.
-// A case stays overdue, even through a pause,
-// until a change leaves it some time again or takes its deadline away.
+// A case stays overdue, even through a pause, until a change leaves it some time again or takes its
+// deadline away.
 pub data Stopwatch {
   restarts: Int = 0,
   used: Duration = 0s,
