@@ -1,7 +1,7 @@
 # Notes
 
 ## Open questions about the spec
-None.
+- Should a grace be kept in full through a later extension or change of rule? That would break rule 3, so today it isn't. Say a case has 15m left and a grace of 1h, and is extended by 2h at 10:10. If its pause ends at 10:20, it needs no grace, and is due at 12:35. If the pause ends at 10:00 and the grace were kept, it would be due at 13:00, so the longer pause would have brought it closer. The lines on grace below say what's kept. Keeping it all would mean giving up rule 3 for such cases.
 
 ## Rules that must always hold
 1. Counted, paused and closed time add up exactly to the time elapsed, and the account has no gap or overlap.
@@ -15,15 +15,23 @@ None.
 9. Reordering the events of one moment changes nothing, unless two of them set the status or the same fact.
 10. The time used and the time set aside add up exactly to the time counted since the latest restart, and neither is ever negative.
 11. No change of hours and no recount removes a breach, or dates one before that change.
+12. A case that has a deadline and isn't overdue has at least its rule's grace left at the moment when its clock starts again.
+13. A grace never ends a delay that has begun.
+14. A policy with no grace gives the answers that it would if there were no such thing.
 
 ## Other rules
 - Working hours and closings are those of the rule that the case has at that moment, after any change made then. So a case whose time runs out just as it moves to a rule that's closed isn't breached until that rule opens.
 - Closed means outside working hours. A finished case's time is paused, and so is time that's both paused and closed. Nothing is rounded.
 - Stopping the clock or extending at the due moment itself is in time. Any later is a breach, even outside working hours.
 - Time that runs out at closing is due then, and not at the next opening.
-- A case is never breached while its clock is stopped. If it has no time left and isn't overdue yet, it's due at the first moment of working hours at which its clock runs, and a closing counts as one. So a shorter rule never breaches a case in the past.
+- A case is never breached while its clock is stopped. If it has no time left, gets no grace and isn't overdue yet, it's due at the first moment of working hours at which its clock runs, and a closing counts as one. So a shorter rule never breaches a case in the past.
 - An overdue case stays overdue, with the same due moment whatever its new hours, until a change leaves it some time or takes its deadline away. If it's then out of time again, that's a second breach.
 - A recount happens at the change, even if the clock is stopped, the rule has no deadline or both rules have the same calendar. If it brings back enough time to leave none, the case is due from then on, and not in the past.
+- A paused case's due moment counts the grace that it would get if its clock started now, and its time allowed doesn't yet. At the very moment of stopping, it would get none.
+- The time that a grace gave is spent before the case's own. What's been spent stays in the time allowed, like an extension. After an extension or a change of rule, the rest is only kept as far as the case needs it to have its present rule's grace left. So a rule with no grace or no deadline keeps none of the rest.
+- A restart drops all the time that graces gave. A recount takes off it as much as is then set aside, starting with what's been spent.
+- A change that leaves an overdue case some time ends its delay first, so it gets its grace if its clock starts then or later.
+- A rule's grace is compared with its own time allowed, without extensions. A rule with no deadline may have any grace that isn't negative, and never gives it.
 - A case's opening isn't an event. Its opening facts have to fit a rule, and events at that very moment are a change from that rule, so they can restart the clock.
 - A calendar ends with the shifts that open on 1 December 9999, and a case that isn't due by then has no due moment. The time allowed stops growing at the longest Duration, about 36,000 years.
 - Breaches are worked out from the history and the policy, so a backdated event, or a changed rule or calendar, can alter them.
