@@ -9,6 +9,7 @@ pub type Handover = inherit | restart | recount
 // A rule fits a case if each fact in `when` has one of the values beside it. With no `when`, it
 // fits every case. A rule with `allowed: none` has no deadline, and one with no `calendar` has the
 // policy's. `runs_through` lists those of the policy's stopping statuses that don't stop its clock.
+// `grace` is the least time that a case has left when its clock starts again, unless it's overdue.
 pub data Rule {
   name: Text,
   when: List<(Text, List<Text>)> = [],
@@ -16,6 +17,7 @@ pub data Rule {
   on_entry: Handover = :inherit,
   calendar: Calendar? = none,
   runs_through: List<Text> = [],
+  grace: Duration = 0s,
 }
 
 // `not_a_stopping_status` has the rule's name, and then the status that it runs through.
@@ -24,6 +26,8 @@ pub type RuleError =
   | repeated_name(Text)
   | no_time_allowed(Text)
   | not_a_stopping_status(Text, Text)
+  | negative_grace(Text)
+  | grace_too_long(Text)
 
 pub RuleError is Shown {
   fn text(self) -> Text {
@@ -33,6 +37,8 @@ pub RuleError is Shown {
       :no_time_allowed(name) => "the rule {name} allows no time"
       :not_a_stopping_status(name, status) =>
         "the rule {name} runs through \"{status}\", which isn't a status that stops the clock"
+      :negative_grace(name) => "the rule {name} has a negative grace"
+      :grace_too_long(name) => "the rule {name} has a grace that's longer than the time it allows"
     }
   }
 }
@@ -41,7 +47,9 @@ pub RuleError is Shown {
 pub fn check_rules(rules: [Rule], pausing: [Text]) fails RuleError {
   claim succeeds
     == (rules.size > 0 and rules.all_distinct(rule => rule.name) and every rule in rules {
-      is_some_time(rule.allowed) and every status in rule.runs_through { pausing.has(status) }
+      is_some_time(rule.allowed)
+        and is_grace_within(rule.grace, rule.allowed)
+        and every status in rule.runs_through { pausing.has(status) }
     })
 
   if rules.is_empty() { fail :no_rules }
@@ -54,6 +62,8 @@ pub fn check_rules(rules: [Rule], pausing: [Text]) fails RuleError {
 
     if names.has(rule.name) { fail :repeated_name(rule.name) }
     if rule.allowed is some(allowed) and allowed <= 0s { fail :no_time_allowed(rule.name) }
+    if rule.grace < 0s { fail :negative_grace(rule.name) }
+    if rule.allowed is some(allowed) and rule.grace > allowed { fail :grace_too_long(rule.name) }
     if rule.runs_through.first_where(each => not pausing.has(each)) is some(status) {
       fail :not_a_stopping_status(rule.name, status)
     }
@@ -63,6 +73,10 @@ pub fn check_rules(rules: [Rule], pausing: [Text]) fails RuleError {
 }
 
 pub spec fn is_some_time(allowed: Duration?) -> Bool { not (allowed is some(time) and time <= 0s) }
+
+pub spec fn is_grace_within(grace: Duration, allowed: Duration?) -> Bool {
+  0s <= grace <= (allowed else grace)
+}
 
 // Returns the position of the first rule that fits these facts.
 pub fn pick(rules: [Rule], facts: Map<Text, Text>) -> Size? {
