@@ -26,9 +26,9 @@ pub HistoryError is Shown {
   }
 }
 
-// What's in force between two changes. `allowed` includes extensions, and is none if the rule has
-// no deadline. `restarts` counts the times that the clock has gone back to zero. `rule_index` is
-// the rule's position in the table, and `recounts` is whether it recounts on entry.
+// What's in force between two changes. `allowed` includes extensions but no grace, and is none if
+// the rule has no deadline. `restarts` counts the times that the clock has gone back to zero.
+// `rule_index` is the rule's position in the table, and `recounts` is whether it recounts on entry.
 pub data Terms {
   status: Text,
   is_paused: Bool,
@@ -37,6 +37,7 @@ pub data Terms {
   recounts: Bool = false,
   fits_no_rule: Bool = false,
   allowed: Duration?,
+  grace: Duration = 0s,
   restarts: Int,
 }
 
@@ -235,6 +236,7 @@ fn Standing.terms(self, rules: [Rule], pausing: [Text]) -> Terms {
     recounts: rules[@rule].on_entry is :recount,
     fits_no_rule: @fits_no_rule,
     allowed: rules[@rule].allowed.map(time => time + @extended),
+    grace: rules[@rule].grace,
     restarts: @restarts,
   }
 }

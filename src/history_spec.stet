@@ -47,6 +47,7 @@ pub spec fn Outset.terms_after(self, events: [Event]) -> Terms {
     recounts: rule.on_entry is :recount,
     fits_no_rule: @first_fit_after(events) is none,
     allowed: rule.allowed.map(time => time + as_duration(@extended_after(events))),
+    grace: rule.grace,
     restarts: min(@restarts_after(events), Int.max_value()),
   }
 }

@@ -16,7 +16,8 @@ pub data Report {
   // If the case's present facts fit no rule, `rule` is the one that it had before.
   fits_no_rule: Bool,
 
-  // The rule's time, with any extensions. It's none if the rule has no deadline.
+  // The rule's time, with any extensions and what graces have given. It's none if the rule has no
+  // deadline.
   allowed: Duration?,
 
   // These add up to the time counted since the latest restart. Only a recount sets any aside.
@@ -25,8 +26,8 @@ pub data Report {
   restarts: Int,
 
   // If the case is overdue, this is when it became so. Otherwise it's when the time will run out
-  // if the clock runs from now on, so it keeps getting later during a pause. It's none if the rule
-  // has no deadline, or if dates end before the time does.
+  // if the clock runs from now on, with any grace that it would then get, so it keeps getting later
+  // during a pause. It's none if the rule has no deadline, or if dates end before the time does.
   due: Moment?,
   is_overdue: Bool,
   is_paused: Bool,
@@ -75,12 +76,13 @@ pub fn report_on(periods: [Period], timetables: Timetables) -> Report {
 
   Period { to: now, terms, .. } = periods[periods.size - 1]
   (watch, breaches) = stopwatch.run(periods, timetables)
-  due = watch.due(terms.allowed, now, timetables.of(terms))
+  running = watch.started(terms)
+  due = running.due(running.allowed(terms), now, timetables.of(terms))
   stretches = stretches_of(periods, timetables)
   Report {
     rule: terms.rule,
     fits_no_rule: terms.fits_no_rule,
-    allowed: terms.allowed,
+    allowed: watch.allowed(terms),
     used: watch.used,
     set_aside: watch.set_aside,
     restarts: terms.restarts,

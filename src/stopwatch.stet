@@ -1,5 +1,6 @@
 // The clock that runs against a case, and the moments at which its time runs out.
 
+import ./grace { GraceTime }
 import ./history { Period, Terms, is_history }
 import ./history_spec { as_duration }
 import ./recount { Tally, is_recount, recounted }
@@ -11,12 +12,14 @@ pub data Breach { due: Moment, rule: Text }
 
 // The time counted since the latest restart is `used`, apart from what a recount has `set_aside`.
 // A case stays overdue, even through a pause, until a change leaves it some time again or takes its
-// deadline away.
+// deadline away. `was_paused` is whether the clock was stopped until this very moment.
 pub data Stopwatch {
   restarts: Int = 0,
   used: Duration = 0s,
   set_aside: Duration = 0s,
   overdue_since: Moment? = none,
+  grace: GraceTime = GraceTime {},
+  was_paused: Bool = false,
 } where used >= 0s
 
 // Runs a stopwatch through the periods, and lists each time that the case became overdue.
@@ -52,6 +55,17 @@ pub fn run(periods: [Period], timetables: Timetables) -> (Stopwatch, List<Breach
   (watch, breaches)
 }
 
+// Returns the time that these terms allow, with what graces have given.
+pub fn Stopwatch.allowed(self, terms: Terms) -> Duration? {
+  terms.allowed.map(time => time + @grace.given)
+}
+
+// Returns the stopwatch as it is once its clock runs, with the grace that's due after a pause.
+pub fn Stopwatch.started(self, terms: Terms) -> Stopwatch {
+  if not @was_paused or @overdue_since is not none { return self }
+  Stopwatch { ..self, grace: @grace.topped_up(@used, terms) }
+}
+
 // Returns the moment at which the case became overdue, or else when it will if the clock runs from
 // now on. Returns none if it has no deadline, or the timetable ends before that.
 pub fn Stopwatch.due(self, allowed: Duration?, now: Moment, timetable: Timetable) -> Moment? {
@@ -84,39 +98,48 @@ pub fn Stopwatch.with_used(self, used: Duration) -> Stopwatch {
 
 // Returns the stopwatch as it is when these terms come into force.
 pub fn Stopwatch.under(self, terms: Terms) -> Stopwatch {
-  (used, set_aside) = if terms.restarts == @restarts { (@used, @set_aside) } else { (0s, 0s) }
-  is_out_of_time = terms.allowed is some(limit) and used >= limit
-  Stopwatch {
-    restarts: terms.restarts,
-    used,
-    set_aside,
-    overdue_since: if is_out_of_time { @overdue_since } else { none },
+  var watch = self
+  if terms.restarts != @restarts {
+    watch = Stopwatch {
+      ..self,
+      restarts: terms.restarts,
+      used: 0s,
+      set_aside: 0s,
+      grace: GraceTime {},
+    }
   }
+
+  // This comes before any new grace, which mustn't end a delay.
+  is_out_of_time = watch.allowed(terms) is some(limit) and watch.used >= limit
+  if not is_out_of_time { watch.overdue_since = none }
+  if terms.is_paused { watch } else { watch.started(terms) }
 }
 
 // Returns the due moment that the case goes past in this period, if it wasn't overdue already.
 // Reaching the due moment isn't a breach, so a reply at that very moment is on time.
 pub fn Stopwatch.breach_in(self, period: Period, timetable: Timetable) -> Moment? {
+  spec entered = @under(period.terms)
+
   claim never panics
   claim if result is some(due) {
     period.from <= due < period.to and timetable.is_open_or_closing(due)
   }
 
   // In the period's working hours, the case is late exactly when its time is all used up.
-  claim if period.terms.is_paused or @under(period.terms).overdue_since is not none {
+  claim if period.terms.is_paused or entered.overdue_since is not none {
     result is none
   } else {
     every moment: Moment {
       if period.from <= moment < period.to and timetable.is_open_or_closing(moment) {
         (result is some(due) and due <= moment)
-          == @under(period.terms).is_spent_by(period.terms.allowed, period.from, moment, timetable)
+          == entered.is_spent_by(entered.allowed(period.terms), period.from, moment, timetable)
       }
     }
   }
 
   start = @under(period.terms)
   if period.terms.is_paused or start.overdue_since is not none { return none }
-  limit = try period.terms.allowed
+  limit = try start.allowed(period.terms)
 
   // This saves searching far beyond each of a long history's periods.
   if start.used + timetable.worked(period.from, period.to) < limit { return none }
@@ -130,11 +153,13 @@ pub fn Stopwatch.through(self, period: Period, timetable: Timetable) -> Stopwatc
   claim never panics
 
   start = @under(period.terms)
-  if period.terms.is_paused { return start }
+  if period.from == period.to { return start }
+  if period.terms.is_paused { return Stopwatch { ..start, was_paused: true } }
   Stopwatch {
     ..start,
     used: start.used + timetable.worked(period.from, period.to),
     overdue_since: start.overdue_since else @breach_in(period, timetable),
+    was_paused: false,
   }
 }
 
@@ -183,7 +208,8 @@ pub spec fn breaches_in(periods: [Period], timetables: Timetables) -> [Breach] {
 
 pub spec fn due_after(periods: [Period], timetables: Timetables) -> Moment? {
   last = try periods.last()
-  watch_after(periods, timetables).due(last.terms.allowed, last.to, timetables.of(last.terms))
+  running = watch_after(periods, timetables).started(last.terms)
+  running.due(running.allowed(last.terms), last.to, timetables.of(last.terms))
 }
 
 pub proof fn a_breach_is_in_a_running_period(periods: [Period], timetables: Timetables) {

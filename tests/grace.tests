@@ -1,7 +1,17 @@
 // Worked examples of the grace that a case gets when its clock starts again.
 
-import deadlines { Calendar, Policy, Rule, RuleError, Shift, weekdays }
+import deadlines {
+  Breach, Calendar, Case, Change, Event, Policy, Report, Rule, RuleError, Shift, Totals, weekdays,
+}
+import time
 import zone { Zone }
+
+// The 11th of January 2027 is a Monday.
+fn at(text: Str) -> Moment { time.parse("2027-01-{text}:00Z") else panic("not a time") }
+fn event(when: Str, take change: Change) -> Event { Event { at: at(when), change } }
+fn status(when: Str, name: Str) -> Event { event(when, :status(name)) }
+fn priority(when: Str, value: Str) -> Event { event(when, :reclassify([("priority", value)])) }
+fn pause(from: Str, to: Str) -> List<Event> { [status(from, "waiting"), status(to, "open")] }
 
 fn rule(name: Str, allowed: Duration?, grace: Duration = 0s) -> Rule {
   Rule { name, when: [("priority", [name])], allowed, grace }
@@ -23,6 +33,25 @@ fn help_desk(outage_grace: Duration = 15m, idea_grace: Duration = 1h) -> Policy 
   Policy(rules, office, ["waiting", "vendor"])
 }
 
+fn report_on(
+  take events: List<Event>,
+  now: Str,
+  opened_as: Str = "normal",
+  opened: Str = "11T09:00",
+) -> Report {
+  case = Case { opened: at(opened), status: "open", facts: [("priority", opened_as)], events }
+  help_desk().assess(case, at(now))
+}
+
+// The time used, the time allowed and the due moment of a case that has never been breached.
+fn standing(report: Report) -> (Duration, Duration?, Moment?) {
+  expect report.breaches.is_empty() and not report.is_overdue
+  (report.used, report.allowed, report.due)
+}
+
+// This leaves a normal case 15 minutes, so its grace gives it 45 more.
+fn late_reply() -> List<Event> { pause("11T16:45", "12T10:00") }
+
 test "a grace can't be negative, or longer than the time that its rule allows" {
   expect help_desk(outage_grace: each(5h, 4h + 1us)) fails RuleError.grace_too_long("outage")
   expect help_desk(outage_grace: -1m) fails RuleError.negative_grace("outage")
@@ -31,4 +60,79 @@ test "a grace can't be negative, or longer than the time that its rule allows" {
   expect "{RuleError.negative_grace("outage")}" == "the rule outage has a negative grace"
   expect "{RuleError.grace_too_long("outage")}"
     == "the rule outage has a grace that's longer than the time it allows"
+}
+
+test "a case with less than its grace left has the whole grace when its clock starts again" {
+  report = report_on(late_reply(), now: "12T10:30")
+  expect standing(report) == (8h + 15m, 8h + 45m, at("12T11:00")) and report.restarts == 0
+  expect report.totals == Totals { counted: 8h + 15m, paused: 17h + 15m }
+
+  late = report_on(late_reply(), now: "12T11:15")
+  expect late.is_overdue and late.breaches == [Breach { due: at("12T11:00"), rule: "normal" }]
+}
+
+test "a rule with no deadline still has none" {
+  report = report_on(late_reply(), now: "12T10:30", opened_as: "idea")
+  expect standing(report) == (8h + 15m, none, none)
+}
+
+test "nothing changes with the grace or more left, or under a rule that has none" {
+  (from, used, due) = each(("11T16:00", 7h + 30m, "12T11:00"), ("11T14:00", 5h + 30m, "12T13:00"))
+  expect standing(report_on(pause(from, "12T10:00"), now: "12T10:30")) == (used, 8h, at(due))
+
+  low = report_on(pause("12T16:45", "13T10:00"), now: "13T10:00", opened_as: "low")
+  expect standing(low) == (15h + 45m, 16h, at("13T10:15"))
+}
+
+test "a case with no time left that isn't overdue gets its grace, in working time" {
+  (now, due) = each(("12T16:30", "13T09:30"), ("16T12:00", "18T10:00"))
+  expect standing(report_on(pause("11T17:00", now), now)) == (8h, 9h, at(due))
+}
+
+test "a grace is given each time, but not between two stopping statuses" {
+  again: List<Event> = [
+    status("12T10:45", "waiting"),
+    status("12T12:00", "vendor"),
+    status("12T14:00", "open"),
+  ]
+  expect report_on(late_reply() + again, now: "12T13:00").allowed == 8h + 45m
+  expect standing(report_on(late_reply() + again, now: "12T14:00"))
+    == (8h + 30m, 9h + 30m, at("12T15:00"))
+}
+
+test "a case that's still overdue gets no grace" {
+  report = report_on(pause("12T09:15", "12T10:00"), now: "12T10:30")
+  expect report.used == 8h + 45m and report.allowed == 8h
+  expect report.is_overdue and report.due == at("11T17:00")
+  expect report.breaches == [Breach { due: at("11T17:00"), rule: "normal" }]
+}
+
+test "an overdue case gets its grace if an extension has left it some time" {
+  events = pause("12T09:15", "12T10:00") + [event(each("12T09:30", "12T10:00"), :extend(20m))]
+  report = report_on(events, now: "12T10:00")
+  expect not report.is_overdue and report.allowed == 9h + 15m and report.due == at("12T11:00")
+  expect report.breaches == [Breach { due: at("11T17:00"), rule: "normal" }]
+}
+
+test "closed hours aren't a pause, and nor is stopping and starting at one moment" {
+  events: List<Event> = each([], pause("11T16:45", "11T16:45"))
+  report = report_on(events, now: "12T09:00", opened: "11T09:15")
+  expect standing(report) == (7h + 45m, 8h, at("12T09:15"))
+}
+
+test "a reclassification that starts the clock gives the new rule's grace" {
+  events: List<Event> = [status("11T14:00", "vendor"), priority("11T20:00", "outage")]
+  report = report_on(events, now: "11T20:00")
+  expect not report.is_paused and standing(report) == (5h, 5h + 15m, at("11T20:15"))
+}
+
+test "a reclassification gives no grace if the clock was running" {
+  report = report_on([priority("11T12:55", "outage")], now: "11T12:55")
+  expect standing(report) == (3h + 55m, 4h, at("11T13:00"))
+}
+
+test "a paused case is due as it would be if its clock started now" {
+  (now, due) = each(("11T16:45", "11T17:00"), ("11T16:50", "12T09:50"), ("12T09:30", "12T10:30"))
+  expect standing(report_on(late_reply(), now)) == (7h + 45m, 8h, at(due))
+  expect report_on(pause("11T16:45", now), now).due == at(due)
 }
