@@ -93,7 +93,8 @@ pub fn Stopwatch.due(self, allowed: Duration?, now: Moment, timetable: Timetable
 pub fn Stopwatch.with_used(self, used: Duration) -> Stopwatch {
   require used >= 0s
 
-  Stopwatch { ..self, used, set_aside: @used + @set_aside - used }
+  set_aside = @used + @set_aside - used
+  Stopwatch { ..self, used, set_aside, grace: @grace.less(set_aside) }
 }
 
 // Returns the stopwatch as it is when these terms come into force.
@@ -108,6 +109,8 @@ pub fn Stopwatch.under(self, terms: Terms) -> Stopwatch {
       grace: GraceTime {},
     }
   }
+
+  watch.grace = watch.grace.kept_under(watch.used, terms)
 
   // This comes before any new grace, which mustn't end a delay.
   is_out_of_time = watch.allowed(terms) is some(limit) and watch.used >= limit
@@ -155,10 +158,13 @@ pub fn Stopwatch.through(self, period: Period, timetable: Timetable) -> Stopwatc
   start = @under(period.terms)
   if period.from == period.to { return start }
   if period.terms.is_paused { return Stopwatch { ..start, was_paused: true } }
+
+  worked = timetable.worked(period.from, period.to)
   Stopwatch {
     ..start,
-    used: start.used + timetable.worked(period.from, period.to),
+    used: start.used + worked,
     overdue_since: start.overdue_since else @breach_in(period, timetable),
+    grace: start.grace.after_working(worked),
     was_paused: false,
   }
 }

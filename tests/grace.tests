@@ -27,6 +27,8 @@ fn help_desk(outage_grace: Duration = 15m, idea_grace: Duration = 1h) -> Policy 
     rule("normal", 8h, grace: 1h),
     rule("low", 16h),
     rule("idea", none, idea_grace),
+    Rule { ..rule("project", 16h), on_entry: :restart },
+    Rule { ..rule("routine", 10h), on_entry: :recount },
   ]
 
   office = Calendar(Zone.new_utc(), [Shift { days: weekdays, opens: 9h, closes: 17h }])
@@ -135,4 +137,54 @@ test "a paused case is due as it would be if its clock started now" {
   (now, due) = each(("11T16:45", "11T17:00"), ("11T16:50", "12T09:50"), ("12T09:30", "12T10:30"))
   expect standing(report_on(late_reply(), now)) == (7h + 45m, 8h, at(due))
   expect report_on(pause("11T16:45", now), now).due == at(due)
+}
+
+// If the whole grace were kept, the longer pause would make the case due sooner.
+test "a later change cuts a grace short where a longer pause would have got less" {
+  (change, allowed, due, longer_due) = each(
+    (event("12T10:10", :extend(2h)), 10h + 10m, "12T12:25", "12T12:35"),
+    (event("12T10:10", :extend(30m)), 8h + 55m, "12T11:10", "12T11:20"),
+    (priority("12T10:10", "low"), 16h + 10m, "13T10:25", "13T10:35"),
+  )
+
+  report = report_on(late_reply() + [change], now: "12T10:20")
+  expect standing(report) == (8h + 5m, allowed, at(due))
+  expect report_on(pause("11T16:45", "12T10:20") + [change], now: "12T10:20").due == at(longer_due)
+}
+
+test "an extension comes on top of a grace that's been spent, or that's still needed" {
+  (when, amount, allowed, due) =
+    each(("12T10:50", 2h, 10h + 45m, "12T13:00"), ("12T10:20", 15m, 9h, "12T11:15"))
+  report = report_on(late_reply() + [event(when, :extend(amount))], now: when)
+  expect report.allowed == allowed and report.due == at(due)
+}
+
+test "an extension during a pause counts toward the time left" {
+  report = report_on(late_reply() + [event("12T09:00", :extend(2h))], now: "12T10:00")
+  expect standing(report) == (7h + 45m, 10h, at("12T12:15"))
+}
+
+test "a rule with no deadline keeps just the grace that's been spent" {
+  events = late_reply() + [priority("12T10:10", "idea"), priority("12T10:15", "normal")]
+  expect standing(report_on(events, now: "12T10:15")) == (8h, 8h + 10m, at("12T10:25"))
+}
+
+test "a restart drops the time that graces gave" {
+  report = report_on(late_reply() + [priority("12T10:50", "project")], now: "12T10:50")
+  expect standing(report) == (0s, 16h, at("14T10:50")) and report.restarts == 1
+}
+
+test "a recount keeps the time that graces gave, less what it sets aside" {
+  events = late_reply() + [priority("12T10:50", "routine")]
+  expect standing(report_on(events, now: "12T10:50")) == (8h + 35m, 10h + 45m, at("12T13:00"))
+
+  // The outage's first five minutes are before the office opens, and it's given ten.
+  outage = pause("11T12:50", "11T14:00") + [priority("11T14:12", "routine")]
+  report = report_on(outage, now: "11T14:12", opened_as: "outage", opened: "11T08:55")
+  expect standing(report) == (4h + 2m, 10h + 5m, at("12T12:15")) and report.set_aside == 5m
+
+  // Pausing for those five minutes doesn't bring it closer, though the grace then gives only five.
+  longer = pause("11T08:55", "11T09:00") + outage
+  expect report_on(longer, now: "11T14:12", opened_as: "outage", opened: "11T08:55").due
+    == report.due
 }
