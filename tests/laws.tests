@@ -37,9 +37,22 @@ fn is_no_later(due: Moment?, other: Moment?) -> Bool {
 }
 
 test "a pause never brings the due moment closer" (world: World, delay: u8, length: u8) {
+  from = world.opened() + 17m * delay
+  expect_no_closer(world, from, to: from + 17m * length)
+}
+
+// Such a pause puts off a grace, or swallows it.
+test "nor does a pause from one event until just after another" (drawn: World, skipped: u8) {
+  world = drawn.with_more_pauses()
+  moments = world.case().events.map(event => event.at).sorted()
+  for index, from in moments.first_items(30) {
+    until = moments[min(index + skipped % 4, moments.size - 1)]
+    expect_no_closer(world, from, to: until + 1m)
+  }
+}
+
+fn expect_no_closer(world: World, from: Moment, to: Moment) {
   case = world.case()
-  from = case.opened + 17m * delay
-  to = from + 17m * length
 
   // Other changes of status would end the pause, so the last of them waits until it's over.
   status = case.events

@@ -37,13 +37,16 @@ fn Office.works(self, date: time.Date, since_midnight: Duration) -> Bool {
 
 // The model counts down, where the package counts up. `balance` is the extensions less the time
 // used. `counted` has each half hour that was counted since the latest restart, and whether it's
-// used.
+// used. Of the time that graces gave, `spare` is still to be spent, and `graced` has been.
 type Model {
   rules: List<Rule>,
   offices: Map<Text, Office>,
   rule: Rule,
   balance: Duration = 0s,
   counted: List<(Moment, Bool)> = [],
+  spare: Duration = 0s,
+  graced: Duration = 0s,
+  was_stopped: Bool = false,
   facts: List<(Text, Text)>,
   status: Text,
   restarts: Int = 0,
@@ -58,7 +61,8 @@ fn rule_for(rules: [Rule], facts: [(Text, Text)]) -> Rule? {
 }
 
 fn Model.is_running(self) -> Bool { @rule.runs_through.has(@status) or not pausing.has(@status) }
-fn Model.left(self) -> Duration? { @rule.allowed.map(allowed => allowed + @balance) }
+fn Model.own_left(self) -> Duration? { @rule.allowed.map(allowed => allowed + @balance + @graced) }
+fn Model.left(self) -> Duration? { @own_left().map(own => own + @spare) }
 fn Model.is_out_of_time(self) -> Bool { @left() is some(left) and left <= 0s }
 
 // Takes all the changes of one moment.
@@ -72,6 +76,8 @@ fn Model.apply(edit self, changes: [Change]) {
   if rule.name != @rule.name and rule.on_entry is :restart {
     @balance = 0s
     @counted = []
+    @spare = 0s
+    @graced = 0s
     @restarts += 1
   }
 
@@ -79,7 +85,13 @@ fn Model.apply(edit self, changes: [Change]) {
     for edit half_hour in @counted {
       if half_hour.1 { @balance += tick }
       half_hour.1 = @offices[rule.name].is_open(half_hour.0)
-      if half_hour.1 { @balance -= tick }
+      if half_hour.1 {
+        @balance -= tick
+      } else if @graced > 0s {
+        @graced -= tick
+      } else if @spare > 0s {
+        @spare -= tick
+      }
     }
   }
 
@@ -88,10 +100,21 @@ fn Model.apply(edit self, changes: [Change]) {
     if change is :extend(amount) { @balance += amount }
   }
 
+  while @spare > 0s and not (@rule.grace > 0s and @left() is some(left) and left <= @rule.grace) {
+    @spare -= tick
+  }
+
   if not @is_out_of_time() { @is_overdue = false }
+  if @is_running() { @start() }
+}
+
+fn Model.start(edit self) {
+  if not @was_stopped or @is_overdue or @rule.grace == 0s { return }
+  while @left() is some(left) and left < @rule.grace { @spare += tick }
 }
 
 fn Model.live_through(edit self, moment: Moment, office: Office) -> Kind {
+  @was_stopped = not @is_running()
   if not @is_running() { return :paused }
   if @is_out_of_time() and not @is_overdue and office.is_open_or_closing(moment) {
     @is_overdue = true
@@ -101,13 +124,21 @@ fn Model.live_through(edit self, moment: Moment, office: Office) -> Kind {
   if not office.is_open(moment) { return :closed }
   @balance -= tick
   @counted.push((moment, true))
+  if @spare > 0s {
+    @spare -= tick
+    @graced += tick
+  }
+
   :counted
 }
 
 fn Model.due(self, office: Office, now: Moment) -> Moment? {
   if @is_overdue { return @breaches[@breaches.size - 1].due }
 
-  var due = now, left = try @left()
+  var started = copy self
+  started.start()
+
+  var due = now, left = try started.left()
   while left > 0s or not office.is_open_or_closing(due) {
     if office.is_open(due) { left -= tick }
     due += tick
@@ -127,6 +158,8 @@ test "a report agrees with the model" (world: World) {
   compare(world, world.policy(), office)
   compare(world.with_more_ties(), world.policy(), office)
   compare(world.with_shared_hours(), world.with_shared_hours().policy(), office)
+  compare(world.with_more_pauses(), world.policy(), office)
+  compare(world.without_graces(), world.without_graces().policy(), office)
 }
 
 test "a report agrees with the model if the calendar is always open" (world: World) {

@@ -49,6 +49,9 @@ pub data World {
   holiday_offsets: List<DayOffset>,
   special_spans: List<(DayOffset, Span)>,
   allowances: [Ticks; 4],
+
+  // Each wraps round to fit its rule's allowance.
+  graces: [Ticks; 4],
   handovers: [Handover; 4],
   rule_without_deadline: RuleIndex?,
   own_hours: [OwnHours?; 4],
@@ -135,6 +138,7 @@ pub fn World.rules(self) -> List<Rule> {
     on_entry: @handovers[index],
     calendar: @own_hours[index].map(hours => hours.calendar()),
     runs_through: [0, 1].filter(at => @running_through[index][at]).map(at => pausing[at]),
+    grace: tick * (@graces[index] % (@allowances[index] + 2)),
   })
 }
 
@@ -161,6 +165,19 @@ pub fn World.with_more_ties(self) -> World {
 // The same world, but with the policy's calendar and statuses for every rule.
 pub fn World.with_shared_hours(self) -> World {
   World { ..self, own_hours: [none; 4], running_through: [[false; 2]; 4] }
+}
+
+pub fn World.without_graces(self) -> World { World { ..self, graces: [0; 4] } }
+
+// The same world, but with a short pause before each step, so that graces are common.
+pub fn World.with_more_pauses(self) -> World {
+  steps = @steps.flat_map(step => [
+    Step { ..step, wait: step.wait % 5, act: :status(:frozen) },
+    Step { ..step, wait: 1, act: :status(:open) },
+    Step { ..step, wait: step.wait % 3 },
+  ])
+
+  World { ..self, steps }
 }
 
 pub fn ranked_events(steps: [Step], from: Moment) -> List<(u8, Event)> {
