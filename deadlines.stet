@@ -52,6 +52,7 @@ RangeError is Shown {
 
 pub type Policy { rules: List<Rule>, calendar: Calendar, pausing: List<Text> }
   claim every rule in @rules { rule_table.is_some_time(rule.allowed) }
+  claim every rule in @rules { rule_table.is_grace_within(rule.grace, rule.allowed) }
 
 // A case gets the first rule that fits it. `calendar` is for the rules that have none of their own.
 // `pausing` lists the statuses that stop the clock, including those of a finished case. It runs in
@@ -110,6 +111,8 @@ pub fn Policy.assess(self, case: Case, now: Moment) -> Report fails HistoryError
   proof some_time_is_allowed(@outset(case), happened(case, now))
   timetables = timetables_for(periods, @rules, @calendar)
   proof {
+    history_spec.a_grace_stays_within(@outset(case), happened(case, now))
+    limit_is_right(self, case, now, timetables)
     breaches_are_fair(self, case, now, timetables)
     if report_on(periods, timetables) returns answer {
       account_is_right(self, case, now, timetables, answer)

@@ -10,8 +10,7 @@ import ./laws/status_changes { Course, is_paused_more, statuses_leave_the_order,
 import ./laws/timetables { same_past }
 import ./src/calendar { is_in_range }
 import ./src/event_order {
-  by_time, by_time_is_stable, earlier_than, happened, looking_back, same_earlier_events, up_to,
-  what_has_happened,
+  by_time, earlier_than, happened, looking_back, same_earlier_events, up_to, what_has_happened,
 }
 import ./src/history_spec { a_period_has_its_moments_terms }
 import ./src/rule_hours { Timetables }
@@ -123,7 +122,7 @@ pub proof fn a_pause_never_brings_due_closer(
     }
 
     prove is_paused_more(one, other.until(now), now)
-    by_time_is_stable(slower.events)
+    what_has_happened(slower, later)
     prove only_waits(other, now, later)
     prove every first: Timetables {
       every second: Timetables {

@@ -1,13 +1,13 @@
 // Compares the due moments of two calls of `assess`, which each have timetables of their own.
 
 import ../src/event_order { up_to }
-import ../src/history { Event, Period }
+import ../src/history { Event, Period, Terms }
 import ../src/history_spec { a_period_has_its_moments_terms }
 import ../src/rule_hours { Schedules, Timetables }
 import ../src/schedule { can_settle, is_open_or_closing, open_time_is_working_time }
 import ../src/stopwatch { Stopwatch, due_after }
 import ../src/timetable { Timetable, open_time_adds_up }
-import ./pauses { is_no_later }
+import ./pauses { behind_has_more_left, is_no_later, is_same_allowance, watch_is_settled }
 import ./status_changes {
   Course, change_leaves_the_past, is_paused_more, pausing_keeps_behind, same_allowance,
   statuses_leave_the_watch, statuses_need_no_more, time_passes, without_statuses,
@@ -39,13 +39,14 @@ pub spec fn only_waits(course: Course, now: Moment, later: Moment) -> Bool {
 // there's no time left, if the clock runs from `now` on. This looks no further than those.
 spec fn is_out_of_time_at(
   watch: Stopwatch,
-  allowed: Duration?,
+  terms: Terms,
   now: Moment,
   moment: Moment,
   timetable: Timetable,
 ) -> Bool {
   if watch.overdue_since is some(since) { return since == moment }
-  timetable.is_open_or_closing(moment) and watch.is_spent_by(allowed, now, moment, timetable)
+  timetable.is_open_or_closing(moment)
+    and watch.is_spent_by(watch.started(terms).allowed(terms), now, moment, timetable)
 }
 
 pub proof fn slower_is_due_later(
@@ -70,13 +71,15 @@ pub proof fn slower_is_due_later(
     (timetable, other, schedule) = (timetables.of(terms), others.of(terms), schedules.of(terms))
     same_allowance(usual, slower.until(now))
     waiting_never_brings_due_closer(slower, now, later, other_due, others)
-    prove is_out_of_time_at(slower.watch(later, others), terms.allowed, later, other_due, other)
+    prove is_out_of_time_at(slower.watch(later, others), terms, later, other_due, other)
     pausing_keeps_behind(usual, slower.until(now), now, others)
+    watch_is_settled(usual.periods(now), others)
+    behind_has_more_left(usual.watch(now, others), slower.until(now).watch(now, others), terms, now)
     same_rules(usual, slower, now, later, others, schedules)
     a_period_has_its_moments_terms(usual.outset, usual.events, now, now)
     same_past(usual.periods(now), timetables, others, schedules, now)
     if usual.watch(now, others).overdue_since is none {
-      prove is_out_of_time_at(usual.watch(now, others), terms.allowed, now, other_due, other)
+      prove is_out_of_time_at(usual.watch(now, others), terms, now, other_due, other)
       prove is_open_or_closing(schedule, other_due)
       open_time_is_working_time(timetable, schedule, now, other_due)
       open_time_is_working_time(other, schedule, now, other_due)
@@ -117,20 +120,20 @@ proof fn waiting_never_brings_due_closer(
   moment: Moment,
   timetables: Timetables,
 ) {
-  spec allowed = course.terms().allowed
+  spec terms = course.terms()
   spec timetable = timetables.of(course.terms())
 
   require only_waits(course, now, later)
   decreases course.events.size
 
-  claim course.until(now).terms().allowed == allowed
-  claim course.until(now).terms().rule_index == course.terms().rule_index
-  claim if is_out_of_time_at(course.watch(later, timetables), allowed, later, moment, timetable) {
-    is_out_of_time_at(course.until(now).watch(now, timetables), allowed, now, moment, timetable)
+  claim is_same_allowance(course.until(now).terms(), terms)
+  claim if is_out_of_time_at(course.watch(later, timetables), terms, later, moment, timetable) {
+    is_out_of_time_at(course.until(now).watch(now, timetables), terms, now, moment, timetable)
   }
 
   from = max(course.latest(), now)
   time_passes(course, from, later, timetables)
+  watch_is_settled(course.periods(from), timetables)
   out_of_time_before_a_period(
     course.watch(from, timetables),
     Period { from, to: later, terms: course.terms() },
@@ -152,18 +155,15 @@ proof fn out_of_time_before_a_period(
   moment: Moment,
   timetable: Timetable,
 ) {
-  spec allowed = period.terms.allowed
-
   require watch.under(period.terms) == watch
-
   claim if is_out_of_time_at(
     watch.through(period, timetable),
-    allowed,
+    period.terms,
     period.to,
     moment,
     timetable,
   ) {
-    is_out_of_time_at(watch, allowed, period.from, moment, timetable)
+    is_out_of_time_at(watch, period.terms, period.from, moment, timetable)
   }
 
   // The time that the period uses is no longer there to be used after it.

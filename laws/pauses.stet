@@ -1,11 +1,12 @@
 // Why a pause never brings the due moment closer, for periods on the same timetables.
 
-import ../src/history { Period, is_history }
-import ../src/report { report_on }
-import ../src/recount { recounted }
+import ../src/account { chargeable_since }
+import ../src/history { Period, Terms, is_history }
+import ../src/report { report_on, used_is_what_was_charged }
+import ../src/recount { a_recount_adds_no_time, is_recount, recounted }
 import ../src/rule_hours { Timetables }
 import ../src/stopwatch { Stopwatch, due_after, handed_over, watch_after }
-import ../src/timetable { Timetable, shared_time_adds_up }
+import ../src/timetable { Timetable, shared_time_adds_up, shared_time_is_open_time }
 
 // Having no due moment is later than having any.
 pub spec fn is_no_later(due: Moment?, other: Moment?) -> Bool {
@@ -22,11 +23,16 @@ spec fn pauses_more(periods: [Period], slower: [Period]) -> Bool {
 spec fn may_pause(period: Period, slower: Period) -> Bool {
   slower.from == period.from
     and slower.to == period.to
-    and slower.terms.rule_index == period.terms.rule_index
-    and slower.terms.recounts == period.terms.recounts
-    and slower.terms.allowed == period.terms.allowed
-    and slower.terms.restarts == period.terms.restarts
+    and is_same_allowance(period.terms, slower.terms)
     and (slower.terms.is_paused or not period.terms.is_paused)
+}
+
+pub spec fn is_same_allowance(terms: Terms, other: Terms) -> Bool {
+  other.rule_index == terms.rule_index
+    and other.recounts == terms.recounts
+    and other.allowed == terms.allowed
+    and other.grace == terms.grace
+    and other.restarts == terms.restarts
 }
 
 pub proof fn pausing_never_brings_due_closer(
@@ -42,26 +48,49 @@ pub proof fn pausing_never_brings_due_closer(
 
   last = periods[periods.size - 1]
   always_behind(periods, slower, timetables)
+  watch_is_settled(periods, timetables)
   behind_is_due_later(
     watch_after(periods, timetables),
     watch_after(slower, timetables),
-    last.terms.allowed,
+    last.terms,
     last.to,
     timetables.of(last.terms),
   )
 }
 
 // What stays true of the two stopwatches: the slower has used no more time, and been overdue for no
-// longer.
+// longer. It may have been given less grace, but only if it needed less or is still to get its own.
 pub spec fn is_behind(watch: Stopwatch, slower: Stopwatch, now: Moment) -> Bool {
   slower.restarts == watch.restarts
     and slower.used <= watch.used
+    and slower.set_aside <= watch.set_aside
+    and used_beyond(slower, slower.grace.spent) <= used_beyond(watch, watch.grace.spent)
+    and (used_beyond(slower, slower.grace.given) <= used_beyond(watch, watch.grace.given)
+      or (slower.was_paused and slower.overdue_since is none))
+    and (slower.was_paused or not watch.was_paused)
     and (watch.overdue_since else now) <= (slower.overdue_since else now) <= now
     and (slower.overdue_since is none or watch.overdue_since is not none)
 }
 
+spec fn used_beyond(watch: Stopwatch, time: Duration) -> Int { watch.used.micros() - time.micros() }
+
+// Whether a recount in these hours finds no more time for the slower, and sets no more aside.
+pub spec fn is_recounted_less(
+  periods: [Period],
+  slower: [Period],
+  restarts: Int,
+  timetables: Timetables,
+  hours: Timetable,
+) -> Bool {
+  0
+    <= recounted(periods, restarts, timetables, hours)
+      - recounted(slower, restarts, timetables, hours)
+    <= chargeable_since(periods, restarts, timetables)
+      - chargeable_since(slower, restarts, timetables)
+}
+
 proof fn always_behind(periods: [Period], slower: [Period], timetables: Timetables) {
-  require is_history(periods), pauses_more(periods, slower)
+  require is_history(periods), is_history(slower), pauses_more(periods, slower)
   claim is_behind(
     watch_after(periods, timetables),
     watch_after(slower, timetables),
@@ -69,16 +98,110 @@ proof fn always_behind(periods: [Period], slower: [Period], timetables: Timetabl
   )
 
   last = periods.size - 1
-  if last > 0 { always_behind(periods[..last], slower[..last], timetables) }
-  terms = periods[last].terms
-  recounts_less(periods[..last], slower[..last], terms.restarts, timetables, timetables.of(terms))
-  stays_behind(
+  (terms, others) = (periods[last].terms, slower[last].terms)
+  (watch, other) = (
     handed_over(periods[..last], terms, timetables),
-    handed_over(slower[..last], slower[last].terms, timetables),
-    periods[last],
-    slower[last],
-    timetables.of(periods[last].terms),
+    handed_over(slower[..last], others, timetables),
   )
+  if last > 0 {
+    always_behind(periods[..last], slower[..last], timetables)
+    recounts_less(periods[..last], slower[..last], terms.restarts, timetables, timetables.of(terms))
+    change_keeps_behind(periods[..last], slower[..last], terms, others, timetables)
+  } else {
+    terms_keep_behind(watch, other, terms, others, periods[last].from)
+  }
+
+  used_is_what_was_charged(periods, timetables)
+  used_is_what_was_charged(slower, timetables)
+  stays_behind(watch, other, periods[last], slower[last], timetables.of(terms))
+}
+
+// If the change is a recount, it's one for both.
+pub proof fn change_keeps_behind(
+  periods: [Period],
+  slower: [Period],
+  terms: Terms,
+  others: Terms,
+  timetables: Timetables,
+) {
+  spec last = periods[periods.size - 1]
+
+  require is_history(periods), is_history(slower), is_same_allowance(terms, others)
+  require last.terms.rule_index == slower[slower.size - 1].terms.rule_index
+  require is_behind(watch_after(periods, timetables), watch_after(slower, timetables), last.to)
+  require is_recounted_less(periods, slower, terms.restarts, timetables, timetables.of(terms))
+
+  claim is_behind(
+    handed_over(periods, terms, timetables).under(terms),
+    handed_over(slower, others, timetables).under(others),
+    last.to,
+  )
+
+  (watch, other) =
+    (handed_over(periods, terms, timetables), handed_over(slower, others, timetables))
+  if watch.restarts == terms.restarts {
+    if is_recount(last.terms, terms) {
+      used_is_what_was_charged(periods, timetables)
+      used_is_what_was_charged(slower, timetables)
+      a_recount_adds_no_time(periods, terms.restarts, timetables, timetables.of(terms))
+      a_recount_adds_no_time(slower, terms.restarts, timetables, timetables.of(terms))
+      recount_keeps_behind(
+        watch_after(periods, timetables),
+        watch_after(slower, timetables),
+        watch.used,
+        other.used,
+        last.to,
+      )
+    }
+
+    terms_keep_behind(watch, other, terms, others, last.to)
+  }
+}
+
+proof fn recount_keeps_behind(
+  watch: Stopwatch,
+  slower: Stopwatch,
+  used: Duration,
+  less: Duration,
+  now: Moment,
+) {
+  spec counted = watch.used + watch.set_aside
+  spec fewer = slower.used + slower.set_aside
+
+  require is_behind(watch, slower, now), 0s <= less <= used, less <= fewer
+  require counted.micros() == watch.used.micros() + watch.set_aside.micros(), slower.set_aside >= 0s
+  require fewer - less <= counted - used
+
+  claim is_behind(watch.with_used(used), slower.with_used(less), now)
+}
+
+proof fn terms_keep_behind(
+  watch: Stopwatch,
+  slower: Stopwatch,
+  terms: Terms,
+  others: Terms,
+  now: Moment,
+) {
+  require is_behind(watch, slower, now), is_same_allowance(terms, others)
+  claim is_behind(watch.under(terms), slower.under(others), now)
+}
+
+// Terms that are already in force change nothing.
+pub proof fn watch_is_settled(periods: [Period], timetables: Timetables) {
+  require periods.size > 0
+  claim watch_after(periods, timetables).under(periods[periods.size - 1].terms)
+    == watch_after(periods, timetables)
+
+  last = periods[periods.size - 1]
+  period_settles(
+    handed_over(periods[..periods.size - 1], last.terms, timetables),
+    last,
+    timetables.of(last.terms),
+  )
+}
+
+proof fn period_settles(watch: Stopwatch, period: Period, timetable: Timetable) {
+  claim watch.through(period, timetable).under(period.terms) == watch.through(period, timetable)
 }
 
 proof fn recounts_less(
@@ -89,12 +212,17 @@ proof fn recounts_less(
   hours: Timetable,
 ) {
   require pauses_more(periods, slower)
-  claim recounted(slower, restarts, timetables, hours)
-    <= recounted(periods, restarts, timetables, hours)
+  claim is_recounted_less(periods, slower, restarts, timetables, hours)
 
   last = periods.size - 1
   if last >= 0 {
     recounts_less(periods[..last], slower[..last], restarts, timetables, hours)
+    shared_time_is_open_time(
+      timetables.of(periods[last].terms),
+      hours,
+      periods[last].from,
+      periods[last].to,
+    )
   }
 }
 
@@ -105,19 +233,42 @@ pub proof fn stays_behind(
   paused: Period,
   timetable: Timetable,
 ) {
-  require is_behind(watch, slower, period.from), may_pause(period, paused)
+  require is_behind(watch.under(period.terms), slower.under(paused.terms), period.from)
+  require may_pause(period, paused)
+
+  // The time used doesn't reach the longest Duration.
+  require watch.through(period, timetable).used.micros()
+    == watch.under(period.terms).used.micros() + account.chargeable(period, timetable)
   claim is_behind(watch.through(period, timetable), slower.through(paused, timetable), period.to)
+}
+
+// Once both clocks run, the slower has at least as much time left.
+pub proof fn behind_has_more_left(watch: Stopwatch, slower: Stopwatch, terms: Terms, now: Moment) {
+  require is_behind(watch, slower, now), watch.under(terms) == watch
+  claim if watch.started(terms).allowed(terms) is some(limit)
+      and slower.started(terms).allowed(terms) is some(other) {
+    used_beyond(slower, other) <= used_beyond(watch, limit)
+  }
 }
 
 proof fn behind_is_due_later(
   watch: Stopwatch,
   slower: Stopwatch,
-  allowed: Duration?,
+  terms: Terms,
   now: Moment,
   timetable: Timetable,
 ) {
-  require is_behind(watch, slower, now)
-  claim is_no_later(watch.due(allowed, now, timetable), slower.due(allowed, now, timetable))
+  spec running = watch.started(terms)
+  spec other = slower.started(terms)
+
+  require is_behind(watch, slower, now), watch.under(terms) == watch
+
+  claim is_no_later(
+    running.due(running.allowed(terms), now, timetable),
+    other.due(other.allowed(terms), now, timetable),
+  )
+
+  behind_has_more_left(watch, slower, terms, now)
 }
 
 // A new pause also cuts a period where it begins and ends. This shows that such a cut changes
@@ -194,6 +345,8 @@ pub proof fn halves_make_a_whole(
       .through(Period { ..period, to: at }, timetable)
       .through(Period { ..period, from: at }, timetable)
     == watch.through(period, timetable)
+
+  period_settles(watch, Period { ..period, to: at }, timetable)
 
   // A breach in the second half falls at the same moment, since open time adds up across the cut.
   prove every moment: Moment {

@@ -1,17 +1,24 @@
 // Carries the lemmas in pauses.stet over to two lists of events that differ only in their changes
 // of status. proved.stet has the law itself.
 
+import ../src/account { chargeable_since }
 import ../src/event_order {
   before_latest, by_time, earlier_than, filtering_keeps_order, happened, is_in_order,
   looking_back_past, up_to,
 }
-import ../src/history { Case, Event, Period, Terms }
+import ../src/history { Case, Event, Period, Terms, is_history }
 import ../src/history_spec { Outset, extended_at }
 import ../src/recount { recounted }
+import ../src/report { used_is_what_was_charged }
 import ../src/rule_hours { Schedules, Timetables }
 import ../src/stopwatch { Stopwatch, handed_over, watch_after }
-import ../src/timetable { Timetable, shared_time_adds_up }
-import ./pauses { halves_make_a_whole, is_behind, stays_behind }
+import ../src/timetable {
+  Timetable, open_time_adds_up, shared_time_adds_up, shared_time_is_open_time,
+}
+import ./pauses {
+  change_keeps_behind, halves_make_a_whole, is_behind, is_recounted_less, is_same_allowance,
+  stays_behind, watch_is_settled,
+}
 
 // A case as far as it has got.
 pub spec data Course { outset: Outset, events: List<Event> }
@@ -85,6 +92,9 @@ pub proof fn pausing_keeps_behind(
     // Both then go through the same time, in which neither has an event.
     time_passes(usual, from, now, timetables)
     time_passes(slower, from, now, timetables)
+    watch_is_settled(usual.periods(from), timetables)
+    watch_is_settled(slower.periods(from), timetables)
+    used_grows(usual, from, now, timetables)
     stays_behind(
       usual.watch(from, timetables),
       slower.watch(from, timetables),
@@ -98,7 +108,6 @@ pub proof fn pausing_keeps_behind(
     change_comes_into_force(slower, now, timetables)
     pausing_keeps_behind(usual.before(now), slower.before(now), now, timetables)
 
-    // If the change is a recount, it's one for both, and finds no more time for the slower.
     terms = usual.terms()
     same_allowance(usual.before(now), slower.before(now))
     pausing_recounts_less(
@@ -109,7 +118,38 @@ pub proof fn pausing_keeps_behind(
       timetables,
       timetables.of(terms),
     )
+    course_is_a_history(usual.before(now), now)
+    course_is_a_history(slower.before(now), now)
+    change_keeps_behind(
+      usual.before(now).periods(now),
+      slower.before(now).periods(now),
+      terms,
+      slower.terms(),
+      timetables,
+    )
   }
+}
+
+proof fn course_is_a_history(course: Course, now: Moment) {
+  require course.is_up_to(now)
+  decreases course.events.size
+  claim is_history(course.periods(now))
+
+  if course.events.last() is some(last) { course_is_a_history(course.before(last.at), last.at) }
+}
+
+proof fn used_grows(course: Course, from: Moment, to: Moment, timetables: Timetables) {
+  require course.is_up_to(from), course.is_up_to(to), from <= to
+  claim course.watch(to, timetables).used.micros()
+    == course.watch(from, timetables).used.micros() + account.chargeable(
+      Period { from, to, terms: course.terms() },
+      timetables.of(course.terms()),
+    )
+
+  course_is_a_history(course, from)
+  used_is_what_was_charged(course.periods(from), timetables)
+  watch_is_settled(course.periods(from), timetables)
+  time_passes(course, from, to, timetables)
 }
 
 // Goes back through both lists in the same way.
@@ -123,8 +163,7 @@ proof fn pausing_recounts_less(
 ) {
   require is_paused_more(usual, slower, now)
   decreases (usual.events.size + slower.events.size, now.micros() - usual.outset.opened.micros())
-  claim recounted(slower.periods(now), restarts, timetables, hours)
-    <= recounted(usual.periods(now), restarts, timetables, hours)
+  claim is_recounted_less(usual.periods(now), slower.periods(now), restarts, timetables, hours)
 
   same_allowance(usual, slower)
   from = max(usual.latest(), slower.latest())
@@ -133,6 +172,7 @@ proof fn pausing_recounts_less(
     pausing_recounts_less(usual, slower, from, restarts, timetables, hours)
     recount_grows(usual, from, now, restarts, timetables, hours)
     recount_grows(slower, from, now, restarts, timetables, hours)
+    shared_time_is_open_time(timetables.of(usual.terms()), hours, from, now)
   } else if usual.events.size + slower.events.size > 0 {
     back_past_a_change(usual, slower, now)
     change_takes_no_time(usual, now, restarts, timetables, hours)
@@ -161,7 +201,16 @@ proof fn recount_grows(
         0
       }
 
+  claim chargeable_since(course.periods(to), restarts, timetables)
+    == chargeable_since(course.periods(from), restarts, timetables)
+      + if terms.restarts == restarts and not terms.is_paused {
+        timetables.of(terms).open_time(from, to)
+      } else {
+        0
+      }
+
   shared_time_adds_up(timetables.of(terms), hours, course.latest(), from, to)
+  open_time_adds_up(timetables.of(terms), course.latest(), from, to)
 }
 
 proof fn change_takes_no_time(
@@ -174,6 +223,8 @@ proof fn change_takes_no_time(
   require course.is_up_to(now)
   claim recounted(course.periods(now), restarts, timetables, hours)
     == recounted(course.before(now).periods(now), restarts, timetables, hours)
+  claim chargeable_since(course.periods(now), restarts, timetables)
+    == chargeable_since(course.before(now).periods(now), restarts, timetables)
 
   if course.events.last()?.at != now { prove course.before(now).events == course.events }
 }
@@ -222,6 +273,7 @@ proof fn change_comes_into_force(course: Course, now: Moment, timetables: Timeta
     == handed_over(course.before(now).periods(now), course.terms(), timetables)
       .under(course.terms())
 
+  watch_is_settled(course.periods(now), timetables)
   if course.events.last()?.at != now { prove course.before(now).events == course.events }
 }
 
@@ -244,10 +296,12 @@ pub proof fn time_passes(course: Course, from: Moment, to: Moment, timetables: T
 pub proof fn statuses_leave_the_watch(course: Course, now: Moment, timetables: Timetables) {
   require course.is_up_to(now)
   require every event in course.events { event.at < now or event.change is :status(_) }
-  claim course.watch(now, timetables) == course.before(now).watch(now, timetables)
-  claim course.terms().allowed == course.before(now).terms().allowed
-  claim course.terms().rule_index == course.before(now).terms().rule_index
+  claim course.watch(now, timetables).started(course.terms())
+    == course.before(now).watch(now, timetables).started(course.terms())
+  claim is_same_allowance(course.terms(), course.before(now).terms())
 
+  change_comes_into_force(course, now, timetables)
+  watch_is_settled(course.before(now).periods(now), timetables)
   change_leaves_the_past(course, now)
   filter_all(without_statuses(course.events), event => event.at < now)
   same_allowance(course, course.before(now))
@@ -270,10 +324,7 @@ pub proof fn same_allowance(one: Course, other: Course) {
   require identical(other.outset, Outset { ..one.outset, status: other.outset.status })
   require is_in_order(one.events), is_in_order(other.events)
   require without_statuses(one.events) == without_statuses(other.events)
-  claim one.terms().allowed == other.terms().allowed
-  claim one.terms().rule_index == other.terms().rule_index
-  claim one.terms().recounts == other.terms().recounts
-  claim one.terms().restarts == other.terms().restarts
+  claim is_same_allowance(one.terms(), other.terms())
 
   statuses_leave_the_allowance(one.outset, one.outset, one.events)
   statuses_leave_the_allowance(other.outset, one.outset, other.events)

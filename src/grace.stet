@@ -7,7 +7,7 @@
 import ./history { Terms }
 
 // What graces have given a case since its latest restart. It's `spent` before the case's own time.
-pub data GraceTime { given: Duration = 0s, spent: Duration = 0s }
+pub data GraceTime { given: Duration = 0s, spent: Duration = 0s } where 0s <= spent <= given
 
 // Gives a case that has used this much whatever it lacks of its rule's grace.
 pub fn GraceTime.topped_up(self, used: Duration, terms: Terms) -> GraceTime {
@@ -15,6 +15,8 @@ pub fn GraceTime.topped_up(self, used: Duration, terms: Terms) -> GraceTime {
 }
 
 pub fn GraceTime.after_working(self, time: Duration) -> GraceTime {
+  require time >= 0s
+
   GraceTime { ..self, spent: min(@given, @spent + time) }
 }
 

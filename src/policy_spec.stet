@@ -4,7 +4,8 @@ part of deadlines
 
 import ./account { counted_since, is_part_of }
 import ./event_order { by_time, happened, looking_back }
-import ./history { Period, Terms }
+import ./grace_spec { allowed_after, allowed_if_running, ends_in_pause, grace_is_a_floor }
+import ./history { Period, Terms, is_history }
 import ./history_spec { Outset, a_period_has_its_moments_terms, some_time_is_allowed }
 import ./report { is_rightly_due, is_rightly_overdue, used_after }
 import ./rule_hours { Schedules, Timetables }
@@ -38,7 +39,7 @@ spec fn Policy.has_right_terms(self, case: Case, now: Moment, answer: Report) ->
   terms = @terms_at(case, now)
   answer.rule == terms.rule
     and answer.fits_no_rule == terms.fits_no_rule
-    and answer.allowed == terms.allowed
+    and (answer.allowed is none) == (terms.allowed is none)
     and answer.restarts == terms.restarts
     and answer.is_paused == terms.is_paused
 }
@@ -71,8 +72,24 @@ spec fn Policy.describes(self, case: Case, moment: Moment, stretch: Stretch) -> 
     and stretch.restarts == terms.restarts
 }
 
+// Whether the clock was stopped until this very moment.
+spec fn Policy.was_paused(self, case: Case, moment: Moment) -> Bool {
+  case.opened < moment and @terms_at(case, moment - 1us).is_paused
+}
+
+// The time allowed if the clock runs from now on, which after a pause leaves at least the grace.
+spec fn Policy.limit(self, case: Case, now: Moment, answer: Report) -> Duration? {
+  allowed = try answer.allowed
+  grace = @terms_at(case, now).grace
+  if grace > 0s and @was_paused(case, now) and not answer.is_overdue {
+    max(allowed, answer.used + grace)
+  } else {
+    allowed
+  }
+}
+
 spec fn Policy.has_right_due(self, case: Case, now: Moment, answer: Report) -> Bool {
-  allowed = answer.allowed else return answer.due is none and not answer.is_overdue
+  allowed = @limit(case, now, answer) else return answer.due is none and not answer.is_overdue
   left = allowed.micros() - answer.used.micros()
   openings = @schedule_at(case, now)
   if answer.is_overdue {
@@ -98,8 +115,8 @@ spec fn Policy.is_fair(self, case: Case, now: Moment, breach: Breach) -> Bool {
 }
 
 // On timetables that have enough of each calendar, the breaches and the due moment are the
-// stopwatch's, the time used follows each restart and recount, and the case is overdue just if it
-// should be.
+// stopwatch's, the time used follows each restart and recount, the time allowed follows each grace,
+// and the case is overdue just if it should be.
 spec fn Policy.is_timed_on(
   self,
   case: Case,
@@ -113,6 +130,7 @@ spec fn Policy.is_timed_on(
     and answer.breaches == breaches_in(@periods(case, now), timetables)
     and answer.due == due_after(@periods(case, now), timetables)
     and answer.used.micros() == used_after(@periods(case, now), timetables)
+    and answer.allowed == allowed_after(@periods(case, now), timetables)
     and is_rightly_overdue(answer, @periods(case, now), timetables)
 }
 
@@ -161,6 +179,31 @@ proof fn periods_have_their_terms(policy: Policy, case: Case, now: Moment) {
   }
 }
 
+// No grace leaves a case more than its own allowance, so the timetable is long enough.
+proof fn limit_is_right(policy: Policy, case: Case, now: Moment, timetables: Timetables) {
+  spec periods = policy.periods(case, now)
+  spec terms = policy.terms_at(case, now)
+
+  require is_history(periods), periods[0].from == case.opened, periods[periods.size - 1].to == now
+  require periods.size <= Size.max_items(), rule_table.is_grace_within(terms.grace, terms.allowed)
+
+  claim if report_on(periods, timetables) returns answer {
+    policy.limit(case, now, answer) == allowed_if_running(periods, timetables)
+      and (answer.is_paused or answer.allowed == policy.limit(case, now, answer))
+      and if policy.limit(case, now, answer) is some(allowed) {
+        terms.allowed is some(most) and allowed.micros() - answer.used.micros() <= most.micros()
+      }
+  }
+
+  periods_have_their_terms(policy, case, now)
+  grace_spec.a_pause_reaches_the_end(periods)
+  prove ends_in_pause(periods) == policy.was_paused(case, now)
+  grace_is_a_floor(periods, timetables)
+  report.overdue_means_late(periods, timetables)
+  report.used_is_what_was_charged(periods, timetables)
+  grace_spec.grace_is_right(periods, timetables)
+}
+
 proof fn due_is_right(
   policy: Policy,
   case: Case,
@@ -169,15 +212,20 @@ proof fn due_is_right(
   answer: Report,
 ) {
   spec openings = policy.schedule_at(case, now)
+  spec ahead = policy.terms_at(case, now).allowed
+  spec limit = policy.limit(case, now, answer)
 
-  require is_enough_of(timetable, openings, now, answer.allowed else 1us)
-  require is_right_until(timetable, openings, now), rule_table.is_some_time(answer.allowed)
-  require is_rightly_due(answer, now, timetable), answer.used >= 0s
+  require is_enough_of(timetable, openings, now, ahead else 1us)
+  require is_right_until(timetable, openings, now), rule_table.is_some_time(ahead)
+  require is_rightly_due(answer, limit, now, timetable)
+  require if limit is some(allowed) {
+    ahead is some(most) and allowed.micros() - answer.used.micros() <= most.micros()
+  }
 
   claim policy.has_right_due(case, now, answer)
   claim can_settle(timetable, openings, now, answer.allowed, answer.due)
 
-  if answer.allowed is some(allowed) {
+  if limit is some(allowed) {
     left = allowed.micros() - answer.used.micros()
     if answer.due is none {
       open_time_to_the_end(timetable, now)

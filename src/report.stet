@@ -4,6 +4,10 @@ import ./account {
   Stretch, Totals, chargeable, chargeable_since, counted_since, fills, is_part_of, stretches_of,
   time_in, totals_of,
 }
+import ./grace_spec {
+  allowed_after, allowed_if_running, allowed_with, grace_after, grace_carried, grace_is_right,
+  grace_on_entry,
+}
 import ./history { Period, Terms, is_history }
 import ./recount { a_recount_adds_no_time, recounted }
 import ./rule_hours { Timetables }
@@ -50,11 +54,16 @@ pub fn report_on(periods: [Period], timetables: Timetables) -> Report {
     and result.fits_no_rule == last.terms.fits_no_rule
     and result.restarts == last.terms.restarts
     and result.is_paused == last.terms.is_paused
-    and result.allowed == last.terms.allowed
+    and result.allowed == allowed_after(periods, timetables)
     and result.used.micros() + result.set_aside.micros()
       == counted_since(result.stretches, result.restarts)
     and result.used.micros() == used_after(periods, timetables)
-    and is_rightly_due(result, last.to, timetables.of(last.terms))
+    and is_rightly_due(
+      result,
+      allowed_if_running(periods, timetables),
+      last.to,
+      timetables.of(last.terms),
+    )
     and result.breaches == breaches_in(periods, timetables)
     and result.due == due_after(periods, timetables)
 
@@ -72,6 +81,7 @@ pub fn report_on(periods: [Period], timetables: Timetables) -> Report {
   proof overdue_means_breached(periods, timetables)
   proof used_is_what_was_charged(periods, timetables)
   proof overdue_means_late(periods, timetables)
+  proof grace_is_right(periods, timetables)
   proof only_a_recount_sets_aside(periods, timetables)
 
   Period { to: now, terms, .. } = periods[periods.size - 1]
@@ -103,8 +113,14 @@ pub spec fn adds_up(report: Report, opened: Moment, now: Moment) -> Bool {
     and report.totals.closed.micros() == time_in(report.stretches, :closed)
 }
 
-pub spec fn is_rightly_due(report: Report, now: Moment, timetable: Timetable) -> Bool {
-  allowed = report.allowed else return report.due is none and not report.is_overdue
+// `limit` is the time allowed if the clock runs from now on.
+pub spec fn is_rightly_due(
+  report: Report,
+  limit: Duration?,
+  now: Moment,
+  timetable: Timetable,
+) -> Bool {
+  allowed = limit else return report.due is none and not report.is_overdue
   left = allowed.micros() - report.used.micros()
   if report.is_overdue {
     left <= 0 and report.due is some(due) and due < now and report.breaches.last()?.due == due
@@ -123,7 +139,7 @@ pub spec fn is_rightly_overdue(report: Report, periods: [Period], timetables: Ti
 
 // Whether `since` is in the first period that the case has been late since, or is none if there's
 // no such period. So a delay is never missed, and never begins again while it lasts.
-spec fn is_start_of_delay(since: Moment?, periods: [Period], timetables: Timetables) -> Bool {
+pub spec fn is_start_of_delay(since: Moment?, periods: [Period], timetables: Timetables) -> Bool {
   due = since
     else return every start in 0..periods.size { not is_late_since(periods, start, timetables) }
   (any start in 0..periods.size {
@@ -135,16 +151,20 @@ spec fn is_start_of_delay(since: Moment?, periods: [Period], timetables: Timetab
 }
 
 // Whether the clock ran on with no time left in this period's working hours, and no change since
-// has left any.
-spec fn is_late_since(periods: [Period], start: Int, timetables: Timetables) -> Bool {
+// has left any. A new grace doesn't count for that.
+pub spec fn is_late_since(periods: [Period], start: Int, timetables: Timetables) -> Bool {
+  decreases (periods.size, 0)
+
   0 <= start < periods.size
     and runs_late(periods[..start], periods[start], timetables)
     and every later in start + 1..periods.size {
-      time_left(periods[..later], periods[later].terms, timetables) is some(left) and left <= 0
+      leaves_no_time(periods[..later], periods[later].terms, timetables)
     }
 }
 
 spec fn runs_late(earlier: [Period], period: Period, timetables: Timetables) -> Bool {
+  decreases (earlier.size, 7)
+
   not period.terms.is_paused
     and time_left(earlier, period.terms, timetables) is some(left)
     and any moment: Moment {
@@ -156,8 +176,18 @@ spec fn runs_late(earlier: [Period], period: Period, timetables: Timetables) -> 
 
 // The microseconds that a case has left when these terms come into force, if it has a deadline.
 spec fn time_left(earlier: [Period], terms: Terms, timetables: Timetables) -> Int? {
-  allowed = try terms.allowed
+  decreases (earlier.size, 6)
+
+  allowed = try allowed_with(grace_on_entry(earlier, terms, timetables), terms)
   allowed.micros() - used_on_entry(earlier, terms, timetables)
+}
+
+// Whether the change to these terms leaves a case no time, before any new grace.
+pub spec fn leaves_no_time(earlier: [Period], terms: Terms, timetables: Timetables) -> Bool {
+  decreases (earlier.size, 4)
+
+  allowed_with(grace_carried(earlier, terms, timetables), terms) is some(allowed)
+    and allowed.micros() <= used_on_entry(earlier, terms, timetables)
 }
 
 // The microseconds that a case has used by the end of these periods.
@@ -170,7 +200,7 @@ pub spec fn used_after(periods: [Period], timetables: Timetables) -> Int {
 }
 
 // A restart clears the time used, a recount works it out again, and anything else leaves it.
-spec fn used_on_entry(earlier: [Period], terms: Terms, timetables: Timetables) -> Int {
+pub spec fn used_on_entry(earlier: [Period], terms: Terms, timetables: Timetables) -> Int {
   decreases (earlier.size, 1)
 
   previous = earlier.last() else return 0
@@ -183,11 +213,12 @@ spec fn used_on_entry(earlier: [Period], terms: Terms, timetables: Timetables) -
   }
 }
 
-proof fn overdue_means_late(periods: [Period], timetables: Timetables) {
+pub proof fn overdue_means_late(periods: [Period], timetables: Timetables) {
   spec earlier = periods[..periods.size - 1]
   spec last = periods[periods.size - 1]
 
   require is_history(periods)
+  decreases (periods.size, 1)
 
   claim is_start_of_delay(watch_after(periods, timetables).overdue_since, periods, timetables)
 
@@ -198,13 +229,13 @@ proof fn overdue_means_late(periods: [Period], timetables: Timetables) {
   }
 
   used_is_what_was_charged(periods, timetables)
+  grace_is_right(periods, timetables)
 
   // An earlier delay goes on just if the last change leaves no time.
   prove every start in 0..earlier.size {
     is_late_since(periods, start, timetables)
       == (is_late_since(earlier, start, timetables)
-        and time_left(earlier, last.terms, timetables) is some(left)
-        and left <= 0)
+        and leaves_no_time(earlier, last.terms, timetables))
   }
 }
 
@@ -212,7 +243,7 @@ proof fn overdue_means_breached(periods: [Period], timetables: Timetables) {
   require is_history(periods)
   claim if watch_after(periods, timetables).overdue_since is some(since) {
     since < periods[periods.size - 1].to
-      and periods[periods.size - 1].terms.allowed is some(allowed)
+      and watch_after(periods, timetables).allowed(periods[periods.size - 1].terms) is some(allowed)
       and watch_after(periods, timetables).used >= allowed
       and breaches_in(periods, timetables).last()?.due == since
   }
@@ -222,7 +253,7 @@ proof fn overdue_means_breached(periods: [Period], timetables: Timetables) {
   }
 }
 
-proof fn used_is_what_was_charged(periods: [Period], timetables: Timetables) {
+pub proof fn used_is_what_was_charged(periods: [Period], timetables: Timetables) {
   spec earlier = periods[..periods.size - 1]
   spec last = periods[periods.size - 1]
   spec entered = handed_over(earlier, last.terms, timetables).under(last.terms)

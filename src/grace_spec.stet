@@ -1,0 +1,170 @@
+// What graces add to a case's time, written for claims. It shares no steps with grace.stet.
+
+import ./account { chargeable, chargeable_since }
+import ./history { Period, Terms, is_history }
+import ./history_spec { as_duration }
+import ./report {
+  is_late_since, leaves_no_time, overdue_means_late, used_after, used_is_what_was_charged,
+  used_on_entry,
+}
+import ./rule_hours { Timetables }
+import ./rules { is_grace_within }
+import ./stopwatch { handed_over, watch_after }
+
+// The microseconds that graces have given, and how many of those have been spent.
+pub spec data Graced { given: Int, spent: Int }
+
+pub spec fn allowed_with(graced: Graced, terms: Terms) -> Duration? {
+  terms.allowed.map(time => time + as_duration(graced.given))
+}
+
+pub spec fn allowed_after(periods: [Period], timetables: Timetables) -> Duration? {
+  last = try periods.last()
+  allowed_with(grace_after(periods, timetables), last.terms)
+}
+
+// The time allowed if the clock runs from the end of these periods on.
+pub spec fn allowed_if_running(periods: [Period], timetables: Timetables) -> Duration? {
+  last = try periods.last()
+  graced = grace_after(periods, timetables)
+  if not ends_in_pause(periods) or is_overdue_after(periods, timetables) {
+    return allowed_with(graced, last.terms)
+  }
+
+  given = max(graced.given, shortfall(used_after(periods, timetables), last.terms))
+  allowed_with(Graced { ..graced, given }, last.terms)
+}
+
+// Counted time comes out of a grace first.
+pub spec fn grace_after(periods: [Period], timetables: Timetables) -> Graced {
+  decreases (periods.size, 0)
+
+  last = periods.last() else return Graced { given: 0, spent: 0 }
+  entered = grace_on_entry(periods[..periods.size - 1], last.terms, timetables)
+  counted = chargeable(last, timetables.of(last.terms))
+  Graced { ..entered, spent: min(entered.given, entered.spent + counted) }
+}
+
+// A case gets its grace when its clock starts again, unless it's still overdue.
+pub spec fn grace_on_entry(earlier: [Period], terms: Terms, timetables: Timetables) -> Graced {
+  decreases (earlier.size, 5)
+
+  carried = grace_carried(earlier, terms, timetables)
+  if terms.is_paused or not ends_in_pause(earlier) { return carried }
+  if is_overdue_after(earlier, timetables) and leaves_no_time(earlier, terms, timetables) {
+    return carried
+  }
+
+  given = max(carried.given, shortfall(used_on_entry(earlier, terms, timetables), terms))
+  Graced { ..carried, given }
+}
+
+// What's kept of earlier graces when these terms come into force. A restart keeps nothing, and a
+// recount takes off what it sets aside. What isn't spent is kept as far as it's needed.
+pub spec fn grace_carried(earlier: [Period], terms: Terms, timetables: Timetables) -> Graced {
+  decreases (earlier.size, 3)
+
+  previous = earlier.last() else return Graced { given: 0, spent: 0 }
+  if terms.restarts != previous.terms.restarts { return Graced { given: 0, spent: 0 } }
+
+  used = used_on_entry(earlier, terms, timetables)
+  lost = if terms.recounts and terms.rule_index != previous.terms.rule_index {
+    chargeable_since(earlier, terms.restarts, timetables) - used
+  } else {
+    0
+  }
+
+  before = grace_after(earlier, timetables)
+  spent = max(0, before.spent - lost)
+  Graced { given: max(spent, min(before.given - lost, shortfall(used, terms))), spent }
+}
+
+// The microseconds by which the case's own time falls short of leaving it its rule's grace.
+spec fn shortfall(used: Int, terms: Terms) -> Int {
+  allowed = terms.allowed else return 0
+  if terms.grace <= 0s { return 0 }
+  as_duration(used + terms.grace.micros() - allowed.micros()).micros()
+}
+
+spec fn is_overdue_after(periods: [Period], timetables: Timetables) -> Bool {
+  decreases (periods.size, 1)
+
+  any start in 0..periods.size { is_late_since(periods, start, timetables) }
+}
+
+// Whether the clock was stopped in the last of these periods that took any time.
+pub spec fn ends_in_pause(periods: [Period]) -> Bool {
+  last = periods.last() else return false
+  if last.from < last.to {
+    last.terms.is_paused
+  } else {
+    ends_in_pause(periods[..periods.size - 1])
+  }
+}
+
+pub proof fn a_pause_reaches_the_end(periods: [Period]) {
+  spec end = periods[periods.size - 1].to
+
+  require is_history(periods)
+
+  claim periods[0].from <= end
+  claim if periods[0].from == end {
+    not ends_in_pause(periods)
+  } else {
+    any period in periods {
+      period.from < end and period.to == end and period.terms.is_paused == ends_in_pause(periods)
+    }
+  }
+
+  if periods.size > 1 { a_pause_reaches_the_end(periods[..periods.size - 1]) }
+}
+
+// The stopwatch follows the definitions above.
+pub proof fn grace_is_right(periods: [Period], timetables: Timetables) {
+  spec earlier = periods[..periods.size - 1]
+  spec terms = periods[periods.size - 1].terms
+  spec handed = handed_over(earlier, terms, timetables)
+  spec watch = watch_after(periods, timetables)
+
+  require is_history(periods)
+  decreases (periods.size, 0)
+
+  claim watch.was_paused == ends_in_pause(periods)
+  claim watch.grace.given.micros() == grace_after(periods, timetables).given
+  claim watch.grace.spent.micros() == grace_after(periods, timetables).spent
+  claim handed.under(terms).allowed(terms)
+    == allowed_with(grace_on_entry(earlier, terms, timetables), terms)
+  claim handed.under(terms).overdue_since
+    == if leaves_no_time(earlier, terms, timetables) { handed.overdue_since } else { none }
+
+  used_is_what_was_charged(periods, timetables)
+  if periods.size > 1 {
+    grace_is_right(earlier, timetables)
+    overdue_means_late(earlier, timetables)
+    used_is_what_was_charged(earlier, timetables)
+    prove (handed.overdue_since is not none) == is_overdue_after(earlier, timetables)
+  }
+
+  carried = handed.under(Terms { ..terms, is_paused: true }).grace
+  prove carried.spent.micros() == grace_carried(earlier, terms, timetables).spent
+  prove carried.given.micros() == grace_carried(earlier, terms, timetables).given
+  prove handed.under(terms).grace.given.micros() == grace_on_entry(earlier, terms, timetables).given
+}
+
+// A clock that's running has had its grace, and no case is given more than it has used.
+pub proof fn grace_is_a_floor(periods: [Period], timetables: Timetables) {
+  spec terms = periods[periods.size - 1].terms
+  spec watch = watch_after(periods, timetables)
+
+  require is_history(periods)
+
+  claim if not terms.is_paused { watch.started(terms) == watch }
+  claim watch.grace.spent <= watch.used
+  claim if is_grace_within(terms.grace, terms.allowed) { watch.grace.given <= watch.used }
+
+  used_is_what_was_charged(periods, timetables)
+  if periods.size > 1 {
+    grace_is_a_floor(periods[..periods.size - 1], timetables)
+    used_is_what_was_charged(periods[..periods.size - 1], timetables)
+  }
+}
