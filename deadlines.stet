@@ -75,6 +75,7 @@ pub fn Policy.new(
 // Reports on a case as it stood at `now`, which may be in the past or the future.
 pub fn Policy.assess(self, case: Case, now: Moment) -> Report fails HistoryError | RangeError {
   spec is_supported = calendars.is_in_range(case.opened) and calendars.is_in_range(now)
+  spec terms = @terms_at(case, now)
 
   // src/policy_spec.stet says what makes a report right.
   claim if succeeds { adds_up(result, case.opened, now) }
@@ -85,6 +86,24 @@ pub fn Policy.assess(self, case: Case, now: Moment) -> Report fails HistoryError
   claim if succeeds and @rules.all(rule => rule.on_entry is not :recount) { result.set_aside == 0s }
   claim if succeeds {
     every breach in result.breaches { @is_fair(case, now, breach) }
+  }
+
+  // A case that isn't overdue has its whole grace when its clock starts again.
+  claim if succeeds and @was_paused(case, now) and not result.is_paused and not result.is_overdue {
+    if terms.grace > 0s and result.allowed is some(allowed) { allowed >= result.used + terms.grace }
+  }
+
+  // Graces take no time away, and never leave a case more than it would have with none used.
+  claim if succeeds and result.allowed is some(allowed) and terms.allowed is some(own) {
+    own <= allowed <= own + result.used
+  }
+
+  // Nothing is added unless a rule has a grace and the case has been paused.
+  claim if succeeds and @rules.all(rule => rule.grace == 0s) { result.allowed == terms.allowed }
+  claim if succeeds and every moment: Moment {
+    if moment <= now { not @was_paused(case, moment) }
+  } {
+    result.allowed == terms.allowed
   }
 
   claim if succeeds {
@@ -113,10 +132,12 @@ pub fn Policy.assess(self, case: Case, now: Moment) -> Report fails HistoryError
   proof {
     history_spec.a_grace_stays_within(@outset(case), happened(case, now))
     limit_is_right(self, case, now, timetables)
+    grace_spec.no_grace_gives_nothing(periods, timetables)
+    pauses_are_seen(self, case, now)
     breaches_are_fair(self, case, now, timetables)
     if report_on(periods, timetables) returns answer {
       account_is_right(self, case, now, timetables, answer)
-      due_is_right(self, case, now, timetables.of(@terms_at(case, now)), answer)
+      due_is_right(self, case, now, timetables.of(terms), answer)
     }
   }
 

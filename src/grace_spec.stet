@@ -107,7 +107,7 @@ pub proof fn a_pause_reaches_the_end(periods: [Period]) {
 
   require is_history(periods)
 
-  claim periods[0].from <= end
+  claim every period in periods { periods[0].from <= period.from }
   claim if periods[0].from == end {
     not ends_in_pause(periods)
   } else {
@@ -165,6 +165,25 @@ pub proof fn grace_is_a_floor(periods: [Period], timetables: Timetables) {
   used_is_what_was_charged(periods, timetables)
   if periods.size > 1 {
     grace_is_a_floor(periods[..periods.size - 1], timetables)
+    used_is_what_was_charged(periods[..periods.size - 1], timetables)
+  }
+}
+
+pub proof fn no_grace_gives_nothing(periods: [Period], timetables: Timetables) {
+  spec is_never_paused = every period in periods {
+    not period.terms.is_paused or period.from == period.to
+  }
+
+  require is_history(periods)
+
+  claim if is_never_paused { not ends_in_pause(periods) }
+  claim if is_never_paused or every period in periods { period.terms.grace == 0s } {
+    grace_after(periods, timetables).given == 0 and grace_after(periods, timetables).spent == 0
+  }
+
+  used_is_what_was_charged(periods, timetables)
+  if periods.size > 1 {
+    no_grace_gives_nothing(periods[..periods.size - 1], timetables)
     used_is_what_was_charged(periods[..periods.size - 1], timetables)
   }
 }

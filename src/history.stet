@@ -244,6 +244,7 @@ fn Standing.terms(self, rules: [Rule], pausing: [Text]) -> Terms {
 spec fn Terms.follow_their_rule(self, rules: [Rule], pausing: [Text]) -> Bool {
   rules.get(@rule_index) is some(rule)
     and @rule == rule.name
+    and @grace == rule.grace
     and @recounts == (rule.on_entry is :recount)
     and @is_paused == (pausing.has(@status) and not rule.runs_through.has(@status))
 }

@@ -179,6 +179,21 @@ proof fn periods_have_their_terms(policy: Policy, case: Case, now: Moment) {
   }
 }
 
+proof fn pauses_are_seen(policy: Policy, case: Case, now: Moment) {
+  spec periods = policy.periods(case, now)
+
+  require is_history(periods), periods[0].from == case.opened
+
+  claim every period in periods {
+    if period.terms.is_paused and period.from < period.to {
+      period.to <= now and policy.was_paused(case, period.to)
+    }
+  }
+
+  periods_have_their_terms(policy, case, now)
+  grace_spec.a_pause_reaches_the_end(periods)
+}
+
 // No grace leaves a case more than its own allowance, so the timetable is long enough.
 proof fn limit_is_right(policy: Policy, case: Case, now: Moment, timetables: Timetables) {
   spec periods = policy.periods(case, now)

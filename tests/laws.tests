@@ -84,6 +84,28 @@ test "changing only the status after a report never brings the due moment closer
   expect is_no_later(world.policy().assess(case, now).due, after.due)
 }
 
+test "no grace ends a delay" (drawn: World, next: List<Step>) {
+  world = World { ..drawn, later_steps: [] }.with_more_pauses()
+  (case, now) = (world.case(), world.now())
+  before = world.policy().assess(case, now)
+
+  changes = ranked_events(next, now).map(each => each.1).filter(event => event.change is :status(_))
+  later = now + tick * (next.sum(step => step.wait) + world.last_wait)
+  after = world.policy().assess(Case { ..case, events: case.events + changes }, later)
+  if before.is_overdue {
+    expect after.is_overdue and after.due == before.due and after.allowed == before.allowed
+  }
+}
+
+test "graces leave the time used and the account as they'd be without them" (drawn: World) {
+  world = drawn.with_more_pauses()
+  plain = world.without_graces().policy().assess(world.case(), world.now())
+  report = world.policy().assess(world.case(), world.now())
+  expect report.used == plain.used and report.set_aside == plain.set_aside
+  expect report.stretches == plain.stretches and report.totals == plain.totals
+  expect report.restarts == plain.restarts and is_no_later(plain.due, report.due)
+}
+
 fn clash(one: Event, other: Event) -> Bool {
   one.at == other.at and match (one.change, other.change) {
     (:status(_), :status(_)) => true
