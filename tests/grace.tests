@@ -188,3 +188,16 @@ test "a recount keeps the time that graces gave, less what it sets aside" {
   expect report_on(longer, now: "11T14:12", opened_as: "outage", opened: "11T08:55").due
     == report.due
 }
+
+test "the longest grace outlasts the calendar" {
+  longest = Duration.from_ms(Int.max_value())
+  policy = Policy([rule("any", longest, grace: longest)], Calendar.always_open(), ["waiting"])
+  opened = time.parse("9998-12-01T00:00:00Z") else panic("that's a time")
+  events: List<Event> = [
+    Event { at: opened + 1h, change: :status("waiting") },
+    Event { at: opened + 2h, change: :status("open") },
+  ]
+
+  case = Case { opened, status: "open", facts: [("priority", "any")], events }
+  expect standing(policy.assess(case, now: opened + 3h)) == (2h, longest, none)
+}
