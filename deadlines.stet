@@ -130,7 +130,6 @@ pub fn Policy.assess(self, case: Case, now: Moment) -> Report fails HistoryError
   proof some_time_is_allowed(@outset(case), happened(case, now))
   timetables = timetables_for(periods, @rules, @calendar)
   proof {
-    history_spec.a_grace_stays_within(@outset(case), happened(case, now))
     limit_is_right(self, case, now, timetables)
     grace_spec.no_grace_gives_nothing(periods, timetables)
     pauses_are_seen(self, case, now)

@@ -133,7 +133,6 @@ proof fn waiting_never_brings_due_closer(
 
   from = max(course.latest(), now)
   time_passes(course, from, later, timetables)
-  watch_is_settled(course.periods(from), timetables)
   out_of_time_before_a_period(
     course.watch(from, timetables),
     Period { from, to: later, terms: course.terms() },

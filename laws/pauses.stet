@@ -3,7 +3,7 @@
 import ../src/account { chargeable_since }
 import ../src/history { Period, Terms, is_history }
 import ../src/report { report_on, used_is_what_was_charged }
-import ../src/recount { a_recount_adds_no_time, is_recount, recounted }
+import ../src/recount { is_recount, recounted }
 import ../src/rule_hours { Timetables }
 import ../src/stopwatch { Stopwatch, due_after, handed_over, watch_after }
 import ../src/timetable { Timetable, shared_time_adds_up, shared_time_is_open_time }
@@ -107,12 +107,9 @@ proof fn always_behind(periods: [Period], slower: [Period], timetables: Timetabl
     always_behind(periods[..last], slower[..last], timetables)
     recounts_less(periods[..last], slower[..last], terms.restarts, timetables, timetables.of(terms))
     change_keeps_behind(periods[..last], slower[..last], terms, others, timetables)
-  } else {
-    terms_keep_behind(watch, other, terms, others, periods[last].from)
   }
 
   used_is_what_was_charged(periods, timetables)
-  used_is_what_was_charged(slower, timetables)
   stays_behind(watch, other, periods[last], slower[last], timetables.of(terms))
 }
 
@@ -140,39 +137,14 @@ pub proof fn change_keeps_behind(
   (watch, other) =
     (handed_over(periods, terms, timetables), handed_over(slower, others, timetables))
   if watch.restarts == terms.restarts {
+    // The slower has no more set aside, so it loses no more of its grace.
     if is_recount(last.terms, terms) {
       used_is_what_was_charged(periods, timetables)
       used_is_what_was_charged(slower, timetables)
-      a_recount_adds_no_time(periods, terms.restarts, timetables, timetables.of(terms))
-      a_recount_adds_no_time(slower, terms.restarts, timetables, timetables.of(terms))
-      recount_keeps_behind(
-        watch_after(periods, timetables),
-        watch_after(slower, timetables),
-        watch.used,
-        other.used,
-        last.to,
-      )
     }
 
     terms_keep_behind(watch, other, terms, others, last.to)
   }
-}
-
-proof fn recount_keeps_behind(
-  watch: Stopwatch,
-  slower: Stopwatch,
-  used: Duration,
-  less: Duration,
-  now: Moment,
-) {
-  spec counted = watch.used + watch.set_aside
-  spec fewer = slower.used + slower.set_aside
-
-  require is_behind(watch, slower, now), 0s <= less <= used, less <= fewer
-  require counted.micros() == watch.used.micros() + watch.set_aside.micros(), slower.set_aside >= 0s
-  require fewer - less <= counted - used
-
-  claim is_behind(watch.with_used(used), slower.with_used(less), now)
 }
 
 proof fn terms_keep_behind(
@@ -191,13 +163,6 @@ pub proof fn watch_is_settled(periods: [Period], timetables: Timetables) {
   require periods.size > 0
   claim watch_after(periods, timetables).under(periods[periods.size - 1].terms)
     == watch_after(periods, timetables)
-
-  last = periods[periods.size - 1]
-  period_settles(
-    handed_over(periods[..periods.size - 1], last.terms, timetables),
-    last,
-    timetables.of(last.terms),
-  )
 }
 
 proof fn period_settles(watch: Stopwatch, period: Period, timetable: Timetable) {
@@ -267,8 +232,6 @@ proof fn behind_is_due_later(
     running.due(running.allowed(terms), now, timetable),
     other.due(other.allowed(terms), now, timetable),
   )
-
-  behind_has_more_left(watch, slower, terms, now)
 }
 
 // A new pause also cuts a period where it begins and ends. This shows that such a cut changes

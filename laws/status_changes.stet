@@ -148,7 +148,6 @@ proof fn used_grows(course: Course, from: Moment, to: Moment, timetables: Timeta
 
   course_is_a_history(course, from)
   used_is_what_was_charged(course.periods(from), timetables)
-  watch_is_settled(course.periods(from), timetables)
   time_passes(course, from, to, timetables)
 }
 
@@ -284,7 +283,6 @@ pub proof fn time_passes(course: Course, from: Moment, to: Moment, timetables: T
 
   periods = course.outset.periods_after(course.events, to)
   count = periods.size - 1
-  prove course.outset.periods_after(course.events, from)[..count] == periods[..count]
   halves_make_a_whole(
     handed_over(periods[..count], course.terms(), timetables),
     periods[count],

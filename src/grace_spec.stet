@@ -184,6 +184,5 @@ pub proof fn no_grace_gives_nothing(periods: [Period], timetables: Timetables) {
   used_is_what_was_charged(periods, timetables)
   if periods.size > 1 {
     no_grace_gives_nothing(periods[..periods.size - 1], timetables)
-    used_is_what_was_charged(periods[..periods.size - 1], timetables)
   }
 }

@@ -2,7 +2,7 @@
 
 import ./event_order { before_latest, is_in_order, looking_back_past, up_to }
 import ./history { Case, Event, Period, Terms }
-import ./rules { Rule, is_grace_within, is_some_time }
+import ./rules { Rule, is_some_time }
 
 // All that's settled when a case is opened. Its methods take the events so far, in order.
 pub data Outset {
@@ -139,11 +139,6 @@ pub proof fn some_time_is_allowed(outset: Outset, events: [Event]) {
   claim is_some_time(outset.terms_after(events).allowed)
 
   if events.size > 0 { some_time_is_allowed(outset, before_latest(events)) }
-}
-
-pub proof fn a_grace_stays_within(outset: Outset, events: [Event]) {
-  require every rule in outset.rules { is_grace_within(rule.grace, rule.allowed) }
-  claim is_grace_within(outset.terms_after(events).grace, outset.terms_after(events).allowed)
 }
 
 pub proof fn a_period_has_its_moments_terms(
