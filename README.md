@@ -79,6 +79,36 @@ fn main() {
 }
 ```
 
+A rule can give a case some grace when its clock starts again. Here the customer replies when 15 minutes are left, and the team gets an hour:
+
+```stet
+import time
+import zone { Zone }
+import local/deadlines { Calendar, Case, Event, Policy, Rule, Shift, weekdays }
+
+fn at(text: Str) -> Moment { time.parse(text) else panic("not a time") }
+
+fn main() {
+  office = Calendar(Zone.new_utc(), [Shift { days: weekdays, opens: 9h, closes: 17h }])
+  policy = Policy([Rule { name: "normal", allowed: 8h, grace: 1h }], office, pausing: ["waiting"])
+  case = Case {
+    opened: at("2027-01-11T09:00:00Z"),  // A Monday.
+    status: "open",
+    facts: [],
+    events: [
+      Event { at: at("2027-01-11T16:45:00Z"), change: :status("waiting") },
+      Event { at: at("2027-01-12T10:00:00Z"), change: :status("open") },
+    ],
+  }
+
+  report = policy.assess(case, now: at("2027-01-12T10:30:00Z"))
+  due = report.due else return
+  allowed = report.allowed else return
+  Console.print("due {due}, {report.used / 1m} of {allowed / 1m} minutes used")
+  // due 2027-01-12T11:00:00.000Z, 495 of 525 minutes used
+}
+```
+
 demo/main.stet is a longer example, which prints a ticket's whole account.
 
 ## What you supply
@@ -87,38 +117,46 @@ demo/main.stet is a longer example, which prints a ticket's whole account.
 - **The statuses that stop the clock.** Include those of a finished case. The clock runs in any other, and in those that the case's rule lists in `runs_through`.
 - **A history.** `:reclassify` sets the facts that it lists and keeps the rest, and `:extend` adds working time. Events may be in any order, and those after `now` are left out, so you can ask how a case stood at any moment. Events at one moment are one change: the last status listed wins, as does each fact's last value, then the rule is picked once, and then their extensions are added.
 
+## How a grace works
+A rule's `grace` is zero by default, which is none. It can't be negative, or longer than the time that the rule allows.
+- **When it's given.** Each time that a case's clock starts again after a pause, by a change of status or a reclassification, a case with less than its rule's grace left has the whole grace from then, in working time. The rule is the one that it has after the change. A case with no time left gets it too, unless it's still overdue or has no deadline. Closed hours aren't a pause, and nor is stopping and starting at one moment.
+- **What it changes.** What it gave is added to `allowed`. The time used, the stretches, the totals and the restarts are as they'd be without it. While a case is paused, `due` already counts the grace that it would get, and `allowed` doesn't.
+- **What later changes keep.** The time that a grace gave is spent first, and what's been spent stays in `allowed`. After an extension or a change of rule, the rest is only kept as far as the case needs it to have its present rule's grace left. If the case above is extended by 2h at 10:10, it keeps the 10 minutes that it has spent of its 45, and is due at 12:25. A restart drops all that graces gave, and a recount takes off it as much as is then set aside. Without these cuts, a longer pause could get less grace, and so bring the due moment closer.
+
 ## What you get
 | Field | What it holds |
 |-|-|
-| `due` | When the time runs out, or when it did if the case is overdue. For a paused case that isn't, it's when the time would run out if the clock resumed now. With no time left, a case that isn't overdue yet is due at the next moment of its rule's working hours, which include the moment of closing. It's none if the rule has no deadline, or if the time outlasts the calendar, which ends with the shifts of 1 December 9999. |
+| `due` | When the time runs out, or when it did if the case is overdue. For a paused case that isn't, it's when the time would run out if the clock resumed now, with any grace that it would then get. With no time left, a case that isn't overdue yet is due at the next moment of its rule's working hours, which include the moment of closing. It's none if the rule has no deadline, or if the time outlasts the calendar, which ends with the shifts of 1 December 9999. |
 | `is_overdue`, `is_paused` | How the case stands now. It can be both. |
 | `breaches` | Each due moment that was missed, with its rule, even if the case has since been given more time. |
-| `rule`, `allowed` | The current rule's name, and its time with any extensions, which is none if it has no deadline. |
+| `rule`, `allowed` | The current rule's name, and its time with any extensions and what graces have given, which is none if it has no deadline. |
 | `fits_no_rule` | Whether the case's present facts fit no rule, as after a typing mistake. `rule` is then the one that it had before. |
 | `used`, `set_aside` | Together, the time counted since the latest restart. Only `used` goes against the time allowed. The stretches and totals still show both as counted. |
 | `restarts` | How many restarts there have been. A recount isn't one. |
 | `stretches` | All the time since the case was opened, in order. Each is `:counted`, `:paused` or `:closed` (outside its rule's working hours), and has its status and rule. |
 | `totals` | The `counted`, `paused` and `closed` time, as exact Durations. |
 
-`Calendar(…)` fails with a `CalendarError`, and `Policy(…)` with a `RuleError`, as when a rule runs through a status that isn't among the stopping ones. `assess` fails with a `HistoryError` for an event or a `now` before the case was opened, a negative extension or opening facts that fit no rule, and with a `RangeError` if the case's opening or `now` is outside the years 1 to 9998.
+`Calendar(…)` fails with a `CalendarError`, and `Policy(…)` with a `RuleError`, as when a rule runs through a status that isn't among the stopping ones, or its grace is negative or too long. `assess` fails with a `HistoryError` for an event or a `now` before the case was opened, a negative extension or opening facts that fit no rule, and with a `RangeError` if the case's opening or `now` is outside the years 1 to 9998.
 
 Time and memory grow with the events, and with the days from a case's opening until its whole allowance would have passed after `now`, or just until `now` if it has no deadline. Those days are gone through for each calendar that the case has had, and for no other. A week-old case takes about 5 µs, one with a million events about half a second, and one with a million recounts on two calendars a second or so. An allowance of thousands of years takes a second or two, so write `allowed: none` if that's what you mean.
 
 ## What's proved
 For every report that `assess` returns (deadlines.stet):
 - Counted, paused and closed time add up exactly to the time elapsed, and the stretches cover it with no gap or overlap.
-- The rule is the first that fits the case's latest facts. If none does, it's the one that the case had, and just then `fits_no_rule` is true. The time allowed, the restarts and whether it's paused follow from the events up to `now`, taken in order of time, with those of one moment as one change.
+- The rule is the first that fits the case's latest facts. If none does, it's the one that the case had, and just then `fits_no_rule` is true. The time allowed before any grace, the restarts and whether it's paused follow from the events up to `now`, taken in order of time, with those of one moment as one change.
 - Each moment is labeled with the status and rule that the case had then. It's paused if that status stops the clock and that rule doesn't run through it, and otherwise counted or closed as that rule's calendar says.
 - `used` and `set_aside` add up exactly to what was counted since the latest restart, and neither is negative. A recount leaves as used just the part of that time that's in the new rule's hours, a restart clears it, and any other change leaves it as it stands. If no rule recounts, nothing is set aside.
-- A case with time left is due at the first moment when that much of its present rule's working time will have passed. One with none left that isn't overdue is due at the first moment from `now` on that's in those hours or at a closing. Either lacks a due moment only if the calendar has no such moment.
+- A case that has a deadline and isn't overdue has at least its rule's grace left, if there is one, when its clock starts again. The one exception is that the time allowed stops at the longest Duration. A grace gives just what's lacking, and later changes keep just what "How a grace works" says.
+- The time allowed is never less than the rule's with its extensions, and the time left is never more. If no rule has a grace, or the case was never paused, nothing is added.
+- A case with time left is due at the first moment when that much of its present rule's working time will have passed. One with none left that isn't overdue is due at the first moment from `now` on that's in those hours or at a closing. Either lacks a due moment only if the calendar has no such moment. For a paused case, the time left here counts the grace that it would get.
 - A case whose rule has no deadline has no due moment and no time allowed, and isn't overdue.
-- A case is overdue exactly when its clock has run with no time left, in the working hours or at a closing of the rule that it had then, and no change since has left it any or taken its deadline away. It was then due at its last breach, which is when that delay began.
+- A case is overdue exactly when its clock has run with no time left, in the working hours or at a closing of the rule that it had then, and no change since has left it any or taken its deadline away. A new grace doesn't count as leaving it any, so it never ends a delay. It was then due at its last breach, which is when that delay began.
 - Each breach is before `now`, and at a moment when the clock was running. It names the rule that the case had then, which had a deadline, and was in its working hours or at a closing.
 
 For any two reports under one policy (proved.stet):
 - A case that has a report isn't refused later, however it's reclassified after its opening.
 - A breach survives. A later report starts with the same breaches, whatever events have happened from the first report's `now` on, and dates no other before then. That covers a change of hours and a recount.
-- Pausing never brings the due moment closer. That covers adding any pauses to a history, and changing the status after a report and asking again later, as long as the other events stay the same. Having no due moment counts as later than having any.
+- Pausing never brings the due moment closer. That covers adding any pauses to a history, and changing the status after a report and asking again later, as long as the other events stay the same. It holds with any graces. Having no due moment counts as later than having any.
 - Listing the events in another order changes neither the report nor whether there is one, as long as any that set the status, or the same fact, at one moment keep their order.
 
 Of refusals, and of what you supply:
@@ -134,4 +172,4 @@ The claims' words are defined in src/event_order.stet, src/local_clock.stet, src
 ## What's only tested
 Which calendars and rule tables are accepted, the reason and the moment that an error names, the bounds of the supported years, that a calendar goes on until December 9999, the names of the weekdays, when two calendars are equal, and how long a call takes.
 
-The tests compare whole reports with a slow model, on generated calendars and on `always_open()`. The rule tables may leave some facts with no rule, or have a rule with no deadline. Each rule may have its own calendar in another zone, run through statuses, and inherit, restart or recount. The generated cases open at any half hour, in a running or a pausing status, and with up to four facts. Their events come in any order, may set several facts, often share a moment, and may be after `now`. The laws about two reports are tried on those cases too. Local times are also tested around every clock change from 1840 to 2040 in every zone of tzdata. test/million_changes.stet times a million recounts.
+The tests compare whole reports with a slow model, on generated calendars and on `always_open()`. The rule tables may leave some facts with no rule, or have a rule with no deadline. Each rule may have its own calendar in another zone, run through statuses, have a grace, and inherit, restart or recount. The generated cases open at any half hour, in a running or a pausing status, and with up to four facts. Their events come in any order, may set several facts, often share a moment, and may be after `now`. The laws about two reports are tried on those cases too. Local times are also tested around every clock change from 1840 to 2040 in every zone of tzdata. test/million_changes.stet times a million recounts, and test/million_pauses.stet half a million graces.
