@@ -22,6 +22,7 @@ pub fn GraceTime.after_working(self, time: Duration) -> GraceTime {
 
 // Keeps what's been spent, and as much of the rest as a grace under these terms would give.
 pub fn GraceTime.kept_under(self, used: Duration, terms: Terms) -> GraceTime {
+  if @given == @spent { return self }
   GraceTime { ..self, given: min(@given, max(@spent, needed(used, terms))) }
 }
 

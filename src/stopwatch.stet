@@ -62,7 +62,7 @@ pub fn Stopwatch.allowed(self, terms: Terms) -> Duration? {
 
 // Returns the stopwatch as it is once its clock runs, with the grace that's due after a pause.
 pub fn Stopwatch.started(self, terms: Terms) -> Stopwatch {
-  if not @was_paused or @overdue_since is not none { return self }
+  if terms.grace <= 0s or not @was_paused or @overdue_since is not none { return self }
   Stopwatch { ..self, grace: @grace.topped_up(@used, terms) }
 }
 
@@ -140,8 +140,9 @@ pub fn Stopwatch.breach_in(self, period: Period, timetable: Timetable) -> Moment
     }
   }
 
+  if period.terms.is_paused { return none }
   start = @under(period.terms)
-  if period.terms.is_paused or start.overdue_since is not none { return none }
+  if start.overdue_since is not none { return none }
   limit = try start.allowed(period.terms)
 
   // This saves searching far beyond each of a long history's periods.
