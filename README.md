@@ -143,20 +143,21 @@ Time and memory grow with the events, and with the days from a case's opening un
 ## What's proved
 For every report that `assess` returns (deadlines.stet):
 - Counted, paused and closed time add up exactly to the time elapsed, and the stretches cover it with no gap or overlap.
-- The rule is the first that fits the case's latest facts. If none does, it's the one that the case had, and just then `fits_no_rule` is true. The time allowed before any grace, the restarts and whether it's paused follow from the events up to `now`, taken in order of time, with those of one moment as one change.
+- The rule is the first that fits the case's latest facts. If none does, it's the one that the case had, and just then `fits_no_rule` is true.
+- The time allowed before any grace, the restarts and whether the case is paused follow from the events up to `now`. They're taken in order of time, with those of one moment as one change.
 - Each moment is labeled with the status and rule that the case had then. It's paused if that status stops the clock and that rule doesn't run through it, and otherwise counted or closed as that rule's calendar says.
 - `used` and `set_aside` add up exactly to what was counted since the latest restart, and neither is negative. A recount leaves as used just the part of that time that's in the new rule's hours, a restart clears it, and any other change leaves it as it stands. If no rule recounts, nothing is set aside.
-- A case that has a deadline and isn't overdue has at least its rule's grace left, if there is one, when its clock starts again. The one exception is that the time allowed stops at the longest Duration. A grace gives just what's lacking, and later changes keep just what "How a grace works" says.
-- The time allowed is never less than the rule's with its extensions, and the time left is never more. If no rule has a grace, or the case was never paused, nothing is added.
-- A case with time left is due at the first moment when that much of its present rule's working time will have passed. One with none left that isn't overdue is due at the first moment from `now` on that's in those hours or at a closing. Either lacks a due moment only if the calendar has no such moment. For a paused case, the time left here counts the grace that it would get.
+- At the moment when its clock starts again, a case that has a deadline and isn't overdue has at least its rule's grace left, if there is one. It's given just what it lacks, though the time allowed stops at the longest Duration.
+- A case is always allowed at least its rule's time plus its extensions, and never has more than that left. If no rule has a grace, or the case was never paused, it's allowed exactly that.
+- A case with time left is due as soon as that much of its present rule's working time will have passed. For a paused case, that includes the grace that it would get. One that has none left, but isn't overdue yet, is due at the first moment from `now` on that's in those hours or at a closing. Neither lacks a due moment unless the calendar ends first.
 - A case whose rule has no deadline has no due moment and no time allowed, and isn't overdue.
-- A case is overdue exactly when its clock has run with no time left, in the working hours or at a closing of the rule that it had then, and no change since has left it any or taken its deadline away. A new grace doesn't count as leaving it any, so it never ends a delay. It was then due at its last breach, which is when that delay began.
+- A case becomes overdue exactly when its clock runs with no time left, in its rule's working hours or at a closing. That moment is its due moment and its last breach. It stays overdue until a change leaves it some time or takes its deadline away. It gets no new grace until then, so a new grace never ends a delay.
 - Each breach is before `now`, and at a moment when the clock was running. It names the rule that the case had then, which had a deadline, and was in its working hours or at a closing.
 
 For any two reports under one policy (proved.stet):
 - A case that has a report isn't refused later, however it's reclassified after its opening.
-- A breach survives. A later report starts with the same breaches, whatever events have happened from the first report's `now` on, and dates no other before then. That covers a change of hours and a recount.
-- Pausing never brings the due moment closer. That covers adding any pauses to a history, and changing the status after a report and asking again later, as long as the other events stay the same. It holds with any graces. Having no due moment counts as later than having any.
+- A breach survives. Whatever happens from a report's `now` on, even a change of hours or a recount, a later report starts with the same breaches, and dates no new one before that `now`.
+- Pausing never brings the due moment closer, with or without graces. That covers adding any pauses to a history whose other events stay the same. It also covers asking again later, if nothing but the status has changed in between. Having no due moment counts as later than having any.
 - Listing the events in another order changes neither the report nor whether there is one, as long as any that set the status, or the same fact, at one moment keep their order.
 
 Of refusals, and of what you supply:
@@ -166,8 +167,11 @@ Of refusals, and of what you supply:
 
 ## Where the proofs stop
 - **The claims are about calls that don't panic.** Following a calendar is proved not to, in any zone. For the rest of `assess` that's only tested.
+- **A later change can take a grace away.** An extension, a change of rule or a recount can cut it short, and a change of rule or a recount can leave no time at all. The cuts are proved to be those in "How a grace works", but not to be fair or needed. Today each recount takes off all the time that's set aside, even what an earlier one took off already. REVIEWS.md has the cases.
+- **An earlier grace can help to end a delay.** What it gave goes on being spent while the case is overdue, and still counts when an extension or a change of rule leaves the case some time.
+- **A breach only survives while the earlier events and the policy stay the same.** A backdated event, or an edited rule or calendar, can move or remove it.
 
-The claims' words are defined in src/event_order.stet, src/local_clock.stet, src/recount.stet, src/report.stet, src/rule_hours.stet, src/schedule.stet and src/*_spec.stet, and laws/ has the words and lemmas for proved.stet. None of that is built into your program.
+The terms that the claims use are defined in src/event_order.stet, src/local_clock.stet, src/recount.stet, src/report.stet, src/rule_hours.stet, src/schedule.stet and src/*_spec.stet, and laws/ has the terms and lemmas for proved.stet. Those definitions and lemmas aren't built into your program.
 
 ## What's only tested
 Which calendars and rule tables are accepted, the reason and the moment that an error names, the bounds of the supported years, that a calendar goes on until December 9999, the names of the weekdays, when two calendars are equal, and how long a call takes.
