@@ -17,6 +17,14 @@ fn rule(name: Str, allowed: Duration?, grace: Duration = 0s) -> Rule {
   Rule { name, when: [("priority", [name])], allowed, grace }
 }
 
+fn team(name: Str, allowed: Duration = 8h) -> Rule {
+  Rule { ..rule(name, allowed, grace: 1h), on_entry: :recount }
+}
+
+fn office(opens: Duration = 9h, closes: Duration = 17h) -> Calendar {
+  Calendar(Zone.new_utc(), [Shift { days: weekdays, opens, closes }])
+}
+
 fn help_desk(outage_grace: Duration = 15m, idea_grace: Duration = 1h) -> Policy {
   rules = [
     Rule {
@@ -29,10 +37,13 @@ fn help_desk(outage_grace: Duration = 15m, idea_grace: Duration = 1h) -> Policy 
     rule("idea", none, idea_grace),
     Rule { ..rule("project", 16h), on_entry: :restart },
     Rule { ..rule("routine", 10h), on_entry: :recount },
+    team("billing"),
+    team("support"),
+    Rule { ..team("sales"), calendar: office(opens: 9h + 15m) },
+    Rule { ..team("early", 9h), calendar: office(opens: 8h + 30m, closes: 16h + 30m) },
   ]
 
-  office = Calendar(Zone.new_utc(), [Shift { days: weekdays, opens: 9h, closes: 17h }])
-  Policy(rules, office, ["waiting", "vendor"])
+  Policy(rules, office(), ["waiting", "vendor", "solved"])
 }
 
 fn report_on(
@@ -187,6 +198,44 @@ test "a recount keeps the time that graces gave, less what it sets aside" {
   longer = pause("11T08:55", "11T09:00") + outage
   expect report_on(longer, now: "11T14:12", opened_as: "outage", opened: "11T08:55").due
     == report.due
+}
+
+// An outage goes to billing at 09:00, which sets its time so far aside, and then gets a late reply.
+fn passed_on(changes: [Event], now: Str, opened: Str = "11T07:00") -> Report {
+  events = [priority("11T09:00", "billing")] + late_reply() + changes
+  report_on(events, now, opened_as: "outage", opened)
+}
+
+test "passing a case to another team with the same terms leaves its grace alone" {
+  expect passed_on([priority("12T10:30", "support")], now: "12T10:30").due == at("12T11:00")
+
+  report = passed_on([priority("12T10:30", "support"), status("12T10:45", "solved")], "12T12:00")
+  expect report.used == 8h + 30m and report.allowed == 8h + 45m
+  expect report.set_aside == 2h and report.breaches.is_empty()
+}
+
+test "time that stays set aside never comes off a grace again" {
+  changes = [
+    priority("12T10:15", "support"),
+    priority("12T10:30", "billing"),
+    priority("12T10:45", "support"),
+  ]
+  report = passed_on(changes, now: "12T10:45", opened: "11T08:45")
+  expect standing(report) == (8h + 30m, 8h + 45m, at("12T11:00")) and report.set_aside == 15m
+}
+
+test "a recount on another calendar takes off a grace just what it newly sets aside" {
+  report = passed_on([priority("12T10:30", "sales")], now: "12T10:30")
+  expect standing(report) == (8h, 8h + 30m, at("12T11:00")) and report.set_aside == 2h + 15m
+}
+
+test "time that a recount brings back offsets nothing, and restores no grace" {
+  // This brings back half an hour of Monday morning, and sets aside its last quarter of an hour.
+  early = passed_on([priority("12T10:30", "early")], now: "12T10:30")
+  expect standing(early) == (8h + 30m, 9h + 30m, at("12T11:30")) and early.set_aside == 1h + 45m
+
+  back = passed_on([priority("12T10:30", "sales"), priority("12T10:35", "billing")], "12T10:35")
+  expect standing(back) == (8h + 20m, 8h + 30m, at("12T10:45")) and back.set_aside == 2h
 }
 
 test "the longest grace outlasts the calendar" {
