@@ -1,8 +1,8 @@
 // The laws in proved.stet, tried on whole cases with real calendars.
 
-import deadlines { Case, Event, Policy, Rule }
+import deadlines { Case, Event, Handover, Policy, Rule }
 import time
-import ./worlds { Step, World, pausing, ranked_events, tick }
+import ./worlds { RuleIndex, Step, Ticks, World, pausing, ranked_events, tick }
 
 test "a breach survives whatever happens next" (world: World, next: List<Step>) {
   (case, now) = (world.case(), world.now())
@@ -104,6 +104,38 @@ test "graces leave the time used and the account as they'd be without them" (dra
   expect report.used == plain.used and report.set_aside == plain.set_aside
   expect report.stretches == plain.stretches and report.totals == plain.totals
   expect report.restarts == plain.restarts and is_no_later(plain.due, report.due)
+}
+
+fn move_to(rule: Str, at: Moment) -> Event { Event { at, change: :reclassify([("team", rule)]) } }
+
+// A rule with the terms of another, which a case only comes to by `move_to`.
+fn team(name: Str, like: Rule, on_entry: Handover) -> Rule {
+  Rule { ..like, name, when: [("team", [name])], on_entry }
+}
+
+// After one recount, a second in the same hours has nothing more to set aside.
+test "a recount that sets nothing more aside does just what inheriting does" (
+  drawn: World,
+  like: (RuleIndex, RuleIndex),
+  wait: Ticks,
+) {
+  world = World { ..drawn, later_steps: [] }.with_more_handovers()
+  (case, start, rules) = (world.case(), world.now(), world.rules())
+  now = start + tick * (2 + wait % 4)
+  events = case.events + [
+    move_to("first", at: start),
+    Event { at: start, change: :status("frozen") },
+    Event { at: start + tick, change: :status("open") },
+    move_to("second", at: now),
+  ]
+
+  first = team("first", rules[like.0], :recount)
+  reports = [Handover.recount, :inherit].map(on_entry => {
+    second = Rule { ..team("second", rules[like.1], on_entry), calendar: first.calendar }
+    Policy([first, second] + rules, world.calendar(), pausing).assess(Case { ..case, events }, now)
+  })
+
+  expect reports[0] == reports[1]
 }
 
 fn clash(one: Event, other: Event) -> Bool {

@@ -83,14 +83,12 @@ fn Model.apply(edit self, changes: [Change]) {
 
   if rule.name != @rule.name and rule.on_entry is :recount {
     for edit half_hour in @counted {
-      if half_hour.1 { @balance += tick }
+      was_used = half_hour.1
       half_hour.1 = @offices[rule.name].is_open(half_hour.0)
-      if half_hour.1 {
-        @balance -= tick
-      } else if @graced > 0s {
-        @graced -= tick
-      } else if @spare > 0s {
-        @spare -= tick
+      if half_hour.1 and not was_used { @balance -= tick }
+      if was_used and not half_hour.1 {
+        @balance += tick
+        if @graced > 0s { @graced -= tick } else if @spare > 0s { @spare -= tick }
       }
     }
   }
@@ -159,6 +157,7 @@ test "a report agrees with the model" (world: World) {
   compare(world.with_more_ties(), world.policy(), office)
   compare(world.with_shared_hours(), world.with_shared_hours().policy(), office)
   compare(world.with_more_pauses(), world.policy(), office)
+  compare(world.with_more_recounts(), world.with_more_recounts().policy(), office)
   compare(world.without_graces(), world.without_graces().policy(), office)
 }
 

@@ -180,6 +180,30 @@ pub fn World.with_more_pauses(self) -> World {
   World { ..self, steps }
 }
 
+// The same world, but with a pause and a change to any rule after each step, so that rules often
+// change during a grace, or during the delay after one.
+pub fn World.with_more_handovers(self) -> World {
+  facts_for: List<Facts> = [
+    [:priority(:high), :plan(:gold)],
+    [:priority(:urgent), :plan(:free)],
+    [:priority(:low), :plan(:gold)],
+    [:priority(:low), :plan(:free)],
+  ]
+
+  steps = @steps.flat_map(step => [
+    Step { ..step, wait: step.wait % 7 },
+    Step { ..step, wait: 1, act: :status(:frozen) },
+    Step { ..step, wait: 1, act: :status(:open) },
+    Step { ..step, wait: step.wait / 3, act: :reclassify(facts_for[step.rank % 4]) },
+  ])
+
+  World { ..self, steps }
+}
+
+pub fn World.with_more_recounts(self) -> World {
+  World { ..@with_more_handovers(), handovers: [:recount; 4] }
+}
+
 pub fn ranked_events(steps: [Step], from: Moment) -> List<(u8, Event)> {
   var events = List<(u8, Event)>(), at = from
   for step in steps {
