@@ -1,7 +1,7 @@
 # Notes
 
 ## Open questions about the spec
-- Should a grace be kept in full through a later extension or change of rule? That would break rule 3, so today it isn't. Say a case has 15m left and a grace of 1h, and is extended by 2h at 10:10. If its pause ends at 10:20, it needs no grace, and is due at 12:35. If the pause ends at 10:00 and the grace were kept, it would be due at 13:00, so the longer pause would have brought it closer. The lines on grace below say what's kept. Keeping it all would mean giving up rule 3 for such cases.
+None.
 
 ## Rules that must always hold
 1. Counted, paused and closed time add up exactly to the time elapsed, and the account has no gap or overlap.
@@ -18,6 +18,7 @@
 12. A case that has a deadline and isn't overdue has at least its rule's grace left at the moment when its clock starts again.
 13. A grace never ends a delay that has begun.
 14. A policy with no grace gives the answers that it would if there were no such thing.
+15. A recount that newly sets nothing aside takes no more off a grace than inheriting would.
 
 ## Other rules
 - Working hours and closings are those of the rule that the case has at that moment, after any change made then. So a case whose time runs out just as it moves to a rule that's closed isn't breached until that rule opens.
@@ -28,8 +29,8 @@
 - An overdue case stays overdue, with the same due moment whatever its new hours, until a change leaves it some time or takes its deadline away. If it's then out of time again, that's a second breach.
 - A recount happens at the change, even if the clock is stopped, the rule has no deadline or both rules have the same calendar. If it brings back enough time to leave none, the case is due from then on, and not in the past.
 - A paused case's due moment counts the grace that it would get if its clock started now, and its time allowed doesn't yet. At the very moment of stopping, it would get none.
-- The time that a grace gave is spent before the case's own. What's been spent stays in the time allowed, like an extension. After an extension or a change of rule, the rest is only kept as far as the case needs it to have its present rule's grace left. So a rule with no grace or no deadline keeps none of the rest.
-- A restart drops all the time that graces gave. A recount takes off it as much as is then set aside, starting with what's been spent.
+- The time that a grace gave is spent before the case's own. What's been spent stays in the time allowed, like an extension. After an extension or a change of rule, the rest is only kept as far as the case needs it to have its present rule's grace left. So a rule with no grace or no deadline keeps none of the rest. Keeping it all would break rule 3.
+- A restart drops all the time that graces gave. A recount takes off it just the time that it newly sets aside, starting with what's been spent. That's the moments that were used just before it, and lie outside the new rule's hours. Time that it brings back offsets none of that, and restores no grace.
 - A change that leaves an overdue case some time ends its delay first, so it gets its grace if its clock starts then or later.
 - A rule's grace is compared with its own time allowed, without extensions. A rule with no deadline may have any grace that isn't negative, and never gives it.
 - A case's opening isn't an event. Its opening facts have to fit a rule, and events at that very moment are a change from that rule, so they can restart the clock.

@@ -185,6 +185,7 @@ proof fn recounts_less(
     shared_time_is_open_time(
       timetables.of(periods[last].terms),
       hours,
+      hours,
       periods[last].from,
       periods[last].to,
     )
@@ -294,7 +295,7 @@ proof fn same_recount_after_cut(
     == recounted(periods, restarts, timetables, hours)
 
   period = periods[index]
-  shared_time_adds_up(timetables.of(period.terms), hours, period.from, at, period.to)
+  shared_time_adds_up(timetables.of(period.terms), hours, hours, period.from, at, period.to)
 }
 
 pub proof fn halves_make_a_whole(

@@ -171,7 +171,7 @@ proof fn pausing_recounts_less(
     pausing_recounts_less(usual, slower, from, restarts, timetables, hours)
     recount_grows(usual, from, now, restarts, timetables, hours)
     recount_grows(slower, from, now, restarts, timetables, hours)
-    shared_time_is_open_time(timetables.of(usual.terms()), hours, from, now)
+    shared_time_is_open_time(timetables.of(usual.terms()), hours, hours, from, now)
   } else if usual.events.size + slower.events.size > 0 {
     back_past_a_change(usual, slower, now)
     change_takes_no_time(usual, now, restarts, timetables, hours)
@@ -195,7 +195,7 @@ proof fn recount_grows(
   claim recounted(course.periods(to), restarts, timetables, hours)
     == recounted(course.periods(from), restarts, timetables, hours)
       + if terms.restarts == restarts and not terms.is_paused {
-        timetables.of(terms).shared_time(hours, from, to)
+        timetables.of(terms).shared_time(hours, hours, from, to)
       } else {
         0
       }
@@ -208,7 +208,7 @@ proof fn recount_grows(
         0
       }
 
-  shared_time_adds_up(timetables.of(terms), hours, course.latest(), from, to)
+  shared_time_adds_up(timetables.of(terms), hours, hours, course.latest(), from, to)
   open_time_adds_up(timetables.of(terms), course.latest(), from, to)
 }
 

@@ -95,7 +95,8 @@ proof fn same_shared_time(
   }
 
   decreases max(0, to.micros() - from.micros())
-  claim first.0.shared_time(second.0, from, to) == first.1.shared_time(second.1, from, to)
+  claim first.0.shared_time(second.0, second.0, from, to)
+    == first.1.shared_time(second.1, second.1, from, to)
 
   if from < to { same_shared_time(first, second, from, to - 1us) }
 }

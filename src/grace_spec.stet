@@ -1,8 +1,9 @@
 // What graces add to a case's time, written for claims. It shares no steps with grace.stet.
 
-import ./account { chargeable, chargeable_since }
+import ./account { chargeable }
 import ./history { Period, Terms, is_history }
 import ./history_spec { as_duration }
+import ./recount { used_within }
 import ./report {
   is_late_since, leaves_no_time, overdue_means_late, used_after, used_is_what_was_charged,
   used_on_entry,
@@ -60,7 +61,8 @@ pub spec fn grace_on_entry(earlier: [Period], terms: Terms, timetables: Timetabl
 }
 
 // What's kept of earlier graces when these terms come into force. A restart keeps nothing, and a
-// recount takes off what it sets aside. What isn't spent is kept as far as it's needed.
+// recount takes off the used time that's outside its hours. What isn't spent is kept as far as it's
+// needed.
 pub spec fn grace_carried(earlier: [Period], terms: Terms, timetables: Timetables) -> Graced {
   decreases (earlier.size, 3)
 
@@ -69,7 +71,8 @@ pub spec fn grace_carried(earlier: [Period], terms: Terms, timetables: Timetable
 
   used = used_on_entry(earlier, terms, timetables)
   lost = if terms.recounts and terms.rule_index != previous.terms.rule_index {
-    chargeable_since(earlier, terms.restarts, timetables) - used
+    used_after(earlier, timetables)
+      - used_within(earlier, terms.restarts, timetables, timetables.of(terms))
   } else {
     0
   }

@@ -3,7 +3,7 @@
 import ./account { chargeable_since }
 import ./history { Period, Terms, is_history }
 import ./history_spec { as_duration }
-import ./rule_hours { Timetables }
+import ./rule_hours { HoursId, Timetables }
 import ./timetable { Timetable, shared_time_is_open_time }
 
 // Whether these terms bring a case from another rule to one that recounts.
@@ -11,41 +11,77 @@ pub fn is_recount(previous: Terms, terms: Terms) -> Bool {
   terms.recounts and terms.rule_index != previous.rule_index
 }
 
-// What one rule's latest recount found, on entering the period at `done`. The next goes on from
-// there, so a long history is only gone through once for each rule.
-pub data Tally { done: Size = 0, time: Duration = 0s }
+// What a case's recounts have found so far. `latest` is the position of the period that the last
+// one began, or zero. Each tally goes on from where it stopped, so a long history is only gone
+// through once for each set of hours, or pair of them.
+pub type Recounts {
+  pub readonly latest: Size = 0,
+  hours: Map<Size, HoursId> = Map(),
+  tallies: Map<(HoursId, HoursId), Tally> = Map(),
+}
 
-// Returns the tally of this period's rule, given the one that it had before.
-pub fn Tally.brought_to(self, index: Size, periods: [Period], timetables: Timetables) -> Tally {
-  proved require is_history(periods) and @done <= index < periods.size
-  proved require @is_right(periods, timetables, timetables.of(periods[index].terms))
-  claim result.done == index
-  claim result.is_right(periods, timetables, timetables.of(periods[index].terms))
+// The time that lies in both of two sets of hours, of what was counted before the period at `done`.
+data Tally { done: Size = 0, time: Duration = 0s }
 
-  restarts = periods[index].terms.restarts
-  hours = timetables.of(periods[index].terms)
-  var time = if periods[@done].terms.restarts == restarts { @time } else { 0s }
-  for at in @done..index {
-    invariant time == as_duration(recounted(periods[..at], restarts, timetables, hours))
+pub fn Recounts.new() -> Recounts { Recounts {} }
 
+// Makes the recount that begins this period, and returns the time used after it.
+pub fn Recounts.recount(
+  edit self,
+  index: Size,
+  periods: [Period],
+  timetables: Timetables,
+) -> Duration {
+  hours = @hours_of(periods[index].terms, timetables)
+  @latest = index
+  @tally(hours, hours, periods, timetables)
+}
+
+// Returns how much of what's set aside lies in the hours of this period's rule.
+pub fn Recounts.set_aside_within(
+  edit self,
+  index: Size,
+  periods: [Period],
+  timetables: Timetables,
+) -> Duration {
+  if periods[@latest].terms.restarts != periods[index].terms.restarts { return 0s }
+
+  // What's set aside was counted before the latest recount, and lies outside that one's hours.
+  hours = @hours_of(periods[index].terms, timetables)
+  earlier = @hours_of(periods[@latest].terms, timetables)
+  counted = @tally(hours, hours, periods, timetables)
+  counted - @tally(earlier, hours, periods, timetables)
+}
+
+fn Recounts.hours_of(edit self, terms: Terms, timetables: Timetables) -> HoursId {
+  @hours.get_or_insert_by(terms.rule_index, () => timetables.id_of(terms))
+}
+
+// Returns the time that was counted before the latest recount, and lies in both sets of hours.
+fn Recounts.tally(
+  edit self,
+  one: HoursId,
+  other: HoursId,
+  periods: [Period],
+  timetables: Timetables,
+) -> Duration {
+  before = @tallies.get((one, other)) else Tally {}
+  restarts = periods[@latest].terms.restarts
+  first = timetables.with_id(one)
+  second = timetables.with_id(other)
+  var time = if periods[before.done].terms.restarts == restarts { before.time } else { 0s }
+  for at in before.done..@latest {
     Period { from, to, terms } = periods[at]
-    if terms.restarts == restarts and not terms.is_paused {
-      time += timetables.of(terms).worked_with(hours, from, to)
+    if terms.restarts != restarts or terms.is_paused { continue }
+    time += if one == other {
+      timetables.of(terms).worked_with(first, from, to)
+    } else {
+      timetables.of(terms).worked_with_both(first, second, from, to)
     }
   }
 
-  Tally { done: index, time }
-}
-
-pub spec fn Tally.is_right(
-  self,
-  periods: [Period],
-  timetables: Timetables,
-  hours: Timetable,
-) -> Bool {
-  @done < periods.size
-    and @time
-      == as_duration(recounted(periods[..@done], periods[@done].terms.restarts, timetables, hours))
+  @tallies[(one, other)] = Tally { done: @latest, time }
+  time
 }
 
 // The microseconds that were counted between this restart and the next, and lie in these hours.
@@ -55,13 +91,45 @@ pub spec fn recounted(
   timetables: Timetables,
   hours: Timetable,
 ) -> Int {
+  counted_within(periods, restarts, timetables, hours, hours)
+}
+
+// Those that lie in both of two sets of hours.
+pub spec fn counted_within(
+  periods: [Period],
+  restarts: Int,
+  timetables: Timetables,
+  one: Timetable,
+  other: Timetable,
+) -> Int {
   claim result >= 0
 
   periods.sum(each => if each.terms.restarts == restarts and not each.terms.is_paused {
-    timetables.of(each.terms).shared_time(hours, each.from, each.to)
+    timetables.of(each.terms).shared_time(one, other, each.from, each.to)
   } else {
     0
   })
+}
+
+// The microseconds that lie in these hours, of those that are used after these periods. Those are
+// what the latest recount found in its own hours, and all that's been counted since.
+pub spec fn used_within(
+  periods: [Period],
+  restarts: Int,
+  timetables: Timetables,
+  hours: Timetable,
+) -> Int {
+  claim result >= 0
+
+  last = periods.last() else return 0
+  earlier = periods[..periods.size - 1]
+  on_entry = if earlier.last() is some(previous) and is_recount(previous.terms, last.terms) {
+    counted_within(earlier, restarts, timetables, timetables.of(last.terms), hours)
+  } else {
+    used_within(earlier, restarts, timetables, hours)
+  }
+
+  on_entry + recounted([last], restarts, timetables, hours)
 }
 
 // A recount never adds time that was paused or closed.
@@ -76,6 +144,6 @@ pub proof fn a_recount_adds_no_time(
 
   if periods.last() is some(last) {
     a_recount_adds_no_time(periods[..periods.size - 1], restarts, timetables, hours)
-    shared_time_is_open_time(timetables.of(last.terms), hours, last.from, last.to)
+    shared_time_is_open_time(timetables.of(last.terms), hours, hours, last.from, last.to)
   }
 }

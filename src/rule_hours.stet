@@ -13,6 +13,25 @@ pub fn Timetables.of(self, terms: Terms) -> read Timetable {
   @own.get(terms.rule_index) else @usual
 }
 
+// Names a timetable by the first rule that has it as its own, or by none if it's the policy's.
+pub type HoursId = Size?
+
+pub fn Timetables.id_of(self, terms: Terms) -> HoursId {
+  claim @with_id(result) == @of(terms)
+
+  hours = try @own.get(terms.rule_index)
+  for rule, timetable in @own {
+    if timetable == hours { return rule }
+  }
+
+  terms.rule_index
+}
+
+pub fn Timetables.with_id(self, id: HoursId) -> read Timetable {
+  rule = id else return @usual
+  @own.get(rule) else @usual
+}
+
 // Follows just the calendars that these periods have, each from the case's opening.
 pub fn timetables_for(periods: [Period], rules: [Rule], calendar: Calendar) -> Timetables {
   spec last = periods[periods.size - 1]

@@ -3,7 +3,7 @@
 import ./grace { GraceTime }
 import ./history { Period, Terms, is_history }
 import ./history_spec { as_duration }
-import ./recount { Tally, is_recount, recounted }
+import ./recount { Recounts, is_recount, recounted, used_within }
 import ./rule_hours { Timetables }
 import ./timetable { Timetable }
 
@@ -28,20 +28,17 @@ pub fn run(periods: [Period], timetables: Timetables) -> (Stopwatch, List<Breach
   claim result.0 == watch_after(periods, timetables)
   claim result.1 == breaches_in(periods, timetables)
 
-  var watch = Stopwatch {}, breaches = List<Breach>(), tallies = Map<Size, Tally>()
+  var watch = Stopwatch {}, breaches = List<Breach>(), recounts = Recounts()
   for index, period in periods {
     invariant watch == watch_after(periods[..index], timetables)
     invariant breaches == breaches_in(periods[..index], timetables)
-    invariant every rule, tally in tallies {
-      tally.done <= index
-        and tally.is_right(periods, timetables, timetables.own.get(rule) else timetables.usual)
-    }
 
     if index > 0 and is_recount(periods[index - 1].terms, period.terms) {
-      rule = period.terms.rule_index
-      tally = (tallies.get(rule) else Tally {}).brought_to(index, periods, timetables)
-      tallies[rule] = tally
-      watch = watch.with_used(tally.time)
+      // Only a grace depends on how much time comes back, and finding that can be slow.
+      has_grace = watch.grace.given > 0s
+      back = if has_grace { recounts.set_aside_within(index, periods, timetables) } else { 0s }
+      used = recounts.recount(index, periods, timetables)
+      watch = watch.with_used(used, still_used: if has_grace { used - back } else { watch.used })
     }
 
     timetable = timetables.of(period.terms)
@@ -89,12 +86,13 @@ pub fn Stopwatch.due(self, allowed: Duration?, now: Moment, timetable: Timetable
   }
 }
 
-// Returns the stopwatch after a recount, which sets aside the rest of what was counted.
-pub fn Stopwatch.with_used(self, used: Duration) -> Stopwatch {
+// Returns the stopwatch after a recount, which sets aside the rest of what was counted. Of the time
+// that was used just before it, `still_used` lies in the new hours.
+pub fn Stopwatch.with_used(self, used: Duration, still_used: Duration) -> Stopwatch {
   require used >= 0s
 
   set_aside = @used + @set_aside - used
-  Stopwatch { ..self, used, set_aside, grace: @grace.less(set_aside) }
+  Stopwatch { ..self, used, set_aside, grace: @grace.less(@used - still_used) }
 }
 
 // Returns the stopwatch as it is when these terms come into force.
@@ -198,7 +196,8 @@ pub spec fn handed_over(earlier: [Period], terms: Terms, timetables: Timetables)
   watch = watch_after(earlier, timetables)
   if earlier.last() is some(previous) and is_recount(previous.terms, terms) {
     watch.with_used(
-      as_duration(recounted(earlier, terms.restarts, timetables, timetables.of(terms)))
+      as_duration(recounted(earlier, terms.restarts, timetables, timetables.of(terms))),
+      as_duration(used_within(earlier, terms.restarts, timetables, timetables.of(terms))),
     )
   } else {
     watch

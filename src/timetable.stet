@@ -89,24 +89,40 @@ pub fn Timetable.worked(self, from: Moment, to: Moment) -> Duration {
 // Returns how long both teams are open between two moments.
 pub fn Timetable.worked_with(self, other: Timetable, from: Moment, to: Moment) -> Duration {
   require from <= to
-  claim result.micros() == @shared_time(other, from, to)
+  claim result.micros() == @shared_time(other, other, from, to)
 
   parts = @between(from, to)
   var total = 0s
   for index, part in parts {
     spec reached = if index == 0 { from } else { parts[index - 1].to }
 
-    invariant total.micros() == @shared_time(other, from, reached)
+    invariant total.micros() == @shared_time(other, other, from, reached)
 
-    proof shared_time_adds_up(self, other, from, reached, part.from)
-    proof shared_time_adds_up(self, other, from, part.from, part.to)
-    proof nothing_shared_while_closed(self, other, reached, part.from)
-    proof all_shared_while_open(self, other, part.from, part.to)
+    proof shared_time_adds_up(self, other, other, from, reached, part.from)
+    proof shared_time_adds_up(self, other, other, from, part.from, part.to)
+    proof nothing_shared_while_closed(self, other, other, reached, part.from)
+    proof all_shared_while_open(self, other, other, part.from, part.to)
     total += other.worked(part.from, part.to)
   }
 
-  proof shared_time_adds_up(self, other, from, parts.last()?.to else from, to)
-  proof nothing_shared_while_closed(self, other, parts.last()?.to else from, to)
+  proof shared_time_adds_up(self, other, other, from, parts.last()?.to else from, to)
+  proof nothing_shared_while_closed(self, other, other, parts.last()?.to else from, to)
+  total
+}
+
+// Returns how long all three teams are open between two moments.
+pub fn Timetable.worked_with_both(
+  self,
+  one: Timetable,
+  other: Timetable,
+  from: Moment,
+  to: Moment,
+) -> Duration {
+  require from <= to
+  claim result.micros() == @shared_time(one, other, from, to)
+
+  var total = 0s
+  for part in @between(from, to) { total += one.worked_with(other, part.from, part.to) }
   total
 }
 
@@ -164,14 +180,22 @@ pub spec fn Timetable.open_time(self, from: Moment, to: Moment) -> Int {
   @openings.sum(each => overlap(each, from, to))
 }
 
-// The number of microseconds between two moments in which both are open.
-pub spec fn Timetable.shared_time(self, other: Timetable, from: Moment, to: Moment) -> Int {
+// The number of microseconds between two moments in which all three are open.
+pub spec fn Timetable.shared_time(
+  self,
+  one: Timetable,
+  other: Timetable,
+  from: Moment,
+  to: Moment,
+) -> Int {
   decreases max(0, to.micros() - from.micros())
   claim 0 <= result <= max(0, to.micros() - from.micros())
 
   if to <= from { return 0 }
-  is_shared = covers(@openings, to - 1us) and covers(other.openings, to - 1us)
-  @shared_time(other, from, to - 1us) + if is_shared { 1 } else { 0 }
+  is_shared = covers(@openings, to - 1us)
+    and covers(one.openings, to - 1us)
+    and covers(other.openings, to - 1us)
+  @shared_time(one, other, from, to - 1us) + if is_shared { 1 } else { 0 }
 }
 
 pub spec fn Timetable.open_time_after(self, from: Moment) -> Int {
@@ -244,6 +268,7 @@ pub proof fn open_time_to_the_end(timetable: Timetable, from: Moment) {
 }
 
 pub proof fn shared_time_adds_up(
+  own: Timetable,
   one: Timetable,
   other: Timetable,
   from: Moment,
@@ -252,34 +277,56 @@ pub proof fn shared_time_adds_up(
 ) {
   require from <= middle <= to
   decreases to.micros() - middle.micros()
-  claim one.shared_time(other, from, to)
-    == one.shared_time(other, from, middle) + one.shared_time(other, middle, to)
+  claim own.shared_time(one, other, from, to)
+    == own.shared_time(one, other, from, middle) + own.shared_time(one, other, middle, to)
 
-  if middle < to { shared_time_adds_up(one, other, from, middle, to - 1us) }
+  if middle < to { shared_time_adds_up(own, one, other, from, middle, to - 1us) }
 }
 
-pub proof fn shared_time_is_open_time(one: Timetable, other: Timetable, from: Moment, to: Moment) {
+pub proof fn shared_time_is_open_time(
+  own: Timetable,
+  one: Timetable,
+  other: Timetable,
+  from: Moment,
+  to: Moment,
+) {
   decreases max(0, to.micros() - from.micros())
-  claim one.shared_time(other, from, to) <= one.open_time(from, to)
+  claim own.shared_time(one, other, from, to)
+    <= own.shared_time(other, other, from, to)
+    <= own.open_time(from, to)
+  claim own.shared_time(one, other, from, to) <= own.shared_time(one, one, from, to)
 
-  if from < to { shared_time_is_open_time(one, other, from, to - 1us) }
+  if from < to { shared_time_is_open_time(own, one, other, from, to - 1us) }
 }
 
-proof fn nothing_shared_while_closed(one: Timetable, other: Timetable, from: Moment, to: Moment) {
+proof fn nothing_shared_while_closed(
+  own: Timetable,
+  one: Timetable,
+  other: Timetable,
+  from: Moment,
+  to: Moment,
+) {
   require every moment: Moment {
-    if from <= moment < to { not covers(one.openings, moment) }
+    if from <= moment < to { not covers(own.openings, moment) }
   }
 
   decreases max(0, to.micros() - from.micros())
-  claim one.shared_time(other, from, to) == 0
+  claim own.shared_time(one, other, from, to) == 0
 
-  if from < to { nothing_shared_while_closed(one, other, from, to - 1us) }
+  if from < to { nothing_shared_while_closed(own, one, other, from, to - 1us) }
 }
 
-proof fn all_shared_while_open(one: Timetable, other: Timetable, from: Moment, to: Moment) {
-  require one.is_open_throughout(from, to)
+proof fn all_shared_while_open(
+  own: Timetable,
+  one: Timetable,
+  other: Timetable,
+  from: Moment,
+  to: Moment,
+) {
+  require own.is_open_throughout(from, to)
   decreases max(0, to.micros() - from.micros())
-  claim one.shared_time(other, from, to) == other.open_time(from, to)
+  claim own.shared_time(one, other, from, to) == one.shared_time(other, other, from, to)
+  claim own.shared_time(other, other, from, to) == other.open_time(from, to)
 
-  if from < to { all_shared_while_open(one, other, from, to - 1us) }
+  if from < to { all_shared_while_open(own, one, other, from, to - 1us) }
 }
