@@ -238,6 +238,42 @@ test "time that a recount brings back offsets nothing, and restores no grace" {
   expect standing(back) == (8h + 20m, 8h + 30m, at("12T10:45")) and back.set_aside == 2h
 }
 
+// A low case has used 15h when it becomes an outage, which gives it 11h15m so that it has 15m left.
+// It's overdue from 20:15.
+fn after_outage(changes: [Event], now: Str) -> Report {
+  events = [status("12T16:00", "vendor"), priority("12T20:00", "outage")] + changes
+  report = report_on(events, now, opened_as: "low")
+  expect report.breaches == [Breach { due: at("12T20:15"), rule: "outage" }]
+  report
+}
+
+fn reopened_as(name: Str, when: Str) -> List<Event> { [priority(when, name), status(when, "open")] }
+
+test "a case spends no grace while it's overdue, so being later earns it nothing" {
+  late = after_outage(reopened_as("low", "13T07:00"), now: "13T09:30")
+  expect late.used == 26h + 30m and late.allowed == 16h + 15m
+  expect late.is_overdue and late.due == at("12T20:15")
+
+  prompt = after_outage(reopened_as("low", "12T20:30"), now: "13T09:30")
+  expect prompt.used == 16h and prompt.allowed == 16h + 15m
+  expect not prompt.is_overdue and prompt.due == at("13T09:45")
+}
+
+test "an overdue case that changes rule keeps just the grace that it had spent" {
+  report = after_outage(reopened_as("normal", "12T20:30"), now: "12T20:30")
+  expect report.used == 15h + 30m and report.allowed == 8h + 15m
+  expect report.is_overdue and report.due == at("12T20:15")
+}
+
+test "an overdue case that keeps its rule keeps the rest too, as far as an extension leaves it" {
+  alone = after_outage([], now: "12T20:30")
+  expect alone.used == 15h + 30m and alone.allowed == 15h + 15m and alone.is_overdue
+
+  extended = after_outage([event("12T20:30", :extend(1h))], now: "12T20:30")
+  expect extended.allowed == 15h + 45m and extended.due == at("12T20:45")
+  expect not extended.is_overdue
+}
+
 test "the longest grace outlasts the calendar" {
   longest = Duration.from_ms(Int.max_value())
   policy = Policy([rule("any", longest, grace: longest)], Calendar.always_open(), ["waiting"])
