@@ -1,6 +1,6 @@
 // The laws in proved.stet, tried on whole cases with real calendars.
 
-import deadlines { Case, Event, Handover, Policy, Rule }
+import deadlines { Calendar, Case, Event, Handover, Policy, Rule }
 import time
 import ./worlds { RuleIndex, Step, Ticks, World, pausing, ranked_events, tick }
 
@@ -136,6 +136,43 @@ test "a recount that sets nothing more aside does just what inheriting does" (
   })
 
   expect reports[0] == reports[1]
+}
+
+// The case's last grace may be far more than it can spend in time, since its rule allows so little.
+test "however late an overdue case changes rule, it keeps no more than it had spent in time" (
+  drawn: World,
+  like: RuleIndex,
+  on_entry: Handover,
+  wait: Ticks,
+) {
+  world = World { ..drawn, later_steps: [] }.with_more_handovers()
+  (case, start) = (world.case(), world.now())
+  strict = Rule {
+    name: "strict",
+    when: [("team", ["strict"])],
+    allowed: tick,
+    calendar: Calendar.always_open(),
+    grace: tick,
+  }
+
+  next = team("next", world.rules()[like], on_entry)
+  bare = Rule { ..team("bare", next, on_entry), grace: 0s }
+  policy = Policy([strict, next, bare] + world.rules(), world.calendar(), pausing)
+  events = case.events + [
+    Event { at: start, change: :status("frozen") },
+    Event { at: start + tick, change: :status("open") },
+    move_to("strict", at: start + tick),
+  ]
+
+  due = policy.assess(Case { ..case, events }, start + tick).due else panic("it has a deadline")
+  in_time = max(due, start + tick + 1us)
+  now = in_time + tick * (1 + wait)
+  expect policy.assess(Case { ..case, events }, now).is_overdue
+
+  // A rule with no grace keeps just what's been spent, so moving to one in time shows how much.
+  prompt = policy.assess(Case { ..case, events: events + [move_to("bare", at: in_time)] }, in_time)
+  late = policy.assess(Case { ..case, events: events + [move_to("next", at: now)] }, now)
+  expect (late.allowed else 0s) <= (prompt.allowed else 0s)
 }
 
 fn clash(one: Event, other: Event) -> Bool {

@@ -93,6 +93,7 @@ fn Model.apply(edit self, changes: [Change]) {
     }
   }
 
+  if rule.name != @rule.name and @is_overdue { @spare = 0s }
   @rule = rule
   for change in changes {
     if change is :extend(amount) { @balance += amount }
@@ -122,7 +123,7 @@ fn Model.live_through(edit self, moment: Moment, office: Office) -> Kind {
   if not office.is_open(moment) { return :closed }
   @balance -= tick
   @counted.push((moment, true))
-  if @spare > 0s {
+  if @spare > 0s and not @is_overdue {
     @spare -= tick
     @graced += tick
   }
@@ -157,6 +158,7 @@ test "a report agrees with the model" (world: World) {
   compare(world.with_more_ties(), world.policy(), office)
   compare(world.with_shared_hours(), world.with_shared_hours().policy(), office)
   compare(world.with_more_pauses(), world.policy(), office)
+  compare(world.with_more_handovers(), world.policy(), office)
   compare(world.with_more_recounts(), world.with_more_recounts().policy(), office)
   compare(world.without_graces(), world.without_graces().policy(), office)
 }
