@@ -16,9 +16,10 @@ None.
 10. The time used and the time set aside add up exactly to the time counted since the latest restart, and neither is ever negative.
 11. No change of hours and no recount removes a breach, or dates one before that change.
 12. A case that has a deadline and isn't overdue has at least its rule's grace left at the moment when its clock starts again.
-13. A grace never ends a delay that has begun.
+13. No new grace ends a delay that has begun.
 14. A policy with no grace gives the answers that it would if there were no such thing.
 15. A recount that newly sets nothing aside takes no more off a grace than inheriting would.
+16. An overdue case that changes rule keeps no more grace than it had spent before it fell overdue.
 
 ## Other rules
 - Working hours and closings are those of the rule that the case has at that moment, after any change made then. So a case whose time runs out just as it moves to a rule that's closed isn't breached until that rule opens.
@@ -29,7 +30,8 @@ None.
 - An overdue case stays overdue, with the same due moment whatever its new hours, until a change leaves it some time or takes its deadline away. If it's then out of time again, that's a second breach.
 - A recount happens at the change, even if the clock is stopped, the rule has no deadline or both rules have the same calendar. If it brings back enough time to leave none, the case is due from then on, and not in the past.
 - A paused case's due moment counts the grace that it would get if its clock started now, and its time allowed doesn't yet. At the very moment of stopping, it would get none.
-- The time that a grace gave is spent before the case's own. What's been spent stays in the time allowed, like an extension. After an extension or a change of rule, the rest is only kept as far as the case needs it to have its present rule's grace left. So a rule with no grace or no deadline keeps none of the rest. Keeping it all would break rule 3.
+- The time that a grace gave is spent before the case's own, and none is spent while the case is overdue. What's been spent stays in the time allowed, like an extension. After an extension or a change of rule, the rest is only kept as far as the case needs it to have its present rule's grace left. So a rule with no grace or no deadline keeps none of the rest. Keeping it all would break rule 3.
+- An overdue case that changes rule loses the unspent part, and its delay ends only if the spent part and the new rule's terms leave it some time. If it keeps its rule, the unspent part stays in its time allowed, and an extension cuts it as above.
 - A restart drops all the time that graces gave. A recount takes off it just the time that it newly sets aside, starting with what's been spent. That's the moments that were used just before it, and lie outside the new rule's hours. Time that it brings back offsets none of that, and restores no grace.
 - A change that leaves an overdue case some time ends its delay first, so it gets its grace if its clock starts then or later.
 - A rule's grace is compared with its own time allowed, without extensions. A rule with no deadline may have any grace that isn't negative, and never gives it.

@@ -122,6 +122,7 @@ A rule's `grace` is zero by default, which is none. It can't be negative, or lon
 - **When it's given.** Each time that a case's clock starts again after a pause, by a change of status or a reclassification, a case with less than its rule's grace left has the whole grace from then, in working time. The rule is the one that it has after the change. A case with no time left gets it too, unless it's still overdue or has no deadline. Closed hours aren't a pause, and nor is stopping and starting at one moment.
 - **What it changes.** What it gave is added to `allowed`. The time used, the stretches, the totals and the restarts are as they'd be without it. While a case is paused, `due` already counts the grace that it would get, and `allowed` doesn't.
 - **What later changes keep.** The time that a grace gave is spent first, and what's been spent stays in `allowed`. After an extension or a change of rule, the rest is only kept as far as the case needs it to have its present rule's grace left. If the case above is extended by 2h at 10:10, it keeps the 10 minutes that it has spent of its 45, and is due at 12:25. A restart drops all that graces gave, and a recount takes off it the time that it newly sets aside, starting with what's been spent. Time that was set aside already doesn't come off again, and time that's brought back restores nothing. Without these cuts, a longer pause could get less grace, and so bring the due moment closer.
+- **While a case is overdue.** It spends no grace. If it changes rule, it keeps only what it spent before it fell overdue, and its delay ends only if that and the new rule's terms leave it some time. If it keeps its rule, the unspent part stays in `allowed`, and an extension cuts it as above.
 
 ## What you get
 | Field | What it holds |
@@ -168,7 +169,7 @@ Of refusals, and of what you supply:
 ## Where the proofs stop
 - **The claims are about calls that don't panic.** Following a calendar is proved not to, in any zone. For the rest of `assess` that's only tested.
 - **A later change can take a grace away.** An extension, a change of rule or a recount can cut it short, and a change of rule or a recount can leave no time at all. The cuts are proved to be those in "How a grace works", but not to be fair or needed.
-- **An earlier grace can help to end a delay.** What it gave goes on being spent while the case is overdue, and still counts when an extension or a change of rule leaves the case some time.
+- **An earlier grace can help to end a delay.** What was spent of it in time still counts when a change of rule or an extension leaves the case some time. After an extension, so can the rest.
 - **A breach only survives while the earlier events and the policy stay the same.** A backdated event, or an edited rule or calendar, can move or remove it.
 
 The terms that the claims use are defined in src/event_order.stet, src/local_clock.stet, src/recount.stet, src/report.stet, src/rule_hours.stet, src/schedule.stet and src/*_spec.stet, and laws/ has the terms and lemmas for proved.stet. Those definitions and lemmas aren't built into your program.

@@ -26,6 +26,8 @@ pub fn GraceTime.kept_under(self, used: Duration, terms: Terms) -> GraceTime {
   GraceTime { ..self, given: min(@given, max(@spent, needed(used, terms))) }
 }
 
+pub fn GraceTime.without_unspent(self) -> GraceTime { GraceTime { ..self, given: @spent } }
+
 // Takes off the time that a recount newly sets aside, starting with what's been spent.
 pub fn GraceTime.less(self, set_aside: Duration) -> GraceTime {
   GraceTime { given: max(0s, @given - set_aside), spent: max(0s, @spent - set_aside) }

@@ -5,8 +5,8 @@ import ./history { Period, Terms, is_history }
 import ./history_spec { as_duration }
 import ./recount { used_within }
 import ./report {
-  is_late_since, leaves_no_time, overdue_means_late, used_after, used_is_what_was_charged,
-  used_on_entry,
+  is_late_since, leaves_no_time, overdue_means_late, time_left, used_after,
+  used_is_what_was_charged, used_on_entry,
 }
 import ./rule_hours { Timetables }
 import ./rules { is_grace_within }
@@ -36,14 +36,16 @@ pub spec fn allowed_if_running(periods: [Period], timetables: Timetables) -> Dur
   allowed_with(Graced { ..graced, given }, last.terms)
 }
 
-// Counted time comes out of a grace first.
+// Counted time comes out of a grace first, until the case has no time left.
 pub spec fn grace_after(periods: [Period], timetables: Timetables) -> Graced {
   decreases (periods.size, 0)
 
   last = periods.last() else return Graced { given: 0, spent: 0 }
-  entered = grace_on_entry(periods[..periods.size - 1], last.terms, timetables)
+  earlier = periods[..periods.size - 1]
+  entered = grace_on_entry(earlier, last.terms, timetables)
   counted = chargeable(last, timetables.of(last.terms))
-  Graced { ..entered, spent: min(entered.given, entered.spent + counted) }
+  in_time = max(0, min(counted, time_left(earlier, last.terms, timetables) else counted))
+  Graced { ..entered, spent: min(entered.given, entered.spent + in_time) }
 }
 
 // A case gets its grace when its clock starts again, unless it's still overdue.
@@ -62,7 +64,7 @@ pub spec fn grace_on_entry(earlier: [Period], terms: Terms, timetables: Timetabl
 
 // What's kept of earlier graces when these terms come into force. A restart keeps nothing, and a
 // recount takes off the used time that's outside its hours. What isn't spent is kept as far as it's
-// needed.
+// needed, but not by an overdue case that changes rule.
 pub spec fn grace_carried(earlier: [Period], terms: Terms, timetables: Timetables) -> Graced {
   decreases (earlier.size, 3)
 
@@ -79,6 +81,10 @@ pub spec fn grace_carried(earlier: [Period], terms: Terms, timetables: Timetable
 
   before = grace_after(earlier, timetables)
   spent = max(0, before.spent - lost)
+  if terms.rule_index != previous.terms.rule_index and is_overdue_after(earlier, timetables) {
+    return Graced { given: spent, spent }
+  }
+
   Graced { given: max(spent, min(before.given - lost, shortfall(used, terms))), spent }
 }
 

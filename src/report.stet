@@ -175,7 +175,7 @@ spec fn runs_late(earlier: [Period], period: Period, timetables: Timetables) -> 
 }
 
 // The microseconds that a case has left when these terms come into force, if it has a deadline.
-spec fn time_left(earlier: [Period], terms: Terms, timetables: Timetables) -> Int? {
+pub spec fn time_left(earlier: [Period], terms: Terms, timetables: Timetables) -> Int? {
   decreases (earlier.size, 6)
 
   allowed = try allowed_with(grace_on_entry(earlier, terms, timetables), terms)

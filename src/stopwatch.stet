@@ -14,6 +14,7 @@ pub data Breach { due: Moment, rule: Text }
 // A case stays overdue, even through a pause, until a change leaves it some time again or takes its
 // deadline away. `was_paused` is whether the clock was stopped until this very moment.
 pub data Stopwatch {
+  rule_index: Size = 0,
   restarts: Int = 0,
   used: Duration = 0s,
   set_aside: Duration = 0s,
@@ -108,6 +109,11 @@ pub fn Stopwatch.under(self, terms: Terms) -> Stopwatch {
     }
   }
 
+  if terms.rule_index != @rule_index {
+    watch.rule_index = terms.rule_index
+    if @overdue_since is not none { watch.grace = watch.grace.without_unspent() }
+  }
+
   watch.grace = watch.grace.kept_under(watch.used, terms)
 
   // This comes before any new grace, which mustn't end a delay.
@@ -159,11 +165,14 @@ pub fn Stopwatch.through(self, period: Period, timetable: Timetable) -> Stopwatc
   if period.terms.is_paused { return Stopwatch { ..start, was_paused: true } }
 
   worked = timetable.worked(period.from, period.to)
+
+  // A case is overdue for any work beyond the time that it has left, and spends no grace on that.
+  left = start.allowed(period.terms).map(limit => max(0s, limit - start.used))
   Stopwatch {
     ..start,
     used: start.used + worked,
     overdue_since: start.overdue_since else @breach_in(period, timetable),
-    grace: start.grace.after_working(worked),
+    grace: start.grace.after_working(min(worked, left else worked)),
     was_paused: false,
   }
 }
