@@ -1,12 +1,12 @@
 // Why a pause never brings the due moment closer, for periods on the same timetables.
 
-import ../src/account { chargeable_since }
 import ../src/history { Period, Terms, is_history }
 import ../src/report { report_on, used_is_what_was_charged }
-import ../src/recount { is_recount, recounted }
+import ../src/recount { counted_within, is_recount, recounted, used_within }
 import ../src/rule_hours { Timetables }
 import ../src/stopwatch { Stopwatch, due_after, handed_over, watch_after }
 import ../src/timetable { Timetable, shared_time_adds_up, shared_time_is_open_time }
+import ../src/account
 
 // Having no due moment is later than having any.
 pub spec fn is_no_later(due: Moment?, other: Moment?) -> Bool {
@@ -62,8 +62,8 @@ pub proof fn pausing_never_brings_due_closer(
 // longer. It may have been given less grace, but only if it needed less or is still to get its own.
 pub spec fn is_behind(watch: Stopwatch, slower: Stopwatch, now: Moment) -> Bool {
   slower.restarts == watch.restarts
+    and slower.rule_index == watch.rule_index
     and slower.used <= watch.used
-    and slower.set_aside <= watch.set_aside
     and used_beyond(slower, slower.grace.spent) <= used_beyond(watch, watch.grace.spent)
     and (used_beyond(slower, slower.grace.given) <= used_beyond(watch, watch.grace.given)
       or (slower.was_paused and slower.overdue_since is none))
@@ -74,7 +74,8 @@ pub spec fn is_behind(watch: Stopwatch, slower: Stopwatch, now: Moment) -> Bool 
 
 spec fn used_beyond(watch: Stopwatch, time: Duration) -> Int { watch.used.micros() - time.micros() }
 
-// Whether a recount in these hours finds no more time for the slower, and sets no more aside.
+// Whether a recount in these hours leaves no more time used for the slower, and brings no more
+// back.
 pub spec fn is_recounted_less(
   periods: [Period],
   slower: [Period],
@@ -83,10 +84,26 @@ pub spec fn is_recounted_less(
   hours: Timetable,
 ) -> Bool {
   0
+    <= used_within(periods, restarts, timetables, hours)
+      - used_within(slower, restarts, timetables, hours)
     <= recounted(periods, restarts, timetables, hours)
       - recounted(slower, restarts, timetables, hours)
-    <= chargeable_since(periods, restarts, timetables)
-      - chargeable_since(slower, restarts, timetables)
+}
+
+// Whether the slower has no more counted time in `hours`, either inside `earlier` or outside it.
+pub spec fn is_counted_less(
+  periods: [Period],
+  slower: [Period],
+  restarts: Int,
+  timetables: Timetables,
+  earlier: Timetable,
+  hours: Timetable,
+) -> Bool {
+  0
+    <= counted_within(periods, restarts, timetables, earlier, hours)
+      - counted_within(slower, restarts, timetables, earlier, hours)
+    <= recounted(periods, restarts, timetables, hours)
+      - recounted(slower, restarts, timetables, hours)
 }
 
 proof fn always_behind(periods: [Period], slower: [Period], timetables: Timetables) {
@@ -105,7 +122,14 @@ proof fn always_behind(periods: [Period], slower: [Period], timetables: Timetabl
   )
   if last > 0 {
     always_behind(periods[..last], slower[..last], timetables)
-    recounts_less(periods[..last], slower[..last], terms.restarts, timetables, timetables.of(terms))
+    recounts_less(
+      periods[..last],
+      slower[..last],
+      terms.restarts,
+      timetables,
+      timetables.of(terms),
+      timetables.of(terms),
+    )
     change_keeps_behind(periods[..last], slower[..last], terms, others, timetables)
   }
 
@@ -137,10 +161,24 @@ pub proof fn change_keeps_behind(
   (watch, other) =
     (handed_over(periods, terms, timetables), handed_over(slower, others, timetables))
   if watch.restarts == terms.restarts {
-    // The slower has no more set aside, so it loses no more of its grace.
     if is_recount(last.terms, terms) {
       used_is_what_was_charged(periods, timetables)
       used_is_what_was_charged(slower, timetables)
+      recount.a_recount_fits(periods, terms.restarts, timetables, timetables.of(terms))
+      recount.a_recount_finds_what_was_used(
+        periods,
+        terms.restarts,
+        timetables,
+        timetables.of(terms),
+      )
+      recount.a_recount_finds_what_was_used(
+        slower,
+        terms.restarts,
+        timetables,
+        timetables.of(terms),
+      )
+      report.used_within_is_used(periods, timetables, timetables.of(terms))
+      report.used_within_is_used(slower, timetables, timetables.of(terms))
     }
 
     terms_keep_behind(watch, other, terms, others, last.to)
@@ -174,21 +212,19 @@ proof fn recounts_less(
   slower: [Period],
   restarts: Int,
   timetables: Timetables,
+  earlier: Timetable,
   hours: Timetable,
 ) {
   require pauses_more(periods, slower)
+  claim is_counted_less(periods, slower, restarts, timetables, earlier, hours)
   claim is_recounted_less(periods, slower, restarts, timetables, hours)
 
   last = periods.size - 1
   if last >= 0 {
-    recounts_less(periods[..last], slower[..last], restarts, timetables, hours)
-    shared_time_is_open_time(
-      timetables.of(periods[last].terms),
-      hours,
-      hours,
-      periods[last].from,
-      periods[last].to,
-    )
+    own = timetables.of(periods[last].terms)
+    recounts_less(periods[..last], slower[..last], restarts, timetables, earlier, hours)
+    recounts_less(periods[..last], slower[..last], restarts, timetables, own, hours)
+    shared_time_is_open_time(own, earlier, hours, periods[last].from, periods[last].to)
   }
 }
 
@@ -271,6 +307,7 @@ proof fn same_watch_after_cut(periods: [Period], index: Int, at: Moment, timetab
       terms.restarts,
       timetables,
       timetables.of(terms),
+      timetables.of(terms),
     )
   } else {
     halves_make_a_whole(
@@ -288,14 +325,32 @@ proof fn same_recount_after_cut(
   at: Moment,
   restarts: Int,
   timetables: Timetables,
+  earlier: Timetable,
   hours: Timetable,
 ) {
-  require 0 <= index < periods.size, periods[index].from <= at <= periods[index].to
-  claim recounted(cut_at(periods, index, at), restarts, timetables, hours)
-    == recounted(periods, restarts, timetables, hours)
+  spec cut = cut_at(periods, index, at)
 
-  period = periods[index]
+  require 0 <= index < periods.size, periods[index].from <= at <= periods[index].to
+
+  claim counted_within(cut, restarts, timetables, earlier, hours)
+    == counted_within(periods, restarts, timetables, earlier, hours)
+  claim used_within(cut, restarts, timetables, hours)
+    == used_within(periods, restarts, timetables, hours)
+
+  (last, period) = (periods.size - 1, periods[index])
+  shared_time_adds_up(timetables.of(period.terms), earlier, hours, period.from, at, period.to)
   shared_time_adds_up(timetables.of(period.terms), hours, hours, period.from, at, period.to)
+  if index < last {
+    same_recount_after_cut(
+      periods[..last],
+      index,
+      at,
+      restarts,
+      timetables,
+      timetables.of(periods[last].terms),
+      hours,
+    )
+  }
 }
 
 pub proof fn halves_make_a_whole(

@@ -1,24 +1,22 @@
 // Carries the lemmas in pauses.stet over to two lists of events that differ only in their changes
 // of status. proved.stet has the law itself.
 
-import ../src/account { chargeable_since }
 import ../src/event_order {
   before_latest, by_time, earlier_than, filtering_keeps_order, happened, is_in_order,
   looking_back_past, up_to,
 }
 import ../src/history { Case, Event, Period, Terms, is_history }
 import ../src/history_spec { Outset, extended_at }
-import ../src/recount { recounted }
+import ../src/recount { counted_within, is_recount, recounted, used_within }
 import ../src/report { used_is_what_was_charged }
 import ../src/rule_hours { Schedules, Timetables }
 import ../src/stopwatch { Stopwatch, handed_over, watch_after }
-import ../src/timetable {
-  Timetable, open_time_adds_up, shared_time_adds_up, shared_time_is_open_time,
-}
+import ../src/timetable { Timetable, shared_time_adds_up, shared_time_is_open_time }
 import ./pauses {
-  change_keeps_behind, halves_make_a_whole, is_behind, is_recounted_less, is_same_allowance,
-  stays_behind, watch_is_settled,
+  change_keeps_behind, halves_make_a_whole, is_behind, is_counted_less, is_recounted_less,
+  is_same_allowance, stays_behind, watch_is_settled,
 }
+import ../src/account
 
 // A case as far as it has got.
 pub spec data Course { outset: Outset, events: List<Event> }
@@ -117,6 +115,7 @@ pub proof fn pausing_keeps_behind(
       terms.restarts,
       timetables,
       timetables.of(terms),
+      timetables.of(terms),
     )
     course_is_a_history(usual.before(now), now)
     course_is_a_history(slower.before(now), now)
@@ -158,25 +157,53 @@ proof fn pausing_recounts_less(
   now: Moment,
   restarts: Int,
   timetables: Timetables,
+  earlier: Timetable,
   hours: Timetable,
 ) {
   require is_paused_more(usual, slower, now)
   decreases (usual.events.size + slower.events.size, now.micros() - usual.outset.opened.micros())
+  claim is_counted_less(
+    usual.periods(now),
+    slower.periods(now),
+    restarts,
+    timetables,
+    earlier,
+    hours,
+  )
   claim is_recounted_less(usual.periods(now), slower.periods(now), restarts, timetables, hours)
 
   same_allowance(usual, slower)
   from = max(usual.latest(), slower.latest())
+  own = timetables.of(usual.terms())
   if from < now {
     back_to_latest(usual, slower, now)
-    pausing_recounts_less(usual, slower, from, restarts, timetables, hours)
-    recount_grows(usual, from, now, restarts, timetables, hours)
-    recount_grows(slower, from, now, restarts, timetables, hours)
-    shared_time_is_open_time(timetables.of(usual.terms()), hours, hours, from, now)
+    pausing_recounts_less(usual, slower, from, restarts, timetables, earlier, hours)
+    recount_grows(usual, from, now, restarts, timetables, earlier, hours)
+    recount_grows(slower, from, now, restarts, timetables, earlier, hours)
+    shared_time_is_open_time(own, earlier, hours, from, now)
   } else if usual.events.size + slower.events.size > 0 {
     back_past_a_change(usual, slower, now)
-    change_takes_no_time(usual, now, restarts, timetables, hours)
-    change_takes_no_time(slower, now, restarts, timetables, hours)
-    pausing_recounts_less(usual.before(now), slower.before(now), now, restarts, timetables, hours)
+    same_allowance(usual.before(now), slower.before(now))
+    change_takes_no_time(usual, now, restarts, timetables, earlier, hours)
+    change_takes_no_time(slower, now, restarts, timetables, earlier, hours)
+    pausing_recounts_less(
+      usual.before(now),
+      slower.before(now),
+      now,
+      restarts,
+      timetables,
+      earlier,
+      hours,
+    )
+    pausing_recounts_less(
+      usual.before(now),
+      slower.before(now),
+      now,
+      restarts,
+      timetables,
+      own,
+      hours,
+    )
   }
 }
 
@@ -186,30 +213,25 @@ proof fn recount_grows(
   to: Moment,
   restarts: Int,
   timetables: Timetables,
+  earlier: Timetable,
   hours: Timetable,
 ) {
-  spec terms = course.terms()
+  spec own = timetables.of(course.terms())
+  spec is_counted = course.terms().restarts == restarts and not course.terms().is_paused
+  spec gained = if is_counted { own.shared_time(hours, hours, from, to) } else { 0 }
 
   require course.latest() <= from <= to
 
   claim recounted(course.periods(to), restarts, timetables, hours)
-    == recounted(course.periods(from), restarts, timetables, hours)
-      + if terms.restarts == restarts and not terms.is_paused {
-        timetables.of(terms).shared_time(hours, hours, from, to)
-      } else {
-        0
-      }
+    == recounted(course.periods(from), restarts, timetables, hours) + gained
+  claim used_within(course.periods(to), restarts, timetables, hours)
+    == used_within(course.periods(from), restarts, timetables, hours) + gained
+  claim counted_within(course.periods(to), restarts, timetables, earlier, hours)
+    == counted_within(course.periods(from), restarts, timetables, earlier, hours)
+      + if is_counted { own.shared_time(earlier, hours, from, to) } else { 0 }
 
-  claim chargeable_since(course.periods(to), restarts, timetables)
-    == chargeable_since(course.periods(from), restarts, timetables)
-      + if terms.restarts == restarts and not terms.is_paused {
-        timetables.of(terms).open_time(from, to)
-      } else {
-        0
-      }
-
-  shared_time_adds_up(timetables.of(terms), hours, hours, course.latest(), from, to)
-  open_time_adds_up(timetables.of(terms), course.latest(), from, to)
+  shared_time_adds_up(own, hours, hours, course.latest(), from, to)
+  shared_time_adds_up(own, earlier, hours, course.latest(), from, to)
 }
 
 proof fn change_takes_no_time(
@@ -217,13 +239,23 @@ proof fn change_takes_no_time(
   now: Moment,
   restarts: Int,
   timetables: Timetables,
+  earlier: Timetable,
   hours: Timetable,
 ) {
+  spec before = course.before(now).periods(now)
+
   require course.is_up_to(now)
+
   claim recounted(course.periods(now), restarts, timetables, hours)
-    == recounted(course.before(now).periods(now), restarts, timetables, hours)
-  claim chargeable_since(course.periods(now), restarts, timetables)
-    == chargeable_since(course.before(now).periods(now), restarts, timetables)
+    == recounted(before, restarts, timetables, hours)
+  claim counted_within(course.periods(now), restarts, timetables, earlier, hours)
+    == counted_within(before, restarts, timetables, earlier, hours)
+  claim used_within(course.periods(now), restarts, timetables, hours)
+    == if is_recount(course.before(now).terms(), course.terms()) {
+      counted_within(before, restarts, timetables, timetables.of(course.terms()), hours)
+    } else {
+      used_within(before, restarts, timetables, hours)
+    }
 
   if course.events.last()?.at != now { prove course.before(now).events == course.events }
 }

@@ -1,7 +1,7 @@
 // Each call of `assess` builds timetables of its own. These show that their length doesn't matter.
 
 import ../src/history { Period, Terms }
-import ../src/recount { recounted }
+import ../src/recount { counted_within, used_within }
 import ../src/rule_hours { Schedules, Timetables }
 import ../src/schedule { is_right_until, open_time_is_working_time }
 import ../src/stopwatch { Stopwatch, breaches_in, handed_over, watch_after }
@@ -22,7 +22,7 @@ pub proof fn same_past(
   if periods.last() is some(last) {
     earlier = periods[..periods.size - 1]
     same_past(earlier, one, other, schedules, now)
-    same_recount(earlier, last.terms, one, other, schedules, now)
+    same_recount(earlier, last.terms, last.terms, one, other, schedules, now)
     same_period(
       handed_over(earlier, last.terms, one),
       last,
@@ -56,6 +56,7 @@ proof fn same_period(
 
 proof fn same_recount(
   periods: [Period],
+  earlier: Terms,
   terms: Terms,
   one: Timetables,
   other: Timetables,
@@ -63,40 +64,46 @@ proof fn same_recount(
   now: Moment,
 ) {
   require one.are_right_for(periods, schedules, now), other.are_right_for(periods, schedules, now)
-  require is_right_until(one.of(terms), schedules.of(terms), now)
-  require is_right_until(other.of(terms), schedules.of(terms), now)
+  require agree_until(one.of(earlier), other.of(earlier), now)
+  require agree_until(one.of(terms), other.of(terms), now)
   require every period in periods { period.to <= now }
-  claim recounted(periods, terms.restarts, one, one.of(terms))
-    == recounted(periods, terms.restarts, other, other.of(terms))
+  claim counted_within(periods, terms.restarts, one, one.of(earlier), one.of(terms))
+    == counted_within(periods, terms.restarts, other, other.of(earlier), other.of(terms))
+  claim used_within(periods, terms.restarts, one, one.of(terms))
+    == used_within(periods, terms.restarts, other, other.of(terms))
 
   if periods.last() is some(last) {
-    same_recount(periods[..periods.size - 1], terms, one, other, schedules, now)
-    same_shared_time(
-      (one.of(last.terms), other.of(last.terms)),
-      (one.of(terms), other.of(terms)),
-      last.from,
-      last.to,
-    )
+    same_recount(periods[..periods.size - 1], earlier, terms, one, other, schedules, now)
+    same_recount(periods[..periods.size - 1], last.terms, terms, one, other, schedules, now)
+    same_shared_time(last, earlier, terms, one, other, last.to)
+    same_shared_time(last, terms, terms, one, other, last.to)
   }
 }
 
-// Each pair is one calendar's timetables in two calls.
 proof fn same_shared_time(
-  first: (Timetable, Timetable),
-  second: (Timetable, Timetable),
-  from: Moment,
+  period: Period,
+  earlier: Terms,
+  terms: Terms,
+  one: Timetables,
+  other: Timetables,
   to: Moment,
 ) {
-  require every moment: Moment {
-    if moment < to {
-      covers(first.0.openings, moment) == covers(first.1.openings, moment)
-        and covers(second.0.openings, moment) == covers(second.1.openings, moment)
+  require agree_until(one.of(period.terms), other.of(period.terms), to)
+  require agree_until(one.of(earlier), other.of(earlier), to)
+  require agree_until(one.of(terms), other.of(terms), to)
+  decreases max(0, to.micros() - period.from.micros())
+  claim one.of(period.terms).shared_time(one.of(earlier), one.of(terms), period.from, to)
+    == other.of(period.terms).shared_time(other.of(earlier), other.of(terms), period.from, to)
+
+  if period.from < to {
+    same_shared_time(period, earlier, terms, one, other, to - 1us)
+  }
+}
+
+spec fn agree_until(one: Timetable, other: Timetable, end: Moment) -> Bool {
+  every moment: Moment {
+    if moment < end {
+      covers(one.openings, moment) == covers(other.openings, moment)
     }
   }
-
-  decreases max(0, to.micros() - from.micros())
-  claim first.0.shared_time(second.0, second.0, from, to)
-    == first.1.shared_time(second.1, second.1, from, to)
-
-  if from < to { same_shared_time(first, second, from, to - 1us) }
 }

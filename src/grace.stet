@@ -30,6 +30,7 @@ pub fn GraceTime.without_unspent(self) -> GraceTime { GraceTime { ..self, given:
 
 // Takes off the time that a recount newly sets aside, starting with what's been spent.
 pub fn GraceTime.less(self, set_aside: Duration) -> GraceTime {
+  if @given == 0s { return self }
   GraceTime { given: max(0s, @given - set_aside), spent: max(0s, @spent - set_aside) }
 }
 

@@ -151,6 +151,7 @@ pub proof fn grace_is_right(periods: [Period], timetables: Timetables) {
     grace_is_right(earlier, timetables)
     overdue_means_late(earlier, timetables)
     used_is_what_was_charged(earlier, timetables)
+    report.used_within_is_used(earlier, timetables, timetables.of(terms))
     prove (handed.overdue_since is not none) == is_overdue_after(earlier, timetables)
   }
 
@@ -174,6 +175,12 @@ pub proof fn grace_is_a_floor(periods: [Period], timetables: Timetables) {
   used_is_what_was_charged(periods, timetables)
   if periods.size > 1 {
     grace_is_a_floor(periods[..periods.size - 1], timetables)
+    recount.a_recount_finds_what_was_used(
+      periods[..periods.size - 1],
+      terms.restarts,
+      timetables,
+      timetables.of(terms),
+    )
     used_is_what_was_charged(periods[..periods.size - 1], timetables)
   }
 }
@@ -193,5 +200,10 @@ pub proof fn no_grace_gives_nothing(periods: [Period], timetables: Timetables) {
   used_is_what_was_charged(periods, timetables)
   if periods.size > 1 {
     no_grace_gives_nothing(periods[..periods.size - 1], timetables)
+    report.used_within_is_used(
+      periods[..periods.size - 1],
+      timetables,
+      timetables.of(periods[periods.size - 1].terms),
+    )
   }
 }

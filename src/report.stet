@@ -9,7 +9,7 @@ import ./grace_spec {
   grace_on_entry,
 }
 import ./history { Period, Terms, is_history }
-import ./recount { a_recount_adds_no_time, recounted }
+import ./recount { a_recount_adds_no_time, recounted, used_within }
 import ./rule_hours { Timetables }
 import ./stopwatch { Breach, breaches_in, due_after, handed_over, watch_after }
 import ./timetable { Timetable }
@@ -265,6 +265,7 @@ pub proof fn used_is_what_was_charged(periods: [Period], timetables: Timetables)
   claim entered.used.micros() == used_on_entry(earlier, last.terms, timetables)
   claim watch.used.micros() == used_after(periods, timetables)
   claim watch.set_aside >= 0s and watch.used.micros() + watch.set_aside.micros() == charged
+  claim watch.rule_index == last.terms.rule_index
   claim watch.restarts == last.terms.restarts
     and charged <= last.to.micros() - periods[0].from.micros()
   claim every period in periods { period.terms.restarts <= last.terms.restarts }
@@ -278,6 +279,30 @@ pub proof fn used_is_what_was_charged(periods: [Period], timetables: Timetables)
   prove entered.set_aside >= 0s
     and entered.used.micros() + entered.set_aside.micros()
       == chargeable_since(earlier, last.terms.restarts, timetables)
+}
+
+pub proof fn used_within_is_used(periods: [Period], timetables: Timetables, hours: Timetable) {
+  spec earlier = periods[..periods.size - 1]
+  spec last = periods[periods.size - 1]
+
+  require is_history(periods)
+
+  claim used_within(periods, last.terms.restarts, timetables, hours)
+    <= used_after(periods, timetables)
+
+  timetable.shared_time_is_open_time(timetables.of(last.terms), hours, hours, last.from, last.to)
+  if periods.size > 1 {
+    used_within_is_used(earlier, timetables, hours)
+    used_is_what_was_charged(earlier, timetables)
+    recount.a_recount_finds_what_was_used(earlier, last.terms.restarts, timetables, hours)
+    recount.both_hold_less(
+      earlier,
+      last.terms.restarts,
+      timetables,
+      timetables.of(last.terms),
+      hours,
+    )
+  }
 }
 
 proof fn only_a_recount_sets_aside(periods: [Period], timetables: Timetables) {

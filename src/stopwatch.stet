@@ -3,7 +3,7 @@
 import ./grace { GraceTime }
 import ./history { Period, Terms, is_history }
 import ./history_spec { as_duration }
-import ./recount { Recounts, is_recount, recounted, used_within }
+import ./recount { Recounts, is_latest_recount, is_recount, recounted, used_within }
 import ./rule_hours { Timetables }
 import ./timetable { Timetable }
 
@@ -33,13 +33,22 @@ pub fn run(periods: [Period], timetables: Timetables) -> (Stopwatch, List<Breach
   for index, period in periods {
     invariant watch == watch_after(periods[..index], timetables)
     invariant breaches == breaches_in(periods[..index], timetables)
+    invariant recounts.are_right(periods, timetables)
+    invariant is_latest_recount(periods[..index], recounts.latest)
 
     if index > 0 and is_recount(periods[index - 1].terms, period.terms) {
+      proof recount.a_recount_fits(
+        periods[..index],
+        period.terms.restarts,
+        timetables,
+        timetables.of(period.terms),
+      )
+
       // Only a grace depends on how much time comes back, and finding that can be slow.
       has_grace = watch.grace.given > 0s
       back = if has_grace { recounts.set_aside_within(index, periods, timetables) } else { 0s }
       used = recounts.recount(index, periods, timetables)
-      watch = watch.with_used(used, still_used: if has_grace { used - back } else { watch.used })
+      watch = watch.with_used(used, still_used: used - back)
     }
 
     timetable = timetables.of(period.terms)

@@ -121,8 +121,22 @@ pub fn Timetable.worked_with_both(
   require from <= to
   claim result.micros() == @shared_time(one, other, from, to)
 
+  parts = @between(from, to)
   var total = 0s
-  for part in @between(from, to) { total += one.worked_with(other, part.from, part.to) }
+  for index, part in parts {
+    spec reached = if index == 0 { from } else { parts[index - 1].to }
+
+    invariant total.micros() == @shared_time(one, other, from, reached)
+
+    proof shared_time_adds_up(self, one, other, from, reached, part.from)
+    proof shared_time_adds_up(self, one, other, from, part.from, part.to)
+    proof nothing_shared_while_closed(self, one, other, reached, part.from)
+    proof all_shared_while_open(self, one, other, part.from, part.to)
+    total += one.worked_with(other, part.from, part.to)
+  }
+
+  proof shared_time_adds_up(self, one, other, from, parts.last()?.to else from, to)
+  proof nothing_shared_while_closed(self, one, other, parts.last()?.to else from, to)
   total
 }
 
