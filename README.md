@@ -161,6 +161,10 @@ For any two reports under one policy (proved.stet):
 - Pausing never brings the due moment closer, with or without graces. That covers adding any pauses to a history whose other events stay the same. It also covers asking again later, if nothing but the status has changed in between. Having no due moment counts as later than having any.
 - Listing the events in another order changes neither the report nor whether there is one, as long as any that set the status, or the same fact, at one moment keep their order.
 
+For any change of rule, before any new grace that it gives by starting the clock (proved.stet):
+- A recount that newly sets nothing aside takes no more off a grace than inheriting would.
+- An overdue case keeps no more grace than it had spent by its due moment.
+
 Of refusals, and of what you supply:
 - A case in the supported years gets a `HistoryError` exactly when it has one of the faults listed above. It's refused for nothing else.
 - A policy keeps the rules, calendar and statuses that it's given. Each date of a calendar has just the hours that its shifts, holidays and special days give it, and `always_open()` gives every date all 24.

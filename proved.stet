@@ -1,9 +1,10 @@
-// Laws that compare two calls of `assess`. This file is only here for its proofs, and laws/ has
-// their lemmas.
+// Laws that compare two calls of `assess`, or two ways through a case's periods. This file is only
+// here for its proofs, and laws/ has their lemmas.
 
 import ./deadlines { Case, Policy }
 import ./laws/breaches { earlier_events_need_no_more, later_events_keep_breaches, only_adds_from }
 import ./laws/due_moments { is_due_at, only_waits, slower_is_due_later }
+import ./laws/graces { a_delay_spends_no_grace, until }
 import ./laws/pauses { is_no_later }
 import ./laws/reordering { is_reordering, same_events_have_happened, same_periods }
 import ./laws/status_changes { Course, is_paused_more, statuses_leave_the_order, without_statuses }
@@ -12,7 +13,11 @@ import ./src/calendar { is_in_range }
 import ./src/event_order {
   by_time, earlier_than, happened, looking_back, same_earlier_events, up_to, what_has_happened,
 }
+import ./src/grace_spec { grace_after, grace_carried, grace_is_right }
+import ./src/history { Period, Terms, is_history }
 import ./src/history_spec { a_period_has_its_moments_terms }
+import ./src/recount { a_recount_finds_what_was_used, used_within }
+import ./src/report { overdue_means_late, report_on, used_after, used_within_is_used }
 import ./src/rule_hours { Timetables }
 import ./src/stopwatch { breaches_in }
 
@@ -134,6 +139,45 @@ pub proof fn a_pause_never_brings_due_closer(
     } by {
       slower_is_due_later(one, other, now, later, usual.due, paused.due, first, second, schedules)
     }
+  }
+}
+
+// `assess` claims that a case's time allowed follows `grace_carried` at each change. These two are
+// about one more change, to `terms`, after any periods.
+
+// If all the time that's used lies in the new hours, a recount keeps all that inheriting does.
+pub proof fn a_recount_cuts_only_for_what_it_sets_aside(
+  periods: [Period],
+  terms: Terms,
+  timetables: Timetables,
+) {
+  spec recounting = grace_carried(periods, Terms { ..terms, recounts: true }, timetables)
+  spec inheriting = grace_carried(periods, Terms { ..terms, recounts: false }, timetables)
+
+  require used_within(periods, terms.restarts, timetables, timetables.of(terms))
+    == used_after(periods, timetables)
+
+  claim recounting.spent == inheriting.spent and recounting.given >= inheriting.given
+
+  a_recount_finds_what_was_used(periods, terms.restarts, timetables, timetables.of(terms))
+}
+
+// An overdue case that changes rule keeps no more grace than it had spent by its due moment.
+pub proof fn lateness_earns_no_grace(periods: [Period], terms: Terms, timetables: Timetables) {
+  require is_history(periods), terms.rule_index != periods[periods.size - 1].terms.rule_index
+  claim if report_on(periods, timetables) returns late
+      and late.is_overdue
+      and late.due is some(due) {
+    grace_carried(periods, terms, timetables).given
+      <= grace_after(until(periods, due), timetables).spent
+  }
+
+  a_delay_spends_no_grace(periods, timetables)
+  overdue_means_late(periods, timetables)
+  grace_is_right(periods, timetables)
+  used_within_is_used(periods, timetables, timetables.of(terms))
+  if stopwatch.watch_after(periods, timetables).overdue_since is some(due) {
+    grace_is_right(until(periods, due), timetables)
   }
 }
 

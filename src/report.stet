@@ -239,7 +239,7 @@ pub proof fn overdue_means_late(periods: [Period], timetables: Timetables) {
   }
 }
 
-proof fn overdue_means_breached(periods: [Period], timetables: Timetables) {
+pub proof fn overdue_means_breached(periods: [Period], timetables: Timetables) {
   require is_history(periods)
   claim if watch_after(periods, timetables).overdue_since is some(since) {
     since < periods[periods.size - 1].to
