@@ -41,5 +41,6 @@ None.
 - Facts and statuses are compared exactly, including their case. A fact that a case doesn't have fits no condition on it.
 - A fact that's listed twice, at a case's opening or in one event, has its last value.
 - Rules need different names, one with a deadline has to allow some time, and one may only run through statuses that stop the policy's clock. A calendar needs at least one weekly shift.
+- A table with several faults is refused for a rule that can never be picked only if it has no other kind.
 - A holiday cancels the shifts that open on it, but not the end of the previous night's. Special days replace a date's shifts, even on a holiday.
 - Opening hours are read to the millisecond. A time that the clocks skip means the moment of the jump, even if they later go back and show it. One that they repeat means its first showing.

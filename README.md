@@ -112,7 +112,7 @@ fn main() {
 demo/main.stet is a longer example, which prints a ticket's whole account.
 
 ## What you supply
-- **Rules.** A case gets the first rule for which each fact in `when` has one of the listed values. End with a rule that has no `when`, so that every case fits one. If a change leaves facts that fit none, the case keeps the rule that it had. A rule with `allowed: none` has no deadline, though its time is still counted. When a case comes to a different rule, that rule's `on_entry` applies: `:inherit`, the default, keeps the time used and any extensions, and `:restart` drops both. `:recount` keeps the extensions, and takes as the time used just what was counted since the latest restart and lies in this rule's working hours. The rest is set aside, and a later recount can bring it back.
+- **Rules.** A case gets the first rule for which each fact in `when` has one of the listed values. End with a rule that has no `when`, so that every case fits one. A table is refused if no facts can fit one of its rules, or if a single earlier rule fits every case that it does. A rule that's only hidden by several others together is accepted, though it's never picked. If a change leaves facts that fit none, the case keeps the rule that it had. A rule with `allowed: none` has no deadline, though its time is still counted. When a case comes to a different rule, that rule's `on_entry` applies: `:inherit`, the default, keeps the time used and any extensions, and `:restart` drops both. `:recount` keeps the extensions, and takes as the time used just what was counted since the latest restart and lies in this rule's working hours. The rest is set aside, and a later recount can bring it back.
 - **A calendar.** It has a time zone and weekly shifts, and optionally `holidays` and `special_days`, such as a half day. A night shift is written `opens: 22h, closes: 30h`. `Calendar.always_open()` counts all time. A rule with a `calendar` of its own, in any zone, uses that and not the policy's. Each moment goes by the calendar of the rule that the case had then, and the due moment by the present rule's.
 - **The statuses that stop the clock.** Include those of a finished case. The clock runs in any other, and in those that the case's rule lists in `runs_through`.
 - **A history.** `:reclassify` sets the facts that it lists and keeps the rest, and `:extend` adds working time. Events may be in any order, and those after `now` are left out, so you can ask how a case stood at any moment. Events at one moment are one change: the last status listed wins, as does each fact's last value, then the rule is picked once, and then their extensions are added.
@@ -137,9 +137,11 @@ A rule's `grace` is zero by default, which is none. It can't be negative, or lon
 | `stretches` | All the time since the case was opened, in order. Each is `:counted`, `:paused` or `:closed` (outside its rule's working hours), and has its status and rule. |
 | `totals` | The `counted`, `paused` and `closed` time, as exact Durations. |
 
-`Calendar(…)` fails with a `CalendarError`, and `Policy(…)` with a `RuleError`, as when a rule runs through a status that isn't among the stopping ones, or its grace is negative or too long. `assess` fails with a `HistoryError` for an event or a `now` before the case was opened, a negative extension or opening facts that fit no rule, and with a `RangeError` if the case's opening or `now` is outside the years 1 to 9998.
+`Calendar(…)` fails with a `CalendarError`, and `Policy(…)` with a `RuleError`, as when a rule runs through a status that isn't among the stopping ones, or its grace is negative or too long. If a table has no other fault, `:fits_no_case` or `:hidden_by` names the first rule that can never be picked, and `:hidden_by` also names the first earlier rule that hides it. `assess` fails with a `HistoryError` for an event or a `now` before the case was opened, a negative extension or opening facts that fit no rule, and with a `RangeError` if the case's opening or `now` is outside the years 1 to 9998.
 
 Time and memory grow with the events, and with the days from a case's opening until its whole allowance would have passed after `now`, or just until `now` if it has no deadline. Those days are gone through for each calendar that the case has had, and for no other. A week-old case takes about 5 µs, one with a million events about half a second, and one with a million recounts on two calendars a second or so. Recounts go through the history once more for each calendar that they use, and for each pair of different calendars that a case passes between while it has time from a grace. So 100,000 such recounts take a third of a second among 10 different calendars, but half a minute among 100. An allowance of thousands of years takes a second or two, so write `allowed: none` if that's what you mean.
+
+`Policy(…)` takes about a hundredth of a second for 10,000 rules, one for each customer. It compares a rule with the earlier ones that share a value with it, so it's slower if thousands of rules differ only in how they combine the same few values.
 
 ## What's proved
 For every report that `assess` returns (deadlines.stet):

@@ -9,6 +9,7 @@ part src/policy_spec
 
 import ./src/account
 import ./src/calendar as calendars
+import ./src/dead_rules
 import ./src/history
 import ./src/report { adds_up, report_on }
 import ./src/rule_hours { timetables_for }
@@ -69,6 +70,7 @@ pub fn Policy.new(
   }
 
   rule_table.check_rules(rules, pausing)
+  dead_rules.check_each_can_be_picked(rules)
   Policy { rules, calendar, pausing }
 }
 

@@ -21,6 +21,7 @@ pub data Rule {
 }
 
 // `not_a_stopping_status` has the rule's name, and then the status that it runs through.
+// `hidden_by` has its name, and then that of an earlier rule that fits every case that it does.
 pub type RuleError =
   | no_rules
   | repeated_name(Text)
@@ -28,6 +29,8 @@ pub type RuleError =
   | not_a_stopping_status(Text, Text)
   | negative_grace(Text)
   | grace_too_long(Text)
+  | fits_no_case(Text)
+  | hidden_by(Text, Text)
 
 pub RuleError is Shown {
   fn text(self) -> Text {
@@ -39,6 +42,8 @@ pub RuleError is Shown {
         "the rule {name} runs through \"{status}\", which isn't a status that stops the clock"
       :negative_grace(name) => "the rule {name} has a negative grace"
       :grace_too_long(name) => "the rule {name} has a grace that's longer than the time it allows"
+      :fits_no_case(name) => "the rule {name} can never be picked, since no facts can fit it"
+      :hidden_by(name, earlier) => "the rule {name} can never be picked, since the earlier rule {earlier} fits every case that it does"
     }
   }
 }
