@@ -169,6 +169,7 @@ For any change of rule, before any new grace that it gives by starting the clock
 
 Of refusals, and of what you supply:
 - A case in the supported years gets a `HistoryError` exactly when it has one of the faults listed above. It's refused for nothing else.
+- A table with no other fault is refused exactly when no facts can fit one of its rules, or a single earlier rule fits every case that it does. The error names the first such rule and, if some facts can fit it, the first that hides it.
 - A policy keeps the rules, calendar and statuses that it's given. Each date of a calendar has just the hours that its shifts, holidays and special days give it, and `always_open()` gives every date all 24.
 - In any zone, an opening or closing time means the first moment at which the local clock shows that time or a later one. "As the calendar says" means open in those hours and in no others, including what's left of a shift from before the case was opened.
 
@@ -181,6 +182,6 @@ Of refusals, and of what you supply:
 The terms that the claims use are defined in src/event_order.stet, src/local_clock.stet, src/recount.stet, src/report.stet, src/rule_hours.stet, src/schedule.stet and src/*_spec.stet, and laws/ has the terms and lemmas for proved.stet. Those definitions and lemmas aren't built into your program.
 
 ## What's only tested
-Which calendars and rule tables are accepted, the reason and the moment that an error names, the bounds of the supported years, that a calendar goes on until December 9999, the names of the weekdays, when two calendars are equal, and how long a call takes.
+Which calendars are accepted, a rule table's other faults, the reason and the moment that any other error names, the bounds of the supported years, that a calendar goes on until December 9999, the names of the weekdays, when two calendars are equal, and how long a call takes.
 
-The tests compare whole reports with a slow model, on generated calendars and on `always_open()`. The rule tables may leave some facts with no rule, or have a rule with no deadline. Each rule may have its own calendar in another zone, run through statuses, have a grace, and inherit, restart or recount. The generated cases open at any half hour, in a running or a pausing status, and with up to four facts. Their events come in any order, may set several facts, often share a moment, and may be after `now`. The laws about two reports are tried on those cases too. Local times are also tested around every clock change from 1840 to 2040 in every zone of tzdata. test/million_changes.stet times a million recounts, test/million_pauses.stet half a million graces, and test/million_handovers.stet a million recounts during graces.
+The tests compare whole reports with a slow model, on generated calendars and on `always_open()`. The rule tables may leave some facts with no rule, or have a rule with no deadline. Each rule may have its own calendar in another zone, run through statuses, have a grace, and inherit, restart or recount. The generated cases open at any half hour, in a running or a pausing status, and with up to four facts. Their events come in any order, may set several facts, often share a moment, and may be after `now`. The laws about two reports are tried on those cases too. Generated rule tables are compared with a search through all facts. Local times are also tested around every clock change from 1840 to 2040 in every zone of tzdata. test/many_rules.stet times tables of 10,000 rules, test/million_changes.stet a million recounts, test/million_pauses.stet half a million graces, and test/million_handovers.stet a million recounts during graces.

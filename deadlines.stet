@@ -69,6 +69,15 @@ pub fn Policy.new(
       and result.pausing == old pausing
   }
 
+  // A table with no other fault is refused just if it has a rule that can never be picked.
+  claim if not (rule_table.check_rules(old rules, old pausing) fails _) {
+    succeeds == every index in 0..(old rules).size { dead_rules.can_be_picked(old rules, index) }
+  }
+
+  claim if not (rule_table.check_rules(old rules, old pausing) fails _) and fails RuleError(error) {
+    dead_rules.names_first_dead_rule(error, old rules)
+  }
+
   rule_table.check_rules(rules, pausing)
   dead_rules.check_each_can_be_picked(rules)
   Policy { rules, calendar, pausing }
