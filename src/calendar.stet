@@ -34,10 +34,11 @@ pub CalendarError is Shown {
 
 type Hours { opens: Duration, closes: Duration } where 0s <= opens < 24h and opens < closes <= 48h
 
-// Each day's hours are in order of opening. `week` starts on Monday.
+// Each day's hours are in order and never touch, so no time is gone through twice. `week` starts on
+// Monday.
 pub type Calendar { clock: LocalClock, week: [List<Hours>; 7], exceptions: Map<Date, List<Hours>> }
-  claim every hours in @week { opens_in_order(hours) }
-  claim every _, hours in @exceptions { opens_in_order(hours) }
+  claim every hours in @week { are_apart(hours) }
+  claim every _, hours in @exceptions { are_apart(hours) }
 
 // A rule may hold a calendar, and a Zone can't be compared or printed. These keep both possible for
 // rules.

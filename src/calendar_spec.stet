@@ -52,6 +52,10 @@ spec fn opens_in_order(hours: [Hours]) -> Bool {
   every i in 1..hours.size { hours[i - 1].opens <= hours[i].opens }
 }
 
+spec fn are_apart(hours: [Hours]) -> Bool {
+  every i in 1..hours.size { hours[i - 1].closes < hours[i].opens }
+}
+
 // Every opening from the local day before this moment until dates end.
 pub spec fn schedule_of(calendar: Calendar, from: Moment) -> [Opening] {
   calendar.openings_between(calendar.clock.zone.to_local(from).date.day_number() - 1, last_day + 1)

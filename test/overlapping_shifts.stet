@@ -1,7 +1,7 @@
-// With an extension that outlasts the calendar, shifts that overlap take about as long as their
-// hours do when they're written once.
+// With an extension that outlasts the calendar, shifts that overlap or repeat take about as long as
+// their hours do when they're written once.
 
-import deadlines { Calendar, Case, Event, Policy, Report, Rule, Shift, weekdays }
+import deadlines { Calendar, Case, Event, Policy, Report, Rule, Shift, Weekday, weekdays }
 import time
 import tzdata
 
@@ -29,5 +29,15 @@ fn main() -> u8 {
   })
 
   office = Shift { days: weekdays, opens: 8h, closes: 18h }
-  if costs_the_same("staggered", staggered, [office]) { 0 } else { 1 }
+  repeated = Shift { ..office, days: List.filled_by(300, index => weekdays[index % 5]) }
+
+  // These don't touch each other, but lie within the shift from the night before.
+  night = Shift { days: Weekday.all, opens: 22h, closes: 42h }
+  short =
+    List.filled_by(60, index => Shift { ..night, opens: 15m * index, closes: 15m * index + 5m })
+
+  is_right = costs_the_same("staggered", staggered, [office])
+    and costs_the_same("repeated", [repeated], [office])
+    and costs_the_same("overnight", short + [night], [night])
+  if is_right { 0 } else { 1 }
 }
