@@ -43,4 +43,5 @@ None.
 - Rules need different names, one with a deadline has to allow some time, and one may only run through statuses that stop the policy's clock. A calendar needs at least one weekly shift.
 - A table with several faults is refused for a rule that can never be picked only if it has no other kind.
 - A holiday cancels the shifts that open on it, but not the end of the previous night's. Special days replace a date's shifts, even on a holiday.
+- Calendars are compared after each day's shifts that overlap, touch or repeat have been joined.
 - Opening hours are read to the millisecond. A time that the clocks skip means the moment of the jump, even if they later go back and show it. One that they repeat means its first showing.

@@ -139,7 +139,9 @@ A rule's `grace` is zero by default, which is none. It can't be negative, or lon
 
 `Calendar(…)` fails with a `CalendarError`, and `Policy(…)` with a `RuleError`, as when a rule runs through a status that isn't among the stopping ones, or its grace is negative or too long. If a table has no other fault, `:fits_no_case` or `:hidden_by` names the first rule that can never be picked, and `:hidden_by` also names the first earlier rule that hides it. `assess` fails with a `HistoryError` for an event or a `now` before the case was opened, a negative extension or opening facts that fit no rule, and with a `RangeError` if the case's opening or `now` is outside the years 1 to 9998.
 
-Time and memory grow with the events, and with the days from a case's opening until its whole allowance would have passed after `now`, or just until `now` if it has no deadline. Those days are gone through for each calendar that the case has had, and for no other. A week-old case takes about 5 µs, one with a million events about half a second, and one with a million recounts on two calendars a second or so. Recounts go through the history once more for each calendar that they use, and for each pair of different calendars that a case passes between while it has time from a grace. So 100,000 such recounts take a third of a second among 10 different calendars, but half a minute among 100. An allowance of thousands of years takes a second or two, so write `allowed: none` if that's what you mean.
+Time and memory grow with the events, and with the days from a case's opening until its whole allowance would have passed after `now`, or just until `now` if it has no deadline. Those days are gone through for each calendar that the case has had, and for no other. Each day costs as many steps as it has separate spans of working hours, so a lunch break doubles it, but shifts that overlap, touch or repeat cost about what their hours do when written once. A week-old case takes about 5 µs, one with a million events about half a second, and one with a million recounts on two calendars a second or so. An allowance of thousands of years takes a second or two with one span a day, so write `allowed: none` if that's what you mean.
+
+Recounts go through the history once more for each calendar that they use, and for each pair of different calendars that a case passes between while it has time from a grace. So 100,000 such recounts take a third of a second among 10 different calendars, but half a minute among 100.
 
 `Policy(…)` takes about a hundredth of a second for 10,000 rules, one for each customer. It compares a rule with the earlier ones that share a value with it, so it's slower if thousands of rules differ only in how they combine the same few values.
 
@@ -184,4 +186,4 @@ The terms that the claims use are defined in src/event_order.stet, src/local_clo
 ## What's only tested
 Which calendars are accepted, a rule table's other faults, the reason and the moment that any other error names, the bounds of the supported years, that a calendar goes on until December 9999, the names of the weekdays, when two calendars are equal, and how long a call takes.
 
-The tests compare whole reports with a slow model, on generated calendars and on `always_open()`. The rule tables may leave some facts with no rule, or have a rule with no deadline. Each rule may have its own calendar in another zone, run through statuses, have a grace, and inherit, restart or recount. The generated cases open at any half hour, in a running or a pausing status, and with up to four facts. Their events come in any order, may set several facts, often share a moment, and may be after `now`. The laws about two reports are tried on those cases too. Generated rule tables are compared with a search through all facts. Local times are also tested around every clock change from 1840 to 2040 in every zone of tzdata. test/many_rules.stet times tables of 10,000 rules, test/million_changes.stet a million recounts, test/million_pauses.stet half a million graces, and test/million_handovers.stet a million recounts during graces.
+The tests compare whole reports with a slow model, on generated calendars and on `always_open()`. The rule tables may leave some facts with no rule, or have a rule with no deadline. Each rule may have its own calendar in another zone, run through statuses, have a grace, and inherit, restart or recount. The generated cases open at any half hour, in a running or a pausing status, and with up to four facts. Their events come in any order, may set several facts, often share a moment, and may be after `now`. The laws about two reports are tried on those cases too. Generated rule tables are compared with a search through all facts. Local times are also tested around every clock change from 1840 to 2040 in every zone of tzdata. test/many_rules.stet times tables of 10,000 rules, test/million_changes.stet a million recounts, test/million_pauses.stet half a million graces, test/million_handovers.stet a million recounts during graces, and test/overlapping_shifts.stet the longest walk through a calendar with many shifts.

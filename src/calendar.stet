@@ -61,8 +61,11 @@ pub fn Calendar.new(
 ) -> Calendar fails CalendarError {
   claim if succeeds {
     every date: Date {
-      every hours: Hours {
-        result.hours_on(date).has(hours) == is_worked(date, hours, shifts, holidays, special_days)
+      every moment: Moment {
+        is_within(result.clock, date, result.hours_on(date), moment) == any hours: Hours {
+          is_worked(date, hours, shifts, holidays, special_days)
+            and is_during(result.clock, date, hours, moment)
+        }
       }
     }
   }
@@ -121,7 +124,51 @@ pub fn Calendar.new(
   }
 
   prove lists_exceptions(exceptions, holidays, special_days)
-  Calendar { clock: LocalClock(local), week, exceptions }
+  prove every date: Date {
+    every hours: Hours {
+      listed_on(date, week, exceptions).has(hours)
+        == is_worked(date, hours, shifts, holidays, special_days)
+    }
+  }
+
+  joined_calendar(LocalClock(local), week, exceptions)
+}
+
+fn joined_calendar(
+  take clock: LocalClock,
+  take week: [List<Hours>; 7],
+  take exceptions: Map<Date, List<Hours>>,
+) -> Calendar {
+  proved require every hours in week { opens_in_order(hours) }
+  proved require every _, hours in exceptions { opens_in_order(hours) }
+  claim identical(result.clock, old clock)
+  claim every date: Date {
+    is_same_time(result.hours_on(date), listed_on(date, old week, old exceptions))
+  }
+
+  for edit hours in week { hours = joined(hours) }
+  for _, edit hours in exceptions { hours = joined(hours) }
+  Calendar { clock, week, exceptions }
+}
+
+// Joins those of a day's hours that overlap or touch.
+fn joined(listed: [Hours]) -> List<Hours> {
+  proved require opens_in_order(listed)
+  claim are_apart(result) and is_same_time(result, listed)
+
+  var apart = List<Hours>()
+  for done, hours in listed {
+    invariant are_apart(apart) and is_same_time(apart, listed[..done])
+    invariant if apart.last() is some(last) { done > 0 and last.opens <= listed[done - 1].opens }
+
+    if apart.last() is some(last) and hours.opens <= last.closes {
+      apart[apart.size - 1] = Hours { ..last, closes: max(last.closes, hours.closes) }
+    } else {
+      apart.push(hours)
+    }
+  }
+
+  apart
 }
 
 pub fn Calendar.always_open() -> Calendar {
@@ -152,10 +199,15 @@ pub fn timetable_of(calendar: Calendar, from: Moment, to: Moment, spare: Duratio
   // A night shift from the day before may still be open.
   first_day = calendar.clock.zone.to_local(from).date.day_number() - 1
   var timetable = Timetable(), covered = to, missing = spare
+
+  // The local time that the last opening closes at, counted from the day's midnight.
+  var closes_at = 0s
   for day in first_day..=last_day {
     invariant is_all_of(timetable, calendar.openings_between(first_day, day))
     invariant is_tally_of(timetable, to, spare, covered, missing)
     invariant calendar.has_opened_by(timetable, Date.from_day_number(day), 0s)
+    invariant closes_at <= 24h
+      and calendar.has_lasted_until(timetable, Date.from_day_number(day), closes_at)
 
     date = Date.from_day_number(day)
     for index, hours in calendar.hours_on(date) {
@@ -169,6 +221,10 @@ pub fn timetable_of(calendar: Calendar, from: Moment, to: Moment, spare: Duratio
         date,
         calendar.hours_on(date).get(index)?.opens else 24h,
       )
+      invariant closes_at <= 48h and calendar.has_lasted_until(timetable, date, closes_at)
+
+      // The previous night's shift has all of these hours.
+      if hours.closes <= closes_at { continue }
 
       proof walk_is_a_prefix(calendar, first_day, day, index, last_day + 1)
       proof schedule.all_of_a_prefix(timetable, done, whole)
@@ -181,11 +237,14 @@ pub fn timetable_of(calendar: Calendar, from: Moment, to: Moment, spare: Duratio
       if opens >= closes { continue }  // The clocks skipped all of these hours.
 
       timetable.add(Opening { from: opens, to: closes })
+      closes_at = hours.closes
       if closes > covered {
         missing -= closes - max(opens, covered)
         covered = closes
       }
     }
+
+    closes_at = max(0s, closes_at - 24h)
   }
 
   timetable

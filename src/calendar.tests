@@ -24,6 +24,37 @@ test "shifts may be in any order, and overlap" {
     == ["Fri 09:00 to Fri 11:00", "Mon 09:00 to Mon 12:00", "Mon 13:00 to Mon 17:00"]
 }
 
+test "hours that overlap, touch or repeat make the same calendar as when they're written once" {
+  (opens, closes) = each((9h, 12h), (10h, 12h), (12h, 17h), (9h, 17h))
+  parts = [(12h, 17h), (opens, closes), (9h, 12h)]
+  date = on("2027-01-09")
+  expect Calendar(
+    Zone.new_utc(),
+    parts.map(part => Shift { ..office, opens: part.0, closes: part.1 }),
+    special_days: parts.map(part => SpecialDay { date, opens: part.0, closes: part.1 }),
+  )
+    == Calendar(Zone.new_utc(), [office], special_days: [
+      SpecialDay { date, opens: 9h, closes: 17h },
+    ])
+}
+
+test "shifts that overlap may together last more than a day" {
+  shifts = [0h, 23h].map(opens => Shift { days: [:monday], opens, closes: opens + 24h })
+  expect Calendar(Zone.new_utc(), shifts).listed("2027-01-10T00:00", "2027-01-14T00:00")
+    == ["Mon 00:00 to Tue 23:00"]
+}
+
+test "a shift within the previous night's is still worked if that one is canceled" {
+  shifts = [
+    Shift { days: [:monday], opens: 22h, closes: 42h },
+    Shift { ..office, days: [:tuesday] },
+  ]
+  (holidays, expected): (List<Date>, Text) =
+    each(([], "Mon 22:00 to Tue 18:00"), ([on("2027-01-11")], "Tue 09:00 to Tue 17:00"))
+  expect Calendar(Zone.new_utc(), shifts, holidays).listed("2027-01-10T00:00", "2027-01-14T00:00")
+    == [expected]
+}
+
 test "holidays and special days replace a date's shifts" {
   calendar = Calendar(
     Zone.new_utc(),

@@ -48,6 +48,14 @@ spec fn lists_exceptions(
   }
 }
 
+spec fn listed_on(
+  date: Date,
+  week: [List<Hours>; 7],
+  exceptions: Map<Date, List<Hours>>,
+) -> [Hours] {
+  exceptions.get(date) else week[date.weekday() - 1]
+}
+
 spec fn opens_in_order(hours: [Hours]) -> Bool {
   every i in 1..hours.size { hours[i - 1].opens <= hours[i].opens }
 }
@@ -98,12 +106,25 @@ pub proof fn open_just_in_its_hours(calendar: Calendar, from: Moment, moment: Mo
 
 spec fn Calendar.works_at(self, day: time.DayNumber, moment: Moment) -> Bool {
   date = Date.from_day_number(day)
-  @is_within(date, @hours_on(date), moment)
+  is_within(@clock, date, @hours_on(date), moment)
 }
 
-spec fn Calendar.is_within(self, date: Date, hours: [Hours], moment: Moment) -> Bool {
-  any each in hours {
-    @clock.first_showing(date, each.opens) <= moment < @clock.first_showing(date, each.closes)
+spec fn is_within(clock: LocalClock, date: Date, hours: [Hours], moment: Moment) -> Bool {
+  any each in hours { is_during(clock, date, each, moment) }
+}
+
+spec fn is_during(clock: LocalClock, date: Date, hours: Hours, moment: Moment) -> Bool {
+  clock.first_showing(date, hours.opens) <= moment < clock.first_showing(date, hours.closes)
+}
+
+// Whether the two cover the same moments, on any date and in any zone.
+spec fn is_same_time(one: [Hours], other: [Hours]) -> Bool {
+  every clock: LocalClock {
+    every date: Date {
+      every moment: Moment {
+        is_within(clock, date, one, moment) == is_within(clock, date, other, moment)
+      }
+    }
   }
 }
 
@@ -140,7 +161,7 @@ proof fn openings_cover_their_hours(
   moment: Moment,
 ) {
   claim covers(calendar.openings_for(date, hours), moment)
-    == calendar.is_within(date, hours, moment)
+    == is_within(calendar.clock, date, hours, moment)
 
   if hours.size > 0 {
     openings_cover_their_hours(calendar, date, hours[..hours.size - 1], moment)
@@ -202,6 +223,19 @@ spec fn Calendar.has_opened_by(
 ) -> Bool {
   last = timetable.openings.last() else return true
   is_short_of(@clock.zone, local_time(date, since_midnight), last.from)
+}
+
+// Whether the timetable goes on until this local time, unless that's the day's start.
+spec fn Calendar.has_lasted_until(
+  self,
+  timetable: Timetable,
+  date: Date,
+  since_midnight: Duration,
+) -> Bool {
+  since_midnight == 0s
+    or (since_midnight > 0s
+      and timetable.openings.last() is some(last)
+      and @clock.first_showing(date, since_midnight) <= last.to)
 }
 
 proof fn walk_is_a_prefix(
