@@ -17,7 +17,7 @@ import ./src/grace_spec { grace_after, grace_carried, grace_is_right }
 import ./src/history { Period, Terms, is_history }
 import ./src/history_spec { a_period_has_its_moments_terms }
 import ./src/recount { a_recount_finds_what_was_used, used_within }
-import ./src/report { overdue_means_late, report_on, used_after, used_within_is_used }
+import ./src/report { report_on, used_after, used_within_is_used }
 import ./src/rule_hours { Timetables }
 import ./src/stopwatch { breaches_in }
 
@@ -173,7 +173,6 @@ pub proof fn lateness_earns_no_grace(periods: [Period], terms: Terms, timetables
   }
 
   a_delay_spends_no_grace(periods, timetables)
-  overdue_means_late(periods, timetables)
   grace_is_right(periods, timetables)
   used_within_is_used(periods, timetables, timetables.of(terms))
   if stopwatch.watch_after(periods, timetables).overdue_since is some(due) {

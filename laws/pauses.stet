@@ -164,20 +164,6 @@ pub proof fn change_keeps_behind(
     if is_recount(last.terms, terms) {
       used_is_what_was_charged(periods, timetables)
       used_is_what_was_charged(slower, timetables)
-      recount.a_recount_fits(periods, terms.restarts, timetables, timetables.of(terms))
-      recount.a_recount_finds_what_was_used(
-        periods,
-        terms.restarts,
-        timetables,
-        timetables.of(terms),
-      )
-      recount.a_recount_finds_what_was_used(
-        slower,
-        terms.restarts,
-        timetables,
-        timetables.of(terms),
-      )
-      report.used_within_is_used(periods, timetables, timetables.of(terms))
       report.used_within_is_used(slower, timetables, timetables.of(terms))
     }
 

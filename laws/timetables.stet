@@ -76,7 +76,6 @@ proof fn same_recount(
     same_recount(periods[..periods.size - 1], earlier, terms, one, other, schedules, now)
     same_recount(periods[..periods.size - 1], last.terms, terms, one, other, schedules, now)
     same_shared_time(last, earlier, terms, one, other, last.to)
-    same_shared_time(last, terms, terms, one, other, last.to)
   }
 }
 

@@ -75,11 +75,13 @@ pub fn Calendar.new(
   var week = [List<Hours>(); 7]
   sorted_shifts = shifts.sorted_by(each => each.opens)
   for done, shift in sorted_shifts {
+    // Each day has its hours in order.
     invariant every listed in week {
       opens_in_order(listed)
         and every each in listed { done > 0 and each.opens <= sorted_shifts[done - 1].opens }
     }
 
+    // It has just those of the shifts so far.
     invariant every day in 0..7 {
       every each: Hours {
         week[day].has(each) == has_shift(sorted_shifts[..done], day + 1, each)

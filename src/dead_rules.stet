@@ -19,9 +19,9 @@ pub fn check_each_can_be_picked(rules: [Rule]) fails RuleError {
   claim if fails RuleError(error) { names_first_dead_rule(error, rules) }
 
   scopes = rules.map(scope_of)
-  prove every index in 0..rules.size { is_scope_of(scopes[index], rules[index].when) }
   var files = Files()
   for index, scope in scopes {
+    // Just the earlier rules have been filed.
     invariant are_filed(files, scopes, index)
     invariant every earlier in 0..index { can_be_picked(rules, earlier) }
 

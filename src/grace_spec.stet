@@ -197,7 +197,6 @@ pub proof fn no_grace_gives_nothing(periods: [Period], timetables: Timetables) {
     grace_after(periods, timetables).given == 0 and grace_after(periods, timetables).spent == 0
   }
 
-  used_is_what_was_charged(periods, timetables)
   if periods.size > 1 {
     no_grace_gives_nothing(periods[..periods.size - 1], timetables)
     report.used_within_is_used(

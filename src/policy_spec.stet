@@ -215,7 +215,6 @@ proof fn limit_is_right(policy: Policy, case: Case, now: Moment, timetables: Tim
   prove ends_in_pause(periods) == policy.was_paused(case, now)
   grace_is_a_floor(periods, timetables)
   report.overdue_means_late(periods, timetables)
-  report.used_is_what_was_charged(periods, timetables)
   grace_spec.grace_is_right(periods, timetables)
 }
 

@@ -293,7 +293,6 @@ pub proof fn used_within_is_used(periods: [Period], timetables: Timetables, hour
   timetable.shared_time_is_open_time(timetables.of(last.terms), hours, hours, last.from, last.to)
   if periods.size > 1 {
     used_within_is_used(earlier, timetables, hours)
-    used_is_what_was_charged(earlier, timetables)
     recount.a_recount_finds_what_was_used(earlier, last.terms.restarts, timetables, hours)
     recount.both_hold_less(
       earlier,
