@@ -1,7 +1,7 @@
 # Notes
 
 ## Open questions about the spec
-None.
+- Is rule 13 only about giving a grace? It's read that way, since what an earlier grace gave still counts when a change of rule or an extension leaves an overdue case some time. A case that spent 15m of grace in time, and has used 16h05m, stops being overdue when it moves to a rule that allows 16h.
 
 ## Rules that must always hold
 1. Counted, paused and closed time add up exactly to the time elapsed, and the account has no gap or overlap.
@@ -16,7 +16,7 @@ None.
 10. The time used and the time set aside add up exactly to the time counted since the latest restart, and neither is ever negative.
 11. No change of hours and no recount removes a breach, or dates one before that change.
 12. A case that has a deadline and isn't overdue has at least its rule's grace left at the moment when its clock starts again.
-13. No new grace ends a delay that has begun.
+13. A grace never ends a delay that has begun.
 14. A policy with no grace gives the answers that it would if there were no such thing.
 15. A recount that newly sets nothing aside takes no more off a grace than inheriting would.
 16. An overdue case that changes rule keeps no more grace than it had spent before it fell overdue.

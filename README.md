@@ -143,7 +143,7 @@ Time and memory grow with the events, and with the days from a case's opening un
 
 Recounts go through the history once more for each calendar that they use, and for each pair of different calendars that a case passes between while it has time from a grace. So 100,000 such recounts take a third of a second among 10 different calendars, but half a minute among 100.
 
-`Policy(…)` takes about a hundredth of a second for 10,000 rules, one for each customer. It compares a rule with the earlier ones that share a value with it, so it's slower if thousands of rules differ only in how they combine the same few values.
+`Policy(…)` takes about a hundredth of a second for 10,000 rules, one for each customer. It compares a rule with the earlier ones that share a value with it, so it's slower if thousands of rules differ only in how they combine the same few values. 10,000 rules that each test the same 14 facts, with two values each, take about two seconds.
 
 ## What's proved
 For every report that `assess` returns (deadlines.stet):

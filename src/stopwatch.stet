@@ -13,6 +13,7 @@ pub data Breach { due: Moment, rule: Text }
 // The time counted since the latest restart is `used`, apart from what a recount has `set_aside`.
 // A case stays overdue, even through a pause, until a change leaves it some time again or takes its
 // deadline away. `was_paused` is whether the clock was stopped until this very moment.
+// `rule_index` and `restarts` are those of the terms that it's under.
 pub data Stopwatch {
   rule_index: Size = 0,
   restarts: Int = 0,
