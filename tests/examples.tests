@@ -2,63 +2,58 @@
 
 import deadlines {
   Breach, Calendar, Case, Change, Event, HistoryError, Policy, RangeError, Rule, Shift, Totals,
-  Weekday, weekdays,
+  Weekday,
 }
 import time
 import tzdata
 import zone { Offset, Zone }
+import ./help_desk { at, event, help_desk, office, priority, rule, ticket }
 
-// January 8, 2027 is a Friday.
-fn at(text: Str) -> Moment { time.parse("2027-{text}:00Z") else panic("not a time") }
-fn event(when: Str, take change: Change) -> Event { Event { at: at(when), change } }
-fn priority(when: Str, value: Str) -> Event { event(when, :reclassify([("priority", value)])) }
+const friday = at("01-08T13:00")
 
-fn help_desk() -> Policy {
+fn policy() -> Policy {
   london = tzdata.load("Europe/London") else panic("that's a zone")
   rules = [
-    Rule { name: "urgent", when: [("priority", ["urgent"])], allowed: 2h },
-    Rule { name: "project", when: [("priority", ["project"])], allowed: 16h, on_entry: :restart },
-    Rule { name: "normal", when: [("priority", ["normal"])], allowed: 8h },
+    rule("urgent", 2h),
+    Rule { ..rule("project", 16h), on_entry: :restart },
+    rule("normal", 8h),
   ]
-
-  Policy(rules, Calendar(london, [Shift { days: weekdays, opens: 9h, closes: 17h }]), [
-    "waiting", "solved",
-  ])
-}
-
-fn ticket(take events: List<Event>, opened: Moment = at("01-08T13:00")) -> Case {
-  Case { opened, status: "open", facts: [("priority", "normal")], events }
+  help_desk(rules, office(london))
 }
 
 test "a new case is due after the weekend" {
-  report = help_desk().assess(ticket([]), at("01-08T13:00"))
+  report = policy().assess(ticket("normal", friday), at("01-08T13:00"))
   expect report.due == at("01-11T13:00") and report.rule == "normal"
   expect report.stretches.is_empty() and report.breaches.is_empty()
 }
 
 test "a pause and an extension both put the due moment back" {
-  case = ticket([
+  case = ticket("normal", friday, [
     event("01-08T14:00", :status("waiting")),
     event("01-08T16:00", :status("open")),
     event("01-11T09:30", :extend(3h)),
   ])
 
-  report = help_desk().assess(case, at("01-11T10:00"))
+  report = policy().assess(case, at("01-11T10:00"))
   expect report.due == at("01-12T10:00") and report.allowed == 11h and report.used == 3h
   expect report.totals == Totals { counted: 3h, paused: 2h, closed: 64h }
 
-  during = help_desk().assess(case, at("01-08T15:00"))
+  during = policy().assess(case, at("01-08T15:00"))
   expect during.is_paused and during.due == at("01-11T14:00")
 }
 
 test "a rule that inherits gets the time already used" {
-  expect help_desk().assess(ticket([priority("01-08T14:00", "urgent")]), at("01-08T14:00")).due
+  expect policy()
+      .assess(ticket("normal", friday, [priority("01-08T14:00", "urgent")]), at("01-08T14:00")).due
     == at("01-08T15:00")
 }
 
 test "a breach survives a restart" {
-  case = ticket([priority("01-08T14:00", "urgent"), priority("01-08T16:00", "project")])
-  report = help_desk().assess(case, at("01-08T16:30"))
+  case = ticket("normal", friday, [
+    priority("01-08T14:00", "urgent"),
+    priority("01-08T16:00", "project"),
+  ])
+  report = policy().assess(case, at("01-08T16:30"))
   expect report.breaches == [Breach { due: at("01-08T15:00"), rule: "urgent" }]
   expect not report.is_overdue and report.due == at("01-12T16:00")
   expect report.used == 30m and report.totals.counted == 210m and report.restarts == 1
@@ -67,20 +62,24 @@ test "a breach survives a restart" {
 test "solving or extending at the due moment is in time, and a microsecond later isn't" {
   due = at("01-11T13:00")
   change = each(Change.status("solved"), Change.extend(9999h))
-  expect help_desk()
-    .assess(ticket([Event { at: due, change }]), at("02-01T00:00")).breaches
+  expect policy()
+    .assess(ticket("normal", friday, [Event { at: due, change }]), at("02-01T00:00")).breaches
     .is_empty()
-  expect help_desk().assess(ticket([Event { at: due + 1us, change }]), at("02-01T00:00")).breaches
+  expect policy()
+      .assess(
+        ticket("normal", friday, [Event { at: due + 1us, change }]),
+        at("02-01T00:00"),
+      ).breaches
     == [Breach { due, rule: "normal" }]
 }
 
 test "seconds aren't rounded away" {
-  report = help_desk().assess(ticket([], at("01-08T13:00") + 45s), at("01-08T13:02"))
+  report = policy().assess(ticket("normal", at("01-08T13:00") + 45s), at("01-08T13:02"))
   expect report.used == 75s and report.due == at("01-11T13:00") + 45s
 }
 
 test "the weekend when the clocks go forward is an hour shorter" {
-  report = help_desk().assess(ticket([], at("03-26T13:00")), at("03-29T09:00"))
+  report = policy().assess(ticket("normal", at("03-26T13:00")), at("03-29T09:00"))
   expect report.due == at("03-29T12:00")
   expect report.totals == Totals { counted: 5h, closed: 63h }
 }
@@ -93,8 +92,8 @@ fn due_around_a_jump(
   jump = (at("03-28T01:00"), Offset { seconds: 3600, name: "summer" })
   local = Zone.from_changes(Offset { seconds: 0, name: "winter" }, [jump, other_change])
   shifts = hours.map(((opens, closes)) => Shift { days: [:sunday], opens, closes })
-  policy = Policy([Rule { name: "any", allowed: 2h }], Calendar(local, shifts), [])
-  policy.assess(ticket([], at("03-28T00:00")), at("03-28T00:00")).due
+  simple = Policy([Rule { name: "any", allowed: 2h }], Calendar(local, shifts), [])
+  simple.assess(ticket("normal", at("03-28T00:00")), at("03-28T00:00")).due
 }
 
 test "a skipped opening time means the jump, even if the zone was renamed just before" {
@@ -110,30 +109,35 @@ test "shifts open in order, even if the clocks jump forward and soon go back" {
 
 test "a case that can't be assessed says why" {
   now = at("01-11T10:00")
-  odd = Case { ..ticket([]), facts: [("priority", "odd")] }
-  expect help_desk().assess(odd, now) fails HistoryError.no_rule(at("01-08T13:00"))
+  odd = Case { ..ticket("normal", friday), facts: [("priority", "odd")] }
+  expect policy().assess(odd, now) fails HistoryError.no_rule(at("01-08T13:00"))
 
   far = now + 24h * 365 * each(-9000, 9000)
-  expect help_desk().assess(ticket([], far), now) fails RangeError.unsupported(far)
-  expect help_desk().assess(ticket([]), far) fails RangeError.unsupported(far)
+  expect policy().assess(ticket("normal", far), now) fails RangeError.unsupported(far)
+  expect policy().assess(ticket("normal", friday), far) fails RangeError.unsupported(far)
 }
 
 test "an extension past the end of dates leaves no due moment" {
   opened = time.parse("9998-06-01T00:00:00Z") else panic("that's a time")
   forever = Event { at: opened, change: :extend(Duration.from_seconds(Int.max_value())) }
-  report = help_desk().assess(ticket([forever, forever], opened), opened)
+  report = policy().assess(ticket("normal", opened, [forever, forever]), opened)
   expect report.due is none and report.allowed == Duration.from_seconds(Int.max_value())
 }
 
 test "a case that's opened in a pausing status starts with its clock stopped" {
-  case = Case { ..ticket([event("01-08T15:00", :status("open"))]), status: "waiting" }
-  report = help_desk().assess(case, at("01-08T16:00"))
+  case = Case {
+    ..ticket("normal", friday, [event("01-08T15:00", :status("open"))]),
+    status: "waiting",
+  }
+
+  report = policy().assess(case, at("01-08T16:00"))
   expect report.totals == Totals { counted: 1h, paused: 2h } and report.due == at("01-11T15:00")
 }
 
 test "every opening fact counts, and one that's listed twice has its last value" {
   facts: List<(Text, Text)> = [("plan", "free"), ("priority", "normal"), ("priority", "urgent")]
-  expect help_desk().assess(Case { ..ticket([]), facts }, at("01-08T13:00")).rule == "urgent"
+  expect policy().assess(Case { ..ticket("normal", friday), facts }, at("01-08T13:00")).rule
+    == "urgent"
 }
 
 // The claim about a missing due moment takes the calendar's last day from the code.
@@ -142,6 +146,6 @@ test "a case that's due just before December 9999 isn't refused, in any zone" {
   calendar = Calendar(local, [Shift { days: Weekday.all, opens: 0s, closes: 24h }])
   opened = time.parse("9998-12-31T00:00:00Z") else panic("that's a time")
   due = (time.parse("9999-12-01T00:00:00Z") else panic("that's a time")) - 1us
-  policy = Policy([Rule { name: "any", allowed: due - opened }], calendar, [])
-  expect policy.assess(ticket([], opened), opened).due == due
+  simple = Policy([Rule { name: "any", allowed: due - opened }], calendar, [])
+  expect simple.assess(ticket("normal", opened), opened).due == due
 }
