@@ -1,18 +1,11 @@
-import ./timetable { Opening }
-
-fn hour(n: Int) -> Moment { Moment.epoch() + n * 1h }
+import ./samples { hour, office }
 
 fn period(from: Int, to: Int, is_paused: Bool = false) -> Period {
   terms = Terms { status: "any", is_paused, rule: "any", rule_index: 0, allowed: 1h, restarts: 0 }
   Period { from: hour(from), to: hour(to), terms }
 }
 
-fn two_days() -> Timetables {
-  var timetable = Timetable()
-  timetable.add(Opening { from: hour(9), to: hour(17) })
-  timetable.add(Opening { from: hour(33), to: hour(41) })
-  Timetables { usual: timetable }
-}
+fn two_days() -> Timetables { Timetables { usual: office(days: 2) } }
 
 test "running time is cut at opening and closing, and a pause isn't" {
   stretches =

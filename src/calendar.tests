@@ -1,6 +1,6 @@
 import tzdata
+import ./samples { utc }
 
-fn at(text: Str) -> Moment { time.parse("{text}:00Z") else panic("not a time") }
 fn on(text: Str) -> Date { Date.parse(text) else panic("not a date") }
 fn zone_named(name: Str) -> Zone { tzdata.load(name) else panic("not a zone") }
 
@@ -8,8 +8,8 @@ const office = Shift { days: weekdays, opens: 9h, closes: 17h }
 
 // The openings between two times, all in UTC.
 fn Calendar.listed(self, from: Str, to: Str) -> List<Text> {
-  timetable_of(self, at(from), at(to), 0s)
-    .between(at(from), at(to))
+  timetable_of(self, utc(from), utc(to), 0s)
+    .between(utc(from), utc(to))
     .map(part => "{zone.format("%a %R", part.from)} to {zone.format("%a %R", part.to)}")
 }
 
@@ -110,29 +110,29 @@ test "shifts that go round the clock leave no gap in any zone" {
   calendar = Calendar(zone_named(name), [
     Shift { days: Weekday.all, opens: handover, closes: handover + 24h },
   ])
-  (from, to) = (at("2010-01-01T00:00"), at("2013-01-01T00:00"))
+  (from, to) = (utc("2010-01-01T00:00"), utc("2013-01-01T00:00"))
   expect timetable_of(calendar, from, to, 0s).between(from, to) == [Opening { from, to }]
 }
 
 test "a calendar that's always open has no gap in a whole leap year" {
-  (from, to) = (at("2028-01-01T00:00"), at("2029-01-01T00:00"))
+  (from, to) = (utc("2028-01-01T00:00"), utc("2029-01-01T00:00"))
   expect timetable_of(Calendar.always_open(), from, to, 0s).between(from, to)
     == [Opening { from, to }]
 }
 
 test "a timetable holds the spare time, even where shifts overlap" {
   calendar = Calendar(Zone.new_utc(), [office, office, Shift { ..office, opens: 12h }])
-  now = at("2027-01-08T16:00")
-  expect timetable_of(calendar, now, now, 17h).after(now, 17h) == at("2027-01-12T17:00")
+  now = utc("2027-01-08T16:00")
+  expect timetable_of(calendar, now, now, 17h).after(now, 17h) == utc("2027-01-12T17:00")
 }
 
 test "the first and last moments in range have a timetable" {
   name = each("Pacific/Kiritimati", "Etc/GMT+12")
-  now = each(at("0001-01-01T00:00"), at("9998-12-31T23:59"))
+  now = each(utc("0001-01-01T00:00"), utc("9998-12-31T23:59"))
   calendar = Calendar(zone_named(name), [Shift { days: Weekday.all, opens: 23h, closes: 47h }])
   expect timetable_of(calendar, now, now, 48h).after(now, 48h) == now + 48h
   expect timetable_of(Calendar.always_open(), now, now, 1h).after(now, 1h) == now + 1h
-  expect not is_in_range(at("0000-12-31T23:59")) and not is_in_range(at("9999-01-01T00:00"))
+  expect not is_in_range(utc("0000-12-31T23:59")) and not is_in_range(utc("9999-01-01T00:00"))
 }
 
 test "a calendar that makes no sense is refused" {
@@ -155,7 +155,7 @@ test "a case that opens at the very end of the longest night shift is in it, in 
 test "a shift is worked on the day that it names" {
   day = each(Weekday.all)
   calendar = Calendar(Zone.new_utc(), [Shift { ..office, days: [day] }])
-  now = at("2027-01-08T00:00")
+  now = utc("2027-01-08T00:00")
   opens = timetable_of(calendar, now, now, 1h).openings[0].from
   expect zone.format("%A", opens).lower_ascii() == day.name
   expect weekdays.has(day) == (day is not :saturday and day is not :sunday)
@@ -164,7 +164,7 @@ test "a shift is worked on the day that it names" {
 test "opening hours are read to the millisecond" {
   calendar =
     Calendar(Zone.new_utc(), [Shift { ..office, opens: 9h + 1999us, closes: 17h + 2999us }])
-  (from, to) = (at("2027-01-08T00:00"), at("2027-01-09T00:00"))
+  (from, to) = (utc("2027-01-08T00:00"), utc("2027-01-09T00:00"))
   expect timetable_of(calendar, from, to, 0s).between(from, to)
     == [Opening { from: from + 9h + 1ms, to: from + 17h + 2ms }]
 }

@@ -1,4 +1,5 @@
-fn hour(n: Int) -> Moment { Moment.epoch() + n * 1h }
+import ./samples { hour }
+
 fn event(n: Int, take change: Change) -> Event { Event { at: hour(n), change } }
 fn priority(n: Int, value: Str) -> Event { event(n, :reclassify([("priority", value)])) }
 

@@ -1,6 +1,5 @@
 import tzdata
-
-fn at(text: Str) -> Moment { time.parse("{text}:00Z") else panic("not a time") }
+import ./samples { utc }
 
 fn clock_shows(local: Zone, moment: Moment) -> Moment {
   moment + 1s * local.offset_at(moment).seconds
@@ -8,8 +7,8 @@ fn clock_shows(local: Zone, moment: Moment) -> Moment {
 
 // Each moment from 1840 to 2040 at which a zone's clocks change.
 fn changes_in(local: Zone) -> List<Moment> {
-  var changes = List<Moment>(), moment = at("1840-01-01T00:00")
-  end = at("2041-01-01T00:00")
+  var changes = List<Moment>(), moment = utc("1840-01-01T00:00")
+  end = utc("2041-01-01T00:00")
   while local.next_change(moment) is some(change) and change < end {
     changes.push(change)
     moment = change

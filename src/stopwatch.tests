@@ -1,16 +1,4 @@
-import ./timetable { Opening }
-
-fn hour(n: Int) -> Moment { Moment.epoch() + n * 1h }
-
-// Open from 9 to 17 on each of five days.
-fn office() -> Timetable {
-  var timetable = Timetable()
-  for day in 0..5 {
-    timetable.add(Opening { from: hour(day * 24 + 9), to: hour(day * 24 + 17) })
-  }
-
-  timetable
-}
+import ./samples { hour, office }
 
 fn running(allowed: Duration, restarts: Int = 0) -> Terms {
   Terms { status: "open", is_paused: false, rule: "any", rule_index: 0, allowed, restarts }
@@ -28,8 +16,8 @@ fn outcome(ends: [(Int, Terms)]) -> (Int, List<Int>) {
     allowed = terms.allowed
   }
 
-  (watch, breaches) = run(periods, Timetables { usual: office() })
-  due = watch.due(allowed, now, office()) else panic("the office is open for long enough")
+  (watch, breaches) = run(periods, Timetables { usual: office(days: 5) })
+  due = watch.due(allowed, now, office(days: 5)) else panic("the office is open for long enough")
   ((due - hour(0)) / 1h, breaches.map(breach => (breach.due - hour(0)) / 1h))
 }
 
