@@ -186,4 +186,4 @@ The terms that the claims use are defined in src/event_order.stet, src/local_clo
 ## What's only tested
 Which calendars are accepted, a rule table's other faults, the reason and the moment that any other error names, the bounds of the supported years, that a calendar goes on until December 9999, the names of the weekdays, when two calendars are equal, and how long a call takes.
 
-The tests compare whole reports with a slow model, on generated calendars and on `always_open()`. The rule tables may leave some facts with no rule, or have a rule with no deadline. Each rule may have its own calendar in another zone, run through statuses, have a grace, and inherit, restart or recount. The generated cases open at any half hour, in a running or a pausing status, and with up to four facts. Their events come in any order, may set several facts, often share a moment, and may be after `now`. The laws about two reports are tried on those cases too. Generated rule tables are compared with a search through all facts. Local times are also tested around every clock change from 1840 to 2040 in every zone of tzdata. test/many_rules.stet times tables of 10,000 rules, test/million_changes.stet a million recounts, test/million_pauses.stet half a million graces, test/million_handovers.stet a million recounts during graces, and test/overlapping_shifts.stet the longest walk through a calendar with many shifts.
+The tests compare whole reports with a slow model, on generated calendars and on `always_open()`. The rule tables may leave some facts with no rule, or have a rule with no deadline. Each rule may have its own calendar in another zone, run through statuses, have a grace, and inherit, restart or recount. The generated cases open at any half hour, in a running or a pausing status, and with up to four facts. Their events come in any order, may set several facts, often share a moment, and may be after `now`. The laws about two reports are tried on those cases too. Generated rule tables are compared with a search through all facts. Local times are also tested around every clock change from 1840 to 2040 in every zone of tzdata. test/many_rules.stet times tables of 10,000 rules, test/million_recounts.stet a million recounts, test/million_pauses.stet half a million graces, test/million_recounts_during_graces.stet a million recounts during graces, and test/overlapping_shifts.stet the longest walk through a calendar with many shifts.
