@@ -88,20 +88,21 @@ test "a case that comes to a rule in the middle of its shift is counted from the
   expect report.breaches.is_empty()
 }
 
-// This would run out of time if it went through all those shifts, for each day of each call.
+// This would run out of time if it went through all those shifts, for each day of each call. They
+// mustn't touch, or the calendar would join them.
 test "the calendar of a rule that a case never comes to isn't followed" {
-  busy =
-    Calendar(Zone.new_utc(), List.filled(1000, Shift { days: weekdays, opens: 9h, closes: 17h }))
+  shifts = List.filled_by(700, n => Shift { days: weekdays, opens: 2m * n, closes: 2m * n + 1m })
+  busy = Calendar(Zone.new_utc(), shifts)
   rules = [
-    Rule { ..rule("own", 1h), calendar: busy },
-    rule("usual", 1h),
     Rule { ..rule("outage", 4h), calendar: Calendar.always_open() },
+    rule("normal", 8h),
+    Rule { ..rule("sales", 8h), calendar: busy, on_entry: :recount },
   ]
 
-  crowded = Policy(rules, busy, [])
-  case = Case { opened: at("01-08T18:00"), status: "open", facts: [("priority", "outage")] }
+  crowded = help_desk(rules, busy)
+  case = ticket("outage", at("01-11T09:00"))
   for days in 0..2000 {
-    expect crowded.assess(case, case.opened + 24h * days).due == at("01-08T22:00")
+    expect crowded.assess(case, case.opened + 24h * days).due == at("01-11T13:00")
   }
 }
 
