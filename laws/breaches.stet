@@ -1,41 +1,10 @@
-// Why a breach survives: first for periods, and then for events. proved.stet has the law itself.
+// Why a breach survives later events. proved.stet has the law itself.
 
 import ../src/event_order { before_latest, earlier_than, is_in_order, looking_back_past }
-import ../src/history { Event, Period, is_history }
+import ../src/history { Event }
 import ../src/history_spec { Outset }
-import ../src/report { report_on }
 import ../src/rule_hours { Schedules, Timetables }
 import ../src/stopwatch { Breach, breaches_in }
-
-// Whether `later` is the same history seen later: its last period may have gone on, and anything at
-// all may have followed.
-spec fn continues(earlier: [Period], later: [Period]) -> Bool {
-  last = earlier.size - 1
-  0 <= last < later.size
-    and earlier[..last] == later[..last]
-    and later[last].from == earlier[last].from
-    and later[last].terms == earlier[last].terms
-    and later[last].to >= earlier[last].to
-}
-
-pub proof fn a_breach_survives(earlier: [Period], later: [Period], timetables: Timetables) {
-  require is_history(earlier), is_history(later), continues(earlier, later)
-  claim if report_on(earlier, timetables) returns before
-      and report_on(later, timetables) returns after {
-    before.breaches.is_prefix_of(after.breaches)
-  }
-
-  breaches_only_grow(later, earlier.size, timetables)
-}
-
-proof fn breaches_only_grow(periods: [Period], count: Int, timetables: Timetables) {
-  require 0 <= count <= periods.size
-  claim breaches_in(periods[..count], timetables).is_prefix_of(breaches_in(periods, timetables))
-
-  if count < periods.size {
-    breaches_only_grow(periods[..periods.size - 1], count, timetables)
-  }
-}
 
 // Whether `later` starts with the earlier breaches, and has no other from before this moment.
 pub spec fn only_adds_from(moment: Moment, earlier: [Breach], later: [Breach]) -> Bool {

@@ -1,12 +1,13 @@
-// Why a pause never brings the due moment closer, for periods on the same timetables.
+// Why a stopwatch that's paused more stays behind another, through one change or one period.
+// status_changes.stet and due_moments.stet build on this, and proved.stet has the law itself.
 
-import ../src/history { Period, Terms, is_history }
-import ../src/report { report_on, used_is_what_was_charged }
-import ../src/recount { counted_within, is_recount, recounted, used_within }
-import ../src/rule_hours { Timetables }
-import ../src/stopwatch { Stopwatch, due_after, handed_over, watch_after }
-import ../src/timetable { Timetable, shared_time_adds_up, shared_time_is_open_time }
 import ../src/account
+import ../src/history { Period, Terms, is_history }
+import ../src/recount { counted_within, is_recount, recounted, used_within }
+import ../src/report { used_is_what_was_charged }
+import ../src/rule_hours { Timetables }
+import ../src/stopwatch { Stopwatch, handed_over, watch_after }
+import ../src/timetable { Timetable }
 
 // Having no due moment is later than having any.
 pub spec fn is_no_later(due: Moment?, other: Moment?) -> Bool {
@@ -14,12 +15,7 @@ pub spec fn is_no_later(due: Moment?, other: Moment?) -> Bool {
   due is some(moment) and moment <= limit
 }
 
-// Whether `slower` is the same history, except that the clock may be stopped in more of its
-// periods.
-spec fn pauses_more(periods: [Period], slower: [Period]) -> Bool {
-  periods.size == slower.size and every i in 0..periods.size { may_pause(periods[i], slower[i]) }
-}
-
+// Whether `slower` is the same period, except that its clock may be stopped as well.
 spec fn may_pause(period: Period, slower: Period) -> Bool {
   slower.from == period.from
     and slower.to == period.to
@@ -33,29 +29,6 @@ pub spec fn is_same_allowance(terms: Terms, other: Terms) -> Bool {
     and other.allowed == terms.allowed
     and other.grace == terms.grace
     and other.restarts == terms.restarts
-}
-
-pub proof fn pausing_never_brings_due_closer(
-  periods: [Period],
-  slower: [Period],
-  timetables: Timetables,
-) {
-  require is_history(periods), is_history(slower), pauses_more(periods, slower)
-  claim if report_on(periods, timetables) returns usual
-      and report_on(slower, timetables) returns paused {
-    is_no_later(usual.due, paused.due)
-  }
-
-  last = periods[periods.size - 1]
-  always_behind(periods, slower, timetables)
-  watch_is_settled(periods, timetables)
-  behind_is_due_later(
-    watch_after(periods, timetables),
-    watch_after(slower, timetables),
-    last.terms,
-    last.to,
-    timetables.of(last.terms),
-  )
 }
 
 // What stays true of the two stopwatches: the slower has used no more time, and been overdue for no
@@ -104,37 +77,6 @@ pub spec fn is_counted_less(
       - counted_within(slower, restarts, timetables, earlier, hours)
     <= recounted(periods, restarts, timetables, hours)
       - recounted(slower, restarts, timetables, hours)
-}
-
-proof fn always_behind(periods: [Period], slower: [Period], timetables: Timetables) {
-  require is_history(periods), is_history(slower), pauses_more(periods, slower)
-  claim is_behind(
-    watch_after(periods, timetables),
-    watch_after(slower, timetables),
-    periods[periods.size - 1].to,
-  )
-
-  last = periods.size - 1
-  (terms, others) = (periods[last].terms, slower[last].terms)
-  (watch, other) = (
-    handed_over(periods[..last], terms, timetables),
-    handed_over(slower[..last], others, timetables),
-  )
-  if last > 0 {
-    always_behind(periods[..last], slower[..last], timetables)
-    recounts_less(
-      periods[..last],
-      slower[..last],
-      terms.restarts,
-      timetables,
-      timetables.of(terms),
-      timetables.of(terms),
-    )
-    change_keeps_behind(periods[..last], slower[..last], terms, others, timetables)
-  }
-
-  used_is_what_was_charged(periods, timetables)
-  stays_behind(watch, other, periods[last], slower[last], timetables.of(terms))
 }
 
 // If the change is a recount, it's one for both.
@@ -193,27 +135,6 @@ proof fn period_settles(watch: Stopwatch, period: Period, timetable: Timetable) 
   claim watch.through(period, timetable).under(period.terms) == watch.through(period, timetable)
 }
 
-proof fn recounts_less(
-  periods: [Period],
-  slower: [Period],
-  restarts: Int,
-  timetables: Timetables,
-  earlier: Timetable,
-  hours: Timetable,
-) {
-  require pauses_more(periods, slower)
-  claim is_counted_less(periods, slower, restarts, timetables, earlier, hours)
-  claim is_recounted_less(periods, slower, restarts, timetables, hours)
-
-  last = periods.size - 1
-  if last >= 0 {
-    own = timetables.of(periods[last].terms)
-    recounts_less(periods[..last], slower[..last], restarts, timetables, earlier, hours)
-    recounts_less(periods[..last], slower[..last], restarts, timetables, own, hours)
-    shared_time_is_open_time(own, earlier, hours, periods[last].from, periods[last].to)
-  }
-}
-
 pub proof fn stays_behind(
   watch: Stopwatch,
   slower: Stopwatch,
@@ -239,106 +160,7 @@ pub proof fn behind_has_more_left(watch: Stopwatch, slower: Stopwatch, terms: Te
   }
 }
 
-proof fn behind_is_due_later(
-  watch: Stopwatch,
-  slower: Stopwatch,
-  terms: Terms,
-  now: Moment,
-  timetable: Timetable,
-) {
-  spec running = watch.started(terms)
-  spec other = slower.started(terms)
-
-  require is_behind(watch, slower, now), watch.under(terms) == watch
-
-  claim is_no_later(
-    running.due(running.allowed(terms), now, timetable),
-    other.due(other.allowed(terms), now, timetable),
-  )
-}
-
-// A new pause also cuts a period where it begins and ends. This shows that such a cut changes
-// nothing by itself, so the law above covers a pause between any two moments.
-pub proof fn a_cut_changes_nothing(
-  periods: [Period],
-  index: Int,
-  at: Moment,
-  timetables: Timetables,
-) {
-  require 0 <= index < periods.size, periods[index].from <= at <= periods[index].to
-  claim due_after(cut_at(periods, index, at), timetables) == due_after(periods, timetables)
-
-  same_watch_after_cut(periods, index, at, timetables)
-}
-
-spec fn cut_at(periods: [Period], index: Int, at: Moment) -> [Period] {
-  require 0 <= index < periods.size, periods[index].from <= at <= periods[index].to
-
-  halves = [Period { ..periods[index], to: at }, Period { ..periods[index], from: at }]
-  periods[..index] + halves + periods[index + 1..]
-}
-
-proof fn same_watch_after_cut(periods: [Period], index: Int, at: Moment, timetables: Timetables) {
-  require 0 <= index < periods.size, periods[index].from <= at <= periods[index].to
-  claim watch_after(cut_at(periods, index, at), timetables) == watch_after(periods, timetables)
-
-  last = periods.size - 1
-  terms = periods[last].terms
-  if index < last {
-    same_watch_after_cut(periods[..last], index, at, timetables)
-    same_recount_after_cut(
-      periods[..last],
-      index,
-      at,
-      terms.restarts,
-      timetables,
-      timetables.of(terms),
-      timetables.of(terms),
-    )
-  } else {
-    halves_make_a_whole(
-      handed_over(periods[..last], terms, timetables),
-      periods[last],
-      at,
-      timetables.of(terms),
-    )
-  }
-}
-
-proof fn same_recount_after_cut(
-  periods: [Period],
-  index: Int,
-  at: Moment,
-  restarts: Int,
-  timetables: Timetables,
-  earlier: Timetable,
-  hours: Timetable,
-) {
-  spec cut = cut_at(periods, index, at)
-
-  require 0 <= index < periods.size, periods[index].from <= at <= periods[index].to
-
-  claim counted_within(cut, restarts, timetables, earlier, hours)
-    == counted_within(periods, restarts, timetables, earlier, hours)
-  claim used_within(cut, restarts, timetables, hours)
-    == used_within(periods, restarts, timetables, hours)
-
-  (last, period) = (periods.size - 1, periods[index])
-  shared_time_adds_up(timetables.of(period.terms), earlier, hours, period.from, at, period.to)
-  shared_time_adds_up(timetables.of(period.terms), hours, hours, period.from, at, period.to)
-  if index < last {
-    same_recount_after_cut(
-      periods[..last],
-      index,
-      at,
-      restarts,
-      timetables,
-      timetables.of(periods[last].terms),
-      hours,
-    )
-  }
-}
-
+// A new pause cuts a period in two, and that changes nothing by itself.
 pub proof fn halves_make_a_whole(
   watch: Stopwatch,
   period: Period,
