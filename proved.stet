@@ -16,8 +16,8 @@ import ./src/event_order {
 import ./src/grace_spec { grace_after, grace_carried, grace_is_right }
 import ./src/history { Period, Terms, is_history }
 import ./src/history_spec { a_period_has_its_moments_terms }
-import ./src/recount { a_recount_finds_what_was_used, used_within }
-import ./src/report { report_on, used_after, used_within_is_used }
+import ./src/recount { a_recount_finds_what_was_used, used_after, used_within, used_within_is_used }
+import ./src/report { report_on }
 import ./src/rule_hours { Timetables }
 import ./src/stopwatch { breaches_in }
 

@@ -1,9 +1,9 @@
 // Why a case spends no grace while it's overdue. proved.stet has the law itself.
 
 import ../src/history { Period, is_history }
-import ../src/report { overdue_means_breached, used_is_what_was_charged, used_within_is_used }
+import ../src/recount { used_within_is_used }
 import ../src/rule_hours { Timetables }
-import ../src/stopwatch { watch_after }
+import ../src/stopwatch { overdue_means_breached, used_is_what_was_charged, watch_after }
 
 // The history as it stood at this moment.
 pub spec fn until(periods: [Period], moment: Moment) -> [Period] {

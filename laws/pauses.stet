@@ -3,10 +3,9 @@
 
 import ../src/account
 import ../src/history { Period, Terms, is_history }
-import ../src/recount { counted_within, is_recount, recounted, used_within }
-import ../src/report { used_is_what_was_charged }
+import ../src/recount { counted_within, is_recount, recounted, used_within, used_within_is_used }
 import ../src/rule_hours { Timetables }
-import ../src/stopwatch { Stopwatch, handed_over, watch_after }
+import ../src/stopwatch { Stopwatch, handed_over, used_is_what_was_charged, watch_after }
 import ../src/timetable { Timetable }
 
 // Having no due moment is later than having any.
@@ -106,7 +105,7 @@ pub proof fn change_keeps_behind(
     if is_recount(last.terms, terms) {
       used_is_what_was_charged(periods, timetables)
       used_is_what_was_charged(slower, timetables)
-      report.used_within_is_used(slower, timetables, timetables.of(terms))
+      used_within_is_used(slower, timetables, timetables.of(terms))
     }
 
     terms_keep_behind(watch, other, terms, others, last.to)

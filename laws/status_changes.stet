@@ -1,6 +1,7 @@
 // Carries the lemmas in pauses.stet over to two lists of events that differ only in their changes
 // of status. proved.stet has the law itself.
 
+import ../src/account
 import ../src/event_order {
   before_latest, by_time, earlier_than, filtering_keeps_order, happened, is_in_order,
   looking_back_past, up_to,
@@ -8,15 +9,13 @@ import ../src/event_order {
 import ../src/history { Case, Event, Period, Terms, is_history }
 import ../src/history_spec { Outset, extended_at }
 import ../src/recount { counted_within, is_recount, recounted, used_within }
-import ../src/report { used_is_what_was_charged }
 import ../src/rule_hours { Schedules, Timetables }
-import ../src/stopwatch { Stopwatch, handed_over, watch_after }
+import ../src/stopwatch { Stopwatch, handed_over, used_is_what_was_charged, watch_after }
 import ../src/timetable { Timetable, shared_time_adds_up, shared_time_is_open_time }
 import ./pauses {
   change_keeps_behind, halves_make_a_whole, is_behind, is_counted_less, is_recounted_less,
   is_same_allowance, stays_behind, watch_is_settled,
 }
-import ../src/account
 
 // A case as far as it has got.
 pub spec data Course { outset: Outset, events: List<Event> }

@@ -4,9 +4,9 @@ part calendar_spec
 
 import time { Date }
 import zone { Zone }
-import ./local_clock { LocalClock, is_short_of, local_time }
-import ./schedule { is_all_of, is_enough_of, is_open, open_means_covered, starts_in_order }
-import ./timetable { Opening, Timetable, covers }
+import ./local_clock { LocalClock }
+import ./schedule { is_all_of, is_enough_of }
+import ./timetable { Opening, Timetable }
 
 pub type Weekday = monday | tuesday | wednesday | thursday | friday | saturday | sunday
 

@@ -1,21 +1,18 @@
-// What graces add to a case's time, written for claims. It shares no steps with grace.stet.
+// What graces add to a case's time, and when it's overdue, written for claims. Each is defined in
+// terms of the other. It shares no steps with grace.stet or stopwatch.stet.
 
 import ./account { chargeable }
 import ./history { Period, Terms, is_history }
 import ./history_spec { as_duration }
-import ./recount { used_within }
-import ./report {
-  is_late_since, leaves_no_time, overdue_means_late, time_left, used_after,
-  used_is_what_was_charged, used_on_entry,
-}
+import ./recount { used_after, used_on_entry, used_within, used_within_is_used }
 import ./rule_hours { Timetables }
 import ./rules { is_grace_within }
-import ./stopwatch { handed_over, watch_after }
+import ./stopwatch { handed_over, overdue_means_breached, used_is_what_was_charged, watch_after }
 
 // The microseconds that graces have given, and how many of those have been spent.
 pub spec data Graced { given: Int, spent: Int }
 
-pub spec fn allowed_with(graced: Graced, terms: Terms) -> Duration? {
+spec fn allowed_with(graced: Graced, terms: Terms) -> Duration? {
   terms.allowed.map(time => time + as_duration(graced.given))
 }
 
@@ -49,7 +46,7 @@ pub spec fn grace_after(periods: [Period], timetables: Timetables) -> Graced {
 }
 
 // A case gets its grace when its clock starts again, unless it's still overdue.
-pub spec fn grace_on_entry(earlier: [Period], terms: Terms, timetables: Timetables) -> Graced {
+spec fn grace_on_entry(earlier: [Period], terms: Terms, timetables: Timetables) -> Graced {
   decreases (earlier.size, 5)
 
   carried = grace_carried(earlier, terms, timetables)
@@ -95,6 +92,59 @@ spec fn shortfall(used: Int, terms: Terms) -> Int {
   as_duration(used + terms.grace.micros() - allowed.micros()).micros()
 }
 
+// Whether `since` is in the first period that the case has been late since, or is none if there's
+// no such period. So a delay is never missed, and never begins again while it lasts.
+pub spec fn is_start_of_delay(since: Moment?, periods: [Period], timetables: Timetables) -> Bool {
+  due = since
+    else return every start in 0..periods.size { not is_late_since(periods, start, timetables) }
+  (any start in 0..periods.size {
+    is_late_since(periods, start, timetables) and periods[start].from <= due
+  })
+    and every start in 0..periods.size {
+      if is_late_since(periods, start, timetables) { due < periods[start].to }
+    }
+}
+
+// Whether the clock ran on with no time left in this period's working hours, and no change since
+// has left any. A new grace doesn't count for that.
+spec fn is_late_since(periods: [Period], start: Int, timetables: Timetables) -> Bool {
+  decreases (periods.size, 0)
+
+  0 <= start < periods.size
+    and runs_late(periods[..start], periods[start], timetables)
+    and every later in start + 1..periods.size {
+      leaves_no_time(periods[..later], periods[later].terms, timetables)
+    }
+}
+
+spec fn runs_late(earlier: [Period], period: Period, timetables: Timetables) -> Bool {
+  decreases (earlier.size, 7)
+
+  not period.terms.is_paused
+    and time_left(earlier, period.terms, timetables) is some(left)
+    and any moment: Moment {
+      period.from <= moment < period.to
+        and timetables.of(period.terms).is_open_or_closing(moment)
+        and left <= timetables.of(period.terms).open_time(period.from, moment)
+    }
+}
+
+// The microseconds that a case has left when these terms come into force, if it has a deadline.
+spec fn time_left(earlier: [Period], terms: Terms, timetables: Timetables) -> Int? {
+  decreases (earlier.size, 6)
+
+  allowed = try allowed_with(grace_on_entry(earlier, terms, timetables), terms)
+  allowed.micros() - used_on_entry(earlier, terms, timetables)
+}
+
+// Whether the change to these terms leaves a case no time, before any new grace.
+spec fn leaves_no_time(earlier: [Period], terms: Terms, timetables: Timetables) -> Bool {
+  decreases (earlier.size, 4)
+
+  allowed_with(grace_carried(earlier, terms, timetables), terms) is some(allowed)
+    and allowed.micros() <= used_on_entry(earlier, terms, timetables)
+}
+
 spec fn is_overdue_after(periods: [Period], timetables: Timetables) -> Bool {
   decreases (periods.size, 1)
 
@@ -128,7 +178,34 @@ pub proof fn a_pause_reaches_the_end(periods: [Period]) {
   if periods.size > 1 { a_pause_reaches_the_end(periods[..periods.size - 1]) }
 }
 
-// The stopwatch follows the definitions above.
+// The stopwatch's delays follow the definitions above.
+pub proof fn overdue_means_late(periods: [Period], timetables: Timetables) {
+  spec earlier = periods[..periods.size - 1]
+  spec last = periods[periods.size - 1]
+
+  require is_history(periods)
+  decreases (periods.size, 1)
+
+  claim is_start_of_delay(watch_after(periods, timetables).overdue_since, periods, timetables)
+
+  if periods.size > 1 {
+    overdue_means_late(earlier, timetables)
+    used_is_what_was_charged(earlier, timetables)
+    overdue_means_breached(earlier, timetables)
+  }
+
+  used_is_what_was_charged(periods, timetables)
+  grace_is_right(periods, timetables)
+
+  // An earlier delay goes on just if the last change leaves no time.
+  prove every start in 0..earlier.size {
+    is_late_since(periods, start, timetables)
+      == (is_late_since(earlier, start, timetables)
+        and leaves_no_time(earlier, last.terms, timetables))
+  }
+}
+
+// So do its graces.
 pub proof fn grace_is_right(periods: [Period], timetables: Timetables) {
   spec earlier = periods[..periods.size - 1]
   spec terms = periods[periods.size - 1].terms
@@ -151,7 +228,7 @@ pub proof fn grace_is_right(periods: [Period], timetables: Timetables) {
     grace_is_right(earlier, timetables)
     overdue_means_late(earlier, timetables)
     used_is_what_was_charged(earlier, timetables)
-    report.used_within_is_used(earlier, timetables, timetables.of(terms))
+    used_within_is_used(earlier, timetables, timetables.of(terms))
     prove (handed.overdue_since is not none) == is_overdue_after(earlier, timetables)
   }
 
@@ -199,7 +276,7 @@ pub proof fn no_grace_gives_nothing(periods: [Period], timetables: Timetables) {
 
   if periods.size > 1 {
     no_grace_gives_nothing(periods[..periods.size - 1], timetables)
-    report.used_within_is_used(
+    used_within_is_used(
       periods[..periods.size - 1],
       timetables,
       timetables.of(periods[periods.size - 1].terms),

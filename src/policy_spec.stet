@@ -3,15 +3,16 @@
 part of deadlines
 
 import ./account { counted_since, is_part_of }
-import ./event_order { by_time, happened, looking_back }
+import ./event_order { by_time, looking_back }
 import ./grace_spec { allowed_after, allowed_if_running, ends_in_pause, grace_is_a_floor }
 import ./history { Period, Terms, is_history }
-import ./history_spec { Outset, a_period_has_its_moments_terms, some_time_is_allowed }
-import ./report { is_rightly_due, is_rightly_overdue, used_after }
-import ./rule_hours { Schedules, Timetables }
+import ./history_spec { Outset, a_period_has_its_moments_terms }
+import ./recount { used_after }
+import ./report { is_rightly_due, is_rightly_overdue }
+import ./rule_hours { Schedules }
 import ./schedule {
   can_settle, is_all_of, is_enough_of, is_next_working_moment, is_open, is_open_or_closing,
-  is_right_until, is_start_of, open_time_is_working_time, right_until_used_up, working_time,
+  is_right_until, open_time_is_working_time, right_until_used_up, working_time,
 }
 import ./stopwatch { breaches_in, due_after }
 import ./timetable { Opening, Timetable, open_time_to_the_end }
@@ -214,7 +215,7 @@ proof fn limit_is_right(policy: Policy, case: Case, now: Moment, timetables: Tim
   grace_spec.a_pause_reaches_the_end(periods)
   prove ends_in_pause(periods) == policy.was_paused(case, now)
   grace_is_a_floor(periods, timetables)
-  report.overdue_means_late(periods, timetables)
+  grace_spec.overdue_means_late(periods, timetables)
   grace_spec.grace_is_right(periods, timetables)
 }
 

@@ -1,9 +1,10 @@
 // The clock that runs against a case, and the moments at which its time runs out.
 
+part stopwatch_spec
+
 import ./grace { GraceTime }
 import ./history { Period, Terms, is_history }
-import ./history_spec { as_duration }
-import ./recount { Recounts, is_latest_recount, is_recount, recounted, used_within }
+import ./recount { Recounts, is_latest_recount, is_recount }
 import ./rule_hours { Timetables }
 import ./timetable { Timetable }
 
@@ -184,71 +185,5 @@ pub fn Stopwatch.through(self, period: Period, timetable: Timetable) -> Stopwatc
     overdue_since: start.overdue_since else @breach_in(period, timetable),
     grace: start.grace.after_working(min(worked, left else worked)),
     was_paused: false,
-  }
-}
-
-// Whether there's no time left at `moment`, if the clock runs from `now` on.
-pub spec fn Stopwatch.is_spent_by(
-  self,
-  allowed: Duration?,
-  now: Moment,
-  moment: Moment,
-  timetable: Timetable,
-) -> Bool {
-  now <= moment
-    and allowed is some(limit)
-    and @used.micros() + timetable.open_time(now, moment) >= limit.micros()
-}
-
-pub spec fn watch_after(periods: [Period], timetables: Timetables) -> Stopwatch {
-  decreases (periods.size, 0)
-
-  last = periods.last() else return Stopwatch {}
-  earlier = periods[..periods.size - 1]
-  handed_over(earlier, last.terms, timetables).through(last, timetables.of(last.terms))
-}
-
-// The stopwatch after these periods, and after any recount that the next terms call for.
-pub spec fn handed_over(earlier: [Period], terms: Terms, timetables: Timetables) -> Stopwatch {
-  decreases (earlier.size, 1)
-
-  watch = watch_after(earlier, timetables)
-  if earlier.last() is some(previous) and is_recount(previous.terms, terms) {
-    watch.with_used(
-      as_duration(recounted(earlier, terms.restarts, timetables, timetables.of(terms))),
-      as_duration(used_within(earlier, terms.restarts, timetables, timetables.of(terms))),
-    )
-  } else {
-    watch
-  }
-}
-
-pub spec fn breaches_in(periods: [Period], timetables: Timetables) -> [Breach] {
-  last = periods.last() else return []
-  earlier = periods[..periods.size - 1]
-  due = handed_over(earlier, last.terms, timetables).breach_in(last, timetables.of(last.terms))
-    else return breaches_in(earlier, timetables)
-  breaches_in(earlier, timetables) + [Breach { due, rule: last.terms.rule }]
-}
-
-pub spec fn due_after(periods: [Period], timetables: Timetables) -> Moment? {
-  last = try periods.last()
-  running = watch_after(periods, timetables).started(last.terms)
-  running.due(running.allowed(last.terms), last.to, timetables.of(last.terms))
-}
-
-pub proof fn a_breach_is_in_a_running_period(periods: [Period], timetables: Timetables) {
-  claim every breach in breaches_in(periods, timetables) {
-    any period in periods {
-      period.from <= breach.due < period.to
-        and timetables.of(period.terms).is_open_or_closing(breach.due)
-        and not period.terms.is_paused
-        and period.terms.allowed is not none
-        and period.terms.rule == breach.rule
-    }
-  }
-
-  if periods.size > 0 {
-    a_breach_is_in_a_running_period(periods[..periods.size - 1], timetables)
   }
 }
