@@ -181,7 +181,7 @@ Of refusals, and of what you supply:
 - **An earlier grace can help to end a delay.** What was spent of it in time still counts when a change of rule or an extension leaves the case some time. After an extension, so can the rest.
 - **A breach only survives while the earlier events and the policy stay the same.** A backdated event, or an edited rule or calendar, can move or remove it.
 
-The terms that the claims use are defined in src/event_order.stet, src/local_clock.stet, src/recount.stet, src/report.stet, src/rule_hours.stet, src/schedule.stet and src/*_spec.stet, and laws/ has the terms and lemmas for proved.stet. Those definitions and lemmas aren't built into your program.
+The terms that the claims use are defined in src/*_spec.stet, and laws/ has the terms and lemmas for proved.stet. Those definitions and lemmas aren't built into your program.
 
 ## What's only tested
 Which calendars are accepted, a rule table's other faults, the reason and the moment that any other error names, the bounds of the supported years, that a calendar goes on until December 9999, the names of the weekdays, when two calendars are equal, and how long a call takes.

@@ -10,10 +10,9 @@ part src/policy_spec
 import ./src/account
 import ./src/calendar as calendars
 import ./src/dead_rules
-import ./src/event_order { happened }
+import ./src/event_order_spec { happened }
 import ./src/grace_spec
-import ./src/history
-import ./src/history_spec { some_time_is_allowed }
+import ./src/history { some_time_is_allowed }
 import ./src/report { adds_up, report_on }
 import ./src/rule_hours { Timetables, timetables_for }
 import ./src/rules as rule_table

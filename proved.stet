@@ -10,12 +10,11 @@ import ./laws/reordering { is_reordering, same_events_have_happened, same_period
 import ./laws/status_changes { Course, is_paused_more, statuses_leave_the_order, without_statuses }
 import ./laws/timetables { same_past }
 import ./src/calendar { is_in_range }
-import ./src/event_order {
+import ./src/event_order_spec {
   by_time, earlier_than, happened, looking_back, same_earlier_events, up_to, what_has_happened,
 }
 import ./src/grace_spec { grace_after, grace_carried, grace_is_right }
-import ./src/history { Period, Terms, is_history }
-import ./src/history_spec { a_period_has_its_moments_terms }
+import ./src/history { Period, Terms, a_period_has_its_moments_terms, is_history }
 import ./src/recount { a_recount_finds_what_was_used, used_after, used_within, used_within_is_used }
 import ./src/report { report_on }
 import ./src/rule_hours { Timetables }

@@ -1,8 +1,7 @@
 // Why a breach survives later events. proved.stet has the law itself.
 
-import ../src/event_order { before_latest, earlier_than, is_in_order, looking_back_past }
-import ../src/history { Event }
-import ../src/history_spec { Outset }
+import ../src/event_order_spec { before_latest, earlier_than, is_in_order, looking_back_past }
+import ../src/history { Event, Outset }
 import ../src/rule_hours { Schedules, Timetables }
 import ../src/stopwatch { Breach, breaches_in }
 

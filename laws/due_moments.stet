@@ -1,10 +1,9 @@
 // Compares the due moments of two calls of `assess`, which each have timetables of their own.
 
-import ../src/event_order { up_to }
-import ../src/history { Event, Period, Terms }
-import ../src/history_spec { a_period_has_its_moments_terms }
+import ../src/event_order_spec { up_to }
+import ../src/history { Event, Period, Terms, a_period_has_its_moments_terms }
 import ../src/rule_hours { Schedules, Timetables }
-import ../src/schedule { can_settle, is_open_or_closing, open_time_is_working_time }
+import ../src/schedule_spec { can_settle, is_open_or_closing, open_time_is_working_time }
 import ../src/stopwatch { Stopwatch, due_after }
 import ../src/timetable { Timetable, open_time_adds_up }
 import ./pauses { behind_has_more_left, is_no_later, is_same_allowance, watch_is_settled }

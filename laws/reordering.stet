@@ -1,10 +1,9 @@
 // Why the order of one moment's events doesn't matter. proved.stet has the law itself.
 
-import ../src/event_order {
+import ../src/event_order_spec {
   by_time, earlier_than, filtering_keeps_order, happened, is_in_order, up_to,
 }
-import ../src/history { Case, Event }
-import ../src/history_spec { Outset, extended_at, last_value }
+import ../src/history { Case, Event, Outset, extended_at, last_value }
 
 pub type Field = status | fact(Text)
 
@@ -42,8 +41,8 @@ pub proof fn same_events_have_happened(case: Case, other: Case, now: Moment) {
   require is_reordering(case.events, other.events)
   claim is_reordering(happened(case, now), happened(other, now))
 
-  event_order.by_time_is_stable(case.events)
-  event_order.by_time_is_stable(other.events)
+  event_order_spec.by_time_is_stable(case.events)
+  event_order_spec.by_time_is_stable(other.events)
   prove every moment: Moment {
     every field: Field {
       settings(happened(case, now), moment, field) == settings(happened(other, now), moment, field)

@@ -2,12 +2,11 @@
 // of status. proved.stet has the law itself.
 
 import ../src/account
-import ../src/event_order {
+import ../src/event_order_spec {
   before_latest, by_time, earlier_than, filtering_keeps_order, happened, is_in_order,
   looking_back_past, up_to,
 }
-import ../src/history { Case, Event, Period, Terms, is_history }
-import ../src/history_spec { Outset, extended_at }
+import ../src/history { Case, Event, Outset, Period, Terms, extended_at, is_history }
 import ../src/recount { counted_within, is_recount, recounted, used_within }
 import ../src/rule_hours { Schedules, Timetables }
 import ../src/stopwatch { Stopwatch, handed_over, used_is_what_was_charged, watch_after }

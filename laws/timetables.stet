@@ -3,7 +3,7 @@
 import ../src/history { Period, Terms }
 import ../src/recount { counted_within, used_within }
 import ../src/rule_hours { Schedules, Timetables }
-import ../src/schedule { is_right_until, open_time_is_working_time }
+import ../src/schedule_spec { is_right_until, open_time_is_working_time }
 import ../src/stopwatch { Stopwatch, breaches_in, handed_over, watch_after }
 import ../src/timetable { Opening, Timetable, covers }
 

@@ -5,7 +5,7 @@ part calendar_spec
 import time { Date }
 import zone { Zone }
 import ./local_clock { LocalClock }
-import ./schedule { is_all_of, is_enough_of }
+import ./schedule_spec { is_all_of, is_enough_of }
 import ./timetable { Opening, Timetable }
 
 pub type Weekday = monday | tuesday | wednesday | thursday | friday | saturday | sunday
@@ -229,7 +229,7 @@ pub fn timetable_of(calendar: Calendar, from: Moment, to: Moment, spare: Duratio
       if hours.closes <= closes_at { continue }
 
       proof walk_is_a_prefix(calendar, first_day, day, index, last_day + 1)
-      proof schedule.all_of_a_prefix(timetable, done, whole)
+      proof schedule_spec.all_of_a_prefix(timetable, done, whole)
       opens = calendar.clock.first_showing(date, hours.opens)
       closes = calendar.clock.first_showing(date, hours.closes)
       prove calendar.has_opened_by(timetable, date, hours.opens)

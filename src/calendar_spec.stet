@@ -3,7 +3,7 @@
 part of calendar
 
 import ./local_clock { is_short_of, local_time }
-import ./schedule { is_open, open_means_covered, starts_in_order }
+import ./schedule_spec { is_open, open_means_covered, starts_in_order }
 import ./timetable { covers }
 
 // Special days replace a date's shifts, even on a holiday, and otherwise a holiday cancels them.

@@ -2,8 +2,7 @@
 // terms of the other. It shares no steps with grace.stet or stopwatch.stet.
 
 import ./account { chargeable }
-import ./history { Period, Terms, is_history }
-import ./history_spec { as_duration }
+import ./history { Period, Terms, as_duration, is_history }
 import ./recount { used_after, used_on_entry, used_within, used_within_is_used }
 import ./rule_hours { Timetables }
 import ./rules { is_grace_within }

@@ -1,8 +1,9 @@
 // A case's dated history, and the periods that its events divide it into.
 
-import ./history_spec { Outset, as_duration, extended_at, extension_of, last_value }
+part history_spec
+
+import ./event_order_spec { before_latest, by_time, happened }
 import ./rules { Rule, pick }
-import ./event_order { before_latest, by_time, happened }
 
 // `status` and `facts` are those that the case was opened with. Events may be in any order, and
 // those at the same moment are one change, in which the last status and each fact's last value win.
@@ -62,7 +63,7 @@ pub fn periods_of(case: Case, rules: [Rule], pausing: [Text], now: Moment) -> Li
     every period in result { period.terms.follow_their_rule(rules, pausing) }
   }
 
-  proof event_order.earlier_events_come_first(by_time(case.events), now)
+  proof event_order_spec.earlier_events_come_first(by_time(case.events), now)
 
   if now < case.opened { fail :before_opening(now) }
 
@@ -88,7 +89,7 @@ pub fn periods_of(case: Case, rules: [Rule], pausing: [Text], now: Moment) -> Li
 
     end = end_of_moment(sorted, done)
     prove end <= events.size and events[..end] == events[..done] + sorted[done..end]
-    proof event_order.tied_events_come_last(events[..done], sorted[done..end], at)
+    proof event_order_spec.tied_events_come_last(events[..done], sorted[done..end], at)
     periods.push(Period { from, to: at, terms: standing.terms(rules, pausing) })
     standing.apply(sorted[done..end], rules, proof_only(outset), proof_only(events[..done]))
     from = at
@@ -103,7 +104,7 @@ fn in_order(events: [Event]) -> List<Event> {
   claim result == by_time(events)
 
   sorted = events.sorted_by(each => each.at)
-  proof event_order.by_time_is_stable(events)
+  proof event_order_spec.by_time_is_stable(events)
   proof stable_sorts_agree(sorted, by_time(events), events, (a, b) => a.at < b.at)
   sorted
 }
@@ -215,16 +216,6 @@ fn set_facts(edit facts: Map<Text, Text>, changes: [(Text, Text)]) {
   for (fact, value) in changes { facts[fact] = value }
 }
 
-spec fn Standing.follows_from(self, outset: Outset, events: [Event]) -> Bool {
-  @status == outset.status_after(events)
-    and outset.rule_after(events) == @rule
-    and @fits_no_rule == (outset.first_fit_after(events) is none)
-    and outset.extended_after(events) >= 0
-    and @extended == as_duration(outset.extended_after(events))
-    and @restarts == outset.restarts_after(events)
-    and every name: Text { @facts.get(name) == outset.fact_after(events, name) }
-}
-
 fn Standing.terms(self, rules: [Rule], pausing: [Text]) -> Terms {
   claim result.follow_their_rule(rules, pausing)
 
@@ -238,21 +229,5 @@ fn Standing.terms(self, rules: [Rule], pausing: [Text]) -> Terms {
     allowed: rules[@rule].allowed.map(time => time + @extended),
     grace: rules[@rule].grace,
     restarts: @restarts,
-  }
-}
-
-spec fn Terms.follow_their_rule(self, rules: [Rule], pausing: [Text]) -> Bool {
-  rules.get(@rule_index) is some(rule)
-    and @rule == rule.name
-    and @grace == rule.grace
-    and @recounts == (rule.on_entry is :recount)
-    and @is_paused == (pausing.has(@status) and not rule.runs_through.has(@status))
-}
-
-// Whether the periods follow one another with no gap or overlap, and no restart is ever undone.
-pub spec fn is_history(periods: [Period]) -> Bool {
-  periods.size > 0 and every i in 1..periods.size {
-    periods[i - 1].to == periods[i].from
-      and periods[i - 1].terms.restarts <= periods[i].terms.restarts
   }
 }

@@ -1,8 +1,9 @@
 // What a case's events mean, written for claims. It shares no steps with the code in history.stet.
 
-import ./event_order { before_latest, is_in_order, looking_back_past, up_to }
-import ./history { Case, Event, Period, Terms }
-import ./rules { Rule, is_some_time }
+part of history
+
+import ./event_order_spec { is_in_order, looking_back_past, up_to }
+import ./rules { is_some_time }
 
 // All that's settled when a case is opened. Its methods take the events so far, in order.
 pub data Outset {
@@ -130,6 +131,32 @@ pub spec fn extension_of(event: Event) -> Int {
 
 // Durations stop growing at the longest one, as they do in the code.
 pub spec fn as_duration(micros: Int) -> Duration { 1us * max(0, min(micros, Int.max_value())) }
+
+// Whether the periods follow one another with no gap or overlap, and no restart is ever undone.
+pub spec fn is_history(periods: [Period]) -> Bool {
+  periods.size > 0 and every i in 1..periods.size {
+    periods[i - 1].to == periods[i].from
+      and periods[i - 1].terms.restarts <= periods[i].terms.restarts
+  }
+}
+
+spec fn Terms.follow_their_rule(self, rules: [Rule], pausing: [Text]) -> Bool {
+  rules.get(@rule_index) is some(rule)
+    and @rule == rule.name
+    and @grace == rule.grace
+    and @recounts == (rule.on_entry is :recount)
+    and @is_paused == (pausing.has(@status) and not rule.runs_through.has(@status))
+}
+
+spec fn Standing.follows_from(self, outset: Outset, events: [Event]) -> Bool {
+  @status == outset.status_after(events)
+    and outset.rule_after(events) == @rule
+    and @fits_no_rule == (outset.first_fit_after(events) is none)
+    and outset.extended_after(events) >= 0
+    and @extended == as_duration(outset.extended_after(events))
+    and @restarts == outset.restarts_after(events)
+    and every name: Text { @facts.get(name) == outset.fact_after(events, name) }
+}
 
 // A case always has some time, so its timetable goes on past now.
 pub proof fn some_time_is_allowed(outset: Outset, events: [Event]) {

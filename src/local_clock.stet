@@ -1,5 +1,7 @@
 // A time zone's clocks, and the moment that a local time stands for.
 
+part local_clock_spec
+
 import time { Date }
 import zone { Zone }
 
@@ -59,24 +61,4 @@ fn LocalClock.next_change(self, after: Moment) -> Moment? {
   is_in_last_spell =
     @last_spell_from <= after and not (@last_spell_to is some(end) and end <= after)
   if is_in_last_spell { @last_spell_to } else { @zone.next_change(after) }
-}
-
-// A local time counts microseconds as a moment in UTC does. Hours are read to the millisecond.
-pub spec fn local_time(date: Date, since_midnight: Duration) -> Int {
-  date.start_of_day().micros() + 1000 * since_midnight.ms()
-}
-
-spec fn clock_at(local: Zone, moment: Moment) -> Int {
-  moment.micros() + 1_000_000 * local.offset_at(moment).seconds
-}
-
-// Whether the clock shows this time or a later one at the moment, and never has before.
-spec fn is_first_to_reach(local: Zone, shown: Int, moment: Moment) -> Bool {
-  clock_at(local, moment) >= shown and is_short_of(local, shown, moment)
-}
-
-pub spec fn is_short_of(local: Zone, shown: Int, end: Moment) -> Bool {
-  every moment: Moment {
-    if moment < end { clock_at(local, moment) < shown }
-  }
 }

@@ -3,14 +3,13 @@
 part of deadlines
 
 import ./account { counted_since, is_part_of }
-import ./event_order { by_time, looking_back }
+import ./event_order_spec { by_time, looking_back }
 import ./grace_spec { allowed_after, allowed_if_running, ends_in_pause, grace_is_a_floor }
-import ./history { Period, Terms, is_history }
-import ./history_spec { Outset, a_period_has_its_moments_terms }
+import ./history { Outset, Period, Terms, a_period_has_its_moments_terms, is_history }
 import ./recount { used_after }
 import ./report { is_rightly_due, is_rightly_overdue }
 import ./rule_hours { Schedules }
-import ./schedule {
+import ./schedule_spec {
   can_settle, is_all_of, is_enough_of, is_next_working_moment, is_open, is_open_or_closing,
   is_right_until, open_time_is_working_time, right_until_used_up, working_time,
 }

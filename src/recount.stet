@@ -2,8 +2,7 @@
 
 part recount_spec
 
-import ./history { Period, Terms, is_history }
-import ./history_spec { as_duration }
+import ./history { Period, Terms, as_duration, is_history }
 import ./rule_hours { HoursId, Timetables }
 
 // Whether these terms bring a case from another rule to one that recounts.

@@ -1,10 +1,12 @@
 // The working hours of each rule that a case comes to.
 
+part rule_hours_spec
+
 import ./calendar { Calendar, is_in_range, schedule_of, timetable_of }
 import ./history { Period, Terms }
 import ./rules { Rule, is_some_time }
-import ./schedule { enough_reaches_now, is_enough_of, is_right_until }
-import ./timetable { Opening, Timetable }
+import ./schedule_spec { enough_reaches_now, is_enough_of, is_right_until }
+import ./timetable { Timetable }
 
 // `usual` is from the policy's calendar, and `own` has the rules with their own, by position.
 pub data Timetables { usual: Timetable, own: Map<Size, Timetable> = Map() }
@@ -83,23 +85,4 @@ pub fn timetables_for(periods: [Period], rules: [Rule], calendar: Calendar) -> T
   }
 
   Timetables { usual, own }
-}
-
-// The schedule that each rule has for a case that was opened at `from`.
-pub spec data Schedules { rules: List<Rule>, usual: Calendar, from: Moment }
-
-pub spec fn Schedules.of(self, terms: Terms) -> [Opening] {
-  schedule_of(@rules.get(terms.rule_index)?.calendar else @usual, @from)
-}
-
-// Whether each period's rule has a timetable that agrees with its schedule until `end`.
-pub spec fn Timetables.are_right_for(
-  self,
-  periods: [Period],
-  schedules: Schedules,
-  end: Moment,
-) -> Bool {
-  every period in periods {
-    is_right_until(@of(period.terms), schedules.of(period.terms), end)
-  }
 }

@@ -1,5 +1,7 @@
 // The rule table, which picks the time allowed from a case's facts.
 
+part rules_spec
+
 import ./calendar { Calendar }
 
 // What happens to the clock when a case comes to a rule from another one. `recount` takes as the
@@ -77,12 +79,6 @@ pub fn check_rules(rules: [Rule], pausing: [Text]) fails RuleError {
   }
 }
 
-pub spec fn is_some_time(allowed: Duration?) -> Bool { not (allowed is some(time) and time <= 0s) }
-
-pub spec fn is_grace_within(grace: Duration, allowed: Duration?) -> Bool {
-  0s <= grace <= (allowed else grace)
-}
-
 // Returns the position of the first rule that fits these facts.
 pub fn pick(rules: [Rule], facts: Map<Text, Text>) -> Size? {
   claim if result is some(chosen) { chosen < rules.size and fits(rules[chosen], facts) }
@@ -93,10 +89,4 @@ pub fn pick(rules: [Rule], facts: Map<Text, Text>) -> Size? {
   rules.find_where(rule => {
     rule.when.all(((fact, values)) => facts.get(fact) is some(value) and values.has(value))
   })
-}
-
-spec fn fits(rule: Rule, facts: Map<Text, Text>) -> Bool {
-  every condition in rule.when {
-    any value in condition.1 { facts.get(condition.0) == value }
-  }
 }

@@ -3,7 +3,7 @@
 part of stopwatch
 
 import ./account { chargeable_since }
-import ./history_spec { as_duration }
+import ./history { as_duration }
 import ./recount { a_recount_adds_no_time, recounted, used_after, used_on_entry, used_within }
 
 // Whether there's no time left at `moment`, if the clock runs from `now` on.
