@@ -33,7 +33,7 @@ spec fn value_in(event: Event, field: Field) -> Text? {
 spec fn value_after(outset: Outset, events: [Event], field: Field) -> Text? {
   match field {
     :status => outset.status_after(events)
-    :fact(name) => outset.fact_after(events, name)
+    :fact(name) => outset.facts_after(events).get(name)
   }
 }
 
@@ -131,7 +131,7 @@ proof fn same_status_and_fit(outset: Outset, events: [Event], others: [Event]) {
 
   same_value(outset, events, others, :status)
   prove every name: Text {
-    outset.fact_after(events, name) == outset.fact_after(others, name)
+    outset.facts_after(events).get(name) == outset.facts_after(others).get(name)
   } by {
     same_value(outset, events, others, :fact(name))
   }

@@ -434,7 +434,7 @@ proof fn statuses_leave_the_rule(outset: Outset, other: Outset, events: [Event])
   claim outset.first_fit_after(events) == other.first_fit_after(without_statuses(events))
 
   prove every name: Text {
-    outset.fact_after(events, name) == other.fact_after(without_statuses(events), name)
+    outset.facts_after(events).get(name) == other.facts_after(without_statuses(events)).get(name)
   } by {
     statuses_leave_a_fact(outset, other, events, name)
   }
@@ -442,7 +442,8 @@ proof fn statuses_leave_the_rule(outset: Outset, other: Outset, events: [Event])
 
 proof fn statuses_leave_a_fact(outset: Outset, other: Outset, events: [Event], name: Text) {
   require outset.facts == other.facts
-  claim outset.fact_after(events, name) == other.fact_after(without_statuses(events), name)
+  claim outset.facts_after(events).get(name)
+    == other.facts_after(without_statuses(events)).get(name)
 
   if events.last() is some(last) {
     earlier = events[..events.size - 1]

@@ -3,6 +3,8 @@
 
 part of dead_rules
 
+import ./rules { fits }
+
 pub spec fn can_be_picked(rules: [Rule], index: Int) -> Bool {
   require 0 <= index < rules.size
 
@@ -29,12 +31,6 @@ spec fn can_fit(rule: Rule) -> Bool {
 spec fn hides(earlier: Rule, rule: Rule) -> Bool {
   every facts: SpecMap<Text, Text> {
     if fits(rule, facts) { fits(earlier, facts) }
-  }
-}
-
-spec fn fits(rule: Rule, facts: SpecMap<Text, Text>) -> Bool {
-  every condition in rule.when {
-    facts.get(condition.0) is some(value) and condition.1.has(value)
   }
 }
 

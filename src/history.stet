@@ -164,7 +164,7 @@ fn Standing.apply(
     spec so_far = earlier + events[..done]
 
     invariant @status == outset.status_after(so_far)
-    invariant every name: Text { @facts.get(name) == outset.fact_after(so_far, name) }
+    invariant every name: Text { @facts.get(name) == outset.facts_after(so_far).get(name) }
     invariant is_reclassified or identical(@facts, old @facts)
     invariant every each in events[..done] { extension_of(each) >= 0 }
     invariant extension == as_duration(events[..done].sum(each => extension_of(each)))

@@ -3,7 +3,7 @@
 part of history
 
 import ./event_order_spec { is_in_order, looking_back_past, up_to }
-import ./rules { is_some_time }
+import ./rules { fits, is_some_time }
 
 // All that's settled when a case is opened. Its methods take the events so far, in order.
 pub data Outset {
@@ -64,10 +64,19 @@ pub spec fn Outset.status_after(self, events: [Event]) -> Text {
   if last.change is :status(status) { status } else { @status_after(events[..events.size - 1]) }
 }
 
-pub spec fn Outset.fact_after(self, events: [Event], name: Text) -> Text? {
-  last = events.last() else return last_value(@facts, name)
-  if last.change is :reclassify(facts) and last_value(facts, name) is some(value) { return value }
-  @fact_after(events[..events.size - 1], name)
+pub spec fn Outset.facts_after(self, events: [Event]) -> SpecMap<Text, Text> {
+  last = events.last() else return with_facts(SpecMap<Text, Text>(), @facts)
+  earlier = @facts_after(events[..events.size - 1])
+  if last.change is :reclassify(facts) { with_facts(earlier, facts) } else { earlier }
+}
+
+spec fn with_facts(facts: SpecMap<Text, Text>, changes: [(Text, Text)]) -> SpecMap<Text, Text> {
+  claim every name: Text {
+    result.get(name) == (last_value(changes, name) else facts.get(name))
+  }
+
+  last = changes.last() else return facts
+  with_facts(facts, changes[..changes.size - 1]).with_entry(last.0, last.1)
 }
 
 pub spec fn last_value(facts: [(Text, Text)], name: Text) -> Text? {
@@ -86,13 +95,7 @@ pub spec fn Outset.rule_after(self, events: [Event]) -> Int? {
 
 // The position of the first rule that fits the case's facts.
 pub spec fn Outset.first_fit_after(self, events: [Event]) -> Int? {
-  @rules.find_where(rule => @fits_after(events, rule))
-}
-
-pub spec fn Outset.fits_after(self, events: [Event], rule: Rule) -> Bool {
-  every condition in rule.when {
-    any value in condition.1 { @fact_after(events, condition.0) == value }
-  }
+  @rules.find_where(rule => fits(rule, @facts_after(events)))
 }
 
 // Whether the latest change moved the case to a different rule, and that one restarts the clock.
@@ -155,7 +158,7 @@ spec fn Standing.follows_from(self, outset: Outset, events: [Event]) -> Bool {
     and outset.extended_after(events) >= 0
     and @extended == as_duration(outset.extended_after(events))
     and @restarts == outset.restarts_after(events)
-    and every name: Text { @facts.get(name) == outset.fact_after(events, name) }
+    and every name: Text { @facts.get(name) == outset.facts_after(events).get(name) }
 }
 
 // A case always has some time, so its timetable goes on past now.

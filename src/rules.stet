@@ -81,9 +81,12 @@ pub fn check_rules(rules: [Rule], pausing: [Text]) fails RuleError {
 
 // Returns the position of the first rule that fits these facts.
 pub fn pick(rules: [Rule], facts: Map<Text, Text>) -> Size? {
-  claim if result is some(chosen) { chosen < rules.size and fits(rules[chosen], facts) }
+  claim if result is some(chosen) {
+    chosen < rules.size and fits(rules[chosen], SpecMap.of(facts))
+  }
+
   claim every index, rule in rules {
-    if fits(rule, facts) { result is some(chosen) and chosen <= index }
+    if fits(rule, SpecMap.of(facts)) { result is some(chosen) and chosen <= index }
   }
 
   rules.find_where(rule => {

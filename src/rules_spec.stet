@@ -8,8 +8,9 @@ pub spec fn is_grace_within(grace: Duration, allowed: Duration?) -> Bool {
   0s <= grace <= (allowed else grace)
 }
 
-spec fn fits(rule: Rule, facts: Map<Text, Text>) -> Bool {
+// Every claim about picking a rule, or about one that can never be picked, rests on this.
+pub spec fn fits(rule: Rule, facts: SpecMap<Text, Text>) -> Bool {
   every condition in rule.when {
-    any value in condition.1 { facts.get(condition.0) == value }
+    facts.get(condition.0) is some(value) and condition.1.has(value)
   }
 }
