@@ -72,8 +72,8 @@ pub spec fn is_counted_less(
   hours: Timetable,
 ) -> Bool {
   0
-    <= counted_within(periods, restarts, timetables, earlier, hours)
-      - counted_within(slower, restarts, timetables, earlier, hours)
+    <= counted_within(periods, restarts, timetables, [earlier, hours])
+      - counted_within(slower, restarts, timetables, [earlier, hours])
     <= recounted(periods, restarts, timetables, hours)
       - recounted(slower, restarts, timetables, hours)
 }

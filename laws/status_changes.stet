@@ -10,7 +10,7 @@ import ../src/history { Case, Event, Outset, Period, Terms, extended_at, is_hist
 import ../src/recount { counted_within, is_recount, recounted, used_within }
 import ../src/rule_hours { Schedules, Timetables }
 import ../src/stopwatch { Stopwatch, handed_over, used_is_what_was_charged, watch_after }
-import ../src/timetable { Timetable, shared_time_adds_up, shared_time_is_open_time }
+import ../src/timetable { Timetable, more_teams_share_less, shared_time_adds_up }
 import ./pauses {
   change_keeps_behind, halves_make_a_whole, is_behind, is_counted_less, is_recounted_less,
   is_same_allowance, stays_behind, watch_is_settled,
@@ -178,7 +178,7 @@ proof fn pausing_recounts_less(
     pausing_recounts_less(usual, slower, from, restarts, timetables, earlier, hours)
     recount_grows(usual, from, now, restarts, timetables, earlier, hours)
     recount_grows(slower, from, now, restarts, timetables, earlier, hours)
-    shared_time_is_open_time(own, earlier, hours, from, now)
+    more_teams_share_less(own, [hours], [earlier, hours], from, now)
   } else if usual.events.size + slower.events.size > 0 {
     back_past_a_change(usual, slower, now)
     same_allowance(usual.before(now), slower.before(now))
@@ -216,7 +216,7 @@ proof fn recount_grows(
 ) {
   spec own = timetables.of(course.terms())
   spec is_counted = course.terms().restarts == restarts and not course.terms().is_paused
-  spec gained = if is_counted { own.shared_time(hours, hours, from, to) } else { 0 }
+  spec gained = if is_counted { own.shared_time([hours], from, to) } else { 0 }
 
   require course.latest() <= from <= to
 
@@ -224,12 +224,12 @@ proof fn recount_grows(
     == recounted(course.periods(from), restarts, timetables, hours) + gained
   claim used_within(course.periods(to), restarts, timetables, hours)
     == used_within(course.periods(from), restarts, timetables, hours) + gained
-  claim counted_within(course.periods(to), restarts, timetables, earlier, hours)
-    == counted_within(course.periods(from), restarts, timetables, earlier, hours)
-      + if is_counted { own.shared_time(earlier, hours, from, to) } else { 0 }
+  claim counted_within(course.periods(to), restarts, timetables, [earlier, hours])
+    == counted_within(course.periods(from), restarts, timetables, [earlier, hours])
+      + if is_counted { own.shared_time([earlier, hours], from, to) } else { 0 }
 
-  shared_time_adds_up(own, hours, hours, course.latest(), from, to)
-  shared_time_adds_up(own, earlier, hours, course.latest(), from, to)
+  shared_time_adds_up(own, [hours], course.latest(), from, to)
+  shared_time_adds_up(own, [earlier, hours], course.latest(), from, to)
 }
 
 proof fn change_takes_no_time(
@@ -246,11 +246,11 @@ proof fn change_takes_no_time(
 
   claim recounted(course.periods(now), restarts, timetables, hours)
     == recounted(before, restarts, timetables, hours)
-  claim counted_within(course.periods(now), restarts, timetables, earlier, hours)
-    == counted_within(before, restarts, timetables, earlier, hours)
+  claim counted_within(course.periods(now), restarts, timetables, [earlier, hours])
+    == counted_within(before, restarts, timetables, [earlier, hours])
   claim used_within(course.periods(now), restarts, timetables, hours)
     == if is_recount(course.before(now).terms(), course.terms()) {
-      counted_within(before, restarts, timetables, timetables.of(course.terms()), hours)
+      counted_within(before, restarts, timetables, [timetables.of(course.terms()), hours])
     } else {
       used_within(before, restarts, timetables, hours)
     }

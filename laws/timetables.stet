@@ -1,7 +1,7 @@
 // Each call of `assess` builds timetables of its own. These show that their length doesn't matter.
 
 import ../src/history { Period, Terms }
-import ../src/recount { counted_within, used_within }
+import ../src/recount { counted_within, recounted, used_within }
 import ../src/rule_hours { Schedules, Timetables }
 import ../src/schedule_spec { is_right_until, open_time_is_working_time }
 import ../src/stopwatch { Stopwatch, breaches_in, handed_over, watch_after }
@@ -67,8 +67,10 @@ proof fn same_recount(
   require agree_until(one.of(earlier), other.of(earlier), now)
   require agree_until(one.of(terms), other.of(terms), now)
   require every period in periods { period.to <= now }
-  claim counted_within(periods, terms.restarts, one, one.of(earlier), one.of(terms))
-    == counted_within(periods, terms.restarts, other, other.of(earlier), other.of(terms))
+  claim counted_within(periods, terms.restarts, one, [one.of(earlier), one.of(terms)])
+    == counted_within(periods, terms.restarts, other, [other.of(earlier), other.of(terms)])
+  claim recounted(periods, terms.restarts, one, one.of(terms))
+    == recounted(periods, terms.restarts, other, other.of(terms))
   claim used_within(periods, terms.restarts, one, one.of(terms))
     == used_within(periods, terms.restarts, other, other.of(terms))
 
@@ -91,8 +93,10 @@ proof fn same_shared_time(
   require agree_until(one.of(earlier), other.of(earlier), to)
   require agree_until(one.of(terms), other.of(terms), to)
   decreases max(0, to.micros() - period.from.micros())
-  claim one.of(period.terms).shared_time(one.of(earlier), one.of(terms), period.from, to)
-    == other.of(period.terms).shared_time(other.of(earlier), other.of(terms), period.from, to)
+  claim one.of(period.terms).shared_time([one.of(earlier), one.of(terms)], period.from, to)
+    == other.of(period.terms).shared_time([other.of(earlier), other.of(terms)], period.from, to)
+  claim one.of(period.terms).shared_time([one.of(terms)], period.from, to)
+    == other.of(period.terms).shared_time([other.of(terms)], period.from, to)
 
   if period.from < to {
     same_shared_time(period, earlier, terms, one, other, to - 1us)

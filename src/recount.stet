@@ -3,23 +3,29 @@
 part recount_spec
 
 import ./history { Period, Terms, as_duration, is_history }
-import ./rule_hours { HoursId, Timetables }
+import ./rule_hours { Owner, Timetables }
+import ./timetable { Timetable }
 
 // Whether these terms bring a case from another rule to one that recounts.
 pub fn is_recount(previous: Terms, terms: Terms) -> Bool {
   terms.recounts and terms.rule_index != previous.rule_index
 }
 
-// What a case's recounts have found so far. `latest` is the position of the period that the last
-// one began, or zero. Each tally goes on from where it stopped, so a long history is only gone
-// through once for each set of hours, or pair of them.
+// What a case's recounts have found so far.
 pub type Recounts {
+  // The position of the period that the last recount began, or zero.
   pub readonly latest: Size = 0,
-  hours: Map<Size, HoursId> = Map(),
-  tallies: Map<(HoursId, HoursId), Tally> = Map(),
+
+  // The first owner of each rule's hours, by the rule's position. Rules with the same hours share
+  // their tallies through it. It's kept because finding it compares whole timetables.
+  owners: Map<Size, Owner> = Map(),
+
+  // Each goes on from where it stopped, so a long history is only gone through once for each key.
+  tallies: Map<List<Owner>, Tally> = Map(),
 }
 
-// The time that lies in both of two sets of hours, of what was counted before the period at `done`.
+// The time that lies in the hours of all of some owners, of what was counted before the period at
+// `done`.
 data Tally { done: Size = 0, time: Duration = 0s }
 
 pub fn Recounts.new() -> Recounts { Recounts {} }
@@ -39,9 +45,9 @@ pub fn Recounts.recount(
   claim result
     == as_duration(recounted(periods[..index], terms.restarts, timetables, timetables.of(terms)))
 
-  hours = @hours_of(periods[index].terms, timetables)
+  owner = @owner_of(periods[index].terms, timetables)
   @latest = index
-  @tally(hours, hours, periods, timetables)
+  @tally([owner], periods, timetables)
 }
 
 // Returns how much of what's set aside lies in the hours of this period's rule.
@@ -72,53 +78,48 @@ pub fn Recounts.set_aside_within(
     within,
   )
 
+  proof nothing_counted_before_its_restart(periods, @latest, index, timetables, within)
   if periods[@latest].terms.restarts != periods[index].terms.restarts { return 0s }
 
   // What's set aside was counted before the latest recount, and lies outside that one's hours.
-  hours = @hours_of(periods[index].terms, timetables)
-  earlier = @hours_of(periods[@latest].terms, timetables)
-  counted = @tally(hours, hours, periods, timetables)
-  counted - @tally(earlier, hours, periods, timetables)
+  earlier = @owner_of(periods[@latest].terms, timetables)
+  owner = @owner_of(periods[index].terms, timetables)
+  if owner == earlier { return 0s }
+  counted = @tally([owner], periods, timetables)
+  counted - @tally([earlier, owner], periods, timetables)
 }
 
-fn Recounts.hours_of(edit self, terms: Terms, timetables: Timetables) -> HoursId {
-  proved require @are_named_right(timetables)
-  claim @are_named_right(timetables) and timetables.with_id(result) == timetables.of(terms)
+fn Recounts.owner_of(edit self, terms: Terms, timetables: Timetables) -> Owner {
+  proved require @has_right_owners(timetables)
+  claim @has_right_owners(timetables) and timetables.owned_by(result) == timetables.of(terms)
   claim @latest == old @latest and identical(@tallies, old @tallies)
 
-  @hours.get_or_insert_by(terms.rule_index, () => timetables.id_of(terms))
+  @owners.get_or_insert_by(terms.rule_index, () => timetables.first_owner(terms))
 }
 
-// Returns the time that was counted before the latest recount, and lies in both sets of hours.
+// Returns the time that was counted before the latest recount, and lies in all these owners' hours.
 fn Recounts.tally(
   edit self,
-  one: HoursId,
-  other: HoursId,
+  owners: [Owner],
   periods: [Period],
   timetables: Timetables,
 ) -> Duration {
   proved require is_history(periods) and @are_right(periods, timetables)
   claim @latest == old @latest and @are_right(periods, timetables)
-  claim result == counted_before(periods, @latest, timetables, one, other)
+  claim result == counted_before(periods, @latest, timetables, owners)
 
-  before = @tallies.get((one, other)) else Tally {}
+  edit tally = @tallies.get_or_insert(owners, Tally {})
   restarts = periods[@latest].terms.restarts
-  first = timetables.with_id(one)
-  second = timetables.with_id(other)
-  var time = if periods[before.done].terms.restarts == restarts { before.time } else { 0s }
-  for at in before.done..@latest {
-    invariant time
-      == as_duration(counted_within(periods[..at], restarts, timetables, first, second))
+  hours: List<read Timetable> = owners.map(owner => timetables.owned_by(owner))
+  var time = if periods[tally.done].terms.restarts == restarts { tally.time } else { 0s }
+  for at in tally.done..@latest {
+    invariant time == as_duration(counted_within(periods[..at], restarts, timetables, hours))
 
     Period { from, to, terms } = periods[at]
     if terms.restarts != restarts or terms.is_paused { continue }
-    time += if one == other {
-      timetables.of(terms).worked_with(first, from, to)
-    } else {
-      timetables.of(terms).worked_with_both(first, second, from, to)
-    }
+    time += timetables.of(terms).worked_with(hours, from, to)
   }
 
-  @tallies[(one, other)] = Tally { done: @latest, time }
+  tally = Tally { done: @latest, time }
   time
 }

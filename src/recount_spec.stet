@@ -3,7 +3,7 @@
 part of recount
 
 import ./account { chargeable, chargeable_since }
-import ./timetable { Timetable, shared_time_is_open_time }
+import ./timetable { more_teams_share_less, shared_time_is_open_time }
 
 // The microseconds that a case has used by the end of these periods.
 pub spec fn used_after(periods: [Period], timetables: Timetables) -> Int {
@@ -35,21 +35,20 @@ pub spec fn recounted(
   timetables: Timetables,
   hours: Timetable,
 ) -> Int {
-  counted_within(periods, restarts, timetables, hours, hours)
+  counted_within(periods, restarts, timetables, [hours])
 }
 
-// Those that lie in both of two sets of hours.
+// Those that lie in all of several sets of hours.
 pub spec fn counted_within(
   periods: [Period],
   restarts: Int,
   timetables: Timetables,
-  one: Timetable,
-  other: Timetable,
+  hours: [Timetable],
 ) -> Int {
   claim result >= 0
 
   periods.sum(each => if each.terms.restarts == restarts and not each.terms.is_paused {
-    timetables.of(each.terms).shared_time(one, other, each.from, each.to)
+    timetables.of(each.terms).shared_time(hours, each.from, each.to)
   } else {
     0
   })
@@ -68,7 +67,7 @@ pub spec fn used_within(
   last = periods.last() else return 0
   earlier = periods[..periods.size - 1]
   on_entry = if earlier.last() is some(previous) and is_recount(previous.terms, last.terms) {
-    counted_within(earlier, restarts, timetables, timetables.of(last.terms), hours)
+    counted_within(earlier, restarts, timetables, [timetables.of(last.terms), hours])
   } else {
     used_within(earlier, restarts, timetables, hours)
   }
@@ -79,34 +78,27 @@ pub spec fn used_within(
 // The rest shows that the code finds this.
 
 pub spec fn Recounts.are_right(self, periods: [Period], timetables: Timetables) -> Bool {
-  @latest < periods.size and @are_named_right(timetables) and every pair, tally in @tallies {
-    tally.done <= @latest
-      and tally.time == counted_before(periods, tally.done, timetables, pair.0, pair.1)
+  @latest < periods.size and @has_right_owners(timetables) and every owners, tally in @tallies {
+    tally.done <= @latest and tally.time == counted_before(periods, tally.done, timetables, owners)
   }
 }
 
-spec fn Recounts.are_named_right(self, timetables: Timetables) -> Bool {
-  every rule, id in @hours { timetables.with_id(id) == timetables.with_id(rule) }
+spec fn Recounts.has_right_owners(self, timetables: Timetables) -> Bool {
+  every index, owner in @owners {
+    timetables.owned_by(owner) == timetables.owned_by(:rule(index))
+  }
 }
 
 spec fn counted_before(
   periods: [Period],
   end: Size,
   timetables: Timetables,
-  one: HoursId,
-  other: HoursId,
+  owners: [Owner],
 ) -> Duration {
   require end < periods.size
 
-  as_duration(
-    counted_within(
-      periods[..end],
-      periods[end].terms.restarts,
-      timetables,
-      timetables.with_id(one),
-      timetables.with_id(other),
-    )
-  )
+  hours = owners.map(owner => timetables.owned_by(owner))
+  as_duration(counted_within(periods[..end], periods[end].terms.restarts, timetables, hours))
 }
 
 // Whether the last recount in these periods began the one at `latest`, which is zero if none did.
@@ -131,7 +123,7 @@ pub proof fn a_recount_adds_no_time(
 
   if periods.last() is some(last) {
     a_recount_adds_no_time(periods[..periods.size - 1], restarts, timetables, hours)
-    shared_time_is_open_time(timetables.of(last.terms), hours, hours, last.from, last.to)
+    shared_time_is_open_time(timetables.of(last.terms), [hours], last.from, last.to)
   }
 }
 
@@ -152,21 +144,28 @@ pub proof fn a_recount_finds_what_was_used(
   }
 }
 
-pub proof fn both_hold_less(
+// Two sets of hours have no more in common than either has, and all of it if they're the same.
+proof fn both_hold_less(
   periods: [Period],
   restarts: Int,
   timetables: Timetables,
   one: Timetable,
   other: Timetable,
 ) {
-  claim counted_within(periods, restarts, timetables, one, other) <= min(
-    recounted(periods, restarts, timetables, one),
-    recounted(periods, restarts, timetables, other),
-  )
+  spec in_both = counted_within(periods, restarts, timetables, [one, other])
+
+  claim in_both <= recounted(periods, restarts, timetables, one)
+  claim in_both <= recounted(periods, restarts, timetables, other)
+  claim if one == other { in_both == recounted(periods, restarts, timetables, other) }
 
   if periods.last() is some(last) {
+    own = timetables.of(last.terms)
     both_hold_less(periods[..periods.size - 1], restarts, timetables, one, other)
-    shared_time_is_open_time(timetables.of(last.terms), one, other, last.from, last.to)
+    more_teams_share_less(own, [one], [one, other], last.from, last.to)
+    more_teams_share_less(own, [other], [one, other], last.from, last.to)
+    if one == other {
+      more_teams_share_less(own, [one, other], [other], last.from, last.to)
+    }
   }
 }
 
@@ -198,13 +197,11 @@ proof fn set_aside_stays(
   require is_latest_recount(periods, latest), periods.size > 0
   claim recounted(periods, restarts, timetables, hours)
       - used_within(periods, restarts, timetables, hours)
-    == recounted(periods[..latest], restarts, timetables, hours) - counted_within(
-      periods[..latest],
-      restarts,
-      timetables,
-      timetables.of(periods[latest].terms),
-      hours,
-    )
+    == recounted(periods[..latest], restarts, timetables, hours)
+      - counted_within(periods[..latest], restarts, timetables, [
+        timetables.of(periods[latest].terms),
+        hours,
+      ])
 
   if latest < periods.size - 1 {
     set_aside_stays(periods[..periods.size - 1], latest, restarts, timetables, hours)
@@ -220,10 +217,30 @@ pub proof fn used_within_is_used(periods: [Period], timetables: Timetables, hour
   claim used_within(periods, last.terms.restarts, timetables, hours)
     <= used_after(periods, timetables)
 
-  timetable.shared_time_is_open_time(timetables.of(last.terms), hours, hours, last.from, last.to)
+  shared_time_is_open_time(timetables.of(last.terms), [hours], last.from, last.to)
   if periods.size > 1 {
     used_within_is_used(earlier, timetables, hours)
     a_recount_finds_what_was_used(earlier, last.terms.restarts, timetables, hours)
     both_hold_less(earlier, last.terms.restarts, timetables, timetables.of(last.terms), hours)
   }
+}
+
+// A restart is never undone, so the periods before it count for nothing after it.
+proof fn nothing_counted_before_its_restart(
+  periods: [Period],
+  earlier: Int,
+  later: Int,
+  timetables: Timetables,
+  hours: Timetable,
+) {
+  spec restarts = periods[later].terms.restarts
+
+  require is_history(periods), 0 <= earlier <= later < periods.size
+
+  claim if periods[earlier].terms.restarts != restarts {
+    recounted(periods[..earlier], restarts, timetables, hours) == 0
+  }
+
+  prove every i in 0..earlier { periods[i].terms.restarts <= periods[earlier].terms.restarts }
+  prove periods[earlier].terms.restarts <= restarts
 }

@@ -15,23 +15,25 @@ pub fn Timetables.of(self, terms: Terms) -> read Timetable {
   @own.get(terms.rule_index) else @usual
 }
 
-// Names a timetable by the first rule that has it as its own, or by none if it's the policy's.
-pub type HoursId = Size?
+// Whose calendar a timetable follows: the policy's, or that of the rule at this position.
+pub type Owner = policy | rule(Size)
 
-pub fn Timetables.id_of(self, terms: Terms) -> HoursId {
-  claim @with_id(result) == @of(terms)
+// Returns the owner of the timetable for these terms. Where several rules have equal ones of their
+// own, it's the first of those rules.
+pub fn Timetables.first_owner(self, terms: Terms) -> Owner {
+  claim @owned_by(result) == @of(terms)
 
-  hours = try @own.get(terms.rule_index)
+  hours = @own.get(terms.rule_index) else return :policy
   for rule, timetable in @own {
-    if timetable == hours { return rule }
+    if timetable == hours { return :rule(rule) }
   }
 
-  terms.rule_index
+  :rule(terms.rule_index)
 }
 
-pub fn Timetables.with_id(self, id: HoursId) -> read Timetable {
-  rule = id else return @usual
-  @own.get(rule) else @usual
+pub fn Timetables.owned_by(self, owner: Owner) -> read Timetable {
+  :rule(index) = owner else return @usual
+  @own.get(index) else @usual
 }
 
 // Follows just the calendars that these periods have, each from the case's opening.

@@ -88,57 +88,28 @@ pub fn Timetable.worked(self, from: Moment, to: Moment) -> Duration {
   total
 }
 
-// Returns how long both teams are open between two moments.
-pub fn Timetable.worked_with(self, other: Timetable, from: Moment, to: Moment) -> Duration {
+// Returns how long this team and all the others are open together, between two moments.
+pub fn Timetable.worked_with(self, others: [read Timetable], from: Moment, to: Moment) -> Duration {
   require from <= to
-  claim result.micros() == @shared_time(other, other, from, to)
+  claim result.micros() == @shared_time(others, from, to)
+  claim terminates
 
-  parts = @between(from, to)
+  proof shared_time_is_open_time(self, others, from, to)
+  if others.is_empty() { return @worked(from, to) }
+
   var total = 0s
-  for index, part in parts {
-    spec reached = if index == 0 { from } else { parts[index - 1].to }
+  for index in @first_unfinished(from)..@openings.size {
+    invariant total.micros() == @shared_time(others, from, @reached_before(index, from, to))
 
-    invariant total.micros() == @shared_time(other, other, from, reached)
+    proof one_more_opening(self, others, index, from, to)
+    start = max(@openings[index].from, from)
+    if start >= to { break }
 
-    proof shared_time_adds_up(self, other, other, from, reached, part.from)
-    proof shared_time_adds_up(self, other, other, from, part.from, part.to)
-    proof nothing_shared_while_closed(self, other, other, reached, part.from)
-    proof all_shared_while_open(self, other, other, part.from, part.to)
-    total += other.worked(part.from, part.to)
+    // allow(deep-input): It goes one level down for each of the others, and a recount has at most two.
+    total += others[0].worked_with(others[1..], start, min(@openings[index].to, to))
   }
 
-  proof shared_time_adds_up(self, other, other, from, parts.last()?.to else from, to)
-  proof nothing_shared_while_closed(self, other, other, parts.last()?.to else from, to)
-  total
-}
-
-// Returns how long all three teams are open between two moments.
-pub fn Timetable.worked_with_both(
-  self,
-  one: Timetable,
-  other: Timetable,
-  from: Moment,
-  to: Moment,
-) -> Duration {
-  require from <= to
-  claim result.micros() == @shared_time(one, other, from, to)
-
-  parts = @between(from, to)
-  var total = 0s
-  for index, part in parts {
-    spec reached = if index == 0 { from } else { parts[index - 1].to }
-
-    invariant total.micros() == @shared_time(one, other, from, reached)
-
-    proof shared_time_adds_up(self, one, other, from, reached, part.from)
-    proof shared_time_adds_up(self, one, other, from, part.from, part.to)
-    proof nothing_shared_while_closed(self, one, other, reached, part.from)
-    proof all_shared_while_open(self, one, other, part.from, part.to)
-    total += one.worked_with(other, part.from, part.to)
-  }
-
-  proof shared_time_adds_up(self, one, other, from, parts.last()?.to else from, to)
-  proof nothing_shared_while_closed(self, one, other, parts.last()?.to else from, to)
+  proof nothing_shared_at_the_end(self, others, from, to)
   total
 }
 

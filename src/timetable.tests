@@ -39,12 +39,12 @@ test "a closing is a working moment, and after it the next one is the opening" {
 test "time is shared only while all are open" {
   var other = Timetable()
   for (from, to) in [(0, 10), (12, 13), (16, 34)] { other.add(opening(from, to)) }
-  expect two_days.worked_with(other, hour(0), hour(48)) == 4h
-  expect other.worked_with(two_days, hour(10), hour(33)) == 2h
-  expect two_days.worked_with(other, hour(13), hour(16)) == 0s
+  expect two_days.worked_with([other], hour(0), hour(48)) == 4h
+  expect other.worked_with([two_days], hour(10), hour(33)) == 2h
+  expect two_days.worked_with([other], hour(13), hour(16)) == 0s
 
   var third = Timetable()
   third.add(opening(12, 48))
-  expect two_days.worked_with_both(other, third, hour(0), hour(48)) == 3h
-  expect third.worked_with_both(two_days, other, hour(13), hour(33)) == 1h
+  expect two_days.worked_with([other, third], hour(0), hour(48)) == 3h
+  expect third.worked_with([two_days, other], hour(13), hour(33)) == 1h
 }

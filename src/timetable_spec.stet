@@ -10,22 +10,15 @@ pub spec fn Timetable.open_time(self, from: Moment, to: Moment) -> Int {
   @openings.sum(each => overlap(each, from, to))
 }
 
-// The number of microseconds between two moments in which all three are open.
-pub spec fn Timetable.shared_time(
-  self,
-  one: Timetable,
-  other: Timetable,
-  from: Moment,
-  to: Moment,
-) -> Int {
+// The number of microseconds between two moments in which this and all the others are open.
+pub spec fn Timetable.shared_time(self, others: [Timetable], from: Moment, to: Moment) -> Int {
   decreases max(0, to.micros() - from.micros())
   claim 0 <= result <= max(0, to.micros() - from.micros())
 
   if to <= from { return 0 }
   is_shared = covers(@openings, to - 1us)
-    and covers(one.openings, to - 1us)
-    and covers(other.openings, to - 1us)
-  @shared_time(one, other, from, to - 1us) + if is_shared { 1 } else { 0 }
+    and every other in others { covers(other.openings, to - 1us) }
+  @shared_time(others, from, to - 1us) + if is_shared { 1 } else { 0 }
 }
 
 pub spec fn Timetable.open_time_after(self, from: Moment) -> Int {
@@ -99,40 +92,49 @@ pub proof fn open_time_to_the_end(timetable: Timetable, from: Moment) {
 
 pub proof fn shared_time_adds_up(
   own: Timetable,
-  one: Timetable,
-  other: Timetable,
+  others: [Timetable],
   from: Moment,
   middle: Moment,
   to: Moment,
 ) {
   require from <= middle <= to
   decreases to.micros() - middle.micros()
-  claim own.shared_time(one, other, from, to)
-    == own.shared_time(one, other, from, middle) + own.shared_time(one, other, middle, to)
+  claim own.shared_time(others, from, to)
+    == own.shared_time(others, from, middle) + own.shared_time(others, middle, to)
 
-  if middle < to { shared_time_adds_up(own, one, other, from, middle, to - 1us) }
+  if middle < to { shared_time_adds_up(own, others, from, middle, to - 1us) }
 }
 
 pub proof fn shared_time_is_open_time(
   own: Timetable,
-  one: Timetable,
-  other: Timetable,
+  others: [Timetable],
   from: Moment,
   to: Moment,
 ) {
   decreases max(0, to.micros() - from.micros())
-  claim own.shared_time(one, other, from, to)
-    <= own.shared_time(other, other, from, to)
-    <= own.open_time(from, to)
-  claim own.shared_time(one, other, from, to) <= own.shared_time(one, one, from, to)
+  claim own.shared_time(others, from, to) <= own.open_time(from, to)
+  claim if others.is_empty() { own.shared_time(others, from, to) == own.open_time(from, to) }
 
-  if from < to { shared_time_is_open_time(own, one, other, from, to - 1us) }
+  if from < to { shared_time_is_open_time(own, others, from, to - 1us) }
+}
+
+pub proof fn more_teams_share_less(
+  own: Timetable,
+  few: [Timetable],
+  many: [Timetable],
+  from: Moment,
+  to: Moment,
+) {
+  require every each in few { many.has(each) }
+  decreases max(0, to.micros() - from.micros())
+  claim own.shared_time(many, from, to) <= own.shared_time(few, from, to)
+
+  if from < to { more_teams_share_less(own, few, many, from, to - 1us) }
 }
 
 proof fn nothing_shared_while_closed(
   own: Timetable,
-  one: Timetable,
-  other: Timetable,
+  others: [Timetable],
   from: Moment,
   to: Moment,
 ) {
@@ -141,22 +143,56 @@ proof fn nothing_shared_while_closed(
   }
 
   decreases max(0, to.micros() - from.micros())
-  claim own.shared_time(one, other, from, to) == 0
+  claim own.shared_time(others, from, to) == 0
 
-  if from < to { nothing_shared_while_closed(own, one, other, from, to - 1us) }
+  if from < to { nothing_shared_while_closed(own, others, from, to - 1us) }
 }
 
-proof fn all_shared_while_open(
+proof fn all_shared_while_open(own: Timetable, others: [Timetable], from: Moment, to: Moment) {
+  require own.is_open_throughout(from, to), others.size > 0
+  decreases max(0, to.micros() - from.micros())
+  claim own.shared_time(others, from, to) == others[0].shared_time(others[1..], from, to)
+
+  if from < to { all_shared_while_open(own, others, from, to - 1us) }
+}
+
+// Where the openings before this one end, kept between the two moments.
+spec fn Timetable.reached_before(self, index: Int, from: Moment, to: Moment) -> Moment {
+  max(from, min(@openings.get(index - 1)?.to else from, to))
+}
+
+// An opening adds the time in it that the others share. One that's too late ends the count.
+proof fn one_more_opening(
   own: Timetable,
-  one: Timetable,
-  other: Timetable,
+  others: [Timetable],
+  index: Int,
   from: Moment,
   to: Moment,
 ) {
-  require own.is_open_throughout(from, to)
-  decreases max(0, to.micros() - from.micros())
-  claim own.shared_time(one, other, from, to) == one.shared_time(other, other, from, to)
-  claim own.shared_time(other, other, from, to) == other.open_time(from, to)
+  spec reached = own.reached_before(index, from, to)
+  spec start = max(own.openings[index].from, from)
+  spec end = min(own.openings[index].to, to)
 
-  if from < to { all_shared_while_open(own, one, other, from, to - 1us) }
+  require others.size > 0, from <= to, 0 <= index < own.openings.size, from < own.openings[index].to
+
+  claim own.shared_time(others, from, end)
+    == own.shared_time(others, from, reached) + others[0].shared_time(others[1..], start, end)
+
+  shared_time_adds_up(own, others, from, reached, min(start, to))
+  nothing_shared_while_closed(own, others, reached, min(start, to))
+  if start < to {
+    shared_time_adds_up(own, others, from, start, end)
+    all_shared_while_open(own, others, start, end)
+  }
+}
+
+proof fn nothing_shared_at_the_end(own: Timetable, others: [Timetable], from: Moment, to: Moment) {
+  spec reached = own.reached_before(own.openings.size, from, to)
+
+  require from <= to
+
+  claim own.shared_time(others, from, to) == own.shared_time(others, from, reached)
+
+  shared_time_adds_up(own, others, from, reached, to)
+  nothing_shared_while_closed(own, others, reached, to)
 }
