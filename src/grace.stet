@@ -2,7 +2,7 @@
 //
 // A case that's paused for longer may need less grace, or none. If the other kept all of its grace
 // through later changes, that pause would have brought the due moment closer. `kept_under` and
-// `less` take back what would do that.
+// `after_recount` take back what would do that.
 
 import ./history { Terms }
 
@@ -29,9 +29,9 @@ pub fn GraceTime.kept_under(self, used: Duration, terms: Terms) -> GraceTime {
 pub fn GraceTime.without_unspent(self) -> GraceTime { GraceTime { ..self, given: @spent } }
 
 // Takes off the time that a recount newly sets aside, starting with what's been spent.
-pub fn GraceTime.less(self, set_aside: Duration) -> GraceTime {
+pub fn GraceTime.after_recount(self, newly_set_aside: Duration) -> GraceTime {
   if @given == 0s { return self }
-  GraceTime { given: max(0s, @given - set_aside), spent: max(0s, @spent - set_aside) }
+  GraceTime { given: max(0s, @given - newly_set_aside), spent: max(0s, @spent - newly_set_aside) }
 }
 
 // What graces have to have given in all, for the case to have its rule's grace left.

@@ -48,9 +48,14 @@ pub fn run(periods: [Period], timetables: Timetables) -> (Stopwatch, List<Breach
 
       // Only a grace depends on how much time comes back, and finding that can be slow.
       has_grace = watch.grace.given > 0s
-      back = if has_grace { recounts.set_aside_within(index, periods, timetables) } else { 0s }
+      brought_back = if has_grace {
+        recounts.set_aside_within(index, periods, timetables)
+      } else {
+        none
+      }
+
       used = recounts.recount(index, periods, timetables)
-      watch = watch.with_used(used, still_used: used - back)
+      watch = watch.after_recount(used, still_used: brought_back.map(time => used - time))
     }
 
     timetable = timetables.of(period.terms)
@@ -99,12 +104,12 @@ pub fn Stopwatch.due(self, allowed: Duration?, now: Moment, timetable: Timetable
 }
 
 // Returns the stopwatch after a recount, which sets aside the rest of what was counted. Of the time
-// that was used just before it, `still_used` lies in the new hours.
-pub fn Stopwatch.with_used(self, used: Duration, still_used: Duration) -> Stopwatch {
-  require used >= 0s
+// that was used just before it, `still_used` lies in the new hours. Only a grace needs that.
+pub fn Stopwatch.after_recount(self, used: Duration, still_used: Duration?) -> Stopwatch {
+  require used >= 0s, still_used is not none or @grace.given == 0s
 
-  set_aside = @used + @set_aside - used
-  Stopwatch { ..self, used, set_aside, grace: @grace.less(@used - still_used) }
+  grace = if still_used is some(time) { @grace.after_recount(@used - time) } else { @grace }
+  Stopwatch { ..self, used, set_aside: @used + @set_aside - used, grace }
 }
 
 // Returns the stopwatch as it is when these terms come into force.

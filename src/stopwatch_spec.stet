@@ -33,7 +33,7 @@ pub spec fn handed_over(earlier: [Period], terms: Terms, timetables: Timetables)
 
   watch = watch_after(earlier, timetables)
   if earlier.last() is some(previous) and is_recount(previous.terms, terms) {
-    watch.with_used(
+    watch.after_recount(
       as_duration(recounted(earlier, terms.restarts, timetables, timetables.of(terms))),
       as_duration(used_within(earlier, terms.restarts, timetables, timetables.of(terms))),
     )
