@@ -112,30 +112,46 @@ pub fn Stopwatch.after_recount(self, used: Duration, still_used: Duration?) -> S
   Stopwatch { ..self, used, set_aside: @used + @set_aside - used, grace }
 }
 
-// Returns the stopwatch as it is when these terms come into force.
+// Returns the stopwatch as it is when these terms come into force. The order of the steps matters.
 pub fn Stopwatch.under(self, terms: Terms) -> Stopwatch {
-  var watch = self
-  if terms.restarts != @restarts {
-    watch = Stopwatch {
-      ..self,
-      restarts: terms.restarts,
-      used: 0s,
-      set_aside: 0s,
-      grace: GraceTime {},
-    }
-  }
+  // A restart is first, since the other steps go by the time used and the grace that it leaves.
+  restarted = @after_any_restart(terms)
 
-  if terms.rule_index != @rule_index {
-    watch.rule_index = terms.rule_index
-    if @overdue_since is not none { watch.grace = watch.grace.without_unspent() }
-  }
+  // This goes by whether the case was overdue until now, so it comes before a delay can end.
+  moved = restarted.after_any_change_of_rule(terms)
 
-  watch.grace = watch.grace.kept_under(watch.used, terms)
+  // Only the grace that's kept under the new terms may help to end a delay.
+  cut = moved.with_grace_cut(terms)
 
   // This comes before any new grace, which mustn't end a delay.
-  is_out_of_time = watch.allowed(terms) is some(limit) and watch.used >= limit
-  if not is_out_of_time { watch.overdue_since = none }
-  if terms.is_paused { watch } else { watch.started(terms) }
+  settled = cut.with_any_delay_ended(terms)
+
+  // A case whose delay has just ended gets its grace too.
+  if terms.is_paused { settled } else { settled.started(terms) }
+}
+
+// A restart clears the time counted, and all that graces gave.
+fn Stopwatch.after_any_restart(self, terms: Terms) -> Stopwatch {
+  if terms.restarts == @restarts { return self }
+  Stopwatch { ..self, restarts: terms.restarts, used: 0s, set_aside: 0s, grace: GraceTime {} }
+}
+
+// An overdue case that changes rule keeps just the grace that it had spent.
+fn Stopwatch.after_any_change_of_rule(self, terms: Terms) -> Stopwatch {
+  if terms.rule_index == @rule_index { return self }
+  grace = if @overdue_since is none { @grace } else { @grace.without_unspent() }
+  Stopwatch { ..self, rule_index: terms.rule_index, grace }
+}
+
+// Grace that isn't spent yet is only kept as far as these terms need it.
+fn Stopwatch.with_grace_cut(self, terms: Terms) -> Stopwatch {
+  Stopwatch { ..self, grace: @grace.kept_under(@used, terms) }
+}
+
+// A delay ends once the case has some time left, or no deadline.
+fn Stopwatch.with_any_delay_ended(self, terms: Terms) -> Stopwatch {
+  is_out_of_time = @allowed(terms) is some(limit) and @used >= limit
+  if is_out_of_time { self } else { Stopwatch { ..self, overdue_since: none } }
 }
 
 // Returns the due moment that the case goes past in this period, if it wasn't overdue already.
