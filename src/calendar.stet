@@ -72,105 +72,72 @@ pub fn Calendar.new(
 
   claim if succeeds { identical(result.clock.zone, old local) }
 
-  var week = [List<Hours>(); 7]
-  sorted_shifts = shifts.sorted_by(each => each.opens)
-  for done, shift in sorted_shifts {
-    // Each day has its hours in order.
-    invariant every listed in week {
-      opens_in_order(listed)
-        and every each in listed { done > 0 and each.opens <= sorted_shifts[done - 1].opens }
-    }
-
-    // It has just those of the shifts so far.
-    invariant every day in 0..7 {
-      every each: Hours {
-        week[day].has(each) == has_shift(sorted_shifts[..done], day + 1, each)
-      }
-    }
-
-    hours = checked_hours(shift.opens, shift.closes)
-    for added, day in shift.days {
-      invariant every listed in week {
-        opens_in_order(listed) and every each in listed { each.opens <= hours.opens }
-      }
-
-      invariant every other in 0..7 {
-        every each: Hours {
-          week[other].has(each)
-            == (has_shift(sorted_shifts[..done], other + 1, each)
-              or (each == hours and has_day(shift.days[..added], other + 1)))
-        }
-      }
-
-      week[Int(day)].push(hours)
-    }
-  }
-
-  prove every day in 0..7 {
-    every each: Hours { week[day].has(each) == has_shift(shifts, day + 1, each) }
-  }
-
+  week = weekly_hours(shifts)
   if week.all(day => day.is_empty()) { fail :never_open }
+  exceptions = exceptional_hours(holidays, special_days)
+  Calendar { clock: LocalClock(local), week, exceptions }
+}
+
+fn weekly_hours(shifts: [Shift]) -> [List<Hours>; 7] fails CalendarError {
+  claim if succeeds { follows_shifts(result, shifts) }
+
+  var week = [List<Hours>(); 7]
+  sorted = shifts.sorted_by(each => each.opens)
+  for done, shift in sorted {
+    invariant follows_shifts(week, sorted[..done])
+    invariant every listed in week {
+      listed.is_empty() or (done > 0 and can_take(listed, sorted[done - 1].opens))
+    }
+
+    add_to_days(edit week, shift.days, checked_hours(shift.opens, shift.closes))
+  }
+
+  week
+}
+
+fn add_to_days(edit week: [List<Hours>; 7], days: [Weekday], hours: Hours) {
+  proved require every listed in week { can_take(listed, hours.opens) }
+  claim every listed in week { can_take(listed, hours.opens) }
+  claim gains_on_days(week, old week, days, hours)
+
+  for done, day in days {
+    invariant every listed in week { can_take(listed, hours.opens) }
+    invariant gains_on_days(week, old week, days[..done], hours)
+
+    add_hours(edit week[Int(day)], hours)
+  }
+}
+
+// Returns the hours of each date that doesn't have its weekday's.
+fn exceptional_hours(holidays: [Date], special_days: [SpecialDay]) -> Map<Date, List<Hours>>
+    fails CalendarError {
+  claim if succeeds { follows_exceptions(result, holidays, special_days) }
 
   var exceptions = Map.of(holidays, date => (date, List<Hours>()))
-  sorted_days = special_days.sorted_by(each => each.opens)
-  for done, day in sorted_days {
+  sorted = special_days.sorted_by(each => each.opens)
+  for done, day in sorted {
+    invariant follows_exceptions(exceptions, holidays, sorted[..done])
     invariant every _, listed in exceptions {
-      opens_in_order(listed)
-        and every each in listed { done > 0 and each.opens <= sorted_days[done - 1].opens }
+      listed.is_empty() or (done > 0 and can_take(listed, sorted[done - 1].opens))
     }
 
-    invariant lists_exceptions(exceptions, holidays, sorted_days[..done])
-
-    exceptions.get_or_insert(day.date, []).push(checked_hours(day.opens, day.closes))
+    hours = checked_hours(day.opens, day.closes)
+    add_hours(edit exceptions.get_or_insert(day.date, []), hours)
   }
 
-  prove lists_exceptions(exceptions, holidays, special_days)
-  prove every date: Date {
-    every hours: Hours {
-      listed_on(date, week, exceptions).has(hours)
-        == is_worked(date, hours, shifts, holidays, special_days)
-    }
-  }
-
-  joined_calendar(LocalClock(local), week, exceptions)
+  exceptions
 }
 
-fn joined_calendar(
-  take clock: LocalClock,
-  take week: [List<Hours>; 7],
-  take exceptions: Map<Date, List<Hours>>,
-) -> Calendar {
-  proved require every hours in week { opens_in_order(hours) }
-  proved require every _, hours in exceptions { opens_in_order(hours) }
-  claim identical(result.clock, old clock)
-  claim every date: Date {
-    is_same_time(result.hours_on(date), listed_on(date, old week, old exceptions))
+// Adds to a day's hours, and joins the new ones to the last if they overlap or touch.
+fn add_hours(edit listed: List<Hours>, hours: Hours) {
+  proved require can_take(listed, hours.opens)
+  claim can_take(listed, hours.opens) and gains(listed, old listed, hours)
+
+  if listed.last() is some(last) and hours.opens <= last.closes {
+    listed[listed.size - 1] = Hours { ..last, closes: max(last.closes, hours.closes) }
+  } else {
+    listed.push(hours)
   }
-
-  for edit hours in week { hours = joined(hours) }
-  for _, edit hours in exceptions { hours = joined(hours) }
-  Calendar { clock, week, exceptions }
-}
-
-// Joins those of a day's hours that overlap or touch.
-fn joined(listed: [Hours]) -> List<Hours> {
-  proved require opens_in_order(listed)
-  claim are_apart(result) and is_same_time(result, listed)
-
-  var apart = List<Hours>()
-  for done, hours in listed {
-    invariant are_apart(apart) and is_same_time(apart, listed[..done])
-    invariant if apart.last() is some(last) { done > 0 and last.opens <= listed[done - 1].opens }
-
-    if apart.last() is some(last) and hours.opens <= last.closes {
-      apart[apart.size - 1] = Hours { ..last, closes: max(last.closes, hours.closes) }
-    } else {
-      apart.push(hours)
-    }
-  }
-
-  apart
 }
 
 pub fn Calendar.always_open() -> Calendar {

@@ -39,25 +39,45 @@ spec fn has_special_hours(days: [SpecialDay], date: Date, hours: Hours) -> Bool 
   }
 }
 
-spec fn lists_exceptions(
+// Whether each weekday's hours are apart, and cover just what its shifts do, in any zone.
+spec fn follows_shifts(week: [List<Hours>; 7], shifts: [Shift]) -> Bool {
+  every day in 0..7 {
+    are_apart(week[day]) and every clock: LocalClock {
+      every date: Date {
+        every moment: Moment {
+          is_within(clock, date, week[day], moment) == any hours: Hours {
+            has_shift(shifts, day + 1, hours) and is_during(clock, date, hours, moment)
+          }
+        }
+      }
+    }
+  }
+}
+
+// Whether just these dates are listed, with hours that are apart and cover what their special days
+// do.
+spec fn follows_exceptions(
   exceptions: Map<Date, List<Hours>>,
   holidays: [Date],
   days: [SpecialDay],
 ) -> Bool {
   every date: Date {
-    exceptions.has(date) == (holidays.has(date) or is_special(days, date)) and every hours: Hours {
-      (exceptions.get(date) is some(listed) and listed.has(hours))
-        == has_special_hours(days, date, hours)
-    }
+    exceptions.has(date) == (holidays.has(date) or is_special(days, date))
+      and if exceptions.get(date) is some(listed) {
+        are_apart(listed) and every clock: LocalClock {
+          every moment: Moment {
+            is_within(clock, date, listed, moment) == any hours: Hours {
+              has_special_hours(days, date, hours) and is_during(clock, date, hours, moment)
+            }
+          }
+        }
+      }
   }
 }
 
-spec fn listed_on(
-  date: Date,
-  week: [List<Hours>; 7],
-  exceptions: Map<Date, List<Hours>>,
-) -> [Hours] {
-  exceptions.get(date) else week[date.weekday() - 1]
+// Whether a day's hours are apart, and stay in order if the next ones open at this time.
+spec fn can_take(listed: [Hours], opens: Duration) -> Bool {
+  are_apart(listed) and if listed.last() is some(last) { last.opens <= opens }
 }
 
 spec fn opens_in_order(hours: [Hours]) -> Bool {
@@ -121,13 +141,29 @@ spec fn is_during(clock: LocalClock, date: Date, hours: Hours, moment: Moment) -
   clock.first_showing(date, hours.opens) <= moment < clock.first_showing(date, hours.closes)
 }
 
-// Whether the two cover the same moments, on any date and in any zone.
-spec fn is_same_time(one: [Hours], other: [Hours]) -> Bool {
+// Whether `listed` covers what it did before, and these hours too, on any date and in any zone.
+spec fn gains(listed: [Hours], before: [Hours], hours: Hours) -> Bool {
   every clock: LocalClock {
     every date: Date {
       every moment: Moment {
-        is_within(clock, date, one, moment) == is_within(clock, date, other, moment)
+        is_within(clock, date, listed, moment)
+          == (is_within(clock, date, before, moment) or is_during(clock, date, hours, moment))
       }
+    }
+  }
+}
+
+spec fn gains_on_days(
+  week: [List<Hours>; 7],
+  before: [List<Hours>; 7],
+  days: [Weekday],
+  hours: Hours,
+) -> Bool {
+  every day in 0..7 {
+    if has_day(days, day + 1) {
+      gains(week[day], before[day], hours)
+    } else {
+      week[day] == before[day]
     }
   }
 }
