@@ -5,7 +5,7 @@ part calendar_spec
 import time { Date }
 import zone { Zone }
 import ./local_clock { LocalClock }
-import ./schedule_spec { is_all_of, is_enough_of }
+import ./schedule_spec { is_enough_of }
 import ./timetable { Opening, Timetable }
 
 pub type Weekday = monday | tuesday | wednesday | thursday | friday | saturday | sunday
@@ -159,64 +159,59 @@ pub fn is_in_range(moment: Moment) -> Bool { 1 <= time.date(moment).year <= 9998
 // Returns every opening between two moments, and enough of the later ones to hold `spare` working
 // time, or all that there are until dates end.
 pub fn timetable_of(calendar: Calendar, from: Moment, to: Moment, spare: Duration) -> Timetable {
-  spec whole = schedule_of(calendar, from)
-
   require is_in_range(from), is_in_range(to)
-  claim is_enough_of(result, whole, to, spare)
+  claim is_enough_of(result, schedule_of(calendar, from), to, spare)
   claim never panics
 
   // A night shift from the day before may still be open.
   first_day = calendar.clock.zone.to_local(from).date.day_number() - 1
-  var timetable = Timetable(), covered = to, missing = spare
-
-  // The local time that the last opening closes at, counted from the day's midnight.
-  var closes_at = 0s
+  var draft = Draft { to, missing: spare }, yesterday: [Hours] = []
   for day in first_day..=last_day {
-    invariant is_all_of(timetable, calendar.openings_between(first_day, day))
-    invariant is_tally_of(timetable, to, spare, covered, missing)
-    invariant calendar.has_opened_by(timetable, Date.from_day_number(day), 0s)
-    invariant closes_at <= 24h
-      and calendar.has_lasted_until(timetable, Date.from_day_number(day), closes_at)
+    invariant draft.is_for(to, spare) and calendar.has_reached(draft.timetable, first_day, day)
+    invariant yesterday == calendar.hours_before(first_day, day)
 
     date = Date.from_day_number(day)
-    for index, hours in calendar.hours_on(date) {
-      spec done = calendar.openings_between(first_day, day)
-        + calendar.openings_for(date, calendar.hours_on(date)[..index])
+    today = calendar.hours_on(date)
+    skipped = count_within_night(today, yesterday)
+    proof the_night_has_them(calendar, draft.timetable, first_day, day, skipped)
+    for index in skipped..today.size {
+      invariant draft.is_for(to, spare)
+      invariant calendar.has_reached_hours(draft.timetable, first_day, day, index)
 
-      invariant is_all_of(timetable, done)
-      invariant is_tally_of(timetable, to, spare, covered, missing)
-      invariant calendar.has_opened_by(
-        timetable,
-        date,
-        calendar.hours_on(date).get(index)?.opens else 24h,
-      )
-      invariant closes_at <= 48h and calendar.has_lasted_until(timetable, date, closes_at)
+      proof next_hours_follow(calendar, draft.timetable, first_day, day, index)
+      opens = calendar.clock.first_showing(date, today[index].opens)
+      closes = calendar.clock.first_showing(date, today[index].closes)
+      if draft.is_enough_before(opens) { return draft.timetable }
 
-      // The previous night's shift has all of these hours.
-      if hours.closes <= closes_at { continue }
-
-      proof walk_is_a_prefix(calendar, first_day, day, index, last_day + 1)
-      proof schedule_spec.all_of_a_prefix(timetable, done, whole)
-      opens = calendar.clock.first_showing(date, hours.opens)
-      closes = calendar.clock.first_showing(date, hours.closes)
-      prove calendar.has_opened_by(timetable, date, hours.opens)
-      prove if timetable.openings.last() is some(last) { last.from <= opens }
-      prove hours.opens <= (calendar.hours_on(date).get(index + 1)?.opens else 24h)
-      if opens >= to and missing <= 0s { return timetable }
-      if opens >= closes { continue }  // The clocks skipped all of these hours.
-
-      timetable.add(Opening { from: opens, to: closes })
-      closes_at = hours.closes
-      if closes > covered {
-        missing -= closes - max(opens, covered)
-        covered = closes
-      }
+      // The clocks may have skipped all of these hours.
+      if opens < closes { draft.add(Opening { from: opens, to: closes }) }
     }
 
-    closes_at = max(0s, closes_at - 24h)
+    yesterday = today
   }
 
-  timetable
+  draft.timetable
+}
+
+// Returns how many of a day's hours are over by the time that the previous night's shift closes.
+// They'd add nothing to a timetable, and skipping them keeps a long one quick to build.
+fn count_within_night(today: [Hours], yesterday: [Hours]) -> Size {
+  claim result <= today.size and are_within_night(today[..result], yesterday)
+
+  night = yesterday.last() else return 0
+  today.find_where(hours => hours.closes + 24h > night.closes) else today.size
+}
+
+// A timetable that's being built. It has to reach `to`, and still lacks `missing` working time
+// after that.
+type Draft { timetable: Timetable = Timetable(), to: Moment, missing: Duration }
+
+fn Draft.is_enough_before(self, opens: Moment) -> Bool { opens >= @to and @missing <= 0s }
+
+fn Draft.add(edit self, opening: Opening) {
+  covered = max(@timetable.openings.last()?.to else @to, @to)
+  if opening.to > covered { @missing -= opening.to - max(opening.from, covered) }
+  @timetable.add(opening)
 }
 
 // This leaves room for a night shift to close, in any zone.

@@ -3,8 +3,10 @@
 part of calendar
 
 import ./local_clock { is_short_of, local_time }
-import ./schedule_spec { is_open, open_means_covered, starts_in_order }
-import ./timetable { covers }
+import ./schedule_spec {
+  all_of_a_prefix, is_all_of, is_open, is_start_of, open_means_covered, starts_in_order,
+}
+import ./timetable { covers, reaches }
 
 // Special days replace a date's shifts, even on a holiday, and otherwise a holiday cancels them.
 spec fn is_worked(
@@ -241,17 +243,52 @@ proof fn hours_open_in_order(calendar: Calendar, date: Date, hours: [Hours]) {
   if hours.size > 0 { hours_open_in_order(calendar, date, hours[..hours.size - 1]) }
 }
 
-// Whether `covered` is where the timetable ends, and `missing` is how much of `spare` it still
-// lacks.
-spec fn is_tally_of(
+// Whether the draft has to reach `to`, and `missing` is how much of `spare` it still lacks after
+// that.
+spec fn Draft.is_for(self, to: Moment, spare: Duration) -> Bool {
+  @to == to and max(0, @missing.micros()) == max(0, spare.micros() - @timetable.open_time_after(to))
+}
+
+// Whether the timetable has the openings of the days before this one, and no others.
+spec fn Calendar.has_reached(
+  self,
   timetable: Timetable,
-  to: Moment,
-  spare: Duration,
-  covered: Moment,
-  missing: Duration,
+  first_day: Int,
+  day: time.DayNumber,
 ) -> Bool {
-  covered == timetable.end_or(to)
-    and max(0, missing.micros()) == max(0, spare.micros() - timetable.open_time_after(to))
+  is_all_of(timetable, @openings_between(first_day, day))
+    and @has_opened_by(timetable, Date.from_day_number(day), 0s)
+}
+
+// Whether it also has those of this day's hours that come before the ones at `index`.
+spec fn Calendar.has_reached_hours(
+  self,
+  timetable: Timetable,
+  first_day: Int,
+  day: time.DayNumber,
+  index: Int,
+) -> Bool {
+  date = Date.from_day_number(day)
+  hours = @hours_on(date)
+  0 <= index <= hours.size
+    and is_all_of(
+      timetable,
+      @openings_between(first_day, day) + @openings_for(date, hours[..index]),
+    )
+    and @has_opened_by(timetable, date, hours.get(index)?.opens else 24h)
+}
+
+// The hours of the day before this one, if the timetable has that day.
+spec fn Calendar.hours_before(self, first_day: Int, day: Int) -> [Hours] {
+  if day <= first_day { return [] }
+  previous = time.DayNumber.of(day - 1) else return []
+  @hours_on(Date.from_day_number(previous))
+}
+
+spec fn are_within_night(today: [Hours], yesterday: [Hours]) -> Bool {
+  every hours in today {
+    yesterday.last() is some(night) and hours.closes + 24h <= night.closes
+  }
 }
 
 // Whether the timetable's last opening began no later than this local time.
@@ -265,17 +302,63 @@ spec fn Calendar.has_opened_by(
   is_short_of(@clock.zone, local_time(date, since_midnight), last.from)
 }
 
-// Whether the timetable goes on until this local time, unless that's the day's start.
-spec fn Calendar.has_lasted_until(
-  self,
+// A timetable that has the previous night's shift already has the hours within it.
+proof fn the_night_has_them(
+  calendar: Calendar,
   timetable: Timetable,
-  date: Date,
-  since_midnight: Duration,
-) -> Bool {
-  since_midnight == 0s
-    or (since_midnight > 0s
-      and timetable.openings.last() is some(last)
-      and @clock.first_showing(date, since_midnight) <= last.to)
+  first_day: Int,
+  day: time.DayNumber,
+  count: Int,
+) {
+  spec date = Date.from_day_number(day)
+  spec today = calendar.hours_on(date)
+
+  require first_day <= day <= last_day, calendar.has_reached(timetable, first_day, day)
+  require 0 <= count <= today.size,
+    are_within_night(today[..count], calendar.hours_before(first_day, day))
+  decreases count
+
+  claim calendar.has_reached_hours(timetable, first_day, day, count)
+
+  if count > 0 {
+    the_night_has_them(calendar, timetable, first_day, day, count - 1)
+    opens = calendar.clock.first_showing(date, today[count - 1].opens)
+    closes = calendar.clock.first_showing(date, today[count - 1].closes)
+    if opens < closes {
+      eve = Date.from_day_number(day - 1)
+      night = calendar.hours_on(eve)[calendar.hours_on(eve).size - 1]
+      prove calendar.clock.first_showing(eve, night.opens) <= opens
+      prove closes <= calendar.clock.first_showing(eve, night.closes)
+      prove reaches(calendar.openings_between(first_day, day), closes - 1us)
+    }
+  }
+}
+
+// The timetable is right as far as it goes, and the next hours open no earlier than its last did.
+proof fn next_hours_follow(
+  calendar: Calendar,
+  timetable: Timetable,
+  first_day: Int,
+  day: time.DayNumber,
+  index: Int,
+) {
+  spec date = Date.from_day_number(day)
+  spec today = calendar.hours_on(date)
+  spec whole = calendar.openings_between(first_day, last_day + 1)
+
+  require first_day <= day <= last_day, 0 <= index < today.size
+  require calendar.has_reached_hours(timetable, first_day, day, index)
+
+  claim is_start_of(timetable, whole)
+  claim if timetable.openings.last() is some(last) {
+    last.from <= calendar.clock.first_showing(date, today[index].opens)
+  }
+
+  claim today[index].opens <= (today.get(index + 1)?.opens else 24h)
+
+  done = calendar.openings_between(first_day, day) + calendar.openings_for(date, today[..index])
+  walk_is_a_prefix(calendar, first_day, day, index, last_day + 1)
+  all_of_a_prefix(timetable, done, whole)
 }
 
 proof fn walk_is_a_prefix(
