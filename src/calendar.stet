@@ -199,7 +199,8 @@ fn count_within_night(today: [Hours], yesterday: [Hours]) -> Size {
   claim result <= today.size and are_within_night(today[..result], yesterday)
 
   night = yesterday.last() else return 0
-  today.find_where(hours => hours.closes + 24h > night.closes) else today.size
+  night_ends = night.closes - 24h
+  today.find_where(hours => hours.closes > night_ends) else today.size
 }
 
 // A timetable that's being built. It has to reach `to`, and still lacks `missing` working time
