@@ -85,6 +85,8 @@ fn weekly_hours(shifts: [Shift]) -> [List<Hours>; 7] fails CalendarError {
   sorted = shifts.sorted_by(each => each.opens)
   for done, shift in sorted {
     invariant follows_shifts(week, sorted[..done])
+
+    // The shifts are sorted, so each can only need joining to the last of a day's hours.
     invariant every listed in week {
       listed.is_empty() or (done > 0 and can_take(listed, sorted[done - 1].opens))
     }
@@ -100,9 +102,8 @@ fn add_to_days(edit week: [List<Hours>; 7], days: [Weekday], hours: Hours) {
   claim every listed in week { can_take(listed, hours.opens) }
   claim gains_on_days(week, old week, days, hours)
 
-  for done, day in days {
+  for day in days {
     invariant every listed in week { can_take(listed, hours.opens) }
-    invariant gains_on_days(week, old week, days[..done], hours)
 
     add_hours(edit week[Int(day)], hours)
   }

@@ -193,7 +193,6 @@ pub proof fn overdue_means_late(periods: [Period], timetables: Timetables) {
     overdue_means_breached(earlier, timetables)
   }
 
-  used_is_what_was_charged(periods, timetables)
   grace_is_right(periods, timetables)
 
   // An earlier delay goes on just if the last change leaves no time.

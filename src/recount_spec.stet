@@ -163,9 +163,6 @@ proof fn both_hold_less(
     both_hold_less(periods[..periods.size - 1], restarts, timetables, one, other)
     more_teams_share_less(own, [one], [one, other], last.from, last.to)
     more_teams_share_less(own, [other], [one, other], last.from, last.to)
-    if one == other {
-      more_teams_share_less(own, [one, other], [other], last.from, last.to)
-    }
   }
 }
 
@@ -240,7 +237,4 @@ proof fn nothing_counted_before_its_restart(
   claim if periods[earlier].terms.restarts != restarts {
     recounted(periods[..earlier], restarts, timetables, hours) == 0
   }
-
-  prove every i in 0..earlier { periods[i].terms.restarts <= periods[earlier].terms.restarts }
-  prove periods[earlier].terms.restarts <= restarts
 }

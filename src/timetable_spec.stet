@@ -192,7 +192,4 @@ proof fn nothing_shared_at_the_end(own: Timetable, others: [Timetable], from: Mo
   require from <= to
 
   claim own.shared_time(others, from, to) == own.shared_time(others, from, reached)
-
-  shared_time_adds_up(own, others, from, reached, to)
-  nothing_shared_while_closed(own, others, reached, to)
 }
