@@ -131,7 +131,7 @@ These hold for every report that `assess` returns (deadlines.stet). A working mo
 - `used` and `set_aside` add up exactly to what was counted since the latest restart, and neither is negative. They follow each restart and recount as described above, and no other change alters them. If no rule recounts, nothing is set aside.
 - When its clock starts again, a case that has a deadline and isn't overdue has at least its rule's grace left, if there is one. It's given just what it lacks, up to the longest Duration.
 - A case is always allowed at least its rule's time plus its extensions, and never has more than that left. If no rule has a grace, or the case was never paused, it's allowed exactly that.
-- A case that isn't overdue is due at the first working moment from `now` on at which it has no time left, counting any grace that a paused case would get. With a deadline, it only lacks a due moment if the calendar ends first.
+- A case that isn't overdue is due at the first working moment from `now` on at which a running clock would leave it no time, counting any grace that a paused case would get. With a deadline, it only lacks a due moment if the calendar ends first.
 - A case whose rule has no deadline has no due moment and no time allowed, and isn't overdue.
 - A case becomes overdue exactly when its clock runs at a working moment with no time left. That moment is its due moment and its last breach.
 - It stays overdue until a change leaves it some time or takes its deadline away. It gets no new grace until then, so a new grace never ends a delay.
